@@ -1,0 +1,67 @@
+// How one boat sails, a second at a time.
+import json { Json }
+import ./geometry { Heading, Point, unit }
+
+pub const hull_length = 300
+
+// What a player tells their boat to do for one second. `ease` holds the heading and spills wind.
+pub table Helm | points: Int {
+  hard_left    | -2
+  left         | -1
+  straight     | 0
+  right        | 1
+  hard_right   | 2
+  ease         | 0
+}
+
+pub Helm is Json
+
+// The side of the boat that the wind comes over.
+pub type Tack = port | starboard
+pub Tack is Json
+
+pub data Boat { at: Point, heading: Heading, speed: Int, tack: Tack, is_tacking: Bool = false }
+
+// Head to wind and dead downwind, the wind is on neither side, so a boat stays on her `previous`
+// tack.
+fn tack_on(heading: Heading, previous: Tack) -> Tack {
+  if heading.east > 0 { :port } else if heading.east < 0 { :starboard } else { previous }
+}
+
+// Returns the boat one second later. `power` is the percentage of her top speed that she can reach.
+pub fn Boat.sailed(self, helm: Helm, power: Int) -> Boat {
+  heading = @heading.turned(helm.points)
+  tack = tack_on(heading, @tack)
+  target_speed = if helm is :ease { 0 } else { heading.top_speed * power / 100 }
+  speed = (@speed + target_speed) / 2
+  Boat {
+    at: Point { x: @at.x + heading.east * speed / unit, y: @at.y + heading.north * speed / unit },
+    heading,
+    speed,
+    tack,
+    is_tacking: heading.is_above_close_hauled() and (@is_tacking or heading is :n or tack != @tack),
+  }
+}
+
+// Whether her whole hull is behind a line drawn across the other boat's stern. A boat's position
+// is the middle of her hull.
+pub fn Boat.is_clear_astern_of(self, other: Boat) -> Bool {
+  ahead = other.heading.direction()
+  middle = @at.minus(other.at).dot(ahead)
+  reach = @heading.direction().dot(ahead).abs() * (hull_length / 2) / unit
+  middle + reach < -(hull_length / 2) * unit
+}
+
+// Whether she's on the left, looking along the course halfway between the two boats' headings.
+pub fn Boat.is_left_of(self, other: Boat) -> Bool {
+  offset = @at.minus(other.at)
+  @heading.direction().cross(offset) + other.heading.direction().cross(offset) > 0
+}
+
+// This is for boats on the same tack.
+pub fn Boat.is_windward_of(self, other: Boat) -> Bool {
+  match @tack {
+    :port => @is_left_of(other)
+    :starboard => other.is_left_of(self)
+  }
+}
