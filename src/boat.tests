@@ -1,4 +1,4 @@
-import ./fixtures { boat }
+import ./fixtures { boat_at }
 
 fn steered(start: Boat, helms: [Helm]) -> Boat {
   var now = start
@@ -7,16 +7,16 @@ fn steered(start: Boat, helms: [Helm]) -> Boat {
 }
 
 test "a close-hauled boat holds her speed and her tack" {
-  expect steered(boat(0, 0, :ne), [:straight, :straight]) == boat(254, 254, :ne)
-  expect steered(boat(0, 0, :nw), [:straight, :straight]) == boat(-254, 254, :nw)
+  expect steered(boat_at(0, 0, :ne), [:straight, :straight]) == boat_at(254, 254, :ne)
+  expect steered(boat_at(0, 0, :nw), [:straight, :straight]) == boat_at(-254, 254, :nw)
 }
 
 test "easing the sail halves her speed each second" {
-  expect steered(boat(0, 0, :e), [:ease, :ease]) == Boat { ..boat(180, 0, :e), speed: 60 }
+  expect steered(boat_at(0, 0, :e), [:ease, :ease]) == Boat { ..boat_at(180, 0, :e), speed: 60 }
 }
 
 test "a boat is tacking from head to wind until she's close-hauled" {
-  var now = boat(0, 0, :ne)
+  var now = boat_at(0, 0, :ne)
   steps: List<(Tack, Bool)> = [
     (:port, false),
     (:port, true),
@@ -32,39 +32,39 @@ test "a boat is tacking from head to wind until she's close-hauled" {
 }
 
 test "a hard turn through the wind is a tack too" {
-  expect steered(boat(0, 0, :nne), [:hard_left]).is_tacking
+  expect steered(boat_at(0, 0, :nne), [:hard_left]).is_tacking
 }
 
 test "a boat that gives up a tack is tacking until she's close-hauled again" {
-  expect steered(boat(0, 0, :ne), [:hard_left, :right]).is_tacking
-  expect not steered(boat(0, 0, :ne), [:hard_left, :right, :right]).is_tacking
+  expect steered(boat_at(0, 0, :ne), [:hard_left, :right]).is_tacking
+  expect not steered(boat_at(0, 0, :ne), [:hard_left, :right, :right]).is_tacking
 }
 
 test "a boat gybes only once she has passed dead downwind" {
-  expect steered(boat(0, 0, :sw), [:hard_left]).tack == :starboard
-  gybed = steered(boat(0, 0, :sw), [:hard_left, :left])
+  expect steered(boat_at(0, 0, :sw), [:hard_left]).tack == :starboard
+  gybed = steered(boat_at(0, 0, :sw), [:hard_left, :left])
   expect gybed.tack == :port and not gybed.is_tacking
 }
 
 test "a boat is clear astern until her bow reaches the other's stern" {
-  ahead = boat(0, 0, :e)
-  expect boat(-301, 500, :e).is_clear_astern_of(ahead)
-  expect not boat(-300, 500, :e).is_clear_astern_of(ahead)
-  expect not ahead.is_clear_astern_of(boat(-301, 500, :e))
+  ahead = boat_at(0, 0, :e)
+  expect boat_at(-301, 500, :e).is_clear_astern_of(ahead)
+  expect not boat_at(-300, 500, :e).is_clear_astern_of(ahead)
+  expect not ahead.is_clear_astern_of(boat_at(-301, 500, :e))
 
   // Side on, she reaches no further forward than her middle. Facing away, her stern counts.
-  expect boat(-151, 500, :s).is_clear_astern_of(ahead)
-  expect not boat(-300, 500, :w).is_clear_astern_of(ahead)
+  expect boat_at(-151, 500, :s).is_clear_astern_of(ahead)
+  expect not boat_at(-300, 500, :w).is_clear_astern_of(ahead)
 }
 
 test "the windward boat is on the side that the wind comes from" {
   heading = each(Heading.ne, Heading.e, Heading.se, Heading.sw, Heading.w, Heading.nw)
-  expect boat(0, 500, heading).is_windward_of(boat(0, 0, heading))
-  expect not boat(0, 0, heading).is_windward_of(boat(0, 500, heading))
+  expect boat_at(0, 500, heading).is_windward_of(boat_at(0, 0, heading))
+  expect not boat_at(0, 0, heading).is_windward_of(boat_at(0, 500, heading))
 }
 
 test "dead downwind, windward depends on the tack" {
-  (west, east) = (boat(0, 0, :s), boat(500, 0, :s))
+  (west, east) = (boat_at(0, 0, :s), boat_at(500, 0, :s))
   expect west.is_windward_of(east)
   expect Boat { ..east, tack: :port }.is_windward_of(Boat { ..west, tack: :port })
 }

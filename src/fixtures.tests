@@ -3,7 +3,7 @@ import ./boat { Boat }
 import ./geometry { Heading, Point }
 
 // A boat at top speed. Head to wind or dead downwind, she's on starboard tack.
-pub fn boat(x: Int, y: Int, heading: Heading) -> Boat {
+pub fn boat_at(x: Int, y: Int, heading: Heading) -> Boat {
   Boat {
     at: Point { x, y },
     heading,

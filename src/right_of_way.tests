@@ -1,5 +1,5 @@
 import ./course { mark }
-import ./fixtures { boat }
+import ./fixtures { boat_at }
 import ./geometry { Heading }
 
 // Returns the rule under which `first` has to keep clear of `second`, or none if she needn't.
@@ -10,24 +10,24 @@ fn must_keep_clear(first: Boat, second: Boat) -> Rule? {
   if duty.boat == color { duty.rule } else { none }
 }
 
-fn near_mark(x: Int, y: Int, heading: Heading) -> Boat { boat(mark.x + x, mark.y + y, heading) }
+fn near_mark(x: Int, y: Int, heading: Heading) -> Boat { boat_at(mark.x + x, mark.y + y, heading) }
 
 fn entered(red: Boat, blue: Boat) -> Zone? {
   zone_after(none, Pair { red, blue }, Pair { red, blue })
 }
 
-expect must_keep_clear(boat(0, 0, :n), boat(-500, 0, :ne)) == :tacking
-expect must_keep_clear(boat(0, 0, :ne), boat(500, 0, :nw)) == :opposite_tacks
-expect must_keep_clear(boat(0, 500, :se), boat(0, 0, :sw)) == :opposite_tacks
-expect must_keep_clear(boat(0, 400, :ne), boat(300, 0, :ne)) == :overlapped
-expect must_keep_clear(boat(0, 400, :sw), boat(0, 0, :nw)) == :overlapped
-expect must_keep_clear(boat(0, 0, :e), boat(500, 100, :e)) == :clear_astern
+expect must_keep_clear(boat_at(0, 0, :n), boat_at(-500, 0, :ne)) == :tacking
+expect must_keep_clear(boat_at(0, 0, :ne), boat_at(500, 0, :nw)) == :opposite_tacks
+expect must_keep_clear(boat_at(0, 500, :se), boat_at(0, 0, :sw)) == :opposite_tacks
+expect must_keep_clear(boat_at(0, 400, :ne), boat_at(300, 0, :ne)) == :overlapped
+expect must_keep_clear(boat_at(0, 400, :sw), boat_at(0, 0, :nw)) == :overlapped
+expect must_keep_clear(boat_at(0, 0, :e), boat_at(500, 100, :e)) == :clear_astern
 
 test "when nothing separates the boats, the one that was keeping clear goes on" {
   boats = each(
-    Pair { red: boat(0, 0, :n), blue: boat(500, 0, :n) },     // both tacking
-    Pair { red: boat(0, 0, :e), blue: boat(200, 0, :e) },     // overlapped and exactly in line
-    Pair { red: boat(0, 500, :ne), blue: boat(0, 0, :sse) },  // each astern of the other
+    Pair { red: boat_at(0, 0, :n), blue: boat_at(500, 0, :n) },     // both tacking
+    Pair { red: boat_at(0, 0, :e), blue: boat_at(200, 0, :e) },     // overlapped and exactly in line
+    Pair { red: boat_at(0, 500, :ne), blue: boat_at(0, 0, :sse) },  // each astern of the other
   )
   was = each(Color.all)
   expect duty_for(boats, none, was) == Duty { boat: was, rule: :level }

@@ -8,6 +8,8 @@ pub table Rule | number: Int | title: Str {
   overlapped | 4 | "On the same tack, overlapped"
   clear_astern | 5 | "On the same tack, not overlapped"
   level | 6 | "When nothing separates the boats"
+  time_to_respond | 7 | "Time to respond"
+  changing_course | 8 | "Changing course"
 }
 pub Rule is Json
 
@@ -18,4 +20,6 @@ pub table wording(rule: Rule) -> Str {
   :overlapped => "The windward boat keeps clear of the leeward boat. Boats overlap when neither is clear astern of the other."
   :clear_astern => "A boat that is clear astern keeps clear of the boat ahead. She is clear astern when her whole hull is behind a line drawn across the other's stern."
   :level => "If both boats are tacking, or no rule above separates them, the boat that was keeping clear goes on keeping clear."
+  :time_to_respond => "A boat that gains right of way must leave the other time to respond. Until the end of that round, and for the first 2 seconds of the next, a foul is hers. This doesn't protect a boat that gave right of way away by her own turn, or one that turns into her in that next round."
+  :changing_course => "A boat that has had right of way since the round began must not turn into the other. If they would have been clear had she held her heading all round, the foul is hers, unless she has mark-room."
 }

@@ -1,0 +1,78 @@
+// The umpire follows right of way from second to second, and says whose fault a foul is. It's told
+// nothing about the players, or about when they sent their moves.
+import ./boat { Boat }
+import ./pair { Color, Pair }
+import ./right_of_way { Duty, Zone, duty_for, zone_after }
+import ./rulebook { Rule }
+
+pub const round_seconds = 4
+pub const response_seconds = 2
+pub const foul_distance = 400
+
+// The round that a second falls in. Seconds 1 to 4 are round 1, and the start is round 0.
+pub fn round_of(second: Int) -> Int { second.ceil_div(round_seconds) }
+
+pub fn are_too_close(one: Boat, other: Boat) -> Bool { one.at.is_within(foul_distance, other.at) }
+
+// `since` is the second at which this boat began to have to keep clear. `was_gained` says that the
+// other boat gained right of way then, and wasn't given it by this one's turn or by the start.
+pub data Rights { duty: Duty, zone: Zone?, since: Int, was_gained: Bool }
+
+pub fn Rights.at_start(boats: Pair<Boat>) -> Rights {
+  port_tack = boats.only(boat => boat.tack is :port) else panic("boats start on opposite tacks")
+  Rights { duty: duty_for(boats, none, port_tack), zone: none, since: 0, was_gained: false }
+}
+
+// Returns the rights at `second`, in which the boats moved from `before` to `boats`. `if_straight`
+// is where each would be had she not turned in that second.
+pub fn Rights.after(
+  self,
+  second: Int,
+  before: Pair<Boat>,
+  boats: Pair<Boat>,
+  if_straight: Pair<Boat>,
+) -> Rights {
+  zone = zone_after(@zone, before, boats)
+  duty = duty_for(boats, zone, @duty.boat)
+  if duty.boat == @duty.boat { return Rights { ..self, duty, zone } }
+
+  // Would she have lost right of way even without her own turn?
+  otherwise =
+    Pair.by(color => if color == duty.boat { if_straight.of(color) } else { boats.of(color) })
+  would_keep_clear = duty_for(otherwise, zone_after(@zone, before, otherwise), @duty.boat).boat
+  Rights { duty, zone, since: second, was_gained: would_keep_clear == duty.boat }
+}
+
+// The last second of the time to respond, if any was owed. A move is sealed for a whole round, so
+// the first chance to respond is in the next one.
+pub fn Rights.response_ends(self) -> Int? {
+  if @was_gained { round_of(@since) * round_seconds + response_seconds } else { none }
+}
+
+pub fn Rights.is_time_to_respond(self, second: Int) -> Bool {
+  @response_ends() is some(last) and second <= last
+}
+
+// `boat` broke `rule`.
+pub data Foul { boat: Color, rule: Rule }
+
+// Says whose fault it is that the boats are too close. `unturned` is where each would be had she
+// not turned in this round.
+pub fn Rights.blame(self, second: Int, boats: Pair<Boat>, unturned: Pair<Boat>) -> Foul {
+  (give_way, stand_on) = (@duty.boat, @duty.boat.other())
+
+  // A turn only counts against a player who knew who had right of way when they chose it.
+  were_known = round_of(@since) < round_of(second)
+  turned_in =
+    Pair.by(color => were_known and not are_too_close(unturned.of(color), boats.of(color.other())))
+
+  if @is_time_to_respond(second) and not turned_in.of(give_way) {
+    return Foul { boat: stand_on, rule: :time_to_respond }
+  }
+
+  if turned_in.of(stand_on) and @zone?.mark_room != stand_on {
+    return Foul { boat: stand_on, rule: :changing_course }
+  }
+
+  Foul { boat: give_way, rule: @duty.rule }
+}
