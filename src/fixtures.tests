@@ -1,6 +1,8 @@
 // Helpers that several modules' tests share.
-import ./boat { Boat }
+import ./boat { Boat, Helm }
 import ./geometry { Heading, Point }
+import ./pair { Pair }
+import ./race { Move, Scene, sail_round }
 
 // A boat at top speed. Head to wind or dead downwind, she's on starboard tack.
 pub fn boat_at(x: Int, y: Int, heading: Heading) -> Boat {
@@ -11,4 +13,22 @@ pub fn boat_at(x: Int, y: Int, heading: Heading) -> Boat {
     tack: if heading.east > 0 { :port } else { :starboard },
     is_tacking: heading is :n,
   }
+}
+
+// Reads moves such as "..Ll e..R". A capital is a hard turn, `e` is ease, and a dot is straight.
+pub fn moves(script: Str) -> List<Move> {
+  script.words().map(word => [helm(word[0]), helm(word[1]), helm(word[2]), helm(word[3])])
+}
+
+fn helm(letter: u8) -> Helm { Helm.all["Ll.rRe".find(letter) else panic("that's not a helm")] }
+
+// Sails two scripts of the same length, and returns every second.
+pub fn sailed(start: Scene, red: Str, blue: Str) -> List<Scene> {
+  (red_moves, blue_moves) = (moves(red), moves(blue))
+  var seconds = List<Scene>()
+  for at, red_move in red_moves {
+    seconds.append(sail_round(seconds.last() else start, Pair { red: red_move, blue: blue_moves[at] }))
+  }
+
+  seconds
 }

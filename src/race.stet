@@ -1,0 +1,105 @@
+// A race on the water. Each second follows from the one before and the two boats' helms alone.
+import ./boat { Boat, Helm }
+import ./course { is_touching_mark, line_y, rounding_in, starting_boats }
+import ./pair { Color, Pair }
+import ./rulebook { Rule }
+import ./umpire { Foul, Rights, are_too_close, round_of, round_seconds }
+
+pub const max_rounds = 40
+pub const seconds_per_penalty = 8
+pub const penalty_power = 50
+
+// A helm for each second of a round.
+pub type Move = [Helm; round_seconds]
+
+// The race at the end of one second, with what the umpire called in that second.
+pub data Scene {
+  second: Int,
+  boats: Pair<Boat>,
+  unturned: Pair<Boat>,  // where each boat would be had she not turned in this round
+  roundings: Pair<Int>,
+  penalty_seconds: Pair<Int>,  // still to be served
+  rights: Rights,
+  foul: Foul?,
+  hit_mark: Pair<Bool>,
+}
+
+pub fn Scene.starting(boats: Pair<Boat> = starting_boats) -> Scene {
+  Scene {
+    second: 0,
+    boats,
+    unturned: boats,
+    roundings: Pair.by(_ => 0),
+    penalty_seconds: Pair.by(_ => 0),
+    rights: Rights.at_start(boats),
+    foul: none,
+    hit_mark: Pair.by(_ => false),
+  }
+}
+
+fn Scene.power(self, color: Color) -> Int {
+  if @penalty_seconds.of(color) > 0 { penalty_power } else { 100 }
+}
+
+// Returns `boats` a second later, with the power that each has in this scene.
+fn Scene.sail(self, boats: Pair<Boat>, helms: Pair<Helm>) -> Pair<Boat> {
+  Pair.by(color => boats.of(color).sailed(helms.of(color), @power(color)))
+}
+
+pub fn Scene.next(self, helms: Pair<Helm>) -> Scene {
+  second = @second + 1
+  boats = @sail(@boats, helms)
+
+  straight = Pair.by(color => helms.of(color).without_turn())
+  is_new_round = round_of(second) > round_of(@second)
+  unturned = @sail(if is_new_round { @boats } else { @unturned }, straight)
+  rights = @rights.after(second, @boats, boats, if_straight: @sail(@boats, straight))
+
+  have_met = are_too_close(boats.red, boats.blue) and not are_too_close(@boats.red, @boats.blue)
+  foul: Foul? = if have_met { rights.blame(second, boats, unturned) } else { none }
+  hit_mark =
+    Pair.by(color => is_touching_mark(boats.of(color)) and not is_touching_mark(@boats.of(color)))
+
+  penalty_seconds = Pair.by(color => {
+    var owed = max(@penalty_seconds.of(color) - 1, 0)
+    if foul?.boat == color { owed += seconds_per_penalty }
+    if hit_mark.of(color) { owed += seconds_per_penalty }
+    owed
+  })
+
+  roundings =
+    Pair.by(color => @roundings.of(color) + rounding_in(@boats.of(color).at, boats.of(color).at))
+  Scene { second, boats, unturned, roundings, penalty_seconds, rights, foul, hit_mark }
+}
+
+pub fn Scene.has_rounded(self, color: Color) -> Bool { @roundings.of(color) >= 1 }
+
+fn Scene.has_finished(self, color: Color) -> Bool {
+  @has_rounded(color) and @boats.of(color).at.y <= line_y and @penalty_seconds.of(color) == 0
+}
+
+pub type Finish = won(Color) | dead_heat | out_of_time
+
+// Returns none while the race goes on.
+pub fn Scene.finish(self) -> Finish? {
+  finished = Pair.by(color => @has_finished(color))
+  if finished.only(has => has) is some(winner) { return :won(winner) }
+  if finished.red and finished.blue {
+    furthest = min(@boats.red.at.y, @boats.blue.at.y)
+    return :won(@boats.only(boat => boat.at.y == furthest) else return :dead_heat)
+  }
+
+  if @second >= max_rounds * round_seconds { :out_of_time } else { none }
+}
+
+// Returns each second of the round that follows `start`. It's cut short if the race ends.
+pub fn sail_round(start: Scene, moves: Pair<Move>) -> List<Scene> {
+  var seconds = List<Scene>(), scene = start
+  for at in 0..round_seconds {
+    scene = scene.next(Pair.by(color => moves.of(color)[at]))
+    seconds.push(scene)
+    if scene.finish() is not none { break }
+  }
+
+  seconds
+}

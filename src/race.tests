@@ -1,0 +1,93 @@
+import ./course { mark }
+import ./fixtures { boat_at, sailed }
+
+// Each foul, with its second.
+fn fouls(start: Scene, red: Str, blue: Str) -> List<(Int, Color, Rule)> {
+  sailed(start, red, blue)
+    .filter_map(scene => scene.foul.map(foul => (scene.second, foul.boat, foul.rule)))
+}
+
+// A race in which the boats have been in these places for a while.
+fn under_way(red: Boat, blue: Boat) -> Scene {
+  boats = Pair { red, blue }
+  rights = Scene.starting().rights.after(0, boats, boats, boats)
+  Scene { ..Scene.starting(), boats, rights: Rights { ..rights, was_gained: false } }
+}
+
+// Both boats have rounded, and are running for the line.
+fn running_home(red_y: Int, blue_y: Int) -> Scene {
+  Scene { ..under_way(boat_at(0, red_y, :s), boat_at(900, blue_y, :s)), roundings: Pair.by(_ => 1) }
+}
+
+fn last_of(seconds: [Scene]) -> Scene { seconds.last() else panic("no second was sailed") }
+
+test "port sails into starboard, and is penalized once" {
+  expect fouls(Scene.starting(), ".... .... ....", ".... .... ....") == [(6, :red, :opposite_tacks)]
+}
+
+test "port ducks, or tacks away, and there's no foul" {
+  expect fouls(Scene.starting(), each("..R. ..L. ....", "..LL .... ...."), ".... .... ....") == []
+}
+
+test "starboard bears away into a boat that's ducking her" {
+  expect fouls(Scene.starting(), "..R. ....", ".... L...") == [(5, :blue, :changing_course)]
+}
+
+test "a boat that tacks onto starboard too close has left no time to respond" {
+  start = under_way(boat_at(0, 0, :ne), boat_at(900, 0, :ne))
+  expect fouls(start, ".... ....", ".LL. ....") == [(4, :blue, :time_to_respond)]
+}
+
+test "from further off, the same tack leaves time, and port has to use it" {
+  start = under_way(boat_at(0, 0, :ne), boat_at(1_650, 0, :ne))
+  expect fouls(start, ".... ....", ".LL. ....") == [(7, :red, :opposite_tacks)]
+  expect fouls(start, ".... LL..", ".LL. ....") == []
+}
+
+test "a boat that tacks under the other's bow can't claim time to respond" {
+  start = under_way(boat_at(-700, 0, :nw), boat_at(0, 0, :nw))
+  expect fouls(start, ".RR.", "....") == [(3, :red, :opposite_tacks)]
+}
+
+test "a boat that runs into one that has slowed ahead of her" {
+  expect fouls(under_way(boat_at(0, 0, :e), boat_at(-500, 0, :e)), "e...", "....")
+    == [(1, :blue, :clear_astern)]
+}
+
+test "a penalty is eight seconds at half power" {
+  seconds = sailed(Scene.starting(), ".... .... .... ....", ".... .... .... ....")
+  expect seconds.map(scene => scene.penalty_seconds.red)[4..]
+    == [0, 8, 7, 6, 5, 4, 3, 2, 1, 0, 0, 0]
+  expect seconds.map(scene => scene.boats.red.speed)[5..]
+    == [180, 135, 112, 101, 95, 92, 91, 90, 90, 135, 157]
+}
+
+test "touching the mark is one penalty, however long it lasts" {
+  seconds = sailed(under_way(boat_at(300, mark.y + 50, :w), boat_at(0, 0, :nw)), "e.e.", "....")
+  expect seconds.map(scene => scene.hit_mark.red) == [false, true, false, false]
+  expect seconds[1].penalty_seconds.red == 8
+}
+
+test "the first boat home wins, and ends the round" {
+  seconds = sailed(running_home(360, 361), "....", "....")
+  expect seconds.size == 2 and last_of(seconds).finish() == :won(:red)
+}
+
+test "in the same second, the boat further past the line wins" {
+  expect last_of(sailed(running_home(100, 99), "....", "....")).finish() == :won(:blue)
+  expect last_of(sailed(running_home(100, 100), "....", "....")).finish() == :dead_heat
+}
+
+test "a boat can't finish without rounding, or with a penalty to serve" {
+  home = running_home(100, 700)
+  start = each(
+    Scene { ..home, roundings: Pair { red: 0, blue: 1 } },
+    Scene { ..home, penalty_seconds: Pair { red: 5, blue: 0 } },
+  )
+  expect last_of(sailed(start, "....", "....")).finish() == :won(:blue)
+}
+
+test "a race that nobody finishes is drawn after 40 rounds" {
+  seconds = sailed(Scene.starting(), "eeee ".repeat(40), "eeee ".repeat(40))
+  expect seconds[158].finish() is none and seconds[159].finish() == :out_of_time
+}
