@@ -3,6 +3,8 @@ import json { Json }
 import ./geometry { Heading, Point, unit }
 
 pub const hull_length = 300
+pub const shadow_length = 4 * hull_length
+pub const shadow_half_width = hull_length
 
 // What a player tells their boat to do for one second. `ease` holds the heading and spills wind.
 pub table Helm | points: Int {
@@ -66,4 +68,10 @@ pub fn Boat.is_windward_of(self, other: Boat) -> Bool {
     :port => @is_left_of(other)
     :starboard => other.is_left_of(self)
   }
+}
+
+// Whether she's in the strip of disturbed air that lies downwind of the other boat.
+pub fn Boat.is_in_shadow_of(self, other: Boat) -> Bool {
+  offset = other.at.minus(@at)
+  0 < offset.y < shadow_length and offset.x.abs() < shadow_half_width
 }

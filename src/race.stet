@@ -8,6 +8,7 @@ import ./umpire { Foul, Rights, are_too_close, round_of, round_seconds }
 pub const max_rounds = 40
 pub const seconds_per_penalty = 8
 pub const penalty_power = 50
+pub const shadow_power = 75
 
 // A helm for each second of a round.
 pub type Move = [Helm; round_seconds]
@@ -37,8 +38,13 @@ pub fn Scene.starting(boats: Pair<Boat> = starting_boats) -> Scene {
   }
 }
 
+pub fn Scene.is_in_shadow(self, color: Color) -> Bool {
+  @boats.of(color).is_in_shadow_of(@boats.of(color.other()))
+}
+
 fn Scene.power(self, color: Color) -> Int {
-  if @penalty_seconds.of(color) > 0 { penalty_power } else { 100 }
+  if @penalty_seconds.of(color) > 0 { return penalty_power }
+  if @is_in_shadow(color) { shadow_power } else { 100 }
 }
 
 // Returns `boats` a second later, with the power that each has in this scene.

@@ -68,6 +68,16 @@ test "touching the mark is one penalty, however long it lasts" {
   expect seconds[1].penalty_seconds.red == 8
 }
 
+test "a boat astern on the run takes the leader's wind, and catches up" {
+  shadowed =
+    last_of(sailed(under_way(boat_at(0, 2_000, :s), boat_at(299, 3_199, :s)), "....", "...."))
+  expect shadowed.boats.red.speed == 137 and shadowed.boats.blue.speed == 180
+
+  chaser = each(boat_at(300, 3_000, :s), boat_at(0, 3_200, :s))
+  expect last_of(sailed(under_way(boat_at(0, 2_000, :s), chaser), "....", "....")).boats.red.speed
+    == 180
+}
+
 test "the first boat home wins, and ends the round" {
   seconds = sailed(running_home(360, 361), "....", "....")
   expect seconds.size == 2 and last_of(seconds).finish() == :won(:red)
