@@ -3,6 +3,7 @@ import ./boat { Boat, Helm }
 import ./geometry { Heading, Point }
 import ./pair { Pair }
 import ./race { Move, Scene, sail_round }
+import ./umpire { Rights }
 
 // A boat at top speed. Head to wind or dead downwind, she's on starboard tack.
 pub fn boat_at(x: Int, y: Int, heading: Heading) -> Boat {
@@ -31,4 +32,11 @@ pub fn sailed(start: Scene, red: Str, blue: Str) -> List<Scene> {
   }
 
   seconds
+}
+
+// A race in which the boats have been in these places for a while.
+pub fn under_way(red: Boat, blue: Boat) -> Scene {
+  boats = Pair { red, blue }
+  rights = Scene.starting().rights.after(0, boats, boats, boats)
+  Scene { ..Scene.starting(), boats, rights: Rights { ..rights, was_gained: false } }
 }

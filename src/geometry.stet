@@ -17,6 +17,12 @@ pub fn Point.is_within(self, limit: Int, other: Point) -> Bool {
   gap.dot(gap) < limit * limit
 }
 
+// This is rounded down.
+pub fn Point.distance_to(self, other: Point) -> Int {
+  gap = @minus(other)
+  gap.dot(gap).isqrt()
+}
+
 // The length of a heading's direction.
 pub const unit = 1_000
 

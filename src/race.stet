@@ -78,6 +78,22 @@ pub fn Scene.next(self, helms: Pair<Helm>) -> Scene {
   Scene { second, boats, unturned, roundings, penalty_seconds, rights, foul, hit_mark }
 }
 
+// `boat` broke `rule` at `second`, when the boats were as in `boats`.
+pub data Penalty { boat: Color, rule: Rule, second: Int, boats: Pair<Boat> }
+
+// The penalties that were given in this second.
+pub fn Scene.penalties(self) -> List<Penalty> {
+  var found = List<Penalty>()
+  if @foul is some(foul) { found.push(@penalty(foul.boat, foul.rule)) }
+  if @hit_mark.red { found.push(@penalty(:red, :touching_mark)) }
+  if @hit_mark.blue { found.push(@penalty(:blue, :touching_mark)) }
+  found
+}
+
+fn Scene.penalty(self, boat: Color, rule: Rule) -> Penalty {
+  Penalty { boat, rule, second: @second, boats: @boats }
+}
+
 pub fn Scene.has_rounded(self, color: Color) -> Bool { @roundings.of(color) >= 1 }
 
 fn Scene.has_finished(self, color: Color) -> Bool {

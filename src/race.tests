@@ -1,17 +1,10 @@
 import ./course { mark }
-import ./fixtures { boat_at, sailed }
+import ./fixtures { boat_at, sailed, under_way }
 
 // Each foul, with its second.
 fn fouls(start: Scene, red: Str, blue: Str) -> List<(Int, Color, Rule)> {
   sailed(start, red, blue)
     .filter_map(scene => scene.foul.map(foul => (scene.second, foul.boat, foul.rule)))
-}
-
-// A race in which the boats have been in these places for a while.
-fn under_way(red: Boat, blue: Boat) -> Scene {
-  boats = Pair { red, blue }
-  rights = Scene.starting().rights.after(0, boats, boats, boats)
-  Scene { ..Scene.starting(), boats, rights: Rights { ..rights, was_gained: false } }
 }
 
 // Both boats have rounded, and are running for the line.

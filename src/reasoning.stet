@@ -1,0 +1,85 @@
+// The umpire's decisions, in words that a junior can check against the rulebook.
+import ./course { mark }
+import ./geometry { Point }
+import ./pair { Color }
+import ./race { Penalty, Scene }
+
+type Meters = Decimal(2)
+
+fn meters(centimeters: Int) -> Text { Meters.units(centimeters).text() }
+
+fn place(point: Point) -> Text { "({meters(point.x)}, {meters(point.y)})" }
+
+table name(color: Color) -> Str {
+  :red  => "Red"
+  :blue => "Blue"
+}
+
+// Says who has to keep clear, and why.
+pub fn for_duty(scene: Scene) -> Text {
+  duty = scene.rights.duty
+  other = name(duty.boat.other())
+  why: Text = match duty.rule {
+    :tacking => "she is tacking and {other} isn't"
+    :opposite_tacks => "she is on port tack and {other} is on starboard"
+    :mark_room => "{other} has mark-room, since {why_mark_room(scene, duty.boat.other())}"
+    :overlapped => "they are overlapped on the same tack and she is to windward"
+    :clear_astern => "she is clear astern of {other} on the same tack"
+    :level => "nothing separates the boats and she was already keeping clear"
+    :time_to_respond | :changing_course | :touching_mark | :penalties | :finishing =>
+      panic("only rules 1 to 6 give a duty")
+  }
+
+  "{name(duty.boat)} has to keep clear under rule {duty.rule.number}: {why}."
+}
+
+fn why_mark_room(scene: Scene, holder: Color) -> Text {
+  match scene.rights.zone?.first {
+    none => "she was inside or ahead when they reached the zone together"
+    some(first) if first == holder => "she reached the zone first"
+    some(first) => "she had an inside overlap when {name(first)} reached the zone"
+  }
+}
+
+// Says what happened, whose fault it was, and why. `scene` is the second in which it happened.
+pub fn for_penalty(scene: Scene, penalty: Penalty) -> Text {
+  (offender, boats) = (name(penalty.boat), penalty.boats)
+  verdict = "{offender} broke rule {penalty.rule.number}."
+  if penalty.rule is :touching_mark {
+    at = boats.of(penalty.boat).at
+    return "At second {penalty.second} {offender} was at {place(at)}, {meters(at.distance_to(mark))} m from the mark. {verdict}"
+  }
+
+  gap = meters(boats.red.at.distance_to(boats.blue.at))
+  facts = "At second {penalty.second} Red was at {place(boats.red.at)} and Blue at {place(boats.blue.at)}, {gap} m apart."
+  "{facts} {for_duty(scene)} {why_at_fault(scene, penalty)} {verdict}"
+}
+
+fn why_at_fault(scene: Scene, penalty: Penalty) -> Text {
+  (offender, other) = (name(penalty.boat), name(penalty.boat.other()))
+  since = scene.rights.since
+  if penalty.rule is :changing_course {
+    return "But {offender} turned into her. {if_unturned(scene, penalty.boat)}"
+  }
+
+  ends = scene.rights.response_ends() else {
+    if since == 0 { return "She has had to since the start." }
+    return "She gave right of way away by her own turn at second {since}, so she was owed no time."
+  }
+
+  if penalty.rule is :time_to_respond {
+    return "But {offender} only gained right of way at second {since}, and had to leave {other} until second {ends} to respond."
+  }
+
+  if penalty.second > ends {
+    return "She has had to since second {since}, and her time to respond ended at second {ends}."
+  }
+
+  "She had until second {ends} to respond, but turned into {other}. {if_unturned(scene, penalty.boat)}"
+}
+
+fn if_unturned(scene: Scene, boat: Color) -> Text {
+  at = scene.unturned.of(boat).at
+  gap = meters(at.distance_to(scene.boats.of(boat.other()).at))
+  "Had {name(boat)} held her heading this round, she would have been at {place(at)}, {gap} m away."
+}

@@ -1,0 +1,62 @@
+import ./fixtures { boat_at, sailed, under_way }
+
+// The reasoning for the only penalty that these scripts lead to.
+fn reason(start: Scene, red: Str, blue: Str) -> Text {
+  reasons = sailed(start, red, blue)
+    .flat_map(scene => scene.penalties().map(penalty => for_penalty(scene, penalty)))
+  expect reasons.size == 1
+  reasons[0]
+}
+
+expect place(Point { x: -5, y: 1_230 }) == "(-0.05, 12.30)"
+
+test "port and starboard" {
+  expect reason(Scene.starting(), ".... ....", ".... ....")
+    == "At second 6 Red was at (-1.38, 7.62) and Blue at (1.38, 7.62), 2.76 m apart. "
+      + "Red has to keep clear under rule 2: she is on port tack and Blue is on starboard. "
+      + "She has had to since the start. Red broke rule 2."
+}
+
+test "changing course" {
+  expect reason(Scene.starting(), "..R. ....", ".... L...").ends_with(
+    "But Blue turned into her. Had Blue held her heading this round, she would have been at "
+      + "(2.65, 6.35), 4.52 m away. Blue broke rule 8."
+  )
+}
+
+// Blue tacks onto starboard from this far to the east, and completes her tack at second 3.
+fn blue_tacks(from: Int, red: Str) -> Text {
+  reason(under_way(boat_at(0, 0, :ne), boat_at(from, 0, :ne)), red, ".LL. ....")
+}
+
+test "time to respond that wasn't left, that ran out, and that was used to ram" {
+  expect blue_tacks(900, ".... ....").ends_with(
+    "But Blue only gained right of way at second 3, and had to leave Red until second 6 to respond. Blue broke rule 7."
+  )
+  expect blue_tacks(1_650, ".... ....").ends_with(
+    "She has had to since second 3, and her time to respond ended at second 6. Red broke rule 2."
+  )
+  expect blue_tacks(1_550, ".... R...")
+    .contains("She had until second 6 to respond, but turned into Blue.")
+}
+
+test "right of way that was given away" {
+  expect reason(under_way(boat_at(-700, 0, :nw), boat_at(0, 0, :nw)), ".RR.", "....").ends_with(
+    "She gave right of way away by her own turn at second 2, so she was owed no time. Red broke rule 2."
+  )
+}
+
+test "touching the mark" {
+  start = under_way(boat_at(0, 0, :nw), boat_at(300, mark.y + 80, :w))
+  expect reason(start, "....", "....")
+    == "At second 1 Blue was at (0.60, 50.80), 1.00 m from the mark. Blue broke rule 9."
+}
+
+test "why a boat has mark-room" {
+  outside = boat_at(0, mark.y - 850, :ne)
+  expect for_duty(under_way(outside, boat_at(-800, mark.y - 450, :ne))).ends_with(
+    "rule 3: Blue has mark-room, since she had an inside overlap when Red reached the zone."
+  )
+  expect for_duty(under_way(outside, boat_at(-800, mark.y - 1_500, :ne)))
+    .ends_with("rule 3: Red has mark-room, since she reached the zone first.")
+}
