@@ -1,7 +1,10 @@
 // A race on the water. Each second follows from the one before and the two boats' helms alone.
+part symmetry
+
 import ./boat { Boat, Helm }
 import ./course { is_touching_mark, line_y, rounding_in, starting_boats }
 import ./pair { Color, Pair }
+import ./right_of_way { Duty, Zone, duty_for, zone_after }
 import ./rulebook { Rule }
 import ./umpire { Foul, Rights, are_too_close, round_of, round_seconds }
 
@@ -114,13 +117,24 @@ pub fn Scene.finish(self) -> Finish? {
   if @second >= max_rounds * round_seconds { :out_of_time } else { none }
 }
 
+fn helms_at(moves: Pair<Move>, at: Int) -> Pair<Helm> { Pair.by(color => moves.of(color)[at]) }
+
 // Returns each second of the round that follows `start`. It's cut short if the race ends.
 pub fn sail_round(start: Scene, moves: Pair<Move>) -> List<Scene> {
-  var seconds = List<Scene>(), scene = start
-  for at in 0..round_seconds {
-    scene = scene.next(Pair.by(color => moves.of(color)[at]))
-    seconds.push(scene)
-    if scene.finish() is not none { break }
+  claim 1 <= result.size <= round_seconds
+  claim start.next(helms_at(moves, 0)) returns _ and result[0] == start.next(helms_at(moves, 0))
+  claim every at in 1..result.size {
+    result[at - 1].finish() is none
+      and result[at - 1].next(helms_at(moves, at)) returns _
+      and result[at] == result[at - 1].next(helms_at(moves, at))
+  }
+
+  claim result.size == round_seconds or result[result.size - 1].finish() is not none
+
+  var seconds: List<Scene> = [start.next(helms_at(moves, 0))]
+  for at in 1..round_seconds {
+    if seconds[at - 1].finish() is not none { break }
+    seconds.push(seconds[at - 1].next(helms_at(moves, at)))
   }
 
   seconds

@@ -1,0 +1,126 @@
+part of race
+
+// The proof that the rules don't favor a color: swap the two boats and their moves, and everything
+// that follows is swapped too.
+
+fn swapped<T: Copy>(pair: Pair<T>) -> Pair<T> { Pair { red: pair.blue, blue: pair.red } }
+
+fn swapped_zone(zone: Zone?) -> Zone? {
+  Zone { first, mark_room } = try zone
+  Zone { first: first?.other(), mark_room: mark_room?.other() }
+}
+
+fn swapped_duty(duty: Duty) -> Duty { Duty { ..duty, boat: duty.boat.other() } }
+
+fn swapped_foul(foul: Foul) -> Foul { Foul { ..foul, boat: foul.boat.other() } }
+
+fn swapped_rights(rights: Rights) -> Rights {
+  Rights { ..rights, duty: swapped_duty(rights.duty), zone: swapped_zone(rights.zone) }
+}
+
+fn swapped_finish(finish: Finish?) -> Finish? {
+  if finish is some(:won(winner)) { :won(winner.other()) } else { finish }
+}
+
+fn Scene.swapped(self) -> Scene {
+  Scene {
+    second: @second,
+    boats: swapped(@boats),
+    unturned: swapped(@unturned),
+    roundings: swapped(@roundings),
+    penalty_seconds: swapped(@penalty_seconds),
+    rights: swapped_rights(@rights),
+    foul: if @foul is some(foul) { swapped_foul(foul) } else { none },
+    hit_mark: swapped(@hit_mark),
+  }
+}
+
+proof fn the_zone_ignores_color(zone: Zone?, before: Pair<Boat>, boats: Pair<Boat>) {
+  claim zone_after(swapped_zone(zone), swapped(before), swapped(boats))
+    == swapped_zone(zone_after(zone, before, boats))
+}
+
+proof fn duty_ignores_color(boats: Pair<Boat>, zone: Zone?, was: Color) {
+  claim duty_for(swapped(boats), swapped_zone(zone), was.other())
+    == swapped_duty(duty_for(boats, zone, was))
+}
+
+proof fn rights_ignore_color(
+  rights: Rights,
+  second: Int,
+  before: Pair<Boat>,
+  boats: Pair<Boat>,
+  if_straight: Pair<Boat>,
+) {
+  claim swapped_rights(rights).after(second, swapped(before), swapped(boats), swapped(if_straight))
+    == swapped_rights(rights.after(second, before, boats, if_straight))
+
+  loser = rights.duty.boat.other()
+  otherwise = Pair.by(color => if color == loser { if_straight.of(color) } else { boats.of(color) })
+  the_zone_ignores_color(rights.zone, before, boats)
+  the_zone_ignores_color(rights.zone, before, otherwise)
+  duty_ignores_color(boats, zone_after(rights.zone, before, boats), rights.duty.boat)
+  duty_ignores_color(otherwise, zone_after(rights.zone, before, otherwise), rights.duty.boat)
+}
+
+proof fn blame_ignores_color(rights: Rights, second: Int, boats: Pair<Boat>, unturned: Pair<Boat>) {
+  claim swapped_rights(rights).blame(second, swapped(boats), swapped(unturned))
+    == swapped_foul(rights.blame(second, boats, unturned))
+}
+
+proof fn closeness_ignores_color(boats: Pair<Boat>) {
+  claim are_too_close(boats.red, boats.blue) == are_too_close(boats.blue, boats.red)
+}
+
+pub proof fn a_second_ignores_color(scene: Scene, helms: Pair<Helm>) {
+  claim scene.swapped().next(swapped(helms)) == scene.next(helms).swapped()
+
+  (next, mirror) = (scene.next(helms), scene.swapped().next(swapped(helms)))
+  straight = Pair.by(color => helms.of(color).without_turn())
+  prove scene.swapped().power(:red) == scene.power(:blue)
+  prove scene.swapped().power(:blue) == scene.power(:red)
+  prove mirror.boats == swapped(next.boats)
+  prove mirror.unturned == swapped(next.unturned)
+  prove scene.swapped().sail(swapped(scene.boats), swapped(straight))
+    == swapped(scene.sail(scene.boats, straight))
+  rights_ignore_color(
+    scene.rights,
+    next.second,
+    scene.boats,
+    next.boats,
+    scene.sail(scene.boats, straight),
+  )
+  prove mirror.rights == swapped_rights(next.rights)
+  closeness_ignores_color(scene.boats)
+  closeness_ignores_color(next.boats)
+  blame_ignores_color(next.rights, next.second, next.boats, next.unturned)
+  prove mirror.foul == next.swapped().foul
+  prove mirror.hit_mark == swapped(next.hit_mark)
+  prove mirror.roundings == swapped(next.roundings)
+  prove mirror.penalty_seconds == swapped(next.penalty_seconds)
+}
+
+pub proof fn the_finish_ignores_color(scene: Scene) {
+  claim scene.swapped().finish() == swapped_finish(scene.finish())
+}
+
+pub proof fn a_round_ignores_color(start: Scene, moves: Pair<Move>) {
+  claim sail_round(start.swapped(), swapped(moves))
+    == sail_round(start, moves).map(scene => scene.swapped())
+
+  (seconds, mirror) = (sail_round(start, moves), sail_round(start.swapped(), swapped(moves)))
+  a_second_ignores_color(start, helms_at(moves, 0))
+  prove mirror[0] == seconds[0].swapped()
+  the_finish_ignores_color(seconds[0])
+  if seconds.size == 1 { return }
+  a_second_ignores_color(seconds[0], helms_at(moves, 1))
+  prove mirror.size > 1 and mirror[1] == seconds[1].swapped()
+  the_finish_ignores_color(seconds[1])
+  if seconds.size == 2 { return }
+  a_second_ignores_color(seconds[1], helms_at(moves, 2))
+  prove mirror.size > 2 and mirror[2] == seconds[2].swapped()
+  the_finish_ignores_color(seconds[2])
+  if seconds.size == 3 { return }
+  a_second_ignores_color(seconds[2], helms_at(moves, 3))
+  prove mirror.size > 3 and mirror[3] == seconds[3].swapped()
+}
