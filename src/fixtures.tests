@@ -1,5 +1,7 @@
 // Helpers that several modules' tests share.
+import random
 import ./boat { Boat, Helm }
+import ./course { mark }
 import ./geometry { Heading, Point }
 import ./pair { Pair }
 import ./race { Move, Scene, sail_round }
@@ -39,4 +41,22 @@ pub fn under_way(red: Boat, blue: Boat) -> Scene {
   boats = Pair { red, blue }
   rights = Scene.starting().rights.after(0, boats, boats, boats)
   Scene { ..Scene.starting(), boats, rights: Rights { ..rights, was_gained: false } }
+}
+
+// Every second of 3,000 short encounters near the mark, with random starts and random steering.
+pub fn random_encounters() -> List<Scene> {
+  var rng = random.new(1), seconds = List<Scene>()
+  for _ in 0..3_000 {
+    var scene = under_way(random_boat(edit rng), random_boat(edit rng))
+    for _ in 0..12 {
+      scene = scene.next(Pair { red: Helm.all[rng.below(6)], blue: Helm.all[rng.below(6)] })
+      seconds.push(scene)
+    }
+  }
+
+  seconds
+}
+
+fn random_boat(edit rng: random.Rng) -> Boat {
+  boat_at(rng.below(2_000) - 1_000, mark.y + rng.below(2_000) - 1_500, Heading.all[rng.below(16)])
 }

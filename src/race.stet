@@ -1,10 +1,11 @@
 // A race on the water. Each second follows from the one before and the two boats' helms alone.
-part symmetry
+part fairness, symmetry
 
 import ./boat { Boat, Helm }
-import ./course { is_touching_mark, line_y, rounding_in, starting_boats }
+import ./course { is_touching_mark, line_y, mark, rounding_in, starting_boats }
+import ./geometry { Point }
 import ./pair { Color, Pair }
-import ./right_of_way { Duty, Zone, duty_for, zone_after }
+import ./right_of_way { Duty, Zone, are_overlapped, duty_for, zone_after }
 import ./rulebook { Rule }
 import ./umpire { Foul, Rights, are_too_close, round_of, round_seconds }
 
@@ -107,6 +108,12 @@ pub type Finish = won(Color) | dead_heat | out_of_time
 
 // Returns none while the race goes on.
 pub fn Scene.finish(self) -> Finish? {
+  claim if result is some(:won(boat)) {
+    @roundings.of(boat) >= 1 and @boats.of(boat).at.y <= 0 and @penalty_seconds.of(boat) == 0
+  }
+
+  claim (result is none) == (@second < 160 and not @has_finished(:red) and not @has_finished(:blue))
+
   finished = Pair.by(color => @has_finished(color))
   if finished.only(has => has) is some(winner) { return :won(winner) }
   if finished.red and finished.blue {

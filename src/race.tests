@@ -1,5 +1,7 @@
-import ./course { mark }
-import ./fixtures { boat_at, sailed, under_way }
+import ./boat { hull_length }
+import ./fixtures { boat_at, random_encounters, sailed, under_way }
+import ./geometry { Heading }
+import ./umpire { foul_distance }
 
 // Each foul, with its second.
 fn fouls(start: Scene, red: Str, blue: Str) -> List<(Int, Color, Rule)> {
@@ -93,4 +95,28 @@ test "a boat can't finish without rounding, or with a penalty to serve" {
 test "a race that nobody finishes is drawn after 40 rounds" {
   seconds = sailed(Scene.starting(), "eeee ".repeat(40), "eeee ".repeat(40))
   expect seconds[158].finish() is none and seconds[159].finish() == :out_of_time
+}
+
+// Whether `boat` has a move that avoids a foul of her own, if the other holds her course.
+fn can_keep_clear(start: Scene, boat: Color) -> Bool {
+  (helms, steady) = (Helm.all, [Helm.straight; 4])
+  for n in 0..helms.size.pow(4) {
+    move = [helms[n % 6], helms[n / 6 % 6], helms[n / 36 % 6], helms[n / 216]]
+    seconds = sail_round(start, Pair.by(color => if color == boat { move } else { steady }))
+    if seconds.all(scene => scene.foul?.boat != boat) { return true }
+  }
+
+  false
+}
+
+test "the time to respond is long enough to get clear in" {
+  owed = random_encounters().filter(scene => scene.second % 4 == 0 and scene.rights.is_time_to_respond(scene.second + 1))
+  expect owed.size > 1_000
+  for scene in owed { expect can_keep_clear(scene, scene.rights.duty.boat) }
+}
+
+test "hulls can't touch and part again between two of the umpire's looks" {
+  // At worst, the boats pass head on, and are nearest halfway through the second.
+  half_of_closing = each(Heading.all).top_speed
+  expect hull_length.pow(2) + half_of_closing.pow(2) < foul_distance.pow(2)
 }

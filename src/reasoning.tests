@@ -1,4 +1,4 @@
-import ./fixtures { boat_at, sailed, under_way }
+import ./fixtures { boat_at, random_encounters, sailed, under_way }
 
 // The reasoning for the only penalty that these scripts lead to.
 fn reason(start: Scene, red: Str, blue: Str) -> Text {
@@ -59,4 +59,19 @@ test "why a boat has mark-room" {
   )
   expect for_duty(under_way(outside, boat_at(-800, mark.y - 1_500, :ne)))
     .ends_with("rule 3: Red has mark-room, since she reached the zone first.")
+}
+
+test "each kind of penalty is explained with its rule and the offender's position" {
+  var cited = Set<Int>()
+  for scene in random_encounters() {
+    expect for_duty(scene).contains("rule {scene.rights.duty.rule.number}:")
+    for penalty in scene.penalties() {
+      text = for_penalty(scene, penalty)
+      expect text.ends_with("{name(penalty.boat)} broke rule {penalty.rule.number}.")
+      expect text.contains(place(scene.boats.of(penalty.boat).at))
+      cited.add(penalty.rule.number)
+    }
+  }
+
+  expect cited.keys().sorted() == [1, 2, 3, 4, 5, 6, 7, 8, 9]
 }

@@ -1,0 +1,110 @@
+part of race
+
+// What a sailor can rely on from the umpire. The figures here are the rulebook's, and are written
+// out so that a slip in one of the code's constants breaks a proof.
+
+spec fn is_nearer_than(limit: Int, a: Point, b: Point) -> Bool {
+  (a.x - b.x) * (a.x - b.x) + (a.y - b.y) * (a.y - b.y) < limit * limit
+}
+
+spec fn Scene.is_close(self) -> Bool { is_nearer_than(400, @boats.red.at, @boats.blue.at) }
+
+// Whether the scene shows what the cited rule is about.
+spec fn Scene.bears_out(self, penalty: Penalty) -> Bool {
+  (her, other) = (penalty.boats.of(penalty.boat), penalty.boats.of(penalty.boat.other()))
+  had_right_of_way = @rights.duty.boat != penalty.boat
+  if penalty.rule is :touching_mark { return is_nearer_than(150, her.at, mark) }
+
+  is_nearer_than(400, her.at, other.at) and match penalty.rule {
+    :tacking => her.is_tacking and not other.is_tacking
+    :opposite_tacks => her.tack is :port and other.tack is :starboard and not other.is_tacking
+    :mark_room => her.tack == other.tack and @rights.zone?.mark_room == penalty.boat.other()
+    :overlapped =>
+      her.tack == other.tack and are_overlapped(penalty.boats) and her.is_windward_of(other)
+    :clear_astern => her.tack == other.tack and her.is_clear_astern_of(other)
+    :level => not had_right_of_way
+      and her.is_tacking == other.is_tacking
+      and (her.is_tacking or her.tack == other.tack)
+    :time_to_respond => had_right_of_way and @rights.was_gained and @second <= @rights.since + 5
+    :changing_course =>
+      had_right_of_way and not is_nearer_than(400, @unturned.of(penalty.boat).at, other.at)
+    :touching_mark | :penalties | :finishing => false
+  }
+}
+
+pub proof fn every_penalty_cites_a_rule_and_positions(before: Scene, helms: Pair<Helm>) {
+  claim every penalty in before.next(helms).penalties() {
+    scene = before.next(helms)
+    penalty.second == scene.second and penalty.boats == scene.boats and scene.bears_out(penalty)
+  }
+}
+
+pub proof fn a_boat_serves_just_the_cited_penalties(before: Scene, helms: Pair<Helm>, boat: Color) {
+  claim before.next(helms).penalty_seconds.of(boat)
+    == max(before.penalty_seconds.of(boat) - 1, 0)
+      + 8 * before.next(helms).penalties().count(penalty => penalty.boat == boat)
+}
+
+pub proof fn each_meeting_is_one_foul(before: Scene, helms: Pair<Helm>) {
+  claim before.next(helms).penalties().count(penalty => penalty.rule is not :touching_mark)
+    == if before.next(helms).is_close() and not before.is_close() { 1 } else { 0 }
+}
+
+// Suppose that `boat` loses right of way in the first of these seconds, in which she doesn't turn.
+// No foul is hers in the rest of that round, whatever she does, or in the first two seconds of the
+// next, if she holds her heading in them.
+pub fn leaves_time_to_respond(
+  start: Scene,
+  boat: Color,
+  first: Pair<Helm>,
+  later: [Pair<Helm>],
+) -> Bool {
+  claim result
+
+  var scene = start.next(first)
+  has_lost = start.rights.duty.boat != boat and scene.rights.duty.boat == boat
+  if not has_lost or first.of(boat).points != 0 { return true }
+  if scene.foul?.boat == boat { return false }
+
+  (lost_at, round_ends) = (scene.second, scene.second.ceil_div(4) * 4)
+  for helms in later {
+    invariant scene.rights.duty.boat == boat
+      and scene.rights.was_gained
+      and scene.rights.since == lost_at
+    invariant lost_at <= scene.second <= round_ends + 2
+    invariant scene.second <= round_ends or scene.unturned.of(boat) == scene.boats.of(boat)
+
+    if scene.second == round_ends + 2 { break }
+    if scene.second >= round_ends and helms.of(boat).points != 0 { break }
+
+    scene = scene.next(helms)
+    if scene.rights.duty.boat != boat { break }  // She has right of way again.
+    if scene.foul?.boat == boat { return false }
+  }
+
+  true
+}
+
+// Suppose that `boat` begins a round with right of way, and owes no time to respond. No foul is
+// hers for as long as she keeps right of way and holds her heading.
+pub fn spares_a_steady_boat(start: Scene, boat: Color, later: [Pair<Helm>]) -> Bool {
+  claim result
+
+  if start.second % 4 != 0 or start.rights.duty.boat == boat { return true }
+  if start.rights.is_time_to_respond(start.second + 1) { return true }
+
+  var scene = start
+  for helms in later {
+    invariant scene.rights.duty.boat != boat
+      and not (scene.rights.response_ends() is some(last) and scene.second < last)
+    invariant scene.second % 4 == 0 or scene.unturned.of(boat) == scene.boats.of(boat)
+
+    if helms.of(boat).points != 0 { break }
+
+    scene = scene.next(helms)
+    if scene.rights.duty.boat == boat { break }
+    if scene.foul?.boat == boat { return false }
+  }
+
+  true
+}
