@@ -18,7 +18,9 @@ pub table Helm | points: Int {
 
 pub Helm is Json
 
-pub fn Helm.without_turn(self) -> Helm { if @points == 0 { self } else { :straight } }
+pub fn Helm.without_turn(self) -> Helm {
+  if @points == 0 { self } else { :straight }
+}
 
 // The side of the boat that the wind comes over.
 pub type Tack = port | starboard

@@ -23,14 +23,19 @@ pub fn moves(script: Str) -> List<Move> {
   script.words().map(word => [helm(word[0]), helm(word[1]), helm(word[2]), helm(word[3])])
 }
 
-fn helm(letter: u8) -> Helm { Helm.all["Ll.rRe".find(letter) else panic("that's not a helm")] }
+fn helm(letter: u8) -> Helm {
+  Helm.all["Ll.rRe".find(letter) else panic("that's not a helm")]
+}
 
 // Sails two scripts of the same length, and returns every second.
 pub fn sailed(start: Scene, red: Str, blue: Str) -> List<Scene> {
   (red_moves, blue_moves) = (moves(red), moves(blue))
   var seconds = List<Scene>()
   for at, red_move in red_moves {
-    seconds.append(sail_round(seconds.last() else start, Pair { red: red_move, blue: blue_moves[at] }))
+    seconds.append(sail_round(seconds.last() else start, Pair {
+      red: red_move,
+      blue: blue_moves[at],
+    }))
   }
 
   seconds

@@ -1,7 +1,8 @@
 // These tests run the real server on a simulated network, disk and clock.
+import tasks
 import server/access_test { Customer }
 import server/request_search
-import server/scenarios { TestClient, anonymous, as_user, day, kill, start, wait }
+import server/scenarios { TestClient, anonymous, as_user, day, kill, start, stored_rows, wait }
 
 fn with_server(scenario: fn()) { scenarios.run(main, scenario) }
 
@@ -26,14 +27,86 @@ test "a race is created once for each idempotency key, even across a crash" with
   })
 }
 
+// Starts a race between these two, and returns its path.
+fn start_race(red: TestClient, blue: TestClient) -> Text {
+  path = "/races/{red.post("/races", `{"boat":"red"}`).text_at("id")}"
+  expect blue.post("{path}/join", "").status() == 200
+  path
+}
+
+test "whoever is given a race's id takes the other boat, and then nobody else can" with scenarios {
+  with_server(() => {
+    (ann, bo, cy) = (sign_up("ann"), sign_up("bo"), sign_up("cy"))
+    created = ann.post("/races", `{"boat":"blue"}`)
+    path = "/races/{created.text_at("id")}"
+    expect created.text_at("status") == "waiting"
+    expect bo.get(path).status() == 404
+    expect ann.post("{path}/join", "").text_at("error") == "already_in"
+
+    expect bo.post("{path}/join", "").text_at("you") == "red"
+    race = ann.get(path)
+    expect race.text_at("status") == "racing"
+    expect race.json_at("players") == `{"red":"bo","blue":"ann"}`
+    expect race.int_at("now.boats.red.x") == -900 and race.text_at("now.boats.red.tack") == "port"
+    expect race.text_at("now.keep_clear.boat") == "red" and race.int_at("now.keep_clear.rule") == 2
+
+    expect cy.post("{path}/join", "").status() == 404
+    expect cy.get(path).status() == 404 and cy.delete(path).status() == 404
+  })
+}
+
+test "when two people join at once, one gets the boat" with scenarios {
+  with_server(() => {
+    guests = [sign_up("bo"), sign_up("cy")]
+    id = sign_up("ann").post("/races", `{"boat":"red"}`).text_at("id")
+    statuses = simulate(
+      only: [],
+      () => tasks.map_index(2, i => guests[i].post("/races/{id}/join", "").status()),
+    )
+    expect statuses.sorted() == [200, 404]
+  })
+}
+
+test "a player's races are listed newest first, in pages" with scenarios {
+  with_server(() => {
+    (ann, bo) = (sign_up("ann"), sign_up("bo"))
+    older = start_race(bo, ann)
+    wait(1s)
+    newer = ann.post("/races", `{"boat":"red"}`).text_at("id")
+
+    first = ann.get("/races?limit=1")
+    expect first.text_at("races.0.id") == newer
+    expect older.ends_with(ann.get("/races?from={first.text_at("next")}").text_at("races.0.id"))
+    expect bo.get("/races").int_at("races.size") == 1
+  })
+}
+
+test "a race is kept until both players have left it" with scenarios {
+  with_server(() => {
+    (ann, bo) = (sign_up("ann"), sign_up("bo"))
+    path = start_race(ann, bo)
+    expect ann.delete(each(path, "/me")).status() == 204
+    wait(1m)
+    expect bo.get(path).json_at("players") == `{"red":null,"blue":"bo"}`
+    expect sign_up("cy").post("{path}/join", "").status() == 404
+
+    expect bo.delete(path).status() == 204
+    expect stored_rows("races").is_empty()
+  })
+}
+
+// A customer is two players who are racing each other.
 fn set_up_customer(name: Str) -> Customer {
-  (owner, spare) = (sign_up(name), log_in(name))
-  Customer { people: [owner], leavers: [(spare, spare.new_request("POST", "/logout", ""))] }
+  (owner, spare, rival) = (sign_up(name), log_in(name), sign_up("{name}-rival"))
+  _ = start_race(owner, rival)
+  Customer { people: [owner, rival], leavers: [(spare, spare.new_request("POST", "/logout", ""))] }
 }
 
 test "each route keeps customers apart" with scenarios {
   set_time_limit(5m)
-  access_test.run(with_server, set_up_customer)
+
+  // A race that's waiting is meant to be open to whoever has its id.
+  access_test.run(with_server, set_up_customer, [:shared_input("POST /races/:id/join", "id")])
 }
 
 // This sends thousands of generated requests, and fails if one breaks a rule in state.stet, causes

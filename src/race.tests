@@ -110,7 +110,8 @@ fn can_keep_clear(start: Scene, boat: Color) -> Bool {
 }
 
 test "the time to respond is long enough to get clear in" {
-  owed = random_encounters().filter(scene => scene.second % 4 == 0 and scene.rights.is_time_to_respond(scene.second + 1))
+  owed = random_encounters()
+    .filter(scene => scene.second % 4 == 0 and scene.rights.is_time_to_respond(scene.second + 1))
   expect owed.size > 1_000
   for scene in owed { expect can_keep_clear(scene, scene.rights.duty.boat) }
 }

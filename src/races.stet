@@ -4,11 +4,19 @@ import error
 import json { Json }
 import server/http { Created, Reply, Request, Response, SignedIn }
 import server/verbs { Verbs }
+import ./access
 import ./duel { Duel, Player }
 import ./pair { Color }
 import ./state { database }
+import ./views { RaceView, race_view }
 
-pub fn add_routes(edit router: http.Router<Text>) { router.write("POST /races", create) }
+pub fn add_routes(edit router: http.Router<Text>) {
+  router.read("GET /races", list)
+  router.write("POST /races", create)
+  router.read("GET /races/:id", show)
+  router.write("DELETE /races/:id", leave)
+  router.write("POST /races/:id/join", join)
+}
 
 fn player_for(caller: SignedIn<Text>) -> Player {
   member = error.found(database.members().get(caller.id))
@@ -16,13 +24,56 @@ fn player_for(caller: SignedIn<Text>) -> Player {
 }
 
 data NewRace is Json { boat: Color }
-data CreatedRace is Json { id: Text, you: Color }
 
 fn create(caller: SignedIn<Text>, request: Request, new: NewRace) -> Response {
   host = player_for(caller)
   id = codec.hex(Random.bytes(16))  // The id is the invitation, so it mustn't be guessable.
   database.write(request, caller, (state, tx) => {
-    state.races.insert(id, Duel(host, new.boat, tx.now))
-    Created(CreatedRace { id, you: new.boat }).respond()
+    race = Duel(host, new.boat, tx.now)
+    state.races.insert(id, race)
+    Created(race_view(id, race, new.boat)).respond()
+  })
+}
+
+fn join(caller: SignedIn<Text>, request: Request, id: Str) -> Response {
+  guest = player_for(caller)
+  database.write(request, caller, (state, _) => {
+    var race = access.race_to_join(state, guest.id, id)
+    boat = race.join(guest)
+    state.races.put(id, race)
+    http.json_of(200, race_view(id, race, boat))
+  })
+}
+
+fn show(caller: SignedIn<Text>, request: Request, id: Str) -> RaceView {
+  database.read(request, state => {
+    (race, boat) = access.own_race(state, caller.id, id)
+    race_view(id, race, boat)
+  })
+}
+
+type PageSize = Int where 1 <= it <= 200
+data Wanted is http.Query { from: Text = "", limit: PageSize = 50 }
+
+data RaceList { races: List<RaceView>, next: Text? }
+RaceList is Json { writes_null = true }
+
+fn list(caller: SignedIn<Text>, request: Request, wanted: Wanted) -> RaceList {
+  database.read(request, state => {
+    newest_first = state.races.all_by(it => it.player).under(caller.id).reversed()
+    page = newest_first.page(
+      wanted.from,
+      wanted.limit,
+      (id, race) => race_view(id, race, try race.boat_of(caller.id)),
+    )
+    RaceList { races: page.items, next: page.next }
+  })
+}
+
+fn leave(caller: SignedIn<Text>, request: Request, id: Str) -> Response {
+  database.write(request, caller, (state, tx) => {
+    _ = access.own_race(state, tx.user_id, id)
+    state.leave_race(id, tx.user_id)
+    http.empty(204)
   })
 }

@@ -25,8 +25,8 @@ expect must_keep_clear(boat_at(0, 0, :e), boat_at(500, 100, :e)) == :clear_aster
 
 test "when nothing separates the boats, the one that was keeping clear goes on" {
   boats = each(
-    Pair { red: boat_at(0, 0, :n), blue: boat_at(500, 0, :n) },     // both tacking
-    Pair { red: boat_at(0, 0, :e), blue: boat_at(200, 0, :e) },     // overlapped and exactly in line
+    Pair { red: boat_at(0, 0, :n), blue: boat_at(500, 0, :n) },  // both tacking
+    Pair { red: boat_at(0, 0, :e), blue: boat_at(200, 0, :e) },  // overlapped and exactly in line
     Pair { red: boat_at(0, 500, :ne), blue: boat_at(0, 0, :sse) },  // each astern of the other
   )
   was = each(Color.all)

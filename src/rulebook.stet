@@ -1,31 +1,32 @@
 // The game's rules, as the players read them.
 import json { Json }
 
-pub table Rule | number: Int | title: Str {
-  tacking | 1 | "While tacking"
-  opposite_tacks | 2 | "On opposite tacks"
-  mark_room | 3 | "Room at the mark"
-  overlapped | 4 | "On the same tack, overlapped"
-  clear_astern | 5 | "On the same tack, not overlapped"
-  level | 6 | "When nothing separates the boats"
-  time_to_respond | 7 | "Time to respond"
-  changing_course | 8 | "Changing course"
-  touching_mark | 9 | "Touching the mark"
-  penalties | 10 | "Fouls and penalties"
-  finishing | 11 | "Finishing"
+pub table Rule    | number: Int | title: Str {
+  tacking         | 1           | "While tacking"
+  opposite_tacks  | 2           | "On opposite tacks"
+  mark_room       | 3           | "Room at the mark"
+  overlapped      | 4           | "On the same tack, overlapped"
+  clear_astern    | 5           | "On the same tack, not overlapped"
+  level           | 6           | "When nothing separates the boats"
+  time_to_respond | 7           | "Time to respond"
+  changing_course | 8           | "Changing course"
+  touching_mark   | 9           | "Touching the mark"
+  penalties       | 10          | "Fouls and penalties"
+  finishing       | 11          | "Finishing"
 }
+
 pub Rule is Json
 
 pub table wording(rule: Rule) -> Str {
-  :tacking => "A boat that is tacking keeps clear of one that isn't. She is tacking from when she reaches or passes head to wind until she is close-hauled."
-  :opposite_tacks => "A boat on port tack keeps clear of one on starboard tack. Her tack is the side that the wind comes over."
-  :mark_room => "A boat keeps clear of one on the same tack that has mark-room. It goes to the boat that reaches the zone first, or to the inside boat if they are overlapped on the same tack at that moment. She loses it by tacking or by leaving the zone."
-  :overlapped => "The windward boat keeps clear of the leeward boat. Boats overlap when neither is clear astern of the other."
-  :clear_astern => "A boat that is clear astern keeps clear of the boat ahead. She is clear astern when her whole hull is behind a line drawn across the other's stern."
-  :level => "If both boats are tacking, or no rule above separates them, the boat that was keeping clear goes on keeping clear."
+  :tacking         => "A boat that is tacking keeps clear of one that isn't. She is tacking from when she reaches or passes head to wind until she is close-hauled."
+  :opposite_tacks  => "A boat on port tack keeps clear of one on starboard tack. Her tack is the side that the wind comes over."
+  :mark_room       => "A boat keeps clear of one on the same tack that has mark-room. It goes to the boat that reaches the zone first, or to the inside boat if they are overlapped on the same tack at that moment. She loses it by tacking or by leaving the zone."
+  :overlapped      => "The windward boat keeps clear of the leeward boat. Boats overlap when neither is clear astern of the other."
+  :clear_astern    => "A boat that is clear astern keeps clear of the boat ahead. She is clear astern when her whole hull is behind a line drawn across the other's stern."
+  :level           => "If both boats are tacking, or no rule above separates them, the boat that was keeping clear goes on keeping clear."
   :time_to_respond => "A boat that gains right of way must leave the other time to respond. Until the end of that round, and for the first 2 seconds of the next, a foul is hers. This doesn't protect a boat that gave right of way away by her own turn, or one that turns into her in that next round."
   :changing_course => "A boat that has had right of way since the round began must not turn into the other. If they would have been clear had she held her heading all round, the foul is hers, unless she has mark-room."
-  :touching_mark => "A boat is penalized each time that her middle comes within 1.5 m of the mark."
-  :penalties => "The umpire looks once a second. There is one foul each time that the boats' middles come within 4 m. It is the fault of the boat that had to keep clear, under the first of rules 1 to 6 that applies, unless rule 7 or 8 says otherwise. Each penalty is 8 seconds at half power."
-  :finishing => "A boat finishes when she has left the mark to port, is back at or past the starting line, and has served her penalties. The first to finish wins. If both finish in the same second, the one further past the line wins. A race is drawn if they are level, or if nobody finishes in 40 rounds."
+  :touching_mark   => "A boat is penalized each time that her middle comes within 1.5 m of the mark."
+  :penalties       => "The umpire looks once a second. There is one foul each time that the boats' middles come within 4 m. It is the fault of the boat that had to keep clear, under the first of rules 1 to 6 that applies, unless rule 7 or 8 says otherwise. Each penalty is 8 seconds at half power."
+  :finishing       => "A boat finishes when she has left the mark to port, is back at or past the starting line, and has served her penalties. The first to finish wins. If both finish in the same second, the one further past the line wins. A race is drawn if they are level, or if nobody finishes in 40 rounds."
 }

@@ -48,7 +48,9 @@ pub State is saved_state.Stored {
     State { races } = after  // A new table won't compile until it's listed here.
 
     only_players = races.all_changes(before.races, (_, was, now) => {
-      was?.boat_of(tx.user_id) is not none or now?.boat_of(tx.user_id) is not none
+      is_entering =
+        (was is none or was?.status() == :waiting) and now?.boat_of(tx.user_id) is not none
+      is_entering or was?.boat_of(tx.user_id) is not none
     })
 
     tx.guard_rule("only its players can change a race", only_players)

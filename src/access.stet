@@ -1,0 +1,29 @@
+// Who may do what. Handlers find a race only through these functions.
+import error
+import ./duel { Duel }
+import ./pair { Color }
+import ./state { State }
+
+// Returns the race and the member's boat in it. Someone else's race gets 404, as if it didn't
+// exist.
+pub fn own_race(state: State, member_id: Str, id: Str) -> (Duel, Color) {
+  claim if succeeds { result.0.seats.of(result.1).is_held_by(member_id) }
+
+  race = error.found(state.races.get(id))
+  (race, error.found(race.boat_of(member_id)))
+}
+
+// Until its second boat is taken, a race is open to anyone who has been given its id.
+pub fn race_to_join(state: State, member_id: Str, id: Str) -> Duel {
+  claim if succeeds {
+    result.open_boat() is not none and result.boat_of(member_id) is none
+  }
+
+  race = error.found(state.races.get(id))
+  if race.boat_of(member_id) is not none {
+    fail error.conflict("You're already in this race.", code: "already_in")
+  }
+
+  if race.open_boat() is none { fail error.not_found() }
+  race
+}

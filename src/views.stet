@@ -1,0 +1,92 @@
+// What players are sent. These types are apart from the stored ones, so that a new stored field
+// isn't sent by accident.
+import json { Json }
+import ./boat { Tack }
+import ./course
+import ./duel { Duel, Status }
+import ./geometry { Heading }
+import ./pair { Color, Pair }
+import ./race { Scene }
+import ./reasoning
+import ./right_of_way { are_overlapped }
+
+data BoatView is Json {
+  x: Int,
+  y: Int,
+  heading: Heading,
+  speed: Int,
+  tack: Tack,
+  is_tacking: Bool,
+  is_in_zone: Bool,
+  is_in_shadow: Bool,
+  has_rounded: Bool,
+  penalty_seconds: Int,
+}
+
+fn boat_view(scene: Scene, color: Color) -> BoatView {
+  boat = scene.boats.of(color)
+  BoatView {
+    x: boat.at.x,
+    y: boat.at.y,
+    heading: boat.heading,
+    speed: boat.speed,
+    tack: boat.tack,
+    is_tacking: boat.is_tacking,
+    is_in_zone: course.is_in_zone(boat),
+    is_in_shadow: scene.is_in_shadow(color),
+    has_rounded: scene.has_rounded(color),
+    penalty_seconds: scene.penalty_seconds.of(color),
+  }
+}
+
+data ZoneView { first: Color?, mark_room: Color? }
+ZoneView is Json { writes_null = true }
+
+data DutyView { boat: Color, rule: Int, reasoning: Text, time_to_respond_until: Int? }
+DutyView is Json { writes_null = true }
+
+data SceneView {
+  second: Int,
+  boats: Pair<BoatView>,
+  distance: Int,
+  are_overlapped: Bool,
+  zone: ZoneView?,
+  keep_clear: DutyView,
+}
+
+SceneView is Json { writes_null = true }
+
+fn scene_view(scene: Scene) -> SceneView {
+  rights = scene.rights
+  SceneView {
+    second: scene.second,
+    boats: Pair.by(color => boat_view(scene, color)),
+    distance: scene.boats.red.at.distance_to(scene.boats.blue.at),
+    are_overlapped: are_overlapped(scene.boats),
+    zone: rights.zone.map(zone => ZoneView { first: zone.first, mark_room: zone.mark_room }),
+    keep_clear: DutyView {
+      boat: rights.duty.boat,
+      rule: rights.duty.rule.number,
+      reasoning: reasoning.for_duty(scene),
+      time_to_respond_until: if rights.is_time_to_respond(scene.second) {
+        rights.response_ends()
+      } else {
+        none
+      },
+    },
+  }
+}
+
+pub data RaceView { id: Text, you: Color, players: Pair<Text?>, status: Status, now: SceneView }
+pub RaceView is Json { writes_null = true }
+
+// The race as the player of `you` may see it.
+pub fn race_view(id: Str, race: Duel, you: Color) -> RaceView {
+  RaceView {
+    id,
+    you,
+    players: Pair.by(color => race.seats.of(color).name()),
+    status: race.status(),
+    now: scene_view(race.scene),
+  }
+}
