@@ -2,7 +2,8 @@
 import json { Json }
 import server/store
 import ./pair { Color, Pair }
-import ./race { Scene }
+import ./race { Finish, Move, Scene, sail_round }
+import ./umpire { round_of }
 
 pub data Player { id: Text, name: Text }
 
@@ -17,10 +18,28 @@ pub fn Seat.name(self) -> Text? {
   if self is :taken(player) { player.name } else { none }
 }
 
+pub type Ending = finished | dead_heat | out_of_time
+pub Ending is Json
+
+pub data Outcome { winner: Color?, by: Ending }
+
+fn outcome_of(finish: Finish) -> Outcome {
+  match finish {
+    :won(winner) => Outcome { winner, by: :finished }
+    :dead_heat => Outcome { winner: none, by: :dead_heat }
+    :out_of_time => Outcome { winner: none, by: :out_of_time }
+  }
+}
+
+// The first move to arrive in a round, which waits for the second.
+data Sealed { boat: Color, move: Move }
+
 pub type Duel {
   pub readonly created: Moment,
   pub readonly seats: Pair<Seat>,
   pub readonly scene: Scene,
+  pub readonly outcome: Outcome? = none,
+  sealed: Sealed? = none,
 }
 
 pub Duel is store.Row, Equal
@@ -32,10 +51,11 @@ pub fn Duel.new(host: Player, boat: Color, now: Moment) -> Duel {
 
 pub fn Duel.open_boat(self) -> Color? { @seats.only(seat => seat is :open) }
 
-pub type Status = waiting | racing
+pub type Status = waiting | racing | over
 pub Status is Json
 
 pub fn Duel.status(self) -> Status {
+  if @outcome is not none { return :over }
   if @open_boat() is none { :racing } else { :waiting }
 }
 
@@ -53,6 +73,52 @@ pub fn Duel.boat_of(self, member_id: Str) -> Color? {
   claim if result is some(boat) { @seats.of(boat).is_held_by(member_id) }
 
   @seats.only(seat => seat.is_held_by(member_id))
+}
+
+pub fn Duel.rounds_sailed(self) -> Int { round_of(@scene.second) }
+
+pub fn Duel.has_moved(self, boat: Color) -> Bool { @sealed?.boat == boat }
+
+// Only this boat's own player may be shown the result.
+pub fn Duel.sealed_move(self, boat: Color) -> Move? {
+  if @has_moved(boat) { @sealed?.move } else { none }
+}
+
+// A round that has been sailed. It doesn't record which move came first.
+pub data Round { moves: Pair<Move>, seconds: List<Scene> }
+
+pub type Refusal = not_started | over | wrong_round | already_moved
+
+// Seals `boat`'s move for round `number`. If it's the second move, this sails the round and returns
+// it. Sending the sealed move again changes nothing.
+pub fn Duel.submit(edit self, boat: Color, number: Int, move: Move) -> Round? {
+  @check_racing()
+  if number != @rounds_sailed() + 1 { fail Refusal.wrong_round }
+
+  first = @sealed else {
+    @sealed = Sealed { boat, move }
+    return none
+  }
+
+  if first.boat == boat {
+    if first.move != move { fail Refusal.already_moved }
+    return none
+  }
+
+  moves = Pair.by(color => if color == boat { move } else { first.move })
+  seconds = sail_round(@scene, moves)
+  @scene = seconds[seconds.size - 1]
+  @outcome = @scene.finish().map(outcome_of)
+  @sealed = none
+  Round { moves, seconds }
+}
+
+fn Duel.check_racing(self) {
+  match @status() {
+    :waiting => fail Refusal.not_started
+    :racing => {}
+    :over => fail Refusal.over
+  }
 }
 
 pub fn Duel.leave(edit self, boat: Color) { @seats.of(boat) = :vacated }

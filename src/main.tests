@@ -1,8 +1,12 @@
 // These tests run the real server on a simulated network, disk and clock.
+import json
 import tasks
 import server/access_test { Customer }
 import server/request_search
-import server/scenarios { TestClient, anonymous, as_user, day, kill, start, stored_rows, wait }
+import server/scenarios {
+  Reply, TestClient, anonymous, as_user, day, kill, start, stored_rows, wait,
+}
+import ./fixtures { moves }
 
 fn with_server(scenario: fn()) { scenarios.run(main, scenario) }
 
@@ -85,20 +89,107 @@ test "a race is kept until both players have left it" with scenarios {
   with_server(() => {
     (ann, bo) = (sign_up("ann"), sign_up("bo"))
     path = start_race(ann, bo)
+    for player in [ann, bo] { _ = steer(player, path, 1, "....") }
     expect ann.delete(each(path, "/me")).status() == 204
     wait(1m)
     expect bo.get(path).json_at("players") == `{"red":null,"blue":"bo"}`
     expect sign_up("cy").post("{path}/join", "").status() == 404
 
+    expect stored_rows("races").size == 1 and stored_rows("rounds").size == 1
     expect bo.delete(path).status() == 204
-    expect stored_rows("races").is_empty()
+    expect stored_rows("races").is_empty() and stored_rows("rounds").is_empty()
+  })
+}
+
+// Sends a move that's written as in `fixtures.moves`.
+fn steer(player: TestClient, path: Str, round: Int, script: Str) -> Reply {
+  player.put("{path}/rounds/{round}/move", json.object().put("helm", moves(script)[0]).finish())
+}
+
+test "a round is sailed once both have moved, and a penalty cites its rule and positions"
+    with scenarios {
+  with_server(() => {
+    (ann, bo) = (sign_up("ann"), sign_up("bo"))
+    path = start_race(ann, bo)
+    sealed = steer(ann, path, 1, "....")
+    expect sealed.json_at("round") == "null" and sealed.text_at("race.your_move.0") == "straight"
+    expect bo.get(path).json_at("opponent_has_moved") == "true"
+    expect bo.get("{path}/rounds/1").status() == 404
+    expect steer(bo, path, 1, "....").int_at("round.penalties.size") == 0
+
+    _ = steer(bo, path, 2, "....")
+    sailed = steer(ann, path, 2, "....")
+    expect sailed.int_at("race.rounds_sailed") == 2 and sailed.int_at("round.seconds.size") == 4
+    expect sailed.int_at("race.now.boats.red.penalty_seconds") == 6
+    expect sailed.int_at("round.penalties.size") == 1
+    expect sailed.json_at("round.penalties.0").starts_with(
+      `{"boat":"red","rule":2,"rule_title":"On opposite tacks","second":6,`
+        + `"positions":{"red":{"x":-138,"y":762},"blue":{"x":138,"y":762}},"reasoning":"At second 6`
+    )
+    expect bo.get("{path}/rounds/2").body == sailed.json_at("round")
+  })
+}
+
+test "a move is refused unless it's whole, first, and for the round being played" with scenarios {
+  with_server(() => {
+    (ann, bo) = (sign_up("ann"), sign_up("bo"))
+    path = "/races/{ann.post("/races", `{"boat":"red"}`).text_at("id")}"
+    expect steer(ann, path, 1, "....").text_at("error") == "not_started"
+    _ = bo.post("{path}/join", "")
+
+    for helm in [
+      `[]`,
+      `["left"]`,
+      `["left","left","left","left","left"]`,
+      `["left","left","left","fly"]`,
+    ] {
+      expect ann.put("{path}/rounds/1/move", "\{\"helm\":{helm}}").status() == 400
+    }
+
+    for round in [-1, 0, 2] {
+      expect steer(ann, path, round, "....").text_at("error") == "wrong_round"
+    }
+
+    for _ in 0..2 {
+      expect steer(ann, path, 1, "...l").json_at("round") == "null"
+    }
+
+    expect steer(ann, path, 1, "....").text_at("error") == "already_moved"
+
+    // A late repeat gets the round, and isn't taken for the next move.
+    expect steer(bo, path, 1, "....").text_at("round.moves.red.3") == "left"
+    repeat = steer(ann, path, 1, "...l")
+    expect repeat.int_at("round.round") == 1 and repeat.json_at("race.your_move") == "null"
+    expect steer(ann, path, 1, "....").text_at("error") == "wrong_round"
+  })
+}
+
+test "a whole race, in which Red ducks, rounds first and wins" with scenarios {
+  with_server(() => {
+    (ann, bo) = (sign_up("ann"), sign_up("bo"))
+    path = start_race(ann, bo)
+    red = "..R. ..L. .... .... .... .... ..LL .... .... .... .... ..L. LL.. .... .... .... .... .... .... ....".words()
+      .list()
+    blue = ".... .... .... .... .... RR.. .... .... eeee eeee .... .... .... LL.. L..L ..L. .... .... .... ....".words()
+      .list()
+    for at in 0..red.size {
+      expect steer(ann, path, at + 1, red[at]).status() == 200
+      expect steer(bo, path, at + 1, blue[at]).int_at("round.penalties.size") == 0
+    }
+
+    expect bo.get(path).json_at("result") == `{"winner":"red","by":"finished"}`
+    expect steer(bo, path, red.size + 1, "....").text_at("error") == "race_over"
   })
 }
 
 // A customer is two players who are racing each other.
 fn set_up_customer(name: Str) -> Customer {
   (owner, spare, rival) = (sign_up(name), log_in(name), sign_up("{name}-rival"))
-  _ = start_race(owner, rival)
+  path = start_race(owner, rival)
+  for at, script in ["....", "llll", "rrrr", "LLLL", "RRRR", "eeee"] {
+    _ = steer(if at % 2 == 0 { owner } else { rival }, path, at / 2 + 1, script)
+  }
+
   Customer { people: [owner, rival], leavers: [(spare, spare.new_request("POST", "/logout", ""))] }
 }
 

@@ -5,10 +5,11 @@ import json { Json }
 import server/http { Created, Reply, Request, Response, SignedIn }
 import server/verbs { Verbs }
 import ./access
-import ./duel { Duel, Player }
+import ./duel { Duel, Player, Refusal }
 import ./pair { Color }
+import ./race { Move }
 import ./state { database }
-import ./views { RaceView, race_view }
+import ./views { RaceView, RoundView, race_view, round_view }
 
 pub fn add_routes(edit router: http.Router<Text>) {
   router.read("GET /races", list)
@@ -16,6 +17,8 @@ pub fn add_routes(edit router: http.Router<Text>) {
   router.read("GET /races/:id", show)
   router.write("DELETE /races/:id", leave)
   router.write("POST /races/:id/join", join)
+  router.write("PUT /races/:id/rounds/:number/move", submit_move)
+  router.read("GET /races/:id/rounds/:number", show_round)
 }
 
 fn player_for(caller: SignedIn<Text>) -> Player {
@@ -75,5 +78,51 @@ fn leave(caller: SignedIn<Text>, request: Request, id: Str) -> Response {
     _ = access.own_race(state, tx.user_id, id)
     state.leave_race(id, tx.user_id)
     http.empty(204)
+  })
+}
+
+fn error_for(refusal: Refusal) -> error.Error {
+  match refusal {
+    :not_started => error.conflict("Nobody has joined this race yet.", code: "not_started")
+    :over => error.conflict("This race is over.", code: "race_over")
+    :wrong_round => error.conflict("That round isn't the one being played.", code: "wrong_round")
+    :already_moved => error.conflict("Your move for this round is sealed.", code: "already_moved")
+  }
+}
+
+data NewMove is Json { helm: Move }
+
+// `round` is none until both players have moved.
+data MoveReply { race: RaceView, round: RoundView? }
+MoveReply is Json { writes_null = true }
+
+fn submit_move(
+  caller: SignedIn<Text>,
+  request: Request,
+  id: Str,
+  number: Int,
+  new: NewMove,
+) -> Response {
+  database.write(request, caller, (state, tx) => {
+    (found, boat) = access.own_race(state, tx.user_id, id)
+    var race = found
+
+    // A client that lost the reply may send its move again after the round has been sailed.
+    is_repeat = state.rounds.get((id, number))?.moves.of(boat) == new.helm
+    if not is_repeat {
+      sailed = race.submit(boat, number, new.helm) catch refusal { fail error_for(refusal) }
+      if sailed is some(round) { state.rounds.insert((id, number), round) }
+      state.races.put(id, race)
+    }
+
+    report = state.rounds.get((id, number)).map(round => round_view(number, round))
+    http.json_of(200, MoveReply { race: race_view(id, race, boat), round: report })
+  })
+}
+
+fn show_round(caller: SignedIn<Text>, request: Request, id: Str, number: Int) -> RoundView {
+  database.read(request, state => {
+    _ = access.own_race(state, caller.id, id)
+    round_view(number, error.found(state.rounds.get((id, number))))
   })
 }

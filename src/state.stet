@@ -2,7 +2,7 @@
 // synced to a log on disk before its response is sent.
 import server/saved_state { Tx }
 import server/store
-import ./duel { Duel }
+import ./duel { Duel, Round }
 import ./pair { Color }
 
 const max_races = 500
@@ -18,7 +18,11 @@ pub RaceIndexes is store.Indexes<Text, Duel> {
   }
 }
 
-pub type State { pub races: store.Table<Text, Duel, store.InMemory, RaceIndexes> = store.Table() }
+pub type State {
+  pub races: store.Table<Text, Duel, store.InMemory, RaceIndexes> = store.Table(),
+  pub rounds: store.Table<(Text, Int), Round> = store.Table(),  // by race and number
+}
+
 pub State is store.Tables
 
 pub const database = saved_state.Database<State>.new()
@@ -31,12 +35,17 @@ fn State.race_count(self, member_id: Str) -> Int {
 pub fn State.leave_race(edit self, id: Str, member_id: Str) {
   var race = @races.get(id) else panic("the caller has found this race")
   race.leave(race.boat_of(member_id) else panic("the caller has found the member in it"))
-  if race.is_deserted() { @races.remove(id) } else { @races.put(id, race) }
+  if race.is_deserted() {
+    @races.remove(id)
+    _ = @rounds.remove_range(:under(id))
+  } else {
+    @races.put(id, race)
+  }
 }
 
 // The library calls this as the member who was removed.
 pub fn State.remove_member(edit self, edit tx: Tx, _member_id: Str) {
-  State { races: _ } = self  // A new table won't compile until it's listed here.
+  State { races: _, rounds: _ } = self  // A new table won't compile until it's listed here.
   for id in @races.all_by(it => it.player).under(tx.user_id).keys() { @leave_race(id, tx.user_id) }
 }
 
@@ -45,7 +54,7 @@ pub State is saved_state.Stored {
 
   // This runs after every change, whichever route made it. If a rule is broken, nothing is saved.
   fn rules(before: State, after: State, edit tx: Tx) {
-    State { races } = after  // A new table won't compile until it's listed here.
+    State { races, rounds } = after  // A new table won't compile until it's listed here.
 
     only_players = races.all_changes(before.races, (_, was, now) => {
       is_entering =
@@ -54,6 +63,16 @@ pub State is saved_state.Stored {
     })
 
     tx.guard_rule("only its players can change a race", only_players)
+
+    rounds_are_final =
+      rounds.all_changes(before.rounds, ((id, _), was, _) => was is none or not races.has(id))
+    tx.guard_rule("a round is never rewritten, and is kept as long as its race", rounds_are_final)
+
+    results_are_final = races.all_changes(before.races, (_, was, now) => {
+      was?.outcome is none or now is none or now?.outcome == was?.outcome
+    })
+
+    tx.guard_rule("a result is never rewritten", results_are_final)
 
     count = after.race_count(tx.user_id)
     tx.guard_rule(

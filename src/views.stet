@@ -3,10 +3,10 @@
 import json { Json }
 import ./boat { Tack }
 import ./course
-import ./duel { Duel, Status }
-import ./geometry { Heading }
+import ./duel { Duel, Ending, Round, Status }
+import ./geometry { Heading, Point }
 import ./pair { Color, Pair }
-import ./race { Scene }
+import ./race { Move, Penalty, Scene }
 import ./reasoning
 import ./right_of_way { are_overlapped }
 
@@ -77,7 +77,60 @@ fn scene_view(scene: Scene) -> SceneView {
   }
 }
 
-pub data RaceView { id: Text, you: Color, players: Pair<Text?>, status: Status, now: SceneView }
+data PenaltyView is Json {
+  boat: Color,
+  rule: Int,
+  rule_title: Text,
+  second: Int,
+  positions: Pair<Point>,
+  reasoning: Text,
+}
+
+fn penalty_view(scene: Scene, penalty: Penalty) -> PenaltyView {
+  PenaltyView {
+    boat: penalty.boat,
+    rule: penalty.rule.number,
+    rule_title: penalty.rule.title,
+    second: penalty.second,
+    positions: Pair.by(color => penalty.boats.of(color).at),
+    reasoning: reasoning.for_penalty(scene, penalty),
+  }
+}
+
+pub data RoundView is Json {
+  round: Int,
+  moves: Pair<Move>,
+  penalties: List<PenaltyView>,
+  seconds: List<SceneView>,
+}
+
+// Both players are sent the same report of a round.
+pub fn round_view(number: Int, round: Round) -> RoundView {
+  RoundView {
+    round: number,
+    moves: round.moves,
+    penalties: round.seconds.flat_map(
+      scene => scene.penalties().map(penalty => penalty_view(scene, penalty))
+    ),
+    seconds: round.seconds.map(scene_view),
+  }
+}
+
+data ResultView { winner: Color?, by: Ending }
+ResultView is Json { writes_null = true }
+
+pub data RaceView {
+  id: Text,
+  you: Color,
+  players: Pair<Text?>,
+  status: Status,
+  result: ResultView?,
+  rounds_sailed: Int,
+  your_move: Move?,
+  opponent_has_moved: Bool,
+  now: SceneView,
+}
+
 pub RaceView is Json { writes_null = true }
 
 // The race as the player of `you` may see it.
@@ -87,6 +140,10 @@ pub fn race_view(id: Str, race: Duel, you: Color) -> RaceView {
     you,
     players: Pair.by(color => race.seats.of(color).name()),
     status: race.status(),
+    result: race.outcome.map(outcome => ResultView { winner: outcome.winner, by: outcome.by }),
+    rounds_sailed: race.rounds_sailed(),
+    your_move: race.sealed_move(you),
+    opponent_has_moved: race.has_moved(you.other()),
     now: scene_view(race.scene),
   }
 }
