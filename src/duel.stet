@@ -18,7 +18,7 @@ pub fn Seat.name(self) -> Text? {
   if self is :taken(player) { player.name } else { none }
 }
 
-pub type Ending = finished | dead_heat | out_of_time
+pub type Ending = finished | dead_heat | out_of_time | retirement | no_move
 pub Ending is Json
 
 pub data Outcome { winner: Color?, by: Ending }
@@ -32,7 +32,10 @@ fn outcome_of(finish: Finish) -> Outcome {
 }
 
 // The first move to arrive in a round, which waits for the second.
-data Sealed { boat: Color, move: Move }
+data Sealed { boat: Color, move: Move, at: Moment }
+
+// How long a player has to answer a sealed move, before their opponent may claim the race.
+const time_to_move = 24h * 7
 
 pub type Duel {
   pub readonly created: Moment,
@@ -87,16 +90,16 @@ pub fn Duel.sealed_move(self, boat: Color) -> Move? {
 // A round that has been sailed. It doesn't record which move came first.
 pub data Round { moves: Pair<Move>, seconds: List<Scene> }
 
-pub type Refusal = not_started | over | wrong_round | already_moved
+pub type Refusal = not_started | over | wrong_round | already_moved | not_overdue
 
 // Seals `boat`'s move for round `number`. If it's the second move, this sails the round and returns
 // it. Sending the sealed move again changes nothing.
-pub fn Duel.submit(edit self, boat: Color, number: Int, move: Move) -> Round? {
+pub fn Duel.submit(edit self, boat: Color, number: Int, move: Move, now: Moment) -> Round? {
   @check_racing()
   if number != @rounds_sailed() + 1 { fail Refusal.wrong_round }
 
   first = @sealed else {
-    @sealed = Sealed { boat, move }
+    @sealed = Sealed { boat, move, at: now }
     return none
   }
 
@@ -121,7 +124,32 @@ fn Duel.check_racing(self) {
   }
 }
 
-pub fn Duel.leave(edit self, boat: Color) { @seats.of(boat) = :vacated }
+// A move that's still sealed is dropped, and never shown.
+fn Duel.award(edit self, winner: Color, by: Ending) {
+  @outcome = Outcome { winner, by }
+  @sealed = none
+}
+
+pub fn Duel.retire(edit self, boat: Color) {
+  @check_racing()
+  @award(boat.other(), :retirement)
+}
+
+// When the player who has moved may claim the race, if the other still hasn't.
+pub fn Duel.claimable_at(self) -> Moment? { (try @sealed).at + time_to_move }
+
+pub fn Duel.claim_win(edit self, boat: Color, now: Moment) {
+  @check_racing()
+  is_overdue = @claimable_at() is some(deadline) and now >= deadline
+  if not (@has_moved(boat) and is_overdue) { fail Refusal.not_overdue }
+  @award(boat, :no_move)
+}
+
+// Leaving a race that's under way retires from it.
+pub fn Duel.leave(edit self, boat: Color) {
+  if @status() is :racing { @award(boat.other(), :retirement) }
+  @seats.of(boat) = :vacated
+}
 
 pub fn Duel.is_deserted(self) -> Bool {
   @seats.red is not :taken(_) and @seats.blue is not :taken(_)

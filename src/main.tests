@@ -4,7 +4,7 @@ import tasks
 import server/access_test { Customer }
 import server/request_search
 import server/scenarios {
-  Reply, TestClient, anonymous, as_user, day, kill, start, stored_rows, wait,
+  Call, Reply, TestClient, anonymous, as_user, day, kill, move_clock, start, stored_rows, wait,
 }
 import ./fixtures { moves }
 
@@ -93,6 +93,7 @@ test "a race is kept until both players have left it" with scenarios {
     expect ann.delete(each(path, "/me")).status() == 204
     wait(1m)
     expect bo.get(path).json_at("players") == `{"red":null,"blue":"bo"}`
+    expect bo.get(path).json_at("result") == `{"winner":"blue","by":"retirement"}`
     expect sign_up("cy").post("{path}/join", "").status() == 404
 
     expect stored_rows("races").size == 1 and stored_rows("rounds").size == 1
@@ -101,9 +102,14 @@ test "a race is kept until both players have left it" with scenarios {
   })
 }
 
-// Sends a move that's written as in `fixtures.moves`.
+// The move is written as in `fixtures.moves`.
+fn move_call(player: TestClient, path: Str, round: Int, script: Str) -> Call {
+  body = json.object().put("helm", moves(script)[0]).finish()
+  player.new_request("PUT", "{path}/rounds/{round}/move", body)
+}
+
 fn steer(player: TestClient, path: Str, round: Int, script: Str) -> Reply {
-  player.put("{path}/rounds/{round}/move", json.object().put("helm", moves(script)[0]).finish())
+  move_call(player, path, round, script).send()
 }
 
 test "a round is sailed once both have moved, and a penalty cites its rule and positions"
@@ -182,9 +188,61 @@ test "a whole race, in which Red ducks, rounds first and wins" with scenarios {
   })
 }
 
-// A customer is two players who are racing each other.
+test "retiring gives the race to the other boat, for good" with scenarios {
+  with_server(() => {
+    (ann, bo) = (sign_up("ann"), sign_up("bo"))
+    path = start_race(ann, bo)
+    _ = steer(ann, path, 1, "....")
+    expect bo.post("{path}/retire", "").text_at("status") == "over"
+    expect ann.post("{path}/retire", "").text_at("error") == "race_over"
+    expect steer(bo, path, 1, "....").text_at("error") == "race_over"
+
+    expect ann.delete(path).status() == 204
+    expect bo.get(path).json_at("result") == `{"winner":"red","by":"retirement"}`
+  })
+}
+
+test "a player who has waited a week for a move may claim the race" with scenarios {
+  with_server(() => {
+    (ann, bo) = (sign_up("ann"), sign_up("bo"))
+    path = start_race(ann, bo)
+    wait(day)
+    _ = steer(ann, path, 1, "....")
+    expect bo.get(path).is_time_near("claimable_at", day * 7)
+
+    wait(day * 7 - 1m)
+    expect ann.post("{path}/claim", "").text_at("error") == "not_overdue"
+    wait(1m)
+    expect bo.post("{path}/claim", "").text_at("error") == "not_overdue"
+    expect ann.post("{path}/claim", "").json_at("result") == `{"winner":"red","by":"no_move"}`
+  })
+}
+
+test "when a late move and a claim arrive together, only one counts" with scenarios {
+  with_server(() => {
+    (ann, bo) = (sign_up("ann"), sign_up("bo"))
+    path = start_race(ann, bo)
+    _ = steer(ann, path, 1, "....")
+    wait(day * 8)
+
+    calls = [ann.new_request("POST", "{path}/claim", ""), move_call(bo, path, 1, "....")]
+    statuses = simulate(only: [], () => tasks.map_index(2, i => calls[i].send().status()))
+    expect statuses.sorted() == [200, 409]
+    expect ann.get(path).text_at("status") == if statuses[0] == 200 { "over" } else { "racing" }
+  })
+}
+
+// A customer is two players who are racing each other, and have another race that can be claimed.
 fn set_up_customer(name: Str) -> Customer {
-  (owner, spare, rival) = (sign_up(name), log_in(name), sign_up("{name}-rival"))
+  (earlier, rival) = (sign_up(name), sign_up("{name}-rival"))
+  _ = steer(earlier, start_race(earlier, rival), 1, "....")
+  move_clock(day * 7)
+
+  // An old session needs its password for this, which the test can't make up.
+  _ = sign_up("{name}-gone")
+    .call("DELETE", "/me", json.object().put("password", "{name}-gone password").finish())
+
+  (owner, spare) = (log_in(name), log_in(name))
   path = start_race(owner, rival)
   for at, script in ["....", "llll", "rrrr", "LLLL", "RRRR", "eeee"] {
     _ = steer(if at % 2 == 0 { owner } else { rival }, path, at / 2 + 1, script)
@@ -203,6 +261,7 @@ test "each route keeps customers apart" with scenarios {
 // This sends thousands of generated requests, and fails if one breaks a rule in state.stet, causes
 // a panic or gets a 500.
 test "no sequence of requests breaks a rule" (seed: request_search.Seed) with scenarios {
+  set_time_limit(5m)
   request_search.run(with_server, seed, set_up_customer)
 }
 

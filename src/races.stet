@@ -19,6 +19,8 @@ pub fn add_routes(edit router: http.Router<Text>) {
   router.write("POST /races/:id/join", join)
   router.write("PUT /races/:id/rounds/:number/move", submit_move)
   router.read("GET /races/:id/rounds/:number", show_round)
+  router.write("POST /races/:id/retire", retire)
+  router.write("POST /races/:id/claim", claim_win)
 }
 
 fn player_for(caller: SignedIn<Text>) -> Player {
@@ -87,6 +89,7 @@ fn error_for(refusal: Refusal) -> error.Error {
     :over => error.conflict("This race is over.", code: "race_over")
     :wrong_round => error.conflict("That round isn't the one being played.", code: "wrong_round")
     :already_moved => error.conflict("Your move for this round is sealed.", code: "already_moved")
+    :not_overdue => error.conflict("Your opponent's move isn't overdue.", code: "not_overdue")
   }
 }
 
@@ -110,7 +113,7 @@ fn submit_move(
     // A client that lost the reply may send its move again after the round has been sailed.
     is_repeat = state.rounds.get((id, number))?.moves.of(boat) == new.helm
     if not is_repeat {
-      sailed = race.submit(boat, number, new.helm) catch refusal { fail error_for(refusal) }
+      sailed = race.submit(boat, number, new.helm, tx.now) catch refusal { fail error_for(refusal) }
       if sailed is some(round) { state.rounds.insert((id, number), round) }
       state.races.put(id, race)
     }
@@ -125,4 +128,28 @@ fn show_round(caller: SignedIn<Text>, request: Request, id: Str, number: Int) ->
     _ = access.own_race(state, caller.id, id)
     round_view(number, error.found(state.rounds.get((id, number))))
   })
+}
+
+// Makes one change to the caller's own race, and replies with the race.
+fn change_race(
+  caller: SignedIn<Text>,
+  request: Request,
+  id: Str,
+  change: fn(edit Duel, Color, Moment) fails Refusal,
+) -> Response {
+  database.write(request, caller, (state, tx) => {
+    (found, boat) = access.own_race(state, tx.user_id, id)
+    var race = found
+    change(edit race, boat, tx.now) catch refusal { fail error_for(refusal) }
+    state.races.put(id, race)
+    http.json_of(200, race_view(id, race, boat))
+  })
+}
+
+fn retire(caller: SignedIn<Text>, request: Request, id: Str) -> Response {
+  change_race(caller, request, id, (race, boat, _) => race.retire(boat))
+}
+
+fn claim_win(caller: SignedIn<Text>, request: Request, id: Str) -> Response {
+  change_race(caller, request, id, (race, boat, now) => race.claim_win(boat, now))
 }

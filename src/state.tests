@@ -24,8 +24,11 @@ fn add_drawn_race(edit state: State) {
   _ = race.join(Player { id: "di", name: "di" })
   drift: Move = [:ease; 4]
   for number in 1..=40 {
-    _ = race.submit(:red, number, drift)
-    state.rounds.put(("over", number), race.submit(:blue, number, drift) else panic("both moved"))
+    _ = race.submit(:red, number, drift, Moment.epoch())
+    state.rounds.put(
+      ("over", number),
+      race.submit(:blue, number, drift, Moment.epoch()) else panic("both moved"),
+    )
   }
 
   state.races.put("over", race)

@@ -128,6 +128,7 @@ pub data RaceView {
   rounds_sailed: Int,
   your_move: Move?,
   opponent_has_moved: Bool,
+  claimable_at: Moment?,
   now: SceneView,
 }
 
@@ -144,6 +145,7 @@ pub fn race_view(id: Str, race: Duel, you: Color) -> RaceView {
     rounds_sailed: race.rounds_sailed(),
     your_move: race.sealed_move(you),
     opponent_has_moved: race.has_moved(you.other()),
+    claimable_at: race.claimable_at(),
     now: scene_view(race.scene),
   }
 }
