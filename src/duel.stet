@@ -95,6 +95,18 @@ pub type Refusal = not_started | over | wrong_round | already_moved | not_overdu
 // Seals `boat`'s move for round `number`. If it's the second move, this sails the round and returns
 // it. Sending the sealed move again changes nothing.
 pub fn Duel.submit(edit self, boat: Color, number: Int, move: Move, now: Moment) -> Round? {
+  // A sealed move is never replaced, and is the one that's sailed.
+  claim if fails { self == old self }
+  claim every color: Color {
+    if (old self).sealed_move(color) is some(sealed) and succeeds {
+      if result is some(round) {
+        round.moves.of(color) == sealed
+      } else {
+        @sealed_move(color) == sealed
+      }
+    }
+  }
+
   @check_racing()
   if number != @rounds_sailed() + 1 { fail Refusal.wrong_round }
 
@@ -153,4 +165,31 @@ pub fn Duel.leave(edit self, boat: Color) {
 
 pub fn Duel.is_deserted(self) -> Bool {
   @seats.red is not :taken(_) and @seats.blue is not :taken(_)
+}
+
+// Take two races with the boats in the same places, whoever is sailing them. Send both the same
+// moves, in opposite orders and at any times. They get the same round, and the same result.
+pub fn ignores_names_and_order(
+  edit one: Duel,
+  edit other: Duel,
+  moves: Pair<Move>,
+  times: [Moment; 4],
+) -> Bool {
+  claim succeeds and result
+
+  are_ready = one.status() is :racing
+    and one.sealed is none
+    and other.status() is :racing
+    and other.sealed is none
+  if not are_ready or one.scene != other.scene { return true }
+
+  number = one.rounds_sailed() + 1
+  _ = one.submit(:red, number, moves.red, times[0])
+  red_first = one.submit(:blue, number, moves.blue, times[1])
+  _ = other.submit(:blue, number, moves.blue, times[2])
+  blue_first = other.submit(:red, number, moves.red, times[3])
+  red_first is not none
+    and red_first == blue_first
+    and one.scene == other.scene
+    and one.outcome == other.outcome
 }

@@ -10,8 +10,13 @@ import server/http
 import server/members
 import server/saved_state
 import ./accounts
+import ./duel
 import ./races
 import ./state { database }
+import ./views
+
+// Only the view of a race reads a sealed move, and that's proved to hide the opponent's.
+claim never uses duel.Duel.sealed_move except [views.race_view]
 
 fn add_routes(edit router: http.Router<Text>) {
   accounts.add_routes(edit router)

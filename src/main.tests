@@ -6,6 +6,7 @@ import server/request_search
 import server/scenarios {
   Call, Reply, TestClient, anonymous, as_user, day, kill, move_clock, start, stored_rows, wait,
 }
+import server/two_worlds
 import ./fixtures { moves }
 
 fn with_server(scenario: fn()) { scenarios.run(main, scenario) }
@@ -229,6 +230,64 @@ test "when a late move and a claim arrive together, only one counts" with scenar
     statuses = simulate(only: [], () => tasks.map_index(2, i => calls[i].send().status()))
     expect statuses.sorted() == [200, 409]
     expect ann.get(path).text_at("status") == if statuses[0] == 200 { "over" } else { "racing" }
+  })
+}
+
+test "swapping names and the order of moves changes no report" with scenarios {
+  with_server(() => {
+    (ann, bo) = (sign_up("ann"), sign_up("bo"))
+    (one, other) = (start_race(ann, bo), start_race(bo, ann))
+    for at, (red, blue) in [("..R.", "...."), ("....", "L..."), ("LL..", "RR..")] {
+      _ = steer(ann, one, at + 1, red)
+      red_first = steer(bo, one, at + 1, blue)
+      _ = steer(ann, other, at + 1, blue)
+      expect steer(bo, other, at + 1, red).json_at("round") == red_first.json_at("round")
+    }
+
+    expect ann.get("{one}/rounds/2").int_at("penalties.0.rule") == 8
+  })
+}
+
+test "Bo can't tell which move Ann has sealed, unless he moves" with scenarios {
+  set_time_limit(2m)
+  two_worlds.run(
+    with_server,
+    worlds => {
+      (ann, bo) = (sign_up("ann"), sign_up("bo"))
+      path = start_race(ann, bo)
+      _ = worlds.secretly_either(
+        owner: ann,
+        outsiders: [bo, anonymous()],
+        () => steer(ann, path, 1, "LL.."),
+        () => steer(ann, path, 1, "..R."),
+      )
+      expect bo.post("{path}/claim", "").status() == 409
+      worlds.also_get(["{path}/rounds/1"])
+    },
+    except: ["PUT /races/:id/rounds/:number/move"],
+  )
+}
+
+// This runs many times, with a crash, a power loss or a bad disk at each write in turn.
+test "whatever fails as both move at once, no move is lost and the round is sailed once"
+    with scenarios {
+  with_server(() => {
+    (players, scripts) = ([sign_up("ann"), sign_up("bo")], ["l...", "r..."])
+    path = start_race(players[0], players[1])
+    replies = simulate(() => tasks.map_index(2, i => steer(players[i], path, 1, scripts[i])))
+
+    // A player who got no answer sends the move again.
+    for i, reply in replies {
+      if reply.end is not :status(200) {
+        expect steer(players[i], path, 1, scripts[i]).status() == 200
+      }
+    }
+
+    race = players[0].get(path)
+    expect race.int_at("now.second") == 4 and race.json_at("your_move") == "null"
+    expect race.json_at("opponent_has_moved") == "false"
+    round = players[0].get("{path}/rounds/1")
+    expect round.text_at("moves.red.0") == "left" and round.text_at("moves.blue.0") == "right"
   })
 }
 

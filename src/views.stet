@@ -149,3 +149,21 @@ pub fn race_view(id: Str, race: Duel, you: Color) -> RaceView {
     now: scene_view(race.scene),
   }
 }
+
+// Whichever move `boat` seals, her opponent is shown the same race.
+pub fn hides_a_sealed_move(
+  id: Str,
+  race: Duel,
+  boat: Color,
+  moves: [Move; 2],
+  now: Moment,
+) -> Bool {
+  claim succeeds and result
+
+  if race.status() is not :racing or race.has_moved(:red) or race.has_moved(:blue) { return true }
+
+  var one = race, other = race
+  _ = one.submit(boat, race.rounds_sailed() + 1, moves[0], now)
+  _ = other.submit(boat, race.rounds_sailed() + 1, moves[1], now)
+  race_view(id, one, boat.other()) == race_view(id, other, boat.other())
+}
