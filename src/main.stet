@@ -11,6 +11,7 @@ import server/members
 import server/saved_state
 import ./accounts
 import ./duel
+import ./guide
 import ./races
 import ./state { database }
 import ./views
@@ -20,6 +21,7 @@ claim never uses duel.Duel.sealed_move except [views.race_view]
 
 fn add_routes(edit router: http.Router<Text>) {
   accounts.add_routes(edit router)
+  guide.add_routes(edit router)
   races.add_routes(edit router)
   router.health("/healthz", () => true)
 }

@@ -32,6 +32,17 @@ test "a race is created once for each idempotency key, even across a crash" with
   })
 }
 
+test "anyone can read the rulebook, and find a rule by its number" with scenarios {
+  with_server(() => {
+    guide = anonymous().get("/rulebook")
+    expect guide.int_at("rules.size") == 11
+    for at in 0..11 { expect guide.int_at("rules.{at}.number") == at + 1 }
+    expect guide.text_at("rules.6.title") == "Time to respond"
+    expect guide.json_at("course.mark") == `{"x":0,"y":5000}`
+    expect guide.json_at("headings.2") == `{"heading":"ne","top_speed":180}`
+  })
+}
+
 // Starts a race between these two, and returns its path.
 fn start_race(red: TestClient, blue: TestClient) -> Text {
   path = "/races/{red.post("/races", `{"boat":"red"}`).text_at("id")}"
