@@ -324,8 +324,11 @@ fn set_up_customer(name: Str) -> Customer {
 test "each route keeps customers apart" with scenarios {
   set_time_limit(5m)
 
-  // A race that's waiting is meant to be open to whoever has its id.
-  access_test.run(with_server, set_up_customer, [:shared_input("POST /races/:id/join", "id")])
+  // A race that's waiting is meant to be open to whoever has its id, and the rulebook is public.
+  access_test.run(with_server, set_up_customer, [
+    :shared_input("POST /races/:id/join", "id"),
+    :shared("/rulebook"),
+  ])
 }
 
 // This sends thousands of generated requests, and fails if one breaks a rule in state.stet, causes

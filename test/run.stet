@@ -8,7 +8,8 @@ import web
 
 data Login is Json { name: Text, password: Text }
 data Joined is Json { token: Text }
-data Race is Json { id: Text }
+data Ending { by: Text }
+data Race is Json { id: Text, rounds_sailed: Int, result: Ending? }
 
 // Starts the server, and waits until it says that it's ready.
 fn start() -> exec.Child {
@@ -19,13 +20,41 @@ fn start() -> exec.Child {
   server
 }
 
+fn sign_up(url: Url, name: Str) -> web.Client {
+  guest = web.Client { site: web.site(url) }
+  login = Login { name, password: "a long password" }
+  token = guest.post_json<Joined>("/join", json.encode(login)).token
+  web.Client { site: web.site(url), auth: web.bearer_from_secret(copy token, url) }
+}
+
+fn drift(player: web.Client, id: Str, round: Int) {
+  body = `{"helm":["ease","ease","ease","ease"]}`
+  _ = player.request("/races/{id}/rounds/{round}/move", web.Request {
+    method: "PUT",
+    body: :json(body),
+  })
+}
+
+// Sails the longest race that there can be, and kills the server while a move is sealed.
 fn main() {
   url = settings.url("URL") else panic("URL isn't set")
-  var api = web.Client { site: web.site(url) }, server = start()
-  login = Login { name: "ann", password: "a long password" }
-  token = api.post_json<Joined>("/join", json.encode(login)).token
-  api.auth = web.bearer_from_secret(copy token, url)
-  _ = api.post_json<Race>("/races", `{"boat":"red"}`)
+  var server = start()
+  (ann, bo) = (sign_up(url, "ann"), sign_up(url, "bo"))
+  id = ann.post_json<Race>("/races", `{"boat":"red"}`).id
+  _ = bo.request("/races/{id}/join", web.Request { method: "POST" })
+
+  for round in 1..=40 {
+    drift(ann, id, round)
+    if round == 20 {
+      _ = exec.stop(server, :kill, 0s)
+      server = start()
+    }
+
+    drift(bo, id, round)
+  }
+
+  race = ann.get_json<Race>("/races/{id}")
+  if race.rounds_sailed != 40 or race.result?.by != "out_of_time" { panic("a move was lost") }
 
   // On Windows, :term is a kill.
   stopped = exec.stop(server, :term, 10s)
