@@ -42,7 +42,7 @@ pub proof fn every_penalty_cites_a_rule_and_positions(before: Scene, helms: Pair
 pub proof fn a_boat_serves_just_the_cited_penalties(before: Scene, helms: Pair<Helm>, boat: Color) {
   claim before.next(helms).penalty_seconds.of(boat)
     == max(before.penalty_seconds.of(boat) - 1, 0)
-      + 8 * before.next(helms).penalties().count(penalty => penalty.boat == boat)
+      + 12 * before.next(helms).penalties().count(penalty => penalty.boat == boat)
 }
 
 pub proof fn each_meeting_is_one_foul(before: Scene, helms: Pair<Helm>) {

@@ -138,7 +138,7 @@ test "a round is sailed once both have moved, and a penalty cites its rule and p
     _ = steer(bo, path, 2, "....")
     sailed = steer(ann, path, 2, "....")
     expect sailed.int_at("race.rounds_sailed") == 2 and sailed.int_at("round.seconds.size") == 4
-    expect sailed.int_at("race.now.boats.red.penalty_seconds") == 6
+    expect sailed.int_at("race.now.boats.red.penalty_seconds") == 10
     expect sailed.int_at("round.penalties.size") == 1
     expect sailed.json_at("round.penalties.0").starts_with(
       `{"boat":"red","rule":2,"rule_title":"On opposite tacks","second":6,`

@@ -10,7 +10,7 @@ import ./rulebook { Rule }
 import ./umpire { Foul, Rights, are_too_close, round_of, round_seconds }
 
 pub const max_rounds = 40
-pub const seconds_per_penalty = 8
+pub const seconds_per_penalty = 12
 pub const penalty_power = 50
 pub const shadow_power = 75
 

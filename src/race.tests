@@ -49,18 +49,25 @@ test "a boat that runs into one that has slowed ahead of her" {
     == [(1, :blue, :clear_astern)]
 }
 
-test "a penalty is eight seconds at half power" {
-  seconds = sailed(Scene.starting(), ".... .... .... ....", ".... .... .... ....")
+test "a penalty is twelve seconds at half power" {
+  seconds = sailed(Scene.starting(), ".... ".repeat(5), ".... ".repeat(5))
   expect seconds.map(scene => scene.penalty_seconds.red)[4..]
-    == [0, 8, 7, 6, 5, 4, 3, 2, 1, 0, 0, 0]
+    == [0, 12, 11, 10, 9, 8, 7, 6, 5, 4, 3, 2, 1, 0, 0, 0]
   expect seconds.map(scene => scene.boats.red.speed)[5..]
-    == [180, 135, 112, 101, 95, 92, 91, 90, 90, 135, 157]
+    == [180, 135, 112, 101, 95, 92, 91, 90, 90, 90, 90, 90, 90, 135, 157]
+}
+
+test "fouling doesn't pay, even against a wide duck" {
+  steady = ".... ".repeat(6)
+  fouled = last_of(sailed(Scene.starting(), steady, steady))
+  ducked = last_of(sailed(Scene.starting(), "..R. ..L. .... .... .... ....", steady))
+  expect ducked.boats.red.at.y > fouled.boats.red.at.y + 200
 }
 
 test "touching the mark is one penalty, however long it lasts" {
   seconds = sailed(under_way(boat_at(300, mark.y + 50, :w), boat_at(0, 0, :nw)), "e.e.", "....")
   expect seconds.map(scene => scene.hit_mark.red) == [false, true, false, false]
-  expect seconds[1].penalty_seconds.red == 8
+  expect seconds[1].penalty_seconds.red == 12
 }
 
 test "a boat astern on the run takes the leader's wind, and catches up" {

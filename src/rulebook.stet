@@ -27,6 +27,6 @@ pub table wording(rule: Rule) -> Str {
   :time_to_respond => "A boat that gains right of way must leave the other time to respond. Until the end of that round, and for the first 2 seconds of the next, a foul is hers. This doesn't protect a boat that gave right of way away by her own turn, or one that turns into her in that next round."
   :changing_course => "A boat that has had right of way since the round began must not turn into the other. If they would have been clear had she held her heading all round, the foul is hers, unless she has mark-room."
   :touching_mark   => "A boat is penalized each time that her middle comes within 1.5 m of the mark."
-  :penalties       => "The umpire looks once a second. There is one foul each time that the boats' middles come within 4 m. It is the fault of the boat that had to keep clear, under the first of rules 1 to 6 that applies, unless rule 7 or 8 says otherwise. Each penalty is 8 seconds at half power."
+  :penalties       => "The umpire looks once a second. There is one foul each time that the boats' middles come within 4 m. It is the fault of the boat that had to keep clear, under the first of rules 1 to 6 that applies, unless rule 7 or 8 says otherwise. Each penalty is 12 seconds at half power."
   :finishing       => "A boat finishes when she has left the mark to port, is back at or past the starting line, and has served her penalties. The first to finish wins. If both finish in the same second, the one further past the line wins. A race is drawn if they are level, or if nobody finishes in 40 rounds."
 }
