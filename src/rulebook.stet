@@ -20,7 +20,7 @@ pub Rule is Json
 pub table wording(rule: Rule) -> Str {
   :tacking         => "A boat that is tacking keeps clear of one that isn't. She is tacking from when she reaches or passes head to wind until she is close-hauled."
   :opposite_tacks  => "A boat on port tack keeps clear of one on starboard tack. Her tack is the side that the wind comes over."
-  :mark_room       => "A boat keeps clear of one on the same tack that has mark-room. It goes to the boat that reaches the zone first, or to the inside boat if they are overlapped on the same tack at that moment. She loses it by tacking or by leaving the zone."
+  :mark_room       => "A boat keeps clear of one on the same tack that has mark-room. It goes to the boat that reaches the zone first, or to the inside boat, on the left, if they are overlapped on the same tack at that moment. If they arrive together on the same tack with no overlap, it goes to the one ahead. She loses it by tacking or by leaving the zone, and it is decided afresh once the zone has been empty."
   :overlapped      => "The windward boat keeps clear of the leeward boat. Boats overlap when neither is clear astern of the other."
   :clear_astern    => "A boat that is clear astern keeps clear of the boat ahead. She is clear astern when her whole hull is behind a line drawn across the other's stern."
   :level           => "If both boats are tacking, or no rule above separates them, the boat that was keeping clear goes on keeping clear."
