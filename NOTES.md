@@ -20,3 +20,18 @@
    right of way all along and held her course.
 6. Only the two of us can see or steer our race, and a round or a result is never rewritten.
 7. Nobody wins on the water without rounding the mark and serving every penalty.
+
+## Other rules that a player would notice
+The sailing rules are in src/rulebook.stet, which `GET /rulebook` serves.
+- Boats don't bump. After a foul they sail on through each other, and there's no new foul until
+  they've been 4 m apart.
+- A boat that's forced onto the mark is still penalized for touching it.
+- The finishing line has no ends, and the wind never shifts.
+- A boat that's serving a penalty isn't slowed further by a wind shadow. Penalties add up.
+- A player can see that their opponent has moved, and when, but not how.
+- A move that's still sealed when a race is given up is never shown.
+- A move that's over a week late still counts, if the race hasn't been claimed. A race in which
+  neither player has moved stays open.
+- Nobody can sail both boats from one account, and a boat whose player has left isn't offered again.
+- Deleting an account leaves all of its races. The opponent keeps each one, without the name.
+- A member is in at most 500 races, finished or not. Deleting one makes room.
