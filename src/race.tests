@@ -44,6 +44,33 @@ test "a boat that tacks under the other's bow can't claim time to respond" {
   expect fouls(start, ".RR.", "....") == [(3, :red, :opposite_tacks)]
 }
 
+test "a boat that tacks in the other's face and then eases has still left no time" {
+  expect fouls(Scene.starting(), ".... LLle", "L.r. ....") == [(8, :red, :time_to_respond)]
+}
+
+test "time to respond runs into the next round, whenever right of way comes back" {
+  (red, blue) = each((".... LL.e e...", "L.r. .... ...."), (".L.. LLle ....", "L... .... ...."))
+  expect fouls(Scene.starting(), red, blue) == [(9, :red, :time_to_respond)]
+}
+
+test "a boat whose own time has ended has to leave time" {
+  expect fouls(Scene.starting(), ".... LLl. .e.e", "L.r. .... ....")
+    == [(12, :blue, :time_to_respond)]
+}
+
+test "a boat that turned as she lost right of way isn't protected" {
+  expect fouls(Scene.starting(), "...e LL.e", ".L.. .r..") == [(8, :blue, :time_to_respond)]
+}
+
+test "a foul against a protected boat keeps its rule, if it was the other's anyway" {
+  expect fouls(Scene.starting(), ".... ....", "..R. L..R") == [(8, :blue, :tacking)]
+}
+
+test "losing right of way again doesn't put a boat's time behind the other's" {
+  expect fouls(Scene.starting(), ".... LLLe ....", "L.r. ..e. ....")
+    == [(9, :red, :time_to_respond)]
+}
+
 test "a boat that runs into one that has slowed ahead of her" {
   expect fouls(under_way(boat_at(0, 0, :e), boat_at(-500, 0, :e)), "e...", "....")
     == [(1, :blue, :clear_astern)]
