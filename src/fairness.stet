@@ -108,3 +108,51 @@ pub fn spares_a_steady_boat(start: Scene, boat: Color, later: [Pair<Helm>]) -> B
 
   true
 }
+
+// Suppose that `boat` begins a round with right of way, owes no time to respond, and doesn't turn.
+// No foul in that round is hers, whoever has right of way by then.
+pub fn spares_a_steady_boat_all_round(start: Scene, boat: Color, later: [Pair<Helm>]) -> Bool {
+  claim result
+
+  if start.second % 4 != 0 or start.rights.duty.boat == boat { return true }
+  if start.rights.is_time_to_respond(start.second + 1) { return true }
+
+  var scene = start
+  for helms in later {
+    if scene.second == start.second + 4 or helms.of(boat).points != 0 { break }
+
+    scene = scene.next(helms)
+    if scene.foul?.boat == boat { return false }
+  }
+
+  true
+}
+
+// Sail any race from the start, and suppose that `boat` loses right of way at second `lost_at`.
+// Until her time ends or she turns, no foul is hers, however often right of way changes hands. The
+// one exception is while the other boat, who hasn't turned either, has an earlier time running.
+pub fn spares_a_protected_boat(race: [Pair<Helm>], boat: Color, lost_at: Int) -> Bool {
+  claim result
+
+  if lost_at < 1 { return true }
+
+  var scene = Scene.starting(), earlier_time_ends = 0
+  for helms in race {
+    was_keeping_clear = scene.rights.duty.boat
+    scene = scene.next(helms)
+    has_lost = Pair.by(color => scene.rights.duty.boat == color and was_keeping_clear != color)
+
+    if scene.second < lost_at and has_lost.of(boat.other()) {
+      earlier_time_ends = scene.second.ceil_div(4) * 4 + 2
+    }
+
+    if helms.of(boat.other()).points != 0 { earlier_time_ends = 0 }
+    if scene.second < lost_at { continue }
+
+    if scene.second == lost_at and not has_lost.of(boat) { break }
+    if scene.second > lost_at.ceil_div(4) * 4 + 2 or helms.of(boat).points != 0 { break }
+    if scene.second > earlier_time_ends and scene.foul?.boat == boat { return false }
+  }
+
+  true
+}

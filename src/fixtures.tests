@@ -3,7 +3,7 @@ import random
 import ./boat { Boat, Helm }
 import ./course { mark }
 import ./geometry { Heading, Point }
-import ./pair { Pair }
+import ./pair { Color, Pair }
 import ./race { Move, Scene, sail_round }
 import ./umpire { Rights }
 
@@ -64,4 +64,45 @@ pub fn random_encounters() -> List<Scene> {
 
 fn random_boat(edit rng: random.Rng) -> Boat {
   boat_at(rng.below(2_000) - 1_000, mark.y + rng.below(2_000) - 1_500, Heading.all[rng.below(16)])
+}
+
+// One second of an encounter. `protected` is who is protected in it, and since which second.
+pub data Judged { scene: Scene, protected: (Color, Int)? }
+
+// Every second of 6,000 encounters in which the boats start near each other and seldom turn, so
+// that right of way often changes hands while a time to respond is running.
+pub fn close_quarters() -> List<Judged> {
+  var rng = random.new(2), judged = List<Judged>()
+  for _ in 0..6_000 {
+    red = random_boat(edit rng)
+    (east, north) = (rng.below(1_400) - 700, rng.below(1_400) - 700)
+    blue = boat_at(red.at.x + east, red.at.y + north, red.heading.turned(rng.below(5) - 2))
+    var seconds: List<Scene> = [under_way(red, blue)], steering = List<Pair<Helm>>()
+    for at in 0..16 {
+      steering.push(Pair { red: mostly_steady(edit rng), blue: mostly_steady(edit rng) })
+      seconds.push(seconds[at].next(steering[at]))
+      judged.push(Judged { scene: seconds[at + 1], protected: protected_by(seconds, steering) })
+    }
+  }
+
+  judged
+}
+
+fn mostly_steady(edit rng: random.Rng) -> Helm {
+  if rng.below(4) == 0 { Helm.all[rng.below(6)] } else { [Helm.straight, :ease][rng.below(2)] }
+}
+
+// A slow model of protection, which looks back over the whole race. `seconds` begins with second 0,
+// and `steering` with second 1.
+fn protected_by(seconds: [Scene], steering: [Pair<Helm>]) -> (Color, Int)? {
+  now = steering.size
+  for lost_at in 1..=now {
+    boat = seconds[lost_at].rights.duty.boat
+    has_lost = seconds[lost_at - 1].rights.duty.boat != boat
+    is_running = now <= lost_at.ceil_div(4) * 4 + 2
+    is_steady = steering[lost_at - 1..].all(helms => helms.of(boat) is :straight | :ease)
+    if has_lost and is_running and is_steady { return (boat, lost_at) }
+  }
+
+  none
 }

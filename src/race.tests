@@ -1,5 +1,5 @@
 import ./boat { hull_length }
-import ./fixtures { boat_at, random_encounters, sailed, under_way }
+import ./fixtures { boat_at, close_quarters, random_encounters, sailed, under_way }
 import ./geometry { Heading }
 import ./umpire { foul_distance }
 
@@ -129,6 +129,23 @@ test "a boat can't finish without rounding, or with a penalty to serve" {
 test "a race that nobody finishes is drawn after 40 rounds" {
   seconds = sailed(Scene.starting(), "eeee ".repeat(40), "eeee ".repeat(40))
   expect seconds[158].finish() is none and seconds[159].finish() == :out_of_time
+}
+
+test "a protected boat's foul is the other's under rule 7, and protection changes no other ruling" {
+  var moved = 0
+  for judged in close_quarters() {
+    scene = judged.scene
+    foul = scene.foul else continue
+    usual = scene.rights.blame(scene.second, scene.boats, scene.unturned)
+    if judged.protected is some((boat, _)) and usual.boat == boat {
+      expect foul == Foul { boat: boat.other(), rule: :time_to_respond }
+      moved += 1
+    } else {
+      expect foul == usual
+    }
+  }
+
+  expect moved > 50
 }
 
 // Whether `boat` has a move that avoids a foul of her own, if the other holds her course.
