@@ -69,11 +69,11 @@ fn random_boat(edit rng: random.Rng) -> Boat {
 // One second of an encounter. `protected` is who is protected in it, and since which second.
 pub data Judged { scene: Scene, protected: (Color, Int)? }
 
-// Every second of 6,000 encounters in which the boats start near each other and seldom turn, so
-// that right of way often changes hands while a time to respond is running.
+// Every second of 6,000 encounters in which the boats start near each other and seldom turn, and
+// right of way changes hands at least twice.
 pub fn close_quarters() -> List<Judged> {
   var rng = random.new(2), judged = List<Judged>()
-  for _ in 0..6_000 {
+  while judged.size < 6_000 * 16 {
     red = random_boat(edit rng)
     (east, north) = (rng.below(1_400) - 700, rng.below(1_400) - 700)
     blue = boat_at(red.at.x + east, red.at.y + north, red.heading.turned(rng.below(5) - 2))
@@ -81,7 +81,11 @@ pub fn close_quarters() -> List<Judged> {
     for at in 0..16 {
       steering.push(Pair { red: mostly_steady(edit rng), blue: mostly_steady(edit rng) })
       seconds.push(seconds[at].next(steering[at]))
-      judged.push(Judged { scene: seconds[at + 1], protected: protected_by(seconds, steering) })
+    }
+
+    if seconds[1..].count(scene => scene.rights.since == scene.second) < 2 { continue }
+    for now in 1..=16 {
+      judged.push(Judged { scene: seconds[now], protected: protected_by(seconds, steering[..now]) })
     }
   }
 
@@ -89,7 +93,7 @@ pub fn close_quarters() -> List<Judged> {
 }
 
 fn mostly_steady(edit rng: random.Rng) -> Helm {
-  if rng.below(4) == 0 { Helm.all[rng.below(6)] } else { [Helm.straight, :ease][rng.below(2)] }
+  if rng.below(6) == 0 { Helm.all[rng.below(6)] } else { [Helm.straight, :ease][rng.below(2)] }
 }
 
 // A slow model of protection, which looks back over the whole race. `seconds` begins with second 0,

@@ -5,6 +5,7 @@ import ./boat { Boat, Helm }
 import ./course { is_touching_mark, line_y, mark, rounding_in, starting_boats }
 import ./geometry { Point }
 import ./pair { Color, Pair }
+import ./protection { Protection }
 import ./right_of_way { Duty, Zone, are_overlapped, duty_for, zone_after }
 import ./rulebook { Rule }
 import ./umpire { Foul, Rights, are_too_close, round_of, round_seconds }
@@ -25,6 +26,7 @@ pub data Scene {
   roundings: Pair<Int>,
   penalty_seconds: Pair<Int>,  // still to be served
   rights: Rights,
+  protection: Protection = Protection {},
   foul: Foul?,
   hit_mark: Pair<Bool>,
 }
@@ -64,9 +66,15 @@ pub fn Scene.next(self, helms: Pair<Helm>) -> Scene {
   is_new_round = round_of(second) > round_of(@second)
   unturned = @sail(if is_new_round { @boats } else { @unturned }, straight)
   rights = @rights.after(second, @boats, boats, if_straight: @sail(@boats, straight))
+  protection = @protection.after(second, rights, helms)
 
   have_met = are_too_close(boats.red, boats.blue) and not are_too_close(@boats.red, @boats.blue)
-  foul: Foul? = if have_met { rights.blame(second, boats, unturned) } else { none }
+  foul: Foul? = if have_met {
+    protection.overrule(rights.blame(second, boats, unturned))
+  } else {
+    none
+  }
+
   hit_mark =
     Pair.by(color => is_touching_mark(boats.of(color)) and not is_touching_mark(@boats.of(color)))
 
@@ -79,7 +87,7 @@ pub fn Scene.next(self, helms: Pair<Helm>) -> Scene {
 
   roundings =
     Pair.by(color => @roundings.of(color) + rounding_in(@boats.of(color).at, boats.of(color).at))
-  Scene { second, boats, unturned, roundings, penalty_seconds, rights, foul, hit_mark }
+  Scene { second, boats, unturned, roundings, penalty_seconds, rights, protection, foul, hit_mark }
 }
 
 // `boat` broke `rule` at `second`, when the boats were as in `boats`.

@@ -3,6 +3,7 @@ import ./course { mark }
 import ./geometry { Point }
 import ./pair { Color }
 import ./race { Penalty, Scene }
+import ./umpire { response_end }
 
 type Meters = Decimal(2)
 
@@ -60,6 +61,11 @@ fn why_at_fault(scene: Scene, penalty: Penalty) -> Text {
   since = scene.rights.since
   if penalty.rule is :changing_course {
     return "But {offender} turned into her. {if_unturned(scene, penalty.boat)}"
+  }
+
+  if penalty.rule is :time_to_respond and penalty.boat == scene.rights.duty.boat {
+    gained = scene.protection.since(penalty.boat.other()) else panic("the other boat is protected")
+    return "{offender} gained right of way at second {gained}, and had to leave {other} until second {response_end(gained)} to respond, even though {other} has it back."
   }
 
   ends = scene.rights.response_ends() else {

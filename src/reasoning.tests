@@ -1,4 +1,4 @@
-import ./fixtures { boat_at, random_encounters, sailed, under_way }
+import ./fixtures { boat_at, close_quarters, random_encounters, sailed, under_way }
 
 // The reasoning for the only penalty that these scripts lead to.
 fn reason(start: Scene, red: Str, blue: Str) -> Text {
@@ -38,6 +38,28 @@ test "time to respond that wasn't left, that ran out, and that was used to ram" 
   )
   expect blue_tacks(1_550, ".... R...")
     .contains("She had until second 6 to respond, but turned into Blue.")
+}
+
+test "time to respond that ran on after right of way came back" {
+  expect reason(Scene.starting(), ".... LLle", "L.r. ....")
+    == "At second 8 Red was at (-7.24, 7.90) and Blue at (-6.02, 4.41), 3.69 m apart. "
+      + "Red has to keep clear under rule 4: they are overlapped on the same tack and she is to windward. "
+      + "Red gained right of way at second 6, and had to leave Blue until second 10 to respond, "
+      + "even though Blue has it back. Red broke rule 7."
+}
+
+test "a foul that protection moves is explained by the time that began first" {
+  for judged in close_quarters() {
+    scene = judged.scene
+    for penalty in scene.penalties() {
+      if penalty.rule is not :time_to_respond or penalty.boat != scene.rights.duty.boat { continue }
+      (other, since) = judged.protected else panic("only protection moves a foul")
+      expect for_penalty(scene, penalty).contains(
+        "{name(penalty.boat)} gained right of way at second {since}, and had to leave {name(other)} "
+          + "until second {since.ceil_div(4) * 4 + 2} to respond"
+      )
+    }
+  }
 }
 
 test "right of way that was given away" {

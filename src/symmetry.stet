@@ -30,6 +30,7 @@ fn Scene.swapped(self) -> Scene {
     roundings: swapped(@roundings),
     penalty_seconds: swapped(@penalty_seconds),
     rights: swapped_rights(@rights),
+    protection: Protection { lost_at: swapped(@protection.lost_at) },
     foul: if @foul is some(foul) { swapped_foul(foul) } else { none },
     hit_mark: swapped(@hit_mark),
   }

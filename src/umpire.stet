@@ -43,10 +43,13 @@ pub fn Rights.after(
   Rights { duty, zone, since: second, was_gained: would_keep_clear == duty.boat }
 }
 
-// The last second of the time to respond, if any was owed. A move is sealed for a whole round, so
-// the first chance to respond is in the next one.
+// The last second of a time to respond that began at `since`. A move is sealed for a whole round,
+// so the first chance to respond is in the next one.
+pub fn response_end(since: Int) -> Int { round_of(since) * round_seconds + response_seconds }
+
+// The end of the time to respond that the latest change of right of way began, if it began one.
 pub fn Rights.response_ends(self) -> Int? {
-  if @was_gained { round_of(@since) * round_seconds + response_seconds } else { none }
+  if @was_gained { response_end(@since) } else { none }
 }
 
 pub fn Rights.is_time_to_respond(self, second: Int) -> Bool {
@@ -56,8 +59,8 @@ pub fn Rights.is_time_to_respond(self, second: Int) -> Bool {
 // `boat` broke `rule`.
 pub data Foul { boat: Color, rule: Rule }
 
-// Says whose fault it is that the boats are too close. `unturned` is where each would be had she
-// not turned in this round.
+// Says whose fault it is that the boats are too close, unless that boat is protected. `unturned` is
+// where each would be had she not turned in this round.
 pub fn Rights.blame(self, second: Int, boats: Pair<Boat>, unturned: Pair<Boat>) -> Foul {
   (give_way, stand_on) = (@duty.boat, @duty.boat.other())
 

@@ -1,0 +1,37 @@
+// A boat's time to respond runs to its end, even if right of way comes back to her meanwhile. She's
+// protected while it runs, unless she has turned in the second in which she lost right of way, or
+// since.
+import ./boat { Helm }
+import ./pair { Color, Pair }
+import ./umpire { Foul, Rights, response_end }
+
+// For each boat, the second at which each of her running times began. She can have several, since
+// right of way may change hands again, and a later time may outlast an earlier one.
+pub data Protection { lost_at: Pair<List<Int>> = Pair { red: [], blue: [] } }
+
+// Returns the protection at `second`, given that second's `rights` and `helms`.
+pub fn Protection.after(self, second: Int, rights: Rights, helms: Pair<Helm>) -> Protection {
+  lost_at = Pair.by(color => {
+    if helms.of(color).points != 0 { return List<Int>() }
+
+    var running = @lost_at.of(color).filter(since => second <= response_end(since))
+    if rights.duty.boat == color and rights.since == second { running.push(second) }
+    running
+  })
+
+  Protection { lost_at }
+}
+
+// When the earliest of this boat's running times began.
+pub fn Protection.since(self, boat: Color) -> Int? { @lost_at.of(boat).min() }
+
+// If both boats have a running time, only the one whose time began first is protected.
+pub fn Protection.covers(self, boat: Color) -> Bool {
+  hers = @since(boat) else return false
+  not (@since(boat.other()) is some(others) and others <= hers)
+}
+
+// A foul that would be a protected boat's is the other's.
+pub fn Protection.overrule(self, foul: Foul) -> Foul {
+  if @covers(foul.boat) { Foul { boat: foul.boat.other(), rule: :time_to_respond } } else { foul }
+}
