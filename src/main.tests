@@ -38,6 +38,7 @@ test "anyone can read the rulebook, and find a rule by its number" with scenario
     expect guide.int_at("rules.size") == 11
     for at in 0..11 { expect guide.int_at("rules.{at}.number") == at + 1 }
     expect guide.text_at("rules.6.title") == "Time to respond"
+    expect guide.text_at("rules.6.text").contains("even if right of way comes back to her")
     expect guide.json_at("course.mark") == `{"x":0,"y":5000}`
     expect guide.json_at("headings.2") == `{"heading":"ne","top_speed":180}`
   })
@@ -145,6 +146,31 @@ test "a round is sailed once both have moved, and a penalty cites its rule and p
         + `"positions":{"red":{"x":-138,"y":762},"blue":{"x":138,"y":762}},"reasoning":"At second 6`
     )
     expect bo.get("{path}/rounds/2").body == sailed.json_at("round")
+  })
+}
+
+test "a protected boat keeps her time to respond, and the other is shown none" with scenarios {
+  with_server(() => {
+    (ann, bo) = (sign_up("ann"), sign_up("bo"))
+    path = start_race(ann, bo)
+    for at, (red, blue) in [("....", "L.r."), ("LLle", "....")] {
+      _ = steer(ann, path, at + 1, red)
+      _ = steer(bo, path, at + 1, blue)
+    }
+
+    round = bo.get("{path}/rounds/2")
+    expect round.int_at("penalties.size") == 1
+    expect round.json_at("penalties.0").starts_with(
+      `{"boat":"red","rule":7,"rule_title":"Time to respond","second":8,`
+        + `"positions":{"red":{"x":-724,"y":790},"blue":{"x":-602,"y":441}}`
+    )
+
+    expect round.text_at("seconds.1.keep_clear.boat") == "blue"
+    expect round.int_at("seconds.1.keep_clear.time_to_respond_until") == 10
+    expect round.text_at("seconds.3.keep_clear.boat") == "red"
+    expect round.int_at("seconds.3.keep_clear.rule") == 4
+    expect round.json_at("seconds.3.keep_clear.time_to_respond_until") == "null"
+    expect ann.get(path).json_at("now") == round.json_at("seconds.3")
   })
 }
 

@@ -106,6 +106,13 @@ fn Scene.penalty(self, boat: Color, rule: Rule) -> Penalty {
   Penalty { boat, rule, second: @second, boats: @boats }
 }
 
+// The last second of the time to respond that the boat keeping clear can claim, if she has any.
+pub fn Scene.time_to_respond_until(self) -> Int? {
+  is_owed =
+    @rights.is_time_to_respond(@second) and not @protection.covers(@rights.duty.boat.other())
+  if is_owed { @rights.response_ends() } else { none }
+}
+
 pub fn Scene.has_rounded(self, color: Color) -> Bool { @roundings.of(color) >= 1 }
 
 fn Scene.has_finished(self, color: Color) -> Bool {

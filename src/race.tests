@@ -148,6 +148,16 @@ test "a protected boat's foul is the other's under rule 7, and protection change
   expect moved > 50
 }
 
+test "the boat that's keeping clear can claim no time against a protected boat" {
+  for judged in close_quarters() {
+    (rights, second) = (judged.scene.rights, judged.scene.second)
+    ends = rights.since.ceil_div(4) * 4 + 2
+    is_against_protected = judged.protected is some((boat, _)) and boat != rights.duty.boat
+    is_owed = rights.was_gained and second <= ends and not is_against_protected
+    expect judged.scene.time_to_respond_until() == if is_owed { some(ends) } else { none }
+  }
+}
+
 // Whether `boat` has a move that avoids a foul of her own, if the other holds her course.
 fn can_keep_clear(start: Scene, boat: Color) -> Bool {
   (helms, steady) = (Helm.all, [Helm.straight; 4])

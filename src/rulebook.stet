@@ -24,7 +24,7 @@ pub table wording(rule: Rule) -> Str {
   :overlapped      => "The windward boat keeps clear of the leeward boat. Boats overlap when neither is clear astern of the other."
   :clear_astern    => "A boat that is clear astern keeps clear of the boat ahead. She is clear astern when her whole hull is behind a line drawn across the other's stern."
   :level           => "If both boats are tacking, or no rule above separates them, the boat that was keeping clear goes on keeping clear."
-  :time_to_respond => "A boat that gains right of way must leave the other time to respond. Until the end of that round, and for the first 2 seconds of the next, a foul is hers. This doesn't protect a boat that gave right of way away by her own turn, or one that turns into her in that next round."
+  :time_to_respond => "A boat that gains right of way must leave the other time to respond. Until the end of that round, and for the first 2 seconds of the next, a foul is hers. This doesn't excuse a boat that gave right of way away by her own turn, or one that turns into her in that next round. A boat's time runs to its end, even if right of way comes back to her. She is protected while it runs, provided that she hasn't turned in the second in which she lost right of way, or since. Easing isn't turning. If both boats qualify, only the one whose running time began first is protected: the other still owes her time, and can't claim any against her. A foul that would fall on a protected boat falls on the other, under this rule."
   :changing_course => "A boat that has had right of way since the round began must not turn into the other. If they would have been clear had she held her heading all round, the foul is hers, unless she has mark-room."
   :touching_mark   => "A boat is penalized each time that her middle comes within 1.5 m of the mark."
   :penalties       => "The umpire looks once a second. There is one foul each time that the boats' middles come within 4 m. It is the fault of the boat that had to keep clear, under the first of rules 1 to 6 that applies, unless rule 7 or 8 says otherwise. Each penalty is 12 seconds at half power."

@@ -68,11 +68,7 @@ fn scene_view(scene: Scene) -> SceneView {
       boat: rights.duty.boat,
       rule: rights.duty.rule.number,
       reasoning: reasoning.for_duty(scene),
-      time_to_respond_until: if rights.is_time_to_respond(scene.second) {
-        rights.response_ends()
-      } else {
-        none
-      },
+      time_to_respond_until: scene.time_to_respond_until(),
     },
   }
 }
