@@ -9,7 +9,7 @@ import ./state { State }
 pub fn own_race(state: State, member_id: Str, id: Str) -> (Duel, Color) {
   claim if succeeds { result.0.seats.of(result.1).is_held_by(member_id) }
 
-  race = error.found(state.races.get(id))
+  race = state.resumed(id, error.found(state.races.get(id)))
   (race, error.found(race.boat_of(member_id)))
 }
 

@@ -2,7 +2,7 @@
 import json { Json }
 import server/store
 import ./pair { Color, Pair }
-import ./race { Finish, Move, Scene, sail_round }
+import ./race { Finish, Move, Scene, protection_after, sail_round }
 import ./umpire { round_of }
 
 pub data Player { id: Text, name: Text }
@@ -43,13 +43,16 @@ pub type Duel {
   pub readonly scene: Scene,
   pub readonly outcome: Outcome? = none,
   sealed: Sealed? = none,
+
+  // This is false in a race that was saved before the umpire tracked protection.
+  pub readonly tracks_protection: Bool = false,
 }
 
 pub Duel is store.Row, Equal
 
 pub fn Duel.new(host: Player, boat: Color, now: Moment) -> Duel {
   seats = Pair.by(color => if color == boat { Seat.taken(host) } else { :open })
-  Duel { created: now, seats, scene: Scene.starting() }
+  Duel { created: now, seats, scene: Scene.starting(), tracks_protection: true }
 }
 
 pub fn Duel.open_boat(self) -> Color? { @seats.only(seat => seat is :open) }
@@ -89,6 +92,12 @@ pub fn Duel.sealed_move(self, boat: Color) -> Move? {
 
 // A round that has been sailed. It doesn't record which move came first.
 pub data Round { moves: Pair<Move>, seconds: List<Scene> }
+
+// `last` is the latest round of this race.
+pub fn Duel.recall_protection(edit self, last: Round) {
+  @scene.protection = protection_after(last.seconds, last.moves)
+  @tracks_protection = true
+}
 
 pub type Refusal = not_started | over | wrong_round | already_moved | not_overdue
 

@@ -174,6 +174,47 @@ test "a protected boat keeps her time to respond, and the other is shown none" w
   })
 }
 
+// What the server saved before it tracked protection. Ann, as Red, has sailed two rounds against Bo
+// in each of three races: `.... LLle` against `L.r. ....`, `.... LL.e` against `L.r. ....`, and
+// `.L.. LLle` against `L... ....`.
+const before_protection = embed "golden/before_protection/"
+
+test "races from before protection keep their reports, and go on with it" with scenarios {
+  paths = before_protection.map(((name, _)) => "data/{name}")
+  files = List.filled_by(paths.size, at => (paths[at][..], before_protection[at].1))
+  scenarios.run(main, files: files, () => {
+    (ann, bo) = (log_in("ann"), log_in("bo"))
+    listed = ann.get("/races")
+    [has_it_back, keeps_clear, fouled] =
+      [0, 1, 2].map(at => "/races/{listed.text_at("races.{at}.id")}") else panic("there are three")
+
+    report = ann.get("{fouled}/rounds/2")
+    expect report.text_at("penalties.0.reasoning").ends_with(
+      "But Blue only gained right of way at second 8, and had to leave Red until second 10 to respond. Blue broke rule 7."
+    )
+    expect report.int_at("seconds.3.keep_clear.time_to_respond_until") == 10
+
+    until = "now.keep_clear.time_to_respond_until"
+    expect ann.get(keeps_clear).int_at(until) == 10
+    expect ann.get(has_it_back).json_at(until) == "null"
+    expect listed.json_at("races.0.{until}") == "null"
+
+    for (path, red) in [(keeps_clear, "e..."), (has_it_back, "....")] {
+      earlier = ann.get("{path}/rounds/2").body
+      _ = steer(ann, path, 3, red)
+      sailed = steer(bo, path, 3, "....")
+      expect sailed.json_at("round.penalties.0")
+        .starts_with(`{"boat":"red","rule":7,"rule_title":"Time to respond","second":9,`)
+      expect ann.get("{path}/rounds/2").body == earlier
+    }
+
+    // Leaving ends the race as it stood.
+    now = bo.get(fouled).json_at("now")
+    expect ann.delete(fouled).status() == 204
+    expect bo.get(fouled).json_at("now") == now
+  })
+}
+
 test "a move is refused unless it's whole, first, and for the round being played" with scenarios {
   with_server(() => {
     (ann, bo) = (sign_up("ann"), sign_up("bo"))

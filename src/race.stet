@@ -141,6 +141,17 @@ pub fn Scene.finish(self) -> Finish? {
 
 fn helms_at(moves: Pair<Move>, at: Int) -> Pair<Helm> { Pair.by(color => moves.of(color)[at]) }
 
+// Works out the protection at the end of a round from its record. Nothing before the round matters,
+// since any time that began earlier has ended by then.
+pub fn protection_after(seconds: [Scene], moves: Pair<Move>) -> Protection {
+  var protection = Protection {}
+  for at, scene in seconds {
+    protection = protection.after(scene.second, scene.rights, helms_at(moves, at))
+  }
+
+  protection
+}
+
 // Returns each second of the round that follows `start`. It's cut short if the race ends.
 pub fn sail_round(start: Scene, moves: Pair<Move>) -> List<Scene> {
   claim 1 <= result.size <= round_seconds

@@ -158,6 +158,16 @@ test "the boat that's keeping clear can claim no time against a protected boat" 
   }
 }
 
+test "a round's record gives the protection that it ended with" (rounds: List<Pair<Move>>) {
+  var scene = Scene.starting()
+  for moves in rounds {
+    seconds = sail_round(scene, moves)
+    scene = last_of(seconds)
+    if scene.finish() is not none { break }
+    expect protection_after(seconds, moves) == scene.protection
+  }
+}
+
 // Whether `boat` has a move that avoids a foul of her own, if the other holds her course.
 fn can_keep_clear(start: Scene, boat: Color) -> Bool {
   (helms, steady) = (Helm.all, [Helm.straight; 4])

@@ -69,7 +69,7 @@ fn list(caller: SignedIn<Text>, request: Request, wanted: Wanted) -> RaceList {
     page = newest_first.page(
       wanted.from,
       wanted.limit,
-      (id, race) => race_view(id, race, try race.boat_of(caller.id)),
+      (id, race) => race_view(id, state.resumed(id, race), try race.boat_of(caller.id)),
     )
     RaceList { races: page.items, next: page.next }
   })

@@ -31,9 +31,17 @@ fn State.race_count(self, member_id: Str) -> Int {
   @races.all_by(it => it.player).under(member_id).count()
 }
 
+// Returns a stored race, ready to show or to sail on. One that was under way before the umpire
+// tracked protection takes it from its last round, whose own report stays as it was.
+pub fn State.resumed(self, id: Str, take race: Duel) -> Duel {
+  if race.tracks_protection or race.status() is not :racing { return race }
+  if @rounds.get((id, race.rounds_sailed())) is some(last) { race.recall_protection(last) }
+  race
+}
+
 // Takes a member out of a race. It's kept for their opponent, and deleted once both have left.
 pub fn State.leave_race(edit self, id: Str, member_id: Str) {
-  var race = @races.get(id) else panic("the caller has found this race")
+  var race = @resumed(id, @races.get(id) else panic("the caller has found this race"))
   race.leave(race.boat_of(member_id) else panic("the caller has found the member in it"))
   if race.is_deserted() {
     @races.remove(id)

@@ -1,0 +1,2 @@
+
+3721381077 18236 25 2 4756
