@@ -25,7 +25,10 @@ spec fn Scene.bears_out(self, penalty: Penalty) -> Bool {
     :level => not had_right_of_way
       and her.is_tacking == other.is_tacking
       and (her.is_tacking or her.tack == other.tack)
-    :time_to_respond => had_right_of_way and @rights.was_gained and @second <= @rights.since + 5
+    :time_to_respond => (had_right_of_way and @rights.was_gained and @second <= @rights.since + 5)
+      or (@protection.covers(penalty.boat.other())
+        and @protection.since(penalty.boat.other()) is some(since)
+        and @second <= since + 5)
     :changing_course =>
       had_right_of_way and not is_nearer_than(400, @unturned.of(penalty.boat).at, other.at)
     :touching_mark | :penalties | :finishing => false
@@ -52,7 +55,7 @@ pub proof fn each_meeting_is_one_foul(before: Scene, helms: Pair<Helm>) {
 
 // Suppose that `boat` loses right of way in the first of these seconds, in which she doesn't turn.
 // No foul is hers in the rest of that round, whatever she does, or in the first two seconds of the
-// next, if she holds her heading in them.
+// next, if she holds her heading in them. That's unless the other boat is protected.
 pub fn leaves_time_to_respond(
   start: Scene,
   boat: Color,
@@ -64,7 +67,7 @@ pub fn leaves_time_to_respond(
   var scene = start.next(first)
   has_lost = start.rights.duty.boat != boat and scene.rights.duty.boat == boat
   if not has_lost or first.of(boat).points != 0 { return true }
-  if scene.foul?.boat == boat { return false }
+  if scene.foul?.boat == boat and not scene.protection.covers(boat.other()) { return false }
 
   (lost_at, round_ends) = (scene.second, scene.second.ceil_div(4) * 4)
   for helms in later {
@@ -79,10 +82,17 @@ pub fn leaves_time_to_respond(
 
     scene = scene.next(helms)
     if scene.rights.duty.boat != boat { break }  // She has right of way again.
-    if scene.foul?.boat == boat { return false }
+    if scene.foul?.boat == boat and not scene.protection.covers(boat.other()) { return false }
   }
 
   true
+}
+
+// Whether a round begins after this second, with `boat` having right of way and owing no time.
+fn Scene.begins_round_in_the_clear(self, boat: Color) -> Bool {
+  owes_time =
+    @rights.is_time_to_respond(@second + 1) or not @protection.lost_at.of(boat.other()).is_empty()
+  @second % 4 == 0 and @rights.duty.boat != boat and not owes_time
 }
 
 // Suppose that `boat` begins a round with right of way, and owes no time to respond. No foul is
@@ -90,13 +100,13 @@ pub fn leaves_time_to_respond(
 pub fn spares_a_steady_boat(start: Scene, boat: Color, later: [Pair<Helm>]) -> Bool {
   claim result
 
-  if start.second % 4 != 0 or start.rights.duty.boat == boat { return true }
-  if start.rights.is_time_to_respond(start.second + 1) { return true }
+  if not start.begins_round_in_the_clear(boat) { return true }
 
   var scene = start
   for helms in later {
     invariant scene.rights.duty.boat != boat
       and not (scene.rights.response_ends() is some(last) and scene.second < last)
+    invariant scene.protection.lost_at.of(boat.other()).is_empty()
     invariant scene.second % 4 == 0 or scene.unturned.of(boat) == scene.boats.of(boat)
 
     if helms.of(boat).points != 0 { break }
@@ -114,14 +124,34 @@ pub fn spares_a_steady_boat(start: Scene, boat: Color, later: [Pair<Helm>]) -> B
 pub fn spares_a_steady_boat_all_round(start: Scene, boat: Color, later: [Pair<Helm>]) -> Bool {
   claim result
 
-  if start.second % 4 != 0 or start.rights.duty.boat == boat { return true }
-  if start.rights.is_time_to_respond(start.second + 1) { return true }
+  if not start.begins_round_in_the_clear(boat) { return true }
 
   var scene = start
+  spec var lost_at: Int? = none
   for helms in later {
+    invariant start.second <= scene.second <= start.second + 4
+    invariant scene.second == start.second or scene.unturned.of(boat) == scene.boats.of(boat)
+
+    // Either she has had right of way all along, or she lost it before the other could.
+    invariant if lost_at is some(first) {
+      start.second < first <= scene.second
+        and scene.protection.lost_at.of(boat).has(first)
+        and every since in scene.protection.lost_at.of(boat.other()) { since > first }
+    } else {
+      scene.rights.duty.boat != boat
+        and not (scene.rights.response_ends() is some(last) and scene.second < last)
+        and scene.protection.lost_at.of(boat.other()).is_empty()
+    }
+
     if scene.second == start.second + 4 or helms.of(boat).points != 0 { break }
 
     scene = scene.next(helms)
+    spec lost_at = if lost_at is none and scene.rights.duty.boat == boat {
+      some(scene.second)
+    } else {
+      lost_at
+    }
+
     if scene.foul?.boat == boat { return false }
   }
 
@@ -138,6 +168,14 @@ pub fn spares_a_protected_boat(race: [Pair<Helm>], boat: Color, lost_at: Int) ->
 
   var scene = Scene.starting(), earlier_time_ends = 0
   for helms in race {
+    invariant scene.rights.since <= scene.second
+    invariant scene.second < lost_at or scene.protection.lost_at.of(boat).has(lost_at)
+    invariant every since in scene.protection.lost_at.of(boat.other()) {
+      since > lost_at or since.ceil_div(4) * 4 + 2 <= earlier_time_ends
+    }
+
+    invariant earlier_time_ends <= scene.second.ceil_div(4) * 4 + 2 and scene.second >= 0
+
     was_keeping_clear = scene.rights.duty.boat
     scene = scene.next(helms)
     has_lost = Pair.by(color => scene.rights.duty.boat == color and was_keeping_clear != color)
@@ -152,6 +190,33 @@ pub fn spares_a_protected_boat(race: [Pair<Helm>], boat: Color, lost_at: Int) ->
     if scene.second == lost_at and not has_lost.of(boat) { break }
     if scene.second > lost_at.ceil_div(4) * 4 + 2 or helms.of(boat).points != 0 { break }
     if scene.second > earlier_time_ends and scene.foul?.boat == boat { return false }
+  }
+
+  true
+}
+
+// Sail any race from the start. `boat` has a running time, and so can be protected, only if she has
+// lost right of way recently enough, and hasn't turned in that second or since.
+pub fn protects_only_a_steady_boat(race: [Pair<Helm>], boat: Color) -> Bool {
+  claim result
+
+  var scene = Scene.starting(), time_ends = 0
+  for helms in race {
+    invariant 0 <= scene.rights.since <= scene.second
+    invariant every since in scene.protection.lost_at.of(boat) {
+      since <= scene.second and since.ceil_div(4) * 4 + 2 <= time_ends
+    }
+
+    was_keeping_clear = scene.rights.duty.boat
+    scene = scene.next(helms)
+    if scene.rights.duty.boat == boat and was_keeping_clear != boat {
+      time_ends = scene.second.ceil_div(4) * 4 + 2
+    }
+
+    if helms.of(boat).points != 0 { time_ends = 0 }
+
+    has_time = scene.protection.covers(boat) or not scene.protection.lost_at.of(boat).is_empty()
+    if has_time and scene.second > time_ends { return false }
   }
 
   true

@@ -15,7 +15,8 @@ pub fn Protection.after(self, second: Int, rights: Rights, helms: Pair<Helm>) ->
     if helms.of(color).points != 0 { return List<Int>() }
 
     var running = @lost_at.of(color).filter(since => second <= response_end(since))
-    if rights.duty.boat == color and rights.since == second { running.push(second) }
+    has_lost = rights.duty.boat == color and rights.was_gained and rights.since == second
+    if has_lost { running.push(second) }
     running
   })
 
