@@ -1,28 +1,31 @@
 # Notes
 
 ## Open questions
-- **Does a boat owe time to respond when right of way was handed to her?** SPEC.md says that a boat
-  that has just gained right of way must leave the other time. Read with no exception, that lets a
-  player tack under the other's bow and have *her* penalized. So, as in the Racing Rules of Sailing,
-  a boat that gives right of way away by her own turn is owed no time.
-- **Which rulebook?** SPEC.md speaks of one that's supplied with the game, and none came with it. The
-  game has its own, modeled on the Racing Rules of Sailing. The federation should read it.
-- **How long is "time to respond"?** A move is sealed for a whole round, so nobody can respond within
-  one. It's taken to be the rest of that round, and the first two seconds of the next.
+- **If a boat loses right of way twice, is that one time to respond or two?** It's taken to be two,
+  each with its own start and end. Say that Blue loses it at second 6, Red at 9 and Blue at 10, and
+  nobody turns. Blue is protected through second 10. Then Red is, through 14, since her time began
+  before the one that Blue still has running.
 
 ## What must always hold
 1. Every penalty cites a rule of the rulebook, and the positions that triggered it.
 2. When I lose right of way through no turn of my own, I'm not penalized for failing to keep clear
-   before I've had time to respond.
+   before I've had time to respond, unless my opponent is protected.
 3. Swapping our names, or which of us sends a move first, never changes a ruling.
 4. My opponent can't see my move until the round has been sailed, and nobody can change it.
 5. Whenever our boats come too close, exactly one of us is penalized. It's never the boat that had
    right of way all along and held her course.
 6. Only the two of us can see or steer our race, and a round or a result is never rewritten.
 7. Nobody wins on the water without rounding the mark and serving every penalty.
+8. If I begin a round with right of way, owe no time, and don't turn, no foul in that round is mine,
+   whatever my opponent does.
+9. While I'm protected, no foul is mine, however often right of way changes hands.
 
 ## Other rules that a player would notice
 The sailing rules are in src/rulebook.stet, which `GET /rulebook` serves.
+- A foul that was the other boat's anyway keeps its rule and its reasoning when her opponent is
+  protected. One that protection moves is explained by the earliest time that's still running.
+- A race that was under way before the umpire tracked protection has it from its next round on, for
+  times that began in its last round too. Its `now` shows that, and its old reports don't.
 - Boats don't bump. After a foul they sail on through each other, and there's no new foul until
   they've been 4 m apart.
 - A boat that's forced onto the mark is still penalized for touching it.

@@ -8,6 +8,13 @@ umpire says who had to keep clear. Each penalty comes with its reasoning:
 > under rule 2: she is on port tack and Blue is on starboard. She has had to since the start. Red
 > broke rule 2.
 
+A boat that loses right of way has time to respond: the rest of that round, and two seconds of the
+next. That time runs to its end even if right of way comes back to her, and while it runs she's
+*protected*, so a foul that would be hers is the other's, under rule 7. A boat that turns loses this
+protection, whether in the second in which she lost right of way or later. Easing isn't turning. If
+both boats qualify, only the one whose running time began first is protected. While the right-of-way
+boat is protected, the other's `time_to_respond_until` is null.
+
 ## Run it
 
     stet build
@@ -59,10 +66,12 @@ a boat thousands of kilometers from the course.
   is only tested, as are the umpire's sentences and the JSON.
 - Each time that the boats come within 4 m, as seen once a second, there's exactly one foul.
 - A boat that loses right of way in a second when she isn't turning commits no foul for the rest of
-  that round, or in the first two seconds of the next if she holds her heading. That lasts unless she
-  gets right of way back. The cases in which she turns are only tested.
-- A boat that begins a round with right of way, and owes no time, commits no foul while she keeps
-  right of way and holds her heading.
+  that round, or in the first two seconds of the next if she holds her heading. That holds while she
+  has to keep clear, unless the other boat is protected. The cases in which she turns are only tested.
+- A protected boat commits no foul, however often right of way changes hands. A boat is protected
+  only if she has lost right of way, her time is still running, and she hasn't turned.
+- A boat that begins a round with right of way, owes no time and doesn't turn commits no foul in that
+  round, whatever the other does. Nor does she later, while she keeps right of way and her heading.
 - The players' names, and the order and times of their moves, don't change a round or its result.
   Swapping the two boats and their moves swaps every ruling.
 - Sending a move never replaces a sealed one, and the sealed move is the one that's sailed. The race
@@ -74,11 +83,13 @@ a boat thousands of kilometers from the course.
 rewritten, and a member is in at most 500 races.
 
 **Only tested:** how boats move, that the time to respond is long enough to get clear in, that
-outsiders can't see a race, retiring and claiming, and that moves survive crashes, retries and
-arriving together.
+protection changes no other ruling, `time_to_respond_until`, that races saved before protection keep
+their reports and go on with it, that outsiders can't see a race, retiring and claiming, and that
+moves survive crashes, retries and arriving together.
 
 ## The code
 
-In src/, geometry, boat and course are the water. right_of_way and umpire apply the rulebook, race
-runs the seconds, and reasoning puts rulings into words. fairness and symmetry have the proofs about
-them. duel adds players and sealed moves, state stores them, and races, views and access are the API.
+In src/, geometry, boat and course are the water. right_of_way, umpire and protection apply the
+rulebook, race runs the seconds, and reasoning puts rulings into words. fairness and symmetry have the
+proofs about them. duel adds players and sealed moves, state stores them, and races, views and access
+are the API.

@@ -60,6 +60,8 @@ proof fn rights_ignore_color(
   otherwise = Pair.by(color => if color == loser { if_straight.of(color) } else { boats.of(color) })
   the_zone_ignores_color(rights.zone, before, boats)
   the_zone_ignores_color(rights.zone, before, otherwise)
+
+  // With the zone alike, the same boat keeps clear.
   duty_ignores_color(boats, zone_after(rights.zone, before, boats), rights.duty.boat)
 
   // The umpire also asks who would keep clear had the loser not turned.
