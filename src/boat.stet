@@ -1,6 +1,7 @@
 // How one boat sails, a second at a time.
 import json { Json }
 import ./geometry { Heading, Point, unit }
+import ./terms
 
 pub const hull_length = 300
 pub const shadow_length = 4 * hull_length
@@ -36,6 +37,16 @@ fn tack_on(heading: Heading, previous: Tack) -> Tack {
 
 // Returns the boat one second later. `power` is the percentage of her top speed that she can reach.
 pub fn Boat.sailed(self, helm: Helm, power: Int) -> Boat {
+  claim result.tack == (terms.wind_side(result.heading) else @tack)
+  claim terms.fits_heading(result)
+
+  // She's tacking from when she reaches or passes head to wind until she's close-hauled.
+  claim if terms.fits_heading(self) {
+    result.is_tacking
+      == (terms.meets_the_wind(@heading, result.heading)
+        or (@is_tacking and result.heading is :nnw | :nne))
+  }
+
   heading = @heading.turned(helm.points)
   tack = tack_on(heading, @tack)
   target_speed = if helm is :ease { 0 } else { heading.top_speed * power / 100 }
@@ -52,6 +63,8 @@ pub fn Boat.sailed(self, helm: Helm, power: Int) -> Boat {
 // Whether her whole hull is behind a line drawn across the other boat's stern. A boat's position
 // is the middle of her hull.
 pub fn Boat.is_clear_astern_of(self, other: Boat) -> Bool {
+  claim result == terms.is_clear_astern(self, other)
+
   ahead = other.heading.direction()
   middle = @at.minus(other.at).dot(ahead)
   reach = @heading.direction().dot(ahead).abs() * (hull_length / 2) / unit
@@ -60,12 +73,20 @@ pub fn Boat.is_clear_astern_of(self, other: Boat) -> Bool {
 
 // Whether she's on the left, looking along the course halfway between the two boats' headings.
 pub fn Boat.is_left_of(self, other: Boat) -> Bool {
+  claim result == terms.is_inside(self, other)
+
   offset = @at.minus(other.at)
   @heading.direction().cross(offset) + other.heading.direction().cross(offset) > 0
 }
 
 // This is for boats on the same tack.
 pub fn Boat.is_windward_of(self, other: Boat) -> Bool {
+  claim if terms.fits_heading(self)
+      and terms.fits_heading(other)
+      and terms.share_a_tack(self, other) {
+    result == terms.is_to_windward(self, other)
+  }
+
   match @tack {
     :port => @is_left_of(other)
     :starboard => other.is_left_of(self)

@@ -3,10 +3,6 @@ part of race
 // What a sailor can rely on from the umpire. The figures here are the rulebook's, and are written
 // out so that a slip in one of the code's constants breaks a proof.
 
-spec fn is_nearer_than(limit: Int, a: Point, b: Point) -> Bool {
-  (a.x - b.x) * (a.x - b.x) + (a.y - b.y) * (a.y - b.y) < limit * limit
-}
-
 spec fn Scene.is_close(self) -> Bool { is_nearer_than(400, @boats.red.at, @boats.blue.at) }
 
 // Whether the scene shows what the cited rule is about.
@@ -20,8 +16,8 @@ spec fn Scene.bears_out(self, penalty: Penalty) -> Bool {
     :opposite_tacks => her.tack is :port and other.tack is :starboard and not other.is_tacking
     :mark_room => her.tack == other.tack and @rights.zone?.mark_room == penalty.boat.other()
     :overlapped =>
-      her.tack == other.tack and are_overlapped(penalty.boats) and her.is_windward_of(other)
-    :clear_astern => her.tack == other.tack and her.is_clear_astern_of(other)
+      her.tack == other.tack and terms.overlap(her, other) and terms.is_to_windward(her, other)
+    :clear_astern => her.tack == other.tack and terms.is_clear_astern(her, other)
     :level => not had_right_of_way
       and her.is_tacking == other.is_tacking
       and (her.is_tacking or her.tack == other.tack)

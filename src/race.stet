@@ -8,6 +8,7 @@ import ./pair { Color, Pair }
 import ./protection { Protection }
 import ./right_of_way { Duty, Zone, are_overlapped, duty_for, zone_after }
 import ./rulebook { Rule }
+import ./terms { is_nearer_than }
 import ./umpire { Foul, Rights, are_too_close, round_of, round_seconds }
 
 pub const max_rounds = 40

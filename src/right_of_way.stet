@@ -3,6 +3,7 @@ import ./boat { Boat }
 import ./course { is_in_zone }
 import ./pair { Color, Pair }
 import ./rulebook { Rule }
+import ./terms
 
 // `boat` has to keep clear, because of `rule`.
 pub data Duty { boat: Color, rule: Rule }
@@ -12,6 +13,8 @@ pub data Duty { boat: Color, rule: Rule }
 pub data Zone { first: Color?, mark_room: Color? }
 
 pub fn are_overlapped(boats: Pair<Boat>) -> Bool {
+  claim result == terms.overlap(boats.red, boats.blue)
+
   not boats.red.is_clear_astern_of(boats.blue) and not boats.blue.is_clear_astern_of(boats.red)
 }
 
