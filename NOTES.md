@@ -22,6 +22,7 @@
 
 ## Other rules that a player would notice
 The sailing rules are in src/rulebook.stet, which `GET /rulebook` serves.
+- While both boats are tacking, rule 6 decides, even if they're on opposite tacks.
 - A foul that was the other boat's anyway keeps its rule and its reasoning when her opponent is
   protected. One that protection moves is explained by the earliest time that's still running.
 - A race that was under way before the umpire tracked protection has it from its next round on, for

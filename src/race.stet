@@ -1,5 +1,5 @@
 // A race on the water. Each second follows from the one before and the two boats' helms alone.
-part fairness, symmetry
+part fairness, rulings, symmetry
 
 import ./boat { Boat, Helm }
 import ./course { is_touching_mark, line_y, mark, rounding_in, starting_boats }

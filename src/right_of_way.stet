@@ -39,6 +39,21 @@ fn zone_on_entry(boats: Pair<Boat>) -> Zone {
 
 // Returns the zone once the boats have moved from `before` to `boats`, or none if it's empty.
 pub fn zone_after(previous: Zone?, before: Pair<Boat>, boats: Pair<Boat>) -> Zone? {
+  claim (result is not none) == (terms.is_in_zone(boats.red) or terms.is_in_zone(boats.blue))
+  claim result?.mark_room == terms.mark_room(previous, before, boats)
+
+  // Who was first is settled when the zone stops being empty.
+  claim if result is some(now) {
+    every boat: Color {
+      (now.first == boat)
+        == if previous is some(was) {
+          was.first == boat
+        } else {
+          not terms.is_in_zone(boats.of(boat.other()))
+        }
+    }
+  }
+
   if not is_in_zone(boats.red) and not is_in_zone(boats.blue) { return none }
 
   zone = previous else zone_on_entry(boats)
@@ -50,6 +65,11 @@ pub fn zone_after(previous: Zone?, before: Pair<Boat>, boats: Pair<Boat>) -> Zon
 // The first rule that separates the boats decides. A tie goes by who `was_keeping_clear`, and never
 // by color.
 pub fn duty_for(boats: Pair<Boat>, zone: Zone?, was_keeping_clear: Color) -> Duty {
+  claim if terms.fits_heading(boats.red) and terms.fits_heading(boats.blue) {
+    result.rule.number == terms.deciding_rule(boats, zone?.mark_room)
+      and result.boat == terms.give_way_boat(boats, zone?.mark_room, was_keeping_clear)
+  }
+
   level = Duty { boat: was_keeping_clear, rule: :level }
   if boats.red.is_tacking and boats.blue.is_tacking { return level }
 

@@ -33,6 +33,14 @@ test "when nothing separates the boats, the one that was keeping clear goes on" 
   expect duty_for(boats, none, was) == Duty { boat: was, rule: :level }
 }
 
+test "boats that are both tacking aren't separated by their tacks, or by mark-room" {
+  red = Boat { ..near_mark(-200, 0, each(Heading.nne, Heading.nnw)), is_tacking: true }
+  boats = Pair { red, blue: near_mark(200, 0, :n) }
+  was = each(Color.all)
+  expect duty_for(boats, Zone { first: was, mark_room: was }, was)
+    == Duty { boat: was, rule: :level }
+}
+
 test "the zone is empty until a boat is within three lengths of the mark" {
   expect entered(near_mark(0, -900, :nw), near_mark(0, -2_000, :nw)) is none
   expect entered(near_mark(0, -899, :nw), near_mark(0, -2_000, :nw))

@@ -3,6 +3,8 @@
 // slip would change a ruling and its claim together.
 import ./boat { Boat, Tack }
 import ./geometry { Heading, Point }
+import ./pair { Color, Pair }
+import ./right_of_way { Zone }
 
 pub spec fn is_nearer_than(limit: Int, a: Point, b: Point) -> Bool {
   (a.x - b.x) * (a.x - b.x) + (a.y - b.y) * (a.y - b.y) < limit * limit
@@ -66,4 +68,77 @@ pub spec fn is_to_windward(her: Boat, other: Boat) -> Bool {
 // Rules 3 to 5 are for boats on the same tack, of which neither is tacking.
 pub spec fn share_a_tack(one: Boat, other: Boat) -> Bool {
   one.tack == other.tack and not one.is_tacking and not other.is_tacking
+}
+
+pub spec fn is_near_mark(limit: Int, boat: Boat) -> Bool {
+  is_nearer_than(limit, boat.at, Point { x: 0, y: 5_000 })
+}
+
+pub spec fn is_in_zone(boat: Boat) -> Bool { is_near_mark(900, boat) }
+
+// Whether she gets mark-room, in the second in which the zone stops being empty.
+spec fn earns_mark_room(her: Boat, other: Boat) -> Bool {
+  is_one_inside = is_inside(her, other) or is_inside(other, her)
+  if her.tack == other.tack and overlap(her, other) and is_one_inside {
+    return is_inside(her, other)
+  }
+
+  if is_in_zone(her) != is_in_zone(other) { return is_in_zone(her) }
+  her.tack == other.tack and is_clear_astern(other, her) and not is_clear_astern(her, other)
+}
+
+// Who has mark-room once the boats have moved from `before` to `boats`. `previous` is none if the
+// zone was empty.
+pub spec fn mark_room(previous: Zone?, before: Pair<Boat>, boats: Pair<Boat>) -> Color? {
+  if not is_in_zone(boats.red) and not is_in_zone(boats.blue) { return none }
+
+  holder: Color = if previous is some(zone) {
+    try zone.mark_room
+  } else if earns_mark_room(boats.red, boats.blue) {
+    :red
+  } else if earns_mark_room(boats.blue, boats.red) {
+    :blue
+  } else {
+    return none
+  }
+
+  has_left = is_in_zone(before.of(holder)) and not is_in_zone(boats.of(holder))
+  if has_left or boats.of(holder).is_tacking { none } else { holder }
+}
+
+// Whether the rule with this number, read alone, tells `boat` to keep clear. `holder` has
+// mark-room.
+spec fn binds(rule: Int, boat: Color, boats: Pair<Boat>, holder: Color?) -> Bool {
+  (her, other) = (boats.of(boat), boats.of(boat.other()))
+  match rule {
+    1 => her.is_tacking and not other.is_tacking
+    2 => her.tack is :port and other.tack is :starboard
+    3 => her.tack == other.tack and holder == boat.other()
+    4 => her.tack == other.tack and overlap(her, other) and is_to_windward(her, other)
+    5 => her.tack == other.tack and is_clear_astern(her, other)
+    else => false
+  }
+}
+
+spec fn separates(rule: Int, boats: Pair<Boat>, holder: Color?) -> Bool {
+  binds(rule, :red, boats, holder) != binds(rule, :blue, boats, holder)
+}
+
+// The number of the first rule that separates the boats. It's 6 if none does, or if both are
+// tacking.
+pub spec fn deciding_rule(boats: Pair<Boat>, holder: Color?) -> Int {
+  if boats.red.is_tacking and boats.blue.is_tacking { return 6 }
+
+  if separates(1, boats, holder) { return 1 }
+  if separates(2, boats, holder) { return 2 }
+  if separates(3, boats, holder) { return 3 }
+  if separates(4, boats, holder) { return 4 }
+  if separates(5, boats, holder) { return 5 }
+  6
+}
+
+// The boat that has to keep clear, given the one that `was` keeping clear.
+pub spec fn give_way_boat(boats: Pair<Boat>, holder: Color?, was: Color) -> Color {
+  rule = deciding_rule(boats, holder)
+  if rule == 6 { was } else if binds(rule, :red, boats, holder) { :red } else { :blue }
 }
