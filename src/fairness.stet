@@ -21,12 +21,13 @@ spec fn Scene.bears_out(self, penalty: Penalty) -> Bool {
     :level => not had_right_of_way
       and her.is_tacking == other.is_tacking
       and (her.is_tacking or her.tack == other.tack)
-    :time_to_respond => (had_right_of_way and @rights.was_gained and @second <= @rights.since + 5)
-      or (@protection.covers(penalty.boat.other())
-        and @protection.since(penalty.boat.other()) is some(since)
-        and @second <= since + 5)
+    :time_to_respond => (had_right_of_way and @is_in_her_time())
+      or (@is_protected(penalty.boat.other())
+        and every since in @protection.lost_at.of(penalty.boat.other()) {
+          @second <= terms.time_end(since)
+        })
     :changing_course =>
-      had_right_of_way and not is_nearer_than(400, @unturned.of(penalty.boat).at, other.at)
+      had_right_of_way and @has_turned_in(penalty.boat) and @rights.zone?.mark_room != penalty.boat
     :touching_mark | :penalties | :finishing => false
   }
 }

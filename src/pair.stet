@@ -30,3 +30,9 @@ pub fn Pair.of<T>(self, color: Color) -> edit T {
 pub fn Pair.only<T>(self, test: fn(T) -> Bool) -> Color? {
   if test(@red) == test(@blue) { none } else if test(@red) { :red } else { :blue }
 }
+
+// The claims about rulings use these two as the code does, so they have claims of their own.
+pub proof fn a_color_names_its_own_half(pair: Pair<Int>) {
+  claim Color.red.other() is :blue and Color.blue.other() is :red
+  claim pair.of(:red) == pair.red and pair.of(:blue) == pair.blue
+}

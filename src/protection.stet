@@ -3,6 +3,7 @@
 // since.
 import ./boat { Helm }
 import ./pair { Color, Pair }
+import ./terms
 import ./umpire { Foul, Rights, response_end }
 
 // For each boat, the second at which each of her running times began. She can have several, since
@@ -28,6 +29,8 @@ pub fn Protection.since(self, boat: Color) -> Int? { @lost_at.of(boat).min() }
 
 // If both boats have a running time, only the one whose time began first is protected.
 pub fn Protection.covers(self, boat: Color) -> Bool {
+  claim result == terms.is_protected(@lost_at.of(boat), @lost_at.of(boat.other()))
+
   hers = @since(boat) else return false
   not (@since(boat.other()) is some(others) and others <= hers)
 }

@@ -30,3 +30,89 @@ pub proof fn the_first_rule_that_applies_says_who_keeps_clear(before: Scene, hel
         == terms.give_way_boat(scene.boats, holder, before.rights.duty.boat)
   }
 }
+
+// The percentage of her top speed that `boat` can reach in the next second.
+spec fn Scene.power_by_the_book(self, boat: Color) -> Int {
+  (her, other) = (@boats.of(boat).at, @boats.of(boat.other()).at)
+  is_shadowed = other.y - 1_200 < her.y < other.y and other.x - 300 < her.x < other.x + 300
+  if @penalty_seconds.of(boat) > 0 { 50 } else if is_shadowed { 75 } else { 100 }
+}
+
+spec fn held(helm: Helm) -> Helm {
+  if terms.is_turn(helm) { :straight } else { helm }
+}
+
+// A boat sails her own helm. `unturned` sails it with the turns left out, from where she began the
+// round.
+pub proof fn each_boat_sails_her_helm(before: Scene, helms: Pair<Helm>, boat: Color) {
+  claim (helms.of(boat).points != 0) == terms.is_turn(helms.of(boat))
+  claim {
+    (scene, helm, power) = (before.next(helms), helms.of(boat), before.power_by_the_book(boat))
+    unturned = if before.second % 4 == 0 { before.boats } else { before.unturned }
+    scene.second == before.second + 1
+      and scene.boats.of(boat) == before.boats.of(boat).sailed(helm, power)
+      and scene.unturned.of(boat) == unturned.of(boat).sailed(held(helm), power)
+  }
+}
+
+// A time to respond begins just when a boat loses right of way, and would have lost it had she not
+// turned in that second.
+pub proof fn a_time_begins_when_right_of_way_is_gained(before: Scene, helms: Pair<Helm>) {
+  claim {
+    (scene, was) = (before.next(helms), before.rights)
+    boat = scene.rights.duty.boat
+    steady = before.boats.of(boat).sailed(held(helms.of(boat)), before.power_by_the_book(boat))
+    otherwise = if boat is :red {
+      Pair { ..scene.boats, red: steady }
+    } else {
+      Pair { ..scene.boats, blue: steady }
+    }
+
+    holder = terms.mark_room(was.zone, before.boats, otherwise)
+    if boat == was.duty.boat {
+      scene.rights.since == was.since and scene.rights.was_gained == was.was_gained
+    } else {
+      scene.rights.since == scene.second
+        and scene.rights.was_gained
+          == (terms.give_way_boat(otherwise, holder, was.duty.boat) == boat)
+    }
+  }
+}
+
+// Whether the boat that's keeping clear lost right of way recently enough to be owed time.
+spec fn Scene.is_in_her_time(self) -> Bool {
+  @rights.was_gained and @second <= terms.time_end(@rights.since)
+}
+
+// Right of way hasn't changed hands in this round, and `boat` would be clear had she not turned.
+spec fn Scene.has_turned_in(self, boat: Color) -> Bool {
+  terms.round_end(@rights.since) < @second
+    and not is_nearer_than(400, @unturned.of(boat).at, @boats.of(boat.other()).at)
+}
+
+// Who is at fault under rules 1 to 8, and the rule's number, leaving protection aside.
+spec fn Scene.usual_fault(self) -> (Color, Int) {
+  (give_way, stand_on) = (@rights.duty.boat, @rights.duty.boat.other())
+  has_mark_room = @rights.zone?.mark_room == stand_on
+  if @is_in_her_time() and not @has_turned_in(give_way) { return (stand_on, 7) }
+  if @has_turned_in(stand_on) and not has_mark_room { return (stand_on, 8) }
+  (give_way, @rights.duty.rule.number)
+}
+
+spec fn Scene.is_protected(self, boat: Color) -> Bool {
+  terms.is_protected(@protection.lost_at.of(boat), @protection.lost_at.of(boat.other()))
+}
+
+// Protection moves a protected boat's foul to the other, under rule 7, and changes no other ruling.
+pub proof fn a_foul_goes_by_the_book(before: Scene, helms: Pair<Helm>) {
+  claim every penalty in before.next(helms).penalties() {
+    scene = before.next(helms)
+    (boat, rule) = scene.usual_fault()
+    penalty.rule.number == 9
+      or if scene.is_protected(boat) {
+        penalty.boat == boat.other() and penalty.rule.number == 7
+      } else {
+        penalty.boat == boat and penalty.rule.number == rule
+      }
+  }
+}

@@ -1,7 +1,7 @@
 // The rulebook's terms, defined a second time for the proofs. The umpire's code is claimed to agree
 // with these, so they call none of it, and their figures are written out. Keep it that way, or one
 // slip would change a ruling and its claim together.
-import ./boat { Boat, Tack }
+import ./boat { Boat, Helm, Tack }
 import ./geometry { Heading, Point }
 import ./pair { Color, Pair }
 import ./right_of_way { Zone }
@@ -141,4 +141,19 @@ pub spec fn deciding_rule(boats: Pair<Boat>, holder: Color?) -> Int {
 pub spec fn give_way_boat(boats: Pair<Boat>, holder: Color?, was: Color) -> Color {
   rule = deciding_rule(boats, holder)
   if rule == 6 { was } else if binds(rule, :red, boats, holder) { :red } else { :blue }
+}
+
+pub spec fn is_turn(helm: Helm) -> Bool { helm is not :straight | :ease }
+
+// The last second of the round that this second falls in.
+pub spec fn round_end(second: Int) -> Int { second.ceil_div(4) * 4 }
+
+// The last second of a time to respond that began at `since`.
+pub spec fn time_end(since: Int) -> Int { round_end(since) + 2 }
+
+// Whether a boat is protected, given when each of her running times began, and each of the other's.
+pub spec fn is_protected(hers: [Int], others: [Int]) -> Bool {
+  any since in hers {
+    every other in others { since < other }
+  }
 }
