@@ -4,7 +4,9 @@
 - **If a boat loses right of way twice, is that one time to respond or two?** It's taken to be two,
   each with its own start and end. Say that Blue loses it at second 6, Red at 9 and Blue at 10, and
   nobody turns. Blue is protected through second 10. Then Red is, through 14, since her time began
-  before the one that Blue still has running.
+  before the one that Blue still has running. So the report of second 10 gives Blue a
+  `time_to_respond_until` of 14, though a foul at 11 would be hers. That can't happen with the figure
+  that a player is shown before moving.
 
 ## What must always hold
 1. Every penalty cites a rule of the rulebook, and the positions that triggered it.

@@ -218,3 +218,69 @@ pub fn protects_only_a_steady_boat(race: [Pair<Helm>], boat: Color) -> Bool {
 
   true
 }
+
+// Sail any whole rounds from the start, and suppose that a player who is about to move is shown
+// `time_to_respond_until`. If she holds her heading, no foul is hers through that second, for as
+// long as she has to keep clear.
+pub fn honors_the_time_shown(race: [Pair<Helm>], later: [Pair<Helm>]) -> Bool {
+  claim result
+
+  var scene = Scene.starting()
+  for helms in race {
+    invariant 0 <= scene.rights.since <= scene.second
+    invariant every color: Color {
+      every since in scene.protection.lost_at.of(color) {
+        since <= scene.second <= terms.time_end(since)
+      }
+    }
+
+    scene = scene.next(helms)
+  }
+
+  if scene.second % 4 != 0 { return true }
+  shown = scene.time_to_respond_until() else return true
+  (boat, round_ends) = (scene.rights.duty.boat, scene.second)
+  spec earliest = scene.protection.since(boat)
+  for helms in later {
+    invariant round_ends <= scene.second <= shown and shown == round_ends + 2
+    invariant scene.rights.duty.boat == boat and scene.rights.was_gained
+    invariant round_ends - 4 < scene.rights.since <= round_ends
+    invariant scene.second == round_ends or scene.unturned.of(boat) == scene.boats.of(boat)
+    invariant every color: Color {
+      every since in scene.protection.lost_at.of(color) { round_ends - 4 < since <= round_ends }
+    }
+
+    // Any time that the other boat has began no earlier than one of hers, and they end together.
+    invariant every since in scene.protection.lost_at.of(boat.other()) {
+      earliest is some(hers) and hers <= since and scene.protection.lost_at.of(boat).has(hers)
+    }
+
+    if scene.second == shown or helms.of(boat) is not :straight | :ease { break }
+
+    scene = scene.next(helms)
+    if scene.rights.duty.boat != boat { break }
+    if scene.foul?.boat == boat { return false }
+  }
+
+  true
+}
+
+// Whoever has right of way, a boat that hasn't turned in a round isn't penalized for changing
+// course.
+pub fn blames_no_turn_that_was_not_made(start: Scene, boat: Color, later: [Pair<Helm>]) -> Bool {
+  claim result
+
+  if start.second % 4 != 0 { return true }
+
+  var scene = start
+  for helms in later {
+    invariant scene.second % 4 == 0 or scene.unturned.of(boat) == scene.boats.of(boat)
+
+    if helms.of(boat) is not :straight | :ease { break }
+
+    scene = scene.next(helms)
+    if scene.foul == Foul { boat, rule: :changing_course } { return false }
+  }
+
+  true
+}

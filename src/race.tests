@@ -158,6 +158,30 @@ test "the boat that's keeping clear can claim no time against a protected boat" 
   }
 }
 
+// This is the open question in NOTES.md.
+test "a boat's second time is shown to its end, though the other's earlier one will come first" {
+  var scene = Scene.starting(), seen = List<(Color?, Int?)>()
+  for second in 6..=15 {
+    (boat, since) = if second < 9 {
+      (Color.blue, 6)
+    } else if second == 9 {
+      (Color.red, 9)
+    } else {
+      (Color.blue, 10)
+    }
+
+    rights = Rights { duty: Duty { boat, rule: :overlapped }, zone: none, since, was_gained: true }
+    protection = scene.protection.after(second, rights, Pair.by(_ => Helm.straight))
+    scene = Scene { ..scene, second, rights, protection }
+    seen.push(
+      (Pair.by(color => protection.covers(color)).only(it => it), scene.time_to_respond_until())
+    )
+  }
+
+  expect seen[2] == (:blue, 10) and seen[3] == (:blue, none) and seen[4] == (:blue, 14)
+  expect seen[5] == (:red, none) and seen[8] == (:red, none) and seen[9] == (none, none)
+}
+
 test "a round's record gives the protection that it ended with" (rounds: List<Pair<Move>>) {
   var scene = Scene.starting()
   for moves in rounds {

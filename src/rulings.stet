@@ -116,3 +116,40 @@ pub proof fn a_foul_goes_by_the_book(before: Scene, helms: Pair<Helm>) {
       }
   }
 }
+
+// Sail any race from the start. `boat` has a time running from second `since` exactly when she lost
+// right of way in that second, that time hasn't ended, and she hasn't turned in that second or
+// later.
+pub fn runs_each_time_to_its_end(race: [Pair<Helm>], boat: Color, since: Int) -> Bool {
+  claim result
+
+  var scene = Scene.starting(), is_running = false
+  for helms in race {
+    invariant scene.rights.since <= scene.second
+    invariant scene.protection.lost_at.of(boat).has(since) == is_running
+
+    had_right_of_way = scene.rights.duty.boat != boat
+    scene = scene.next(helms)
+    if scene.second == since and had_right_of_way and scene.rights.duty.boat == boat {
+      is_running = true
+    }
+
+    if scene.second > since.ceil_div(4) * 4 + 2 or helms.of(boat) is not :straight | :ease {
+      is_running = false
+    }
+
+    if scene.protection.lost_at.of(boat).has(since) != is_running { return false }
+  }
+
+  true
+}
+
+// The boat that's keeping clear is shown the end of her time while it runs, unless the other is
+// protected.
+pub proof fn the_time_shown_is_the_time_owed(scene: Scene) {
+  claim if scene.is_in_her_time() and not scene.is_protected(scene.rights.duty.boat.other()) {
+    scene.time_to_respond_until() is some(last) and last == terms.time_end(scene.rights.since)
+  } else {
+    scene.time_to_respond_until() is none
+  }
+}
