@@ -32,6 +32,7 @@ The sailing rules are in src/rulebook.stet, which `GET /rulebook` serves.
 - Boats don't bump. After a foul they sail on through each other, and there's no new foul until
   they've been 4 m apart.
 - A boat that's forced onto the mark is still penalized for touching it.
+- The umpire looks at the mark once a second too, so a fast boat can pass 0.9 m from it unpenalized.
 - The finishing line has no ends, and the wind never shifts.
 - A boat that's serving a penalty isn't slowed further by a wind shadow. Penalties add up.
 - A player can see that their opponent has moved, and when, but not how.

@@ -2,6 +2,7 @@
 import ./boat { Boat, hull_length }
 import ./geometry { Heading, Point }
 import ./pair { Pair }
+import ./terms
 
 pub const mark = Point { x: 0, y: 5_000 }
 pub const zone_radius = 3 * hull_length
@@ -32,6 +33,10 @@ pub fn is_touching_mark(boat: Boat) -> Bool { boat.at.is_within(mark_clearance, 
 // otherwise 0. A track that adds up to 1 or more would catch on the mark if it were a string pulled
 // tight.
 pub fn rounding_in(from: Point, to: Point) -> Int {
+  claim (result == 1) == terms.passes_north_of_mark(east: from, west: to)
+  claim (result == -1) == terms.passes_north_of_mark(east: to, west: from)
+  claim -1 <= result <= 1
+
   mark_side = to.minus(from).cross(mark.minus(from))
   if from.x >= mark.x > to.x and mark_side > 0 { return 1 }
   if from.x < mark.x <= to.x and mark_side < 0 { return -1 }

@@ -284,3 +284,41 @@ pub fn blames_no_turn_that_was_not_made(start: Scene, boat: Color, later: [Pair<
 
   true
 }
+
+proof fn a_rounding_reaches_north_of_the_mark(east: Point, west: Point) {
+  claim if terms.passes_north_of_mark(east, west) { max(east.y, west.y) > 5_000 }
+
+  if west.x < 0 <= east.x and max(east.y, west.y) <= 5_000 {
+    mul_monotonic(west.y, 5_000, east.x)
+    mul_monotonic(east.y, 5_000, -west.x)
+  }
+}
+
+// Sail any race from the start. A boat that wins has been further north than the mark, has been on
+// both sides of it, and has spent 12 seconds at half power for each penalty that she was given.
+pub fn lets_no_winner_cut_a_corner(race: [Pair<Helm>], boat: Color) -> Bool {
+  claim result
+
+  var scene = Scene.starting(), penalties = 0, served = 0
+  var was_north = false, was_east = false, was_west = false
+  for helms in race {
+    invariant scene.roundings.of(boat) < 1 or (was_north and was_east and was_west)
+    invariant scene.penalty_seconds.of(boat) >= 0
+    invariant served + scene.penalty_seconds.of(boat) == 12 * penalties
+
+    from = scene.boats.of(boat).at
+    if scene.power(boat) == 50 { served += 1 }
+    scene = scene.next(helms)
+    penalties += scene.penalties().count(penalty => penalty.boat == boat)
+
+    to = scene.boats.of(boat).at
+    proof a_rounding_reaches_north_of_the_mark(from, to)
+    was_north = was_north or max(from.y, to.y) > 5_000
+    was_east = was_east or from.x >= 0
+    was_west = was_west or to.x < 0
+    is_earned = was_north and was_east and was_west and served == 12 * penalties
+    if scene.finish() == :won(boat) and not is_earned { return false }
+  }
+
+  true
+}

@@ -120,6 +120,11 @@ fn Scene.has_finished(self, color: Color) -> Bool {
   @has_rounded(color) and @boats.of(color).at.y <= line_y and @penalty_seconds.of(color) == 0
 }
 
+// The rulebook's test for finishing, for claims.
+pub spec fn Scene.is_home(self, boat: Color) -> Bool {
+  @roundings.of(boat) >= 1 and @boats.of(boat).at.y <= 0 and @penalty_seconds.of(boat) == 0
+}
+
 pub type Finish = won(Color) | dead_heat | out_of_time
 
 // Returns none while the race goes on.
@@ -128,7 +133,14 @@ pub fn Scene.finish(self) -> Finish? {
     @roundings.of(boat) >= 1 and @boats.of(boat).at.y <= 0 and @penalty_seconds.of(boat) == 0
   }
 
-  claim (result is none) == (@second < 160 and not @has_finished(:red) and not @has_finished(:blue))
+  claim (result is none) == (@second < 160 and not @is_home(:red) and not @is_home(:blue))
+  claim (result == :out_of_time) == (@second >= 160 and not @is_home(:red) and not @is_home(:blue))
+
+  // If both finish in the same second, the one further past the line wins.
+  claim every boat: Color {
+    is_further = @boats.of(boat).at.y < @boats.of(boat.other()).at.y
+    (result == :won(boat)) == (@is_home(boat) and (is_further or not @is_home(boat.other())))
+  }
 
   finished = Pair.by(color => @has_finished(color))
   if finished.only(has => has) is some(winner) { return :won(winner) }

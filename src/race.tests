@@ -97,6 +97,13 @@ test "touching the mark is one penalty, however long it lasts" {
   expect seconds[1].penalty_seconds.red == 12
 }
 
+test "a fast boat can clip the mark's circle between two looks, but not sail over the mark" {
+  (miss, phase) = (each(0, 89, 91), each(0..240))
+  start = under_way(boat_at(400 + phase, mark.y + miss, :w), boat_at(0, 0, :nw))
+  is_penalized = sailed(start, "....", "....").any(scene => scene.hit_mark.red)
+  expect is_penalized == (miss < 90 or phase != 200)
+}
+
 test "a boat astern on the run takes the leader's wind, and catches up" {
   shadowed =
     last_of(sailed(under_way(boat_at(0, 2_000, :s), boat_at(299, 3_199, :s)), "....", "...."))

@@ -153,3 +153,33 @@ pub proof fn the_time_shown_is_the_time_owed(scene: Scene) {
     scene.time_to_respond_until() is none
   }
 }
+
+// A boat gets one penalty under rule 9 in each second that brings her within 1.5 m of the mark,
+// whatever else happens in it, and none in any other second.
+pub proof fn each_touch_of_the_mark_is_one_penalty(before: Scene, helms: Pair<Helm>, boat: Color) {
+  claim {
+    scene = before.next(helms)
+    has_touched = terms.is_near_mark(150, scene.boats.of(boat))
+      and not terms.is_near_mark(150, before.boats.of(boat))
+    scene.penalties().count(penalty => penalty.boat == boat and penalty.rule.number == 9)
+      == if has_touched { 1 } else { 0 }
+  }
+}
+
+// Passing north of the mark going west is a rounding, and going back east undoes one.
+pub proof fn roundings_follow_the_track(before: Scene, helms: Pair<Helm>, boat: Color) {
+  claim Scene.starting().roundings.of(boat) == 0
+  claim {
+    scene = before.next(helms)
+    (from, to) = (before.boats.of(boat).at, scene.boats.of(boat).at)
+    change = if terms.passes_north_of_mark(east: from, west: to) {
+      1
+    } else if terms.passes_north_of_mark(east: to, west: from) {
+      -1
+    } else {
+      0
+    }
+
+    scene.roundings.of(boat) == before.roundings.of(boat) + change
+  }
+}

@@ -157,3 +157,11 @@ pub spec fn is_protected(hers: [Int], others: [Int]) -> Bool {
     every other in others { since < other }
   }
 }
+
+// Whether a straight step between these two crosses the line due north of the mark. A point on the
+// mark's meridian counts as east of it.
+pub spec fn passes_north_of_mark(east: Point, west: Point) -> Bool {
+  // The step meets the meridian at y = weighted / (east.x - west.x).
+  weighted = west.y * east.x - east.y * west.x
+  west.x < 0 <= east.x and weighted > 5_000 * (east.x - west.x)
+}
