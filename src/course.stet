@@ -2,11 +2,11 @@
 import ./boat { Boat, hull_length }
 import ./geometry { Heading, Point }
 import ./pair { Pair }
+import ./rulebook { mark_clearance }
 import ./terms
 
 pub const mark = Point { x: 0, y: 5_000 }
 pub const zone_radius = 3 * hull_length
-pub const mark_clearance = hull_length / 2
 pub const line_y = 0
 
 // The boats start on a collision course, so every race opens with a port and starboard crossing.

@@ -57,3 +57,7 @@ pub fn Heading.turned(self, points: Int) -> Heading {
 }
 
 pub fn Heading.is_above_close_hauled(self) -> Bool { self is :nnw | :n | :nne }
+
+type Meters = Decimal(2)
+
+pub fn meters(centimeters: Int) -> Text { Meters.units(centimeters).text() }

@@ -40,7 +40,7 @@ fn show(_: Anyone) -> Guide {
     },
     sailing: [
       "Lengths are in centimeters, and speeds in centimeters a second. x grows to the east, and y to the north.",
-      "A move is {round_seconds} helms, one for each second. A point of the compass is 22.5 degrees. Close-hauled is ne or nw.",
+      "A move is {round_seconds} helms, one for each second. A point of the compass is {360.0 / F64(Heading.all.size)} degrees. Close-hauled is ne or nw.",
       "Each second a boat turns, her speed goes halfway to her new heading's top speed, and she moves. With ease, it goes halfway to 0.",
       "A boat less than {shadow_length} south of the other, and less than {shadow_half_width} to either side, is in her wind shadow and has {shadow_power}% power.",
     ],

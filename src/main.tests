@@ -44,6 +44,32 @@ test "anyone can read the rulebook, and find a rule by its number" with scenario
   })
 }
 
+// The proofs write out these same figures, so together they hold the wording to the umpire.
+test "the served rulebook gives the figures that the umpire is proved to apply" with scenarios {
+  with_server(() => {
+    guide = anonymous().get("/rulebook")
+    for (path, words) in [
+      ("rules.6.text", "for the first 2 seconds of the next"),
+      ("rules.8.text", "within 1.5 m of the mark"),
+      ("rules.9.text", "middles come within 4 m."),
+      ("rules.9.text", "rules 1 to 6 that applies, unless rule 7 or 8"),
+      ("rules.9.text", "is 12 seconds at half power"),
+      ("rules.10.text", "nobody finishes in 40 rounds"),
+      (
+        "sailing.1",
+        "A move is 4 helms, one for each second. A point of the compass is 22.5 degrees.",
+      ),
+      ("sailing.3", "less than 1200 south of the other, and less than 300 to either side"),
+      ("sailing.3", "has 75% power"),
+    ] {
+      expect guide.text_at(path).contains(words)
+    }
+
+    expect guide.json_at("course")
+      == `{"wind_from":"n","mark":{"x":0,"y":5000},"zone_radius":900,"line_y":0,"hull_length":300}`
+  })
+}
+
 // Starts a race between these two, and returns its path.
 fn start_race(red: TestClient, blue: TestClient) -> Text {
   path = "/races/{red.post("/races", `{"boat":"red"}`).text_at("id")}"

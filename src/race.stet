@@ -7,13 +7,10 @@ import ./geometry { Point }
 import ./pair { Color, Pair }
 import ./protection { Protection }
 import ./right_of_way { Duty, Zone, are_overlapped, duty_for, zone_after }
-import ./rulebook { Rule }
+import ./rulebook { Rule, max_rounds, penalty_power, seconds_per_penalty }
 import ./terms { is_nearer_than }
 import ./umpire { Foul, Rights, are_too_close, round_of, round_seconds }
 
-pub const max_rounds = 40
-pub const seconds_per_penalty = 12
-pub const penalty_power = 50
 pub const shadow_power = 75
 
 // A helm for each second of a round.

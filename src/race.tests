@@ -1,7 +1,7 @@
 import ./boat { hull_length }
 import ./fixtures { boat_at, close_quarters, random_encounters, sailed, under_way }
 import ./geometry { Heading }
-import ./umpire { foul_distance }
+import ./rulebook { foul_distance }
 
 // Each foul, with its second.
 fn fouls(start: Scene, red: Str, blue: Str) -> List<(Int, Color, Rule)> {

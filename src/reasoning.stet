@@ -1,13 +1,9 @@
 // The umpire's decisions, in words that a junior can check against the rulebook.
 import ./course { mark }
-import ./geometry { Point }
+import ./geometry { Point, meters }
 import ./pair { Color }
 import ./race { Penalty, Scene }
 import ./umpire { response_end }
-
-type Meters = Decimal(2)
-
-fn meters(centimeters: Int) -> Text { Meters.units(centimeters).text() }
 
 fn place(point: Point) -> Text { "({meters(point.x)}, {meters(point.y)})" }
 

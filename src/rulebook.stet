@@ -1,5 +1,15 @@
 // The game's rules, as the players read them.
 import json { Json }
+import ./boat { hull_length }
+import ./geometry { meters }
+
+// The umpire applies these figures, and the wording below is made from them.
+pub const response_seconds = 2
+pub const foul_distance = 400
+pub const mark_clearance = hull_length / 2
+pub const seconds_per_penalty = 12
+pub const penalty_power = 50
+pub const max_rounds = 40
 
 pub table Rule    | number: Int | title: Str {
   tacking         | 1           | "While tacking"
@@ -17,16 +27,25 @@ pub table Rule    | number: Int | title: Str {
 
 pub Rule is Json
 
-pub table wording(rule: Rule) -> Str {
+fn length(centimeters: Int) -> Text { "{meters(centimeters).without_trailing_zeros()} m" }
+
+fn power(percent: Int) -> Text {
+  if percent == 50 { "half power" } else { "{percent}% power" }
+}
+
+pub table wording(rule: Rule) -> Text {
   :tacking         => "A boat that is tacking keeps clear of one that isn't. She is tacking from when she reaches or passes head to wind until she is close-hauled."
   :opposite_tacks  => "A boat on port tack keeps clear of one on starboard tack. Her tack is the side that the wind comes over."
   :mark_room       => "A boat keeps clear of one on the same tack that has mark-room. It goes to the boat that reaches the zone first, or to the inside boat, on the left, if they are overlapped on the same tack at that moment. If they arrive together on the same tack with no overlap, it goes to the one ahead. She loses it by tacking or by leaving the zone, and it is decided afresh once the zone has been empty."
   :overlapped      => "The windward boat keeps clear of the leeward boat. Boats overlap when neither is clear astern of the other."
   :clear_astern    => "A boat that is clear astern keeps clear of the boat ahead. She is clear astern when her whole hull is behind a line drawn across the other's stern."
   :level           => "If both boats are tacking, or no rule above separates them, the boat that was keeping clear goes on keeping clear."
-  :time_to_respond => "A boat that gains right of way must leave the other time to respond. Until the end of that round, and for the first 2 seconds of the next, a foul is hers. This doesn't excuse a boat that gave right of way away by her own turn, or one that turns into her in that next round. A boat's time runs to its end, even if right of way comes back to her. She is protected while it runs, provided that she hasn't turned in the second in which she lost right of way, or since. Easing isn't turning. If both boats qualify, only the one whose running time began first is protected: the other still owes her time, and can't claim any against her. A foul that would fall on a protected boat falls on the other, under this rule."
+  :time_to_respond => "A boat that gains right of way must leave the other time to respond. Until the end of that round, and for the first {response_seconds} seconds of the next, a foul is hers. This doesn't excuse a boat that gave right of way away by her own turn, or one that turns into her in that next round. A boat's time runs to its end, even if right of way comes back to her. She is protected while it runs, provided that she hasn't turned in the second in which she lost right of way, or since. Easing isn't turning. If both boats qualify, only the one whose running time began first is protected: the other still owes her time, and can't claim any against her. A foul that would fall on a protected boat falls on the other, under this rule."
   :changing_course => "A boat that has had right of way since the round began must not turn into the other. If they would have been clear had she held her heading all round, the foul is hers, unless she has mark-room."
-  :touching_mark   => "A boat is penalized each time that her middle comes within 1.5 m of the mark."
-  :penalties       => "The umpire looks once a second. There is one foul each time that the boats' middles come within 4 m. It is the fault of the boat that had to keep clear, under the first of rules 1 to 6 that applies, unless rule 7 or 8 says otherwise. Each penalty is 12 seconds at half power."
-  :finishing       => "A boat finishes when she has left the mark to port, is back at or past the starting line, and has served her penalties. The first to finish wins. If both finish in the same second, the one further past the line wins. A race is drawn if they are level, or if nobody finishes in 40 rounds."
+  :touching_mark   => "A boat is penalized each time that her middle comes within {length(mark_clearance)} of the mark."
+  :penalties       => "The umpire looks once a second. There is one foul each time that the boats' middles come within {length(foul_distance)}. It is the fault of the boat that had to keep clear, under the first of rules {Rule.tacking.number} to {Rule.level.number} that applies, unless rule {Rule.time_to_respond.number} or {Rule.changing_course.number} says otherwise. Each penalty is {seconds_per_penalty} seconds at {power(penalty_power)}."
+  :finishing       => "A boat finishes when she has left the mark to port, is back at or past the starting line, and has served her penalties. The first to finish wins. If both finish in the same second, the one further past the line wins. A race is drawn if they are level, or if nobody finishes in {max_rounds} rounds."
 }
+
+expect length(150) == "1.5 m" and length(400) == "4 m" and length(1_000) == "10 m"
+expect power(50) == "half power" and power(60) == "60% power"

@@ -3,11 +3,9 @@
 import ./boat { Boat }
 import ./pair { Color, Pair }
 import ./right_of_way { Duty, Zone, duty_for, zone_after }
-import ./rulebook { Rule }
+import ./rulebook { Rule, foul_distance, response_seconds }
 
 pub const round_seconds = 4
-pub const response_seconds = 2
-pub const foul_distance = 400
 
 // The round that a second falls in. Seconds 1 to 4 are round 1, and the start is round 0.
 pub fn round_of(second: Int) -> Int { second.ceil_div(round_seconds) }
