@@ -61,6 +61,10 @@ pub type Status = waiting | racing | over
 pub Status is Json
 
 pub fn Duel.status(self) -> Status {
+  claim (result is :over) == (@outcome is not none)
+  claim (result is :waiting)
+    == (@outcome is none and (@seats.red is :open) != (@seats.blue is :open))
+
   if @outcome is not none { return :over }
   if @open_boat() is none { :racing } else { :waiting }
 }
@@ -116,6 +120,34 @@ pub fn Duel.submit(edit self, boat: Color, number: Int, move: Move, now: Moment)
     }
   }
 
+  // Any other move for the round being played is taken, however late it is.
+  claim succeeds
+    == ((old self).status() is :racing
+      and number == (old @scene.second).ceil_div(4) + 1
+      and not (old @sealed is some(first) and first.boat == boat and first.move != move))
+
+  // The first move starts the opponent's week, and repeating it doesn't start that again.
+  claim if succeeds and result is none {
+    old @sealed?.boat != boat.other()
+      and self == Duel { ..old self, sealed: old @sealed else Sealed { boat, move, at: now } }
+  }
+
+  // The second sails the round, and the result is whatever happened on the water.
+  claim if succeeds and result is some(round) {
+    old @sealed?.boat == boat.other()
+      and round.moves.of(boat) == move
+      and round.seconds == sail_round(old @scene, round.moves)
+      and round.seconds.last() == @scene
+      and @seats == old @seats
+      and @sealed is none
+      and match @scene.finish() {
+        none => @outcome is none
+        some(:won(winner)) => @outcome == Outcome { winner, by: :finished }
+        some(:dead_heat) => @outcome == Outcome { winner: none, by: :dead_heat }
+        some(:out_of_time) => @outcome == Outcome { winner: none, by: :out_of_time }
+      }
+  }
+
   @check_racing()
   if number != @rounds_sailed() + 1 { fail Refusal.wrong_round }
 
@@ -151,15 +183,34 @@ fn Duel.award(edit self, winner: Color, by: Ending) {
   @sealed = none
 }
 
+// This race, ended off the water with nothing else changed.
+spec fn Duel.given_to(self, winner: Color, by: Ending) -> Duel {
+  Duel { ..self, outcome: Outcome { winner, by }, sealed: none }
+}
+
 pub fn Duel.retire(edit self, boat: Color) {
+  claim succeeds == ((old self).status() is :racing)
+  claim self == if succeeds { (old self).given_to(boat.other(), :retirement) } else { old self }
+
   @check_racing()
   @award(boat.other(), :retirement)
 }
 
 // When the player who has moved may claim the race, if the other still hasn't.
-pub fn Duel.claimable_at(self) -> Moment? { (try @sealed).at + time_to_move }
+pub fn Duel.claimable_at(self) -> Moment? {
+  claim if @sealed is some(first) { result == first.at + 168h } else { result is none }
+
+  (try @sealed).at + time_to_move
+}
 
 pub fn Duel.claim_win(edit self, boat: Color, now: Moment) {
+  claim succeeds
+    == ((old self).status() is :racing
+      and old @sealed is some(first)
+      and first.boat == boat
+      and now >= first.at + 168h)
+  claim self == if succeeds { (old self).given_to(boat, :no_move) } else { old self }
+
   @check_racing()
   is_overdue = @claimable_at() is some(deadline) and now >= deadline
   if not (@has_moved(boat) and is_overdue) { fail Refusal.not_overdue }
@@ -168,6 +219,14 @@ pub fn Duel.claim_win(edit self, boat: Color, now: Moment) {
 
 // Leaving a race that's under way retires from it.
 pub fn Duel.leave(edit self, boat: Color) {
+  claim @seats.of(boat) is :vacated and @seats.of(boat.other()) == (old @seats).of(boat.other())
+  claim self
+    == if (old self).status() is :racing {
+      Duel { ..(old self).given_to(boat.other(), :retirement), seats: @seats }
+    } else {
+      Duel { ..old self, seats: @seats }
+    }
+
   if @status() is :racing { @award(boat.other(), :retirement) }
   @seats.of(boat) = :vacated
 }
