@@ -16,7 +16,9 @@ pub fn own_race(state: State, member_id: Str, id: Str) -> (Duel, Color) {
 // Until its second boat is taken, a race is open to anyone who has been given its id.
 pub fn race_to_join(state: State, member_id: Str, id: Str) -> Duel {
   claim if succeeds {
-    result.open_boat() is not none and result.boat_of(member_id) is none
+    result.status() is :waiting
+      and result.open_boat() is not none
+      and result.boat_of(member_id) is none
   }
 
   race = error.found(state.races.get(id))
@@ -24,6 +26,6 @@ pub fn race_to_join(state: State, member_id: Str, id: Str) -> Duel {
     fail error.conflict("You're already in this race.", code: "already_in")
   }
 
-  if race.open_boat() is none { fail error.not_found() }
+  if race.status() is not :waiting { fail error.not_found() }
   race
 }

@@ -23,28 +23,25 @@ pub fn add_routes(edit router: http.Router<Text>) {
   router.write("POST /races/:id/claim", claim_win)
 }
 
-fn player_for(caller: SignedIn<Text>) -> Player {
-  member = error.found(database.members().get(caller.id))
-  Player { id: member.id, name: member.name }
-}
+fn name_of(caller: SignedIn<Text>) -> Text { error.found(database.members().get(caller.id)).name }
 
 data NewRace is Json { boat: Color }
 
 fn create(caller: SignedIn<Text>, request: Request, new: NewRace) -> Response {
-  host = player_for(caller)
+  name = name_of(caller)
   id = codec.hex(Random.bytes(16))  // The id is the invitation, so it mustn't be guessable.
   database.write(request, caller, (state, tx) => {
-    race = Duel(host, new.boat, tx.now)
+    race = Duel(Player { id: tx.user_id, name }, new.boat, tx.now)
     state.races.insert(id, race)
     Created(race_view(id, race, new.boat)).respond()
   })
 }
 
 fn join(caller: SignedIn<Text>, request: Request, id: Str) -> Response {
-  guest = player_for(caller)
-  database.write(request, caller, (state, _) => {
-    var race = access.race_to_join(state, guest.id, id)
-    boat = race.join(guest)
+  name = name_of(caller)
+  database.write(request, caller, (state, tx) => {
+    var race = access.race_to_join(state, tx.user_id, id)
+    boat = race.join(Player { id: tx.user_id, name })
     state.races.put(id, race)
     http.json_of(200, race_view(id, race, boat))
   })

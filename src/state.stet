@@ -70,17 +70,21 @@ pub State is saved_state.Stored {
       is_entering or was?.boat_of(tx.user_id) is not none
     })
 
-    tx.guard_rule("only its players can change a race", only_players)
+    kept_only_players = tx.keeps_rule("only its players can change a race", only_players)
+    proved require kept_only_players
 
     rounds_are_final =
       rounds.all_changes(before.rounds, ((id, _), was, _) => was is none or not races.has(id))
-    tx.guard_rule("a round is never rewritten, and is kept as long as its race", rounds_are_final)
+    kept_rounds_are_final =
+      tx.keeps_rule("a round is never rewritten, and is kept as long as its race", rounds_are_final)
+    proved require kept_rounds_are_final
 
     results_are_final = races.all_changes(before.races, (_, was, now) => {
       was?.outcome is none or now is none or now?.outcome == was?.outcome
     })
 
-    tx.guard_rule("a result is never rewritten", results_are_final)
+    kept_results_are_final = tx.keeps_rule("a result is never rewritten", results_are_final)
+    proved require kept_results_are_final
 
     count = after.race_count(tx.user_id)
     tx.guard_rule(
