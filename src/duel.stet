@@ -1,4 +1,6 @@
 // A race as its two players take part in it.
+part changes
+
 import json { Json }
 import server/store
 import ./pair { Color, Pair }

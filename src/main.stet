@@ -18,6 +18,7 @@ import ./views
 
 // Only the view of a race reads a sealed move, and that's proved to hide the opponent's.
 claim never uses duel.Duel.sealed_move except [views.race_view]
+claim never uses duel.Duel.keeps_sealed_move except [state.State.rules]
 
 fn add_routes(edit router: http.Router<Text>) {
   accounts.add_routes(edit router)

@@ -54,7 +54,13 @@ pub fn State.leave_race(edit self, id: Str, member_id: Str) {
 // The library calls this as the member who was removed.
 pub fn State.remove_member(edit self, edit tx: Tx, _member_id: Str) {
   State { races: _, rounds: _ } = self  // A new table won't compile until it's listed here.
-  for id in @races.all_by(it => it.player).under(tx.user_id).keys() { @leave_race(id, tx.user_id) }
+
+  original = copy @races
+  for id in original.all_by(it => it.player).under(tx.user_id).keys() {
+    // The rules' proofs don't know this of an index.
+    if @races.get(id) != original.get(id) { panic("the index lists each race once") }
+    @leave_race(id, tx.user_id)
+  }
 }
 
 pub State is saved_state.Stored {
@@ -85,6 +91,48 @@ pub State is saved_state.Stored {
 
     kept_results_are_final = tx.keeps_rule("a result is never rewritten", results_are_final)
     proved require kept_results_are_final
+
+    rounds_are_players = rounds.all_changes(
+      before.rounds,
+      ((id, _), _, now) => now is none or before.races.get(id)?.boat_of(tx.user_id) is not none,
+    )
+    kept_rounds_are_players =
+      tx.keeps_rule("only its players can add a round to a race", rounds_are_players)
+    proved require kept_rounds_are_players
+
+    seats_are_safe = races.all_changes(before.races, (_, was, now) => {
+      earlier = was else return true
+      later = now else return Color.all.all(
+        boat => earlier.seats.of(boat) is not :taken(_)
+          or earlier.seats.of(boat).is_held_by(tx.user_id)
+      )
+      later.keeps_seats(earlier, tx.user_id)
+    })
+
+    kept_seats_are_safe =
+      tx.keeps_rule("nobody loses their boat, or their race, but by leaving it", seats_are_safe)
+    proved require kept_seats_are_safe
+
+    moves_are_safe = races.all_changes(before.races, (id, was, now) => {
+      (earlier, later) = (was else return true, now else return true)
+      report = rounds.get((id, earlier.rounds_sailed() + 1))
+      later.keeps_sealed_move(earlier, tx.user_id, tx.now, report)
+    })
+
+    kept_moves_are_safe =
+      tx.keeps_rule("a sealed move is its player's own, and is never changed", moves_are_safe)
+    proved require kept_moves_are_safe
+
+    results_are_earned = races.all_changes(before.races, (_, was, now) => {
+      (earlier, later) = (was else return true, now else return true)
+      later.has_earned_result(earlier, tx.user_id, tx.now)
+    })
+
+    kept_results_are_earned = tx.keeps_rule(
+      "a race ends only on the water, by retiring, or by a claim that's due",
+      results_are_earned,
+    )
+    proved require kept_results_are_earned
 
     count = after.race_count(tx.user_id)
     tx.guard_rule(
