@@ -6,4 +6,5 @@ limits src/main.stet
   may read $BACKUP_SENT
   // `including` lets an operator link a subfolder to another disk, which they name in MORE_DATA.
   may edit ($DATA or data) including $MORE_DATA
+  only src/actions, src/views may use src/views.race_view, src/views.round_view
   nobody may use saved_state.Tx.skip_proof

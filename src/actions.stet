@@ -1,0 +1,112 @@
+// What each route for races does, as a function of the stored data and the member who is asking.
+// Put any new logic here and not in a handler, where a proof can't call it.
+import error
+import json { Json }
+import ./access
+import ./duel { Duel, Player, Refusal }
+import ./pair { Color }
+import ./race { Move }
+import ./state { State }
+import ./views { RaceView, RoundView, race_view, round_view }
+
+pub fn create(edit state: State, host: Player, id: Str, boat: Color, now: Moment) -> RaceView {
+  race = Duel(host, boat, now)
+  state.races.insert(id, race)
+  race_view(id, race, boat)
+}
+
+pub fn join(edit state: State, guest: Player, id: Str) -> RaceView {
+  var race = access.race_to_join(state, guest.id, id)
+  boat = race.join(guest)
+  state.races.put(id, race)
+  race_view(id, race, boat)
+}
+
+pub fn show(state: State, member_id: Str, id: Str) -> RaceView {
+  (race, boat) = access.own_race(state, member_id, id)
+  race_view(id, race, boat)
+}
+
+pub type PageSize = Int where 1 <= it <= 200
+
+pub data RaceList { races: List<RaceView>, next: Text? }
+pub RaceList is Json { writes_null = true }
+
+pub fn list(state: State, member_id: Str, from: Str, limit: PageSize) -> RaceList {
+  newest_first = state.races.all_by(it => it.player).under(member_id).reversed()
+  page = newest_first.page(
+    from,
+    limit,
+    (id, race) => race_view(id, state.resumed(id, race), try race.boat_of(member_id)),
+  )
+  RaceList { races: page.items, next: page.next }
+}
+
+pub fn leave(edit state: State, member_id: Str, id: Str) {
+  _ = access.own_race(state, member_id, id)
+  state.leave_race(id, member_id)
+}
+
+fn error_for(refusal: Refusal) -> error.Error {
+  match refusal {
+    :not_started => error.conflict("Nobody has joined this race yet.", code: "not_started")
+    :over => error.conflict("This race is over.", code: "race_over")
+    :wrong_round => error.conflict("That round isn't the one being played.", code: "wrong_round")
+    :already_moved => error.conflict("Your move for this round is sealed.", code: "already_moved")
+    :not_overdue => error.conflict("Your opponent's move isn't overdue.", code: "not_overdue")
+  }
+}
+
+// `round` is none until both players have moved.
+pub data MoveReply { race: RaceView, round: RoundView? }
+pub MoveReply is Json { writes_null = true }
+
+pub fn submit_move(
+  edit state: State,
+  member_id: Str,
+  id: Str,
+  number: Int,
+  move: Move,
+  now: Moment,
+) -> MoveReply {
+  (found, boat) = access.own_race(state, member_id, id)
+  var race = found
+
+  // A client that lost the reply may send its move again after the round has been sailed.
+  is_repeat = state.rounds.get((id, number))?.moves.of(boat) == move
+  if not is_repeat {
+    sailed = race.submit(boat, number, move, now) catch refusal { fail error_for(refusal) }
+    if sailed is some(round) { state.rounds.insert((id, number), round) }
+    state.races.put(id, race)
+  }
+
+  report = state.rounds.get((id, number)).map(round => round_view(number, round))
+  MoveReply { race: race_view(id, race, boat), round: report }
+}
+
+pub fn show_round(state: State, member_id: Str, id: Str, number: Int) -> RoundView {
+  _ = access.own_race(state, member_id, id)
+  round_view(number, error.found(state.rounds.get((id, number))))
+}
+
+// Makes one change to the member's own race, and returns the race.
+fn change_race(
+  edit state: State,
+  member_id: Str,
+  id: Str,
+  change: fn(edit Duel, Color) fails Refusal,
+) -> RaceView {
+  (found, boat) = access.own_race(state, member_id, id)
+  var race = found
+  change(edit race, boat) catch refusal { fail error_for(refusal) }
+  state.races.put(id, race)
+  race_view(id, race, boat)
+}
+
+pub fn retire(edit state: State, member_id: Str, id: Str) -> RaceView {
+  change_race(edit state, member_id, id, (race, boat) => race.retire(boat))
+}
+
+pub fn claim_win(edit state: State, member_id: Str, id: Str, now: Moment) -> RaceView {
+  change_race(edit state, member_id, id, (race, boat) => race.claim_win(boat, now))
+}
