@@ -7,6 +7,7 @@ import ./state { State }
 // Returns the race and the member's boat in it. Someone else's race gets 404, as if it didn't
 // exist.
 pub fn own_race(state: State, member_id: Str, id: Str) -> (Duel, Color) {
+  claim succeeds == (state.races.row(id)?.boat_of(member_id) is not none)
   claim if succeeds { result.0.seats.of(result.1).is_held_by(member_id) }
 
   race = state.resumed(id, error.found(state.races.get(id)))

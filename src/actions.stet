@@ -1,9 +1,9 @@
 // What each route for races does, as a function of the stored data and the member who is asking.
-// Put any new logic here and not in a handler, where a proof can't call it.
+// privacy.stet proves what these keep hidden, so put any new logic here and not in a handler.
 import error
 import json { Json }
 import ./access
-import ./duel { Duel, Player, Refusal }
+import ./duel { Duel, Outcome, Player, Refusal }
 import ./pair { Color }
 import ./race { Move }
 import ./state { State }
@@ -33,13 +33,22 @@ pub data RaceList { races: List<RaceView>, next: Text? }
 pub RaceList is Json { writes_null = true }
 
 pub fn list(state: State, member_id: Str, from: Str, limit: PageSize) -> RaceList {
+  // Each race that's listed is the member's own, as their own boat sees it.
+  claim every view in result.races {
+    state.races.row(view.id) is some(race)
+      and race.seats.of(view.you) is :taken(player)
+      and player.id == member_id
+      and view.your_move == race.sealed_move(view.you)
+  }
+
   newest_first = state.races.all_by(it => it.player).under(member_id).reversed()
-  page = newest_first.page(
+  page = newest_first.page<(Text, Duel, Color)>(
     from,
     limit,
-    (id, race) => race_view(id, state.resumed(id, race), try race.boat_of(member_id)),
+    (id, race) => (id, race, try race.boat_of(member_id)),
   )
-  RaceList { races: page.items, next: page.next }
+  races = page.items.map(((id, race, boat)) => race_view(id, state.resumed(id, race), boat))
+  RaceList { races, next: page.next }
 }
 
 pub fn leave(edit state: State, member_id: Str, id: Str) {
@@ -104,9 +113,25 @@ fn change_race(
 }
 
 pub fn retire(edit state: State, member_id: Str, id: Str) -> RaceView {
+  claim if (old state).races.row(id) is some(race)
+      and race.boat_of(member_id) is some(boat)
+      and race.status() is :racing {
+    succeeds and state.races.row(id)?.outcome == Outcome { winner: boat.other(), by: :retirement }
+  }
+
   change_race(edit state, member_id, id, (race, boat) => race.retire(boat))
 }
 
 pub fn claim_win(edit state: State, member_id: Str, id: Str, now: Moment) -> RaceView {
+  claim if (old state).races.row(id) is some(race)
+      and race.boat_of(member_id) is some(boat)
+      and race.status() is :racing {
+    if race.has_moved(boat) and race.claimable_at() is some(due) and now >= due {
+      succeeds and state.races.row(id)?.outcome == Outcome { winner: boat, by: :no_move }
+    } else {
+      fails
+    }
+  }
+
   change_race(edit state, member_id, id, (race, boat) => race.claim_win(boat, now))
 }

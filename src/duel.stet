@@ -83,6 +83,7 @@ pub fn Duel.join(edit self, guest: Player) -> Color {
 // Returns the boat that this member sails, or none if they aren't in the race.
 pub fn Duel.boat_of(self, member_id: Str) -> Color? {
   claim if result is some(boat) { @seats.of(boat).is_held_by(member_id) }
+  claim (result is none) == (@seats.red.is_held_by(member_id) == @seats.blue.is_held_by(member_id))
 
   @seats.only(seat => seat.is_held_by(member_id))
 }

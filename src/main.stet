@@ -12,6 +12,7 @@ import server/saved_state
 import ./accounts
 import ./duel
 import ./guide
+import ./privacy
 import ./races
 import ./state { database }
 import ./views

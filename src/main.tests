@@ -372,6 +372,27 @@ test "Bo can't tell which move Ann has sealed, unless he moves" with scenarios {
   )
 }
 
+// The proofs leave out the list's order and cursor, and the handlers.
+test "Cy can't tell that Ann and Bo are racing" with scenarios {
+  set_time_limit(2m)
+  two_worlds.run(with_server, worlds => {
+    (ann, bo, cy) = (sign_up("ann"), sign_up("bo"), sign_up("cy"))
+
+    // Cy has a race that can be claimed, so that the test finds a way to call that route.
+    _ = steer(cy, start_race(cy, bo), 1, "....")
+    move_clock(day * 7)
+    _ = worlds.secretly(owner: ann, outsiders: [cy, anonymous()], () => {
+      path = start_race(ann, bo)
+      for player in [ann, bo] { _ = steer(player, path, 1, "LL..") }
+      steer(ann, path, 2, "..R.")
+    })
+
+    wait(1s)
+    _ = start_race(cy, bo)
+    worlds.also_get(["/races?limit=1"])
+  })
+}
+
 // This runs many times, with a crash, a power loss or a bad disk at each write in turn.
 test "whatever fails as both move at once, no move is lost and the round is sailed once"
     with scenarios {
