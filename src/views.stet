@@ -57,6 +57,11 @@ data SceneView {
 SceneView is Json { writes_null = true }
 
 fn scene_view(scene: Scene) -> SceneView {
+  claim result.second == scene.second
+  claim result.keep_clear.boat == scene.rights.duty.boat
+    and result.keep_clear.rule == scene.rights.duty.rule.number
+    and result.keep_clear.time_to_respond_until == scene.time_to_respond_until()
+
   rights = scene.rights
   SceneView {
     second: scene.second,
@@ -93,6 +98,14 @@ fn penalty_view(scene: Scene, penalty: Penalty) -> PenaltyView {
   }
 }
 
+spec fn PenaltyView.cites(self, penalty: Penalty) -> Bool {
+  @boat == penalty.boat
+    and @rule == penalty.rule.number
+    and @second == penalty.second
+    and @positions.red == penalty.boats.red.at
+    and @positions.blue == penalty.boats.blue.at
+}
+
 pub data RoundView is Json {
   round: Int,
   moves: Pair<Move>,
@@ -102,6 +115,14 @@ pub data RoundView is Json {
 
 // Both players are sent the same report of a round.
 pub fn round_view(number: Int, round: Round) -> RoundView {
+  // The report cites each penalty that was given, and no other.
+  claim result.penalties.size == round.seconds.sum(scene => scene.penalties().size)
+  claim every scene in round.seconds {
+    every penalty in scene.penalties() {
+      any view in result.penalties { view.cites(penalty) }
+    }
+  }
+
   RoundView {
     round: number,
     moves: round.moves,
