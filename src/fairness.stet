@@ -186,7 +186,13 @@ pub fn spares_a_protected_boat(race: [Pair<Helm>], boat: Color, lost_at: Int) ->
 
     if scene.second == lost_at and not has_lost.of(boat) { break }
     if scene.second > lost_at.ceil_div(4) * 4 + 2 or helms.of(boat).points != 0 { break }
-    if scene.second > earlier_time_ends and scene.foul?.boat == boat { return false }
+    if scene.second <= earlier_time_ends { continue }
+
+    // Her time is running, and any that the other boat has began later, so she's protected.
+    prove scene.protection.lost_at.of(boat).has(lost_at)
+    prove every since in scene.protection.lost_at.of(boat.other()) { since > lost_at }
+    prove scene.protection.covers(boat) and not scene.protection.covers(boat.other())
+    if scene.foul?.boat == boat { return false }
   }
 
   true
