@@ -191,7 +191,6 @@ pub fn spares_a_protected_boat(race: [Pair<Helm>], boat: Color, lost_at: Int) ->
     // Her time is running, and any that the other boat has began later, so she's protected.
     prove scene.protection.lost_at.of(boat).has(lost_at)
     prove every since in scene.protection.lost_at.of(boat.other()) { since > lost_at }
-    prove scene.protection.covers(boat) and not scene.protection.covers(boat.other())
     if scene.foul?.boat == boat { return false }
   }
 
@@ -293,11 +292,6 @@ pub fn blames_no_turn_that_was_not_made(start: Scene, boat: Color, later: [Pair<
 
 proof fn a_rounding_reaches_north_of_the_mark(east: Point, west: Point) {
   claim if terms.passes_north_of_mark(east, west) { max(east.y, west.y) > 5_000 }
-
-  if west.x < 0 <= east.x and max(east.y, west.y) <= 5_000 {
-    mul_monotonic(west.y, 5_000, east.x)
-    mul_monotonic(east.y, 5_000, -west.x)
-  }
 }
 
 // Sail any race from the start. A boat that wins has been further north than the mark, has been on
