@@ -21,6 +21,8 @@
 8. If I begin a round with right of way, owe no time, and don't turn, no foul in that round is mine,
    whatever my opponent does.
 9. While I'm protected, no foul is mine, however often right of way changes hands.
+10. I lose a race off the water only if I retire, leave, or let a move go unanswered for a week. Nobody
+    else can take my boat, or delete my race.
 
 ## Other rules that a player would notice
 The sailing rules are in src/rulebook.stet, which `GET /rulebook` serves.

@@ -59,37 +59,84 @@ which is +y. A refusal is `{"error": code, "message": …}`.
 ## What's proved
 
 The proofs cover the calls that return. They say nothing of a number that overflows, which would take
-a boat thousands of kilometers from the course.
+a boat thousands of kilometers from the course. They take the store's tables on trust.
 
-- Every penalty has a rule and that second's positions, and they show what the rule is about. A boat
-  serves 12 seconds for each, and no other time. Working out tack, overlap, windward and mark-room
-  is only tested, as are the umpire's sentences and the JSON.
-- Each time that the boats come within 4 m, as seen once a second, there's exactly one foul.
+**Each ruling is the rulebook's.** src/terms.stet and src/rulings.stet state the rules a second time,
+with their own geometry and figures, and the umpire is proved to agree with them. Whether they say
+what the rulebook's words say is for a reader to judge.
+
+- Tack, tacking, clear astern, overlap, windward, inside, the zone and mark-room are as defined there.
+- In every second, the first of rules 1 to 6 that separates the boats says who keeps clear, and is
+  the rule that's cited. If both are tacking, it's rule 6.
+- Each time that the boats come within 4 m, as seen once a second, there's exactly one foul. It goes to
+  the boat and the rule that rules 1 to 8 give, with the exact end of a time to respond and the
+  exception for mark-room. Protection moves a protected boat's foul, and changes no other ruling.
+- A boat has a running time exactly when she has lost right of way, that time hasn't ended, and she
+  hasn't turned. `time_to_respond_until` is the end of the time of the boat that's keeping clear, and
+  is null if she has none or the other is protected.
+- Each time that a boat comes within 1.5 m of the mark, as seen once a second, she gets one penalty
+  under rule 9.
+- Every penalty has a rule and that second's positions, and they show what the rule is about. The
+  round's report cites each one, and no other. A boat serves 12 seconds at half power for each, and no
+  other time.
+- A rounding is a pass north of the mark going west, and going back undoes it. The race ends when rule
+  11 says, with the result that it says.
+
+**What can't happen to a sailor:**
+
 - A boat that loses right of way in a second when she isn't turning commits no foul for the rest of
   that round, or in the first two seconds of the next if she holds her heading. That holds while she
-  has to keep clear, unless the other boat is protected. The cases in which she turns are only tested.
-- A protected boat commits no foul, however often right of way changes hands. A boat is protected
-  only if she has lost right of way, her time is still running, and she hasn't turned.
+  has to keep clear, unless the other boat is protected.
+- A player who is shown `time_to_respond_until` before moving, and holds her heading, commits no foul
+  through that second while she has to keep clear.
+- A protected boat commits no foul, however often right of way changes hands.
 - A boat that begins a round with right of way, owes no time and doesn't turn commits no foul in that
   round, whatever the other does. Nor does she later, while she keeps right of way and her heading.
+- A boat that hasn't turned in a round isn't penalized for changing course.
 - The players' names, and the order and times of their moves, don't change a round or its result.
   Swapping the two boats and their moves swaps every ruling.
-- Sending a move never replaces a sealed one, and the sealed move is the one that's sailed. The race
-  that the opponent is shown is the same whichever move was sealed.
-- A boat that wins on the water has a rounding to her name, is back at the line, and has no penalty
-  left to serve. Counting roundings is only tested.
+- A boat that wins on the water has a rounding to her name, has been north of the mark, is back at
+  the line, and has served every penalty.
 
-**Checked on every change to the data:** only a race's players change it, a round or a result is never
-rewritten, and a member is in at most 500 races.
+The proofs of running times, of the time that's honored and of a winner's track follow a race from its
+start, so they leave out races that were saved before protection.
 
-**Only tested:** how boats move, that the time to respond is long enough to get clear in, that
-protection changes no other ruling, `time_to_respond_until`, that races saved before protection keep
-their reports and go on with it, that outsiders can't see a race, retiring and claiming, and that
-moves survive crashes, retries and arriving together.
+**Players and their races:**
+
+- A move for the round being played is accepted unless the player has sealed another. A player can
+  retire just while the race is under way, and can claim it just when their move has waited a week.
+  Repeating the move doesn't restart the week.
+- An outsider who names a race gets the refusal that they'd get if it didn't exist, and changes nothing,
+  unless they're joining it while a boat is open. No answer about one race depends on another race,
+  and a member's list has only their own.
+- The race that the opponent is shown is the same whichever move was sealed. So is their answer from
+  every route that names the race, refusals included, except to the move that sails the round.
+
+Those three are about src/duel.stet and src/actions.stet. The last two cover the routes that
+src/privacy.stet lists, and say nothing of timing. That sign-in finds the right member, and that each
+handler passes that member on, is only tested.
+
+**Proved for every route,** and also checked on every change to the data:
+
+- Only a race's players change it or add a round, and a guest takes only the open boat. Nobody loses
+  their boat or their race except by leaving it.
+- A move is sealed by its own player, and stays as it is until it's sailed or the race ends.
+- A race ends only as the scene on the water shows, by the loser's own retiring or leaving, or by a
+  claim that's due.
+- A round or a result is never rewritten.
+
+**Only checked on every change:** a member is in at most 500 races.
+
+**Only tested:** how a helm turns and moves a boat, the compass's directions, that the time to respond
+is long enough to get clear in, the umpire's sentences, the rest of each reply and its JSON, the list's
+order and pages, that races saved before protection keep their reports and go on with it, and that
+moves survive crashes, retries and arriving together. The served rulebook takes its figures from the
+constants that the umpire uses, and a test holds them to the ones in the proofs.
 
 ## The code
 
 In src/, geometry, boat and course are the water. right_of_way, umpire and protection apply the
-rulebook, race runs the seconds, and reasoning puts rulings into words. fairness and symmetry have the
-proofs about them. duel adds players and sealed moves, state stores them, and races, views and access
-are the API.
+rulebook, race runs the seconds, and reasoning puts rulings into words. terms, rulings, fairness and
+symmetry have the proofs about them. duel adds players and sealed moves, and state stores them under
+the rules there and in changes. races, actions, views and access are the API, and privacy proves what
+it hides.
