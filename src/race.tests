@@ -28,6 +28,21 @@ test "starboard bears away into a boat that's ducking her" {
   expect fouls(Scene.starting(), "..R. ....", ".... L...") == [(5, :blue, :changing_course)]
 }
 
+test "starboard luffs to avoid port, which only puts off the foul" {
+  expect fouls(Scene.starting(), ".... ....", "l..e ....") == [(6, :red, :opposite_tacks)]
+  expect fouls(Scene.starting(), ".... ....", "l..e R...") == [(7, :red, :opposite_tacks)]
+}
+
+test "starboard luffs out of the wind shadow that would have kept her clear" {
+  expect fouls(Scene.starting(), ".... ....", "rL.e ....") == []
+  expect fouls(Scene.starting(), ".... ....", "rL.e r...") == [(7, :blue, :changing_course)]
+}
+
+test "a boat that couldn't have got clear by holding her heading keeps her time to respond" {
+  expect fouls(Scene.starting(), ".R.. ....", ".RL. le.R") == [(6, :blue, :time_to_respond)]
+  expect fouls(Scene.starting(), ".R.. l..r", ".RL. le.R") == [(6, :blue, :time_to_respond)]
+}
+
 test "a boat that tacks onto starboard too close has left no time to respond" {
   start = under_way(boat_at(0, 0, :ne), boat_at(900, 0, :ne))
   expect fouls(start, ".... ....", ".LL. ....") == [(4, :blue, :time_to_respond)]

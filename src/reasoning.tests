@@ -24,6 +24,13 @@ test "changing course" {
   )
 }
 
+test "a boat is told where she would really have been, wind shadow included" {
+  held = sailed(Scene.starting(), ".... ....", "..L. ....")[5].boats.blue
+  expect place(held.at) == "(-2.27, 2.54)"
+  expect reason(Scene.starting(), ".... ....", "..L. R...")
+    .ends_with("she would have been at (-2.27, 2.54), 5.15 m away. Blue broke rule 8.")
+}
+
 // Blue tacks onto starboard from this far to the east, and completes her tack at second 3.
 fn blue_tacks(from: Int, red: Str) -> Text {
   reason(under_way(boat_at(0, 0, :ne), boat_at(from, 0, :ne)), red, ".LL. ....")
