@@ -290,6 +290,51 @@ pub fn blames_no_turn_that_was_not_made(start: Scene, boat: Color, later: [Pair<
   true
 }
 
+// Whether `boat` is penalized for a turn: under rule 8, or by losing the time that she was owed.
+fn Scene.blames_turn_by(self, boat: Color) -> Bool {
+  foul = @foul else return false
+  was_owed_time = @rights.duty.boat == boat and @rights.is_time_to_respond(@second)
+  foul.boat == boat
+    and (foul.rule is :changing_course or (was_owed_time and foul.rule is not :time_to_respond))
+}
+
+// Sail a round twice: as it was steered, and with `boat`'s turns left out. She would have been
+// clear if the second sailing has the boats apart, and has had no foul since she first turned.
+// She's penalized for a turn only then. If she has also had right of way all round, without
+// mark-room, the foul is always hers.
+pub fn blames_a_turn_only_for_a_foul_that_it_caused(
+  start: Scene,
+  boat: Color,
+  round: [Pair<Helm>],
+) -> Bool {
+  claim result
+
+  if start.second % 4 != 0 or start.second < 0 { return true }
+
+  var scene = start, steady = start, has_turned = false, would_have_fouled = false
+  for helms in round {
+    if scene.second == start.second + 4 { break }
+
+    is_turn = helms.of(boat) is not :straight | :ease
+    scene = scene.next(helms)
+    steady =
+      steady.next(Pair.by(it => if it == boat and is_turn { :straight } else { helms.of(it) }))
+    has_turned = has_turned or is_turn
+    would_have_fouled = would_have_fouled or (has_turned and steady.foul is not none)
+
+    would_be_clear =
+      not would_have_fouled and not steady.boats.red.at.is_within(400, steady.boats.blue.at)
+    if scene.blames_turn_by(boat) and not would_be_clear { return false }
+
+    had_to_hold_course = scene.rights.duty.boat != boat
+      and 0 <= scene.rights.since <= start.second
+      and scene.rights.zone?.mark_room != boat
+    if had_to_hold_course and would_be_clear and scene.foul?.boat == boat.other() { return false }
+  }
+
+  true
+}
+
 proof fn a_rounding_reaches_north_of_the_mark(east: Point, west: Point) {
   claim if terms.passes_north_of_mark(east, west) { max(east.y, west.y) > 5_000 }
 }

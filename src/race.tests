@@ -1,3 +1,4 @@
+import random
 import ./boat { hull_length }
 import ./fixtures { boat_at, close_quarters, random_encounters, sailed, under_way }
 import ./geometry { Heading }
@@ -202,6 +203,21 @@ test "a boat's second time is shown to its end, though the other's earlier one w
 
   expect seen[2] == (:blue, 10) and seen[3] == (:blue, none) and seen[4] == (:blue, 14)
   expect seen[5] == (:red, none) and seen[8] == (:red, none) and seen[9] == (none, none)
+}
+
+test "a turn is blamed only for a foul that it caused, in any of 20,000 openings" {
+  var rng = random.new(3)
+  for _ in 0..20_000 {
+    var scene = Scene.starting()
+    for _ in 0..3 {
+      round = List.filled_by(4, _ => Pair.by(_ => Helm.all[rng.below(6)]))
+      for boat in Color.all {
+        expect blames_a_turn_only_for_a_foul_that_it_caused(scene, boat, round)
+      }
+
+      for helms in round { scene = scene.next(helms) }
+    }
+  }
 }
 
 test "a round's record gives the protection that it ended with" (rounds: List<Pair<Move>>) {
