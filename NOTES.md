@@ -1,12 +1,20 @@
 # Notes
 
 ## Open questions
+- **Does "they would have been clear" in rule 8 cover the rest of the round?** It's taken to mean up
+  to the second of the foul. Say that Red sails `.... ....` and Blue `...e .L..`. They meet at second
+  6, and Blue broke rule 8, since she'd have been 4.05 m away then. But had she held her heading, Red
+  would have fouled her at second 7. Looking to the round's end would make the foul Red's, and would
+  move about a fifth of the rule 8 penalties in random play. Rule 7's "turns into her" is read alike.
 - **If a boat loses right of way twice, is that one time to respond or two?** It's taken to be two,
   each with its own start and end. Say that Blue loses it at second 6, Red at 9 and Blue at 10, and
   nobody turns. Blue is protected through second 10. Then Red is, through 14, since her time began
   before the one that Blue still has running. So the report of second 10 gives Blue a
   `time_to_respond_until` of 14, though a foul at 11 would be hers. That can't happen with the figure
   that a player is shown before moving.
+
+Moves above are one letter a second: `.` straight, `l` left, `L` hard_left, `r` right, `R` hard_right
+and `e` ease.
 
 ## What must always hold
 1. Every penalty cites a rule of the rulebook, and the positions that triggered it.
@@ -23,10 +31,14 @@
 9. While I'm protected, no foul is mine, however often right of way changes hands.
 10. I lose a race off the water only if I retire, leave, or let a move go unanswered for a week. Nobody
     else can take my boat, or delete my race.
+11. I'm never penalized for a turn if we'd have fouled by then without it.
 
 ## Other rules that a player would notice
 The sailing rules are in src/rulebook.stet, which `GET /rulebook` serves.
 - While both boats are tacking, rule 6 decides, even if they're on opposite tacks.
+- To judge a turn, the umpire sails the round again without that boat's turns, with the wind shadows
+  and mark penalties that would have followed. If that has a foul in the second of her first turn or
+  since, they wouldn't have been clear. Rounds sailed before it did this keep their rulings.
 - A foul that was the other boat's anyway keeps its rule and its reasoning when her opponent is
   protected. One that protection moves is explained by the earliest time that's still running.
 - A race that was under way before the umpire tracked protection has it from its next round on, for

@@ -93,6 +93,9 @@ what the rulebook's words say is for a reader to judge.
 - A boat that begins a round with right of way, owes no time and doesn't turn commits no foul in that
   round, whatever the other does. Nor does she later, while she keeps right of way and her heading.
 - A boat that hasn't turned in a round isn't penalized for changing course.
+- A turn costs a boat a penalty under rule 8, or her time to respond, only if it caused the foul. Sail
+  the round again without her turns: the boats are then 4 m apart in that second, and haven't fouled
+  since she first turned. Later seconds aren't looked at, which is an open question in NOTES.md.
 - The players' names, and the order and times of their moves, don't change a round or its result.
   Swapping the two boats and their moves swaps every ruling.
 - A boat that wins on the water has a rounding to her name, has been north of the mark, is back at
@@ -129,7 +132,7 @@ handler passes that member on, is only tested.
 
 **Only tested:** how a helm turns and moves a boat, the compass's directions, that the time to respond
 is long enough to get clear in, the umpire's sentences, the rest of each reply and its JSON, the list's
-order and pages, that races saved before protection keep their reports and go on with it, and that
+order and pages, that races saved by earlier versions keep their reports and go on, and that
 moves survive crashes, retries and arriving together. The served rulebook takes its figures from the
 constants that the umpire uses, and a test holds them to the ones in the proofs.
 
@@ -137,6 +140,6 @@ constants that the umpire uses, and a test holds them to the ones in the proofs.
 
 In src/, geometry, boat and course are the water. right_of_way, umpire and protection apply the
 rulebook, race runs the seconds, and reasoning puts rulings into words. terms, rulings, fairness and
-symmetry have the proofs about them. duel adds players and sealed moves, and state stores them under
-the rules there and in changes. races, actions, views and access are the API, and privacy proves what
-it hides.
+symmetry have the proofs about them, and old_scenes reads what earlier versions saved. duel adds
+players and sealed moves, and state stores them under the rules there and in changes. races, actions,
+views and access are the API, and privacy proves what it hides.

@@ -72,7 +72,7 @@ pub fn leaves_time_to_respond(
       and scene.rights.was_gained
       and scene.rights.since == lost_at
     invariant lost_at <= scene.second <= round_ends + 2
-    invariant scene.second <= round_ends or scene.unturned.of(boat) == scene.boats.of(boat)
+    invariant scene.second <= round_ends or scene.unturned.of(boat) is none
 
     if scene.second == round_ends + 2 { break }
     if scene.second >= round_ends and helms.of(boat).points != 0 { break }
@@ -104,7 +104,7 @@ pub fn spares_a_steady_boat(start: Scene, boat: Color, later: [Pair<Helm>]) -> B
     invariant scene.rights.duty.boat != boat
       and not (scene.rights.response_ends() is some(last) and scene.second < last)
     invariant scene.protection.lost_at.of(boat.other()).is_empty()
-    invariant scene.second % 4 == 0 or scene.unturned.of(boat) == scene.boats.of(boat)
+    invariant scene.second % 4 == 0 or scene.unturned.of(boat) is none
 
     if helms.of(boat).points != 0 { break }
 
@@ -127,7 +127,7 @@ pub fn spares_a_steady_boat_all_round(start: Scene, boat: Color, later: [Pair<He
   spec var lost_at: Int? = none
   for helms in later {
     invariant start.second <= scene.second <= start.second + 4
-    invariant scene.second == start.second or scene.unturned.of(boat) == scene.boats.of(boat)
+    invariant scene.second == start.second or scene.unturned.of(boat) is none
 
     // Either she has had right of way all along, or she lost it before the other could.
     invariant if lost_at is some(first) {
@@ -250,7 +250,7 @@ pub fn honors_the_time_shown(race: [Pair<Helm>], later: [Pair<Helm>]) -> Bool {
     invariant round_ends <= scene.second <= shown and shown == round_ends + 2
     invariant scene.rights.duty.boat == boat and scene.rights.was_gained
     invariant round_ends - 4 < scene.rights.since <= round_ends
-    invariant scene.second == round_ends or scene.unturned.of(boat) == scene.boats.of(boat)
+    invariant scene.second == round_ends or scene.unturned.of(boat) is none
     invariant every color: Color {
       every since in scene.protection.lost_at.of(color) { round_ends - 4 < since <= round_ends }
     }
@@ -279,7 +279,7 @@ pub fn blames_no_turn_that_was_not_made(start: Scene, boat: Color, later: [Pair<
 
   var scene = start
   for helms in later {
-    invariant scene.second % 4 == 0 or scene.unturned.of(boat) == scene.boats.of(boat)
+    invariant scene.second % 4 == 0 or scene.unturned.of(boat) is none
 
     if helms.of(boat) is not :straight | :ease { break }
 
@@ -300,8 +300,8 @@ fn Scene.blames_turn_by(self, boat: Color) -> Bool {
 
 // Sail a round twice: as it was steered, and with `boat`'s turns left out. She would have been
 // clear if the second sailing has the boats apart, and has had no foul since she first turned.
-// She's penalized for a turn only then. If she has also had right of way all round, without
-// mark-room, the foul is always hers.
+// She's penalized for a turn only then, and the umpire has the places that the boats would have
+// reached. If she has also had right of way all round, without mark-room, the foul is always hers.
 pub fn blames_a_turn_only_for_a_foul_that_it_caused(
   start: Scene,
   boat: Color,
@@ -313,6 +313,23 @@ pub fn blames_a_turn_only_for_a_foul_that_it_caused(
 
   var scene = start, steady = start, has_turned = false, would_have_fouled = false
   for helms in round {
+    invariant start.second <= scene.second <= start.second + 4
+    invariant scene.second > start.second or not has_turned
+    invariant if has_turned {
+      scene.unturned.of(boat) is some(replay)
+        and replay.has_foul == would_have_fouled
+        and (would_have_fouled
+          or (replay.boats == steady.boats and replay.penalty_seconds == steady.penalty_seconds))
+    } else {
+      scene == steady
+        and not would_have_fouled
+        and (scene.second == start.second or scene.unturned.of(boat) is none)
+    }
+
+    invariant not has_turned
+      or scene.rights.since > start.second
+      or scene.protection.lost_at.of(boat).is_empty()
+
     if scene.second == start.second + 4 { break }
 
     is_turn = helms.of(boat) is not :straight | :ease
@@ -324,7 +341,8 @@ pub fn blames_a_turn_only_for_a_foul_that_it_caused(
 
     would_be_clear =
       not would_have_fouled and not steady.boats.red.at.is_within(400, steady.boats.blue.at)
-    if scene.blames_turn_by(boat) and not would_be_clear { return false }
+    is_shown_truly = scene.unturned.of(boat)?.boats == steady.boats
+    if scene.blames_turn_by(boat) and not (would_be_clear and is_shown_truly) { return false }
 
     had_to_hold_course = scene.rights.duty.boat != boat
       and 0 <= scene.rights.since <= start.second
@@ -352,7 +370,7 @@ pub fn lets_no_winner_cut_a_corner(race: [Pair<Helm>], boat: Color) -> Bool {
     invariant served + scene.penalty_seconds.of(boat) == 12 * penalties
 
     from = scene.boats.of(boat).at
-    if scene.power(boat) == 50 { served += 1 }
+    if power(scene.boats, scene.penalty_seconds, boat) == 50 { served += 1 }
     scene = scene.next(helms)
     penalties += scene.penalties().count(penalty => penalty.boat == boat)
 

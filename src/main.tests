@@ -11,6 +11,12 @@ import ./fixtures { moves }
 
 fn with_server(scenario: fn()) { scenarios.run(main, scenario) }
 
+fn with_saved_data(saved: [(Str, [u8])], scenario: fn()) {
+  paths = saved.map(((name, _)) => "data/{name}")
+  files = List.filled_by(paths.size, at => (paths[at][..], saved[at].1))
+  scenarios.run(main, files: files, scenario)
+}
+
 fn sign_up(name: Str) -> TestClient {
   as_user(name).with_login(anonymous().post("/join", "name={name}&password={name}+password", :form))
 }
@@ -206,9 +212,7 @@ test "a protected boat keeps her time to respond, and the other is shown none" w
 const before_protection = embed "golden/before_protection/"
 
 test "races from before protection keep their reports, and go on with it" with scenarios {
-  paths = before_protection.map(((name, _)) => "data/{name}")
-  files = List.filled_by(paths.size, at => (paths[at][..], before_protection[at].1))
-  scenarios.run(main, files: files, () => {
+  with_saved_data(before_protection, () => {
     (ann, bo) = (log_in("ann"), log_in("bo"))
     listed = ann.get("/races")
     [has_it_back, keeps_clear, fouled] =
@@ -238,6 +242,25 @@ test "races from before protection keep their reports, and go on with it" with s
     now = bo.get(fouled).json_at("now")
     expect ann.delete(fouled).status() == 204
     expect bo.get(fouled).json_at("now") == now
+  })
+}
+
+// What the server saved before the umpire kept replays. Ann, as Red, has sailed `.... ....` against
+// Bo's `l..e R...`, and has sealed `....` for round 3.
+const before_replays = embed "golden/before_replays/"
+
+test "a race from before replays keeps its ruling on a turn, word for word, and goes on"
+    with scenarios {
+  with_saved_data(before_replays, () => {
+    bo = log_in("bo")
+    path = "/races/{bo.get("/races").text_at("races.0.id")}"
+    expect bo.get("{path}/rounds/2")
+      .text_at("penalties.0.reasoning")
+      .ends_with("she would have been at (-2.45, 4.72), 4.78 m away. Blue broke rule 8.")
+
+    sailed = steer(bo, path, 3, "....")
+    expect sailed.int_at("race.rounds_sailed") == 3
+    expect sailed.int_at("race.now.boats.blue.penalty_seconds") == 7
   })
 }
 

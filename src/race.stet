@@ -1,6 +1,7 @@
 // A race on the water. Each second follows from the one before and the two boats' helms alone.
-part fairness, rulings, symmetry
+part fairness, old_scenes, rulings, symmetry
 
+import server/store
 import ./boat { Boat, Helm }
 import ./course { is_touching_mark, line_y, mark, rounding_in, starting_boats }
 import ./geometry { Point }
@@ -16,11 +17,55 @@ pub const shadow_power = 75
 // A helm for each second of a round.
 pub type Move = [Helm; round_seconds]
 
+// The percentage of her top speed that a boat can reach in the next second.
+fn power(boats: Pair<Boat>, penalty_seconds: Pair<Int>, color: Color) -> Int {
+  if penalty_seconds.of(color) > 0 { return penalty_power }
+  if boats.of(color).is_in_shadow_of(boats.of(color.other())) { shadow_power } else { 100 }
+}
+
+// Returns `boats` a second later.
+fn sail(boats: Pair<Boat>, penalty_seconds: Pair<Int>, helms: Pair<Helm>) -> Pair<Boat> {
+  Pair.by(color => boats.of(color).sailed(helms.of(color), power(boats, penalty_seconds, color)))
+}
+
+fn have_met(before: Pair<Boat>, boats: Pair<Boat>) -> Bool {
+  are_too_close(boats.red, boats.blue) and not are_too_close(before.red, before.blue)
+}
+
+fn mark_hits(before: Pair<Boat>, boats: Pair<Boat>) -> Pair<Bool> {
+  Pair.by(color => is_touching_mark(boats.of(color)) and not is_touching_mark(before.of(color)))
+}
+
+// The penalty seconds that are still to be served after a second that began with `owed`.
+fn owed_after(owed: Pair<Int>, fouler: Color?, hit_mark: Pair<Bool>) -> Pair<Int> {
+  Pair.by(color => {
+    var seconds = max(owed.of(color) - 1, 0)
+    if fouler == color { seconds += seconds_per_penalty }
+    if hit_mark.of(color) { seconds += seconds_per_penalty }
+    seconds
+  })
+}
+
+// The round as it would have gone had one boat not turned in it. Either boat may then be somewhere
+// else, since wind shadows and the mark slow them. Once `has_foul`, the rest no longer matters.
+pub data Replay { boats: Pair<Boat>, penalty_seconds: Pair<Int>, has_foul: Bool }
+
+fn Replay.next(self, helms: Pair<Helm>) -> Replay {
+  boats = sail(@boats, @penalty_seconds, helms)
+  Replay {
+    boats,
+    penalty_seconds: owed_after(@penalty_seconds, none, mark_hits(@boats, boats)),
+    has_foul: @has_foul or have_met(@boats, boats),
+  }
+}
+
+fn Replay.is_clear(self) -> Bool { not @has_foul and not are_too_close(@boats.red, @boats.blue) }
+
 // The race at the end of one second, with what the umpire called in that second.
 pub data Scene {
   second: Int,
   boats: Pair<Boat>,
-  unturned: Pair<Boat>,  // where each boat would be had she not turned in this round
+  unturned: Pair<Replay?>,  // for each boat that has turned in this round
   roundings: Pair<Int>,
   penalty_seconds: Pair<Int>,  // still to be served
   rights: Rights,
@@ -33,7 +78,7 @@ pub fn Scene.starting(boats: Pair<Boat> = starting_boats) -> Scene {
   Scene {
     second: 0,
     boats,
-    unturned: boats,
+    unturned: Pair { red: none, blue: none },
     roundings: Pair.by(_ => 0),
     penalty_seconds: Pair.by(_ => 0),
     rights: Rights.at_start(boats),
@@ -46,43 +91,40 @@ pub fn Scene.is_in_shadow(self, color: Color) -> Bool {
   @boats.of(color).is_in_shadow_of(@boats.of(color.other()))
 }
 
-fn Scene.power(self, color: Color) -> Int {
-  if @penalty_seconds.of(color) > 0 { return penalty_power }
-  if @is_in_shadow(color) { shadow_power } else { 100 }
+// Returns `boat`'s replay a second later. It parts from the race at her first turn of the round.
+fn Scene.next_unturned(self, boat: Color, helms: Pair<Helm>) -> Replay? {
+  held =
+    Pair.by(color => if color == boat { helms.of(color).without_turn() } else { helms.of(color) })
+  is_new_round = round_of(@second + 1) > round_of(@second)
+  if not is_new_round and @unturned.of(boat) is some(replay) { return replay.next(held) }
+  if helms.of(boat).points == 0 { return none }
+
+  Replay { boats: @boats, penalty_seconds: @penalty_seconds, has_foul: false }.next(held)
 }
 
-// Returns `boats` a second later, with the power that each has in this scene.
-fn Scene.sail(self, boats: Pair<Boat>, helms: Pair<Helm>) -> Pair<Boat> {
-  Pair.by(color => boats.of(color).sailed(helms.of(color), @power(color)))
+// For each boat, whether she has turned in this round, and they'd have been clear if she hadn't.
+fn clear_without_turn(unturned: Pair<Replay?>) -> Pair<Bool> {
+  Pair.by(color => unturned.of(color) is some(replay) and replay.is_clear())
 }
 
 pub fn Scene.next(self, helms: Pair<Helm>) -> Scene {
   second = @second + 1
-  boats = @sail(@boats, helms)
+  boats = sail(@boats, @penalty_seconds, helms)
+  unturned = Pair.by(color => @next_unturned(color, helms))
 
   straight = Pair.by(color => helms.of(color).without_turn())
-  is_new_round = round_of(second) > round_of(@second)
-  unturned = @sail(if is_new_round { @boats } else { @unturned }, straight)
-  rights = @rights.after(second, @boats, boats, if_straight: @sail(@boats, straight))
+  rights =
+    @rights.after(second, @boats, boats, if_straight: sail(@boats, @penalty_seconds, straight))
   protection = @protection.after(second, rights, helms)
 
-  have_met = are_too_close(boats.red, boats.blue) and not are_too_close(@boats.red, @boats.blue)
-  foul: Foul? = if have_met {
-    protection.overrule(rights.blame(second, boats, unturned))
+  foul: Foul? = if have_met(@boats, boats) {
+    protection.overrule(rights.blame(second, clear_without_turn(unturned)))
   } else {
     none
   }
 
-  hit_mark =
-    Pair.by(color => is_touching_mark(boats.of(color)) and not is_touching_mark(@boats.of(color)))
-
-  penalty_seconds = Pair.by(color => {
-    var owed = max(@penalty_seconds.of(color) - 1, 0)
-    if foul?.boat == color { owed += seconds_per_penalty }
-    if hit_mark.of(color) { owed += seconds_per_penalty }
-    owed
-  })
-
+  hit_mark = mark_hits(@boats, boats)
+  penalty_seconds = owed_after(@penalty_seconds, foul?.boat, hit_mark)
   roundings =
     Pair.by(color => @roundings.of(color) + rounding_in(@boats.of(color).at, boats.of(color).at))
   Scene { second, boats, unturned, roundings, penalty_seconds, rights, protection, foul, hit_mark }

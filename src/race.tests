@@ -34,6 +34,12 @@ test "starboard luffs to avoid port, which only puts off the foul" {
   expect fouls(Scene.starting(), ".... ....", "l..e R...") == [(7, :red, :opposite_tacks)]
 }
 
+// This is an open question in NOTES.md.
+test "starboard's turn brings forward a foul that port would have committed a second later" {
+  expect fouls(Scene.starting(), ".... ....", "...e ....") == [(7, :red, :opposite_tacks)]
+  expect fouls(Scene.starting(), ".... ....", "...e .L..") == [(6, :blue, :changing_course)]
+}
+
 test "starboard luffs out of the wind shadow that would have kept her clear" {
   expect fouls(Scene.starting(), ".... ....", "rL.e ....") == []
   expect fouls(Scene.starting(), ".... ....", "rL.e r...") == [(7, :blue, :changing_course)]
@@ -159,7 +165,7 @@ test "a protected boat's foul is the other's under rule 7, and protection change
   for judged in close_quarters() {
     scene = judged.scene
     foul = scene.foul else continue
-    usual = scene.rights.blame(scene.second, scene.boats, scene.unturned)
+    usual = scene.rights.blame(scene.second, clear_without_turn(scene.unturned))
     if judged.protected is some((boat, _)) and usual.boat == boat {
       expect foul == Foul { boat: boat.other(), rule: :time_to_respond }
       moved += 1

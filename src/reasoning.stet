@@ -81,7 +81,8 @@ fn why_at_fault(scene: Scene, penalty: Penalty) -> Text {
 }
 
 fn if_unturned(scene: Scene, boat: Color) -> Text {
-  at = scene.unturned.of(boat).at
-  gap = meters(at.distance_to(scene.boats.of(boat.other()).at))
+  replay = scene.unturned.of(boat) else panic("she has turned in this round")
+  at = replay.boats.of(boat).at
+  gap = meters(at.distance_to(replay.boats.of(boat.other()).at))
   "Had {name(boat)} held her heading this round, she would have been at {place(at)}, {gap} m away."
 }

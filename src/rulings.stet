@@ -42,16 +42,13 @@ spec fn held(helm: Helm) -> Helm {
   if terms.is_turn(helm) { :straight } else { helm }
 }
 
-// A boat sails her own helm. `unturned` sails it with the turns left out, from where she began the
-// round.
+// A boat sails her own helm.
 pub proof fn each_boat_sails_her_helm(before: Scene, helms: Pair<Helm>, boat: Color) {
   claim (helms.of(boat).points != 0) == terms.is_turn(helms.of(boat))
   claim {
     (scene, helm, power) = (before.next(helms), helms.of(boat), before.power_by_the_book(boat))
-    unturned = if before.second % 4 == 0 { before.boats } else { before.unturned }
     scene.second == before.second + 1
       and scene.boats.of(boat) == before.boats.of(boat).sailed(helm, power)
-      and scene.unturned.of(boat) == unturned.of(boat).sailed(held(helm), power)
   }
 }
 
@@ -85,9 +82,13 @@ spec fn Scene.is_in_her_time(self) -> Bool {
 }
 
 // Right of way hasn't changed hands in this round, and `boat` would be clear had she not turned.
+// `blames_a_turn_only_for_a_foul_that_it_caused` holds `unturned` to the round that she'd have
+// sailed.
 spec fn Scene.has_turned_in(self, boat: Color) -> Bool {
   terms.round_end(@rights.since) < @second
-    and not is_nearer_than(400, @unturned.of(boat).at, @boats.of(boat.other()).at)
+    and @unturned.of(boat) is some(replay)
+    and not replay.has_foul
+    and not is_nearer_than(400, replay.boats.red.at, replay.boats.blue.at)
 }
 
 // Who is at fault under rules 1 to 8, and the rule's number, leaving protection aside.

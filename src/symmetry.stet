@@ -22,11 +22,16 @@ fn swapped_finish(finish: Finish?) -> Finish? {
   if finish is some(:won(winner)) { :won(winner.other()) } else { finish }
 }
 
+fn swapped_replay(replay: Replay?) -> Replay? {
+  Replay { boats, penalty_seconds, has_foul } = try replay
+  Replay { boats: swapped(boats), penalty_seconds: swapped(penalty_seconds), has_foul }
+}
+
 fn Scene.swapped(self) -> Scene {
   Scene {
     second: @second,
     boats: swapped(@boats),
-    unturned: swapped(@unturned),
+    unturned: Pair { red: swapped_replay(@unturned.blue), blue: swapped_replay(@unturned.red) },
     roundings: swapped(@roundings),
     penalty_seconds: swapped(@penalty_seconds),
     rights: swapped_rights(@rights),
@@ -68,13 +73,22 @@ proof fn rights_ignore_color(
   duty_ignores_color(otherwise, zone_after(rights.zone, before, otherwise), rights.duty.boat)
 }
 
-proof fn blame_ignores_color(rights: Rights, second: Int, boats: Pair<Boat>, unturned: Pair<Boat>) {
-  claim swapped_rights(rights).blame(second, swapped(boats), swapped(unturned))
-    == swapped_foul(rights.blame(second, boats, unturned))
+proof fn blame_ignores_color(rights: Rights, second: Int, are_clear: Pair<Bool>) {
+  claim swapped_rights(rights).blame(second, swapped(are_clear))
+    == swapped_foul(rights.blame(second, are_clear))
 }
 
 proof fn closeness_ignores_color(boats: Pair<Boat>) {
   claim are_too_close(boats.red, boats.blue) == are_too_close(boats.blue, boats.red)
+}
+
+proof fn sailing_ignores_color(boats: Pair<Boat>, owed: Pair<Int>, helms: Pair<Helm>) {
+  claim sail(swapped(boats), swapped(owed), swapped(helms)) == swapped(sail(boats, owed, helms))
+}
+
+proof fn a_replay_ignores_color(scene: Scene, boat: Color, helms: Pair<Helm>) {
+  claim scene.swapped().next_unturned(boat.other(), swapped(helms))
+    == swapped_replay(scene.next_unturned(boat, helms))
 }
 
 pub proof fn a_second_ignores_color(scene: Scene, helms: Pair<Helm>) {
@@ -84,22 +98,23 @@ pub proof fn a_second_ignores_color(scene: Scene, helms: Pair<Helm>) {
   straight = Pair.by(color => helms.of(color).without_turn())
 
   // The boats move alike, so the rights follow alike, and then so does the blame.
-  prove scene.swapped().power(:red) == scene.power(:blue)
-  prove scene.swapped().power(:blue) == scene.power(:red)
+  sailing_ignores_color(scene.boats, scene.penalty_seconds, helms)
+  sailing_ignores_color(scene.boats, scene.penalty_seconds, straight)
   prove mirror.boats == swapped(next.boats)
-  prove mirror.unturned == swapped(next.unturned)
-  prove scene.swapped().sail(swapped(scene.boats), swapped(straight))
-    == swapped(scene.sail(scene.boats, straight))
+  a_replay_ignores_color(scene, :red, helms)
+  a_replay_ignores_color(scene, :blue, helms)
+  prove mirror.unturned == next.swapped().unturned
+  prove clear_without_turn(mirror.unturned) == swapped(clear_without_turn(next.unturned))
   rights_ignore_color(
     scene.rights,
     next.second,
     scene.boats,
     next.boats,
-    scene.sail(scene.boats, straight),
+    sail(scene.boats, scene.penalty_seconds, straight),
   )
   prove mirror.rights == swapped_rights(next.rights)
   closeness_ignores_color(scene.boats)
-  blame_ignores_color(next.rights, next.second, next.boats, next.unturned)
+  blame_ignores_color(next.rights, next.second, clear_without_turn(next.unturned))
 }
 
 pub proof fn the_finish_ignores_color(scene: Scene) {

@@ -57,15 +57,15 @@ pub fn Rights.is_time_to_respond(self, second: Int) -> Bool {
 // `boat` broke `rule`.
 pub data Foul { boat: Color, rule: Rule }
 
-// Says whose fault it is that the boats are too close, unless that boat is protected. `unturned` is
-// where each would be had she not turned in this round.
-pub fn Rights.blame(self, second: Int, boats: Pair<Boat>, unturned: Pair<Boat>) -> Foul {
+// Says whose fault it is that the boats are too close, unless that boat is protected.
+// `clear_without_turn` says, for each, whether they'd have been clear had she not turned in this
+// round.
+pub fn Rights.blame(self, second: Int, clear_without_turn: Pair<Bool>) -> Foul {
   (give_way, stand_on) = (@duty.boat, @duty.boat.other())
 
   // A turn only counts against a player who knew who had right of way when they chose it.
   were_known = round_of(@since) < round_of(second)
-  turned_in =
-    Pair.by(color => were_known and not are_too_close(unturned.of(color), boats.of(color.other())))
+  turned_in = Pair.by(color => were_known and clear_without_turn.of(color))
 
   if @is_time_to_respond(second) and not turned_in.of(give_way) {
     return Foul { boat: stand_on, rule: :time_to_respond }

@@ -1,17 +1,14 @@
 import ./boat { Helm }
 import ./fixtures { boat_at }
 
-// Red is to windward, and too close.
-fn too_close() -> Pair<Boat> { Pair { red: boat_at(0, 390, :e), blue: boat_at(0, 0, :e) } }
-
 fn red_keeps_clear(since: Int, was_gained: Bool) -> Rights {
   Rights { duty: Duty { boat: :red, rule: :overlapped }, zone: none, since, was_gained }
 }
 
-// Where the boats of `too_close` would be, if it was this one's turn that brought them together.
-fn without_turn_by(color: Color) -> Pair<Boat> {
-  Pair.by(it => if it == color { boat_at(0, 2_000, :e) } else { too_close().of(it) })
-}
+// Whose turn it was that brought the boats together.
+const no_turn = Pair { red: false, blue: false }
+
+fn turn_by(color: Color) -> Pair<Bool> { Pair.by(it => it == color) }
 
 fn after_one_second(rights: Rights, before: Pair<Boat>, helms: Pair<Helm>) -> Rights {
   boats = Pair.by(color => before.of(color).sailed(helms.of(color), 100))
@@ -21,38 +18,35 @@ fn after_one_second(rights: Rights, before: Pair<Boat>, helms: Pair<Helm>) -> Ri
 expect [0, 1, 4, 5].map(round_of) == [0, 1, 1, 2]
 
 test "a foul is the fault of the boat that had to keep clear" {
-  expect red_keeps_clear(0, false).blame(1, too_close(), too_close())
-    == Foul { boat: :red, rule: :overlapped }
+  expect red_keeps_clear(0, false).blame(1, no_turn) == Foul { boat: :red, rule: :overlapped }
 }
 
 test "time to respond lasts for the rest of the round, and two seconds of the next" {
   since = each(5..=8)
   rights = red_keeps_clear(since, true)
   for second in since..=10 {
-    expect rights.blame(second, too_close(), too_close())
-      == Foul { boat: :blue, rule: :time_to_respond }
+    expect rights.blame(second, no_turn) == Foul { boat: :blue, rule: :time_to_respond }
   }
 
-  expect rights.blame(11, too_close(), too_close()) == Foul { boat: :red, rule: :overlapped }
+  expect rights.blame(11, no_turn) == Foul { boat: :red, rule: :overlapped }
 }
 
 test "a boat can't use her time to respond to ram, once she has seen the change" {
   rights = red_keeps_clear(6, true)
-  expect rights.blame(8, too_close(), without_turn_by(:red)).boat == :blue
-  expect rights.blame(9, too_close(), without_turn_by(:red)).boat == :red
+  expect rights.blame(8, turn_by(:red)).boat == :blue
+  expect rights.blame(9, turn_by(:red)).boat == :red
 }
 
 test "a right-of-way boat may not turn into the other, unless she has mark-room" {
   rights = red_keeps_clear(0, false)
-  expect rights.blame(2, too_close(), without_turn_by(:blue))
-    == Foul { boat: :blue, rule: :changing_course }
+  expect rights.blame(2, turn_by(:blue)) == Foul { boat: :blue, rule: :changing_course }
 
   rounding = Rights { ..rights, zone: Zone { first: :blue, mark_room: :blue } }
-  expect rounding.blame(2, too_close(), without_turn_by(:blue)).boat == :red
+  expect rounding.blame(2, turn_by(:blue)).boat == :red
 }
 
 test "a turn that was chosen while keeping clear isn't held against a boat that's handed right of way" {
-  expect red_keeps_clear(6, false).blame(7, too_close(), without_turn_by(:blue)).boat == :red
+  expect red_keeps_clear(6, false).blame(7, turn_by(:blue)).boat == :red
 }
 
 test "a boat that completes a tack onto starboard gains right of way" {
