@@ -298,6 +298,23 @@ test "a move is refused unless it's whole, first, and for the round being played
   })
 }
 
+fn with_key(player: TestClient, key: Str) -> TestClient {
+  player.with_header("idempotency-key", key)
+}
+
+test "repeating a move stores nothing, whatever idempotency key it comes with" with scenarios {
+  with_server(() => {
+    (ann, bo) = (sign_up("ann"), sign_up("bo"))
+    path = start_race(ann, bo)
+    for player in [ann, bo] { _ = steer(player, path, 1, "....") }
+    for key in ["a", "b", "b"] {
+      expect steer(with_key(ann, key), path, 1, "....").int_at("round.round") == 1
+    }
+
+    expect stored_rows("kit_keys_used").size == 0
+  })
+}
+
 test "a whole race, in which Red ducks, rounds first and wins" with scenarios {
   with_server(() => {
     (ann, bo) = (sign_up("ann"), sign_up("bo"))
