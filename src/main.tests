@@ -315,6 +315,34 @@ test "repeating a move stores nothing, whatever idempotency key it comes with" w
   })
 }
 
+test "a member can use keys for all 500 races in a day, but can't make the server keep over 2,000"
+    with scenarios {
+  set_time_limit(2m)
+  with_server(() => {
+    (ann, bo) = (sign_up("ann"), sign_up("bo"))
+    for n in 0..500 {
+      path = start_race(with_key(ann, "create{n}"), bo)
+      expect steer(with_key(ann, "move{n}"), path, 1, "....").status() == 200
+      expect with_key(ann, "retire{n}").post("{path}/retire", "").status() == 200
+      expect with_key(ann, "delete{n}").delete(path).status() == 204
+      expect bo.delete(path).status() == 204
+    }
+
+    statuses =
+      List.filled_by(500, n => with_key(ann, "more{n}").post("/races", `{"boat":"red"}`).status())
+    expect stored_rows("kit_keys_used").size == 2_000 and statuses.all(status => status == 201)
+
+    path = "/races/{ann.get("/races").text_at("races.0.id")}"
+    expect with_key(ann, "too many").delete(path).status() == 429
+
+    // That stops nobody else, and no move.
+    expect with_key(bo, "join").post("{path}/join", "").status() == 200
+    expect steer(with_key(ann, "move"), path, 1, "....").status() == 200
+    wait(day + 1h)
+    expect with_key(ann, "too many").delete(path).status() == 204
+  })
+}
+
 test "a whole race, in which Red ducks, rounds first and wins" with scenarios {
   with_server(() => {
     (ann, bo) = (sign_up("ann"), sign_up("bo"))
