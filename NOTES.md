@@ -56,3 +56,5 @@ The sailing rules are in src/rulebook.stet, which `GET /rulebook` serves.
 - Nobody can sail both boats from one account, and a boat whose player has left isn't offered again.
 - Deleting an account leaves all of its races. The opponent keeps each one, without the name.
 - A member is in at most 500 races, finished or not. Deleting one makes room.
+- A member can use 2,000 `idempotency-key`s a day, and then gets 429 for a new one. A move ignores its
+  key, since it's safe to repeat without one.

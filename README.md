@@ -128,7 +128,8 @@ handler passes that member on, is only tested.
   claim that's due.
 - A round or a result is never rewritten.
 
-**Only checked on every change:** a member is in at most 500 races.
+**Only checked on every change:** a member is in at most 500 races, and has at most 2,000 replies kept
+for idempotency keys.
 
 **Only tested:** how a helm turns and moves a boat, the compass's directions, that the time to respond
 is long enough to get clear in, the umpire's sentences, the rest of each reply and its JSON, the list's

@@ -3,6 +3,7 @@ import codec
 import error
 import json { Json }
 import server/http { Created, Reply, Request, Response, SignedIn }
+import server/rules
 import server/verbs { Verbs }
 import ./actions { PageSize, RaceList }
 import ./duel { Player }
@@ -69,7 +70,8 @@ fn submit_move(
   number: Int,
   new: NewMove,
 ) -> Response {
-  database.write(request, caller, (state, tx) => {
+  // A move is safe to repeat as it is, and a key would keep a copy of the round's report.
+  database.write(request, rules.caller(caller).ignore_idempotency_key(), (state, tx) => {
     http.json_of(200, actions.submit_move(edit state, tx.user_id, id, number, new.helm, tx.now))
   })
 }

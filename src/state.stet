@@ -7,6 +7,9 @@ import ./pair { Color }
 
 const max_races = 500
 
+// Each key keeps a reply in memory for a day. This is enough to begin, end and delete every race.
+pub const store_options = saved_state.Options { max_idempotency_keys_per_caller: 4 * max_races }
+
 // `player` finds a member's races, in the order they were created.
 pub data RaceIndexes { player: store.Index<(Text, Moment)> }
 
