@@ -121,6 +121,9 @@ handler passes that member on, is only tested.
 
 **Proved for every route,** and also checked on every change to the data:
 
+- A new race has only its host, with the boats at the start, no move and no result.
+- The boats move only by sailing the moves in a round's stored report, from where they were. That
+  leaves out races that were saved before protection.
 - Only a race's players change it or add a round, and a guest takes only the open boat. Nobody loses
   their boat or their race except by leaving it.
 - A move is sealed by its own player, and stays as it is until it's sailed or the race ends.

@@ -60,6 +60,15 @@ pub fn State.remove_member(edit self, edit tx: Tx, _member_id: Str) {
 
   original = copy @races
   for id in original.all_by(it => it.player).under(tx.user_id).keys() {
+    // Leaving moves no boat.
+    invariant every race_id: Text {
+      if original.row(race_id) is some(was)
+          and was.tracks_protection
+          and @races.row(race_id) is some(now) {
+        now.tracks_protection and now.scene == was.scene
+      }
+    }
+
     // The rules' proofs don't know this of an index.
     if @races.get(id) != original.get(id) { panic("the index lists each race once") }
     @leave_race(id, tx.user_id)
@@ -136,6 +145,23 @@ pub State is saved_state.Stored {
       results_are_earned,
     )
     proved require kept_results_are_earned
+
+    starts_are_fresh = races.all_changes(before.races, (_, was, now) => {
+      was is not none or (now else return true).is_newly_hosted_by(tx.user_id)
+    })
+
+    kept_starts_are_fresh =
+      tx.keeps_rule("a new race has only its host, at the start", starts_are_fresh)
+    proved require kept_starts_are_fresh
+
+    scenes_are_sailed = races.all_changes(before.races, (id, was, now) => {
+      (earlier, later) = (was else return true, now else return true)
+      later.follows_its_rounds(earlier, rounds.get((id, earlier.rounds_sailed() + 1)))
+    })
+
+    kept_scenes_are_sailed =
+      tx.keeps_rule("boats move only by sailing a round that's kept", scenes_are_sailed)
+    proved require kept_scenes_are_sailed
 
     count = after.race_count(tx.user_id)
     tx.guard_rule(

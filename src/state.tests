@@ -153,6 +153,30 @@ test "a race ends only on the water, by retiring, or by a claim that's due" {
   expect broken_by("di", state => state.races.put("on", stolen), due) == rule
 }
 
+test "a new race has only its host, at the start" {
+  expect is_allowed("ann", state => add_race(edit state, "ann", 1))
+
+  var won = ann_against("di")
+  won.retire(:blue)
+  for race in [ann_against("di"), with_move(:blue, drift), won] {
+    expect broken_by("ann", state => state.races.put("new", race))
+      == "a new race has only its host, at the start"
+  }
+}
+
+test "boats move only by sailing a round that's kept" {
+  rule = "boats move only by sailing a round that's kept"
+  var sailed = State {}
+  sail_with(edit sailed, drift)
+  expect broken_between(sailed, "ann", state => state.races.put("on", ann_against("di"))) == rule
+
+  // The report has Red's sealed move, but the boats sailed another.
+  expect broken_by("di", state => {
+    sail_with(edit state, steady)
+    _ = state.rounds.update(("on", 1), round => round.moves.red = drift)
+  }) == rule
+}
+
 test "a member is in at most 500 races" {
   expect is_allowed("ann", state => for i in 1..498 { add_race(edit state, "ann", i) })
   expect broken_by("ann", state => for i in 1..499 { add_race(edit state, "ann", i) })
