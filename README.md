@@ -79,6 +79,7 @@ what the rulebook's words say is for a reader to judge.
 - Every penalty has a rule and that second's positions, and they show what the rule is about. The
   round's report cites each one, and no other. A boat serves 12 seconds at half power for each, and no
   other time.
+- A second is shown with the umpire's own positions, tacks, overlap, zone and duty to keep clear.
 - A rounding is a pass north of the mark going west, and going back undoes it. The race ends when rule
   11 says, with the result that it says.
 

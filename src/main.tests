@@ -357,6 +357,15 @@ test "a whole race, in which Red ducks, rounds first and wins" with scenarios {
     }
 
     expect bo.get(path).json_at("result") == `{"winner":"red","by":"finished"}`
+    expect bo.get("{path}/rounds/12").json_at("seconds.0")
+      == `{"second":45,"boats":{"red":{"x":529,"y":5059,"heading":"nw","speed":179,`
+        + `"tack":"starboard","is_tacking":false,"is_in_zone":true,"is_in_shadow":false,`
+        + `"has_rounded":false,"penalty_seconds":0},"blue":{"x":314,"y":4584,"heading":"ne",`
+        + `"speed":174,"tack":"port","is_tacking":false,"is_in_zone":true,"is_in_shadow":true,`
+        + `"has_rounded":false,"penalty_seconds":0}},"distance":521,"are_overlapped":false,`
+        + `"zone":{"first":"blue","mark_room":"blue"},"keep_clear":{"boat":"blue","rule":2,`
+        + `"reasoning":"Blue has to keep clear under rule 2: she is on port tack and Red is on `
+        + `starboard.","time_to_respond_until":null}}`
     expect steer(bo, path, red.size + 1, "....").text_at("error") == "race_over"
   })
 }

@@ -9,6 +9,7 @@ import ./pair { Color, Pair }
 import ./race { Move, Penalty, Scene }
 import ./reasoning
 import ./right_of_way { are_overlapped }
+import ./terms
 
 data BoatView is Json {
   x: Int,
@@ -39,6 +40,15 @@ fn boat_view(scene: Scene, color: Color) -> BoatView {
   }
 }
 
+spec fn BoatView.shows(self, scene: Scene, color: Color) -> Bool {
+  boat = scene.boats.of(color)
+  (@x, @y, @heading, @speed) == (boat.at.x, boat.at.y, boat.heading, boat.speed)
+    and (@tack, @is_tacking) == (boat.tack, boat.is_tacking)
+    and @is_in_zone == terms.is_in_zone(boat)
+    and @has_rounded == (scene.roundings.of(color) >= 1)
+    and @penalty_seconds == scene.penalty_seconds.of(color)
+}
+
 data ZoneView { first: Color?, mark_room: Color? }
 ZoneView is Json { writes_null = true }
 
@@ -58,6 +68,11 @@ SceneView is Json { writes_null = true }
 
 fn scene_view(scene: Scene) -> SceneView {
   claim result.second == scene.second
+  claim result.boats.red.shows(scene, :red) and result.boats.blue.shows(scene, :blue)
+  claim result.are_overlapped == terms.overlap(scene.boats.red, scene.boats.blue)
+  claim (result.zone is none) == (scene.rights.zone is none)
+    and result.zone?.first == scene.rights.zone?.first
+    and result.zone?.mark_room == scene.rights.zone?.mark_room
   claim result.keep_clear.boat == scene.rights.duty.boat
     and result.keep_clear.rule == scene.rights.duty.rule.number
     and result.keep_clear.time_to_respond_until == scene.time_to_respond_until()
