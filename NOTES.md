@@ -7,11 +7,14 @@
   would have fouled her at second 7. Looking to the round's end would make the foul Red's, and would
   move about a fifth of the rule 8 penalties in random play. Rule 7's "turns into her" is read alike.
 - **If a boat loses right of way twice, is that one time to respond or two?** It's taken to be two,
-  each with its own start and end. Say that Blue loses it at second 6, Red at 9 and Blue at 10, and
-  nobody turns. Blue is protected through second 10. Then Red is, through 14, since her time began
-  before the one that Blue still has running. So the report of second 10 gives Blue a
-  `time_to_respond_until` of 14, though a foul at 11 would be hers. That can't happen with the figure
-  that a player is shown before moving.
+  each with its own start and end. Say that Red sails `.... RL.. eeee` and Blue `L.R. R..R ..e.`. Red
+  loses it at second 8, Blue at 9 and Red at 10. Red is protected through second 10. Then Blue is,
+  through 14, since her time began before the one that Red still has running. So the report of second
+  10 gives Red a `time_to_respond_until` of 14, and yet the foul at 12 is hers. As one time, it would
+  be Blue's. That can't happen with the figure that a player is shown before moving.
+- **Does "the umpire looks once a second", in rule 10, apply to the mark too?** It's taken to, so a
+  fast boat can pass 0.9 m from the mark unpenalized, though rule 9 says 1.5 m. The alternative is to
+  judge her whole track, and cite a place between two seconds.
 
 Moves above are one letter a second: `.` straight, `l` left, `L` hard_left, `r` right, `R` hard_right
 and `e` ease.
@@ -46,7 +49,6 @@ The sailing rules are in src/rulebook.stet, which `GET /rulebook` serves.
 - Boats don't bump. After a foul they sail on through each other, and there's no new foul until
   they've been 4 m apart.
 - A boat that's forced onto the mark is still penalized for touching it.
-- The umpire looks at the mark once a second too, so a fast boat can pass 0.9 m from it unpenalized.
 - The finishing line has no ends, and the wind never shifts.
 - A boat that's serving a penalty isn't slowed further by a wind shadow. Penalties add up.
 - A player can see that their opponent has moved, and when, but not how.

@@ -119,6 +119,7 @@ test "touching the mark is one penalty, however long it lasts" {
   expect seconds[1].penalty_seconds.red == 12
 }
 
+// This is an open question in NOTES.md.
 test "a fast boat can clip the mark's circle between two looks, but not sail over the mark" {
   (miss, phase) = (each(0, 89, 91), each(0..240))
   start = under_way(boat_at(400 + phase, mark.y + miss, :w), boat_at(0, 0, :nw))
@@ -187,7 +188,14 @@ test "the boat that's keeping clear can claim no time against a protected boat" 
   }
 }
 
-// This is the open question in NOTES.md.
+// These two are an open question in NOTES.md.
+test "a boat that's shown her second time can still be penalized in it" {
+  (red, blue) = (".... RL.. eeee", "L.R. R..R ..e.")
+  seconds = sailed(Scene.starting(), red, blue)
+  expect seconds[9].rights.duty.boat == :red and seconds[9].time_to_respond_until() == 14
+  expect fouls(Scene.starting(), red, blue) == [(5, :blue, :tacking), (12, :red, :time_to_respond)]
+}
+
 test "a boat's second time is shown to its end, though the other's earlier one will come first" {
   var scene = Scene.starting(), seen = List<(Color?, Int?)>()
   for second in 6..=15 {
