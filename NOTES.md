@@ -34,7 +34,8 @@ and `e` ease.
 9. While I'm protected, no foul is mine, however often right of way changes hands.
 10. I lose a race off the water only if I retire, leave, or let a move go unanswered for a week. Nobody
     else can take my boat, or delete my race.
-11. I'm never penalized for a turn if we'd have fouled by then without it.
+11. I'm held to have turned into my opponent only if, without my turn, we'd have stayed clear from
+    then until the foul.
 
 ## Other rules that a player would notice
 The sailing rules are in src/rulebook.stet, which `GET /rulebook` serves.

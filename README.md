@@ -79,7 +79,8 @@ what the rulebook's words say is for a reader to judge.
 - Every penalty has a rule and that second's positions, and they show what the rule is about. The
   round's report cites each one, and no other. A boat serves 12 seconds at half power for each, and no
   other time.
-- A second is shown with the umpire's own positions, tacks, overlap, zone and duty to keep clear.
+- A second is shown with the umpire's own positions, tacks, overlap, zone and duty to keep clear. That a
+  reply has the right seconds in it is only tested.
 - A rounding is a pass north of the mark going west, and going back undoes it. The race ends when rule
   11 says, with the result that it says.
 
@@ -94,9 +95,9 @@ what the rulebook's words say is for a reader to judge.
 - A boat that begins a round with right of way, owes no time and doesn't turn commits no foul in that
   round, whatever the other does. Nor does she later, while she keeps right of way and her heading.
 - A boat that hasn't turned in a round isn't penalized for changing course.
-- A turn costs a boat a penalty under rule 8, or her time to respond, only if it caused the foul. Sail
-  the round again without her turns: the boats are then 4 m apart in that second, and haven't fouled
-  since she first turned. Later seconds aren't looked at, which is an open question in NOTES.md.
+- A boat is held to have turned into the other, under rule 7 or 8, only if her turn caused the foul.
+  Sail the round again without her turns: the boats are then 4 m apart in that second, and haven't
+  fouled since she first turned. Later seconds aren't looked at (see NOTES.md).
 - The players' names, and the order and times of their moves, don't change a round or its result.
   Swapping the two boats and their moves swaps every ruling.
 - A boat that wins on the water has a rounding to her name, has been north of the mark, is back at

@@ -300,8 +300,9 @@ fn Scene.blames_turn_by(self, boat: Color) -> Bool {
 
 // Sail a round twice: as it was steered, and with `boat`'s turns left out. She would have been
 // clear if the second sailing has the boats apart, and has had no foul since she first turned.
-// She's penalized for a turn only then, and the umpire has the places that the boats would have
-// reached. If she has also had right of way all round, without mark-room, the foul is always hers.
+// The umpire finds exactly that, penalizes her for a turn only then, and has the places that the
+// boats would have reached. If she has also had right of way all round, without mark-room, the foul
+// is always hers.
 pub fn blames_a_turn_only_for_a_foul_that_it_caused(
   start: Scene,
   boat: Color,
@@ -341,6 +342,10 @@ pub fn blames_a_turn_only_for_a_foul_that_it_caused(
 
     would_be_clear =
       not would_have_fouled and not steady.boats.red.at.is_within(400, steady.boats.blue.at)
+    if clear_without_turn(scene.unturned).of(boat) != (has_turned and would_be_clear) {
+      return false
+    }
+
     is_shown_truly = scene.unturned.of(boat)?.boats == steady.boats
     if scene.blames_turn_by(boat) and not (would_be_clear and is_shown_truly) { return false }
 

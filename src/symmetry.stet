@@ -112,13 +112,12 @@ pub proof fn a_second_ignores_color(scene: Scene, helms: Pair<Helm>) {
     next.boats,
     sail(scene.boats, scene.penalty_seconds, straight),
   )
-  prove mirror.rights
-    == swapped_rights(scene.rights).after(
-      next.second,
-      swapped(scene.boats),
-      swapped(next.boats),
-      swapped(sail(scene.boats, scene.penalty_seconds, straight)),
-    )
+  prove mirror.rights == swapped_rights(scene.rights).after(
+    next.second,
+    swapped(scene.boats),
+    swapped(next.boats),
+    swapped(sail(scene.boats, scene.penalty_seconds, straight)),
+  )
   prove mirror.rights == swapped_rights(next.rights)
   closeness_ignores_color(scene.boats)
   blame_ignores_color(next.rights, next.second, clear_without_turn(next.unturned))
