@@ -405,7 +405,7 @@ test "when a late move and a claim arrive together, only one counts" with scenar
     (ann, bo) = (sign_up("ann"), sign_up("bo"))
     path = start_race(ann, bo)
     _ = steer(ann, path, 1, "....")
-    wait(day * 8)
+    move_clock(day * 8)
 
     calls = [ann.new_request("POST", "{path}/claim", ""), move_call(bo, path, 1, "....")]
     statuses = simulate(only: [], () => tasks.map_index(2, i => calls[i].send().status()))
@@ -467,6 +467,26 @@ test "Cy can't tell that Ann and Bo are racing" with scenarios {
     wait(1s)
     _ = start_race(cy, bo)
     worlds.also_get(["/races?limit=1"])
+  })
+}
+
+test "when both move at once, and one of them twice, her accepted move is the one that's sailed"
+    with scenarios {
+  with_server(() => {
+    (ann, bo) = (sign_up("ann"), sign_up("bo"))
+    path = start_race(ann, bo)
+    calls = [
+      move_call(ann, path, 1, "l..."),
+      move_call(ann, path, 1, "r..."),
+      move_call(bo, path, 1, "e..."),
+    ]
+    statuses = simulate(only: [], () => tasks.map_index(3, i => calls[i].send().status()))
+    expect statuses[..2].sorted() == [200, 409] and statuses[2] == 200
+
+    round = bo.get("{path}/rounds/1")
+    expect round.text_at("moves.red.0") == if statuses[0] == 200 { "left" } else { "right" }
+    expect round.text_at("moves.blue.0") == "ease"
+    expect bo.get(path).json_at("opponent_has_moved") == "false"
   })
 }
 
