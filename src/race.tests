@@ -34,10 +34,40 @@ test "starboard luffs to avoid port, which only puts off the foul" {
   expect fouls(Scene.starting(), ".... ....", "l..e R...") == [(7, :red, :opposite_tacks)]
 }
 
-// This is an open question in NOTES.md.
 test "starboard's turn brings forward a foul that port would have committed a second later" {
   expect fouls(Scene.starting(), ".... ....", "...e ....") == [(7, :red, :opposite_tacks)]
-  expect fouls(Scene.starting(), ".... ....", "...e .L..") == [(6, :blue, :changing_course)]
+  expect fouls(Scene.starting(), ".... ....", "...e .L..") == [(6, :red, :opposite_tacks)]
+}
+
+test "a foul that was coming in the round's last second is port's, with starboard's easing kept" {
+  expect fouls(Scene.starting(), ".... ....", "...r ..e.") == [(8, :red, :opposite_tacks)]
+  expect fouls(Scene.starting(), ".... ....", "...r L.e.") == [(6, :red, :opposite_tacks)]
+}
+
+test "a foul that was coming anyway keeps its rule, whichever the later one would have had" {
+  expect fouls(Scene.starting(), ".... .... .L..", ".r.. ..e. ....") == [(12, :red, :tacking)]
+  expect fouls(Scene.starting(), ".... .... .L..", ".r.. ..e. L...") == [(9, :red, :opposite_tacks)]
+}
+
+test "a foul that would only have come in the next round doesn't excuse a turn" {
+  expect fouls(Scene.starting(), ".... .... ....", ".r.. .... ....") == [(9, :red, :opposite_tacks)]
+  expect fouls(Scene.starting(), ".... ....", ".r.. .L..") == [(7, :blue, :changing_course)]
+}
+
+test "a boat can't steer a coming foul into her own time to respond" {
+  expect fouls(Scene.starting(), ".... ....", "..RL ....") == [(7, :red, :opposite_tacks)]
+  expect fouls(Scene.starting(), ".... .R..", "..RL ....") == [(6, :red, :opposite_tacks)]
+}
+
+test "a foul that would only have come after the finish doesn't excuse a ram at the line" {
+  red = ".... .... .... .... .e.. .... LrLl .... .... .... ...R LLL. ..L. RL.. .... .... .... .... R.L. ...r l... l.L."
+  blue = "...R L... .... .... .... .... ...R R..e erl. .rl. .... .elr ..L. L..L .L.L .... .... .... .... .... .... "
+  end = last_of(sailed(Scene.starting(), red, blue + "R.l."))
+  expect end.second == 85 and end.finish() == :won(:red)
+  expect end.penalties().map(penalty => (penalty.boat, penalty.rule)) == [(:blue, :changing_course)]
+
+  held = last_of(sailed(Scene.starting(), red, blue + "...."))
+  expect held.second == 85 and held.finish() == :won(:red) and held.foul is none
 }
 
 test "starboard luffs out of the wind shadow that would have kept her clear" {

@@ -24,6 +24,24 @@ test "changing course" {
   )
 }
 
+test "a turn that only brought a foul forward" {
+  expect reason(Scene.starting(), ".... ....", "...e .L..")
+    == "At second 6 Red was at (-1.38, 7.62) and Blue at (1.74, 5.39), 3.83 m apart. "
+      + "Red has to keep clear under rule 2: she is on port tack and Blue is on starboard. "
+      + "She has had to since the start. Blue turned, but had she held her heading this round, "
+      + "they would have fouled anyway at second 7. Red broke rule 2."
+  expect reason(Scene.starting(), ".... ....", "...r L.e.")
+    .ends_with("fouled anyway at second 8. Red broke rule 2.")
+  expect reason(Scene.starting(), ".... .... .L..", ".r.. ..e. L...")
+    .ends_with("fouled anyway at second 12. Red broke rule 2.")
+}
+
+test "no later foul is mentioned where rule 8 wouldn't have applied" {
+  expect reason(Scene.starting(), ".... ....", "l..e R...")
+    .ends_with("She has had to since the start. Red broke rule 2.")
+  expect not reason(Scene.starting(), ".... .R..", "..RL ....").contains("anyway")
+}
+
 test "a boat is told where she would really have been, wind shadow included" {
   held = sailed(Scene.starting(), ".... ....", "..L. ....")[5].boats.blue
   expect place(held.at) == "(-2.27, 2.54)"
