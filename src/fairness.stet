@@ -358,6 +358,34 @@ pub fn blames_a_turn_only_for_a_foul_that_it_caused(
   true
 }
 
+// `moves`, with `boat`'s turns left out.
+fn steadied(moves: Pair<Move>, boat: Color) -> Pair<Move> {
+  held = arrays.map(moves.of(boat), helm => if helm is :ease { helm } else { Helm.straight })
+  if boat is :red { Pair { ..moves, red: held } } else { Pair { ..moves, blue: held } }
+}
+
+// Sail a whole round twice: as it was steered, and with `boat`'s turns left out. If she breaks rule
+// 8 in the first, the second has no foul from her first turn on.
+pub fn blames_no_turn_for_a_foul_that_was_coming(
+  start: Scene,
+  boat: Color,
+  moves: Pair<Move>,
+) -> Bool {
+  claim result
+
+  if start.second % 4 != 0 or start.second < 0 { return true }
+
+  (steered, steady) = (sail_round(start, moves), sail_round(start, steadied(moves, boat)))
+  var has_turned = false, is_blamed = false, would_have_fouled = false
+  for at in 0..4 {
+    has_turned = has_turned or moves.of(boat)[at] is not :straight | :ease
+    is_blamed = is_blamed or steered.get(at)?.foul == Foul { boat, rule: :changing_course }
+    would_have_fouled = would_have_fouled or (has_turned and steady.get(at)?.foul is not none)
+  }
+
+  not (is_blamed and would_have_fouled)
+}
+
 proof fn a_rounding_reaches_north_of_the_mark(east: Point, west: Point) {
   claim if terms.passes_north_of_mark(east, west) { max(east.y, west.y) > 5_000 }
 }

@@ -66,6 +66,48 @@ fn random_boat(edit rng: random.Rng) -> Boat {
   boat_at(rng.below(2_000) - 1_000, mark.y + rng.below(2_000) - 1_500, Heading.all[rng.below(16)])
 }
 
+// The start and the moves of some 100,000 rounds. They're the first three of encounters that begin
+// at the start, near the mark, or on the way to the finishing line.
+pub fn random_rounds() -> List<(Scene, Pair<Move>)> {
+  var rng = random.new(4), rounds = List<(Scene, Pair<Move>)>()
+  for n in 0..45_000 {
+    var scene = match n % 3 {
+      0 => Scene.starting()
+      1 => under_way(random_boat(edit rng), random_boat(edit rng))
+      else => near_the_line(edit rng)
+    }
+
+    while scene.second < 12 and scene.finish() is none {
+      steering = Pair { red: random_move(edit rng), blue: random_move(edit rng) }
+      rounds.push((scene, steering))
+      scene = sail_round(scene, steering).last() else panic("no second was sailed")
+    }
+  }
+
+  rounds
+}
+
+fn random_move(edit rng: random.Rng) -> Move {
+  var move = [Helm.straight; 4]
+  for edit it in move {
+    if rng.below(3) > 0 { it = Helm.all[rng.below(6)] }
+  }
+
+  move
+}
+
+// Both boats have rounded and are heading home, and either may have a penalty to serve.
+fn near_the_line(edit rng: random.Rng) -> Scene {
+  boats = Pair.by(
+    _ => boat_at(rng.below(1_000), 1 + rng.below(700), Heading.s.turned(rng.below(9) - 4))
+  )
+  Scene {
+    ..under_way(boats.red, boats.blue),
+    roundings: Pair.by(_ => 1),
+    penalty_seconds: Pair.by(_ => max(rng.below(10) - 5, 0)),
+  }
+}
+
 // One second of an encounter. `protected` is who is protected in it, and since which second.
 pub data Judged { scene: Scene, protected: (Color, Int)? }
 

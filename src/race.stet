@@ -1,6 +1,7 @@
 // A race on the water. Each second follows from the one before and the two boats' helms alone.
 part fairness, old_scenes, rulings, symmetry
 
+import arrays
 import server/store
 import ./boat { Boat, Helm }
 import ./course { is_touching_mark, line_y, mark, rounding_in, starting_boats }

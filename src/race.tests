@@ -1,7 +1,8 @@
 import random
 import ./boat { hull_length }
-import ./fixtures { boat_at, close_quarters, random_encounters, sailed, under_way }
+import ./fixtures { boat_at, close_quarters, random_encounters, random_rounds, sailed, under_way }
 import ./geometry { Heading }
+import ./reasoning
 import ./rulebook { foul_distance }
 
 // Each foul, with its second.
@@ -262,6 +263,52 @@ test "a turn is blamed only for a foul that it caused, in any of 20,000 openings
       for helms in round { scene = scene.next(helms) }
     }
   }
+}
+
+test "nobody breaks rule 8 in a round that would have had a foul without her turns" {
+  for (start, moves) in random_rounds() {
+    for boat in Color.all {
+      expect blames_no_turn_for_a_foul_that_was_coming(start, boat, moves)
+    }
+  }
+}
+
+// Whether this second's foul would be under rule 8, if the umpire looked no further.
+fn looks_like_rule_8(scene: Scene, start: Scene) -> Bool {
+  (rights, turned_in) = (scene.rights, clear_without_turn(scene.unturned))
+  stand_on = rights.duty.boat.other()
+  rights.since <= start.second
+    and turned_in.of(stand_on)
+    and rights.zone?.mark_room != stand_on
+    and (turned_in.of(rights.duty.boat) or not rights.is_time_to_respond(scene.second))
+}
+
+test "a later foul in the round sailed again lifts rule 8, is cited, and changes no other ruling" {
+  var lifted = 0, upheld = 0, at_the_finish = 0
+  for (start, moves) in random_rounds() {
+    for scene in sail_round(start, moves) {
+      foul = scene.foul else continue
+      words = reasoning.for_penalty(scene, scene.penalties()[0])
+      if not looks_like_rule_8(scene, start) {
+        expect foul.rule != :changing_course and not words.contains("anyway")
+        continue
+      }
+
+      duty = scene.rights.duty
+      steady = sail_round(start, steadied(moves, duty.boat.other()))
+      if steady.first_where(it => it.second > scene.second and it.foul is not none) is some(later) {
+        expect (foul.boat, foul.rule) == (duty.boat, duty.rule)
+        expect words.contains("fouled anyway at second {later.second}.")
+        lifted += 1
+        if later.finish() is not none { at_the_finish += 1 }
+      } else {
+        expect (foul.boat, foul.rule) == (duty.boat.other(), :changing_course)
+        upheld += 1
+      }
+    }
+  }
+
+  expect lifted > 500 and upheld > 500 and at_the_finish > 10
 }
 
 test "a round's record gives the protection that it ended with" (rounds: List<Pair<Move>>) {
