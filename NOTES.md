@@ -1,11 +1,6 @@
 # Notes
 
 ## Open questions
-- **Does "they would have been clear" in rule 8 cover the rest of the round?** It's taken to mean up
-  to the second of the foul. Say that Red sails `.... ....` and Blue `...e .L..`. They meet at second
-  6, and Blue broke rule 8, since she'd have been 4.05 m away then. But had she held her heading, Red
-  would have fouled her at second 7. Looking to the round's end would make the foul Red's, and would
-  move about a fifth of the rule 8 penalties in random play. Rule 7's "turns into her" is read alike.
 - **If a boat loses right of way twice, is that one time to respond or two?** It's taken to be two,
   each with its own start and end. Say that Red sails `.... RL.. eeee` and Blue `L.R. R..R ..e.`. Red
   loses it at second 8, Blue at 9 and Red at 10. Red is protected through second 10. Then Blue is,
@@ -36,13 +31,18 @@ and `e` ease.
     else can take my boat, or delete my race.
 11. I'm held to have turned into my opponent only if, without my turn, we'd have stayed clear from
     then until the foul.
+12. I never break rule 8 in a round that would have had a foul, from my first turn on, had I held my
+    heading.
 
 ## Other rules that a player would notice
 The sailing rules are in src/rulebook.stet, which `GET /rulebook` serves.
 - While both boats are tacking, rule 6 decides, even if they're on opposite tacks.
 - To judge a turn, the umpire sails the round again without that boat's turns, with the wind shadows
-  and mark penalties that would have followed. If that has a foul in the second of her first turn or
-  since, they wouldn't have been clear. Rounds sailed before it did this keep their rulings.
+  and mark penalties that would have followed. Rule 7 looks at that from her first turn to the second
+  of the foul. Rule 8 also looks at any later seconds, until the round or the race would have ended.
+- A later foul is cited only where it's all that lifted rule 8. Other rulings don't mention one.
+- A round that was sailed under an earlier reading of a rule keeps its penalties and its reasoning. A
+  race that's under way goes on under today's rules.
 - A foul that was the other boat's anyway keeps its rule and its reasoning when her opponent is
   protected. One that protection moves is explained by the earliest time that's still running.
 - A race that was under way before the umpire tracked protection has it from its next round on, for

@@ -15,6 +15,13 @@ protection, whether in the second in which she lost right of way or later. Easin
 both boats qualify, only the one whose running time began first is protected. While the right-of-way
 boat is protected, the other's `time_to_respond_until` is null.
 
+A right-of-way boat that turns into the other breaks rule 8 only if holding her heading would have
+kept them clear for the rest of the round. The umpire sails it again without her turns, to its end or
+to the second in which the race would then have ended, and never into the next round. If a later
+second has a foul, whoever's it is, the real foul falls on the boat that had to keep clear, and the
+reasoning says when they'd have fouled anyway. Rule 7's "turns into her" stops at the second of the
+foul, so that a boat can't steer a coming foul into her own time to respond.
+
 ## Run it
 
     stet build

@@ -32,22 +32,31 @@ spec fn Scene.bears_out(self, penalty: Penalty) -> Bool {
   }
 }
 
-pub proof fn every_penalty_cites_a_rule_and_positions(before: Scene, helms: Pair<Helm>) {
-  claim every penalty in before.next(helms).penalties() {
-    scene = before.next(helms)
+pub proof fn every_penalty_cites_a_rule_and_positions(
+  before: Scene,
+  helms: Pair<Helm>,
+  later: [Pair<Helm>],
+) {
+  claim every penalty in before.next(helms, later).penalties() {
+    scene = before.next(helms, later)
     penalty.second == scene.second and penalty.boats == scene.boats and scene.bears_out(penalty)
   }
 }
 
-pub proof fn a_boat_serves_just_the_cited_penalties(before: Scene, helms: Pair<Helm>, boat: Color) {
-  claim before.next(helms).penalty_seconds.of(boat)
+pub proof fn a_boat_serves_just_the_cited_penalties(
+  before: Scene,
+  helms: Pair<Helm>,
+  later: [Pair<Helm>],
+  boat: Color,
+) {
+  claim before.next(helms, later).penalty_seconds.of(boat)
     == max(before.penalty_seconds.of(boat) - 1, 0)
-      + 12 * before.next(helms).penalties().count(penalty => penalty.boat == boat)
+      + 12 * before.next(helms, later).penalties().count(penalty => penalty.boat == boat)
 }
 
-pub proof fn each_meeting_is_one_foul(before: Scene, helms: Pair<Helm>) {
-  claim before.next(helms).penalties().count(penalty => penalty.rule is not :touching_mark)
-    == if before.next(helms).is_close() and not before.is_close() { 1 } else { 0 }
+pub proof fn each_meeting_is_one_foul(before: Scene, helms: Pair<Helm>, later: [Pair<Helm>]) {
+  claim before.next(helms, later).penalties().count(penalty => penalty.rule is not :touching_mark)
+    == if before.next(helms, later).is_close() and not before.is_close() { 1 } else { 0 }
 }
 
 // Suppose that `boat` loses right of way in the first of these seconds, in which she doesn't turn.
@@ -61,13 +70,13 @@ pub fn leaves_time_to_respond(
 ) -> Bool {
   claim result
 
-  var scene = start.next(first)
+  var scene = start.next(first, later)
   has_lost = start.rights.duty.boat != boat and scene.rights.duty.boat == boat
   if not has_lost or first.of(boat).points != 0 { return true }
   if scene.foul?.boat == boat and not scene.protection.covers(boat.other()) { return false }
 
   (lost_at, round_ends) = (scene.second, scene.second.ceil_div(4) * 4)
-  for helms in later {
+  for at, helms in later {
     invariant scene.rights.duty.boat == boat
       and scene.rights.was_gained
       and scene.rights.since == lost_at
@@ -77,7 +86,7 @@ pub fn leaves_time_to_respond(
     if scene.second == round_ends + 2 { break }
     if scene.second >= round_ends and helms.of(boat).points != 0 { break }
 
-    scene = scene.next(helms)
+    scene = scene.next(helms, later[at + 1..])
     if scene.rights.duty.boat != boat { break }  // She has right of way again.
     if scene.foul?.boat == boat and not scene.protection.covers(boat.other()) { return false }
   }
@@ -100,7 +109,7 @@ pub fn spares_a_steady_boat(start: Scene, boat: Color, later: [Pair<Helm>]) -> B
   if not start.begins_round_in_the_clear(boat) { return true }
 
   var scene = start
-  for helms in later {
+  for at, helms in later {
     invariant scene.rights.duty.boat != boat
       and not (scene.rights.response_ends() is some(last) and scene.second < last)
     invariant scene.protection.lost_at.of(boat.other()).is_empty()
@@ -108,7 +117,7 @@ pub fn spares_a_steady_boat(start: Scene, boat: Color, later: [Pair<Helm>]) -> B
 
     if helms.of(boat).points != 0 { break }
 
-    scene = scene.next(helms)
+    scene = scene.next(helms, later[at + 1..])
     if scene.rights.duty.boat == boat { break }
     if scene.foul?.boat == boat { return false }
   }
@@ -125,7 +134,7 @@ pub fn spares_a_steady_boat_all_round(start: Scene, boat: Color, later: [Pair<He
 
   var scene = start
   spec var lost_at: Int? = none
-  for helms in later {
+  for at, helms in later {
     invariant start.second <= scene.second <= start.second + 4
     invariant scene.second == start.second or scene.unturned.of(boat) is none
 
@@ -142,7 +151,7 @@ pub fn spares_a_steady_boat_all_round(start: Scene, boat: Color, later: [Pair<He
 
     if scene.second == start.second + 4 or helms.of(boat).points != 0 { break }
 
-    scene = scene.next(helms)
+    scene = scene.next(helms, later[at + 1..])
     spec lost_at = if lost_at is none and scene.rights.duty.boat == boat {
       some(scene.second)
     } else {
@@ -164,7 +173,7 @@ pub fn spares_a_protected_boat(race: [Pair<Helm>], boat: Color, lost_at: Int) ->
   if lost_at < 1 { return true }
 
   var scene = Scene.starting(), earlier_time_ends = 0
-  for helms in race {
+  for at, helms in race {
     invariant scene.rights.since <= scene.second
     invariant scene.second < lost_at or scene.protection.lost_at.of(boat).has(lost_at)
     invariant every since in scene.protection.lost_at.of(boat.other()) {
@@ -174,7 +183,7 @@ pub fn spares_a_protected_boat(race: [Pair<Helm>], boat: Color, lost_at: Int) ->
     invariant earlier_time_ends <= scene.second.ceil_div(4) * 4 + 2 and scene.second >= 0
 
     was_keeping_clear = scene.rights.duty.boat
-    scene = scene.next(helms)
+    scene = scene.next(helms, race[at + 1..])
     has_lost = Pair.by(color => scene.rights.duty.boat == color and was_keeping_clear != color)
 
     if scene.second < lost_at and has_lost.of(boat.other()) {
@@ -203,14 +212,14 @@ pub fn protects_only_a_steady_boat(race: [Pair<Helm>], boat: Color) -> Bool {
   claim result
 
   var scene = Scene.starting(), time_ends = 0
-  for helms in race {
+  for at, helms in race {
     invariant 0 <= scene.rights.since <= scene.second
     invariant every since in scene.protection.lost_at.of(boat) {
       since <= scene.second and since.ceil_div(4) * 4 + 2 <= time_ends
     }
 
     was_keeping_clear = scene.rights.duty.boat
-    scene = scene.next(helms)
+    scene = scene.next(helms, race[at + 1..])
     if scene.rights.duty.boat == boat and was_keeping_clear != boat {
       time_ends = scene.second.ceil_div(4) * 4 + 2
     }
@@ -231,7 +240,7 @@ pub fn honors_the_time_shown(race: [Pair<Helm>], later: [Pair<Helm>]) -> Bool {
   claim result
 
   var scene = Scene.starting()
-  for helms in race {
+  for at, helms in race {
     invariant 0 <= scene.rights.since <= scene.second
     invariant every color: Color {
       every since in scene.protection.lost_at.of(color) {
@@ -239,14 +248,14 @@ pub fn honors_the_time_shown(race: [Pair<Helm>], later: [Pair<Helm>]) -> Bool {
       }
     }
 
-    scene = scene.next(helms)
+    scene = scene.next(helms, race[at + 1..])
   }
 
   if scene.second % 4 != 0 { return true }
   shown = scene.time_to_respond_until() else return true
   (boat, round_ends) = (scene.rights.duty.boat, scene.second)
   spec earliest = scene.protection.since(boat)
-  for helms in later {
+  for at, helms in later {
     invariant round_ends <= scene.second <= shown and shown == round_ends + 2
     invariant scene.rights.duty.boat == boat and scene.rights.was_gained
     invariant round_ends - 4 < scene.rights.since <= round_ends
@@ -262,7 +271,7 @@ pub fn honors_the_time_shown(race: [Pair<Helm>], later: [Pair<Helm>]) -> Bool {
 
     if scene.second == shown or helms.of(boat) is not :straight | :ease { break }
 
-    scene = scene.next(helms)
+    scene = scene.next(helms, later[at + 1..])
     if scene.rights.duty.boat != boat { break }
     if scene.foul?.boat == boat { return false }
   }
@@ -278,12 +287,12 @@ pub fn blames_no_turn_that_was_not_made(start: Scene, boat: Color, later: [Pair<
   if start.second % 4 != 0 { return true }
 
   var scene = start
-  for helms in later {
+  for at, helms in later {
     invariant scene.second % 4 == 0 or scene.unturned.of(boat) is none
 
     if helms.of(boat) is not :straight | :ease { break }
 
-    scene = scene.next(helms)
+    scene = scene.next(helms, later[at + 1..])
     if scene.foul == Foul { boat, rule: :changing_course } { return false }
   }
 
@@ -302,7 +311,7 @@ fn Scene.blames_turn_by(self, boat: Color) -> Bool {
 // clear if the second sailing has the boats apart, and has had no foul since she first turned.
 // The umpire finds exactly that, penalizes her for a turn only then, and has the places that the
 // boats would have reached. If she has also had right of way all round, without mark-room, the foul
-// is always hers.
+// is always hers, unless the umpire finds that a later one was coming.
 pub fn blames_a_turn_only_for_a_foul_that_it_caused(
   start: Scene,
   boat: Color,
@@ -313,7 +322,7 @@ pub fn blames_a_turn_only_for_a_foul_that_it_caused(
   if start.second % 4 != 0 or start.second < 0 { return true }
 
   var scene = start, steady = start, has_turned = false, would_have_fouled = false
-  for helms in round {
+  for at, helms in round {
     invariant start.second <= scene.second <= start.second + 4
     invariant scene.second > start.second or not has_turned
     invariant if has_turned {
@@ -334,9 +343,9 @@ pub fn blames_a_turn_only_for_a_foul_that_it_caused(
     if scene.second == start.second + 4 { break }
 
     is_turn = helms.of(boat) is not :straight | :ease
-    scene = scene.next(helms)
-    steady =
-      steady.next(Pair.by(it => if it == boat and is_turn { :straight } else { helms.of(it) }))
+    scene = scene.next(helms, round[at + 1..])
+    held = Pair.by(it => if it == boat and is_turn { :straight } else { helms.of(it) })
+    steady = steady.next(held, round[at + 1..])
     has_turned = has_turned or is_turn
     would_have_fouled = would_have_fouled or (has_turned and steady.foul is not none)
 
@@ -352,7 +361,8 @@ pub fn blames_a_turn_only_for_a_foul_that_it_caused(
     had_to_hold_course = scene.rights.duty.boat != boat
       and 0 <= scene.rights.since <= start.second
       and scene.rights.zone?.mark_room != boat
-    if had_to_hold_course and would_be_clear and scene.foul?.boat == boat.other() { return false }
+    is_let_off = scene.foul?.boat == boat.other() and scene.foul?.anyway_at is none
+    if had_to_hold_course and would_be_clear and is_let_off { return false }
   }
 
   true
@@ -397,14 +407,14 @@ pub fn lets_no_winner_cut_a_corner(race: [Pair<Helm>], boat: Color) -> Bool {
 
   var scene = Scene.starting(), penalties = 0, served = 0
   var was_north = false, was_east = false, was_west = false
-  for helms in race {
+  for at, helms in race {
     invariant scene.roundings.of(boat) < 1 or (was_north and was_east and was_west)
     invariant scene.penalty_seconds.of(boat) >= 0
     invariant served + scene.penalty_seconds.of(boat) == 12 * penalties
 
     from = scene.boats.of(boat).at
     if power(scene.boats, scene.penalty_seconds, boat) == 50 { served += 1 }
-    scene = scene.next(helms)
+    scene = scene.next(helms, race[at + 1..])
     penalties += scene.penalties().count(penalty => penalty.boat == boat)
 
     to = scene.boats.of(boat).at

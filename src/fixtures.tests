@@ -53,8 +53,9 @@ pub fn random_encounters() -> List<Scene> {
   var rng = random.new(1), seconds = List<Scene>()
   for _ in 0..3_000 {
     var scene = under_way(random_boat(edit rng), random_boat(edit rng))
-    for _ in 0..12 {
-      scene = scene.next(Pair { red: Helm.all[rng.below(6)], blue: Helm.all[rng.below(6)] })
+    steering = List.filled_by(12, _ => Pair.by(_ => Helm.all[rng.below(6)]))
+    for at, helms in steering {
+      scene = scene.next(helms, steering[at + 1..])
       seconds.push(scene)
     }
   }
@@ -66,11 +67,11 @@ fn random_boat(edit rng: random.Rng) -> Boat {
   boat_at(rng.below(2_000) - 1_000, mark.y + rng.below(2_000) - 1_500, Heading.all[rng.below(16)])
 }
 
-// The start and the moves of some 100,000 rounds. They're the first three of encounters that begin
+// The start and the moves of over 100,000 rounds. They're the first three of encounters that begin
 // at the start, near the mark, or on the way to the finishing line.
 pub fn random_rounds() -> List<(Scene, Pair<Move>)> {
   var rng = random.new(4), rounds = List<(Scene, Pair<Move>)>()
-  for n in 0..45_000 {
+  for n in 0..60_000 {
     var scene = match n % 3 {
       0 => Scene.starting()
       1 => under_way(random_boat(edit rng), random_boat(edit rng))
@@ -98,9 +99,8 @@ fn random_move(edit rng: random.Rng) -> Move {
 
 // Both boats have rounded and are heading home, and either may have a penalty to serve.
 fn near_the_line(edit rng: random.Rng) -> Scene {
-  boats = Pair.by(
-    _ => boat_at(rng.below(1_000), 1 + rng.below(700), Heading.s.turned(rng.below(9) - 4))
-  )
+  boats =
+    Pair.by(_ => boat_at(rng.below(1_000), 1 + rng.below(700), Heading.s.turned(rng.below(9) - 4)))
   Scene {
     ..under_way(boats.red, boats.blue),
     roundings: Pair.by(_ => 1),
@@ -119,11 +119,9 @@ pub fn close_quarters() -> List<Judged> {
     red = random_boat(edit rng)
     (east, north) = (rng.below(1_400) - 700, rng.below(1_400) - 700)
     blue = boat_at(red.at.x + east, red.at.y + north, red.heading.turned(rng.below(5) - 2))
-    var seconds: List<Scene> = [under_way(red, blue)], steering = List<Pair<Helm>>()
-    for at in 0..16 {
-      steering.push(Pair { red: mostly_steady(edit rng), blue: mostly_steady(edit rng) })
-      seconds.push(seconds[at].next(steering[at]))
-    }
+    steering = List.filled_by(16, _ => Pair.by(_ => mostly_steady(edit rng)))
+    var seconds: List<Scene> = [under_way(red, blue)]
+    for at, helms in steering { seconds.push(seconds[at].next(helms, steering[at + 1..])) }
 
     if seconds[1..].count(scene => scene.rights.since == scene.second) < 2 { continue }
     for now in 1..=16 {

@@ -45,6 +45,8 @@ test "anyone can read the rulebook, and find a rule by its number" with scenario
     for at in 0..11 { expect guide.int_at("rules.{at}.number") == at + 1 }
     expect guide.text_at("rules.6.title") == "Time to respond"
     expect guide.text_at("rules.6.text").contains("even if right of way comes back to her")
+    expect guide.text_at("rules.6.text").contains("clear up to the second of the foul")
+    expect guide.text_at("rules.7.text").contains("from her first turn to the end of the round")
     expect guide.json_at("course.mark") == `{"x":0,"y":5000}`
     expect guide.json_at("headings.2") == `{"heading":"ne","top_speed":180}`
   })
@@ -261,6 +263,53 @@ test "a race from before replays keeps its ruling on a turn, word for word, and 
     sailed = steer(bo, path, 3, "....")
     expect sailed.int_at("race.rounds_sailed") == 3
     expect sailed.int_at("race.now.boats.blue.penalty_seconds") == 7
+  })
+}
+
+// What the server saved when rule 8 stopped at the second of the foul. Ann is Red and Bo is Blue,
+// and newest first, their races are:
+// - `.... RL.. eeee` against `L.R. R..R ..e.`
+// - `....` against `...e`, with Bo's `.L..` sealed for round 2
+// - `.... ....` against `...e .L..`
+const before_later_fouls = embed "golden/before_later_fouls/"
+
+test "a rule 8 penalty from before later fouls counted keeps its words, and is served"
+    with scenarios {
+  with_saved_data(before_later_fouls, () => {
+    (ann, bo) = (log_in("ann"), log_in("bo"))
+    path = "/races/{bo.get("/races").text_at("races.2.id")}"
+    report = bo.get("{path}/rounds/2")
+    expect report.int_at("penalties.size") == 1
+    expect report.text_at("penalties.0.reasoning")
+      == "At second 6 Red was at (-1.38, 7.62) and Blue at (1.74, 5.39), 3.83 m apart. "
+        + "Red has to keep clear under rule 2: she is on port tack and Blue is on starboard. "
+        + "But Blue turned into her. Had Blue held her heading this round, she would have been at "
+        + "(2.51, 6.49), 4.05 m away. Blue broke rule 8."
+    expect bo.get(path).int_at("now.boats.blue.penalty_seconds") == 10
+
+    _ = steer(ann, path, 3, "....")
+    expect steer(bo, path, 3, "....").int_at("race.now.boats.blue.penalty_seconds") == 6
+    expect bo.get("{path}/rounds/2").body == report.body
+  })
+}
+
+test "a race under way goes on under the new rule 8, and the ruling outlasts a crash"
+    with scenarios {
+  with_saved_data(before_later_fouls, () => {
+    ann = log_in("ann")
+    path = "/races/{ann.get("/races").text_at("races.1.id")}"
+    sailed = steer(ann, path, 2, "....")
+    expect sailed.int_at("round.penalties.size") == 1
+    expect sailed.json_at("round.penalties.0").starts_with(
+      `{"boat":"red","rule":2,"rule_title":"On opposite tacks","second":6,`
+        + `"positions":{"red":{"x":-138,"y":762},"blue":{"x":174,"y":539}}`
+    )
+    expect sailed.text_at("round.penalties.0.reasoning")
+      .ends_with("they would have fouled anyway at second 7. Red broke rule 2.")
+
+    kill()
+    start([])
+    expect ann.get("{path}/rounds/2").body == sailed.json_at("round")
   })
 }
 

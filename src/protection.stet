@@ -37,5 +37,6 @@ pub fn Protection.covers(self, boat: Color) -> Bool {
 
 // A foul that would be a protected boat's is the other's.
 pub fn Protection.overrule(self, foul: Foul) -> Foul {
-  if @covers(foul.boat) { Foul { boat: foul.boat.other(), rule: :time_to_respond } } else { foul }
+  if not @covers(foul.boat) { return foul }
+  Foul { boat: foul.boat.other(), rule: :time_to_respond, anyway_at: none }
 }

@@ -1,4 +1,4 @@
-// A race on the water. Each second follows from the one before and the two boats' helms alone.
+// A race on the water. Each second follows from the one before and the two boats' moves alone.
 part fairness, old_scenes, rulings, symmetry
 
 import arrays
@@ -47,17 +47,51 @@ fn owed_after(owed: Pair<Int>, fouler: Color?, hit_mark: Pair<Bool>) -> Pair<Int
   })
 }
 
+fn roundings_after(roundings: Pair<Int>, before: Pair<Boat>, boats: Pair<Boat>) -> Pair<Int> {
+  Pair.by(color => roundings.of(color) + rounding_in(before.of(color).at, boats.of(color).at))
+}
+
+fn finishers(boats: Pair<Boat>, roundings: Pair<Int>, owed: Pair<Int>) -> Pair<Bool> {
+  Pair.by(
+    color => roundings.of(color) >= 1 and boats.of(color).at.y <= line_y and owed.of(color) == 0
+  )
+}
+
+fn without_turn_by(boat: Color, helms: Pair<Helm>) -> Pair<Helm> {
+  Pair.by(color => if color == boat { helms.of(color).without_turn() } else { helms.of(color) })
+}
+
 // The round as it would have gone had one boat not turned in it. Either boat may then be somewhere
 // else, since wind shadows and the mark slow them. Once `has_foul`, the rest no longer matters.
-pub data Replay { boats: Pair<Boat>, penalty_seconds: Pair<Int>, has_foul: Bool }
+pub data Replay {
+  boats: Pair<Boat>,
+  penalty_seconds: Pair<Int>,
+  roundings: Pair<Int> = Pair { red: 0, blue: 0 },
+  has_foul: Bool,
+  has_ended: Bool = false,  // a boat would have finished by now
+}
 
 fn Replay.next(self, helms: Pair<Helm>) -> Replay {
   boats = sail(@boats, @penalty_seconds, helms)
+  penalty_seconds = owed_after(@penalty_seconds, none, mark_hits(@boats, boats))
+  roundings = roundings_after(@roundings, @boats, boats)
+  finished = finishers(boats, roundings, penalty_seconds)
   Replay {
     boats,
-    penalty_seconds: owed_after(@penalty_seconds, none, mark_hits(@boats, boats)),
+    penalty_seconds,
+    roundings,
     has_foul: @has_foul or have_met(@boats, boats),
+    has_ended: @has_ended or finished.red or finished.blue,
   }
+}
+
+// Sails `boat`'s replay on from `second`, and returns the first second by which it has a foul. It
+// stops when the round ends, or the race would have.
+fn Replay.later_foul(self, boat: Color, second: Int, later: [Pair<Helm>]) -> Int? {
+  if @has_ended or second % round_seconds == 0 { return none }
+
+  next = @next(without_turn_by(boat, try later.first()))
+  if next.has_foul { second + 1 } else { next.later_foul(boat, second + 1, later[1..]) }
 }
 
 fn Replay.is_clear(self) -> Bool { not @has_foul and not are_too_close(@boats.red, @boats.blue) }
@@ -94,13 +128,17 @@ pub fn Scene.is_in_shadow(self, color: Color) -> Bool {
 
 // Returns `boat`'s replay a second later. It parts from the race at her first turn of the round.
 fn Scene.next_unturned(self, boat: Color, helms: Pair<Helm>) -> Replay? {
-  held =
-    Pair.by(color => if color == boat { helms.of(color).without_turn() } else { helms.of(color) })
+  held = without_turn_by(boat, helms)
   is_new_round = round_of(@second + 1) > round_of(@second)
   if not is_new_round and @unturned.of(boat) is some(replay) { return replay.next(held) }
   if helms.of(boat).points == 0 { return none }
 
-  Replay { boats: @boats, penalty_seconds: @penalty_seconds, has_foul: false }.next(held)
+  Replay {
+    boats: @boats,
+    penalty_seconds: @penalty_seconds,
+    roundings: @roundings,
+    has_foul: false,
+  }.next(held)
 }
 
 // For each boat, whether she has turned in this round, and they'd have been clear if she hadn't.
@@ -108,7 +146,9 @@ fn clear_without_turn(unturned: Pair<Replay?>) -> Pair<Bool> {
   Pair.by(color => unturned.of(color) is some(replay) and replay.is_clear())
 }
 
-pub fn Scene.next(self, helms: Pair<Helm>) -> Scene {
+// `later` has the helms for the seconds after this one. They move no boat yet, but rule 8 looks at
+// those that are in this round.
+pub fn Scene.next(self, helms: Pair<Helm>, later: [Pair<Helm>]) -> Scene {
   second = @second + 1
   boats = sail(@boats, @penalty_seconds, helms)
   unturned = Pair.by(color => @next_unturned(color, helms))
@@ -119,15 +159,16 @@ pub fn Scene.next(self, helms: Pair<Helm>) -> Scene {
   protection = @protection.after(second, rights, helms)
 
   foul: Foul? = if have_met(@boats, boats) {
-    protection.overrule(rights.blame(second, clear_without_turn(unturned)))
+    stand_on = rights.duty.boat.other()
+    anyway_at = unturned.of(stand_on)?.later_foul(stand_on, second, later)
+    protection.overrule(rights.blame(second, clear_without_turn(unturned), anyway_at))
   } else {
     none
   }
 
   hit_mark = mark_hits(@boats, boats)
   penalty_seconds = owed_after(@penalty_seconds, foul?.boat, hit_mark)
-  roundings =
-    Pair.by(color => @roundings.of(color) + rounding_in(@boats.of(color).at, boats.of(color).at))
+  roundings = roundings_after(@roundings, @boats, boats)
   Scene { second, boats, unturned, roundings, penalty_seconds, rights, protection, foul, hit_mark }
 }
 
@@ -156,10 +197,6 @@ pub fn Scene.time_to_respond_until(self) -> Int? {
 
 pub fn Scene.has_rounded(self, color: Color) -> Bool { @roundings.of(color) >= 1 }
 
-fn Scene.has_finished(self, color: Color) -> Bool {
-  @has_rounded(color) and @boats.of(color).at.y <= line_y and @penalty_seconds.of(color) == 0
-}
-
 // The rulebook's test for finishing, for claims.
 pub spec fn Scene.is_home(self, boat: Color) -> Bool {
   @roundings.of(boat) >= 1 and @boats.of(boat).at.y <= 0 and @penalty_seconds.of(boat) == 0
@@ -182,7 +219,7 @@ pub fn Scene.finish(self) -> Finish? {
     (result == :won(boat)) == (@is_home(boat) and (is_further or not @is_home(boat.other())))
   }
 
-  finished = Pair.by(color => @has_finished(color))
+  finished = finishers(@boats, @roundings, @penalty_seconds)
   if finished.only(has => has) is some(winner) { return :won(winner) }
   if finished.red and finished.blue {
     furthest = min(@boats.red.at.y, @boats.blue.at.y)
@@ -193,6 +230,16 @@ pub fn Scene.finish(self) -> Finish? {
 }
 
 fn helms_at(moves: Pair<Move>, at: Int) -> Pair<Helm> { Pair.by(color => moves.of(color)[at]) }
+
+// Both boats' helms, for each second of a round.
+fn steering(moves: Pair<Move>) -> List<Pair<Helm>> {
+  List.filled_by(round_seconds, at => helms_at(moves, at))
+}
+
+// Sails the second of a round that has this index.
+fn Scene.next_in(self, moves: Pair<Move>, at: Int) -> Scene {
+  @next(helms_at(moves, at), steering(moves)[at + 1..])
+}
 
 // Works out the protection at the end of a round from its record. Nothing before the round matters,
 // since any time that began earlier has ended by then.
@@ -208,19 +255,19 @@ pub fn protection_after(seconds: [Scene], moves: Pair<Move>) -> Protection {
 // Returns each second of the round that follows `start`. It's cut short if the race ends.
 pub fn sail_round(start: Scene, moves: Pair<Move>) -> List<Scene> {
   claim 1 <= result.size <= round_seconds
-  claim start.next(helms_at(moves, 0)) returns _ and result[0] == start.next(helms_at(moves, 0))
+  claim start.next_in(moves, 0) returns _ and result[0] == start.next_in(moves, 0)
   claim every at in 1..result.size {
     result[at - 1].finish() is none
-      and result[at - 1].next(helms_at(moves, at)) returns _
-      and result[at] == result[at - 1].next(helms_at(moves, at))
+      and result[at - 1].next_in(moves, at) returns _
+      and result[at] == result[at - 1].next_in(moves, at)
   }
 
   claim result.size == round_seconds or result[result.size - 1].finish() is not none
 
-  var seconds: List<Scene> = [start.next(helms_at(moves, 0))]
+  var seconds: List<Scene> = [start.next_in(moves, 0)]
   for at in 1..round_seconds {
     if seconds[at - 1].finish() is not none { break }
-    seconds.push(seconds[at - 1].next(helms_at(moves, at)))
+    seconds.push(seconds[at - 1].next_in(moves, at))
   }
 
   seconds

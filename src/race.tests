@@ -197,7 +197,7 @@ test "a protected boat's foul is the other's under rule 7, and protection change
   for judged in close_quarters() {
     scene = judged.scene
     foul = scene.foul else continue
-    usual = scene.rights.blame(scene.second, clear_without_turn(scene.unturned))
+    usual = scene.rights.blame(scene.second, clear_without_turn(scene.unturned), foul.anyway_at)
     if judged.protected is some((boat, _)) and usual.boat == boat {
       expect foul == Foul { boat: boat.other(), rule: :time_to_respond }
       moved += 1
@@ -260,7 +260,7 @@ test "a turn is blamed only for a foul that it caused, in any of 20,000 openings
         expect blames_a_turn_only_for_a_foul_that_it_caused(scene, boat, round)
       }
 
-      for helms in round { scene = scene.next(helms) }
+      for at, helms in round { scene = scene.next(helms, round[at + 1..]) }
     }
   }
 }

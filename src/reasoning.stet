@@ -49,7 +49,12 @@ pub fn for_penalty(scene: Scene, penalty: Penalty) -> Text {
 
   gap = meters(boats.red.at.distance_to(boats.blue.at))
   facts = "At second {penalty.second} Red was at {place(boats.red.at)} and Blue at {place(boats.blue.at)}, {gap} m apart."
-  "{facts} {for_duty(scene)} {why_at_fault(scene, penalty)} {verdict}"
+  var why = why_at_fault(scene, penalty)
+  if scene.foul?.anyway_at is some(second) {
+    why += " {name(penalty.boat.other())} turned, but had she held her heading this round, they would have fouled anyway at second {second}."
+  }
+
+  "{facts} {for_duty(scene)} {why} {verdict}"
 }
 
 fn why_at_fault(scene: Scene, penalty: Penalty) -> Text {

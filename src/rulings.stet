@@ -18,9 +18,13 @@ pub proof fn port_starts_by_keeping_clear() {
   }
 }
 
-pub proof fn the_first_rule_that_applies_says_who_keeps_clear(before: Scene, helms: Pair<Helm>) {
+pub proof fn the_first_rule_that_applies_says_who_keeps_clear(
+  before: Scene,
+  helms: Pair<Helm>,
+  later: [Pair<Helm>],
+) {
   claim {
-    scene = before.next(helms)
+    scene = before.next(helms, later)
     holder = terms.mark_room(before.rights.zone, before.boats, scene.boats)
     (scene.rights.zone is not none)
         == (terms.is_in_zone(scene.boats.red) or terms.is_in_zone(scene.boats.blue))
@@ -43,10 +47,16 @@ spec fn held(helm: Helm) -> Helm {
 }
 
 // A boat sails her own helm.
-pub proof fn each_boat_sails_her_helm(before: Scene, helms: Pair<Helm>, boat: Color) {
+pub proof fn each_boat_sails_her_helm(
+  before: Scene,
+  helms: Pair<Helm>,
+  later: [Pair<Helm>],
+  boat: Color,
+) {
   claim (helms.of(boat).points != 0) == terms.is_turn(helms.of(boat))
   claim {
-    (scene, helm, power) = (before.next(helms), helms.of(boat), before.power_by_the_book(boat))
+    (scene, helm, power) =
+      (before.next(helms, later), helms.of(boat), before.power_by_the_book(boat))
     scene.second == before.second + 1
       and scene.boats.of(boat) == before.boats.of(boat).sailed(helm, power)
   }
@@ -54,9 +64,13 @@ pub proof fn each_boat_sails_her_helm(before: Scene, helms: Pair<Helm>, boat: Co
 
 // A time to respond begins just when a boat loses right of way, and would have lost it had she not
 // turned in that second.
-pub proof fn a_time_begins_when_right_of_way_is_gained(before: Scene, helms: Pair<Helm>) {
+pub proof fn a_time_begins_when_right_of_way_is_gained(
+  before: Scene,
+  helms: Pair<Helm>,
+  later: [Pair<Helm>],
+) {
   claim {
-    (scene, was) = (before.next(helms), before.rights)
+    (scene, was) = (before.next(helms, later), before.rights)
     boat = scene.rights.duty.boat
     steady = before.boats.of(boat).sailed(held(helms.of(boat)), before.power_by_the_book(boat))
     otherwise = if boat is :red {
@@ -105,9 +119,9 @@ spec fn Scene.is_protected(self, boat: Color) -> Bool {
 }
 
 // Protection moves a protected boat's foul to the other, under rule 7, and changes no other ruling.
-pub proof fn a_foul_goes_by_the_book(before: Scene, helms: Pair<Helm>) {
-  claim every penalty in before.next(helms).penalties() {
-    scene = before.next(helms)
+pub proof fn a_foul_goes_by_the_book(before: Scene, helms: Pair<Helm>, later: [Pair<Helm>]) {
+  claim every penalty in before.next(helms, later).penalties() {
+    scene = before.next(helms, later)
     (boat, rule) = scene.usual_fault()
     penalty.rule.number == 9
       or if scene.is_protected(boat) {
@@ -125,12 +139,12 @@ pub fn runs_each_time_to_its_end(race: [Pair<Helm>], boat: Color, since: Int) ->
   claim result
 
   var scene = Scene.starting(), is_running = false
-  for helms in race {
+  for at, helms in race {
     invariant scene.rights.since <= scene.second
     invariant scene.protection.lost_at.of(boat).has(since) == is_running
 
     had_right_of_way = scene.rights.duty.boat != boat
-    scene = scene.next(helms)
+    scene = scene.next(helms, race[at + 1..])
     if scene.second == since and had_right_of_way and scene.rights.duty.boat == boat {
       is_running = true
     }
@@ -157,9 +171,14 @@ pub proof fn the_time_shown_is_the_time_owed(scene: Scene) {
 
 // A boat gets one penalty under rule 9 in each second that brings her within 1.5 m of the mark,
 // whatever else happens in it, and none in any other second.
-pub proof fn each_touch_of_the_mark_is_one_penalty(before: Scene, helms: Pair<Helm>, boat: Color) {
+pub proof fn each_touch_of_the_mark_is_one_penalty(
+  before: Scene,
+  helms: Pair<Helm>,
+  later: [Pair<Helm>],
+  boat: Color,
+) {
   claim {
-    scene = before.next(helms)
+    scene = before.next(helms, later)
     has_touched = terms.is_near_mark(150, scene.boats.of(boat))
       and not terms.is_near_mark(150, before.boats.of(boat))
     scene.penalties().count(penalty => penalty.boat == boat and penalty.rule.number == 9)
@@ -168,10 +187,15 @@ pub proof fn each_touch_of_the_mark_is_one_penalty(before: Scene, helms: Pair<He
 }
 
 // Passing north of the mark going west is a rounding, and going back east undoes one.
-pub proof fn roundings_follow_the_track(before: Scene, helms: Pair<Helm>, boat: Color) {
+pub proof fn roundings_follow_the_track(
+  before: Scene,
+  helms: Pair<Helm>,
+  later: [Pair<Helm>],
+  boat: Color,
+) {
   claim Scene.starting().roundings.of(boat) == 0
   claim {
-    scene = before.next(helms)
+    scene = before.next(helms, later)
     (from, to) = (before.boats.of(boat).at, scene.boats.of(boat).at)
     change = if terms.passes_north_of_mark(east: from, west: to) {
       1

@@ -23,8 +23,13 @@ fn swapped_finish(finish: Finish?) -> Finish? {
 }
 
 fn swapped_replay(replay: Replay?) -> Replay? {
-  Replay { boats, penalty_seconds, has_foul } = try replay
-  Replay { boats: swapped(boats), penalty_seconds: swapped(penalty_seconds), has_foul }
+  was = try replay
+  Replay {
+    ..was,
+    boats: swapped(was.boats),
+    penalty_seconds: swapped(was.penalty_seconds),
+    roundings: swapped(was.roundings),
+  }
 }
 
 fn Scene.swapped(self) -> Scene {
@@ -73,9 +78,9 @@ proof fn rights_ignore_color(
   duty_ignores_color(otherwise, zone_after(rights.zone, before, otherwise), rights.duty.boat)
 }
 
-proof fn blame_ignores_color(rights: Rights, second: Int, are_clear: Pair<Bool>) {
-  claim swapped_rights(rights).blame(second, swapped(are_clear))
-    == swapped_foul(rights.blame(second, are_clear))
+proof fn blame_ignores_color(rights: Rights, second: Int, are_clear: Pair<Bool>, anyway_at: Int?) {
+  claim swapped_rights(rights).blame(second, swapped(are_clear), anyway_at)
+    == swapped_foul(rights.blame(second, are_clear, anyway_at))
 }
 
 proof fn closeness_ignores_color(boats: Pair<Boat>) {
@@ -91,10 +96,20 @@ proof fn a_replay_ignores_color(scene: Scene, boat: Color, helms: Pair<Helm>) {
     == swapped_replay(scene.next_unturned(boat, helms))
 }
 
-pub proof fn a_second_ignores_color(scene: Scene, helms: Pair<Helm>) {
-  claim scene.swapped().next(swapped(helms)) == scene.next(helms).swapped()
+spec fn are_mirrored(one: [Pair<Helm>], other: [Pair<Helm>]) -> Bool {
+  one.size == other.size and every at in 0..one.size { other[at] == swapped(one[at]) }
+}
 
-  (next, mirror) = (scene.next(helms), scene.swapped().next(swapped(helms)))
+pub proof fn a_second_ignores_color(
+  scene: Scene,
+  helms: Pair<Helm>,
+  later: [Pair<Helm>],
+  mirrored: [Pair<Helm>],
+) {
+  require are_mirrored(later, mirrored)
+  claim scene.swapped().next(swapped(helms), mirrored) == scene.next(helms, later).swapped()
+
+  (next, mirror) = (scene.next(helms, later), scene.swapped().next(swapped(helms), mirrored))
   straight = Pair.by(color => helms.of(color).without_turn())
 
   // The boats move alike, so the rights follow alike, and then so does the blame.
@@ -120,7 +135,12 @@ pub proof fn a_second_ignores_color(scene: Scene, helms: Pair<Helm>) {
   )
   prove mirror.rights == swapped_rights(next.rights)
   closeness_ignores_color(scene.boats)
-  blame_ignores_color(next.rights, next.second, clear_without_turn(next.unturned))
+  blame_ignores_color(
+    next.rights,
+    next.second,
+    clear_without_turn(next.unturned),
+    next.foul?.anyway_at,
+  )
 }
 
 pub proof fn the_finish_ignores_color(scene: Scene) {
@@ -134,13 +154,33 @@ pub proof fn a_round_ignores_color(start: Scene, moves: Pair<Move>) {
   (seconds, mirror) = (sail_round(start, moves), sail_round(start.swapped(), swapped(moves)))
 
   // Take the round's four seconds in turn. Both races end in the same one.
-  a_second_ignores_color(start, helms_at(moves, 0))
+  a_second_ignores_color(
+    start,
+    helms_at(moves, 0),
+    steering(moves)[1..],
+    steering(swapped(moves))[1..],
+  )
   the_finish_ignores_color(seconds[0])
   if seconds.size == 1 { return }
-  a_second_ignores_color(seconds[0], helms_at(moves, 1))
+  a_second_ignores_color(
+    seconds[0],
+    helms_at(moves, 1),
+    steering(moves)[2..],
+    steering(swapped(moves))[2..],
+  )
   if seconds.size == 2 { return }
-  a_second_ignores_color(seconds[1], helms_at(moves, 2))
+  a_second_ignores_color(
+    seconds[1],
+    helms_at(moves, 2),
+    steering(moves)[3..],
+    steering(swapped(moves))[3..],
+  )
   prove mirror.size > 2 and mirror[2] == seconds[2].swapped()
   if seconds.size == 3 { return }
-  a_second_ignores_color(seconds[2], helms_at(moves, 3))
+  a_second_ignores_color(
+    seconds[2],
+    helms_at(moves, 3),
+    steering(moves)[4..],
+    steering(swapped(moves))[4..],
+  )
 }

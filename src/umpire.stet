@@ -54,13 +54,15 @@ pub fn Rights.is_time_to_respond(self, second: Int) -> Bool {
   @response_ends() is some(last) and second <= last
 }
 
-// `boat` broke `rule`.
-pub data Foul { boat: Color, rule: Rule }
+// `boat` broke `rule`. If the other boat turned into her, and escaped rule 8 only because they'd
+// have fouled later in the round anyway, `anyway_at` is that second.
+pub data Foul { boat: Color, rule: Rule, anyway_at: Int? = none }
 
 // Says whose fault it is that the boats are too close, unless that boat is protected.
 // `clear_without_turn` says, for each, whether they'd have been clear had she not turned in this
-// round.
-pub fn Rights.blame(self, second: Int, clear_without_turn: Pair<Bool>) -> Foul {
+// round. That's up to this second. `anyway_at` is when they'd have fouled later in the round, had
+// the right-of-way boat not turned.
+pub fn Rights.blame(self, second: Int, clear_without_turn: Pair<Bool>, anyway_at: Int?) -> Foul {
   (give_way, stand_on) = (@duty.boat, @duty.boat.other())
 
   // A turn only counts against a player who knew who had right of way when they chose it.
@@ -72,7 +74,8 @@ pub fn Rights.blame(self, second: Int, clear_without_turn: Pair<Bool>) -> Foul {
   }
 
   if turned_in.of(stand_on) and @zone?.mark_room != stand_on {
-    return Foul { boat: stand_on, rule: :changing_course }
+    if anyway_at is none { return Foul { boat: stand_on, rule: :changing_course } }
+    return Foul { boat: give_way, rule: @duty.rule, anyway_at }
   }
 
   Foul { boat: give_way, rule: @duty.rule }

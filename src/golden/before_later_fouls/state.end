@@ -1,0 +1,2 @@
+
+1383526151 18895 26 2 5030
