@@ -219,15 +219,15 @@ test "the boat that's keeping clear can claim no time against a protected boat" 
   }
 }
 
-// These two are an open question in NOTES.md.
-test "a boat that's shown her second time can still be penalized in it" {
+test "a boat isn't shown a second time in which she can be penalized" {
   (red, blue) = (".... RL.. eeee", "L.R. R..R ..e.")
   seconds = sailed(Scene.starting(), red, blue)
-  expect seconds[9].rights.duty.boat == :red and seconds[9].time_to_respond_until() == 14
+  expect seconds[7..].map(scene => scene.rights.duty.boat) == [:red, :blue, :red, :red, :red]
+  expect seconds[7..].map(scene => scene.time_to_respond_until()) == [10, none, 10, none, none]
   expect fouls(Scene.starting(), red, blue) == [(5, :blue, :tacking), (12, :red, :time_to_respond)]
 }
 
-test "a boat's second time is shown to its end, though the other's earlier one will come first" {
+test "a boat's second time isn't shown, if the other's earlier one will come first" {
   var scene = Scene.starting(), seen = List<(Color?, Int?)>()
   for second in 6..=15 {
     (boat, since) = if second < 9 {
@@ -246,7 +246,7 @@ test "a boat's second time is shown to its end, though the other's earlier one w
     )
   }
 
-  expect seen[2] == (:blue, 10) and seen[3] == (:blue, none) and seen[4] == (:blue, 14)
+  expect seen[2] == (:blue, 10) and seen[3] == (:blue, none) and seen[4] == (:blue, 10)
   expect seen[5] == (:red, none) and seen[8] == (:red, none) and seen[9] == (none, none)
 }
 
