@@ -279,6 +279,29 @@ pub fn honors_the_time_shown(race: [Pair<Helm>], later: [Pair<Helm>]) -> Bool {
   true
 }
 
+// Sail any race from the start, and suppose that any second shows `boat` a `time_to_respond_until`.
+// If she doesn't turn from the start of that round, no foul is hers from that second through the
+// one shown, for as long as she has to keep clear.
+pub fn honors_the_time_in_any_report(race: [Pair<Helm>], boat: Color) -> Bool {
+  claim result
+
+  var scene = Scene.starting(), has_turned = false, promised = 0
+  for at, helms in race {
+    if scene.second % 4 == 0 { has_turned = false }
+    has_turned = has_turned or helms.of(boat) is not :straight | :ease
+    scene = scene.next(helms, race[at + 1..])
+    if has_turned or scene.rights.duty.boat != boat {
+      promised = 0
+    } else if scene.time_to_respond_until() is some(shown) {
+      promised = max(promised, shown)
+    }
+
+    if scene.second <= promised and scene.foul?.boat == boat { return false }
+  }
+
+  true
+}
+
 // Whoever has right of way, a boat that hasn't turned in a round isn't penalized for changing
 // course.
 pub fn blames_no_turn_that_was_not_made(start: Scene, boat: Color, later: [Pair<Helm>]) -> Bool {

@@ -109,7 +109,8 @@ fn near_the_line(edit rng: random.Rng) -> Scene {
 }
 
 // One second of an encounter. `protected` is who is protected in it, and since which second.
-pub data Judged { scene: Scene, protected: (Color, Int)? }
+// `protected_until` is the last second through which she'd stay so, if neither boat turned.
+pub data Judged { scene: Scene, protected: (Color, Int)?, protected_until: Int? }
 
 // Every second of 6,000 encounters in which the boats start near each other and seldom turn, and
 // right of way changes hands at least twice.
@@ -125,7 +126,17 @@ pub fn close_quarters() -> List<Judged> {
 
     if seconds[1..].count(scene => scene.rights.since == scene.second) < 2 { continue }
     for now in 1..=16 {
-      judged.push(Judged { scene: seconds[now], protected: protected_by(seconds, steering[..now]) })
+      protected = protected_by(seconds, steering[..now], now)
+      protected_until = protected.map(((boat, _)) => {
+        var last = now
+        while protected_by(seconds, steering[..now], last + 1) is some((it, _)) and it == boat {
+          last += 1
+        }
+
+        last
+      })
+
+      judged.push(Judged { scene: seconds[now], protected, protected_until })
     }
   }
 
@@ -137,10 +148,9 @@ fn mostly_steady(edit rng: random.Rng) -> Helm {
 }
 
 // A slow model of protection, which looks back over the whole race. `seconds` begins with second 0,
-// and `steering` with second 1.
-fn protected_by(seconds: [Scene], steering: [Pair<Helm>]) -> (Color, Int)? {
-  now = steering.size
-  for lost_at in 1..=now {
+// and `steering` with second 1. If that ends before `now`, nothing has changed since.
+fn protected_by(seconds: [Scene], steering: [Pair<Helm>], now: Int) -> (Color, Int)? {
+  for lost_at in 1..=steering.size {
     boat = seconds[lost_at].rights.duty.boat
     has_lost = seconds[lost_at - 1].rights.duty.boat != boat
     is_running = now <= lost_at.ceil_div(4) * 4 + 2

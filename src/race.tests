@@ -1,6 +1,8 @@
 import random
 import ./boat { hull_length }
-import ./fixtures { boat_at, close_quarters, random_encounters, random_rounds, sailed, under_way }
+import ./fixtures {
+  boat_at, close_quarters, moves, random_encounters, random_rounds, sailed, under_way,
+}
 import ./geometry { Heading }
 import ./reasoning
 import ./rulebook { foul_distance }
@@ -209,14 +211,19 @@ test "a protected boat's foul is the other's under rule 7, and protection change
   expect moved > 50
 }
 
-test "the boat that's keeping clear can claim no time against a protected boat" {
+test "a boat is shown no time against a protected boat, and none beyond her own protection" {
+  var cut_short = 0
   for judged in close_quarters() {
     (rights, second) = (judged.scene.rights, judged.scene.second)
     ends = rights.since.ceil_div(4) * 4 + 2
     is_against_protected = judged.protected is some((boat, _)) and boat != rights.duty.boat
     is_owed = rights.was_gained and second <= ends and not is_against_protected
-    expect judged.scene.time_to_respond_until() == if is_owed { some(ends) } else { none }
+    last = judged.protected_until else ends
+    expect judged.scene.time_to_respond_until() == if is_owed { some(last) } else { none }
+    if is_owed and last < ends { cut_short += 1 }
   }
+
+  expect cut_short > 10
 }
 
 test "a boat isn't shown a second time in which she can be penalized" {
@@ -225,6 +232,14 @@ test "a boat isn't shown a second time in which she can be penalized" {
   expect seconds[7..].map(scene => scene.rights.duty.boat) == [:red, :blue, :red, :red, :red]
   expect seconds[7..].map(scene => scene.time_to_respond_until()) == [10, none, 10, none, none]
   expect fouls(Scene.starting(), red, blue) == [(5, :blue, :tacking), (12, :red, :time_to_respond)]
+}
+
+test "every time that's shown is honored, in races that are two helms from that one" {
+  (red, blue) = (moves(".... RL.. eeee ...."), moves("L.R. R..R ..e. ...."))
+  var race = List.filled_by(16, at => Pair { red: red[at / 4][at % 4], blue: blue[at / 4][at % 4] })
+  race[each(4..12)].red = each(Helm.all)
+  race[each(4..12)].blue = each(Helm.all)
+  for boat in Color.all { expect honors_the_time_in_any_report(race, boat) }
 }
 
 test "a boat's second time isn't shown, if the other's earlier one will come first" {
