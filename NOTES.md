@@ -1,12 +1,6 @@
 # Notes
 
 ## Open questions
-- **If a boat loses right of way twice, is that one time to respond or two?** It's taken to be two,
-  each with its own start and end. Say that Red sails `.... RL.. eeee` and Blue `L.R. R..R ..e.`. Red
-  loses it at second 8, Blue at 9 and Red at 10. Red is protected through second 10. Then Blue is,
-  through 14, since her time began before the one that Red still has running. So the report of second
-  10 gives Red a `time_to_respond_until` of 14, and yet the foul at 12 is hers. As one time, it would
-  be Blue's. That can't happen with the figure that a player is shown before moving.
 - **Does "the umpire looks once a second", in rule 10, apply to the mark too?** It's taken to, so a
   fast boat can pass 0.9 m from the mark unpenalized, though rule 9 says 1.5 m. The alternative is to
   judge her whole track, and cite a place between two seconds.
@@ -33,6 +27,9 @@ and `e` ease.
     then until the foul.
 12. I never break rule 8 in a round that would have had a foul, from my first turn on, had I held my
     heading.
+13. If any second of a report shows me a `time_to_respond_until`, and I don't turn from the start of
+    that round until then, no foul is mine before it runs out, so long as right of way stays with my
+    opponent.
 
 ## Other rules that a player would notice
 The sailing rules are in src/rulebook.stet, which `GET /rulebook` serves.
@@ -41,8 +38,9 @@ The sailing rules are in src/rulebook.stet, which `GET /rulebook` serves.
   and mark penalties that would have followed. Rule 7 looks at that from her first turn to the second
   of the foul. Rule 8 also looks at any later seconds, until the round or the race would have ended.
 - A later foul is cited only where it's all that lifted rule 8. Other rulings don't mention one.
-- A round that was sailed under an earlier reading of a rule keeps its penalties and its reasoning. A
-  race that's under way goes on under today's rules.
+- A round that was sailed under an earlier reading of a rule keeps its penalties and its reasoning,
+  though its `time_to_respond_until` is worked out as it is today. A race that's under way goes on
+  under today's rules.
 - A foul that was the other boat's anyway keeps its rule and its reasoning when her opponent is
   protected. One that protection moves is explained by the earliest time that's still running.
 - A race that was under way before the umpire tracked protection has it from its next round on, for

@@ -15,6 +15,11 @@ protection, whether in the second in which she lost right of way or later. Easin
 both boats qualify, only the one whose running time began first is protected. While the right-of-way
 boat is protected, the other's `time_to_respond_until` is null.
 
+A boat that loses right of way twice has two times, each with its own start and end, and one of the
+other boat's may come between them. So while the boat keeping clear is protected and the other also
+has a running time, her `time_to_respond_until` is the last second through which she'd stay protected
+if neither turned.
+
 A right-of-way boat that turns into the other breaks rule 8 only if holding her heading would have
 kept them clear for the rest of the round. The umpire sails it again without her turns, to its end or
 to the second in which the race would then have ended, and never into the next round. If a later

@@ -46,6 +46,7 @@ test "anyone can read the rulebook, and find a rule by its number" with scenario
     expect guide.text_at("rules.6.title") == "Time to respond"
     expect guide.text_at("rules.6.text").contains("even if right of way comes back to her")
     expect guide.text_at("rules.6.text").contains("clear up to the second of the foul")
+    expect guide.text_at("rules.6.text").contains("loses right of way twice has two times")
     expect guide.text_at("rules.7.text").contains("from her first turn to the end of the round")
     expect guide.json_at("course.mark") == `{"x":0,"y":5000}`
     expect guide.json_at("headings.2") == `{"heading":"ne","top_speed":180}`
@@ -310,6 +311,27 @@ test "a race under way goes on under the new rule 8, and the ruling outlasts a c
     kill()
     start([])
     expect ann.get("{path}/rounds/2").body == sailed.json_at("round")
+  })
+}
+
+test "a report shows no time beyond a boat's protection, whenever it was sailed" with scenarios {
+  with_saved_data(before_later_fouls, () => {
+    (ann, bo) = (log_in("ann"), log_in("bo"))
+    earlier = "/races/{ann.get("/races").text_at("races.0.id")}"
+    path = start_race(ann, bo)
+    for at, (red, blue) in [("....", "L.R."), ("RL..", "R..R"), ("eeee", "..e.")] {
+      _ = steer(ann, path, at + 1, red)
+      _ = steer(bo, path, at + 1, blue)
+    }
+
+    until = "keep_clear.time_to_respond_until"
+    expect ann.get("{path}/rounds/2").int_at("seconds.3.{until}") == 10
+    round = ann.get("{path}/rounds/3")
+    expect [0, 1, 2, 3].map(at => round.json_at("seconds.{at}.{until}"))
+      == ["null", "10", "null", "null"]
+    expect round.json_at("penalties.0")
+      .starts_with(`{"boat":"red","rule":7,"rule_title":"Time to respond","second":12,`)
+    expect ann.get("{earlier}/rounds/3").body == round.body
   })
 }
 

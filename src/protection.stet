@@ -10,12 +10,17 @@ import ./umpire { Foul, Rights, response_end }
 // right of way may change hands again, and a later time may outlast an earlier one.
 pub data Protection { lost_at: Pair<List<Int>> = Pair { red: [], blue: [] } }
 
+// The times of this boat's that haven't ended before `second`.
+fn Protection.running_at(self, second: Int, boat: Color) -> List<Int> {
+  @lost_at.of(boat).filter(since => second <= response_end(since))
+}
+
 // Returns the protection at `second`, given that second's `rights` and `helms`.
 pub fn Protection.after(self, second: Int, rights: Rights, helms: Pair<Helm>) -> Protection {
   lost_at = Pair.by(color => {
     if helms.of(color).points != 0 { return List<Int>() }
 
-    var running = @lost_at.of(color).filter(since => second <= response_end(since))
+    var running = @running_at(second, color)
     has_lost = rights.duty.boat == color and rights.was_gained and rights.since == second
     if has_lost { running.push(second) }
     running
@@ -33,6 +38,17 @@ pub fn Protection.covers(self, boat: Color) -> Bool {
 
   hers = @since(boat) else return false
   not (@since(boat.other()) is some(others) and others <= hers)
+}
+
+// For a boat that's protected at `second`, the last second through which she stays so if neither
+// turns. When her earliest time ends, one of the other boat's may come before her next.
+pub fn Protection.covers_until(self, boat: Color, second: Int) -> Int {
+  var last = second
+  while Protection { lost_at: Pair.by(color => @running_at(last + 1, color)) }.covers(boat) {
+    last += 1
+  }
+
+  last
 }
 
 // A foul that would be a protected boat's is the other's.

@@ -190,9 +190,11 @@ fn Scene.penalty(self, boat: Color, rule: Rule) -> Penalty {
 
 // The last second of the time to respond that the boat keeping clear can claim, if she has any.
 pub fn Scene.time_to_respond_until(self) -> Int? {
-  is_owed =
-    @rights.is_time_to_respond(@second) and not @protection.covers(@rights.duty.boat.other())
-  if is_owed { @rights.response_ends() } else { none }
+  boat = @rights.duty.boat
+  if not @rights.is_time_to_respond(@second) or @protection.covers(boat.other()) { return none }
+
+  is_contested = @protection.covers(boat) and @protection.since(boat.other()) is not none
+  if is_contested { @protection.covers_until(boat, @second) } else { @rights.response_ends() }
 }
 
 pub fn Scene.has_rounded(self, color: Color) -> Bool { @roundings.of(color) >= 1 }

@@ -160,12 +160,22 @@ pub fn runs_each_time_to_its_end(race: [Pair<Helm>], boat: Color, since: Int) ->
 }
 
 // The boat that's keeping clear is shown the end of her time while it runs, unless the other is
-// protected.
+// protected. If she's protected and the other has a time too, she's shown the end of her
+// protection.
 pub proof fn the_time_shown_is_the_time_owed(scene: Scene) {
-  claim if scene.is_in_her_time() and not scene.is_protected(scene.rights.duty.boat.other()) {
-    scene.time_to_respond_until() is some(last) and last == terms.time_end(scene.rights.since)
-  } else {
-    scene.time_to_respond_until() is none
+  claim {
+    (boat, shown) = (scene.rights.duty.boat, scene.time_to_respond_until())
+    (hers, others) = (scene.protection.lost_at.of(boat), scene.protection.lost_at.of(boat.other()))
+    if not scene.is_in_her_time() or scene.is_protected(boat.other()) {
+      shown is none
+    } else if scene.is_protected(boat) and not others.is_empty() {
+      shown is some(last)
+        and last >= scene.second
+        and not terms.is_protected_at(last + 1, hers, others)
+        and every second in scene.second + 1..=last { terms.is_protected_at(second, hers, others) }
+    } else {
+      shown is some(last) and last == terms.time_end(scene.rights.since)
+    }
   }
 }
 

@@ -158,6 +158,14 @@ pub spec fn is_protected(hers: [Int], others: [Int]) -> Bool {
   }
 }
 
+// Whether she'd be protected at `second`, if no time began or was lost to a turn before then.
+pub spec fn is_protected_at(second: Int, hers: [Int], others: [Int]) -> Bool {
+  any since in hers {
+    second <= time_end(since)
+      and every other in others { since < other or time_end(other) < second }
+  }
+}
+
 // Whether a straight step between these two crosses the line due north of the mark. A point on the
 // mark's meridian counts as east of it.
 pub spec fn passes_north_of_mark(east: Point, west: Point) -> Bool {
