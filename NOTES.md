@@ -1,12 +1,7 @@
 # Notes
 
 ## Open questions
-- **Does "the umpire looks once a second", in rule 10, apply to the mark too?** It's taken to, so a
-  fast boat can pass 0.9 m from the mark unpenalized, though rule 9 says 1.5 m. The alternative is to
-  judge her whole track, and cite a place between two seconds.
-
-Moves above are one letter a second: `.` straight, `l` left, `L` hard_left, `r` right, `R` hard_right
-and `e` ease.
+None.
 
 ## What must always hold
 1. Every penalty cites a rule of the rulebook, and the positions that triggered it.
@@ -47,6 +42,7 @@ The sailing rules are in src/rulebook.stet, which `GET /rulebook` serves.
   times that began in its last round too. Its `now` shows that, and its old reports don't.
 - Boats don't bump. After a foul they sail on through each other, and there's no new foul until
   they've been 4 m apart.
+- The mark is judged once a second, so a fast boat can pass 0.9 m from it unpenalized.
 - A boat that's forced onto the mark is still penalized for touching it.
 - The finishing line has no ends, and the wind never shifts.
 - A boat that's serving a penalty isn't slowed further by a wind shadow. Penalties add up.

@@ -27,6 +27,9 @@ second has a foul, whoever's it is, the real foul falls on the boat that had to 
 reasoning says when they'd have fouled anyway. Rule 7's "turns into her" stops at the second of the
 foul, so that a boat can't steer a coming foul into her own time to respond.
 
+The umpire looks once a second, at the mark as well as at the boats, so a boat's track between two
+looks doesn't count. While both boats are tacking, rule 6 decides.
+
 ## Run it
 
     stet build

@@ -48,6 +48,7 @@ test "anyone can read the rulebook, and find a rule by its number" with scenario
     expect guide.text_at("rules.6.text").contains("clear up to the second of the foul")
     expect guide.text_at("rules.6.text").contains("loses right of way twice has two times")
     expect guide.text_at("rules.7.text").contains("from her first turn to the end of the round")
+    expect guide.text_at("rules.8.text").contains("The umpire looks once a second.")
     expect guide.json_at("course.mark") == `{"x":0,"y":5000}`
     expect guide.json_at("headings.2") == `{"heading":"ne","top_speed":180}`
   })

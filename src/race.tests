@@ -152,7 +152,6 @@ test "touching the mark is one penalty, however long it lasts" {
   expect seconds[1].penalty_seconds.red == 12
 }
 
-// This is an open question in NOTES.md.
 test "a fast boat can clip the mark's circle between two looks, but not sail over the mark" {
   (miss, phase) = (each(0, 89, 91), each(0..240))
   start = under_way(boat_at(400 + phase, mark.y + miss, :w), boat_at(0, 0, :nw))
