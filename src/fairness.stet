@@ -279,6 +279,75 @@ pub fn honors_the_time_shown(race: [Pair<Helm>], later: [Pair<Helm>]) -> Bool {
   true
 }
 
+// Whether `boat` is owed time through second `last`, and the other won't be protected before then.
+spec fn Scene.backs_time_until(self, boat: Color, last: Int) -> Bool {
+  @rights.duty.boat == boat
+    and @rights.was_gained
+    and last <= terms.time_end(@rights.since)
+    and every other in @protection.lost_at.of(boat.other()) {
+      any hers in @protection.lost_at.of(boat) {
+        hers < other and terms.time_end(hers) >= min(terms.time_end(other), last)
+      }
+    }
+}
+
+// Each running time began by the last change of right of way, and no two began together.
+spec fn Scene.has_orderly_times(self) -> Bool {
+  0 <= @rights.since <= @second and every color: Color {
+    every since in @protection.lost_at.of(color) {
+      since <= @rights.since
+        and @second <= terms.time_end(since)
+        and not @protection.lost_at.of(color.other()).has(since)
+    }
+  }
+}
+
+proof fn times_stay_orderly(scene: Scene, helms: Pair<Helm>, later: [Pair<Helm>]) {
+  require scene.has_orderly_times()
+  claim scene.next(helms, later).has_orderly_times()
+}
+
+proof fn the_time_shown_is_backed(scene: Scene, boat: Color, shown: Int) {
+  require scene.has_orderly_times(), scene.rights.duty.boat == boat
+  require scene.time_to_respond_until() returns _, scene.time_to_respond_until() == shown
+  claim scene.backs_time_until(boat, shown) and shown >= scene.second
+
+  (hers, others) = (scene.protection.lost_at.of(boat), scene.protection.lost_at.of(boat.other()))
+  if others.is_empty() { return }
+  prove scene.protection.covers(boat)
+  prove terms.is_protected_at(shown, hers, others)
+  prove every other in others {
+    terms.is_protected_at(min(terms.time_end(other), shown), hers, others)
+  }
+}
+
+proof fn a_time_stays_backed(
+  scene: Scene,
+  helms: Pair<Helm>,
+  later: [Pair<Helm>],
+  boat: Color,
+  last: Int,
+) {
+  require scene.backs_time_until(boat, last), 0 <= scene.second < last
+  require scene.rights.since <= scene.second, not terms.is_turn(helms.of(boat))
+  claim {
+    next = scene.next(helms, later)
+    next.rights.duty.boat != boat or next.backs_time_until(boat, last)
+  }
+
+  next = scene.next(helms, later)
+  if next.rights.duty.boat != boat { return }
+  prove next.second == scene.second + 1
+  prove next.rights.since == scene.rights.since and next.rights.was_gained
+  prove every since in next.protection.lost_at.of(boat.other()) {
+    scene.protection.lost_at.of(boat.other()).has(since) and next.second <= terms.time_end(since)
+  }
+
+  prove every since in scene.protection.lost_at.of(boat) {
+    next.protection.lost_at.of(boat).has(since) or next.second > terms.time_end(since)
+  }
+}
+
 // Sail any race from the start, and suppose that any second shows `boat` a `time_to_respond_until`.
 // If she doesn't turn from the start of that round, no foul is hers from that second through the
 // one shown, for as long as she has to keep clear.
@@ -287,12 +356,27 @@ pub fn honors_the_time_in_any_report(race: [Pair<Helm>], boat: Color) -> Bool {
 
   var scene = Scene.starting(), has_turned = false, promised = 0
   for at, helms in race {
+    invariant scene.has_orderly_times()
+    invariant has_turned or scene.second % 4 == 0 or scene.unturned.of(boat) is none
+    invariant promised <= scene.second
+      or (not has_turned and scene.backs_time_until(boat, promised))
+
     if scene.second % 4 == 0 { has_turned = false }
     has_turned = has_turned or helms.of(boat) is not :straight | :ease
+    spec before = scene
     scene = scene.next(helms, race[at + 1..])
+    proof times_stay_orderly(before, helms, race[at + 1..])
     if has_turned or scene.rights.duty.boat != boat {
       promised = 0
-    } else if scene.time_to_respond_until() is some(shown) {
+      continue
+    }
+
+    prove if promised >= scene.second { scene.backs_time_until(boat, promised) } by {
+      a_time_stays_backed(before, helms, race[at + 1..], boat, promised)
+    }
+
+    if scene.time_to_respond_until() is some(shown) {
+      proof the_time_shown_is_backed(scene, boat, shown)
       promised = max(promised, shown)
     }
 
@@ -300,6 +384,10 @@ pub fn honors_the_time_in_any_report(race: [Pair<Helm>], boat: Color) -> Bool {
   }
 
   true
+}
+
+fn Scene.breaks_rule_8(self, boat: Color) -> Bool {
+  @foul is some(foul) and foul.boat == boat and foul.rule is :changing_course
 }
 
 // Whoever has right of way, a boat that hasn't turned in a round isn't penalized for changing
@@ -316,7 +404,7 @@ pub fn blames_no_turn_that_was_not_made(start: Scene, boat: Color, later: [Pair<
     if helms.of(boat) is not :straight | :ease { break }
 
     scene = scene.next(helms, later[at + 1..])
-    if scene.foul == Foul { boat, rule: :changing_course } { return false }
+    if scene.breaks_rule_8(boat) { return false }
   }
 
   true
@@ -391,12 +479,6 @@ pub fn blames_a_turn_only_for_a_foul_that_it_caused(
   true
 }
 
-// `moves`, with `boat`'s turns left out.
-fn steadied(moves: Pair<Move>, boat: Color) -> Pair<Move> {
-  held = arrays.map(moves.of(boat), helm => if helm is :ease { helm } else { Helm.straight })
-  if boat is :red { Pair { ..moves, red: held } } else { Pair { ..moves, blue: held } }
-}
-
 // Sail a whole round twice: as it was steered, and with `boat`'s turns left out. If she breaks rule
 // 8 in the first, the second has no foul from her first turn on.
 pub fn blames_no_turn_for_a_foul_that_was_coming(
@@ -406,13 +488,18 @@ pub fn blames_no_turn_for_a_foul_that_was_coming(
 ) -> Bool {
   claim result
 
-  if start.second % 4 != 0 or start.second < 0 { return true }
+  if not start.begins_round() { return true }
 
   (steered, steady) = (sail_round(start, moves), sail_round(start, steadied(moves, boat)))
   var has_turned = false, is_blamed = false, would_have_fouled = false
   for at in 0..4 {
+    invariant has_turned == (first_turn(moves.of(boat)) < at)
+    invariant not would_have_fouled or first_foul(steady, first_turn(moves.of(boat))) is not none
+    invariant not is_blamed or first_foul(steady, first_turn(moves.of(boat))) is none
+
+    proof rule_8_needs_a_clear_round(start, boat, moves, at)
     has_turned = has_turned or moves.of(boat)[at] is not :straight | :ease
-    is_blamed = is_blamed or steered.get(at)?.foul == Foul { boat, rule: :changing_course }
+    is_blamed = is_blamed or steered.get(at)?.breaks_rule_8(boat) == true
     would_have_fouled = would_have_fouled or (has_turned and steady.get(at)?.foul is not none)
   }
 

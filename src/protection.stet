@@ -43,8 +43,16 @@ pub fn Protection.covers(self, boat: Color) -> Bool {
 // For a boat that's protected at `second`, the last second through which she stays so if neither
 // turns. When her earliest time ends, one of the other boat's may come before her next.
 pub fn Protection.covers_until(self, boat: Color, second: Int) -> Int {
+  spec hers = @lost_at.of(boat)
+  spec others = @lost_at.of(boat.other())
+  claim result >= second and not terms.is_protected_at(result + 1, hers, others)
+  claim every at in second + 1..=result { terms.is_protected_at(at, hers, others) }
+
   var last = second
   while Protection { lost_at: Pair.by(color => @running_at(last + 1, color)) }.covers(boat) {
+    invariant last >= second
+    invariant every at in second + 1..=last { terms.is_protected_at(at, hers, others) }
+
     last += 1
   }
 

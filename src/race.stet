@@ -1,5 +1,5 @@
 // A race on the water. Each second follows from the one before and the two boats' moves alone.
-part fairness, old_scenes, rulings, symmetry
+part fairness, foresight, old_scenes, rulings, symmetry
 
 import arrays
 import server/store
@@ -88,9 +88,13 @@ fn Replay.next(self, helms: Pair<Helm>) -> Replay {
 // Sails `boat`'s replay on from `second`, and returns the first second by which it has a foul. It
 // stops when the round ends, or the race would have.
 fn Replay.later_foul(self, boat: Color, second: Int, later: [Pair<Helm>]) -> Int? {
+  claim terminates
+
   if @has_ended or second % round_seconds == 0 { return none }
 
   next = @next(without_turn_by(boat, try later.first()))
+
+  // allow(deep-input): it stops at the end of the round, after at most three calls
   if next.has_foul { second + 1 } else { next.later_foul(boat, second + 1, later[1..]) }
 }
 

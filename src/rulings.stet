@@ -105,13 +105,17 @@ spec fn Scene.has_turned_in(self, boat: Color) -> Bool {
     and not is_nearer_than(400, replay.boats.red.at, replay.boats.blue.at)
 }
 
-// Who is at fault under rules 1 to 8, and the rule's number, leaving protection aside.
-spec fn Scene.usual_fault(self) -> (Color, Int) {
+// Who is at fault under rules 1 to 8, the rule's number and the later foul that's cited, leaving
+// protection aside. `coming` is when they'd have fouled had the right-of-way boat not turned.
+spec fn Scene.usual_fault(self, coming: Int?) -> (Color, Int, Int?) {
   (give_way, stand_on) = (@rights.duty.boat, @rights.duty.boat.other())
   has_mark_room = @rights.zone?.mark_room == stand_on
-  if @is_in_her_time() and not @has_turned_in(give_way) { return (stand_on, 7) }
-  if @has_turned_in(stand_on) and not has_mark_room { return (stand_on, 8) }
-  (give_way, @rights.duty.rule.number)
+  if @is_in_her_time() and not @has_turned_in(give_way) { return (stand_on, 7, none) }
+  if not @has_turned_in(stand_on) or has_mark_room {
+    return (give_way, @rights.duty.rule.number, none)
+  }
+
+  if coming is none { (stand_on, 8, none) } else { (give_way, @rights.duty.rule.number, coming) }
 }
 
 spec fn Scene.is_protected(self, boat: Color) -> Bool {
@@ -119,15 +123,18 @@ spec fn Scene.is_protected(self, boat: Color) -> Bool {
 }
 
 // Protection moves a protected boat's foul to the other, under rule 7, and changes no other ruling.
+// `a_replay_foresees_the_first_foul` holds `later_foul` to the round that would have been sailed.
 pub proof fn a_foul_goes_by_the_book(before: Scene, helms: Pair<Helm>, later: [Pair<Helm>]) {
   claim every penalty in before.next(helms, later).penalties() {
     scene = before.next(helms, later)
-    (boat, rule) = scene.usual_fault()
+    stand_on = scene.rights.duty.boat.other()
+    coming = scene.unturned.of(stand_on)?.later_foul(stand_on, scene.second, later)
+    (boat, rule, cited) = scene.usual_fault(coming)
     penalty.rule.number == 9
       or if scene.is_protected(boat) {
-        penalty.boat == boat.other() and penalty.rule.number == 7
+        penalty.boat == boat.other() and penalty.rule.number == 7 and scene.foul?.anyway_at is none
       } else {
-        penalty.boat == boat and penalty.rule.number == rule
+        penalty.boat == boat and penalty.rule.number == rule and scene.foul?.anyway_at == cited
       }
   }
 }
@@ -163,8 +170,8 @@ pub fn runs_each_time_to_its_end(race: [Pair<Helm>], boat: Color, since: Int) ->
 // protected. If she's protected and the other has a time too, she's shown the end of her
 // protection.
 pub proof fn the_time_shown_is_the_time_owed(scene: Scene) {
-  claim {
-    (boat, shown) = (scene.rights.duty.boat, scene.time_to_respond_until())
+  claim if scene.time_to_respond_until() returns shown {
+    boat = scene.rights.duty.boat
     (hers, others) = (scene.protection.lost_at.of(boat), scene.protection.lost_at.of(boat.other()))
     if not scene.is_in_her_time() or scene.is_protected(boat.other()) {
       shown is none

@@ -100,6 +100,25 @@ spec fn are_mirrored(one: [Pair<Helm>], other: [Pair<Helm>]) -> Bool {
   one.size == other.size and every at in 0..one.size { other[at] == swapped(one[at]) }
 }
 
+proof fn a_later_foul_ignores_color(
+  replay: Replay,
+  boat: Color,
+  second: Int,
+  later: [Pair<Helm>],
+  mirrored: [Pair<Helm>],
+) {
+  require are_mirrored(later, mirrored), replay.later_foul(boat, second, later) returns _
+  claim swapped_replay(replay)?.later_foul(boat.other(), second, mirrored)
+    == replay.later_foul(boat, second, later)
+
+  if replay.has_ended or second % 4 == 0 or later.is_empty() { return }
+  next = replay.next(without_turn_by(boat, later[0]))
+  prove swapped_replay(replay)?.next(without_turn_by(boat.other(), mirrored[0]))
+    == swapped_replay(next)
+  if next.has_foul or second == Int.max_value() { return }
+  a_later_foul_ignores_color(next, boat, second + 1, later[1..], mirrored[1..])
+}
+
 pub proof fn a_second_ignores_color(
   scene: Scene,
   helms: Pair<Helm>,
@@ -135,12 +154,15 @@ pub proof fn a_second_ignores_color(
   )
   prove mirror.rights == swapped_rights(next.rights)
   closeness_ignores_color(scene.boats)
-  blame_ignores_color(
-    next.rights,
-    next.second,
-    clear_without_turn(next.unturned),
-    next.foul?.anyway_at,
-  )
+  if not have_met(scene.boats, next.boats) { return }
+
+  stand_on = next.rights.duty.boat.other()
+  if next.unturned.of(stand_on) is some(replay) {
+    a_later_foul_ignores_color(replay, stand_on, next.second, later, mirrored)
+  }
+
+  anyway_at = next.unturned.of(stand_on)?.later_foul(stand_on, next.second, later)
+  blame_ignores_color(next.rights, next.second, clear_without_turn(next.unturned), anyway_at)
 }
 
 pub proof fn the_finish_ignores_color(scene: Scene) {

@@ -1,0 +1,213 @@
+part of race
+
+// The proof that the later foul which the umpire finds in a boat's replay is the one that the game
+// itself would have had. `steered` is a round as it was sailed, and `steady` is that round with the
+// boat's turns left out.
+
+// `moves`, with `boat`'s turns left out.
+fn steadied(moves: Pair<Move>, boat: Color) -> Pair<Move> {
+  held = arrays.map(moves.of(boat), helm => if helm is :ease { helm } else { Helm.straight })
+  if boat is :red { Pair { ..moves, red: held } } else { Pair { ..moves, blue: held } }
+}
+
+fn Scene.begins_round(self) -> Bool { @second % 4 == 0 and 0 <= @second < 160 }
+
+// The index of this move's first turn, or 4 if it has none.
+spec fn first_turn(move: Move) -> Int { move.find_where(helm => terms.is_turn(helm)) else 4 }
+
+// The second of the first foul, from index `from` on.
+spec fn first_foul(seconds: [Scene], from: Int) -> Int? {
+  require from >= 0
+  claim (result is none) == every at in from..seconds.size { seconds[at].foul is none }
+  decreases max(seconds.size - from, 0)
+
+  if from >= seconds.size { return none }
+  if seconds[from].foul is none { first_foul(seconds, from + 1) } else { seconds[from].second }
+}
+
+spec fn Scene.has_kept_right_of_way(self, boat: Color, start: Scene) -> Bool {
+  @rights.duty.boat != boat and @rights.since <= start.second
+}
+
+spec fn Replay.shows(self, scene: Scene) -> Bool {
+  @boats == scene.boats
+    and @penalty_seconds == scene.penalty_seconds
+    and @roundings == scene.roundings
+    and @has_ended == (scene.is_home(:red) or scene.is_home(:blue))
+}
+
+proof fn steadied_helms(moves: Pair<Move>, boat: Color, at: Int) {
+  require 0 <= at < 4
+  claim helms_at(steadied(moves, boat), at) == without_turn_by(boat, helms_at(moves, at))
+}
+
+proof fn a_round_counts_seconds(start: Scene, moves: Pair<Move>, at: Int) {
+  require sail_round(start, moves) returns _, 0 <= at < sail_round(start, moves).size
+  claim sail_round(start, moves)[at].second == start.second + at + 1
+
+  if at > 0 { a_round_counts_seconds(start, moves, at - 1) }
+}
+
+// Until it has a foul, a replay goes as the game does.
+proof fn a_replay_keeps_pace(replay: Replay, scene: Scene, moves: Pair<Move>, at: Int) {
+  require 0 <= at < 4, scene.next_in(moves, at) returns _
+  require not replay.has_foul, not replay.has_ended
+  require replay.boats == scene.boats
+    and replay.penalty_seconds == scene.penalty_seconds
+    and replay.roundings == scene.roundings
+  claim {
+    (next, real) = (replay.next(helms_at(moves, at)), scene.next_in(moves, at))
+    next.has_foul == (real.foul is not none) and (next.has_foul or next.shows(real))
+  }
+}
+
+// Only the right-of-way boat's turns are judged by what comes later.
+proof fn a_steady_second_ignores_later_helms(
+  scene: Scene,
+  boat: Color,
+  helms: Pair<Helm>,
+  one: [Pair<Helm>],
+  other: [Pair<Helm>],
+) {
+  claim {
+    next = scene.next(helms, one)
+    next.rights.duty.boat == boat
+      or next.unturned.of(boat) is not none
+      or next == scene.next(helms, other)
+  }
+}
+
+// While a boat keeps right of way, the two rounds are alike until she turns. Her replay then
+// follows the steady one.
+proof fn a_replay_follows_the_steady_round(start: Scene, boat: Color, moves: Pair<Move>, at: Int) {
+  require start.begins_round()
+  require sail_round(start, moves) returns _, sail_round(start, steadied(moves, boat)) returns _
+  require 0 <= at < sail_round(start, moves).size
+  require sail_round(start, moves)[at].has_kept_right_of_way(boat, start)
+  claim {
+    (scene, steady) = (sail_round(start, moves)[at], sail_round(start, steadied(moves, boat)))
+    turn = first_turn(moves.of(boat))
+    if at < turn {
+      scene.unturned.of(boat) is none and at < steady.size and scene == steady[at]
+    } else {
+      scene.unturned.of(boat) is some(replay)
+        and (replay.has_foul
+          or (first_foul(steady, turn) == first_foul(steady, at + 1)
+            and if at < steady.size { replay.shows(steady[at]) } else { replay.has_ended }))
+    }
+  }
+
+  held = steadied(moves, boat)
+  (steered, steady) = (sail_round(start, moves), sail_round(start, held))
+  before = if at == 0 { start } else { steered[at - 1] }
+  turn = first_turn(moves.of(boat))
+  steadied_helms(moves, boat, at)
+  a_round_counts_seconds(start, moves, at)
+  prove steered[at] == before.next_in(moves, at)
+  prove before.second == start.second + at
+  prove before.has_kept_right_of_way(boat, start)
+  if at > 0 {
+    a_replay_follows_the_steady_round(start, boat, moves, at - 1)
+  }
+
+  if at < turn {
+    prove helms_at(held, at) == helms_at(moves, at)
+    prove steered[at].unturned.of(boat) is none
+    prove at < steady.size
+    a_steady_second_ignores_later_helms(
+      before,
+      boat,
+      helms_at(moves, at),
+      steering(moves)[at + 1..],
+      steering(held)[at + 1..],
+    )
+    prove steered[at] == steady[at]
+    return
+  }
+
+  fresh = Replay {
+    boats: before.boats,
+    penalty_seconds: before.penalty_seconds,
+    roundings: before.roundings,
+    has_foul: false,
+  }
+
+  replay = if at == turn { fresh } else { before.unturned.of(boat) else fresh }
+  prove steered[at].unturned.of(boat) == replay.next(helms_at(held, at))
+  if replay.has_foul { return }
+  if at >= steady.size {
+    a_round_counts_seconds(start, held, steady.size - 1)
+    prove replay.has_ended
+    return
+  }
+
+  a_replay_keeps_pace(replay, if at == 0 { start } else { steady[at - 1] }, held, at)
+}
+
+proof fn a_replay_sails_on(start: Scene, boat: Color, moves: Pair<Move>, replay: Replay, at: Int) {
+  require start.begins_round(), sail_round(start, steadied(moves, boat)) returns _
+  require 0 <= at < sail_round(start, steadied(moves, boat)).size
+  require not replay.has_foul and replay.shows(sail_round(start, steadied(moves, boat))[at])
+  claim replay.later_foul(boat, start.second + at + 1, steering(moves)[at + 1..])
+    == first_foul(sail_round(start, steadied(moves, boat)), at + 1)
+  decreases 4 - at
+
+  held = steadied(moves, boat)
+  steady = sail_round(start, held)
+  a_round_counts_seconds(start, held, at)
+  if at + 1 == steady.size { return }
+
+  prove not replay.has_ended
+  a_round_counts_seconds(start, held, at + 1)
+  steadied_helms(moves, boat, at + 1)
+  a_replay_keeps_pace(replay, steady[at], held, at + 1)
+  next = replay.next(helms_at(held, at + 1))
+  prove steering(moves)[at + 1..].first() == helms_at(moves, at + 1)
+  prove steering(moves)[at + 1..][1..] == steering(moves)[at + 2..]
+  if not next.has_foul { a_replay_sails_on(start, boat, moves, next, at + 1) }
+}
+
+// Suppose that `boat` has had right of way all round and has turned, and that her replay has had no
+// foul yet. The later one that the umpire finds is the first that the steady round has from her
+// first turn on, and is none just if that has none.
+pub proof fn a_replay_foresees_the_first_foul(
+  start: Scene,
+  boat: Color,
+  moves: Pair<Move>,
+  at: Int,
+) {
+  require start.begins_round()
+  require sail_round(start, moves) returns _, sail_round(start, steadied(moves, boat)) returns _
+  require 0 <= at < sail_round(start, moves).size
+  require sail_round(start, moves)[at].has_kept_right_of_way(boat, start)
+  claim {
+    scene = sail_round(start, moves)[at]
+    if scene.unturned.of(boat) is some(replay) and not replay.has_foul {
+      replay.later_foul(boat, scene.second, steering(moves)[at + 1..])
+        == first_foul(sail_round(start, steadied(moves, boat)), first_turn(moves.of(boat)))
+    }
+  }
+
+  a_round_counts_seconds(start, moves, at)
+  a_replay_follows_the_steady_round(start, boat, moves, at)
+  replay = sail_round(start, moves)[at].unturned.of(boat) else return
+  if not replay.has_foul and at < sail_round(start, steadied(moves, boat)).size {
+    a_replay_sails_on(start, boat, moves, replay, at)
+  }
+}
+
+proof fn rule_8_needs_a_clear_round(start: Scene, boat: Color, moves: Pair<Move>, at: Int) {
+  require start.begins_round(), at >= 0
+  require sail_round(start, moves) returns _, sail_round(start, steadied(moves, boat)) returns _
+  claim if sail_round(start, moves).get(at)?.breaks_rule_8(boat) == true {
+    first_foul(sail_round(start, steadied(moves, boat)), first_turn(moves.of(boat))) is none
+  }
+
+  steered = sail_round(start, moves)
+  if at >= steered.size or not steered[at].breaks_rule_8(boat) { return }
+  a_round_counts_seconds(start, moves, at)
+  before = if at == 0 { start } else { steered[at - 1] }
+  prove steered[at] == before.next_in(moves, at)
+  prove steered[at].has_kept_right_of_way(boat, start)
+  a_replay_foresees_the_first_foul(start, boat, moves, at)
+}
