@@ -314,11 +314,9 @@ proof fn the_time_shown_is_backed(scene: Scene, boat: Color, shown: Int) {
 
   (hers, others) = (scene.protection.lost_at.of(boat), scene.protection.lost_at.of(boat.other()))
   if others.is_empty() { return }
-  prove scene.protection.covers(boat)
+
+  // The other has a time and isn't protected, so she is, and is shown the end of that.
   prove terms.is_protected_at(shown, hers, others)
-  prove every other in others {
-    terms.is_protected_at(min(terms.time_end(other), shown), hers, others)
-  }
 }
 
 proof fn a_time_stays_backed(

@@ -61,7 +61,7 @@ proof fn a_replay_keeps_pace(replay: Replay, scene: Scene, moves: Pair<Move>, at
   }
 }
 
-// Only the right-of-way boat's turns are judged by what comes later.
+// Later helms don't matter while the right-of-way boat hasn't turned.
 proof fn a_steady_second_ignores_later_helms(
   scene: Scene,
   boat: Color,
@@ -110,6 +110,7 @@ proof fn a_replay_follows_the_steady_round(start: Scene, boat: Color, moves: Pai
     a_replay_follows_the_steady_round(start, boat, moves, at - 1)
   }
 
+  // She hasn't turned yet, so this second is the same in both rounds.
   if at < turn {
     prove helms_at(held, at) == helms_at(moves, at)
     prove steered[at].unturned.of(boat) is none
@@ -135,6 +136,8 @@ proof fn a_replay_follows_the_steady_round(start: Scene, boat: Color, moves: Pai
   replay = if at == turn { fresh } else { before.unturned.of(boat) else fresh }
   prove steered[at].unturned.of(boat) == replay.next(helms_at(held, at))
   if replay.has_foul { return }
+
+  // The steady round was cut short, so a boat has finished in it.
   if at >= steady.size {
     a_round_counts_seconds(start, held, steady.size - 1)
     prove replay.has_ended
@@ -144,6 +147,7 @@ proof fn a_replay_follows_the_steady_round(start: Scene, boat: Color, moves: Pai
   a_replay_keeps_pace(replay, if at == 0 { start } else { steady[at - 1] }, held, at)
 }
 
+// A replay that shows a second of the steady round goes on to find that round's next foul.
 proof fn a_replay_sails_on(start: Scene, boat: Color, moves: Pair<Move>, replay: Replay, at: Int) {
   require start.begins_round(), sail_round(start, steadied(moves, boat)) returns _
   require 0 <= at < sail_round(start, steadied(moves, boat)).size
@@ -157,13 +161,11 @@ proof fn a_replay_sails_on(start: Scene, boat: Color, moves: Pair<Move>, replay:
   a_round_counts_seconds(start, held, at)
   if at + 1 == steady.size { return }
 
-  prove not replay.has_ended
   a_round_counts_seconds(start, held, at + 1)
   steadied_helms(moves, boat, at + 1)
   a_replay_keeps_pace(replay, steady[at], held, at + 1)
   next = replay.next(helms_at(held, at + 1))
   prove steering(moves)[at + 1..].first() == helms_at(moves, at + 1)
-  prove steering(moves)[at + 1..][1..] == steering(moves)[at + 2..]
   if not next.has_foul { a_replay_sails_on(start, boat, moves, next, at + 1) }
 }
 

@@ -50,7 +50,6 @@ pub fn Protection.covers_until(self, boat: Color, second: Int) -> Int {
 
   var last = second
   while Protection { lost_at: Pair.by(color => @running_at(last + 1, color)) }.covers(boat) {
-    invariant last >= second
     invariant every at in second + 1..=last { terms.is_protected_at(at, hers, others) }
 
     last += 1

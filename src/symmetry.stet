@@ -156,6 +156,7 @@ pub proof fn a_second_ignores_color(
   closeness_ignores_color(scene.boats)
   if not have_met(scene.boats, next.boats) { return }
 
+  // The right-of-way boat's replay has its next foul in the same second.
   stand_on = next.rights.duty.boat.other()
   if next.unturned.of(stand_on) is some(replay) {
     a_later_foul_ignores_color(replay, stand_on, next.second, later, mirrored)
