@@ -86,9 +86,12 @@ what the rulebook's words say is for a reader to judge.
 - Each time that the boats come within 4 m, as seen once a second, there's exactly one foul. It goes to
   the boat and the rule that rules 1 to 8 give, with the exact end of a time to respond and the
   exception for mark-room. Protection moves a protected boat's foul, and changes no other ruling.
+- Rule 8 is lifted just when the round, sailed again without her turns, has a later foul. The umpire
+  records the second of the first one, and does so for no other ruling.
 - A boat has a running time exactly when she has lost right of way, that time hasn't ended, and she
   hasn't turned. `time_to_respond_until` is the end of the time of the boat that's keeping clear, and
-  is null if she has none or the other is protected.
+  is null if she has none or the other is protected. If she's protected and the other has a running
+  time too, it's the last second through which those times keep her protected.
 - Each time that a boat comes within 1.5 m of the mark, as seen once a second, she gets one penalty
   under rule 9.
 - Every penalty has a rule and that second's positions, and they show what the rule is about. The
@@ -105,14 +108,17 @@ what the rulebook's words say is for a reader to judge.
   that round, or in the first two seconds of the next if she holds her heading. That holds while she
   has to keep clear, unless the other boat is protected.
 - A player who is shown `time_to_respond_until` before moving, and holds her heading, commits no foul
-  through that second while she has to keep clear.
+  through that second while she has to keep clear. That goes for the figure in any second of a report
+  too, from that second on, if she hasn't turned since its round began.
 - A protected boat commits no foul, however often right of way changes hands.
 - A boat that begins a round with right of way, owes no time and doesn't turn commits no foul in that
   round, whatever the other does. Nor does she later, while she keeps right of way and her heading.
 - A boat that hasn't turned in a round isn't penalized for changing course.
 - A boat is held to have turned into the other, under rule 7 or 8, only if her turn caused the foul.
   Sail the round again without her turns: the boats are then 4 m apart in that second, and haven't
-  fouled since she first turned. Later seconds aren't looked at (see NOTES.md).
+  fouled since she first turned.
+- A boat never breaks rule 8 in a round that would have had a foul, from her first turn on, had she
+  held her heading.
 - The players' names, and the order and times of their moves, don't change a round or its result.
   Swapping the two boats and their moves swaps every ruling.
 - A boat that wins on the water has a rounding to her name, has been north of the mark, is back at
@@ -160,7 +166,7 @@ constants that the umpire uses, and a test holds them to the ones in the proofs.
 ## The code
 
 In src/, geometry, boat and course are the water. right_of_way, umpire and protection apply the
-rulebook, race runs the seconds, and reasoning puts rulings into words. terms, rulings, fairness and
-symmetry have the proofs about them, and old_scenes reads what earlier versions saved. duel adds
-players and sealed moves, and state stores them under the rules there and in changes. races, actions,
-views and access are the API, and privacy proves what it hides.
+rulebook, race runs the seconds, and reasoning puts rulings into words. terms, rulings, fairness,
+foresight and symmetry have the proofs about them, and old_scenes reads what earlier versions saved.
+duel adds players and sealed moves, and state stores them under the rules there and in changes. races,
+actions, views and access are the API, and privacy proves what it hides.
