@@ -4,10 +4,20 @@ part of race
 // itself would have had. `steered` is a round as it was sailed, and `steady` is that round with the
 // boat's turns left out.
 
+fn steadied_helm(helm: Helm) -> Helm {
+  if helm is :ease { helm } else { :straight }
+}
+
 // `moves`, with `boat`'s turns left out.
 fn steadied(moves: Pair<Move>, boat: Color) -> Pair<Move> {
-  held = arrays.map(moves.of(boat), helm => if helm is :ease { helm } else { Helm.straight })
-  if boat is :red { Pair { ..moves, red: held } } else { Pair { ..moves, blue: held } }
+  hers = moves.of(boat)
+  move = [
+    steadied_helm(hers[0]),
+    steadied_helm(hers[1]),
+    steadied_helm(hers[2]),
+    steadied_helm(hers[3]),
+  ]
+  if boat is :red { Pair { ..moves, red: move } } else { Pair { ..moves, blue: move } }
 }
 
 fn Scene.begins_round(self) -> Bool { @second % 4 == 0 and 0 <= @second < 160 }

@@ -1,7 +1,6 @@
 // A race on the water. Each second follows from the one before and the two boats' moves alone.
 part fairness, foresight, old_scenes, rulings, symmetry
 
-import arrays
 import server/store
 import ./boat { Boat, Helm }
 import ./course { is_touching_mark, line_y, mark, rounding_in, starting_boats }
