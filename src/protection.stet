@@ -45,11 +45,13 @@ pub fn Protection.covers(self, boat: Color) -> Bool {
 pub fn Protection.covers_until(self, boat: Color, second: Int) -> Int {
   spec hers = @lost_at.of(boat)
   spec others = @lost_at.of(boat.other())
+  claim terminates
   claim result >= second and not terms.is_protected_at(result + 1, hers, others)
   claim every at in second + 1..=result { terms.is_protected_at(at, hers, others) }
 
   var last = second
   while Protection { lost_at: Pair.by(color => @running_at(last + 1, color)) }.covers(boat) {
+    decreases terms.time_end(hers.max() else second) - last
     invariant every at in second + 1..=last { terms.is_protected_at(at, hers, others) }
 
     last += 1

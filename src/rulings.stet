@@ -170,8 +170,8 @@ pub fn runs_each_time_to_its_end(race: [Pair<Helm>], boat: Color, since: Int) ->
 // protected. If she's protected and the other has a time too, she's shown the end of her
 // protection.
 pub proof fn the_time_shown_is_the_time_owed(scene: Scene) {
-  claim if scene.time_to_respond_until() returns shown {
-    boat = scene.rights.duty.boat
+  claim {
+    (boat, shown) = (scene.rights.duty.boat, scene.time_to_respond_until())
     (hers, others) = (scene.protection.lost_at.of(boat), scene.protection.lost_at.of(boat.other()))
     if not scene.is_in_her_time() or scene.is_protected(boat.other()) {
       shown is none
