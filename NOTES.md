@@ -1,7 +1,9 @@
 # Notes
 
 ## Open questions
-None.
+- **Should rule 13 below reach reports from before the umpire tracked protection?** It's taken not to,
+  so their figures stay as they were. The last such report of a race that's still under way can show a
+  time against a boat that's protected in the next round. The race's `now` rightly shows null.
 
 ## What must always hold
 1. Every penalty cites a rule of the rulebook, and the positions that triggered it.
