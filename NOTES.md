@@ -1,11 +1,11 @@
 # Notes
 
 ## Open questions
-- **Should rule 13 below reach reports from before the umpire tracked protection?** It's taken not to,
-  so their figures stay as they were. The last such report of a race that's still under way can show a
-  time against a boat that's protected in the next round. The race's `now` rightly shows null.
+None.
 
 ## What must always hold
+These hold in every race, however it was started.
+
 1. Every penalty cites a rule of the rulebook, and the positions that triggered it.
 2. When I lose right of way through no turn of my own, I'm not penalized for failing to keep clear
    before I've had time to respond, unless my opponent is protected.
@@ -13,8 +13,10 @@
 4. My opponent can't see my move until the round has been sailed, and nobody can change it.
 5. Whenever our boats come too close, exactly one of us is penalized. It's never the boat that had
    right of way all along and held her course.
-6. Only the two of us can see or steer our race, and a round or a result is never rewritten.
-7. Nobody wins on the water without rounding the mark and serving every penalty.
+6. Only the two of us can see or steer our race, and a round or a result is never rewritten. All that
+   ever leaves it is the position that one of us shares through `again`.
+7. Nobody wins on the water without rounding the mark and serving every penalty. A rounding that the
+   race starts with counts.
 8. If I begin a round with right of way, owe no time, and don't turn, no foul in that round is mine,
    whatever my opponent does.
 9. While I'm protected, no foul is mine, however often right of way changes hands.
@@ -26,7 +28,11 @@
     heading.
 13. If any second of a report shows me a `time_to_respond_until`, and I don't turn from the start of
     that round until then, no foul is mine before it runs out, so long as right of way stays with my
-    opponent.
+    opponent. Reports from before the umpire tracked protection keep their figures.
+14. If we sail a round again with the same moves, its report and any result are the same, unless the
+    rules have changed since.
+15. No set-up gives me a penalty in round 1 that I couldn't have avoided, against a boat that sails
+    straight.
 
 ## Other rules that a player would notice
 The sailing rules are in src/rulebook.stet, which `GET /rulebook` serves.
@@ -42,6 +48,13 @@ The sailing rules are in src/rulebook.stet, which `GET /rulebook` serves.
   protected. One that protection moves is explained by the earliest time that's still running.
 - A race that was under way before the umpire tracked protection has it from its next round on, for
   times that began in its last round too. Its `now` shows that, and its old reports don't.
+- A round is sailed `again` under today's rules. So a copy of a round from before protection begins
+  with the protection that the round before it would give today.
+- A copy's reasoning is the first race's, so it can say when and how right of way last changed hands
+  before the copy began. Its "since the start" means the first race's start.
+- A copy of round 1 of an ordinary race isn't ordinary, so it shows a `start`.
+- A null `setup`, `drill`, `again`, `speed` or `tack` counts as left out.
+- For `no_escape`, touching the mark is a penalty too, and a foul that's the other boat's isn't.
 - Boats don't bump. After a foul they sail on through each other, and there's no new foul until
   they've been 4 m apart.
 - The mark is judged once a second, so a fast boat can pass 0.9 m from it unpenalized.
