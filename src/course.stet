@@ -1,4 +1,5 @@
-// The course: start on the line y = 0, beat north to the mark, leave it to port, and run back.
+// The course: start on the line y = 0, beat north to the mark, leave it to port, and run back. A
+// race that starts from a set-up has its own boats and finishing line.
 import ./boat { Boat, hull_length }
 import ./geometry { Heading, Point }
 import ./pair { Pair }

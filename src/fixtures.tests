@@ -68,14 +68,14 @@ fn random_boat(edit rng: random.Rng) -> Boat {
 }
 
 // The start and the moves of over 100,000 rounds. They're the first three of encounters that begin
-// at the start, near the mark, or on the way to the finishing line.
+// at the start, near the mark, or on the way to a finishing line, which may have been moved.
 pub fn random_rounds() -> List<(Scene, Pair<Move>)> {
   var rng = random.new(4), rounds = List<(Scene, Pair<Move>)>()
   for n in 0..60_000 {
     var scene = match n % 3 {
       0 => Scene.starting()
       1 => under_way(random_boat(edit rng), random_boat(edit rng))
-      else => near_the_line(edit rng)
+      else => near_the_line(edit rng, line_y: if n % 2 == 0 { 0 } else { 3_000 })
     }
 
     while scene.second < 12 and scene.finish() is none {
@@ -98,13 +98,15 @@ fn random_move(edit rng: random.Rng) -> Move {
 }
 
 // Both boats have rounded and are heading home, and either may have a penalty to serve.
-fn near_the_line(edit rng: random.Rng) -> Scene {
-  boats =
-    Pair.by(_ => boat_at(rng.below(1_000), 1 + rng.below(700), Heading.s.turned(rng.below(9) - 4)))
+fn near_the_line(edit rng: random.Rng, line_y: Int) -> Scene {
+  boats = Pair.by(
+    _ => boat_at(rng.below(1_000), line_y + 1 + rng.below(700), Heading.s.turned(rng.below(9) - 4))
+  )
   Scene {
     ..under_way(boats.red, boats.blue),
     roundings: Pair.by(_ => 1),
     penalty_seconds: Pair.by(_ => max(rng.below(10) - 5, 0)),
+    line_y,
   }
 }
 

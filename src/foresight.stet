@@ -43,6 +43,7 @@ spec fn Replay.shows(self, scene: Scene) -> Bool {
   @boats == scene.boats
     and @penalty_seconds == scene.penalty_seconds
     and @roundings == scene.roundings
+    and @line_y == scene.line_y
     and @has_ended == (scene.is_home(:red) or scene.is_home(:blue))
 }
 
@@ -65,6 +66,7 @@ proof fn a_replay_keeps_pace(replay: Replay, scene: Scene, moves: Pair<Move>, at
   require replay.boats == scene.boats
     and replay.penalty_seconds == scene.penalty_seconds
     and replay.roundings == scene.roundings
+    and replay.line_y == scene.line_y
   claim {
     (next, real) = (replay.next(helms_at(moves, at)), scene.next_in(moves, at))
     next.has_foul == (real.foul is not none) and (next.has_foul or next.shows(real))
@@ -140,6 +142,7 @@ proof fn a_replay_follows_the_steady_round(start: Scene, boat: Color, moves: Pai
     boats: before.boats,
     penalty_seconds: before.penalty_seconds,
     roundings: before.roundings,
+    line_y: before.line_y,
     has_foul: false,
   }
 

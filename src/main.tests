@@ -99,7 +99,7 @@ test "whoever is given a race's id takes the other boat, and then nobody else ca
     expect bo.post("{path}/join", "").text_at("you") == "red"
     race = ann.get(path)
     expect race.text_at("status") == "racing"
-    expect race.json_at("players") == `{"red":"bo","blue":"ann"}`
+    expect race.json_at("players") == `{"red":"bo","blue":"ann"}` and race.int_at("line_y") == 0
     expect race.int_at("now.boats.red.x") == -900 and race.text_at("now.boats.red.tack") == "port"
     expect race.text_at("now.keep_clear.boat") == "red" and race.int_at("now.keep_clear.rule") == 2
 

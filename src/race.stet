@@ -3,7 +3,7 @@ part fairness, foresight, old_scenes, rulings, symmetry
 
 import server/store
 import ./boat { Boat, Helm }
-import ./course { is_touching_mark, line_y, mark, rounding_in, starting_boats }
+import ./course { is_touching_mark, mark, rounding_in, starting_boats }
 import ./geometry { Point }
 import ./pair { Color, Pair }
 import ./protection { Protection }
@@ -50,7 +50,7 @@ fn roundings_after(roundings: Pair<Int>, before: Pair<Boat>, boats: Pair<Boat>) 
   Pair.by(color => roundings.of(color) + rounding_in(before.of(color).at, boats.of(color).at))
 }
 
-fn finishers(boats: Pair<Boat>, roundings: Pair<Int>, owed: Pair<Int>) -> Pair<Bool> {
+fn finishers(boats: Pair<Boat>, roundings: Pair<Int>, owed: Pair<Int>, line_y: Int) -> Pair<Bool> {
   Pair.by(
     color => roundings.of(color) >= 1 and boats.of(color).at.y <= line_y and owed.of(color) == 0
   )
@@ -66,6 +66,7 @@ pub data Replay {
   boats: Pair<Boat>,
   penalty_seconds: Pair<Int>,
   roundings: Pair<Int> = Pair { red: 0, blue: 0 },
+  line_y: Int = 0,
   has_foul: Bool,
   has_ended: Bool = false,  // a boat would have finished by now
 }
@@ -74,11 +75,12 @@ fn Replay.next(self, helms: Pair<Helm>) -> Replay {
   boats = sail(@boats, @penalty_seconds, helms)
   penalty_seconds = owed_after(@penalty_seconds, none, mark_hits(@boats, boats))
   roundings = roundings_after(@roundings, @boats, boats)
-  finished = finishers(boats, roundings, penalty_seconds)
+  finished = finishers(boats, roundings, penalty_seconds, @line_y)
   Replay {
     boats,
     penalty_seconds,
     roundings,
+    line_y: @line_y,
     has_foul: @has_foul or have_met(@boats, boats),
     has_ended: @has_ended or finished.red or finished.blue,
   }
@@ -110,6 +112,7 @@ pub data Scene {
   protection: Protection = Protection {},
   foul: Foul?,
   hit_mark: Pair<Bool>,
+  line_y: Int = 0,  // where this race finishes
 }
 
 pub fn Scene.starting(boats: Pair<Boat> = starting_boats) -> Scene {
@@ -122,6 +125,7 @@ pub fn Scene.starting(boats: Pair<Boat> = starting_boats) -> Scene {
     rights: Rights.at_start(boats),
     foul: none,
     hit_mark: Pair.by(_ => false),
+    line_y: course.line_y,
   }
 }
 
@@ -140,6 +144,7 @@ fn Scene.next_unturned(self, boat: Color, helms: Pair<Helm>) -> Replay? {
     boats: @boats,
     penalty_seconds: @penalty_seconds,
     roundings: @roundings,
+    line_y: @line_y,
     has_foul: false,
   }.next(held)
 }
@@ -172,7 +177,18 @@ pub fn Scene.next(self, helms: Pair<Helm>, later: [Pair<Helm>]) -> Scene {
   hit_mark = mark_hits(@boats, boats)
   penalty_seconds = owed_after(@penalty_seconds, foul?.boat, hit_mark)
   roundings = roundings_after(@roundings, @boats, boats)
-  Scene { second, boats, unturned, roundings, penalty_seconds, rights, protection, foul, hit_mark }
+  Scene {
+    second,
+    boats,
+    unturned,
+    roundings,
+    penalty_seconds,
+    rights,
+    protection,
+    foul,
+    hit_mark,
+    line_y: @line_y,
+  }
 }
 
 // `boat` broke `rule` at `second`, when the boats were as in `boats`.
@@ -204,7 +220,7 @@ pub fn Scene.has_rounded(self, color: Color) -> Bool { @roundings.of(color) >= 1
 
 // The rulebook's test for finishing, for claims.
 pub spec fn Scene.is_home(self, boat: Color) -> Bool {
-  @roundings.of(boat) >= 1 and @boats.of(boat).at.y <= 0 and @penalty_seconds.of(boat) == 0
+  @roundings.of(boat) >= 1 and @boats.of(boat).at.y <= @line_y and @penalty_seconds.of(boat) == 0
 }
 
 pub type Finish = won(Color) | dead_heat | out_of_time
@@ -212,7 +228,7 @@ pub type Finish = won(Color) | dead_heat | out_of_time
 // Returns none while the race goes on.
 pub fn Scene.finish(self) -> Finish? {
   claim if result is some(:won(boat)) {
-    @roundings.of(boat) >= 1 and @boats.of(boat).at.y <= 0 and @penalty_seconds.of(boat) == 0
+    @roundings.of(boat) >= 1 and @boats.of(boat).at.y <= @line_y and @penalty_seconds.of(boat) == 0
   }
 
   claim (result is none) == (@second < 160 and not @is_home(:red) and not @is_home(:blue))
@@ -224,7 +240,7 @@ pub fn Scene.finish(self) -> Finish? {
     (result == :won(boat)) == (@is_home(boat) and (is_further or not @is_home(boat.other())))
   }
 
-  finished = finishers(@boats, @roundings, @penalty_seconds)
+  finished = finishers(@boats, @roundings, @penalty_seconds, @line_y)
   if finished.only(has => has) is some(winner) { return :won(winner) }
   if finished.red and finished.blue {
     furthest = min(@boats.red.at.y, @boats.blue.at.y)

@@ -188,6 +188,12 @@ test "a boat can't finish without rounding, or with a penalty to serve" {
   expect last_of(sailed(start, "....", "....")).finish() == :won(:blue)
 }
 
+test "a race finishes at its own line" {
+  start = Scene { ..running_home(3_860, 3_861), line_y: 3_500 }
+  seconds = sailed(start, "....", "....")
+  expect seconds.size == 2 and last_of(seconds).finish() == :won(:red)
+}
+
 test "a race that nobody finishes is drawn after 40 rounds" {
   seconds = sailed(Scene.starting(), "eeee ".repeat(40), "eeee ".repeat(40))
   expect seconds[158].finish() is none and seconds[159].finish() == :out_of_time

@@ -44,7 +44,7 @@ pub table wording(rule: Rule) -> Text {
   :changing_course => "A boat that has had right of way since the round began must not turn into the other. If they would have been clear had she held her heading all round, the foul is hers, unless she has mark-room. To judge that, the umpire sails the round again without her turns, keeping her easing and the other boat's whole move. They must then be clear in the second of the foul, and have no foul from her first turn to the end of the round, or to the second in which the race would have ended. The next round is never looked at. If they would have fouled anyway, whoever's fault it would have been, this rule doesn't apply, and the foul falls on the boat that had to keep clear."
   :touching_mark   => "The umpire looks once a second. A boat is penalized each time that her middle is seen to have come within {length(mark_clearance)} of the mark. Where she sails between two looks doesn't count."
   :penalties       => "The umpire looks once a second. There is one foul each time that the boats' middles come within {length(foul_distance)}. It is the fault of the boat that had to keep clear, under the first of rules {Rule.tacking.number} to {Rule.level.number} that applies, unless rule {Rule.time_to_respond.number} or {Rule.changing_course.number} says otherwise. Each penalty is {seconds_per_penalty} seconds at {power(penalty_power)}."
-  :finishing       => "A boat finishes when she has left the mark to port, is back at or past the starting line, and has served her penalties. The first to finish wins. If both finish in the same second, the one further past the line wins. A race is drawn if they are level, or if nobody finishes in {max_rounds} rounds."
+  :finishing       => "A boat finishes when she has left the mark to port, is back at or past the finishing line, and has served her penalties. That line is at the race's line_y, and is the starting line unless a set-up has moved it. The first to finish wins. If both finish in the same second, the one further past the line wins. A race is drawn if they are level, or if nobody finishes in {max_rounds} rounds."
 }
 
 expect length(150) == "1.5 m" and length(400) == "4 m" and length(1_000) == "10 m"

@@ -203,6 +203,10 @@ pub proof fn each_touch_of_the_mark_is_one_penalty(
   }
 }
 
+pub proof fn the_line_stays_put(before: Scene, helms: Pair<Helm>, later: [Pair<Helm>]) {
+  claim Scene.starting().line_y == 0 and before.next(helms, later).line_y == before.line_y
+}
+
 // Passing north of the mark going west is a rounding, and going back east undoes one.
 pub proof fn roundings_follow_the_track(
   before: Scene,

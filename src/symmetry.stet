@@ -43,6 +43,7 @@ fn Scene.swapped(self) -> Scene {
     protection: Protection { lost_at: swapped(@protection.lost_at) },
     foul: if @foul is some(foul) { swapped_foul(foul) } else { none },
     hit_mark: swapped(@hit_mark),
+    line_y: @line_y,
   }
 }
 

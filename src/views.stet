@@ -161,6 +161,7 @@ pub data RaceView {
   your_move: Move?,
   opponent_has_moved: Bool,
   claimable_at: Moment?,
+  line_y: Int,
   now: SceneView,
 }
 
@@ -178,6 +179,7 @@ pub fn race_view(id: Str, race: Duel, you: Color) -> RaceView {
     your_move: race.sealed_move(you),
     opponent_has_moved: race.has_moved(you.other()),
     claimable_at: race.claimable_at(),
+    line_y: race.scene.line_y,
     now: scene_view(race.scene),
   }
 }
