@@ -31,7 +31,7 @@ pub data Boat { at: Point, heading: Heading, speed: Int, tack: Tack, is_tacking:
 
 // Head to wind and dead downwind, the wind is on neither side, so a boat stays on her `previous`
 // tack.
-fn tack_on(heading: Heading, previous: Tack) -> Tack {
+pub fn tack_on(heading: Heading, previous: Tack) -> Tack {
   if heading.east > 0 { :port } else if heading.east < 0 { :starboard } else { previous }
 }
 

@@ -115,17 +115,21 @@ pub data Scene {
   line_y: Int = 0,  // where this race finishes
 }
 
-pub fn Scene.starting(boats: Pair<Boat> = starting_boats) -> Scene {
+pub fn Scene.starting(
+  boats: Pair<Boat> = starting_boats,
+  roundings: Pair<Int> = Pair { red: 0, blue: 0 },
+  line_y: Int = course.line_y,
+) -> Scene {
   Scene {
     second: 0,
     boats,
     unturned: Pair { red: none, blue: none },
-    roundings: Pair.by(_ => 0),
+    roundings,
     penalty_seconds: Pair.by(_ => 0),
     rights: Rights.at_start(boats),
     foul: none,
     hit_mark: Pair.by(_ => false),
-    line_y: course.line_y,
+    line_y,
   }
 }
 

@@ -1,0 +1,84 @@
+// A set-up places the boats and the finishing line, in place of the ordinary start.
+import json { Json }
+import ./boat { Boat, Helm, Tack, tack_on }
+import ./course { is_in_zone }
+import ./geometry { Heading, Point }
+import ./pair { Color, Pair }
+import ./race { Move, Scene, sail_round }
+import ./umpire { are_too_close }
+
+pub const max_x = 5_000
+pub const max_y = 8_000
+pub const max_line_y = 4_000
+
+pub type X = Int where -max_x <= it <= max_x
+pub type Y = Int where 0 <= it <= max_y
+pub type LineY = Int where 0 <= it <= max_line_y
+
+// One boat of a set-up. Her `speed` and `tack` follow from her heading unless they're given.
+pub data Placing is Json {
+  x: X,
+  y: Y,
+  heading: Heading,
+  speed: Int? = none,
+  tack: Tack? = none,
+  has_rounded: Bool = false,
+}
+  where not heading.is_above_close_hauled(), "can't head n, nne or nnw",
+    0 <= (speed else 0) <= heading.top_speed, "needs a speed from 0 to her heading's top speed",
+    tack is not none or heading is not :s, "needs a tack for heading s",
+    not (tack is some(given) and given != tack_on(heading, given)),
+    "needs a tack that matches her heading"
+
+pub data Setup is Json { red: Placing, blue: Placing, line_y: LineY = 0 }
+
+fn Placing.boat(self) -> Boat {
+  Boat {
+    at: Point { x: @x, y: @y },
+    heading: @heading,
+    speed: @speed else @heading.top_speed,
+    tack: @tack else if @heading.east > 0 { :port } else { :starboard },
+  }
+}
+
+// The scene at second 0. A race may only begin there if it has no flaw.
+pub fn Setup.scene(self) -> Scene {
+  placings = Pair { red: @red, blue: @blue }
+  Scene.starting(
+    Pair.by(color => placings.of(color).boat()),
+    Pair.by(color => if placings.of(color).has_rounded { 1 } else { 0 }),
+    @line_y,
+  )
+}
+
+pub type Flaw = too_close | in_zone | already_finished | no_right_of_way | no_escape
+
+// Returns the first reason why a race can't begin with this scene at second 0.
+pub fn flaw_in(start: Scene) -> Flaw? {
+  if are_too_close(start.boats.red, start.boats.blue) { return :too_close }
+  if is_in_zone(start.boats.red) or is_in_zone(start.boats.blue) { return :in_zone }
+  if start.finish() is not none { return :already_finished }
+  if start.rights.duty.rule is :level { return :no_right_of_way }
+  if escape(start, start.rights.duty.boat) is none { :no_escape } else { none }
+}
+
+// Returns a move that earns `boat` no penalty in the next round if the other sails straight.
+fn escape(start: Scene, boat: Color) -> Move? {
+  for first in Helm.all {
+    for second in Helm.all {
+      for third in Helm.all {
+        for fourth in Helm.all {
+          move = [first, second, third, fourth]
+          if not earns_penalty(start, boat, move) { return move }
+        }
+      }
+    }
+  }
+
+  none
+}
+
+fn earns_penalty(start: Scene, boat: Color, move: Move) -> Bool {
+  moves = Pair.by(color => if color == boat { move } else { [Helm.straight; 4] })
+  sail_round(start, moves).any(scene => scene.foul?.boat == boat or scene.hit_mark.of(boat))
+}

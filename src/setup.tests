@@ -1,0 +1,118 @@
+import random
+import ./fixtures { moves, sailed }
+
+fn placed(x: X, y: Y, heading: Heading) -> Placing { Placing { x, y, heading } }
+
+fn running(x: X, y: Y, tack: Tack, has_rounded: Bool) -> Placing {
+  Placing { x, y, heading: :s, tack, has_rounded }
+}
+
+fn flaw(red: Placing, blue: Placing, line_y: LineY = 0) -> Flaw? {
+  flaw_in(Setup { red, blue, line_y }.scene())
+}
+
+test "a boat's speed and tack follow from her heading unless they're given" {
+  blue = Placing { x: 900, y: 7, heading: :s, speed: 0, tack: :port, has_rounded: true }
+  start = Setup { red: placed(-900, 0, :w), blue, line_y: 5 }.scene()
+  expect start.boats.red
+    == Boat { at: Point { x: -900, y: 0 }, heading: :w, speed: 240, tack: :starboard }
+  expect start.boats.blue == Boat { at: Point { x: 900, y: 7 }, heading: :s, speed: 0, tack: :port }
+  expect start.roundings == Pair { red: 0, blue: 1 } and start.line_y == 5
+
+  expect Setup { red: placed(-900, 0, :ne), blue: placed(900, 0, :nw) }.scene() == Scene.starting()
+}
+
+test "boats have to be 4 m apart, with room for the one keeping clear to escape" {
+  red = placed(0, 1_000, :ne)
+  expect flaw(red, placed(399, 1_000, :nw)) == :too_close
+  expect flaw(red, placed(each(400, 550), 1_000, :nw)) == :no_escape
+  expect flaw(red, placed(575, 1_000, :nw)) is none
+
+  start = Setup { red, blue: placed(575, 1_000, :nw) }.scene()
+  expect sailed(start, "LLL.", "....").all(scene => scene.penalties().is_empty())
+}
+
+test "neither boat may be in the zone" {
+  other = placed(2_000, 1_000, :nw)
+  expect flaw(placed(0, 4_101, :ne), other) == :in_zone
+  expect flaw(other, placed(0, 4_101, :ne)) == :in_zone
+  expect flaw(placed(0, 4_100, :ne), other) is none
+}
+
+test "neither boat may have finished, wherever the line is" {
+  (line_y, other) = (each(0, 3_000), placed(2_000, 1_000, :nw))
+  home = Placing { x: 0, y: line_y, heading: :ne, has_rounded: true }
+  expect flaw(home, other, line_y) == :already_finished
+  expect flaw(other, home, line_y) == :already_finished
+  expect flaw(Placing { ..home, y: line_y + 1 }, other, line_y) is none
+  expect flaw(Placing { ..home, has_rounded: false }, other, line_y) is none
+}
+
+test "one of rules 1 to 5 has to say who keeps clear" {
+  // Each is clear astern of the other.
+  expect flaw(placed(0, 1_000, :ne), running(0, 400, :port, false)) == :no_right_of_way
+}
+
+test "the first flaw that applies is the one that's given" {
+  expect flaw(placed(0, 4_200, :ne), placed(0, 3_900, :nw)) == :too_close
+  expect flaw(placed(0, 4_200, :ne), running(0, 0, :port, true)) == :in_zone
+  expect flaw(placed(0, 1_000, :ne), running(0, 400, :port, true), 400) == :already_finished
+}
+
+test "a boat that starts rounded finishes at the set-up's line, and one that doesn't can't" {
+  (red, blue) = (running(-1_000, 4_000, :port, true), running(1_000, 4_000, :starboard, false))
+  seconds = sailed(Setup { red, blue, line_y: 3_500 }.scene(), "....", "....")
+  expect seconds.size == 3 and seconds[2].finish() == :won(:red)
+  expect seconds[2].boats.red.at.y == 3_460 and seconds[2].boats.blue.at.y == 3_460
+}
+
+test "going back past the mark undoes the rounding that a boat starts with" {
+  red = Placing { x: -300, y: 6_000, heading: :e, has_rounded: true }
+  seconds = sailed(Setup { red, blue: placed(2_000, 0, :nw) }.scene(), "....", "....")
+  expect seconds.map(scene => scene.has_rounded(:red)) == [true, false, false, false]
+}
+
+// A boat on any heading that's allowed, up to 5 m either way from this point.
+fn placed_near(edit rng: random.Rng, x: Int, y: Int) -> Placing {
+  heading = Heading.ne.turned(rng.below(13))
+  Placing {
+    x: x + rng.below(1_000) - 500,
+    y: y + rng.below(1_000) - 500,
+    heading,
+    speed: if rng.below(3) == 0 { rng.below(heading.top_speed) } else { none },
+    tack: tack_on(heading, Tack.all[rng.below(2)]),
+    has_rounded: rng.below(2) == 0,
+  }
+}
+
+// A slow model, which goes by the penalties that a report would cite.
+fn can_avoid_a_penalty(start: Scene, boat: Color) -> Bool {
+  for n in 0..6.pow(4) {
+    script = [n % 6, n / 6 % 6, n / 36 % 6, n / 216].map(at => "e.lLrR"[at..at + 1]).join("")
+    seconds = if boat is :red {
+      sailed(start, script, "....")
+    } else {
+      sailed(start, "....", script)
+    }
+
+    if not seconds.flat_map(scene => scene.penalties()).any(it => it.boat == boat) { return true }
+  }
+
+  false
+}
+
+test "a set-up near the zone and the line is refused just if a boat can't avoid a penalty" {
+  var rng = random.new(5), accepted = 0, trapped = 0
+  for _ in 0..5_000 {
+    (red, blue) = (placed_near(edit rng, 500, 3_900), placed_near(edit rng, 500, 3_900))
+    line_y = 3_000 + rng.below(1_000)
+    (start, found) = (Setup { red, blue, line_y }.scene(), flaw(red, blue, line_y))
+    expect flaw(blue, red, line_y) == found
+    if found is not none and found != :no_escape { continue }
+
+    expect (found is none) == Color.all.all(boat => can_avoid_a_penalty(start, boat))
+    if found is none { accepted += 1 } else { trapped += 1 }
+  }
+
+  expect accepted > 500 and trapped > 50
+}
