@@ -3,16 +3,63 @@
 import error
 import json { Json }
 import ./access
+import ./course { zone_radius }
 import ./duel { Duel, Outcome, Player, Refusal }
 import ./pair { Color }
-import ./race { Move }
+import ./race { Move, Scene }
+import ./rulebook { foul_distance }
+import ./setup { Flaw, Setup, flaw_in }
 import ./state { State }
 import ./views { RaceView, RoundView, race_view, round_view }
 
-pub fn create(edit state: State, host: Player, id: Str, boat: Color, now: Moment) -> RaceView {
-  race = Duel(host, boat, now)
+// Where a new race is to begin.
+pub type Start = ordinary | set_up(Setup)
+
+pub fn create(
+  edit state: State,
+  host: Player,
+  id: Str,
+  boat: Color,
+  start: Start,
+  now: Moment,
+) -> RaceView {
+  scene: Scene? = match start {
+    :ordinary => none
+    :set_up(setup) => fair_scene(setup)
+  }
+
+  race = Duel(host, boat, now, scene)
   state.races.insert(id, race)
   race_view(id, race, boat)
+}
+
+fn fair_scene(setup: Setup) -> Scene {
+  scene = setup.scene()
+  if flaw_in(scene) is some(flaw) { fail error_for_flaw(flaw) }
+  scene
+}
+
+fn error_for_flaw(flaw: Flaw) -> error.Error {
+  match flaw {
+    :too_close =>
+      error.conflict("Move the boats at least {foul_distance} cm apart.", code: "too_close")
+    :in_zone => error.conflict(
+      "A boat is in the zone. Move her at least {zone_radius} cm from the mark.",
+      code: "in_zone",
+    )
+    :already_finished => error.conflict(
+      "A boat that has rounded is already at or past the line. Move her north of line_y, or move the line south.",
+      code: "already_finished",
+    )
+    :no_right_of_way => error.conflict(
+      "None of rules 1 to 5 says who keeps clear. Change a boat's place, heading or tack.",
+      code: "no_right_of_way",
+    )
+    :no_escape => error.conflict(
+      "The boat keeping clear can't avoid a penalty in round 1. Move the boats further apart, slow them, or change a heading.",
+      code: "no_escape",
+    )
+  }
 }
 
 pub fn join(edit state: State, guest: Player, id: Str) -> RaceView {

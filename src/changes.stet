@@ -9,7 +9,7 @@ pub fn Duel.is_newly_hosted_by(self, member_id: Str) -> Bool {
     boat => @seats.of(boat).is_held_by(member_id) and @seats.of(boat.other()) is :open
   )
   has_only_host
-    and @scene == Scene.starting()
+    and @scene == (@start else Scene.starting())
     and @sealed is none
     and @outcome is none
     and @tracks_protection

@@ -48,13 +48,16 @@ pub type Duel {
 
   // This is false in a race that was saved before the umpire tracked protection.
   pub readonly tracks_protection: Bool = false,
+
+  // The scene that it began with, or none for an ordinary race.
+  pub readonly start: Scene? = none,
 }
 
 pub Duel is store.Row, Equal
 
-pub fn Duel.new(host: Player, boat: Color, now: Moment) -> Duel {
+pub fn Duel.new(host: Player, boat: Color, now: Moment, take start: Scene? = none) -> Duel {
   seats = Pair.by(color => if color == boat { Seat.taken(host) } else { :open })
-  Duel { created: now, seats, scene: Scene.starting(), tracks_protection: true }
+  Duel { created: now, seats, scene: start else Scene.starting(), tracks_protection: true, start }
 }
 
 pub fn Duel.open_boat(self) -> Color? { @seats.only(seat => seat is :open) }

@@ -99,7 +99,8 @@ test "whoever is given a race's id takes the other boat, and then nobody else ca
     expect bo.post("{path}/join", "").text_at("you") == "red"
     race = ann.get(path)
     expect race.text_at("status") == "racing"
-    expect race.json_at("players") == `{"red":"bo","blue":"ann"}` and race.int_at("line_y") == 0
+    expect race.json_at("players") == `{"red":"bo","blue":"ann"}`
+    expect race.int_at("line_y") == 0 and race.json_at("start") == "null"
     expect race.int_at("now.boats.red.x") == -900 and race.text_at("now.boats.red.tack") == "port"
     expect race.text_at("now.keep_clear.boat") == "red" and race.int_at("now.keep_clear.rule") == 2
 
@@ -442,6 +443,110 @@ test "a whole race, in which Red ducks, rounds first and wins" with scenarios {
   })
 }
 
+// Asks for a race as Red. `start` is the body's other fields.
+fn ask_for(host: TestClient, start: Str) -> Reply {
+  host.post("/races", `{"boat":"red",` + start + "}")
+}
+
+// Has `guest` join a race that has just been created, and returns its path.
+fn joined(created: Reply, guest: TestClient) -> Text {
+  expect created.status() == 201
+  path = "/races/{created.text_at("id")}"
+  expect guest.post("{path}/join", "").status() == 200
+  path
+}
+
+// A boat of a set-up. `more` is her other fields, each after a comma.
+fn placed(x: Int, y: Int, heading: Str, more: Str = "") -> Text {
+  "\{\"x\":{x},\"y\":{y},\"heading\":\"{heading}\"{more}}"
+}
+
+fn set_up(red: Str, blue: Str, more: Str = "") -> Text {
+  "\"setup\":\{\"red\":{red},\"blue\":{blue}{more}}"
+}
+
+test "a race from a set-up shows its start and its line, and finishes there" with scenarios {
+  with_server(() => {
+    (ann, bo) = (sign_up("ann"), sign_up("bo"))
+    red = placed(-1_000, 4_000, "s", `,"tack":"port","has_rounded":true`)
+    blue = placed(1_000, 4_000, "s", `,"tack":"starboard"`)
+    created = ask_for(ann, set_up(red, blue, `,"line_y":3500`))
+    expect created.json_at("start") == created.json_at("now") and created.int_at("line_y") == 3_500
+    expect created.json_at("start.boats.red")
+      == `{"x":-1000,"y":4000,"heading":"s","speed":180,"tack":"port","is_tacking":false,`
+        + `"is_in_zone":false,"is_in_shadow":false,"has_rounded":true,"penalty_seconds":0}`
+
+    path = joined(created, bo)
+    _ = steer(ann, path, 1, "....")
+    sailed = steer(bo, path, 1, "....")
+    expect sailed.int_at("round.seconds.size") == 3
+    expect sailed.int_at("race.now.boats.red.y") == 3_460
+    expect sailed.int_at("race.now.boats.blue.y") == 3_460
+    expect sailed.json_at("race.result") == `{"winner":"red","by":"finished"}`
+    expect bo.get("/races").json_at("races.0.start") == created.json_at("start")
+  })
+}
+
+test "a set-up with a flaw is refused with what to change, and creates nothing" with scenarios {
+  with_server(() => {
+    ann = sign_up("ann")
+    (port, far) = (placed(0, 1_000, "ne"), placed(2_000, 1_000, "nw"))
+    for (red, blue, code, advice) in [
+      (port, placed(399, 1_000, "nw"), "too_close", "at least 400 cm apart"),
+      (port, placed(550, 1_000, "nw"), "no_escape", "further apart"),
+      (placed(0, 4_101, "ne"), far, "in_zone", "at least 900 cm from the mark"),
+      (placed(0, 0, "ne", `,"has_rounded":true`), far, "already_finished", "north of line_y"),
+      (port, placed(0, 400, "s", `,"tack":"port"`), "no_right_of_way", "heading or tack"),
+    ] {
+      refused = ask_for(ann, set_up(red, blue))
+      expect refused.status() == 409 and refused.text_at("error") == code
+      expect refused.text_at("message").contains(advice)
+    }
+
+    expect stored_rows("races").is_empty()
+    expect ask_for(ann, set_up(port, placed(575, 1_000, "nw"))).status() == 201
+    expect ask_for(ann, set_up(placed(0, 4_100, "ne"), far)).status() == 201
+  })
+}
+
+test "a set-up that's malformed or out of range gets 400, and one at the limits doesn't"
+    with scenarios {
+  with_server(() => {
+    ann = sign_up("ann")
+    far = placed(2_000, 1_000, "nw")
+    for bad in [
+      placed(0, 0, "n"),
+      placed(0, 0, "nne"),
+      placed(0, 0, "nnw"),
+      placed(0, 0, "s"),
+      placed(0, 0, "ne", `,"tack":"starboard"`),
+      placed(0, 0, "ssw", `,"tack":"port"`),
+      placed(0, 0, "ne", `,"speed":181`),
+      placed(0, 0, "ne", `,"speed":-1`),
+      placed(0, 0, "ne", `,"is_tacking":true`),
+      placed(5_001, 0, "ne"),
+      placed(-5_001, 0, "ne"),
+      placed(0, -1, "ne"),
+      placed(0, 8_001, "ne"),
+      `{"x":0,"heading":"ne"}`,
+    ] {
+      expect ask_for(ann, set_up(bad, far)).status() == 400
+      expect ask_for(ann, set_up(far, bad)).status() == 400
+    }
+
+    for line in [`,"line_y":4001`, `,"line_y":-1`] {
+      expect ask_for(ann, set_up(placed(0, 0, "ne"), far, line)).status() == 400
+    }
+
+    expect ask_for(ann, "\"setup\":\{\"red\":{far}}").status() == 400
+    expect ann.get("/races").int_at("races.size") == 0
+
+    red = placed(-5_000, 0, "ne", `,"speed":180,"tack":"port"`)
+    blue = placed(5_000, 8_000, "w", `,"speed":0`)
+    expect ask_for(ann, set_up(red, blue, `,"line_y":4000`)).int_at("now.boats.blue.speed") == 0
+  })
+}
+
 test "retiring gives the race to the other boat, for good" with scenarios {
   with_server(() => {
     (ann, bo) = (sign_up("ann"), sign_up("bo"))
@@ -601,6 +706,7 @@ fn set_up_customer(name: Str) -> Customer {
     _ = steer(if at % 2 == 0 { owner } else { rival }, path, at / 2 + 1, script)
   }
 
+  _ = ask_for(owner, set_up(placed(0, 1_000, "ne"), placed(575, 1_000, "nw")))
   Customer { people: [owner, rival], leavers: [(spare, spare.new_request("POST", "/logout", ""))] }
 }
 

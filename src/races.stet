@@ -5,10 +5,11 @@ import json { Json }
 import server/http { Created, Reply, Request, Response, SignedIn }
 import server/rules
 import server/verbs { Verbs }
-import ./actions { PageSize, RaceList }
+import ./actions { PageSize, RaceList, Start }
 import ./duel { Player }
 import ./pair { Color }
 import ./race { Move }
+import ./setup { Setup }
 import ./state { database }
 import ./views { RaceView, RoundView }
 
@@ -26,14 +27,18 @@ pub fn add_routes(edit router: http.Router<Text>) {
 
 fn name_of(caller: SignedIn<Text>) -> Text { error.found(database.members().get(caller.id)).name }
 
-data NewRace is Json { boat: Color }
+data NewRace is Json { boat: Color, setup: Setup? = none }
+
+fn NewRace.start(self) -> Start {
+  if @setup is some(setup) { :set_up(setup) } else { :ordinary }
+}
 
 fn create(caller: SignedIn<Text>, request: Request, new: NewRace) -> Response {
   name = name_of(caller)
   id = codec.hex(Random.bytes(16))  // The id is the invitation, so it mustn't be guessable.
   database.write(request, caller, (state, tx) => {
     host = Player { id: tx.user_id, name }
-    Created(actions.create(edit state, host, id, new.boat, tx.now)).respond()
+    Created(actions.create(edit state, host, id, new.boat, new.start(), tx.now)).respond()
   })
 }
 

@@ -4,6 +4,7 @@ import server/saved_state { Tx }
 import server/store
 import ./duel { Duel, Round }
 import ./pair { Color }
+import ./setup { is_fair_start }
 
 const max_races = 500
 
@@ -153,6 +154,16 @@ pub State is saved_state.Stored {
     kept_starts_are_fresh =
       tx.keeps_rule("a new race has only its host, at the start", starts_are_fresh)
     proved require kept_starts_are_fresh
+
+    starts_are_fair = races.all_changes(before.races, (_, was, now) => {
+      later = now else return true
+      if was is some(earlier) { return later.start == earlier.start }
+      is_fair_start(later.start else return true)
+    })
+
+    kept_starts_are_fair =
+      tx.keeps_rule("a race's start is fair, and is never rewritten", starts_are_fair)
+    proved require kept_starts_are_fair
 
     scenes_are_sailed = races.all_changes(before.races, (id, was, now) => {
       (earlier, later) = (was else return true, now else return true)

@@ -1,8 +1,9 @@
 // These tests break each rule in `State.rules` on purpose. The routes never do, so nothing else
 // would notice if a rule were weakened or removed.
 import ./duel { Player }
+import ./fixtures { boat_at }
 import ./pair { Pair }
-import ./race { Move }
+import ./race { Move, Scene }
 
 // Returns the rule that stops `user_id` from making this edit at `now`, or "" if none does. It
 // starts from a State in which Ann has created race "0", has drawn race "over" with Di, and has
@@ -162,6 +163,27 @@ test "a new race has only its host, at the start" {
     expect broken_by("ann", state => state.races.put("new", race))
       == "a new race has only its host, at the start"
   }
+}
+
+fn hosted_from(host: Str, start: Scene) -> Duel {
+  Duel(Player { id: host, name: host }, :red, Moment.epoch(), start)
+}
+
+fn crossing(gap: Int) -> Scene {
+  Scene.starting(Pair { red: boat_at(0, 1_000, :ne), blue: boat_at(gap, 1_000, :nw) })
+}
+
+test "a race's start is fair, and is never rewritten" {
+  rule = "a race's start is fair, and is never rewritten"
+  expect is_allowed("ann", state => state.races.put("new", hosted_from("ann", crossing(575))))
+
+  handicapped = Scene { ..crossing(575), penalty_seconds: Pair { red: 0, blue: 12 } }
+  for start in [crossing(550), handicapped] {
+    expect broken_by("ann", state => state.races.put("new", hosted_from("ann", start))) == rule
+  }
+
+  expect broken_by("ann", state => state.races.put("0", hosted_from("ann", Scene.starting())))
+    == rule
 }
 
 test "boats move only by sailing a round that's kept" {

@@ -162,6 +162,7 @@ pub data RaceView {
   opponent_has_moved: Bool,
   claimable_at: Moment?,
   line_y: Int,
+  start: SceneView?,
   now: SceneView,
 }
 
@@ -180,6 +181,7 @@ pub fn race_view(id: Str, race: Duel, you: Color) -> RaceView {
     opponent_has_moved: race.has_moved(you.other()),
     claimable_at: race.claimable_at(),
     line_y: race.scene.line_y,
+    start: race.start.map(scene_view),
     now: scene_view(race.scene),
   }
 }
