@@ -1,12 +1,15 @@
-// What a player needs to plan a move: the rules, the course, and how a boat sails.
+// What a player needs to plan a move: the rules, the course, how a boat sails, and the ways to
+// start a race.
 import json { Json }
 import server/http { Anyone }
 import server/verbs { Verbs }
 import ./boat { Helm, hull_length, shadow_half_width, shadow_length }
 import ./course
+import ./drills { Drill }
 import ./geometry { Heading, Point }
 import ./race { shadow_power }
-import ./rulebook { Rule, wording }
+import ./rulebook { Rule, foul_distance, wording }
+import ./setup { Setup, max_line_y, max_x, max_y }
 import ./umpire { round_seconds }
 
 pub fn add_routes(edit router: http.Router<Text>) { router.read("GET /rulebook", show) }
@@ -15,6 +18,7 @@ data RuleView { number: Int, title: Text, text: Text }
 data CourseView { wind_from: Heading, mark: Point, zone_radius: Int, line_y: Int, hull_length: Int }
 data HelmView { helm: Helm, points_clockwise: Int }
 data HeadingView { heading: Heading, top_speed: Int }
+data DrillView { name: Drill, purpose: Text, setup: Setup }
 
 data Guide is Json {
   rules: List<RuleView>,
@@ -22,6 +26,8 @@ data Guide is Json {
   sailing: List<Text>,
   helms: List<HelmView>,
   headings: List<HeadingView>,
+  starting: List<Text>,
+  drills: List<DrillView>,
 }
 
 fn show(_: Anyone) -> Guide {
@@ -46,5 +52,17 @@ fn show(_: Anyone) -> Guide {
     ],
     helms: Helm.all.map(helm => HelmView { helm, points_clockwise: helm.points }),
     headings: Heading.all.map(heading => HeadingView { heading, top_speed: heading.top_speed }),
+    starting: [
+      "An ordinary race starts with a port and starboard crossing. To start somewhere else, send POST /races at most one of setup and drill, beside boat. Every race shows its line_y, and its start, which is the scene that it began with, or null for an ordinary race.",
+      "A setup has red, blue and line_y. Each boat has x ({-max_x} to {max_x}), y (0 to {max_y}) and a heading other than n, nne or nnw. Her speed is from 0 to that heading's top speed, which is the default. Her tack is needed for heading s, and otherwise has to match the heading if it's given. has_rounded is false by default, and true counts as one rounding.",
+      "line_y (0 to {max_line_y}, and 0 by default) moves the finishing line, for every rule that speaks of the race ending. The clock starts at 0, and nobody owes a penalty or has time to respond.",
+      "A setup is refused for the first of these that applies: too_close, if the boats are under {foul_distance} apart; in_zone, if either is in the zone; already_finished, if either has finished; no_right_of_way, if none of rules {Rule.tacking.number} to {Rule.clear_astern.number} decides who keeps clear; and no_escape, if every move of the boat keeping clear earns her a penalty in round 1 when the other sails straight.",
+      "A drill is the name of one of the ready-made setups in drills.",
+    ],
+    drills: Drill.all.map(drill => DrillView {
+      name: drill,
+      purpose: drill.purpose,
+      setup: drill.setup(),
+    }),
   }
 }

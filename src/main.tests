@@ -71,6 +71,9 @@ test "the served rulebook gives the figures that the umpire is proved to apply" 
       ),
       ("sailing.3", "less than 1200 south of the other, and less than 300 to either side"),
       ("sailing.3", "has 75% power"),
+      ("starting.1", "x (-5000 to 5000), y (0 to 8000)"),
+      ("starting.2", "line_y (0 to 4000,"),
+      ("starting.3", "under 400 apart"),
     ] {
       expect guide.text_at(path).contains(words)
     }
@@ -547,6 +550,79 @@ test "a set-up that's malformed or out of range gets 400, and one at the limits 
   })
 }
 
+// Sails these scripts from round `first` on.
+fn sail(red: TestClient, blue: TestClient, path: Str, scripts: [(Str, Str)], first: Int = 1) {
+  for at, (reds, blues) in scripts {
+    expect steer(red, path, first + at, reds).status() == 200
+    expect steer(blue, path, first + at, blues).status() == 200
+  }
+}
+
+test "a drill starts where the rulebook says, and keeps its start as it's sailed" with scenarios {
+  with_server(() => {
+    (ann, bo) = (sign_up("ann"), sign_up("bo"))
+    created = ask_for(ann, `"drill":"inside_overlap"`)
+    expect created.json_at("start") == created.json_at("now") and created.int_at("line_y") == 3_500
+    expect created.int_at("start.second") == 0 and created.int_at("start.distance") == 500
+    expect created.json_at("start.keep_clear").starts_with(`{"boat":"red","rule":4,`)
+    expect created.json_at("start.keep_clear.time_to_respond_until") == "null"
+
+    path = joined(created, bo)
+    sail(ann, bo, path, [("....", "...."), ("..l.", "....")])
+    expect bo.get("{path}/rounds/2")
+      .json_at("penalties.0")
+      .starts_with(
+        `{"boat":"red","rule":3,"rule_title":"Room at the mark","second":8,`
+          + `"positions":{"red":{"x":772,"y":5013},"blue":{"x":484,"y":4816}}`
+      )
+    expect bo.get(path).json_at("start") == created.json_at("start")
+  })
+}
+
+test "the rulebook lists the drills in order, each with a set-up that gives the same race"
+    with scenarios {
+  with_server(() => {
+    (ann, bo, guide) = (sign_up("ann"), sign_up("bo"), anonymous().get("/rulebook"))
+    expect guide.int_at("drills.size") == 4
+    for at, (name, line_y, has_rounded) in [
+      ("port_at_the_mark", 3_500, "false"),
+      ("inside_overlap", 3_500, "false"),
+      ("luffing", 0, "true"),
+      ("overtaking", 0, "true"),
+    ] {
+      expect guide.text_at("drills.{at}.name") == name
+      expect guide.text_at("drills.{at}.purpose").ends_with(".")
+
+      named = joined(ask_for(ann, "\"drill\":\"{name}\""), bo)
+      sent = joined(ask_for(ann, `"setup":` + guide.json_at("drills.{at}.setup")), bo)
+      for path in [named, sent] {
+        sail(ann, bo, path, [("....", "...."), ("..l.", "....")])
+        race = bo.get(path)
+        expect race.int_at("line_y") == line_y
+        for boat in ["red", "blue"] {
+          expect race.json_at("start.boats.{boat}.has_rounded") == has_rounded
+        }
+      }
+
+      for round in 1..=2 {
+        expect bo.get("{named}/rounds/{round}").body == bo.get("{sent}/rounds/{round}").body
+      }
+    }
+  })
+}
+
+test "an unknown drill, or more than one way to start, gets 400" with scenarios {
+  with_server(() => {
+    ann = sign_up("ann")
+    (drill, setup) = (`"drill":"luffing"`, set_up(placed(0, 0, "ne"), placed(2_000, 0, "nw")))
+    for bad in [`"drill":"nope"`, `"drill":1`, "{drill},{setup}"] {
+      expect ask_for(ann, bad).status() == 400
+    }
+
+    expect ann.get("/races").int_at("races.size") == 0
+  })
+}
+
 test "retiring gives the race to the other boat, for good" with scenarios {
   with_server(() => {
     (ann, bo) = (sign_up("ann"), sign_up("bo"))
@@ -707,6 +783,7 @@ fn set_up_customer(name: Str) -> Customer {
   }
 
   _ = ask_for(owner, set_up(placed(0, 1_000, "ne"), placed(575, 1_000, "nw")))
+  _ = ask_for(owner, `"drill":"luffing"`)
   Customer { people: [owner, rival], leavers: [(spare, spare.new_request("POST", "/logout", ""))] }
 }
 

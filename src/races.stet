@@ -6,6 +6,7 @@ import server/http { Created, Reply, Request, Response, SignedIn }
 import server/rules
 import server/verbs { Verbs }
 import ./actions { PageSize, RaceList, Start }
+import ./drills { Drill }
 import ./duel { Player }
 import ./pair { Color }
 import ./race { Move }
@@ -27,10 +28,11 @@ pub fn add_routes(edit router: http.Router<Text>) {
 
 fn name_of(caller: SignedIn<Text>) -> Text { error.found(database.members().get(caller.id)).name }
 
-data NewRace is Json { boat: Color, setup: Setup? = none }
+data NewRace is Json { boat: Color, setup: Setup? = none, drill: Drill? = none }
+  where setup is none or drill is none, "takes at most one of setup and drill"
 
 fn NewRace.start(self) -> Start {
-  if @setup is some(setup) { :set_up(setup) } else { :ordinary }
+  if (@setup else @drill?.setup()) is some(setup) { :set_up(setup) } else { :ordinary }
 }
 
 fn create(caller: SignedIn<Text>, request: Request, new: NewRace) -> Response {
