@@ -2,6 +2,7 @@
 import error
 import ./duel { Duel }
 import ./pair { Color }
+import ./race { Scene }
 import ./state { State }
 
 // Returns the race and the member's boat in it. Someone else's race gets 404, as if it didn't
@@ -12,6 +13,12 @@ pub fn own_race(state: State, member_id: Str, id: Str) -> (Duel, Color) {
 
   race = state.resumed(id, error.found(state.races.get(id)))
   (race, error.found(race.boat_of(member_id)))
+}
+
+// Returns the position in which a round began, if the member can read its report.
+pub fn own_position(state: State, member_id: Str, id: Str, number: Int) -> Scene {
+  _ = own_race(state, member_id, id)
+  error.found(state.start_of_round(id, number))
 }
 
 // Until its second boat is taken, a race is open to anyone who has been given its id.

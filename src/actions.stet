@@ -12,8 +12,11 @@ import ./setup { Flaw, Setup, flaw_in }
 import ./state { State }
 import ./views { RaceView, RoundView, race_view, round_view }
 
+// A round that's to be sailed again.
+pub data Again is Json { race: Text, round: Int }
+
 // Where a new race is to begin.
-pub type Start = ordinary | set_up(Setup)
+pub type Start = ordinary | set_up(Setup) | again(Again)
 
 pub fn create(
   edit state: State,
@@ -26,6 +29,7 @@ pub fn create(
   scene: Scene? = match start {
     :ordinary => none
     :set_up(setup) => fair_scene(setup)
+    :again(again) => access.own_position(state, host.id, again.race, again.round)
   }
 
   race = Duel(host, boat, now, scene)

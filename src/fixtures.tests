@@ -88,7 +88,7 @@ pub fn random_rounds() -> List<(Scene, Pair<Move>)> {
   rounds
 }
 
-fn random_move(edit rng: random.Rng) -> Move {
+pub fn random_move(edit rng: random.Rng) -> Move {
   var move = [Helm.straight; 4]
   for edit it in move {
     if rng.below(3) > 0 { it = Helm.all[rng.below(6)] }

@@ -611,15 +611,160 @@ test "the rulebook lists the drills in order, each with a set-up that gives the 
   })
 }
 
-test "an unknown drill, or more than one way to start, gets 400" with scenarios {
+test "an unknown drill, half of an `again`, or more than one way to start, gets 400"
+    with scenarios {
   with_server(() => {
     ann = sign_up("ann")
     (drill, setup) = (`"drill":"luffing"`, set_up(placed(0, 0, "ne"), placed(2_000, 0, "nw")))
-    for bad in [`"drill":"nope"`, `"drill":1`, "{drill},{setup}"] {
+    copied = again("/races/none", 1)
+    for bad in [
+      `"drill":"nope"`,
+      `"drill":1`,
+      `"again":{"race":"none"}`,
+      `"again":{"round":1}`,
+      "{drill},{setup}",
+      "{drill},{copied}",
+      "{setup},{copied}",
+    ] {
       expect ask_for(ann, bad).status() == 400
     }
 
     expect ann.get("/races").int_at("races.size") == 0
+  })
+}
+
+fn again(path: Str, round: Int) -> Text {
+  `"again":` + json.object().put("race", path.trim_prefix("/races/")).put("round", round).finish()
+}
+
+test "a round is sailed again from where it began, in either boat and against anyone"
+    with scenarios {
+  with_server(() => {
+    (ann, bo, cy) = (sign_up("ann"), sign_up("bo"), sign_up("cy"))
+    first = start_race(ann, bo)
+    sail(ann, bo, first, [("....", ".RLl"), ("....", "....")])
+    (race, report) = (bo.get(first), bo.get("{first}/rounds/2"))
+    expect report.json_at("penalties.0")
+      .starts_with(`{"boat":"blue","rule":7,"rule_title":"Time to respond","second":6,`)
+
+    created = ask_for(bo, again(first, 2))
+    expect created.text_at("you") == "red" and created.int_at("rounds_sailed") == 1
+    expect created.json_at("now") == bo.get("{first}/rounds/1").json_at("seconds.3")
+    expect created.json_at("start") == created.json_at("now") and created.int_at("now.second") == 4
+    expect created.json_at("now.boats.red").starts_with(`{"x":-392,"y":508,`)
+    expect created.json_at("now.boats.blue").starts_with(`{"x":520,"y":377,`)
+    expect created.text_at("now.keep_clear.boat") == "red"
+    expect created.int_at("now.keep_clear.time_to_respond_until") == 6
+
+    path = joined(created, cy)
+    expect ann.get(path).status() == 404 and cy.get(first).status() == 404
+    expect cy.get(path).json_at("players") == `{"red":"bo","blue":"cy"}`
+    expect not cy.get(path).contains(race.text_at("id"))
+    expect cy.get("{path}/rounds/1").status() == 404
+    refused = steer(bo, path, 1, "....")
+    expect refused.status() == 409 and refused.text_at("error") == "wrong_round"
+    sail(bo, cy, path, [("....", "....")], first: 2)
+    expect cy.get("{path}/rounds/2").body == report.body
+
+    other = joined(ask_for(bo, again(first, 2)), cy)
+    sail(bo, cy, other, [("eeee", "....")], first: 2)
+    expect cy.get("{other}/rounds/2")
+      .json_at("penalties.0")
+      .starts_with(`{"boat":"red","rule":2,"rule_title":"On opposite tacks","second":7,`)
+    expect bo.get(first).body == race.body and bo.get("{first}/rounds/2").body == report.body
+  })
+}
+
+test "only a round whose report the host can read is sailed again, however close the boats were"
+    with scenarios {
+  with_server(() => {
+    (ann, bo, cy) = (sign_up("ann"), sign_up("bo"), sign_up("cy"))
+    first = start_race(ann, bo)
+    sail(ann, bo, first, [("....", "...."); 3])
+    _ = steer(bo, first, 4, "....")
+
+    for round in [Int.min_value(), 0, 4, Int.max_value()] {
+      expect ask_for(ann, again(first, round)).status() == 404
+    }
+
+    (hidden, missing) = (ask_for(cy, again(first, 3)), ask_for(cy, again("/races/none", 3)))
+    expect hidden.status() == 404 and missing.status() == 404 and hidden.body == missing.body
+    expect ask_for(cy, again("x".repeat(60_000), 3)).body == missing.body
+    expect stored_rows("races").size == 1
+
+    created = ask_for(ann, again(first, 3))
+    expect created.status() == 201 and created.int_at("now.second") == 8
+    expect created.json_at("now.boats.red").starts_with(`{"x":36,"y":936,`)
+    expect created.json_at("now.boats.blue").starts_with(`{"x":-116,"y":1016,`)
+    expect created.int_at("now.boats.red.penalty_seconds") == 10
+    expect created.json_at("opponent_has_moved") == "false"
+    expect ask_for(ann, again(first, 1)).json_at("start")
+      == ann.post("/races", `{"boat":"red"}`).json_at("now")
+
+    expect ann.delete(first).status() == 204
+    expect ask_for(ann, again(first, 3)).body == missing.body
+    expect ask_for(bo, again(first, 3)).status() == 201
+  })
+}
+
+test "a copy outlasts its first race and a restart, and only its own rounds are sailed again"
+    with scenarios {
+  with_server(() => {
+    (ann, bo) = (sign_up("ann"), sign_up("bo"))
+    first = start_race(ann, bo)
+    sail(ann, bo, first, [("....", "...."); 3])
+    (report, created) = (ann.get("{first}/rounds/3"), ask_for(ann, again(first, 3)))
+    path = joined(created, bo)
+    for player in [ann, bo] { expect player.delete(first).status() == 204 }
+
+    kill()
+    start([])
+    expect bo.get(path).json_at("start") == created.json_at("start")
+    expect ask_for(bo, again(path, 3)).status() == 404
+    sail(ann, bo, path, [("....", "....")], first: 3)
+    expect bo.get("{path}/rounds/3").body == report.body
+    expect ask_for(bo, again(path, 3)).json_at("start") == created.json_at("start")
+    expect ask_for(bo, again(path, 2)).status() == 404
+  })
+}
+
+test "when a race is deleted as it's copied, the copy is whole or isn't made" with scenarios {
+  with_server(() => {
+    (ann, bo) = (sign_up("ann"), sign_up("bo"))
+    first = start_race(ann, bo)
+    sail(ann, bo, first, [("....", "...."); 2])
+    position = ann.get("{first}/rounds/1").json_at("seconds.3")
+    calls = [
+      ann.new_request("POST", "/races", `{"boat":"red",` + again(first, 2) + "}"),
+      ann.new_request("DELETE", first, ""),
+      bo.new_request("DELETE", first, ""),
+    ]
+    statuses = simulate(only: [], () => tasks.map_index(3, i => calls[i].send().status()))
+    expect statuses[1..] == [204, 204] and stored_rows("rounds").is_empty()
+    if statuses[0] == 201 {
+      expect ann.get("/races").json_at("races.0.start") == position
+    } else {
+      expect statuses[0] == 404 and stored_rows("races").is_empty()
+    }
+  })
+}
+
+test "a round from before protection is sailed again with it, and its report stays as it was"
+    with scenarios {
+  with_saved_data(before_protection, () => {
+    (ann, bo) = (log_in("ann"), log_in("bo"))
+    first = "/races/{ann.get("/races").text_at("races.0.id")}"
+    (race, report) = (ann.get(first), ann.get("{first}/rounds/2"))
+    expect race.json_at("start") == "null" and race.int_at("line_y") == 0
+    sail(ann, bo, first, [("....", "....")], first: 3)
+
+    created = ask_for(ann, again(first, 3))
+    expect created.json_at("start") == race.json_at("now")
+    expect created.json_at("start") != report.json_at("seconds.3")
+    path = joined(created, bo)
+    sail(ann, bo, path, [("....", "....")], first: 3)
+    expect bo.get("{path}/rounds/3").body == bo.get("{first}/rounds/3").body
+    expect bo.get("{first}/rounds/2").body == report.body
   })
 }
 
@@ -782,7 +927,12 @@ fn set_up_customer(name: Str) -> Customer {
     _ = steer(if at % 2 == 0 { owner } else { rival }, path, at / 2 + 1, script)
   }
 
-  _ = ask_for(owner, set_up(placed(0, 1_000, "ne"), placed(575, 1_000, "nw")))
+  more = `,"speed":90,"tack":"port","has_rounded":true`
+  _ = ask_for(
+    owner,
+    set_up(placed(0, 1_000, "ne", more), placed(3_000, 1_000, "e", more), `,"line_y":500`),
+  )
+  _ = ask_for(owner, again(path, 2))
   _ = ask_for(owner, `"drill":"luffing"`)
   Customer { people: [owner, rival], leavers: [(spare, spare.new_request("POST", "/logout", ""))] }
 }

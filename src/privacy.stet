@@ -1,7 +1,7 @@
 // Proves that a member can't see or steer someone else's race, or see their opponent's sealed move.
 // Nothing calls this code. The list of races has its own claim, in actions.stet.
 import error
-import ./actions { MoveReply }
+import ./actions { Again, MoveReply }
 import ./duel { Duel, Player, Round }
 import ./pair { Color }
 import ./race { Move }
@@ -9,7 +9,15 @@ import ./state { State }
 import ./views { RaceView, RoundView }
 
 // Every route that names a race, with its other inputs. Add a case for each new one.
-pub type Ask = show | show_round(Int) | join | submit_move(Int, Move) | retire | claim_win | leave
+pub type Ask =
+  | show
+  | show_round(Int)
+  | join
+  | submit_move(Int, Move)
+  | retire
+  | claim_win
+  | leave
+  | again(round: Int, new_id: Text, boat: Color)
 
 type Answer = race(RaceView) | round(RoundView) | moved(MoveReply) | done | refused(error.Error)
 
@@ -26,6 +34,9 @@ fn act(edit state: State, member: Player, id: Str, ask: Ask, now: Moment) -> Ans
       actions.leave(edit state, member.id, id)
       :done
     }
+    :again(round, new_id, boat) => :race(
+      actions.create(edit state, member, new_id, boat, :again(Again { race: id, round }), now)
+    )
   }
 }
 

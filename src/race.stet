@@ -277,6 +277,19 @@ pub fn protection_after(seconds: [Scene], moves: Pair<Move>) -> Protection {
   protection
 }
 
+// The position at the end of a round, for another race to take up. It leaves out the last second's
+// calls, and the replays, which tell of the moves. The protection is worked out afresh, since a
+// round from before the umpire tracked it has none.
+pub fn position_after(seconds: [Scene], moves: Pair<Move>) -> Scene {
+  Scene {
+    ..seconds[seconds.size - 1],
+    unturned: Pair { red: none, blue: none },
+    protection: protection_after(seconds, moves),
+    foul: none,
+    hit_mark: Pair { red: false, blue: false },
+  }
+}
+
 // Returns each second of the round that follows `start`. It's cut short if the race ends.
 pub fn sail_round(start: Scene, moves: Pair<Move>) -> List<Scene> {
   claim 1 <= result.size <= round_seconds

@@ -5,7 +5,7 @@ import json { Json }
 import server/http { Created, Reply, Request, Response, SignedIn }
 import server/rules
 import server/verbs { Verbs }
-import ./actions { PageSize, RaceList, Start }
+import ./actions { Again, PageSize, RaceList, Start }
 import ./drills { Drill }
 import ./duel { Player }
 import ./pair { Color }
@@ -28,10 +28,17 @@ pub fn add_routes(edit router: http.Router<Text>) {
 
 fn name_of(caller: SignedIn<Text>) -> Text { error.found(database.members().get(caller.id)).name }
 
-data NewRace is Json { boat: Color, setup: Setup? = none, drill: Drill? = none }
-  where setup is none or drill is none, "takes at most one of setup and drill"
+data NewRace is Json {
+  boat: Color,
+  setup: Setup? = none,
+  drill: Drill? = none,
+  again: Again? = none,
+}
+  where [setup is not none, drill is not none, again is not none].count(is_given => is_given) <= 1,
+    "takes at most one of setup, drill and again"
 
 fn NewRace.start(self) -> Start {
+  if @again is some(again) { return :again(again) }
   if (@setup else @drill?.setup()) is some(setup) { :set_up(setup) } else { :ordinary }
 }
 

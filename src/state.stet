@@ -4,7 +4,9 @@ import server/saved_state { Tx }
 import server/store
 import ./duel { Duel, Round }
 import ./pair { Color }
+import ./race { Scene, position_after }
 import ./setup { is_fair_start }
+import ./umpire { round_of }
 
 const max_races = 500
 
@@ -41,6 +43,19 @@ pub fn State.resumed(self, id: Str, take race: Duel) -> Duel {
   if race.tracks_protection or race.status() is not :racing { return race }
   if @rounds.get((id, race.rounds_sailed())) is some(last) { race.recall_protection(last) }
   race
+}
+
+// Returns the position in which a round of this race began, or none if it has no such report.
+pub fn State.start_of_round(self, id: Str, number: Int) -> Scene? {
+  if not @rounds.has((id, number)) { return none }
+  if @rounds.get((id, number - 1)) is some(last) { return position_after(last.seconds, last.moves) }
+  (try @races.get(id)).start else Scene.starting()
+}
+
+// Whether a round of one of this member's races began in this position.
+fn State.has_sailed_from(self, member_id: Str, start: Scene) -> Bool {
+  ids = @races.all_by(it => it.player).under(member_id).keys()
+  ids.any(id => @start_of_round(id, round_of(start.second) + 1) == start)
 }
 
 // Takes a member out of a race. It's kept for their opponent, and deleted once both have left.
@@ -158,11 +173,14 @@ pub State is saved_state.Stored {
     starts_are_fair = races.all_changes(before.races, (_, was, now) => {
       later = now else return true
       if was is some(earlier) { return later.start == earlier.start }
-      is_fair_start(later.start else return true)
+      start = later.start else return true
+      is_fair_start(start) or before.has_sailed_from(tx.user_id, start)
     })
 
-    kept_starts_are_fair =
-      tx.keeps_rule("a race's start is fair, and is never rewritten", starts_are_fair)
+    kept_starts_are_fair = tx.keeps_rule(
+      "a race's start is fair or its host's own, and is never rewritten",
+      starts_are_fair,
+    )
     proved require kept_starts_are_fair
 
     scenes_are_sailed = races.all_changes(before.races, (id, was, now) => {

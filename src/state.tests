@@ -173,14 +173,23 @@ fn crossing(gap: Int) -> Scene {
   Scene.starting(Pair { red: boat_at(0, 1_000, :ne), blue: boat_at(gap, 1_000, :nw) })
 }
 
-test "a race's start is fair, and is never rewritten" {
-  rule = "a race's start is fair, and is never rewritten"
+test "a race's start is fair or its host's own, and is never rewritten" {
+  rule = "a race's start is fair or its host's own, and is never rewritten"
   expect is_allowed("ann", state => state.races.put("new", hosted_from("ann", crossing(575))))
 
   handicapped = Scene { ..crossing(575), penalty_seconds: Pair { red: 0, blue: 12 } }
   for start in [crossing(550), handicapped] {
     expect broken_by("ann", state => state.races.put("new", hosted_from("ann", start))) == rule
   }
+
+  // Race "over" is Ann's and Di's.
+  var drawn = State {}
+  add_drawn_race(edit drawn)
+  position = drawn.start_of_round("over", 40) else panic("it had 40 rounds")
+  expect is_allowed("di", state => state.races.put("new", hosted_from("di", position)))
+  expect broken_by("bo", state => state.races.put("new", hosted_from("bo", position))) == rule
+  rounded = Scene { ..position, roundings: Pair { red: 1, blue: 0 } }
+  expect broken_by("di", state => state.races.put("new", hosted_from("di", rounded))) == rule
 
   expect broken_by("ann", state => state.races.put("0", hosted_from("ann", Scene.starting())))
     == rule
