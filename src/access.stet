@@ -4,6 +4,7 @@ import ./duel { Duel }
 import ./pair { Color }
 import ./race { Scene }
 import ./state { State }
+import ./umpire { round_of }
 
 // Returns the race and the member's boat in it. Someone else's race gets 404, as if it didn't
 // exist.
@@ -18,7 +19,9 @@ pub fn own_race(state: State, member_id: Str, id: Str) -> (Duel, Color) {
 // Returns the position in which a round began, if the member can read its report.
 pub fn own_position(state: State, member_id: Str, id: Str, number: Int) -> Scene {
   _ = own_race(state, member_id, id)
-  error.found(state.start_of_round(id, number))
+  position = error.found(state.start_of_round(id, number))
+  if round_of(position.second) + 1 != number { panic("a round is stored under its own number") }
+  position
 }
 
 // Until its second boat is taken, a race is open to anyone who has been given its id.

@@ -164,15 +164,20 @@ pub fn spares_a_steady_boat_all_round(start: Scene, boat: Color, later: [Pair<He
   true
 }
 
-// Sail any race from the start, and suppose that `boat` loses right of way at second `lost_at`.
+// Sail any race from its opening, and suppose that `boat` loses right of way at second `lost_at`.
 // Until her time ends or she turns, no foul is hers, however often right of way changes hands. The
 // one exception is while the other boat, who hasn't turned either, has an earlier time running.
-pub fn spares_a_protected_boat(race: [Pair<Helm>], boat: Color, lost_at: Int) -> Bool {
+pub fn spares_a_protected_boat(
+  start: Scene,
+  race: [Pair<Helm>],
+  boat: Color,
+  lost_at: Int,
+) -> Bool {
   claim result
 
-  if lost_at < 1 { return true }
+  if not start.is_opening() or lost_at < 1 { return true }
 
-  var scene = Scene.starting(), earlier_time_ends = 0
+  var scene = start, earlier_time_ends = 0
   for at, helms in race {
     invariant scene.rights.since <= scene.second
     invariant scene.second < lost_at or scene.protection.lost_at.of(boat).has(lost_at)
@@ -206,12 +211,14 @@ pub fn spares_a_protected_boat(race: [Pair<Helm>], boat: Color, lost_at: Int) ->
   true
 }
 
-// Sail any race from the start. `boat` has a running time, and so can be protected, only if she has
-// lost right of way recently enough, and hasn't turned in that second or since.
-pub fn protects_only_a_steady_boat(race: [Pair<Helm>], boat: Color) -> Bool {
+// Sail any race from its opening. `boat` has a running time, and so can be protected, only if she
+// has lost right of way recently enough, and hasn't turned in that second or since.
+pub fn protects_only_a_steady_boat(start: Scene, race: [Pair<Helm>], boat: Color) -> Bool {
   claim result
 
-  var scene = Scene.starting(), time_ends = 0
+  if not start.is_opening() { return true }
+
+  var scene = start, time_ends = 0
   for at, helms in race {
     invariant 0 <= scene.rights.since <= scene.second
     invariant every since in scene.protection.lost_at.of(boat) {
@@ -233,13 +240,15 @@ pub fn protects_only_a_steady_boat(race: [Pair<Helm>], boat: Color) -> Bool {
   true
 }
 
-// Sail any whole rounds from the start, and suppose that a player who is about to move is shown
+// Sail any whole rounds from an opening, and suppose that a player who is about to move is shown
 // `time_to_respond_until`. If she holds her heading, no foul is hers through that second, for as
 // long as she has to keep clear.
-pub fn honors_the_time_shown(race: [Pair<Helm>], later: [Pair<Helm>]) -> Bool {
+pub fn honors_the_time_shown(start: Scene, race: [Pair<Helm>], later: [Pair<Helm>]) -> Bool {
   claim result
 
-  var scene = Scene.starting()
+  if not start.is_opening() { return true }
+
+  var scene = start
   for at, helms in race {
     invariant 0 <= scene.rights.since <= scene.second
     invariant every color: Color {
@@ -346,13 +355,15 @@ proof fn a_time_stays_backed(
   }
 }
 
-// Sail any race from the start, and suppose that any second shows `boat` a `time_to_respond_until`.
-// If she doesn't turn from the start of that round, no foul is hers from that second through the
-// one shown, for as long as she has to keep clear.
-pub fn honors_the_time_in_any_report(race: [Pair<Helm>], boat: Color) -> Bool {
+// Sail any race from its opening, and suppose that any second shows `boat` a
+// `time_to_respond_until`. If she doesn't turn from the start of that round, no foul is hers from
+// that second through the one shown, for as long as she has to keep clear.
+pub fn honors_the_time_in_any_report(start: Scene, race: [Pair<Helm>], boat: Color) -> Bool {
   claim result
 
-  var scene = Scene.starting(), has_turned = false, promised = 0
+  if not start.is_opening() { return true }
+
+  var scene = start, has_turned = false, promised = 0
   for at, helms in race {
     invariant scene.has_orderly_times()
     invariant has_turned or scene.second % 4 == 0 or scene.unturned.of(boat) is none
@@ -508,17 +519,21 @@ proof fn a_rounding_reaches_north_of_the_mark(east: Point, west: Point) {
   claim if terms.passes_north_of_mark(east, west) { max(east.y, west.y) > 5_000 }
 }
 
-// Sail any race from the start. A boat that wins has been further north than the mark, has been on
-// both sides of it, and has spent 12 seconds at half power for each penalty that she was given.
-pub fn lets_no_winner_cut_a_corner(race: [Pair<Helm>], boat: Color) -> Bool {
+// Sail any race from any scene. A boat that wins began with a rounding, or has been further north
+// than the mark and on both sides of it. She has served what she owed then, and has spent 12
+// seconds at half power for each penalty that she was given.
+pub fn lets_no_winner_cut_a_corner(start: Scene, race: [Pair<Helm>], boat: Color) -> Bool {
   claim result
 
-  var scene = Scene.starting(), penalties = 0, served = 0
+  (had_rounded, owed) = (start.roundings.of(boat) >= 1, start.penalty_seconds.of(boat))
+  if owed < 0 { return true }
+
+  var scene = start, penalties = 0, served = 0
   var was_north = false, was_east = false, was_west = false
   for at, helms in race {
-    invariant scene.roundings.of(boat) < 1 or (was_north and was_east and was_west)
+    invariant scene.roundings.of(boat) < 1 or had_rounded or (was_north and was_east and was_west)
     invariant scene.penalty_seconds.of(boat) >= 0
-    invariant served + scene.penalty_seconds.of(boat) == 12 * penalties
+    invariant served + scene.penalty_seconds.of(boat) == owed + 12 * penalties
 
     from = scene.boats.of(boat).at
     if power(scene.boats, scene.penalty_seconds, boat) == 50 { served += 1 }
@@ -530,7 +545,8 @@ pub fn lets_no_winner_cut_a_corner(race: [Pair<Helm>], boat: Color) -> Bool {
     was_north = was_north or max(from.y, to.y) > 5_000
     was_east = was_east or from.x >= 0
     was_west = was_west or to.x < 0
-    is_earned = was_north and was_east and was_west and served == 12 * penalties
+    is_earned =
+      (had_rounded or (was_north and was_east and was_west)) and served == owed + 12 * penalties
     if scene.finish() == :won(boat) and not is_earned { return false }
   }
 

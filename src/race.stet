@@ -133,6 +133,9 @@ pub fn Scene.starting(
   }
 }
 
+// Whether nothing has happened yet, as at an ordinary start or a set-up.
+pub fn Scene.is_opening(self) -> Bool { self == Scene.starting(@boats, @roundings, @line_y) }
+
 pub fn Scene.is_in_shadow(self, color: Color) -> Bool {
   @boats.of(color).is_in_shadow_of(@boats.of(color.other()))
 }

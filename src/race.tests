@@ -244,7 +244,9 @@ test "every time that's shown is honored, in races that are two helms from that 
   var race = List.filled_by(16, at => Pair { red: red[at / 4][at % 4], blue: blue[at / 4][at % 4] })
   race[each(4..12)].red = each(Helm.all)
   race[each(4..12)].blue = each(Helm.all)
-  for boat in Color.all { expect honors_the_time_in_any_report(race, boat) }
+  for boat in Color.all {
+    expect honors_the_time_in_any_report(Scene.starting(), race, boat)
+  }
 }
 
 test "a boat's second time isn't shown, if the other's earlier one will come first" {

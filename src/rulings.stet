@@ -7,7 +7,8 @@ part of race
 pub proof fn port_starts_by_keeping_clear() {
   claim {
     start = Scene.starting()
-    terms.fits_heading(start.boats.red)
+    start.is_opening()
+      and terms.fits_heading(start.boats.red)
       and terms.fits_heading(start.boats.blue)
       and terms.deciding_rule(start.boats, none) == 2
       and start.rights.duty.rule.number == 2
@@ -139,13 +140,20 @@ pub proof fn a_foul_goes_by_the_book(before: Scene, helms: Pair<Helm>, later: [P
   }
 }
 
-// Sail any race from the start. `boat` has a time running from second `since` exactly when she lost
-// right of way in that second, that time hasn't ended, and she hasn't turned in that second or
+// Sail any race from its opening. `boat` has a time running from second `since` exactly when she
+// lost right of way in that second, that time hasn't ended, and she hasn't turned in that second or
 // later.
-pub fn runs_each_time_to_its_end(race: [Pair<Helm>], boat: Color, since: Int) -> Bool {
+pub fn runs_each_time_to_its_end(
+  start: Scene,
+  race: [Pair<Helm>],
+  boat: Color,
+  since: Int,
+) -> Bool {
   claim result
 
-  var scene = Scene.starting(), is_running = false
+  if not start.is_opening() { return true }
+
+  var scene = start, is_running = false
   for at, helms in race {
     invariant scene.rights.since <= scene.second
     invariant scene.protection.lost_at.of(boat).has(since) == is_running

@@ -63,9 +63,7 @@ pub fn flaw_in(start: Scene) -> Flaw? {
 }
 
 // Whether nothing has happened yet in this scene, and it has no flaw.
-pub fn is_fair_start(start: Scene) -> Bool {
-  start == Scene.starting(start.boats, start.roundings, start.line_y) and flaw_in(start) is none
-}
+pub fn is_fair_start(start: Scene) -> Bool { start.is_opening() and flaw_in(start) is none }
 
 // Returns a move that earns `boat` no penalty in the next round if the other sails straight.
 fn escape(start: Scene, boat: Color) -> Move? {

@@ -18,9 +18,9 @@ pub data RaceIndexes { player: store.Index<(Text, Moment)> }
 
 pub RaceIndexes is store.Indexes<Text, Duel> {
   fn add_keys(edit self, _id: Text, race: Duel) {
-    for color in Color.all {
-      if race.seats.of(color) is :taken(player) { @player.add((player.id, race.created)) }
-    }
+    // With a loop here, a proof wouldn't know which races the index finds.
+    if race.seats.red is :taken(player) { @player.add((player.id, race.created)) }
+    if race.seats.blue is :taken(player) { @player.add((player.id, race.created)) }
   }
 }
 
@@ -54,6 +54,13 @@ pub fn State.start_of_round(self, id: Str, number: Int) -> Scene? {
 
 // Whether a round of one of this member's races began in this position.
 fn State.has_sailed_from(self, member_id: Str, start: Scene) -> Bool {
+  claim every id: Text {
+    if @races.row(id)?.boat_of(member_id) is not none
+        and @start_of_round(id, round_of(start.second) + 1) == start {
+      result
+    }
+  }
+
   ids = @races.all_by(it => it.player).under(member_id).keys()
   ids.any(id => @start_of_round(id, round_of(start.second) + 1) == start)
 }
