@@ -26,6 +26,14 @@ pub fn create(
   start: Start,
   now: Moment,
 ) -> RaceView {
+  claim if fails { identical(state, old state) }
+  claim if start is :set_up(setup) {
+    succeeds == (flaw_in(setup.scene()) is none)
+      and (fails or state.races.row(id)?.start == setup.scene())
+  }
+
+  claim if start is :ordinary { succeeds and state.races.row(id)?.start is none }
+
   scene: Scene? = match start {
     :ordinary => none
     :set_up(setup) => fair_scene(setup)

@@ -1,5 +1,5 @@
 // A race on the water. Each second follows from the one before and the two boats' moves alone.
-part fairness, foresight, old_scenes, rulings, symmetry
+part fairness, foresight, old_scenes, openings, rulings, symmetry
 
 import server/store
 import ./boat { Boat, Helm }

@@ -1,11 +1,14 @@
 // A set-up places the boats and the finishing line, in place of the ordinary start.
+part fair_starts
+
 import json { Json }
 import ./boat { Boat, Helm, Tack, tack_on }
 import ./course { is_in_zone }
 import ./geometry { Heading, Point }
 import ./pair { Color, Pair }
-import ./race { Move, Scene, sail_round }
-import ./umpire { are_too_close }
+import ./race { Move, Scene, an_easing_boat_is_spared, sail_round }
+import ./terms
+import ./umpire { are_too_close, round_seconds }
 
 pub const max_x = 5_000
 pub const max_y = 8_000
@@ -65,17 +68,28 @@ pub fn flaw_in(start: Scene) -> Flaw? {
 // Whether nothing has happened yet in this scene, and it has no flaw.
 pub fn is_fair_start(start: Scene) -> Bool { start.is_opening() and flaw_in(start) is none }
 
+const move_count = Helm.all.size.pow(round_seconds)
+
+// Each move has a number, whose digits are its helms.
+fn numbered_move(number: Int) -> Move {
+  (helms, base) = (Helm.all, Helm.all.size)
+  (front, back) = (number / (base * base), number % (base * base))
+  [helms[front / base], helms[front % base], helms[back / base], helms[back % base]]
+}
+
 // Returns a move that earns `boat` no penalty in the next round if the other sails straight.
 fn escape(start: Scene, boat: Color) -> Move? {
-  for first in Helm.all {
-    for second in Helm.all {
-      for third in Helm.all {
-        for fourth in Helm.all {
-          move = [first, second, third, fourth]
-          if not earns_penalty(start, boat, move) { return move }
-        }
-      }
-    }
+  claim if result is some(move) {
+    not earns_penalty(start, boat, move)
+  } else {
+    every number in 0..move_count { earns_penalty(start, boat, numbered_move(number)) }
+  }
+
+  for number in 0..move_count {
+    invariant every tried in 0..number { earns_penalty(start, boat, numbered_move(tried)) }
+
+    move = numbered_move(number)
+    if not earns_penalty(start, boat, move) { return move }
   }
 
   none

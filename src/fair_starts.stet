@@ -1,0 +1,97 @@
+part of setup
+
+// The proof that a set-up is refused just when the rulebook says, and that one which is accepted
+// traps neither boat.
+
+spec fn Placing.is_where(self, boat: Boat) -> Bool {
+  (boat.at.x, boat.at.y, boat.heading) == (@x, @y, @heading)
+    and boat.speed == (@speed else @heading.top_speed)
+    and boat.tack == (terms.wind_side(@heading) else @tack)
+    and terms.fits_heading(boat)
+    and not boat.is_tacking
+}
+
+pub proof fn a_set_up_is_as_it_was_given(setup: Setup) {
+  claim setup.red.is_where(setup.scene().boats.red)
+    and setup.blue.is_where(setup.scene().boats.blue)
+  claim {
+    start = setup.scene()
+    start.is_opening()
+      and start.line_y == setup.line_y
+      and start.roundings.red == (if setup.red.has_rounded { 1 } else { 0 })
+      and start.roundings.blue == (if setup.blue.has_rounded { 1 } else { 0 })
+      and start.second == 0
+      and start.penalty_seconds == Pair { red: 0, blue: 0 }
+      and start.time_to_respond_until() is none
+  }
+}
+
+// Whether `boat` gets no penalty in these seconds.
+spec fn is_unpenalized(seconds: [Scene], boat: Color) -> Bool {
+  every scene in seconds { scene.foul?.boat != boat and not scene.hit_mark.of(boat) }
+}
+
+fn against_straight(boat: Color, move: Move) -> Pair<Move> {
+  if boat is :red {
+    Pair { red: move, blue: [:straight; 4] }
+  } else {
+    Pair { red: [:straight; 4], blue: move }
+  }
+}
+
+// The first four flaws are found in the rulebook's order, and in its terms.
+pub proof fn the_first_flaw_is_found(setup: Setup) {
+  claim {
+    (start, flaw) = (setup.scene(), flaw_in(setup.scene()))
+    (red, blue) = (start.boats.red, start.boats.blue)
+    if terms.is_nearer_than(400, red.at, blue.at) {
+      flaw == :too_close
+    } else if terms.is_in_zone(red) or terms.is_in_zone(blue) {
+      flaw == :in_zone
+    } else if start.is_home(:red) or start.is_home(:blue) {
+      flaw == :already_finished
+    } else if terms.deciding_rule(start.boats, none) == 6 {
+      flaw == :no_right_of_way
+    } else {
+      (flaw is none or flaw == :no_escape)
+        and start.rights.duty.rule.number == terms.deciding_rule(start.boats, none)
+        and every was: Color {
+          start.rights.duty.boat == terms.give_way_boat(start.boats, none, was)
+        }
+    }
+  }
+}
+
+// A set-up isn't refused for `no_escape` if the boat keeping clear has any escape.
+pub proof fn no_escape_is_overlooked(start: Scene, move: Move) {
+  claim if flaw_in(start) == :no_escape {
+    boat = start.rights.duty.boat
+    not is_unpenalized(sail_round(start, against_straight(boat, move)), boat)
+  }
+
+  number = Int(move[0]) * 216 + Int(move[1]) * 36 + Int(move[2]) * 6 + Int(move[3])
+  prove 0 <= number < move_count and numbered_move(number) == move
+}
+
+// In a set-up that's accepted, each boat has a move that earns her no penalty in round 1 if the
+// other sails straight. For the boat with right of way, that's to ease.
+pub fn traps_neither_boat(setup: Setup, boat: Color) -> Bool {
+  claim result
+
+  start = setup.scene()
+  if flaw_in(start) is not none { return true }
+
+  keeps_clear = boat == start.rights.duty.boat
+  move = if keeps_clear { escape(start, boat) else return false } else { [Helm.ease; 4] }
+  moves = against_straight(boat, move)
+  seconds = sail_round(start, moves)
+  prove keeps_clear or is_unpenalized(seconds, boat) by {
+    prove every at in 0..seconds.size {
+      keeps_clear or (seconds[at].foul?.boat != boat and not seconds[at].hit_mark.of(boat))
+    } by {
+      if not keeps_clear { an_easing_boat_is_spared(start, boat, moves, at) }
+    }
+  }
+
+  seconds.all(scene => scene.penalties().all(penalty => penalty.boat != boat))
+}

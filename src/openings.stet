@@ -1,0 +1,76 @@
+part of race
+
+// The proof that a boat with right of way at an opening can always avoid a penalty in round 1, by
+// easing. So a set-up only has to be searched for the other boat's escape.
+
+// She hasn't turned, and has had right of way all along or lost it before the other could.
+spec fn Scene.shields(self, boat: Color) -> Bool {
+  (hers, others) = (@protection.lost_at.of(boat), @protection.lost_at.of(boat.other()))
+  has_kept_it = @rights.duty.boat != boat and not @rights.was_gained and others.is_empty()
+  @unturned.of(boat) is none
+    and (has_kept_it or any first in hers {
+      0 < first <= @second and every since in others { since > first }
+    })
+}
+
+proof fn easing_keeps_the_shield(
+  scene: Scene,
+  boat: Color,
+  helms: Pair<Helm>,
+  later: [Pair<Helm>],
+) {
+  require scene.shields(boat), 0 <= scene.second < 4, helms.of(boat) is :ease
+  claim scene.next(helms, later).shields(boat) and scene.next(helms, later).foul?.boat != boat
+}
+
+// An easing boat's speed halves each second, so she never drifts as far as her first speed.
+spec fn has_drifted_from(start: Boat, her: Boat) -> Bool {
+  left = start.speed - her.speed
+  her.speed >= 0 and (her.at.x - start.at.x).abs() <= left and (her.at.y - start.at.y).abs() <= left
+}
+
+proof fn easing_only_drifts(start: Boat, her: Boat, power: Int) {
+  require has_drifted_from(start, her)
+  claim has_drifted_from(start, her.sailed(:ease, power))
+}
+
+proof fn the_mark_is_too_far_to_drift_to(start: Boat, her: Boat) {
+  require has_drifted_from(start, her), start.speed <= 240, not terms.is_in_zone(start)
+  claim not terms.is_near_mark(150, her)
+
+  // Outside the zone, she's over 6 m from the mark along one axis or the other.
+  (x, y) = (start.at.x, start.at.y - 5_000)
+  prove x.abs() > 600 or x * x <= 360_000
+  prove y.abs() > 600 or y * y <= 360_000
+  (later_x, later_y) = (her.at.x, her.at.y - 5_000)
+  prove later_x.abs() > 360 or later_y.abs() > 360
+  prove later_x * later_x >= 0 and (later_x.abs() <= 360 or later_x * later_x > 22_500)
+  prove later_y * later_y >= 0 and (later_y.abs() <= 360 or later_y * later_y > 22_500)
+}
+
+pub proof fn an_easing_boat_is_spared(start: Scene, boat: Color, moves: Pair<Move>, at: Int) {
+  require start.is_opening() returns _, start.is_opening(), start.rights.duty.boat != boat
+  require 0 <= start.boats.of(boat).speed <= 240, not terms.is_in_zone(start.boats.of(boat))
+  require moves.of(boat) == [:ease; 4]
+  require sail_round(start, moves) returns _, 0 <= at < sail_round(start, moves).size
+  claim {
+    scene = sail_round(start, moves)[at]
+    scene.foul?.boat != boat
+      and not scene.hit_mark.of(boat)
+      and scene.shields(boat)
+      and has_drifted_from(start.boats.of(boat), scene.boats.of(boat))
+  }
+
+  seconds = sail_round(start, moves)
+  before = if at == 0 { start } else { seconds[at - 1] }
+  if at > 0 { an_easing_boat_is_spared(start, boat, moves, at - 1) }
+  a_round_counts_seconds(start, moves, at)
+  prove seconds[at] == before.next_in(moves, at)
+  easing_keeps_the_shield(before, boat, helms_at(moves, at), steering(moves)[at + 1..])
+  easing_only_drifts(
+    start.boats.of(boat),
+    before.boats.of(boat),
+    power(before.boats, before.penalty_seconds, boat),
+  )
+  the_mark_is_too_far_to_drift_to(start.boats.of(boat), seconds[at].boats.of(boat))
+}
