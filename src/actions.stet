@@ -6,7 +6,7 @@ import ./access
 import ./course { zone_radius }
 import ./duel { Duel, Outcome, Player, Refusal }
 import ./pair { Color }
-import ./race { Move, Scene }
+import ./race { Move, Scene, position_after }
 import ./rulebook { foul_distance }
 import ./setup { Flaw, Setup, flaw_in }
 import ./state { State }
@@ -31,6 +31,31 @@ pub fn create(
     succeeds == (flaw_in(setup.scene()) is none)
       and (fails or state.races.row(id)?.start == setup.scene())
   }
+
+  // A copy begins where the round before ended, or else at the first race's own start.
+  claim if start is :again(again) {
+    (first, rounds) = ((old state).races.row(again.race), (old state).rounds)
+    can_read =
+      first?.boat_of(host.id) is not none and rounds.row((again.race, again.round)) is not none
+    succeeds == can_read
+      and (fails or {
+        began = if rounds.row((again.race, again.round - 1)) is some(last) {
+          position_after(last.seconds, last.moves)
+        } else {
+          first?.start else Scene.starting()
+        }
+
+        state.races.row(id)?.start == began and result.rounds_sailed == again.round - 1
+      })
+  }
+
+  // The new race has nothing else of any other, and no other is changed.
+  claim if succeeds {
+    state.races.row(id) == Duel(host, boat, now, state.races.row(id)?.start)
+  }
+
+  claim state.races.differs_only_at(old state.races, id)
+    and identical(state.rounds, old state.rounds)
 
   claim if start is :ordinary { succeeds and state.races.row(id)?.start is none }
 

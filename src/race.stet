@@ -1,5 +1,5 @@
 // A race on the water. Each second follows from the one before and the two boats' moves alone.
-part fairness, foresight, old_scenes, openings, rulings, symmetry
+part fairness, foresight, old_scenes, openings, restarts, rulings, symmetry
 
 import server/store
 import ./boat { Boat, Helm }
@@ -272,9 +272,18 @@ fn Scene.next_in(self, moves: Pair<Move>, at: Int) -> Scene {
 // Works out the protection at the end of a round from its record. Nothing before the round matters,
 // since any time that began earlier has ended by then.
 pub fn protection_after(seconds: [Scene], moves: Pair<Move>) -> Protection {
+  claim result.lost_at.red == recalled(seconds, moves, :red, seconds.size)
+  claim result.lost_at.blue == recalled(seconds, moves, :blue, seconds.size)
+
   var protection = Protection {}
   for at, scene in seconds {
+    invariant protection.lost_at.red == recalled(seconds, moves, :red, at)
+    invariant protection.lost_at.blue == recalled(seconds, moves, :blue, at)
+
+    spec before = protection
     protection = protection.after(scene.second, scene.rights, helms_at(moves, at))
+    proof times_run_on(before, scene, helms_at(moves, at), :red)
+    proof times_run_on(before, scene, helms_at(moves, at), :blue)
   }
 
   protection
@@ -284,6 +293,10 @@ pub fn protection_after(seconds: [Scene], moves: Pair<Move>) -> Protection {
 // calls, and the replays, which tell of the moves. The protection is worked out afresh, since a
 // round from before the umpire tracked it has none.
 pub fn position_after(seconds: [Scene], moves: Pair<Move>) -> Scene {
+  claim result.unturned.red is none
+    and result.unturned.blue is none
+    and result.penalties().is_empty()
+
   Scene {
     ..seconds[seconds.size - 1],
     unturned: Pair { red: none, blue: none },
