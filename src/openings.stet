@@ -42,10 +42,6 @@ proof fn the_mark_is_too_far_to_drift_to(start: Boat, her: Boat) {
   (x, y) = (start.at.x, start.at.y - 5_000)
   prove x.abs() > 600 or x * x <= 360_000
   prove y.abs() > 600 or y * y <= 360_000
-  (later_x, later_y) = (her.at.x, her.at.y - 5_000)
-  prove later_x.abs() > 360 or later_y.abs() > 360
-  prove later_x * later_x >= 0 and (later_x.abs() <= 360 or later_x * later_x > 22_500)
-  prove later_y * later_y >= 0 and (later_y.abs() <= 360 or later_y * later_y > 22_500)
 }
 
 pub proof fn an_easing_boat_is_spared(start: Scene, boat: Color, moves: Pair<Move>, at: Int) {

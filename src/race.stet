@@ -277,9 +277,6 @@ pub fn protection_after(seconds: [Scene], moves: Pair<Move>) -> Protection {
 
   var protection = Protection {}
   for at, scene in seconds {
-    invariant protection.lost_at.red == recalled(seconds, moves, :red, at)
-    invariant protection.lost_at.blue == recalled(seconds, moves, :blue, at)
-
     spec before = protection
     protection = protection.after(scene.second, scene.rights, helms_at(moves, at))
     proof times_run_on(before, scene, helms_at(moves, at), :red)

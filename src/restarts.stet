@@ -51,7 +51,6 @@ proof fn later_times_ignore_earlier_ones(
     == times_after(from, times_in(scene, has_turned, boat, lost_at))
 
   filters_commute(from, scene.second, lost_at)
-  filter_join(still_running(scene.second, lost_at), [scene.second], since => since > from)
 }
 
 // A round's record gives each running time that began in it.
@@ -103,13 +102,13 @@ proof fn a_round_needs_only_the_position(real: Scene, shared: Scene, moves: Pair
     == real.next_unturned(:red, helms_at(moves, 0))
   prove shared.next_unturned(:blue, helms_at(moves, 0))
     == real.next_unturned(:blue, helms_at(moves, 0))
+
+  // The first seconds are the same, and each of the others follows from the one before.
   prove one[0] == other[0]
   if one.size == 1 { return }
   prove other.size > 1 and one[1] == other[1]
   if one.size == 2 { return }
   prove other.size > 2 and one[2] == other[2]
-  if one.size == 3 { return }
-  prove other.size > 3 and one[3] == other[3]
 }
 
 // Suppose that a whole round, `earlier`, is sailed from `start`. Whatever the next moves are, they

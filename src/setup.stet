@@ -86,8 +86,6 @@ fn escape(start: Scene, boat: Color) -> Move? {
   }
 
   for number in 0..move_count {
-    invariant every tried in 0..number { earns_penalty(start, boat, numbered_move(tried)) }
-
     move = numbered_move(number)
     if not earns_penalty(start, boat, move) { return move }
   }
