@@ -35,7 +35,8 @@ fn drift(player: web.Client, id: Str, round: Int) {
   })
 }
 
-// Sails the longest race that there can be, and kills the server while a move is sealed.
+// Sails the longest race that there can be, and kills the server while a move is sealed. Then it
+// sails the last round again.
 fn main() {
   url = settings.url("URL") else panic("URL isn't set")
   var server = start()
@@ -55,6 +56,17 @@ fn main() {
 
   race = ann.get_json<Race>("/races/{id}")
   if race.rounds_sailed != 40 or race.result?.by != "out_of_time" { panic("a move was lost") }
+
+  again = json.object().put("race", id).put("round", 40)
+  copied =
+    bo.post_json<Race>("/races", json.object().put("boat", "red").object("again", again).finish())
+  _ = ann.request("/races/{copied.id}/join", web.Request { method: "POST" })
+  drift(ann, copied.id, 40)
+  drift(bo, copied.id, 40)
+  if copied.rounds_sailed != 39
+      or ann.get_json<Race>("/races/{copied.id}").result?.by != "out_of_time" {
+    panic("the copy of the last round wasn't drawn")
+  }
 
   // On Windows, :term is a kill.
   stopped = exec.stop(server, :term, 10s)
