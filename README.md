@@ -55,10 +55,10 @@ the two rounds that lead to the ruling above:
 
 | Route | What it does |
 |-|-|
-| `GET /rulebook` | The rules, the course, and how a boat sails. It needs no account |
+| `GET /rulebook` | The rules, the course, how a boat sails, and the `drills`. It needs no account |
 | `POST /join`, `POST /login` | Take a `name` and a `password`, and return a bearer `token` |
 | `POST /logout`, `DELETE /me` | End the session, or the account. Deleting needs the `password` ten minutes after logging in |
-| `POST /races` | Creates a race, in the `boat` that you choose: `red` starts on port tack, and `blue` on starboard |
+| `POST /races` | Creates a race, in the `boat` that you choose: `red` starts on port tack, and `blue` on starboard. It also takes at most one of `setup`, `drill` and `again`, as below |
 | `POST /races/:id/join` | Takes the other boat. The id is the invitation, so send it only to your opponent |
 | `GET /races`, `GET /races/:id` | Your races, newest first, or one of them. For more, pass the list's `next` as `?from=` |
 | `PUT /races/:id/rounds/:number/move` | Seals your `helm` for the round, which is `rounds_sailed` + 1. The reply has the `race`, and the `round` once both have moved. It's safe to repeat |
@@ -70,6 +70,49 @@ the two rounds that lead to the ruling above:
 A `helm` is four of `hard_left`, `left`, `straight`, `right`, `hard_right` and `ease`, one for each
 second. Lengths are in centimeters, except in the umpire's sentences. The wind is from the north,
 which is +y. A refusal is `{"error": code, "message": …}`.
+
+## Starting from a set situation
+
+`POST /races` takes at most one of `setup`, `drill` and `again`, beside `boat`. Anything that's
+malformed or out of range, or an unknown drill, gets 400. Every race shows its `line_y`, and its
+`start`: the scene that it began with, in the form of `now`, or null for an ordinary race.
+
+**`setup`** places the boats:
+
+    {"boat": "red", "setup": {"red": {"x": 1900, "y": 4100, "heading": "nw"},
+                              "blue": {"x": 1500, "y": 3800, "heading": "nw"}, "line_y": 3500}}
+
+- Each boat has `x` (-5000 to 5000), `y` (0 to 8000) and a `heading` other than n, nne or nnw.
+- `speed` is from 0 to that heading's top speed, which is the default. `tack` is needed for heading s,
+  and otherwise has to match the heading if it's given.
+- `has_rounded` is false by default. True counts as one rounding, which going back past the mark undoes.
+- `line_y` (0 to 4000, and 0 by default) moves the finishing line, for rule 8's look ahead as well as
+  for rule 11.
+- The clock starts at 0. Nobody owes a penalty or has time to respond.
+
+The first of these that applies gets 409, with a message that says what to change, and creates nothing:
+
+| `error` | When |
+|-|-|
+| `too_close` | The boats are under 4 m apart |
+| `in_zone` | Either boat is in the zone |
+| `already_finished` | Either boat has rounded, and is at or past the line |
+| `no_right_of_way` | None of rules 1 to 5 decides who keeps clear |
+| `no_escape` | If the other sails straight, every move of the boat keeping clear earns her a penalty in round 1 |
+
+**`drill`** names a ready-made set-up: `port_at_the_mark`, `inside_overlap`, `luffing` or `overtaking`.
+`GET /rulebook` lists them as `drills`, each with its `name`, its `purpose`, and a `setup` that can be
+sent as it is.
+
+**`again`** is `{"race": id, "round": n}`. The new race takes up where that round began, with you in
+either boat.
+
+- It has to be a round whose report you can read, whether or not that race is over. Any other gets 404.
+- Everything on the water carries over: the clock, the line, roundings, penalties owed, mark-room and
+  times to respond. None of the five refusals applies.
+- Its `rounds_sailed` begins at n − 1, it has no earlier reports, and it's still drawn after round 40.
+- The guest may be anyone. They see that position, but not the first race's id, players or moves.
+  Neither race affects the other, even when it's deleted.
 
 ## What's proved
 
@@ -100,7 +143,7 @@ what the rulebook's words say is for a reader to judge.
 - A second is shown with the umpire's own positions, tacks, overlap, zone and duty to keep clear. That a
   reply has the right seconds in it is only tested.
 - A rounding is a pass north of the mark going west, and going back undoes it. The race ends when rule
-  11 says, with the result that it says.
+  11 says, at its own line, with the result that it says.
 
 **What can't happen to a sailor:**
 
@@ -121,20 +164,38 @@ what the rulebook's words say is for a reader to judge.
   held her heading.
 - The players' names, and the order and times of their moves, don't change a round or its result.
   Swapping the two boats and their moves swaps every ruling.
-- A boat that wins on the water has a rounding to her name, has been north of the mark, is back at
-  the line, and has served every penalty.
+- A boat that wins on the water has a rounding to her name, is back at the line, and has served every
+  penalty, including any that she began with. Unless she began with a rounding, she has been north of
+  the mark.
 
-The proofs of running times, of the time that's honored and of a winner's track follow a race from its
-start, so they leave out races that were saved before protection.
+The proofs of running times and of the time that's honored follow a race from the ordinary start or any
+set-up. They reach a copy because it goes on as its first race would, as below. They leave out races
+that were saved before protection, and copies of those.
+
+**Starting from a set situation:**
+
+- A set-up puts the boats and the line where it says, with its roundings and nothing owed. It's refused
+  just when one of the five refusals applies, and the first is the one that's found. Each one's status,
+  code and message, the 400s, and the drills' figures are only tested.
+- In a set-up that's accepted, each boat has a move that earns her no penalty in round 1 if the other
+  sails straight. For the boat keeping clear, that's checked on every call, by trying her moves. The
+  other can always ease.
+- `again` works just when the host is in that race and it has that round's report. The new race has
+  the position at the end of the round before, or else the first race's own start, and nothing else of
+  it. Creating a race changes no other race or round, and a refusal changes nothing.
+- From the position at the end of a round, any moves give the same seconds in a copy as in the race
+  itself, and a report and a result on the water are made from those. That leaves out races that were
+  saved before protection. That the stored rounds join up, so that a copy's whole reply is the same,
+  is only tested.
 
 **Players and their races:**
 
 - A move for the round being played is accepted unless the player has sealed another. A player can
   retire just while the race is under way, and can claim it just when their move has waited a week.
   Repeating the move doesn't restart the week.
-- An outsider who names a race gets the refusal that they'd get if it didn't exist, and changes nothing,
-  unless they're joining it while a boat is open. No answer about one race depends on another race,
-  and a member's list has only their own.
+- An outsider who names a race gets the refusal that they'd get if it didn't exist, and changes
+  nothing, unless they're joining it while a boat is open. That goes for `again` too. No answer about
+  one race depends on another race, and a member's list has only their own.
 - The race that the opponent is shown is the same whichever move was sealed. So is their answer from
   every route that names the race, refusals included, except to the move that sails the round.
 
@@ -144,7 +205,9 @@ handler passes that member on, is only tested.
 
 **Proved for every route,** and also checked on every change to the data:
 
-- A new race has only its host, with the boats at the start, no move and no result.
+- A new race has only its host, no move and no result. Its boats are at the ordinary start, at a set-up
+  that has none of the five flaws, or where a round of one of the host's own races began. Its `start`
+  is never rewritten.
 - The boats move only by sailing the moves in a round's stored report, from where they were. That
   leaves out races that were saved before protection.
 - Only a race's players change it or add a round, and a guest takes only the open boat. Nobody loses
@@ -168,5 +231,7 @@ constants that the umpire uses, and a test holds them to the ones in the proofs.
 In src/, geometry, boat and course are the water. right_of_way, umpire and protection apply the
 rulebook, race runs the seconds, and reasoning puts rulings into words. terms, rulings, fairness,
 foresight and symmetry have the proofs about them, and old_scenes reads what earlier versions saved.
+setup and drills place the boats for other starts. fair_starts and openings have the proofs about
+those, and restarts the one about sailing a round again.
 duel adds players and sealed moves, and state stores them under the rules there and in changes. races,
 actions, views and access are the API, and privacy proves what it hides.
