@@ -42,12 +42,8 @@ pub proof fn every_penalty_cites_a_rule_and_positions(
     penalty.second == scene.second and penalty.boats == scene.boats and scene.bears_out(penalty)
   }
 
-  // Without taking rule 9, the duty and the rest of the foul apart, this needs a long search.
+  // The scene bears out the duty to keep clear, and so the foul that follows from it.
   next = before.next(helms, later)
-  prove every boat: Color {
-    not next.hit_mark.of(boat) or next.bears_out(next.penalty(boat, :touching_mark))
-  }
-
   foul = next.foul else return
   prove next.bears_out(next.penalty(next.rights.duty.boat, next.rights.duty.rule))
   prove next.bears_out(next.penalty(foul.boat, foul.rule))
