@@ -1,7 +1,10 @@
 # Notes
 
 ## Open questions
-None.
+- Should a set-up be refused when it's the boat with right of way that can't avoid a penalty? In the
+  zone she can be too near the mark to miss it. The ticket that opened the zone doesn't mention this,
+  and 15 below forbids it, so it gets 409 `no_escape`, with its own message. Allowing it would mean
+  loosening 15.
 
 ## What must always hold
 These hold in every race, however it was started.
@@ -33,6 +36,10 @@ These hold in every race, however it was started.
     rules have changed since.
 15. No set-up gives me a penalty in round 1 that I couldn't have avoided, against a boat that sails
     straight.
+16. Mark-room at the start goes to the boat that would have got it by sailing in, whichever color she
+    is.
+17. Whether a set-up with both boats outside the zone is accepted, and how it's sailed, owes nothing to
+    the rules for starting inside it.
 
 ## Other rules that a player would notice
 The sailing rules are in src/rulebook.stet, which `GET /rulebook` serves.
@@ -54,7 +61,9 @@ The sailing rules are in src/rulebook.stet, which `GET /rulebook` serves.
   before the copy began. Its "since the start" means the first race's start.
 - A copy of round 1 of an ordinary race isn't ordinary, so it shows a `start`.
 - A null `setup`, `drill`, `again`, `speed` or `tack` counts as left out.
-- For `no_escape`, touching the mark is a penalty too, and a foul that's the other boat's isn't.
+- For `no_escape`, touching the mark is a penalty too, and a foul that's the other boat's isn't. If
+  neither boat can escape, the message is about the one keeping clear.
+- The reasoning speaks of a boat that starts in the zone as having "reached" it.
 - Boats don't bump. After a foul they sail on through each other, and there's no new foul until
   they've been 4 m apart.
 - The mark is judged once a second, so a fast boat can pass 0.9 m from it unpenalized.
