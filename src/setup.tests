@@ -1,5 +1,6 @@
 import random
 import ./fixtures { moves, sailed }
+import ./right_of_way { Duty, Zone }
 
 fn placed(x: X, y: Y, heading: Heading) -> Placing { Placing { x, y, heading } }
 
@@ -37,6 +38,51 @@ test "neither boat may be in the zone" {
   expect flaw(placed(0, 4_101, :ne), other) == :in_zone
   expect flaw(other, placed(0, 4_101, :ne)) == :in_zone
   expect flaw(placed(0, 4_100, :ne), other) is none
+}
+
+test "a start in the zone has the mark-room of sailing in, whichever color each boat is" {
+  (one, other) = each((Color.red, Color.blue), (Color.blue, Color.red))
+  rows: List<(Placing, Placing, Color?, Color?, Color, Int)> = [
+    (placed(0, 4_101, :ne), placed(600, 3_600, :ne), one, one, other, 3),
+    (placed(700, 4_600, :nw), placed(500, 4_100, :nw), one, other, one, 3),
+    (placed(800, 4_750, :nw), placed(450, 4_400, :nw), none, other, one, 3),
+    (placed(800, 5_000, :w), placed(200, 5_300, :w), none, other, one, 3),
+    (placed(-500, 4_500, :ne), placed(700, 4_600, :nw), none, none, one, 2),
+    (placed(0, 4_101, :ne), placed(2_000, 1_000, :nw), one, one, one, 2),
+  ]
+  for (hers, others, first, mark_room, keeps_clear, rule) in rows {
+    placings = Pair.by(color => if color == one { hers } else { others })
+    start = Setup { red: placings.red, blue: placings.blue }.scene()
+    expect start.rights.zone == Zone { first, mark_room }
+    expect start.rights.duty.boat == keeps_clear and start.rights.duty.rule.number == rule
+    expect start.second == 0 and start.time_to_respond_until() is none
+  }
+}
+
+test "a start on the edge of the zone has no mark-room" {
+  start = Setup { red: placed(0, 4_100, :ne), blue: placed(600, 3_600, :ne) }.scene()
+  expect start.rights.zone is none and start.rights.duty == Duty { boat: :red, rule: :overlapped }
+}
+
+test "mark-room from the start is lost by tacking" {
+  start = Setup { red: placed(800, 4_750, :nw), blue: placed(450, 4_400, :nw) }.scene()
+  seconds = sailed(start, "....", "RR..")
+  expect seconds[0].boats.blue.is_tacking
+  expect seconds[0].rights.zone == Zone { first: none, mark_room: none }
+  expect seconds[0].rights.duty == Duty { boat: :blue, rule: :tacking }
+  expect seconds.all(scene => scene.penalties().is_empty())
+}
+
+test "mark-room from the start is kept by a boat that has yet to enter, and lost when she leaves" {
+  start = Setup { red: placed(700, 4_600, :nw), blue: placed(500, 4_000, :nw) }.scene()
+  seconds = sailed(start, "eeee eeee eeee", "e... LL.. ....")
+  inside = seconds.map(scene => is_in_zone(scene.boats.blue))
+  left_at = inside.find_last_where(it => it) else panic("she never entered")
+  expect not inside[0] and left_at < 11
+  for at, scene in seconds {
+    expect scene.rights.zone?.first == :red
+    expect (scene.rights.zone?.mark_room == :blue) == (at <= left_at)
+  }
 }
 
 test "neither boat may have finished, wherever the line is" {

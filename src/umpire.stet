@@ -16,10 +16,12 @@ pub fn are_too_close(one: Boat, other: Boat) -> Bool { one.at.is_within(foul_dis
 // other boat gained right of way then, and wasn't given it by this one's turn or by the start.
 pub data Rights { duty: Duty, zone: Zone?, since: Int, was_gained: Bool }
 
-// Nobody was keeping clear before the start. The color that stands in for that only counts under
-// rule 6, and no race begins where that would decide.
+// A boat that starts in the zone counts as having just sailed into an empty one. Nobody was keeping
+// clear before the start. The color that stands in for that only counts under rule 6, and no race
+// begins where that would decide.
 pub fn Rights.at_start(boats: Pair<Boat>) -> Rights {
-  Rights { duty: duty_for(boats, none, :red), zone: none, since: 0, was_gained: false }
+  zone = zone_after(none, boats, boats)
+  Rights { duty: duty_for(boats, zone, :red), zone, since: 0, was_gained: false }
 }
 
 // Returns the rights at `second`, in which the boats moved from `before` to `boats`. `if_straight`
