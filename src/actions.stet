@@ -3,11 +3,10 @@
 import error
 import json { Json }
 import ./access
-import ./course { zone_radius }
 import ./duel { Duel, Outcome, Player, Refusal }
 import ./pair { Color }
 import ./race { Move, Scene, position_after }
-import ./rulebook { foul_distance }
+import ./rulebook { foul_distance, mark_clearance }
 import ./setup { Flaw, Setup, flaw_in }
 import ./state { State }
 import ./views { RaceView, RoundView, race_view, round_view }
@@ -80,9 +79,9 @@ fn error_for_flaw(flaw: Flaw) -> error.Error {
   match flaw {
     :too_close =>
       error.conflict("Move the boats at least {foul_distance} cm apart.", code: "too_close")
-    :in_zone => error.conflict(
-      "A boat is in the zone. Move her at least {zone_radius} cm from the mark.",
-      code: "in_zone",
+    :on_mark => error.conflict(
+      "A boat is touching the mark. Move her at least {mark_clearance} cm from it.",
+      code: "on_mark",
     )
     :already_finished => error.conflict(
       "A boat that has rounded is already at or past the line. Move her north of line_y, or move the line south.",
@@ -94,6 +93,10 @@ fn error_for_flaw(flaw: Flaw) -> error.Error {
     )
     :no_escape => error.conflict(
       "The boat keeping clear can't avoid a penalty in round 1. Move the boats further apart, slow them, or change a heading.",
+      code: "no_escape",
+    )
+    :no_escape_from_mark => error.conflict(
+      "The boat with right of way can't avoid a penalty in round 1. Move her further from the mark, slow her, or change her heading.",
       code: "no_escape",
     )
   }

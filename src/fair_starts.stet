@@ -44,19 +44,20 @@ pub proof fn the_first_flaw_is_found(setup: Setup) {
   claim {
     (start, flaw) = (setup.scene(), flaw_in(setup.scene()))
     (red, blue) = (start.boats.red, start.boats.blue)
+    holder = terms.mark_room(none, start.boats, start.boats)
     if terms.is_nearer_than(400, red.at, blue.at) {
       flaw == :too_close
-    } else if terms.is_in_zone(red) or terms.is_in_zone(blue) {
-      flaw == :in_zone
+    } else if terms.is_near_mark(150, red) or terms.is_near_mark(150, blue) {
+      flaw == :on_mark
     } else if start.is_home(:red) or start.is_home(:blue) {
       flaw == :already_finished
-    } else if terms.deciding_rule(start.boats, none) == 6 {
+    } else if terms.deciding_rule(start.boats, holder) == 6 {
       flaw == :no_right_of_way
     } else {
-      (flaw is none or flaw == :no_escape)
-        and start.rights.duty.rule.number == terms.deciding_rule(start.boats, none)
+      (flaw is none or flaw == :no_escape or flaw == :no_escape_from_mark)
+        and start.rights.duty.rule.number == terms.deciding_rule(start.boats, holder)
         and every was: Color {
-          start.rights.duty.boat == terms.give_way_boat(start.boats, none, was)
+          start.rights.duty.boat == terms.give_way_boat(start.boats, holder, was)
         }
     }
   }
@@ -74,22 +75,22 @@ pub proof fn no_escape_is_overlooked(start: Scene, move: Move) {
 }
 
 // In a set-up that's accepted, each boat has a move that earns her no penalty in round 1 if the
-// other sails straight. For the boat with right of way, that's to ease.
+// other sails straight. For a boat with right of way outside the zone, that's to ease.
 pub fn traps_neither_boat(setup: Setup, boat: Color) -> Bool {
   claim result
 
   start = setup.scene()
   if flaw_in(start) is not none { return true }
 
-  keeps_clear = boat == start.rights.duty.boat
-  move = if keeps_clear { escape(start, boat) else return false } else { [Helm.ease; 4] }
+  is_searched = boat == start.rights.duty.boat or is_in_zone(start.boats.of(boat))
+  move = if is_searched { escape(start, boat) else return false } else { [Helm.ease; 4] }
   moves = against_straight(boat, move)
   seconds = sail_round(start, moves)
-  prove keeps_clear or is_unpenalized(seconds, boat) by {
+  prove is_searched or is_unpenalized(seconds, boat) by {
     prove every at in 0..seconds.size {
-      keeps_clear or (seconds[at].foul?.boat != boat and not seconds[at].hit_mark.of(boat))
+      is_searched or (seconds[at].foul?.boat != boat and not seconds[at].hit_mark.of(boat))
     } by {
-      if not keeps_clear { an_easing_boat_is_spared(start, boat, moves, at) }
+      if not is_searched { an_easing_boat_is_spared(start, boat, moves, at) }
     }
   }
 

@@ -497,9 +497,17 @@ test "a set-up with a flaw is refused with what to change, and creates nothing" 
     for (red, blue, code, advice) in [
       (port, placed(399, 1_000, "nw"), "too_close", "at least 400 cm apart"),
       (port, placed(550, 1_000, "nw"), "no_escape", "further apart"),
-      (placed(0, 4_101, "ne"), far, "in_zone", "at least 900 cm from the mark"),
+      (placed(149, 5_000, "e"), far, "on_mark", "at least 150 cm from it"),
+      (placed(100, 5_000, "e"), placed(400, 5_000, "nw"), "too_close", "at least 400 cm apart"),
+      (placed(110, 4_890, "nw"), port, "no_escape", "further from the mark"),
       (placed(0, 0, "ne", `,"has_rounded":true`), far, "already_finished", "north of line_y"),
       (port, placed(0, 400, "s", `,"tack":"port"`), "no_right_of_way", "heading or tack"),
+      (
+        placed(-400, 5_600, "ne"),
+        placed(-400, 5_000, "s", `,"tack":"port"`),
+        "no_right_of_way",
+        "heading or tack",
+      ),
     ] {
       refused = ask_for(ann, set_up(red, blue))
       expect refused.status() == 409 and refused.text_at("error") == code
@@ -509,6 +517,7 @@ test "a set-up with a flaw is refused with what to change, and creates nothing" 
     expect stored_rows("races").is_empty()
     expect ask_for(ann, set_up(port, placed(575, 1_000, "nw"))).status() == 201
     expect ask_for(ann, set_up(placed(0, 4_100, "ne"), far)).status() == 201
+    expect ask_for(ann, set_up(placed(150, 5_000, "e"), far)).status() == 201
   })
 }
 

@@ -1,7 +1,8 @@
 part of race
 
-// The proof that a boat with right of way at an opening can always avoid a penalty in round 1, by
-// easing. So a set-up only has to be searched for the other boat's escape.
+// The proof that a boat with right of way at an opening can always avoid a penalty in round 1 by
+// easing, if she's outside the zone. So a set-up only has to be searched for her escape if she's in
+// it.
 
 // She hasn't turned, and has had right of way all along or lost it before the other could.
 spec fn Scene.shields(self, boat: Color) -> Bool {

@@ -3,7 +3,7 @@ part fair_starts
 
 import json { Json }
 import ./boat { Boat, Helm, Tack, tack_on }
-import ./course { is_in_zone }
+import ./course { is_in_zone, is_touching_mark }
 import ./geometry { Heading, Point }
 import ./pair { Color, Pair }
 import ./race { Move, Scene, an_easing_boat_is_spared, sail_round }
@@ -54,15 +54,27 @@ pub fn Setup.scene(self) -> Scene {
   )
 }
 
-pub type Flaw = too_close | in_zone | already_finished | no_right_of_way | no_escape
+// `no_escape` traps the boat keeping clear, and `no_escape_from_mark` the one with right of way.
+pub type Flaw =
+  | too_close
+  | on_mark
+  | already_finished
+  | no_right_of_way
+  | no_escape
+  | no_escape_from_mark
 
 // Returns the first reason why a race can't begin with this scene at second 0.
 pub fn flaw_in(start: Scene) -> Flaw? {
   if are_too_close(start.boats.red, start.boats.blue) { return :too_close }
-  if is_in_zone(start.boats.red) or is_in_zone(start.boats.blue) { return :in_zone }
+  if is_touching_mark(start.boats.red) or is_touching_mark(start.boats.blue) { return :on_mark }
   if start.finish() is not none { return :already_finished }
   if start.rights.duty.rule is :level { return :no_right_of_way }
-  if escape(start, start.rights.duty.boat) is none { :no_escape } else { none }
+  if escape(start, start.rights.duty.boat) is none { return :no_escape }
+
+  // The boat with right of way can escape by easing, unless she might drift onto the mark.
+  stand_on = start.rights.duty.boat.other()
+  is_trapped = is_in_zone(start.boats.of(stand_on)) and escape(start, stand_on) is none
+  if is_trapped { :no_escape_from_mark } else { none }
 }
 
 // Whether nothing has happened yet in this scene, and it has no flaw.

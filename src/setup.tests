@@ -33,11 +33,37 @@ test "boats have to be 4 m apart, with room for the one keeping clear to escape"
   expect sailed(start, "LLL.", "....").all(scene => scene.penalties().is_empty())
 }
 
-test "neither boat may be in the zone" {
+test "a boat may be in the zone, but not on the mark" {
   other = placed(2_000, 1_000, :nw)
-  expect flaw(placed(0, 4_101, :ne), other) == :in_zone
-  expect flaw(other, placed(0, 4_101, :ne)) == :in_zone
-  expect flaw(placed(0, 4_100, :ne), other) is none
+  expect flaw(placed(149, 5_000, :e), other) == :on_mark
+  expect flaw(other, placed(149, 5_000, :e)) == :on_mark
+
+  clear = each(placed(150, 5_000, :e), placed(0, 4_101, :ne), placed(0, 4_100, :ne))
+  expect flaw(clear, other) is none and flaw(other, clear) is none
+}
+
+test "neither boat may be bound to touch the mark, even with right of way" {
+  (on_port, on_starboard) = (placed(-110, 4_890, :ne), placed(110, 4_890, :nw))
+  expect flaw(on_port, placed(2_000, 1_000, :nw)) == :no_escape
+
+  other = placed(2_000, 1_000, :ne)
+  expect flaw(on_starboard, other) == :no_escape_from_mark
+  expect flaw(other, on_starboard) == :no_escape_from_mark
+
+  // The refusal's advice works.
+  expect flaw(Placing { ..on_starboard, speed: 0 }, other) is none
+  expect flaw(Placing { ..on_starboard, heading: :w }, other) is none
+
+  // Here easing would put her on the mark, but she can steer round it.
+  further = placed(200, 4_800, :nw)
+  seconds = sailed(Setup { red: further, blue: other }.scene(), "eeee", "....")
+  expect seconds.any(scene => scene.hit_mark.red) and flaw(further, other) is none
+}
+
+test "a boat with right of way isn't left to choose between the mark and a foul" {
+  (red, blue) = (placed(110, 4_800, :nw), placed(0, 4_400, :ne))
+  expect flaw(red, placed(2_000, 1_000, :ne)) is none
+  expect flaw(red, blue) == :no_escape_from_mark and flaw(blue, red) == :no_escape_from_mark
 }
 
 test "a start in the zone has the mark-room of sailing in, whichever color each boat is" {
@@ -97,11 +123,16 @@ test "neither boat may have finished, wherever the line is" {
 test "one of rules 1 to 5 has to say who keeps clear" {
   // Each is clear astern of the other.
   expect flaw(placed(0, 1_000, :ne), running(0, 400, :port, false)) == :no_right_of_way
+
+  // So they are here, where it takes mark-room to separate them.
+  expect flaw(placed(-400, 5_600, :ne), running(-400, 5_000, :port, false)) == :no_right_of_way
+  expect flaw(placed(-400, 6_000, :ne), running(-400, 5_400, :port, false)) is none
 }
 
 test "the first flaw that applies is the one that's given" {
   expect flaw(placed(0, 4_200, :ne), placed(0, 3_900, :nw)) == :too_close
-  expect flaw(placed(0, 4_200, :ne), running(0, 0, :port, true)) == :in_zone
+  expect flaw(placed(100, 5_000, :e), placed(400, 5_000, :nw)) == :too_close
+  expect flaw(placed(100, 5_000, :e), running(0, 0, :port, true)) == :on_mark
   expect flaw(placed(0, 1_000, :ne), running(0, 400, :port, true), 400) == :already_finished
 }
 
@@ -147,18 +178,42 @@ fn can_avoid_a_penalty(start: Scene, boat: Color) -> Bool {
   false
 }
 
+// Returns a set-up's flaw, having held it to the slow model and tried the colors both ways.
+fn modeled_flaw(red: Placing, blue: Placing, line_y: LineY) -> Flaw? {
+  (start, found) = (Setup { red, blue, line_y }.scene(), flaw(red, blue, line_y))
+  expect flaw(blue, red, line_y) == found
+  if found is some(:too_close | :on_mark | :already_finished | :no_right_of_way) { return found }
+
+  expect (found is none) == Color.all.all(boat => can_avoid_a_penalty(start, boat))
+  found
+}
+
 test "a set-up near the zone and the line is refused just if a boat can't avoid a penalty" {
-  var rng = random.new(5), accepted = 0, trapped = 0
+  var rng = random.new(5), flaws = List<Flaw?>()
   for _ in 0..5_000 {
     (red, blue) = (placed_near(edit rng, 500, 3_900), placed_near(edit rng, 500, 3_900))
-    line_y = 3_000 + rng.below(1_000)
-    (start, found) = (Setup { red, blue, line_y }.scene(), flaw(red, blue, line_y))
-    expect flaw(blue, red, line_y) == found
-    if found is not none and found != :no_escape { continue }
-
-    expect (found is none) == Color.all.all(boat => can_avoid_a_penalty(start, boat))
-    if found is none { accepted += 1 } else { trapped += 1 }
+    flaws.push(modeled_flaw(red, blue, 3_000 + rng.below(1_000)))
   }
 
-  expect accepted > 500 and trapped > 50
+  expect flaws.count(it => it is none) > 500 and flaws.count(it => it == :no_escape) > 50
+}
+
+// A boat that's heading for the mark, from about 1.5 to 2.5 m away.
+fn nearing_the_mark(edit rng: random.Rng) -> Placing {
+  (her, gap) = (placed_near(edit rng, 0, 5_000), 150 + rng.below(100))
+  Placing {
+    ..her,
+    x: rng.below(60) - 30 - her.heading.east * gap / 1_000,
+    y: rng.below(60) + 4_970 - her.heading.north * gap / 1_000,
+  }
+}
+
+test "a set-up at the mark is refused just if a boat can't avoid a penalty" {
+  var rng = random.new(7), flaws = List<Flaw?>()
+  for _ in 0..1_000 {
+    flaws.push(modeled_flaw(nearing_the_mark(edit rng), placed_near(edit rng, 0, 5_000), 4_000))
+  }
+
+  expect flaws.count(it => it is none) > 200 and flaws.count(it => it == :no_escape) > 10
+  expect flaws.count(it => it == :no_escape_from_mark) > 10
 }

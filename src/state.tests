@@ -178,7 +178,9 @@ test "a race's start is fair or its host's own, and is never rewritten" {
   expect is_allowed("ann", state => state.races.put("new", hosted_from("ann", crossing(575))))
 
   handicapped = Scene { ..crossing(575), penalty_seconds: Pair { red: 0, blue: 12 } }
-  for start in [crossing(550), handicapped] {
+  bound_for_the_mark =
+    Scene.starting(Pair { red: boat_at(110, 4_890, :nw), blue: boat_at(0, 0, :ne) })
+  for start in [crossing(550), handicapped, bound_for_the_mark] {
     expect broken_by("ann", state => state.races.put("new", hosted_from("ann", start))) == rule
   }
 
