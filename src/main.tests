@@ -684,6 +684,52 @@ test "a round is sailed again from where it began, in either boat and against an
   })
 }
 
+test "a set-up in the zone shows its mark-room, which round 1 keeps when it's sailed again"
+    with scenarios {
+  with_server(() => {
+    (ann, bo) = (sign_up("ann"), sign_up("bo"))
+    created = ask_for(ann, set_up(placed(800, 4_750, "nw"), placed(450, 4_400, "nw")))
+    expect created.json_at("start") == created.json_at("now")
+      and created.int_at("start.second") == 0
+    expect created.json_at("start.zone") == `{"first":null,"mark_room":"blue"}`
+    expect created.json_at("start.keep_clear").starts_with(`{"boat":"red","rule":3,`)
+    expect created.json_at("start.keep_clear.time_to_respond_until") == "null"
+
+    first = joined(created, bo)
+    sail(ann, bo, first, [(".l..", "....")])
+    report = bo.get("{first}/rounds/1")
+    expect report.int_at("penalties.size") == 2
+    expect report.json_at("penalties.0").starts_with(
+      `{"boat":"red","rule":3,"rule_title":"Room at the mark","second":3,`
+        + `"positions":{"red":{"x":307,"y":5028},"blue":{"x":86,"y":4764}}`
+    )
+    expect report.json_at("penalties.1")
+      .starts_with(`{"boat":"blue","rule":9,"rule_title":"Touching the mark","second":4,`)
+
+    kill()
+    start([])
+    path = joined(ask_for(ann, again(first, 1)), bo)
+    expect bo.get(path).json_at("start") == created.json_at("start")
+    sail(ann, bo, path, [(".l..", "....")])
+    expect bo.get("{path}/rounds/1").body == report.body
+  })
+}
+
+test "a boat that starts alone in the zone is first, and still is when round 1 is sailed again"
+    with scenarios {
+  with_server(() => {
+    (ann, bo) = (sign_up("ann"), sign_up("bo"))
+    created =
+      ask_for(ann, set_up(placed(-400, 6_000, "ne"), placed(-400, 5_400, "s", `,"tack":"port"`)))
+    expect created.json_at("start.zone") == `{"first":"blue","mark_room":"blue"}`
+    expect created.json_at("start.keep_clear").starts_with(`{"boat":"red","rule":3,`)
+
+    first = joined(created, bo)
+    sail(ann, bo, first, [("....", "....")])
+    expect ask_for(bo, again(first, 1)).json_at("start") == created.json_at("start")
+  })
+}
+
 test "only a round whose report the host can read is sailed again, however close the boats were"
     with scenarios {
   with_server(() => {

@@ -81,13 +81,14 @@ test "a start in the zone has the mark-room of sailing in, whichever color each 
     start = Setup { red: placings.red, blue: placings.blue }.scene()
     expect start.rights.zone == Zone { first, mark_room }
     expect start.rights.duty.boat == keeps_clear and start.rights.duty.rule.number == rule
-    expect start.second == 0 and start.time_to_respond_until() is none
+    expect start.second == 0 and start.time_to_respond_until() is none and flaw_in(start) is none
   }
 }
 
 test "a start on the edge of the zone has no mark-room" {
   start = Setup { red: placed(0, 4_100, :ne), blue: placed(600, 3_600, :ne) }.scene()
   expect start.rights.zone is none and start.rights.duty == Duty { boat: :red, rule: :overlapped }
+  expect flaw_in(start) is none
 }
 
 test "mark-room from the start is lost by tacking" {
