@@ -89,16 +89,20 @@ malformed or out of range, or an unknown drill, gets 400. Every race shows its `
 - `line_y` (0 to 4000, and 0 by default) moves the finishing line, for rule 8's look ahead as well as
   for rule 11.
 - The clock starts at 0. Nobody owes a penalty or has time to respond.
+- Either boat, or both, may start in the zone. Rule 3 then gives mark-room at second 0, as if they had
+  just sailed into an empty zone. A boat that's alone in it is `first`, and if both are in it, `first`
+  is null. That mark-room counts in deciding who keeps clear, and so for `no_right_of_way`, and is kept
+  and lost as in any race. `has_rounded` is as given, wherever the boat is.
 
 The first of these that applies gets 409, with a message that says what to change, and creates nothing:
 
 | `error` | When |
 |-|-|
 | `too_close` | The boats are under 4 m apart |
-| `in_zone` | Either boat is in the zone |
+| `on_mark` | Either boat's middle is under 1.5 m from the mark |
 | `already_finished` | Either boat has rounded, and is at or past the line |
 | `no_right_of_way` | None of rules 1 to 5 decides who keeps clear |
-| `no_escape` | If the other sails straight, every move of the boat keeping clear earns her a penalty in round 1 |
+| `no_escape` | If the other sails straight, every move of the boat keeping clear earns her a penalty in round 1. The same goes for the boat with right of way, whom the mark can trap if she starts in the zone |
 
 **`drill`** names a ready-made set-up: `port_at_the_mark`, `inside_overlap`, `luffing` or `overtaking`.
 `GET /rulebook` lists them as `drills`, each with its `name`, its `purpose`, and a `setup` that can be
@@ -108,8 +112,8 @@ sent as it is.
 either boat.
 
 - It has to be a round whose report you can read, whether or not that race is over. Any other gets 404.
-- Everything on the water carries over: the clock, the line, roundings, penalties owed, mark-room and
-  times to respond. None of the five refusals applies.
+- Everything on the water carries over: the clock, the line, roundings, penalties owed, who was
+  `first`, mark-room and times to respond. None of the five refusals applies.
 - Its `rounds_sailed` begins at n − 1, it has no earlier reports, and it's still drawn after round 40.
 - The guest may be anyone. They see that position, but not the first race's id, players or moves.
   Neither race affects the other, even when it's deleted.

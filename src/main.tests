@@ -73,7 +73,9 @@ test "the served rulebook gives the figures that the umpire is proved to apply" 
       ("sailing.3", "has 75% power"),
       ("starting.1", "x (-5000 to 5000), y (0 to 8000)"),
       ("starting.2", "line_y (0 to 4000,"),
+      ("starting.2", "may start in the zone. Rule 3 then gives mark-room at second 0"),
       ("starting.3", "under 400 apart"),
+      ("starting.3", "on_mark, if either boat's middle is under 150 from the mark"),
     ] {
       expect guide.text_at(path).contains(words)
     }
