@@ -181,9 +181,14 @@ that were saved before protection, and copies of those.
 - A set-up puts the boats and the line where it says, with its roundings and nothing owed. It's refused
   just when one of the five refusals applies, and the first is the one that's found. Each one's status,
   code and message, the 400s, and the drills' figures are only tested.
+- A set-up has the `first` and the mark-room that the boats would have got by sailing to those places
+  from outside the zone, and that mark-room counts in who keeps clear. Swapping the boats swaps all
+  three, in any set-up that's accepted. That a swap never changes a refusal is only tested.
+- A set-up with both boats outside the zone starts with no `first` and no mark-room. It never gets
+  `on_mark`, and gets `no_escape` only for the boat keeping clear.
 - In a set-up that's accepted, each boat has a move that earns her no penalty in round 1 if the other
-  sails straight. For the boat keeping clear, that's checked on every call, by trying her moves. The
-  other can always ease.
+  sails straight. For the boat keeping clear, and for one that starts in the zone, that's checked on
+  every call, by trying her moves. A boat with right of way outside the zone can always ease.
 - `again` works just when the host is in that race and it has that round's report. The new race has
   the position at the end of the round before, or else the first race's own start, and nothing else of
   it. Creating a race changes no other race or round, and a refusal changes nothing.

@@ -26,6 +26,16 @@ pub proof fn a_set_up_is_as_it_was_given(setup: Setup) {
   }
 }
 
+// A set-up that's outside the zone has no mark-room, and neither of the flaws about the mark.
+pub proof fn the_mark_plays_no_part_outside_the_zone(setup: Setup) {
+  claim {
+    (start, flaw) = (setup.scene(), flaw_in(setup.scene()))
+    if not terms.is_in_zone(start.boats.red) and not terms.is_in_zone(start.boats.blue) {
+      start.rights.zone is none and flaw != :on_mark and flaw != :no_escape_from_mark
+    }
+  }
+}
+
 // Whether `boat` gets no penalty in these seconds.
 spec fn is_unpenalized(seconds: [Scene], boat: Color) -> Bool {
   every scene in seconds { scene.foul?.boat != boat and not scene.hit_mark.of(boat) }
@@ -63,11 +73,17 @@ pub proof fn the_first_flaw_is_found(setup: Setup) {
   }
 }
 
-// A set-up isn't refused for `no_escape` if the boat keeping clear has any escape.
+// A set-up isn't refused for trapping a boat if she has any escape.
 pub proof fn no_escape_is_overlooked(start: Scene, move: Move) {
   claim if flaw_in(start) == :no_escape {
     boat = start.rights.duty.boat
     not is_unpenalized(sail_round(start, against_straight(boat, move)), boat)
+  }
+
+  claim if flaw_in(start) == :no_escape_from_mark {
+    boat = start.rights.duty.boat.other()
+    terms.is_in_zone(start.boats.of(boat))
+      and not is_unpenalized(sail_round(start, against_straight(boat, move)), boat)
   }
 
   number = Int(move[0]) * 216 + Int(move[1]) * 36 + Int(move[2]) * 6 + Int(move[3])

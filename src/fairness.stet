@@ -65,6 +65,25 @@ pub proof fn each_meeting_is_one_foul(before: Scene, helms: Pair<Helm>, later: [
     == if before.next(helms, later).is_close() and not before.is_close() { 1 } else { 0 }
 }
 
+// Suppose that the boats sail from outside the zone to anywhere. A race that's set up in those
+// places has the same boat first, and the same one with mark-room.
+pub proof fn starting_in_the_zone_is_like_sailing_in(
+  before: Scene,
+  helms: Pair<Helm>,
+  later: [Pair<Helm>],
+  start: Scene,
+) {
+  claim {
+    scene = before.next(helms, later)
+    was_empty = before.rights.zone is none
+      and not terms.is_in_zone(before.boats.red)
+      and not terms.is_in_zone(before.boats.blue)
+    if was_empty and start.is_opening() and start.boats == scene.boats {
+      start.rights.zone == scene.rights.zone
+    }
+  }
+}
+
 // Suppose that `boat` loses right of way in the first of these seconds, in which she doesn't turn.
 // No foul is hers in the rest of that round, whatever she does, or in the first two seconds of the
 // next, if she holds her heading in them. That's unless the other boat is protected.

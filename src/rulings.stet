@@ -19,6 +19,19 @@ pub proof fn port_starts_by_keeping_clear() {
   }
 }
 
+// At any opening, rule 3 is applied as if the zone had been empty. A boat is first if she's alone
+// in it.
+pub proof fn an_opening_gives_mark_room(start: Scene, boat: Color) {
+  claim if start.is_opening() {
+    (zone, boats) = (start.rights.zone, start.boats)
+    (is_she_in, is_other_in) =
+      (terms.is_in_zone(boats.of(boat)), terms.is_in_zone(boats.of(boat.other())))
+    (zone is not none) == (is_she_in or is_other_in)
+      and (zone?.first == boat) == (is_she_in and not is_other_in)
+      and zone?.mark_room == terms.mark_room(none, boats, boats)
+  }
+}
+
 pub proof fn the_first_rule_that_applies_says_who_keeps_clear(
   before: Scene,
   helms: Pair<Helm>,

@@ -57,6 +57,19 @@ proof fn duty_ignores_color(boats: Pair<Boat>, zone: Zone?, was: Color) {
     == swapped_duty(duty_for(boats, zone, was))
 }
 
+// At an opening, color never decides mark-room, and decides who keeps clear only under rule 6.
+pub proof fn an_opening_ignores_color(boats: Pair<Boat>, roundings: Pair<Int>, line_y: Int) {
+  claim {
+    start = Scene.starting(boats, roundings, line_y)
+    mirror = Scene.starting(swapped(boats), swapped(roundings), line_y)
+    mirror.rights.zone == swapped_zone(start.rights.zone)
+      and (start.rights.duty.rule is :level or mirror == start.swapped())
+  }
+
+  the_zone_ignores_color(none, boats, boats)
+  duty_ignores_color(boats, zone_after(none, boats, boats), :red)
+}
+
 proof fn rights_ignore_color(
   rights: Rights,
   second: Int,
