@@ -390,6 +390,7 @@ pub fn honors_the_time_in_any_report(start: Scene, race: [Pair<Helm>], boat: Col
 
   var scene = start, has_turned = false, promised = 0
   for at, helms in race {
+    // Orderly times are what back each time that's shown.
     invariant scene.has_orderly_times()
     invariant has_turned or scene.second % 4 == 0 or scene.unturned.of(boat) is none
     invariant promised <= scene.second
