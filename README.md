@@ -133,12 +133,15 @@ what the rulebook's words say is for a reader to judge.
 - Each time that the boats come within 4 m, as seen once a second, there's exactly one foul. It goes to
   the boat and the rule that rules 1 to 8 give, with the exact end of a time to respond and the
   exception for mark-room. Protection moves a protected boat's foul, and changes no other ruling.
-- Rule 8 is lifted just when the round, sailed again without her turns, has a later foul. The umpire
-  records the second of the first one, and does so for no other ruling.
-- A boat has a running time exactly when she has lost right of way, that time hasn't ended, and she
-  hasn't turned. `time_to_respond_until` is the end of the time of the boat that's keeping clear, and
-  is null if she has none or the other is protected. If she's protected and the other has a running
-  time too, it's the last second through which those times keep her protected.
+- A turn that would break rule 8 is excused just when the round, sailed again without that boat's
+  turns, has a later foul. The umpire records the second of the first one, and does so for no other
+  ruling.
+- A boat has a running time, which is what can protect her, exactly when she has lost right of way,
+  that time hasn't ended, and she hasn't turned.
+- `time_to_respond_until` is the last second of the time that's owed to the boat keeping clear. It's
+  null if she's owed none, or the other is protected. It's still shown after she turns, though a foul
+  that her turn causes can then be hers. If she's protected and the other has a running time too, it's
+  the last second through which she'd stay protected.
 - Each time that a boat comes within 1.5 m of the mark, as seen once a second, she gets one penalty
   under rule 9.
 - Every penalty has a rule and that second's positions, and they show what the rule is about. The
@@ -148,6 +151,10 @@ what the rulebook's words say is for a reader to judge.
   reply has the right seconds in it is only tested.
 - A rounding is a pass north of the mark going west, and going back undoes it. The race ends when rule
   11 says, at its own line, with the result that it says.
+
+There's one known gap, in rule 8. Only the search for a *later* foul is proved to stop where the race
+would have ended. Up to the second of the real foul, the umpire and the proofs both sail on past a
+finish, so a foul that could never have happened can excuse a turn. REVIEWS.md has a case.
 
 **What can't happen to a sailor:**
 
@@ -188,7 +195,8 @@ that were saved before protection, and copies of those.
   `on_mark`, and gets `no_escape` only for the boat keeping clear.
 - In a set-up that's accepted, each boat has a move that earns her no penalty in round 1 if the other
   sails straight. For the boat keeping clear, and for one that starts in the zone, that's checked on
-  every call, by trying her moves. A boat with right of way outside the zone can always ease.
+  every call, by trying her moves. A boat with right of way outside the zone can always ease. Near the
+  mark, there may still be no pair of moves that spares both boats.
 - `again` works just when the host is in that race and it has that round's report. The new race has
   the position at the end of the round before, or else the first race's own start, and nothing else of
   it. Creating a race changes no other race or round, and a refusal changes nothing.
@@ -209,8 +217,9 @@ that were saved before protection, and copies of those.
   every route that names the race, refusals included, except to the move that sails the round.
 
 Those three are about src/duel.stet and src/actions.stet. The last two cover the routes that
-src/privacy.stet lists, and say nothing of timing. That sign-in finds the right member, and that each
-handler passes that member on, is only tested.
+src/privacy.stet lists, and say nothing of timing. It's only tested that sign-in finds the right
+member, that each route passes on that member and what they sent, and that an accepted move is saved.
+The limit of 500 races is apart from all these proofs, and can refuse any new race or any join.
 
 **Proved for every route,** and also checked on every change to the data:
 
@@ -229,11 +238,15 @@ handler passes that member on, is only tested.
 **Only checked on every change:** a member is in at most 500 races, and has at most 2,000 replies kept
 for idempotency keys.
 
-**Only tested:** how a helm turns and moves a boat, the compass's directions, that the time to respond
-is long enough to get clear in, the umpire's sentences, the rest of each reply and its JSON, the list's
-order and pages, that races saved by earlier versions keep their reports and go on, and that
-moves survive crashes, retries and arriving together. The served rulebook takes its figures from the
-constants that the umpire uses, and a test holds them to the ones in the proofs.
+**Only tested:** how a helm turns and moves a boat, the compass's directions, the umpire's sentences,
+the rest of each reply and its JSON, the list's order and pages, that races saved by earlier versions
+keep their reports and go on, and that moves survive crashes, retries and arriving together. The served
+rulebook takes its figures from the constants that the umpire uses, and a test holds them to the ones
+in the proofs.
+
+The time to respond is long enough to get clear in, in every encounter that the tests try, but not
+always. Rarely, a boat that's nearly stopped or serving a penalty has no move that avoids a foul.
+REVIEWS.md has two cases.
 
 ## The code
 
