@@ -342,6 +342,39 @@ test "a report shows no time beyond a boat's protection, whenever it was sailed"
   })
 }
 
+// What the server saved before the umpire asked who caused a foul, or looked past a round's end.
+// Ann is Red and Bo is Blue, and newest first, their races are:
+// - `luffing`, with `l...` against `....`, and Ann's `..R.` sealed for round 2
+// - `luffing`, with `l... ..R.` against `.... ....`
+// - (0, 2000) sw and (-600, 2450) sw, with `R...` against `....`
+// - (0, 250) e and (450, 180) se, both rounded, with `....` against `Ll.L`
+// - `inside_overlap`, with `.... ..l.` against `.... ....`
+// - (190, 4940) wnw and (20, 5340) se, with `....` against `....`
+const before_late_turns = embed "golden/before_late_turns/"
+
+fn listed_race(player: TestClient, at: Int) -> Text {
+  "/races/{player.get("/races").text_at("races.{at}.id")}"
+}
+
+test "reports from before late turns counted keep their rulings, words and times" with scenarios {
+  with_saved_data(before_late_turns, () => {
+    ann = log_in("ann")
+    for (at, round, words) in [
+      (2, 1, "at second 3, and had to leave Red until second 6 to respond. Blue broke rule 7."),
+      (3, 1, "she would have been at (9.16, -2.86), 5.70 m away. Blue broke rule 8."),
+      (4, 2, "she reached the zone first. She has had to since the start. Red broke rule 3."),
+    ] {
+      report = ann.get("{listed_race(ann, at)}/rounds/{round}")
+      expect report.text_at("penalties.0.reasoning").ends_with(words)
+    }
+
+    expect ann.get("{listed_race(ann, 1)}/rounds/2")
+        .json_at("seconds.3.keep_clear.time_to_respond_until")
+      == "null"
+    expect ask_for(ann, again(listed_race(ann, 5), 1)).status() == 201
+  })
+}
+
 test "a move is refused unless it's whole, first, and for the round being played" with scenarios {
   with_server(() => {
     (ann, bo) = (sign_up("ann"), sign_up("bo"))

@@ -1,0 +1,2 @@
+
+3457999663 29577 36 2 5293
