@@ -41,6 +41,11 @@ pub fn sailed(start: Scene, red: Str, blue: Str) -> List<Scene> {
   seconds
 }
 
+// A set-up, with the default speeds and line. `roundings` is each boat's.
+pub fn opening(red: Boat, blue: Boat, roundings: Int = 0) -> Scene {
+  Scene.starting(Pair { red, blue }, Pair.by(_ => roundings))
+}
+
 // A race in which the boats have been in these places for a while.
 pub fn under_way(red: Boat, blue: Boat) -> Scene {
   boats = Pair { red, blue }

@@ -1,7 +1,7 @@
 import random
 import ./boat { hull_length }
 import ./fixtures {
-  boat_at, close_quarters, moves, random_encounters, random_rounds, sailed, under_way,
+  boat_at, close_quarters, moves, opening, random_encounters, random_rounds, sailed, under_way,
 }
 import ./geometry { Heading }
 import ./reasoning
@@ -71,6 +71,26 @@ test "a foul that would only have come after the finish doesn't excuse a ram at 
 
   held = last_of(sailed(Scene.starting(), red, blue + "...."))
   expect held.second == 85 and held.finish() == :won(:red) and held.foul is none
+}
+
+test "a foul that would have come after the finish, and before the real one, doesn't excuse a turn" {
+  (red, blue) = (boat_at(0, 240, :ese), boat_at(420, 130, :se))
+  expect fouls(opening(red, blue, 1), "....", "llRL") == [(3, :blue, :changing_course)]
+  end = last_of(sailed(opening(red, blue, 1), "....", "llRL"))
+  expect end.second == 3 and end.finish() == :won(:red)
+
+  // Without their roundings, the race would have gone on to that foul.
+  expect fouls(opening(red, blue), "....", "llRL") == [(3, :red, :clear_astern)]
+
+  expect fouls(opening(boat_at(0, 100, :e), boat_at(660, 220, :se), 1), "....", "leLr")
+    == [(4, :blue, :changing_course)]
+}
+
+test "a boat that could have finished clear can't stay in the race to ram" {
+  start = opening(boat_at(0, 140, :sw), boat_at(-500, 590, :sse), 1)
+  expect fouls(start, "r.Lr", "....") == [(2, :red, :changing_course)]
+  end = last_of(sailed(start, "r.Lr", "...."))
+  expect end.second == 4 and end.finish() == :won(:blue)
 }
 
 test "starboard luffs out of the wind shadow that would have kept her clear" {

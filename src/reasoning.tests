@@ -1,4 +1,4 @@
-import ./fixtures { boat_at, close_quarters, random_encounters, sailed, under_way }
+import ./fixtures { boat_at, close_quarters, opening, random_encounters, sailed, under_way }
 
 // The reasoning for the only penalty that these scripts lead to.
 fn reason(start: Scene, red: Str, blue: Str) -> Text {
@@ -47,6 +47,20 @@ test "a boat is told where she would really have been, wind shadow included" {
   expect place(held.at) == "(-2.27, 2.54)"
   expect reason(Scene.starting(), ".... ....", "..L. R...")
     .ends_with("she would have been at (-2.27, 2.54), 5.15 m away. Blue broke rule 8.")
+}
+
+test "a boat is told when the race would have ended, and no position after that" {
+  for (red, blue, reds, blues, boat, second) in [
+    (boat_at(0, 240, :ese), boat_at(420, 130, :se), "....", "llRL", "Blue", 1),
+    (boat_at(0, 100, :e), boat_at(660, 220, :se), "....", "leLr", "Blue", 2),
+    (boat_at(0, 140, :sw), boat_at(-500, 590, :sse), "r.Lr", "....", "Red", 1),
+    (boat_at(0, 250, :e), boat_at(450, 180, :se), "....", "Ll.L", "Blue", 2),
+  ] {
+    expect reason(opening(red, blue, 1), reds, blues).ends_with(
+      "But {boat} turned into her. Had {boat} held her heading this round, the race would have "
+        + "ended at second {second}, with no foul. {boat} broke rule 8."
+    )
+  }
 }
 
 // Blue tacks onto starboard from this far to the east, and completes her tack at second 3.
