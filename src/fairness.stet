@@ -453,11 +453,12 @@ fn Scene.blames_turn_by(self, boat: Color) -> Bool {
     and (foul.rule is :changing_course or (was_owed_time and foul.rule is not :time_to_respond))
 }
 
-// Sail a round twice: as it was steered, and with `boat`'s turns left out. She would have been
-// clear if the second sailing has the boats apart, and has had no foul since she first turned.
-// The umpire finds exactly that, penalizes her for a turn only then, and has the places that the
-// boats would have reached. If she has also had right of way all round, without mark-room, the foul
-// is always hers, unless the umpire finds that a later one was coming.
+// Sail a round twice: as it was steered, and with `boat`'s turns left out. The second sailing stops
+// when a boat finishes. She would have been clear if it has had no foul since she first turned, and
+// has the boats apart or has already stopped. The umpire finds exactly that, penalizes her for a
+// turn only then, and has the last places that the boats would have reached. If she has also had
+// right of way all round, without mark-room, the foul is always hers, unless the umpire finds that
+// a later one was coming.
 pub fn blames_a_turn_only_for_a_foul_that_it_caused(
   start: Scene,
   boat: Color,
@@ -474,8 +475,7 @@ pub fn blames_a_turn_only_for_a_foul_that_it_caused(
     invariant if has_turned {
       scene.unturned.of(boat) is some(replay)
         and replay.has_foul == would_have_fouled
-        and (would_have_fouled
-          or (replay.boats == steady.boats and replay.penalty_seconds == steady.penalty_seconds))
+        and (would_have_fouled or replay.shows(steady))
     } else {
       scene == steady
         and not would_have_fouled
@@ -491,12 +491,13 @@ pub fn blames_a_turn_only_for_a_foul_that_it_caused(
     is_turn = helms.of(boat) is not :straight | :ease
     scene = scene.next(helms, round[at + 1..])
     held = Pair.by(it => if it == boat and is_turn { :straight } else { helms.of(it) })
-    steady = steady.next(held, round[at + 1..])
+    was_over = has_turned and steady.finish() is some(:won(_) | :dead_heat)
+    if not was_over { steady = steady.next(held, round[at + 1..]) }
     has_turned = has_turned or is_turn
     would_have_fouled = would_have_fouled or (has_turned and steady.foul is not none)
 
-    would_be_clear =
-      not would_have_fouled and not steady.boats.red.at.is_within(400, steady.boats.blue.at)
+    are_apart = not steady.boats.red.at.is_within(400, steady.boats.blue.at)
+    would_be_clear = not would_have_fouled and (was_over or are_apart)
     if clear_without_turn(scene.unturned).of(boat) != (has_turned and would_be_clear) {
       return false
     }

@@ -307,6 +307,14 @@ test "a turn is blamed only for a foul that it caused, in any of 20,000 openings
   }
 }
 
+test "nothing after the finish counts in judging a turn, at the start, the mark or the line" {
+  for (start, moves) in random_rounds() {
+    for boat in Color.all {
+      expect blames_a_turn_only_for_a_foul_that_it_caused(start, boat, steering(moves))
+    }
+  }
+}
+
 test "nobody breaks rule 8 in a round that would have had a foul without her turns" {
   for (start, moves) in random_rounds() {
     for boat in Color.all {
