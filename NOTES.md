@@ -26,7 +26,7 @@ These hold in every race, however it was started.
 10. I lose a race off the water only if I retire, leave, or let a move go unanswered for a week. Nobody
     else can take my boat, or delete my race.
 11. I'm held to have turned into my opponent only if, without my turn, we'd have stayed clear from
-    then until the foul.
+    then until the foul, or until the race would have ended.
 12. I never break rule 8 in a round that would have had a foul, from my first turn on, had I held my
     heading.
 13. If any second of a report shows me a `time_to_respond_until`, and I don't turn from the start of
@@ -40,6 +40,7 @@ These hold in every race, however it was started.
     is.
 17. Whether a set-up with both boats outside the zone is accepted, and how it's sailed, owes nothing to
     the rules for starting inside it.
+18. Nothing that would have happened after the finish affects a ruling.
 
 ## Other rules that a player would notice
 The sailing rules are in src/rulebook.stet, which `GET /rulebook` serves.

@@ -27,6 +27,10 @@ second has a foul, whoever's it is, the real foul falls on the boat that had to 
 reasoning says when they'd have fouled anyway. Rule 7's "turns into her" stops at the second of the
 foul, so that a boat can't steer a coming foul into her own time to respond.
 
+Every sailing that the umpire imagines stops when the race would have ended. If that's before the second
+of the foul, the boats count as clear unless they'd have fouled from her first turn through that finish,
+and the reasoning says when the race would have ended.
+
 The umpire looks once a second, at the mark as well as at the boats, so a boat's track between two
 looks doesn't count. While both boats are tacking, rule 6 decides.
 
@@ -152,10 +156,6 @@ what the rulebook's words say is for a reader to judge.
 - A rounding is a pass north of the mark going west, and going back undoes it. The race ends when rule
   11 says, at its own line, with the result that it says.
 
-There's one known gap, in rule 8. Only the search for a *later* foul is proved to stop where the race
-would have ended. Up to the second of the real foul, the umpire and the proofs both sail on past a
-finish, so a foul that could never have happened can excuse a turn. REVIEWS.md has a case.
-
 **What can't happen to a sailor:**
 
 - A boat that loses right of way in a second when she isn't turning commits no foul for the rest of
@@ -169,8 +169,9 @@ finish, so a foul that could never have happened can excuse a turn. REVIEWS.md h
   round, whatever the other does. Nor does she later, while she keeps right of way and her heading.
 - A boat that hasn't turned in a round isn't penalized for changing course.
 - A boat is held to have turned into the other, under rule 7 or 8, only if her turn caused the foul.
-  Sail the round again without her turns: the boats are then 4 m apart in that second, and haven't
-  fouled since she first turned.
+  Sail the round again without her turns, stopping at any finish: the boats haven't fouled since she
+  first turned, and are 4 m apart in that second unless the race was already over. Nothing after that
+  finish counts for her or against her.
 - A boat never breaks rule 8 in a round that would have had a foul, from her first turn on, had she
   held her heading.
 - The players' names, and the order and times of their moves, don't change a round or its result.

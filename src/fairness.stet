@@ -475,7 +475,7 @@ pub fn blames_a_turn_only_for_a_foul_that_it_caused(
     invariant if has_turned {
       scene.unturned.of(boat) is some(replay)
         and replay.has_foul == would_have_fouled
-        and (would_have_fouled or replay.shows(steady))
+        and (would_have_fouled or (replay.shows(steady) and replay.seconds_since_end >= 0))
     } else {
       scene == steady
         and not would_have_fouled

@@ -68,21 +68,26 @@ pub data Replay {
   roundings: Pair<Int> = Pair { red: 0, blue: 0 },
   line_y: Int = 0,
   has_foul: Bool,
-  has_ended: Bool = false,  // a boat would have finished by now
+  has_ended: Bool = false,     // a boat would have finished by now
+  seconds_since_end: Int = 0,  // Nothing is sailed in these.
 }
 
 fn Replay.next(self, helms: Pair<Helm>) -> Replay {
+  if @has_ended {
+    return Replay { ..self, seconds_since_end: @seconds_since_end + 1 }
+  }
+
   boats = sail(@boats, @penalty_seconds, helms)
   penalty_seconds = owed_after(@penalty_seconds, none, mark_hits(@boats, boats))
   roundings = roundings_after(@roundings, @boats, boats)
   finished = finishers(boats, roundings, penalty_seconds, @line_y)
   Replay {
+    ..self,
     boats,
     penalty_seconds,
     roundings,
-    line_y: @line_y,
     has_foul: @has_foul or have_met(@boats, boats),
-    has_ended: @has_ended or finished.red or finished.blue,
+    has_ended: finished.red or finished.blue,
   }
 }
 
@@ -99,7 +104,10 @@ fn Replay.later_foul(self, boat: Color, second: Int, later: [Pair<Helm>]) -> Int
   if next.has_foul { second + 1 } else { next.later_foul(boat, second + 1, later[1..]) }
 }
 
-fn Replay.is_clear(self) -> Bool { not @has_foul and not are_too_close(@boats.red, @boats.blue) }
+// Once the race would have been over, it no longer matters where the boats were.
+fn Replay.is_clear(self) -> Bool {
+  not @has_foul and (@seconds_since_end > 0 or not are_too_close(@boats.red, @boats.blue))
+}
 
 // The race at the end of one second, with what the umpire called in that second.
 pub data Scene {

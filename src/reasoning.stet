@@ -87,7 +87,12 @@ fn why_at_fault(scene: Scene, penalty: Penalty) -> Text {
 
 fn if_unturned(scene: Scene, boat: Color) -> Text {
   replay = scene.unturned.of(boat) else panic("she has turned in this round")
+  had_she_held = "Had {name(boat)} held her heading this round"
+  if replay.seconds_since_end > 0 {
+    return "{had_she_held}, the race would have ended at second {scene.second - replay.seconds_since_end}, with no foul."
+  }
+
   at = replay.boats.of(boat).at
   gap = meters(at.distance_to(replay.boats.of(boat.other()).at))
-  "Had {name(boat)} held her heading this round, she would have been at {place(at)}, {gap} m away."
+  "{had_she_held}, she would have been at {place(at)}, {gap} m away."
 }

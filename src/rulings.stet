@@ -116,7 +116,8 @@ spec fn Scene.has_turned_in(self, boat: Color) -> Bool {
   terms.round_end(@rights.since) < @second
     and @unturned.of(boat) is some(replay)
     and not replay.has_foul
-    and not is_nearer_than(400, replay.boats.red.at, replay.boats.blue.at)
+    and (replay.seconds_since_end > 0
+      or not is_nearer_than(400, replay.boats.red.at, replay.boats.blue.at))
 }
 
 // Who is at fault under rules 1 to 8, the rule's number and the later foul that's cited, leaving
