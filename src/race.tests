@@ -1,5 +1,6 @@
 import random
 import ./boat { hull_length }
+import ./drills { Drill }
 import ./fixtures {
   boat_at, close_quarters, moves, opening, random_encounters, random_rounds, sailed, under_way,
 }
@@ -144,6 +145,45 @@ test "a foul against a protected boat keeps its rule, if it was the other's anyw
 test "losing right of way again doesn't put a boat's time behind the other's" {
   expect fouls(Scene.starting(), ".... LLLe ....", "L.r. ..e. ....")
     == [(9, :red, :time_to_respond)]
+}
+
+test "a boat that turns into a steady one isn't excused by losing right of way" {
+  expect fouls(opening(boat_at(0, 2_000, :sw), boat_at(-600, 2_450, :sw)), "R...", "....")
+    == [(3, :red, :clear_astern)]
+  expect fouls(Drill.luffing.setup().scene(), ".... ..R.", "..r. ....")
+    == [(8, :red, :clear_astern)]
+  expect fouls(Scene.starting(), ".Ll. .... ..LL ....", ".... ..Ll .... .R..")
+    == [(16, :blue, :clear_astern)]
+}
+
+test "a boat that turns into a steady one isn't excused, though she'd have lost right of way anyway" {
+  expect fouls(opening(boat_at(0, 2_000, :nw), boat_at(-400, 2_000, :s)), "LLLL", "....")
+    == [(1, :red, :clear_astern)]
+}
+
+test "a boat can't win by turning into a steady one" {
+  start = opening(boat_at(0, 1_200, :ese), boat_at(-500, 1_350, :se), 1)
+  (red, blue) = (".R.. .... ....", ".... .... ....")
+  expect fouls(start, red, blue) == [(4, :red, :overlapped)]
+  end = last_of(sailed(start, red, blue))
+  expect end.second == 9 and end.finish() == :won(:blue)
+}
+
+test "when both boats turn, one that alone caused the foul isn't excused" {
+  expect fouls(opening(boat_at(0, 2_000, :w), boat_at(300, 1_500, :wsw)), "L...", "r...")
+    == [(2, :red, :overlapped)]
+}
+
+test "protection doesn't excuse a boat that alone caused the foul" {
+  expect fouls(opening(boat_at(700, 4_500, :wsw), boat_at(1_400, 3_600, :wnw)), ".L..", "....")
+    == [(4, :red, :time_to_respond)]
+}
+
+test "time to respond still excuses a boat if both caused the foul, or neither did" {
+  expect fouls(opening(boat_at(0, 2_000, :ssw), boat_at(700, 1_700, :sse)), "L...", "R...")
+    == [(3, :blue, :time_to_respond)]
+  expect fouls(opening(boat_at(700, 4_500, :ese), boat_at(500, 4_000, :e)), "R...", "....")
+    == [(1, :blue, :time_to_respond)]
 }
 
 test "a boat that runs into one that has slowed ahead of her" {

@@ -87,6 +87,23 @@ test "time to respond that ran on after right of way came back" {
       + "even though Blue has it back. Red broke rule 7."
 }
 
+test "a turn that time to respond doesn't excuse" {
+  expect reason(opening(boat_at(0, 2_000, :sw), boat_at(-600, 2_450, :sw)), "R...", "....")
+    .ends_with(
+      "She had until second 6 to respond, but turned into Blue. Had Red held her heading this round, "
+        + "she would have been at (-4.86, 15.14), 7.50 m away. Red broke rule 5."
+    )
+}
+
+test "a turn that protection doesn't excuse" {
+  expect reason(opening(boat_at(700, 4_500, :wsw), boat_at(1_400, 3_600, :wnw)), ".L..", "....")
+    .ends_with(
+      "But Red only gained right of way at second 4, and had to leave Blue until second 6 to respond. "
+        + "Her own time doesn't protect her, since she turned into Blue. Had Red held her heading this "
+        + "round, she would have been at (-1.84, 41.36), 8.36 m away. Red broke rule 7."
+    )
+}
+
 test "a foul that protection moves is explained by the time that began first" {
   for judged in close_quarters() {
     scene = judged.scene
