@@ -189,6 +189,22 @@ pub fn spares_a_steady_boat_all_round(start: Scene, boat: Color, later: [Pair<He
   true
 }
 
+// Sail a round twice: as it was steered, and with the other boat's turns left out. If `boat` holds
+// her heading, and the second sailing keeps them 4 m apart to its end, no foul in the first is
+// hers, unless the other has mark-room.
+pub fn spares_a_boat_that_is_turned_into(start: Scene, boat: Color, moves: Pair<Move>) -> Bool {
+  claim result
+
+  if not start.begins_round() or start.rights.since > start.second { return true }
+  if moves.of(boat).any(helm => helm is not :straight | :ease) { return true }
+
+  steady = sail_round(start, steadied(moves, boat.other()))
+  if steady.any(scene => scene.boats.red.at.is_within(400, scene.boats.blue.at)) { return true }
+
+  sail_round(start, moves)
+    .all(scene => scene.foul?.boat != boat or scene.rights.zone?.mark_room == boat.other())
+}
+
 // Sail any race from its opening, and suppose that `boat` loses right of way at second `lost_at`.
 // Until her time ends or she turns, no foul is hers, however often right of way changes hands. The
 // one exception is while the other boat, who hasn't turned either, has an earlier time running.

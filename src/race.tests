@@ -355,6 +355,14 @@ test "nothing after the finish counts in judging a turn, at the start, the mark 
   }
 }
 
+test "no foul is a steady boat's, if only her opponent's turns brought them together" {
+  for (start, moves) in random_rounds() {
+    for boat in Color.all {
+      expect spares_a_boat_that_is_turned_into(start, boat, steadied(moves, boat))
+    }
+  }
+}
+
 test "nobody breaks rule 8 in a round that would have had a foul without her turns" {
   for (start, moves) in random_rounds() {
     for boat in Color.all {
