@@ -1,17 +1,17 @@
 # Notes
 
 ## Open questions
-- Should a set-up be refused when it's the boat with right of way that can't avoid a penalty? In the
-  zone she can be too near the mark to miss it. The ticket that opened the zone doesn't mention this,
-  and 15 below forbids it, so it gets 409 `no_escape`, with its own message. Allowing it would mean
-  loosening 15.
+- Which rule is cited when the boat keeping clear alone causes a foul in her time to respond, and her
+  opponent is protected? The foul is hers either way. It's cited as rule 7, as the ticket that brought in
+  protection asked for Red's `.... LLle` against Blue's `L.r. ....`. It could be read as the rule under
+  which she had to keep clear.
 
 ## What must always hold
 These hold in every race, however it was started.
 
 1. Every penalty cites a rule of the rulebook, and the positions that triggered it.
 2. When I lose right of way through no turn of my own, I'm not penalized for failing to keep clear
-   before I've had time to respond, unless my opponent is protected.
+   before I've had time to respond, unless my opponent is protected or my own turns alone cause the foul.
 3. Swapping our names, or which of us sends a move first, never changes a ruling.
 4. My opponent can't see my move until the round has been sailed, and nobody can change it.
 5. Whenever our boats come too close, exactly one of us is penalized. It's never the boat that had
@@ -22,7 +22,8 @@ These hold in every race, however it was started.
    race starts with counts.
 8. If I begin a round with right of way, owe no time, and don't turn, no foul in that round is mine,
    whatever my opponent does.
-9. While I'm protected, no foul is mine, however often right of way changes hands.
+9. While I'm protected, no foul is mine, however often right of way changes hands, unless my own turns
+   in that round alone cause it.
 10. I lose a race off the water only if I retire, leave, or let a move go unanswered for a week. Nobody
     else can take my boat, or delete my race.
 11. I'm held to have turned into my opponent only if, without my turn, we'd have stayed clear from
@@ -41,6 +42,8 @@ These hold in every race, however it was started.
 17. Whether a set-up with both boats outside the zone is accepted, and how it's sailed, owes nothing to
     the rules for starting inside it.
 18. Nothing that would have happened after the finish affects a ruling.
+19. If I hold my heading, and we'd have stayed 4 m apart all round had my opponent held hers, no foul in
+    that round is mine, unless she has mark-room.
 
 ## Other rules that a player would notice
 The sailing rules are in src/rulebook.stet, which `GET /rulebook` serves.

@@ -27,6 +27,11 @@ second has a foul, whoever's it is, the real foul falls on the boat that had to 
 reasoning says when they'd have fouled anyway. Rule 7's "turns into her" stops at the second of the
 foul, so that a boat can't steer a coming foul into her own time to respond.
 
+A boat *causes* a foul if she has turned in that round, by that second, and they'd have been clear
+without her turns, by rule 8's test. If just one boat causes it, neither time to respond nor protection
+excuses her, even if she'd have lost right of way anyway, and the reasoning names her turn. If both cause
+it, or neither does, that changes nothing.
+
 Every sailing that the umpire imagines stops when the race would have ended. If that's before the second
 of the foul, the boats count as clear unless they'd have fouled from her first turn through that finish,
 and the reasoning says when the race would have ended.

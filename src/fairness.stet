@@ -84,9 +84,15 @@ pub proof fn starting_in_the_zone_is_like_sailing_in(
   }
 }
 
+// Whether this second's foul is `boat`'s, though she didn't cause it alone.
+fn Scene.blames_without_cause(self, boat: Color, later: [Pair<Helm>]) -> Bool {
+  @foul?.boat == boat and culprit(@unturned, @second, later) != boat
+}
+
 // Suppose that `boat` loses right of way in the first of these seconds, in which she doesn't turn.
 // No foul is hers in the rest of that round, whatever she does, or in the first two seconds of the
-// next, if she holds her heading in them. That's unless the other boat is protected.
+// next, if she holds her heading in them. That's unless the other boat is protected, or her own
+// turns alone cause the foul.
 pub fn leaves_time_to_respond(
   start: Scene,
   boat: Color,
@@ -98,7 +104,9 @@ pub fn leaves_time_to_respond(
   var scene = start.next(first, later)
   has_lost = start.rights.duty.boat != boat and scene.rights.duty.boat == boat
   if not has_lost or first.of(boat).points != 0 { return true }
-  if scene.foul?.boat == boat and not scene.protection.covers(boat.other()) { return false }
+  if scene.blames_without_cause(boat, later) and not scene.protection.covers(boat.other()) {
+    return false
+  }
 
   (lost_at, round_ends) = (scene.second, scene.second.ceil_div(4) * 4)
   for at, helms in later {
@@ -113,7 +121,10 @@ pub fn leaves_time_to_respond(
 
     scene = scene.next(helms, later[at + 1..])
     if scene.rights.duty.boat != boat { break }  // She has right of way again.
-    if scene.foul?.boat == boat and not scene.protection.covers(boat.other()) { return false }
+    if scene.blames_without_cause(boat, later[at + 1..])
+        and not scene.protection.covers(boat.other()) {
+      return false
+    }
   }
 
   true
@@ -207,7 +218,8 @@ pub fn spares_a_boat_that_is_turned_into(start: Scene, boat: Color, moves: Pair<
 
 // Sail any race from its opening, and suppose that `boat` loses right of way at second `lost_at`.
 // Until her time ends or she turns, no foul is hers, however often right of way changes hands. The
-// one exception is while the other boat, who hasn't turned either, has an earlier time running.
+// exceptions are a foul that her own earlier turns alone cause, and while the other boat, who
+// hasn't turned either, has an earlier time running.
 pub fn spares_a_protected_boat(
   start: Scene,
   race: [Pair<Helm>],
@@ -246,7 +258,7 @@ pub fn spares_a_protected_boat(
     // Her time is running, and any that the other boat has began later, so she's protected.
     prove scene.protection.lost_at.of(boat).has(lost_at)
     prove every since in scene.protection.lost_at.of(boat.other()) { since > lost_at }
-    if scene.foul?.boat == boat { return false }
+    if scene.blames_without_cause(boat, race[at + 1..]) { return false }
   }
 
   true

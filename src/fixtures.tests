@@ -115,9 +115,43 @@ fn near_the_line(edit rng: random.Rng, line_y: Int) -> Scene {
   }
 }
 
+// The seconds that these helms lead to, until they run out or the race ends.
+fn sailed_on(start: Scene, steering: [Pair<Helm>]) -> List<Scene> {
+  var seconds = List<Scene>(), scene = start
+  for at, helms in steering {
+    if scene.finish() is not none { break }
+    scene = scene.next(helms, steering[at + 1..])
+    seconds.push(scene)
+  }
+
+  seconds
+}
+
+// A slow model of who alone causes the foul at index `at` of a round, which sails the game itself
+// again from each boat's first turn.
+pub fn only_cause(start: Scene, round: [Pair<Helm>], at: Int) -> Color? {
+  Pair
+    .by(boat => {
+      turn = round[..at + 1].find_where(helms => helms.of(boat) is not :straight | :ease)
+        else return false
+      held = round[turn..].map(helms => Pair.by(it => if it == boat and helms.of(it) is not :ease {
+        :straight
+      } else {
+        helms.of(it)
+      }))
+
+      steady = sailed_on(if turn == 0 { start } else { sailed_on(start, round)[turn - 1] }, held)
+      is_close =
+        steady.get(at - turn) is some(then) and then.boats.red.at.is_within(400, then.boats.blue.at)
+      not is_close and steady.all(scene => scene.foul is none)
+    })
+    .only(causes => causes)
+}
+
 // One second of an encounter. `protected` is who is protected in it, and since which second.
 // `protected_until` is the last second through which she'd stay so, if neither boat turned.
-pub data Judged { scene: Scene, protected: (Color, Int)?, protected_until: Int? }
+// `culprit` alone caused its foul.
+pub data Judged { scene: Scene, protected: (Color, Int)?, protected_until: Int?, culprit: Color? }
 
 // Every second of 6,000 encounters in which the boats start near each other and seldom turn, and
 // right of way changes hands at least twice.
@@ -143,7 +177,14 @@ pub fn close_quarters() -> List<Judged> {
         last
       })
 
-      judged.push(Judged { scene: seconds[now], protected, protected_until })
+      began = (now - 1) / 4 * 4
+      culprit = if seconds[now].foul is none {
+        none
+      } else {
+        only_cause(seconds[began], steering[began..began + 4], now - 1 - began)
+      }
+
+      judged.push(Judged { scene: seconds[now], protected, protected_until, culprit })
     }
   }
 

@@ -169,8 +169,38 @@ fn clear_without_turn(unturned: Pair<Replay?>) -> Pair<Bool> {
   Pair.by(color => unturned.of(color) is some(replay) and replay.is_clear())
 }
 
-// `later` has the helms for the seconds after this one. They move no boat yet, but rule 8 looks at
-// those that are in this round.
+// A boat causes a foul if she has turned in this round, and without her turns they'd have been
+// clear at `second` and had no later foul. Returns none if both cause it, or neither does.
+fn culprit(unturned: Pair<Replay?>, second: Int, later: [Pair<Helm>]) -> Color? {
+  Pair
+    .by(boat => {
+      replay = unturned.of(boat) else return false
+      replay.is_clear() and replay.later_foul(boat, second, later) is none
+    })
+    .only(causes => causes)
+}
+
+// Says whose fault it is that the boats have met at `second`.
+fn ruling(
+  second: Int,
+  rights: Rights,
+  protection: Protection,
+  unturned: Pair<Replay?>,
+  later: [Pair<Helm>],
+) -> Foul {
+  (give_way, stand_on) = (rights.duty.boat, rights.duty.boat.other())
+  anyway_at = unturned.of(stand_on)?.later_foul(stand_on, second, later)
+  usual = rights.blame(second, clear_without_turn(unturned), anyway_at)
+  foul = protection.overrule(usual)
+
+  // Neither protection nor time to respond excuses the culprit.
+  boat = culprit(unturned, second, later) else return foul
+  if usual.boat == boat { return usual }
+  if foul.boat != boat and boat == give_way { Foul { boat, rule: rights.duty.rule } } else { foul }
+}
+
+// `later` has the helms for the seconds after this one. They move no boat yet, but those that are
+// in this round count in judging a turn.
 pub fn Scene.next(self, helms: Pair<Helm>, later: [Pair<Helm>]) -> Scene {
   second = @second + 1
   boats = sail(@boats, @penalty_seconds, helms)
@@ -182,9 +212,7 @@ pub fn Scene.next(self, helms: Pair<Helm>, later: [Pair<Helm>]) -> Scene {
   protection = @protection.after(second, rights, helms)
 
   foul: Foul? = if have_met(@boats, boats) {
-    stand_on = rights.duty.boat.other()
-    anyway_at = unturned.of(stand_on)?.later_foul(stand_on, second, later)
-    protection.overrule(rights.blame(second, clear_without_turn(unturned), anyway_at))
+    ruling(second, rights, protection, unturned, later)
   } else {
     none
   }

@@ -75,7 +75,9 @@ fn why_at_fault(scene: Scene, penalty: Penalty) -> Text {
   }
 
   if penalty.rule is :time_to_respond {
-    return "But {offender} only gained right of way at second {since}, and had to leave {other} until second {ends} to respond."
+    owed = "But {offender} only gained right of way at second {since}, and had to leave {other} until second {ends} to respond."
+    if not scene.protection.covers(penalty.boat) { return owed }
+    return "{owed} Her own time doesn't protect her, since she turned into {other}. {if_unturned(scene, penalty.boat)}"
   }
 
   if penalty.second > ends {

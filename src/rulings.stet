@@ -109,19 +109,24 @@ spec fn Scene.is_in_her_time(self) -> Bool {
   @rights.was_gained and @second <= terms.time_end(@rights.since)
 }
 
-// Right of way hasn't changed hands in this round, and `boat` would be clear had she not turned.
+// `boat` has turned in this round, and would be clear if she hadn't.
 // `blames_a_turn_only_for_a_foul_that_it_caused` holds `unturned` to the round that she'd have
 // sailed.
-spec fn Scene.has_turned_in(self, boat: Color) -> Bool {
-  terms.round_end(@rights.since) < @second
-    and @unturned.of(boat) is some(replay)
+spec fn Scene.would_be_clear(self, boat: Color) -> Bool {
+  @unturned.of(boat) is some(replay)
     and not replay.has_foul
     and (replay.seconds_since_end > 0
       or not is_nearer_than(400, replay.boats.red.at, replay.boats.blue.at))
 }
 
+// That's so, and right of way hasn't changed hands in this round.
+spec fn Scene.has_turned_in(self, boat: Color) -> Bool {
+  terms.round_end(@rights.since) < @second and @would_be_clear(boat)
+}
+
 // Who is at fault under rules 1 to 8, the rule's number and the later foul that's cited, leaving
-// protection aside. `coming` is when they'd have fouled had the right-of-way boat not turned.
+// aside protection and who caused it. `coming` is when they'd have fouled had the right-of-way boat
+// not turned.
 spec fn Scene.usual_fault(self, coming: Int?) -> (Color, Int, Int?) {
   (give_way, stand_on) = (@rights.duty.boat, @rights.duty.boat.other())
   has_mark_room = @rights.zone?.mark_room == stand_on
@@ -137,7 +142,18 @@ spec fn Scene.is_protected(self, boat: Color) -> Bool {
   terms.is_protected(@protection.lost_at.of(boat), @protection.lost_at.of(boat.other()))
 }
 
-// Protection moves a protected boat's foul to the other, under rule 7, and changes no other ruling.
+// Whether `boat` has turned in this round, and they'd have been clear without that, by rule 8's
+// test.
+spec fn Scene.is_caused_by(self, boat: Color, later: [Pair<Helm>]) -> Bool {
+  @would_be_clear(boat) and @unturned.of(boat)?.later_foul(boat, @second, later) is none
+}
+
+spec fn Scene.is_caused_only_by(self, boat: Color, later: [Pair<Helm>]) -> Bool {
+  @is_caused_by(boat, later) and not @is_caused_by(boat.other(), later)
+}
+
+// Protection moves a protected boat's foul to the other, under rule 7. Neither that nor time to
+// respond excuses a boat that alone causes the foul. No other ruling changes.
 // `a_replay_foresees_the_first_foul` holds `later_foul` to the round that would have been sailed.
 pub proof fn a_foul_goes_by_the_book(before: Scene, helms: Pair<Helm>, later: [Pair<Helm>]) {
   claim every penalty in before.next(helms, later).penalties() {
@@ -146,8 +162,12 @@ pub proof fn a_foul_goes_by_the_book(before: Scene, helms: Pair<Helm>, later: [P
     coming = scene.unturned.of(stand_on)?.later_foul(stand_on, scene.second, later)
     (boat, rule, cited) = scene.usual_fault(coming)
     penalty.rule.number == 9
-      or if scene.is_protected(boat) {
+      or if scene.is_protected(boat) and not scene.is_caused_only_by(boat, later) {
         penalty.boat == boat.other() and penalty.rule.number == 7 and scene.foul?.anyway_at is none
+      } else if rule == 7 and scene.is_caused_only_by(boat.other(), later) {
+        penalty.boat == boat.other()
+          and penalty.rule == scene.rights.duty.rule
+          and scene.foul?.anyway_at is none
       } else {
         penalty.boat == boat and penalty.rule.number == rule and scene.foul?.anyway_at == cited
       }

@@ -61,7 +61,7 @@ pub fn Rights.is_time_to_respond(self, second: Int) -> Bool {
 // have fouled later in the round anyway, `anyway_at` is that second.
 pub data Foul { boat: Color, rule: Rule, anyway_at: Int? = none }
 
-// Says whose fault it is that the boats are too close, unless that boat is protected.
+// Says whose fault it is that the boats are too close, leaving aside protection and the culprit.
 // `clear_without_turn` says, for each, whether they'd have been clear had she not turned in this
 // round. That's up to this second. `anyway_at` is when they'd have fouled later in the round, had
 // the right-of-way boat not turned.
