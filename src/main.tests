@@ -719,6 +719,62 @@ test "a round is sailed again from where it began, in either boat and against an
   })
 }
 
+test "what a late turn does to the time to respond is shown, and outlasts a restart and `again`"
+    with scenarios {
+  with_server(() => {
+    (ann, bo) = (sign_up("ann"), sign_up("bo"))
+    rows: List<(Str, List<(Str, Str)>, Str, Str)> = [
+      (`"drill":"luffing"`, [("l...", "...."), ("..R.", "....")], "10", `{"boat":"red","rule":7,`),
+      (`"drill":null`, [("....", "...R"), ("...R", "....")], "10", `{"boat":"red","rule":7,`),
+      (
+        `"setup":{"red":{"x":0,"y":2000,"heading":"sse"},"blue":{"x":600,"y":2200,"heading":"se"}}`,
+        [("L...", "....")],
+        "null",
+        `{"boat":"red","rule":5,`,
+      ),
+    ]
+    for (begin, scripts, until, penalty) in rows {
+      (first, next) = (joined(ask_for(ann, begin), bo), scripts.size + 1)
+      sail(ann, bo, first, scripts)
+      race = bo.get(first)
+      expect race.json_at("now.keep_clear.time_to_respond_until") == until
+      expect race.json_at("now") == bo.get("{first}/rounds/{scripts.size}").json_at("seconds.3")
+
+      sail(ann, bo, first, [("....", "....")], first: next)
+      report = bo.get("{first}/rounds/{next}")
+      expect report.json_at("penalties.0").starts_with(penalty)
+
+      kill()
+      start([])
+      path = joined(ask_for(ann, again(first, next)), bo)
+      expect bo.get(path).json_at("start") == race.json_at("now")
+      sail(ann, bo, path, [("....", "....")], first: next)
+      expect bo.get("{path}/rounds/{next}").body == report.body
+    }
+  })
+}
+
+test "a race under way has late turns judged from its next round, and not in its last"
+    with scenarios {
+  with_saved_data(before_late_turns, () => {
+    (ann, bo) = (log_in("ann"), log_in("bo"))
+    (sealed, sailed) = (listed_race(ann, 0), listed_race(ann, 1))
+    until = "keep_clear.time_to_respond_until"
+    expect steer(bo, sealed, 2, "....").int_at("race.now.{until}") == 10
+    expect bo.get(sailed).json_at("now.{until}") == "null"
+
+    for (path, boat) in [(sealed, "red"), (sailed, "blue")] {
+      sail(ann, bo, path, [("....", "....")], first: 3)
+      report = bo.get("{path}/rounds/3")
+      expect report.text_at("penalties.0.boat") == boat
+
+      copied = joined(ask_for(ann, again(path, 3)), bo)
+      sail(ann, bo, copied, [("....", "....")], first: 3)
+      expect bo.get("{copied}/rounds/3").body == report.body
+    }
+  })
+}
+
 test "a set-up in the zone shows its mark-room, which round 1 keeps when it's sailed again"
     with scenarios {
   with_server(() => {

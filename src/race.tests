@@ -186,6 +186,47 @@ test "time to respond still excuses a boat if both caused the foul, or neither d
     == [(1, :blue, :time_to_respond)]
 }
 
+// The boat that keeps clear at `second`, her rule, and the time to respond that she's shown.
+fn shown_at(second: Int, start: Scene, red: Str, blue: Str) -> (Color, Int, Int?) {
+  scene = sailed(start, red, blue)[second - 1]
+  (scene.rights.duty.boat, scene.rights.duty.rule.number, scene.time_to_respond_until())
+}
+
+test "a late turn by the right-of-way boat gives the other time to respond" {
+  for (start, red, blue, rule) in [
+    (Drill.luffing.setup().scene(), "l... ..R. ....", ".... .... ....", 4),
+    (Scene.starting(), ".... ...R ....", "...R .... ....", 1),
+  ] {
+    expect shown_at(8, start, red, blue) == (:blue, rule, 10)
+    expect fouls(start, red, blue) == [(9, :red, :time_to_respond)]
+  }
+}
+
+test "a late turn ends a boat's own time to respond" {
+  start = opening(boat_at(0, 2_000, :sse), boat_at(600, 2_200, :se))
+  expect shown_at(3, start, "L...", "....") == (:red, 5, 6)
+  expect shown_at(4, start, "L...", "....") == (:red, 5, none)
+  expect fouls(start, "L... ....", ".... ....") == [(5, :red, :clear_astern)]
+}
+
+fn reaching_abreast() -> Scene { opening(boat_at(0, 2_000, :wsw), boat_at(100, 2_900, :wsw)) }
+
+test "after a late turn, the boat that made it has to get clear, and the other mustn't turn in" {
+  expect shown_at(4, reaching_abreast(), "..R.", "....") == (:blue, 4, 6)
+  expect fouls(reaching_abreast(), "..R. ....", ".... ....") == [(6, :red, :time_to_respond)]
+  expect fouls(reaching_abreast(), "..R. L...", ".... ....") == []
+  expect fouls(reaching_abreast(), "..R. ....", ".... L...") == [(5, :blue, :overlapped)]
+}
+
+test "a turn gives no time if the foul is three seconds off, or she has mark-room" {
+  expect shown_at(4, reaching_abreast(), "...R", "....").2 is none
+  expect fouls(reaching_abreast(), "...R ....", ".... ....") == [(7, :blue, :overlapped)]
+
+  rounding = opening(boat_at(700, 4_500, :sw), boat_at(700, 5_000, :wsw))
+  expect shown_at(4, rounding, "..R.", "....") == (:blue, 3, none)
+  expect fouls(rounding, "..R. ....", ".... ....") == [(6, :blue, :mark_room)]
+}
+
 test "a boat that runs into one that has slowed ahead of her" {
   expect fouls(under_way(boat_at(0, 0, :e), boat_at(-500, 0, :e)), "e...", "....")
     == [(1, :blue, :clear_astern)]
