@@ -148,6 +148,13 @@ pub fn only_cause(start: Scene, round: [Pair<Helm>], at: Int) -> Color? {
     .only(causes => causes)
 }
 
+// The boat that alone would cause a foul, if this round were two seconds longer.
+pub fn late_cause(start: Scene, round: [Pair<Helm>]) -> Color? {
+  longer = round + [Pair.by(_ => Helm.straight); 2]
+  at = try sailed_on(start, longer).find_last_where(scene => scene.foul is not none)
+  if at < 4 { none } else { only_cause(start, longer, at) }
+}
+
 // One second of an encounter. `protected` is who is protected in it, and since which second.
 // `protected_until` is the last second through which she'd stay so, if neither boat turned.
 // `culprit` alone caused its foul.

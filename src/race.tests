@@ -2,7 +2,8 @@ import random
 import ./boat { hull_length }
 import ./drills { Drill }
 import ./fixtures {
-  boat_at, close_quarters, moves, opening, random_encounters, random_rounds, sailed, under_way,
+  boat_at, close_quarters, late_cause, moves, opening, random_encounters, random_move,
+  random_rounds, sailed, under_way,
 }
 import ./geometry { Heading }
 import ./reasoning
@@ -409,6 +410,25 @@ test "no foul is a steady boat's, if only her opponent's turns brought them toge
       expect spares_a_boat_that_is_turned_into(start, boat, steadied(moves, boat))
     }
   }
+}
+
+test "no foul is a steady boat's in the two seconds after her opponent's late turn" {
+  var rng = random.new(8), spared = 0
+  for (start, moves) in random_rounds() {
+    boat = late_cause(start, steering(moves)) else continue
+    end = last_of(sail_round(start, moves))
+    if end.rights.zone?.mark_room == boat { continue }
+
+    for _ in 0..10 {
+      next = steadied(Pair.by(_ => random_move(edit rng)), boat.other())
+      for scene in sail_round(end, next).first_items(2) {
+        expect scene.foul?.boat != boat.other()
+        if scene.foul is not none { spared += 1 }
+      }
+    }
+  }
+
+  expect spared > 10_000
 }
 
 test "nobody breaks rule 8 in a round that would have had a foul without her turns" {
