@@ -11,7 +11,8 @@ These hold in every race, however it was started.
 
 1. Every penalty cites a rule of the rulebook, and the positions that triggered it.
 2. When I lose right of way through no turn of my own, I'm not penalized for failing to keep clear
-   before I've had time to respond, unless my opponent is protected or my own turns alone cause the foul.
+   before I've had time to respond, unless my opponent is protected, my own turns alone cause the foul,
+   or they alone left us within two seconds of one as that round ended.
 3. Swapping our names, or which of us sends a move first, never changes a ruling.
 4. My opponent can't see my move until the round has been sailed, and nobody can change it.
 5. Whenever our boats come too close, exactly one of us is penalized. It's never the boat that had
@@ -44,6 +45,8 @@ These hold in every race, however it was started.
 18. Nothing that would have happened after the finish affects a ruling.
 19. If I hold my heading, and we'd have stayed 4 m apart all round had my opponent held hers, no foul in
     that round is mine, unless she has mark-room.
+20. If her turns alone leave us within two seconds of a foul as a round ends, and she has no mark-room,
+    no foul in those seconds is mine while I hold my heading.
 
 ## Other rules that a player would notice
 The sailing rules are in src/rulebook.stet, which `GET /rulebook` serves.
@@ -61,8 +64,11 @@ The sailing rules are in src/rulebook.stet, which `GET /rulebook` serves.
   times that began in its last round too. Its `now` shows that, and its old reports don't.
 - A round is sailed `again` under today's rules. So a copy of a round from before protection begins
   with the protection that the round before it would give today.
+- A round that was sailed before the umpire looked two seconds past its end isn't looked at again. So
+  a late turn in it gives and ends no time, in that race or in a copy of its next round.
+- A late turn is named by its round, and only where it changes a ruling or has ended the offender's time.
 - A copy's reasoning is the first race's, so it can say when and how right of way last changed hands
-  before the copy began. Its "since the start" means the first race's start.
+  before the copy began, and name a late turn. Its "since the start" means the first race's start.
 - A copy of round 1 of an ordinary race isn't ordinary, so it shows a `start`.
 - A null `setup`, `drill`, `again`, `speed` or `tack` counts as left out.
 - For `no_escape`, touching the mark is a penalty too, and a foul that's the other boat's isn't. If

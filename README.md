@@ -32,6 +32,18 @@ without her turns, by rule 8's test. If just one boat causes it, neither time to
 excuses her, even if she'd have lost right of way anyway, and the reasoning names her turn. If both cause
 it, or neither does, that changes nothing.
 
+After a round's rulings, the umpire imagines that round two seconds longer, with both boats sailing
+straight. If those seconds would have a foul that just one boat causes, she has made a *late turn*:
+
+- Her own times to respond end, and so does her protection.
+- If she has right of way and no mark-room, the other boat gets time to respond through those two
+  seconds, and is protected in them until she next turns. Rule 7 then applies as usual.
+- The round's last second and `now` show the resulting `time_to_respond_until`, and `again` carries it
+  over. Where it changes a ruling, the reasoning names the turn.
+
+The umpire looks no further than those two seconds. A turn that leads to a foul three seconds into the
+next round gives the other boat no time, and a foul that would have come then anyway doesn't excuse one.
+
 Every sailing that the umpire imagines stops when the race would have ended. If that's before the second
 of the foul, the boats count as clear unless they'd have fouled from her first turn through that finish,
 and the reasoning says when the race would have ended.

@@ -5,7 +5,7 @@ import ./course { mark }
 import ./geometry { Heading, Point }
 import ./pair { Color, Pair }
 import ./race { Move, Scene, sail_round }
-import ./umpire { Rights }
+import ./umpire { LateTurn, Rights }
 
 // A boat at top speed. Head to wind or dead downwind, she's on starboard tack.
 pub fn boat_at(x: Int, y: Int, heading: Heading) -> Boat {
@@ -155,10 +155,14 @@ pub fn late_cause(start: Scene, round: [Pair<Helm>]) -> Color? {
   if at < 4 { none } else { only_cause(start, longer, at) }
 }
 
-// One second of an encounter. `protected` is who is protected in it, and since which second.
+// What a slow model says of the times to respond. `ends` is the last second of the one that the
+// boat keeping clear has had. `protected` is who is protected, and since which second.
 // `protected_until` is the last second through which she'd stay so, if neither boat turned.
-// `culprit` alone caused its foul.
-pub data Judged { scene: Scene, protected: (Color, Int)?, protected_until: Int?, culprit: Color? }
+pub data Times { ends: Int?, protected: (Color, Int)?, protected_until: Int? }
+
+// One second of an encounter, with the times that it's `ruled` by, and those that it's `shown` with
+// after any late turn. `culprit` alone caused its foul.
+pub data Judged { scene: Scene, ruled: Times, shown: Times, culprit: Color? }
 
 // Every second of 6,000 encounters in which the boats start near each other and seldom turn, and
 // right of way changes hands at least twice.
@@ -173,17 +177,8 @@ pub fn close_quarters() -> List<Judged> {
     for at, helms in steering { seconds.push(seconds[at].next(helms, steering[at + 1..])) }
 
     if seconds[1..].count(scene => scene.rights.since == scene.second) < 2 { continue }
+    var late_turns = List<LateTurn>()
     for now in 1..=16 {
-      protected = protected_by(seconds, steering[..now], now)
-      protected_until = protected.map(((boat, _)) => {
-        var last = now
-        while protected_by(seconds, steering[..now], last + 1) is some((it, _)) and it == boat {
-          last += 1
-        }
-
-        last
-      })
-
       began = (now - 1) / 4 * 4
       culprit = if seconds[now].foul is none {
         none
@@ -191,7 +186,15 @@ pub fn close_quarters() -> List<Judged> {
         only_cause(seconds[began], steering[began..began + 4], now - 1 - began)
       }
 
-      judged.push(Judged { scene: seconds[now], protected, protected_until, culprit })
+      ruled = times_by(seconds, steering[..now], late_turns)
+      if now % 4 == 0 and late_cause(seconds[began], steering[began..now]) is some(boat) {
+        rights = seconds[now].rights
+        owes_time = rights.duty.boat != boat and rights.zone?.mark_room != boat
+        late_turns.push(LateTurn { boat, second: now, owes_time })
+      }
+
+      shown = times_by(seconds, steering[..now], late_turns)
+      judged.push(Judged { scene: seconds[now], ruled, shown, culprit })
     }
   }
 
@@ -202,15 +205,42 @@ fn mostly_steady(edit rng: random.Rng) -> Helm {
   if rng.below(6) == 0 { Helm.all[rng.below(6)] } else { [Helm.straight, :ease][rng.below(2)] }
 }
 
-// A slow model of protection, which looks back over the whole race. `seconds` begins with second 0,
-// and `steering` with second 1. If that ends before `now`, nothing has changed since.
-fn protected_by(seconds: [Scene], steering: [Pair<Helm>], now: Int) -> (Color, Int)? {
-  for lost_at in 1..=steering.size {
-    boat = seconds[lost_at].rights.duty.boat
-    has_lost = seconds[lost_at - 1].rights.duty.boat != boat
-    is_running = now <= lost_at.ceil_div(4) * 4 + 2
-    is_steady = steering[lost_at - 1..].all(helms => helms.of(boat) is :straight | :ease)
-    if has_lost and is_running and is_steady { return (boat, lost_at) }
+// This looks back over the whole race. `seconds` begins with second 0, and `steering` runs from
+// second 1 to the one that's judged.
+fn times_by(seconds: [Scene], steering: [Pair<Helm>], late_turns: [LateTurn]) -> Times {
+  (now, rights) = (steering.size, seconds[steering.size].rights)
+  var ends: Int? = if rights.was_gained { rights.since.ceil_div(4) * 4 + 2 } else { none }
+  for late in late_turns.filter(it => it.second >= rights.since) {
+    if late.boat == rights.duty.boat { ends = none }
+    if late.owes_time { ends = late.second + 2 }
+  }
+
+  protected = protected_by(seconds, steering, late_turns, now)
+  protected_until = protected.map(((boat, _)) => {
+    var last = now
+    while protected_by(seconds, steering, late_turns, last + 1)?.0 == boat { last += 1 }
+    last
+  })
+
+  Times { ends, protected, protected_until }
+}
+
+// If `steering` ends before `now`, nothing has changed since.
+fn protected_by(
+  seconds: [Scene],
+  steering: [Pair<Helm>],
+  late_turns: [LateTurn],
+  now: Int,
+) -> (Color, Int)? {
+  for began in 1..=steering.size {
+    boat = seconds[began].rights.duty.boat
+    has_lost = seconds[began - 1].rights.duty.boat != boat
+      and steering[began - 1].of(boat) is :straight | :ease
+    is_given = late_turns.any(late => late.second == began and late.owes_time)
+    is_ended = late_turns.any(late => late.second >= began and late.boat == boat)
+    is_running = now <= began.ceil_div(4) * 4 + 2 and not is_ended
+    is_steady = steering[began..].all(helms => helms.of(boat) is :straight | :ease)
+    if (has_lost or is_given) and is_running and is_steady { return (boat, began) }
   }
 
   none

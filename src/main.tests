@@ -47,7 +47,9 @@ test "anyone can read the rulebook, and find a rule by its number" with scenario
     expect guide.text_at("rules.6.text").contains("even if right of way comes back to her")
     expect guide.text_at("rules.6.text").contains("clear up to the second of the foul")
     expect guide.text_at("rules.6.text").contains("loses right of way twice has two times")
+    expect guide.text_at("rules.6.text").contains("neither time to respond nor protection excuses")
     expect guide.text_at("rules.7.text").contains("from her first turn to the end of the round")
+    expect guide.text_at("rules.7.text").contains("stops when the race would have ended")
     expect guide.text_at("rules.8.text").contains("The umpire looks once a second.")
     expect guide.json_at("course.mark") == `{"x":0,"y":5000}`
     expect guide.json_at("headings.2") == `{"heading":"ne","top_speed":180}`
@@ -60,6 +62,7 @@ test "the served rulebook gives the figures that the umpire is proved to apply" 
     guide = anonymous().get("/rulebook")
     for (path, words) in [
       ("rules.6.text", "for the first 2 seconds of the next"),
+      ("rules.6.text", "imagines that round 2 seconds longer"),
       ("rules.8.text", "within 1.5 m of the mark"),
       ("rules.9.text", "middles come within 4 m."),
       ("rules.9.text", "rules 1 to 6 that applies, unless rule 7 or 8"),

@@ -4,10 +4,11 @@
 import ./boat { Helm }
 import ./pair { Color, Pair }
 import ./terms
-import ./umpire { Foul, Rights, response_end }
+import ./umpire { Foul, LateTurn, Rights, response_end }
 
 // For each boat, the second at which each of her running times began. She can have several, since
-// right of way may change hands again, and a later time may outlast an earlier one.
+// right of way may change hands again, and a later time may outlast an earlier one. A scene keeps
+// the times that changes of right of way began, and a late turn amends them.
 pub data Protection { lost_at: Pair<List<Int>> = Pair { red: [], blue: [] } }
 
 // The times of this boat's that haven't ended before `second`.
@@ -24,6 +25,21 @@ pub fn Protection.after(self, second: Int, rights: Rights, helms: Pair<Helm>) ->
     has_lost = rights.duty.boat == color and rights.was_gained and rights.since == second
     if has_lost { running.push(second) }
     running
+  })
+
+  Protection { lost_at }
+}
+
+// The times at `second`, as a late turn leaves them. `has_turned` says whether the other boat has
+// turned since, which ends the protection that it gave her.
+pub fn Protection.amended(self, late: LateTurn, second: Int, has_turned: Bool) -> Protection {
+  is_given = late.owes_time and second <= response_end(late.second) and not has_turned
+  lost_at = Pair.by(color => {
+    if color == late.boat {
+      return @lost_at.of(color).filter(since => since > late.second)
+    }
+
+    if is_given { @lost_at.of(color) + [late.second] } else { @lost_at.of(color) }
   })
 
   Protection { lost_at }
@@ -63,5 +79,5 @@ pub fn Protection.covers_until(self, boat: Color, second: Int) -> Int {
 // A foul that would be a protected boat's is the other's.
 pub fn Protection.overrule(self, foul: Foul) -> Foul {
   if not @covers(foul.boat) { return foul }
-  Foul { boat: foul.boat.other(), rule: :time_to_respond, anyway_at: none }
+  Foul { ..foul, boat: foul.boat.other(), rule: :time_to_respond, anyway_at: none }
 }

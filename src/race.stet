@@ -8,9 +8,9 @@ import ./geometry { Point }
 import ./pair { Color, Pair }
 import ./protection { Protection }
 import ./right_of_way { Duty, Zone, are_overlapped, duty_for, zone_after }
-import ./rulebook { Rule, max_rounds, penalty_power, seconds_per_penalty }
+import ./rulebook { Rule, max_rounds, penalty_power, response_seconds, seconds_per_penalty }
 import ./terms { is_nearer_than }
-import ./umpire { Foul, Rights, are_too_close, round_of, round_seconds }
+import ./umpire { Foul, LateTurn, Rights, are_too_close, round_of, round_seconds }
 
 pub const shadow_power = 75
 
@@ -117,7 +117,7 @@ pub data Scene {
   roundings: Pair<Int>,
   penalty_seconds: Pair<Int>,  // still to be served
   rights: Rights,
-  protection: Protection = Protection {},
+  protection: Protection = Protection {},  // Rulings go by `times()`.
   foul: Foul?,
   hit_mark: Pair<Bool>,
   line_y: Int = 0,  // where this race finishes
@@ -148,20 +148,23 @@ pub fn Scene.is_in_shadow(self, color: Color) -> Bool {
   @boats.of(color).is_in_shadow_of(@boats.of(color.other()))
 }
 
-// Returns `boat`'s replay a second later. It parts from the race at her first turn of the round.
-fn Scene.next_unturned(self, boat: Color, helms: Pair<Helm>) -> Replay? {
-  held = without_turn_by(boat, helms)
-  is_new_round = round_of(@second + 1) > round_of(@second)
-  if not is_new_round and @unturned.of(boat) is some(replay) { return replay.next(held) }
-  if helms.of(boat).points == 0 { return none }
-
+// A replay that parts from the race here.
+fn Scene.as_replay(self) -> Replay {
   Replay {
     boats: @boats,
     penalty_seconds: @penalty_seconds,
     roundings: @roundings,
     line_y: @line_y,
     has_foul: false,
-  }.next(held)
+  }
+}
+
+// Returns `boat`'s replay a second later. It parts from the race at her first turn of the round.
+fn Scene.next_unturned(self, boat: Color, helms: Pair<Helm>) -> Replay? {
+  held = without_turn_by(boat, helms)
+  is_new_round = round_of(@second + 1) > round_of(@second)
+  if not is_new_round and @unturned.of(boat) is some(replay) { return replay.next(held) }
+  if helms.of(boat).points == 0 { none } else { @as_replay().next(held) }
 }
 
 // For each boat, whether she has turned in this round, and they'd have been clear if she hadn't.
@@ -180,23 +183,68 @@ fn culprit(unturned: Pair<Replay?>, second: Int, later: [Pair<Helm>]) -> Color? 
     .only(causes => causes)
 }
 
-// Says whose fault it is that the boats have met at `second`.
-fn ruling(
-  second: Int,
-  rights: Rights,
-  protection: Protection,
+// Sails these helms on from `second`, and each boat's replay with them. Returns the boat that alone
+// causes the first foul, if there's one before the race would have ended.
+fn Replay.coming_culprit(
+  self,
   unturned: Pair<Replay?>,
+  second: Int,
   later: [Pair<Helm>],
-) -> Foul {
-  (give_way, stand_on) = (rights.duty.boat, rights.duty.boat.other())
-  anyway_at = unturned.of(stand_on)?.later_foul(stand_on, second, later)
-  usual = rights.blame(second, clear_without_turn(unturned), anyway_at)
-  foul = protection.overrule(usual)
+) -> Color? {
+  claim terminates
+  claim if result is some(boat) { unturned.of(boat) is not none }
+
+  if @has_ended { return none }
+
+  helms = try later.first()
+  (next, replays) = (@next(helms), Pair.by(boat => unturned.of(boat)?.next(helms)))
+  if next.has_foul { return culprit(replays, second + 1, later[1..]) }
+
+  // allow(deep-input): it's only given two seconds
+  next.coming_culprit(replays, second + 1, later[1..])
+}
+
+const straight_on = [Pair { red: Helm.straight, blue: Helm.straight }; response_seconds]
+
+// After a round's rulings, the umpire imagines it two seconds longer, with both boats sailing
+// straight.
+fn Scene.late_culprit(self) -> Color? {
+  if @second % round_seconds != 0 or @finish() is not none { return none }
+  @as_replay().coming_culprit(@unturned, @second, straight_on)
+}
+
+// Returns none unless the round has ended with a late turn that ends a time or gives one.
+fn Scene.find_late_turn(self) -> LateTurn? {
+  boat = try @late_culprit()
+  keeps_clear = @rights.duty.boat == boat
+  owes_time = not keeps_clear and @rights.zone?.mark_room != boat
+  has_time =
+    @protection.since(boat) is not none or (keeps_clear and @rights.is_time_to_respond(@second))
+  if owes_time or has_time { LateTurn { boat, second: @second, owes_time } } else { none }
+}
+
+pub fn Scene.without_late_turn(self) -> Scene {
+  Scene { ..self, rights: Rights { ..@rights, late_turn: none } }
+}
+
+// The running times that count, which are those in `protection` as any late turn leaves them.
+pub fn Scene.times(self) -> Protection {
+  late = @rights.late_turn else return @protection
+  has_turned = @second > late.second and @unturned.of(late.boat.other()) is not none
+  @protection.amended(late, @second, has_turned)
+}
+
+// Says whose fault it is that the boats have met in this second.
+fn Scene.ruling(self, later: [Pair<Helm>]) -> Foul {
+  (give_way, stand_on) = (@rights.duty.boat, @rights.duty.boat.other())
+  anyway_at = @unturned.of(stand_on)?.later_foul(stand_on, @second, later)
+  usual = @rights.blame(@second, clear_without_turn(@unturned), anyway_at)
+  foul = @times().overrule(usual)
 
   // Neither protection nor time to respond excuses the culprit.
-  boat = culprit(unturned, second, later) else return foul
+  boat = culprit(@unturned, @second, later) else return foul
   if usual.boat == boat { return usual }
-  if foul.boat != boat and boat == give_way { Foul { boat, rule: rights.duty.rule } } else { foul }
+  if foul.boat != boat and boat == give_way { Foul { boat, rule: @rights.duty.rule } } else { foul }
 }
 
 // `later` has the helms for the seconds after this one. They move no boat yet, but those that are
@@ -204,34 +252,29 @@ fn ruling(
 pub fn Scene.next(self, helms: Pair<Helm>, later: [Pair<Helm>]) -> Scene {
   second = @second + 1
   boats = sail(@boats, @penalty_seconds, helms)
-  unturned = Pair.by(color => @next_unturned(color, helms))
-
   straight = Pair.by(color => helms.of(color).without_turn())
   rights =
     @rights.after(second, @boats, boats, if_straight: sail(@boats, @penalty_seconds, straight))
-  protection = @protection.after(second, rights, helms)
-
-  foul: Foul? = if have_met(@boats, boats) {
-    ruling(second, rights, protection, unturned, later)
-  } else {
-    none
-  }
-
-  hit_mark = mark_hits(@boats, boats)
-  penalty_seconds = owed_after(@penalty_seconds, foul?.boat, hit_mark)
-  roundings = roundings_after(@roundings, @boats, boats)
-  Scene {
+  var scene = Scene {
+    ..self,
     second,
     boats,
-    unturned,
-    roundings,
-    penalty_seconds,
+    unturned: Pair.by(color => @next_unturned(color, helms)),
+    roundings: roundings_after(@roundings, @boats, boats),
     rights,
-    protection,
-    foul,
-    hit_mark,
-    line_y: @line_y,
+    protection: @protection.after(second, rights, helms),
+    foul: none,
+    hit_mark: mark_hits(@boats, boats),
   }
+
+  if have_met(@boats, boats) {
+    foul = scene.ruling(later)
+    scene.foul = Foul { ..foul, follows_late_turn: foul != scene.without_late_turn().ruling(later) }
+  }
+
+  scene.penalty_seconds = owed_after(@penalty_seconds, scene.foul?.boat, scene.hit_mark)
+  if scene.find_late_turn() is some(late) { scene.rights.late_turn = late }
+  scene
 }
 
 // `boat` broke `rule` at `second`, when the boats were as in `boats`.
@@ -252,11 +295,11 @@ fn Scene.penalty(self, boat: Color, rule: Rule) -> Penalty {
 
 // The last second of the time to respond that the boat keeping clear can claim, if she has any.
 pub fn Scene.time_to_respond_until(self) -> Int? {
-  boat = @rights.duty.boat
-  if not @rights.is_time_to_respond(@second) or @protection.covers(boat.other()) { return none }
+  (boat, times) = (@rights.duty.boat, @times())
+  if not @rights.is_time_to_respond(@second) or times.covers(boat.other()) { return none }
 
-  is_contested = @protection.covers(boat) and @protection.since(boat.other()) is not none
-  if is_contested { @protection.covers_until(boat, @second) } else { @rights.response_ends() }
+  is_contested = times.covers(boat) and times.since(boat.other()) is not none
+  if is_contested { times.covers_until(boat, @second) } else { @rights.response_ends() }
 }
 
 pub fn Scene.has_rounded(self, color: Color) -> Bool { @roundings.of(color) >= 1 }

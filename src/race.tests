@@ -35,7 +35,8 @@ test "starboard bears away into a boat that's ducking her" {
 }
 
 test "starboard luffs to avoid port, which only puts off the foul" {
-  expect fouls(Scene.starting(), ".... ....", "l..e ....") == [(6, :red, :opposite_tacks)]
+  // Without her turn in round 1, the foul would have been a second beyond the umpire's look ahead.
+  expect fouls(Scene.starting(), ".... ....", "l..e ....") == [(6, :blue, :time_to_respond)]
   expect fouls(Scene.starting(), ".... ....", "l..e R...") == [(7, :red, :opposite_tacks)]
 }
 
@@ -305,9 +306,10 @@ test "protection moves a foul, neither it nor time excuses the culprit, and no o
   var moved = 0, unprotected = 0, untimed = 0
   for judged in close_quarters() {
     scene = judged.scene
-    foul = scene.foul else continue
-    usual = scene.rights.blame(scene.second, clear_without_turn(scene.unturned), foul.anyway_at)
-    (duty, is_protected) = (scene.rights.duty, judged.protected?.0 == usual.boat)
+    foul = Foul { ..(scene.foul else continue), follows_late_turn: false }
+    rights = if scene.second % 4 == 0 { scene.without_late_turn().rights } else { scene.rights }
+    usual = rights.blame(scene.second, clear_without_turn(scene.unturned), foul.anyway_at)
+    (duty, is_protected) = (rights.duty, judged.ruled.protected?.0 == usual.boat)
     if is_protected and judged.culprit == usual.boat {
       expect foul == usual
       unprotected += 1
@@ -329,10 +331,10 @@ test "a boat is shown no time against a protected boat, and none beyond her own 
   var cut_short = 0
   for judged in close_quarters() {
     (rights, second) = (judged.scene.rights, judged.scene.second)
-    ends = rights.since.ceil_div(4) * 4 + 2
-    is_against_protected = judged.protected is some((boat, _)) and boat != rights.duty.boat
-    is_owed = rights.was_gained and second <= ends and not is_against_protected
-    last = judged.protected_until else ends
+    ends = judged.shown.ends else 0
+    is_against_protected = judged.shown.protected is some((boat, _)) and boat != rights.duty.boat
+    is_owed = second <= ends and not is_against_protected
+    last = judged.shown.protected_until else ends
     expect judged.scene.time_to_respond_until() == if is_owed { some(last) } else { none }
     if is_owed and last < ends { cut_short += 1 }
   }
@@ -410,6 +412,20 @@ test "no foul is a steady boat's, if only her opponent's turns brought them toge
       expect spares_a_boat_that_is_turned_into(start, boat, steadied(moves, boat))
     }
   }
+}
+
+test "the umpire finds just the late turns that the slow model does, and none as the race is drawn" {
+  var found = 0
+  for (start, moves) in random_rounds() {
+    boat = last_of(sail_round(start, moves)).late_culprit()
+    expect boat == late_cause(start, steering(moves))
+    if boat is none { continue }
+
+    expect last_of(sail_round(Scene { ..start, second: 156 }, moves)).late_culprit() is none
+    found += 1
+  }
+
+  expect found > 1_000
 }
 
 test "no foul is a steady boat's in the two seconds after her opponent's late turn" {

@@ -3,7 +3,8 @@ import ./course { mark }
 import ./geometry { Point, meters }
 import ./pair { Color }
 import ./race { Penalty, Scene }
-import ./umpire { response_end }
+import ./rulebook { response_seconds }
+import ./umpire { LateTurn, response_end, round_of }
 
 fn place(point: Point) -> Text { "({meters(point.x)}, {meters(point.y)})" }
 
@@ -57,7 +58,34 @@ pub fn for_penalty(scene: Scene, penalty: Penalty) -> Text {
   "{facts} {for_duty(scene)} {why} {verdict}"
 }
 
+// A late turn is named if it changed the ruling, or is why the offender had no time to respond.
 fn why_at_fault(scene: Scene, penalty: Penalty) -> Text {
+  rights = scene.rights
+  late = rights.late_turn else return usual_reason(scene, penalty)
+
+  // The umpire finds one after the round's rulings.
+  if late.second == scene.second { return usual_reason(scene.without_late_turn(), penalty) }
+
+  is_hers = late.boat == penalty.boat
+  if is_hers and late.boat == rights.duty.boat and late.second >= rights.since {
+    return for_late_turn(late)
+  }
+
+  if scene.foul?.follows_late_turn != true { return usual_reason(scene, penalty) }
+  if is_hers and late.owes_time { return for_late_turn(late) }
+  "{for_late_turn(late)} {usual_reason(scene, penalty)}"
+}
+
+fn for_late_turn(late: LateTurn) -> Text {
+  turn = "{name(late.boat)} turned in round {round_of(late.second)}, and that alone left them within {response_seconds} seconds of a foul as it ended."
+  if not late.owes_time {
+    return "{turn} So her time to respond ended with that round, and so did any protection."
+  }
+
+  "{turn} So she had to leave {name(late.boat.other())} until second {response_end(late.second)} to respond."
+}
+
+fn usual_reason(scene: Scene, penalty: Penalty) -> Text {
   (offender, other) = (name(penalty.boat), name(penalty.boat.other()))
   since = scene.rights.since
   if penalty.rule is :changing_course {
@@ -69,14 +97,15 @@ fn why_at_fault(scene: Scene, penalty: Penalty) -> Text {
     return "{offender} gained right of way at second {gained}, and had to leave {other} until second {response_end(gained)} to respond, even though {other} has it back."
   }
 
-  ends = scene.rights.response_ends() else {
+  if not scene.rights.was_gained and not scene.rights.is_time_to_respond(penalty.second) {
     if since == 0 { return "She has had to since the start." }
     return "She gave right of way away by her own turn at second {since}, so she was owed no time."
   }
 
+  ends = scene.rights.response_ends() else panic("no late turn has ended her time")
   if penalty.rule is :time_to_respond {
     owed = "But {offender} only gained right of way at second {since}, and had to leave {other} until second {ends} to respond."
-    if not scene.protection.covers(penalty.boat) { return owed }
+    if not scene.times().covers(penalty.boat) { return owed }
     return "{owed} Her own time doesn't protect her, since she turned into {other}. {if_unturned(scene, penalty.boat)}"
   }
 

@@ -1,4 +1,7 @@
-import ./fixtures { boat_at, close_quarters, opening, random_encounters, sailed, under_way }
+import ./fixtures {
+  boat_at, close_quarters, opening, random_encounters, random_rounds, sailed, under_way,
+}
+import ./race { sail_round }
 
 // The reasoning for the only penalty that these scripts lead to.
 fn reason(start: Scene, red: Str, blue: Str) -> Text {
@@ -104,14 +107,76 @@ test "a turn that protection doesn't excuse" {
     )
 }
 
+test "a late turn that gave the other boat time, which she mustn't use to ram" {
+  start = opening(boat_at(0, 2_000, :wsw), boat_at(100, 2_900, :wsw))
+  expect reason(start, "..R. ....", ".... ....").ends_with(
+    "she is to windward. Red turned in round 1, and that alone left them within 2 seconds of a foul "
+      + "as it ended. So she had to leave Blue until second 6 to respond. Red broke rule 7."
+  )
+  expect reason(start, "..R. ....", ".... L...")
+    .contains("She had until second 6 to respond, but turned into Red.")
+}
+
+test "a late turn that ended her own time" {
+  expect reason(
+    opening(boat_at(0, 2_000, :sse), boat_at(600, 2_200, :se)),
+    "L... ....",
+    ".... ....",
+  )
+    .ends_with(
+      "Red turned in round 1, and that alone left them within 2 seconds of a foul as it ended. So her "
+        + "time to respond ended with that round, and so did any protection. Red broke rule 5."
+    )
+}
+
+test "a foul in a round's last second is explained without a late turn that's found after it" {
+  start = opening(boat_at(0, 2_000, :wsw), boat_at(350, 1_700, :wsw))
+  expect sailed(start, "reee", ".r..")[3].rights.late_turn?.second == 4
+  expect not reason(start, "reee", ".r..").contains("turned in round")
+
+  // It's rarer still for that turn to end the offender's own time.
+  var scene =
+    copy sailed(opening(boat_at(0, 1_200, :ese), boat_at(-500, 1_350, :se)), ".R..", "....")[3]
+  words = for_penalty(scene, scene.penalties()[0])
+  scene.rights.late_turn = LateTurn { boat: :red, second: 4, owes_time: false }
+  expect for_penalty(scene, scene.penalties()[0]) == words
+}
+
+test "a late turn is named wherever it changes a ruling, and adds nothing to a rule 7 that it doesn't" {
+  var changed = 0, unchanged = 0
+  for (start, moves) in random_rounds() {
+    late = start.rights.late_turn else continue
+    scene = sail_round(start, moves).first_where(it => it.foul is not none) else continue
+    usual = sail_round(start.without_late_turn(), moves)[scene.second - start.second - 1]
+    (penalty, otherwise) = (scene.penalties()[0], usual.penalties()[0])
+    words = for_penalty(scene, penalty)
+    if penalty != otherwise {
+      expect words.contains("{name(late.boat)} turned in round {late.second / 4},")
+      changed += 1
+    } else if penalty.rule is :time_to_respond {
+      expect not words.contains("turned in round")
+      unchanged += 1
+    }
+  }
+
+  expect changed > 500 and unchanged > 100
+}
+
 test "a foul that protection moves is explained by the time that began first" {
   for judged in close_quarters() {
     scene = judged.scene
     for penalty in scene.penalties() {
       if penalty.rule is not :time_to_respond or penalty.boat != scene.rights.duty.boat { continue }
-      (other, since) = judged.protected else panic("only protection moves a foul")
+      (other, since) = judged.ruled.protected else panic("only protection moves a foul")
+      is_given = scene.foul?.follows_late_turn == true and scene.rights.late_turn?.owes_time == true
+      cause: Text = if is_given {
+        "So she"
+      } else {
+        "{name(penalty.boat)} gained right of way at second {since}, and"
+      }
+
       expect for_penalty(scene, penalty).contains(
-        "{name(penalty.boat)} gained right of way at second {since}, and had to leave {name(other)} "
+        "{cause} had to leave {name(other)} "
           + "until second {since.ceil_div(4) * 4 + 2} to respond"
       )
     }

@@ -12,9 +12,20 @@ pub fn round_of(second: Int) -> Int { second.ceil_div(round_seconds) }
 
 pub fn are_too_close(one: Boat, other: Boat) -> Bool { one.at.is_within(foul_distance, other.at) }
 
+// `boat`'s turns, in the round that ended at `second`, would alone have caused a foul in the next
+// two seconds. That ends her own times to respond. If she `owes_time`, the other boat gets one.
+pub data LateTurn { boat: Color, second: Int, owes_time: Bool }
+
 // `since` is the second at which this boat began to have to keep clear. `was_gained` says that the
 // other boat gained right of way then, and wasn't given it by this one's turn or by the start.
-pub data Rights { duty: Duty, zone: Zone?, since: Int, was_gained: Bool }
+// `late_turn` is the latest one that ended a time or gave one.
+pub data Rights {
+  duty: Duty,
+  zone: Zone?,
+  since: Int,
+  was_gained: Bool,
+  late_turn: LateTurn? = none,
+}
 
 // A boat that starts in the zone counts as having just sailed into an empty one. Nobody was keeping
 // clear before the start. The color that stands in for that only counts under rule 6, and no race
@@ -41,15 +52,21 @@ pub fn Rights.after(
   otherwise =
     Pair.by(color => if color == duty.boat { if_straight.of(color) } else { boats.of(color) })
   would_keep_clear = duty_for(otherwise, zone_after(@zone, before, otherwise), @duty.boat).boat
-  Rights { duty, zone, since: second, was_gained: would_keep_clear == duty.boat }
+  Rights { ..self, duty, zone, since: second, was_gained: would_keep_clear == duty.boat }
 }
 
 // The last second of a time to respond that began at `since`. A move is sealed for a whole round,
 // so the first chance to respond is in the next one.
 pub fn response_end(since: Int) -> Int { round_of(since) * round_seconds + response_seconds }
 
-// The end of the time to respond that the latest change of right of way began, if it began one.
+// The end of the time to respond of the boat keeping clear, if she has had one. It began with the
+// latest change of right of way, unless there has been a late turn since.
 pub fn Rights.response_ends(self) -> Int? {
+  if @late_turn is some(late) and late.second >= @since {
+    if late.boat == @duty.boat { return none }
+    if late.owes_time { return response_end(late.second) }
+  }
+
   if @was_gained { response_end(@since) } else { none }
 }
 
@@ -58,8 +75,9 @@ pub fn Rights.is_time_to_respond(self, second: Int) -> Bool {
 }
 
 // `boat` broke `rule`. If the other boat turned into her, and escaped rule 8 only because they'd
-// have fouled later in the round anyway, `anyway_at` is that second.
-pub data Foul { boat: Color, rule: Rule, anyway_at: Int? = none }
+// have fouled later in the round anyway, `anyway_at` is that second. `follows_late_turn` says that
+// the ruling would have been another but for one.
+pub data Foul { boat: Color, rule: Rule, anyway_at: Int? = none, follows_late_turn: Bool = false }
 
 // Says whose fault it is that the boats are too close, leaving aside protection and the culprit.
 // `clear_without_turn` says, for each, whether they'd have been clear had she not turned in this
