@@ -559,6 +559,23 @@ test "a set-up with a flaw is refused with what to change, and creates nothing" 
   })
 }
 
+test "a set-up in which someone must be penalized is refused, in either color" with scenarios {
+  with_server(() => {
+    ann = sign_up("ann")
+    for (one, other) in [
+      (placed(190, 4_940, "wnw"), placed(20, 5_340, "se")),
+      (placed(-170, 4_970, "e"), placed(-410, 4_630, "ene")),
+    ] {
+      for refused in [ask_for(ann, set_up(one, other)), ask_for(ann, set_up(other, one))] {
+        expect refused.status() == 409 and refused.text_at("error") == "no_escape"
+        expect refused.text_at("message").contains("further from each other or from the mark")
+      }
+    }
+
+    expect stored_rows("races").is_empty()
+  })
+}
+
 test "a set-up that's malformed or out of range gets 400, and one at the limits doesn't"
     with scenarios {
   with_server(() => {
