@@ -179,6 +179,15 @@ fn can_avoid_a_penalty(start: Scene, boat: Color) -> Bool {
   false
 }
 
+// Whether some helms get both boats to the end of round 1, or of the race, with no penalty cited.
+fn can_both_get_through(scene: Scene) -> Bool {
+  if not scene.penalties().is_empty() { return false }
+  if scene.second == 4 or scene.finish() is not none { return true }
+  Helm.all.any(
+    red => Helm.all.any(blue => can_both_get_through(scene.next(Pair { red, blue }, [])))
+  )
+}
+
 // Returns a set-up's flaw, having held it to the slow model and tried the colors both ways.
 fn modeled_flaw(red: Placing, blue: Placing, line_y: LineY) -> Flaw? {
   (start, found) = (Setup { red, blue, line_y }.scene(), flaw(red, blue, line_y))
@@ -217,4 +226,17 @@ test "a set-up at the mark is refused just if a boat can't avoid a penalty" {
 
   expect flaws.count(it => it is none) > 200 and flaws.count(it => it == :no_escape) > 10
   expect flaws.count(it => it == :no_escape_from_mark) > 10
+}
+
+test "both boats can get through round 1 of any set-up that's accepted at the mark" {
+  var rng = random.new(9), accepted = 0
+  for _ in 0..5_000 {
+    start = Setup { red: nearing_the_mark(edit rng), blue: placed_near(edit rng, 0, 5_000) }.scene()
+    if flaw_in(start) is not none { continue }
+
+    expect can_both_get_through(start)
+    accepted += 1
+  }
+
+  expect accepted > 1_000
 }
