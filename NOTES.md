@@ -47,6 +47,7 @@ These hold in every race, however it was started.
     that round is mine, unless she has mark-room.
 20. If her turns alone leave us within two seconds of a foul as a round ends, and she has no mark-room,
     no foul in those seconds is mine while I hold my heading.
+21. In a set-up that's accepted, some pair of moves gets both of us through round 1 without a penalty.
 
 ## Other rules that a player would notice
 The sailing rules are in src/rulebook.stet, which `GET /rulebook` serves.
@@ -71,8 +72,10 @@ The sailing rules are in src/rulebook.stet, which `GET /rulebook` serves.
   before the copy began, and name a late turn. Its "since the start" means the first race's start.
 - A copy of round 1 of an ordinary race isn't ordinary, so it shows a `start`.
 - A null `setup`, `drill`, `again`, `speed` or `tack` counts as left out.
-- For `no_escape`, touching the mark is a penalty too, and a foul that's the other boat's isn't. If
-  neither boat can escape, the message is about the one keeping clear.
+- For `no_escape`, touching the mark is a penalty too. When one boat is tried against another that sails
+  straight, a foul that's the other's isn't. If neither can escape, the message is about the one keeping
+  clear.
+- A race whose set-up would be refused today goes on, and its round 1 can be sailed `again`.
 - The reasoning speaks of a boat that starts in the zone as having "reached" it.
 - Boats don't bump. After a foul they sail on through each other, and there's no new foul until
   they've been 4 m apart.

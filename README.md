@@ -124,6 +124,7 @@ The first of these that applies gets 409, with a message that says what to chang
 | `already_finished` | Either boat has rounded, and is at or past the line |
 | `no_right_of_way` | None of rules 1 to 5 decides who keeps clear |
 | `no_escape` | If the other sails straight, every move of the boat keeping clear earns her a penalty in round 1. The same goes for the boat with right of way, whom the mark can trap if she starts in the zone |
+| `no_escape` | No pair of moves gets both boats through round 1 without a penalty |
 
 **`drill`** names a ready-made set-up: `port_at_the_mark`, `inside_overlap`, `luffing` or `overtaking`.
 `GET /rulebook` lists them as `drills`, each with its `name`, its `purpose`, and a `setup` that can be
@@ -134,7 +135,7 @@ either boat.
 
 - It has to be a round whose report you can read, whether or not that race is over. Any other gets 404.
 - Everything on the water carries over: the clock, the line, roundings, penalties owed, who was
-  `first`, mark-room and times to respond. None of the five refusals applies.
+  `first`, mark-room and times to respond. None of a set-up's refusals applies.
 - Its `rounds_sailed` begins at n − 1, it has no earlier reports, and it's still drawn after round 40.
 - The guest may be anyone. They see that position, but not the first race's id, players or moves.
   Neither race affects the other, even when it's deleted.
@@ -204,7 +205,7 @@ that were saved before protection, and copies of those.
 **Starting from a set situation:**
 
 - A set-up puts the boats and the line where it says, with its roundings and nothing owed. It's refused
-  just when one of the five refusals applies, and the first is the one that's found. Each one's status,
+  just when one of the refusals above applies, and the first is the one that's found. Each one's status,
   code and message, the 400s, and the drills' figures are only tested.
 - A set-up has the `first` and the mark-room that the boats would have got by sailing to those places
   from outside the zone, and that mark-room counts in who keeps clear. Swapping the boats swaps all
@@ -242,7 +243,7 @@ The limit of 500 races is apart from all these proofs, and can refuse any new ra
 **Proved for every route,** and also checked on every change to the data:
 
 - A new race has only its host, no move and no result. Its boats are at the ordinary start, at a set-up
-  that has none of the five flaws, or where a round of one of the host's own races began. Its `start`
+  that has none of those flaws, or where a round of one of the host's own races began. Its `start`
   is never rewritten.
 - The boats move only by sailing the moves in a round's stored report, from where they were. That
   leaves out races that were saved before protection.

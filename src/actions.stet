@@ -99,6 +99,10 @@ fn error_for_flaw(flaw: Flaw) -> error.Error {
       "The boat with right of way can't avoid a penalty in round 1. Move her further from the mark, slow her, or change her heading.",
       code: "no_escape",
     )
+    :no_escape_for_both => error.conflict(
+      "Whatever both boats do, one of them gets a penalty in round 1. Move them further from each other or from the mark, slow them, or change a heading.",
+      code: "no_escape",
+    )
   }
 }
 

@@ -64,7 +64,7 @@ pub proof fn the_first_flaw_is_found(setup: Setup) {
     } else if terms.deciding_rule(start.boats, holder) == 6 {
       flaw == :no_right_of_way
     } else {
-      (flaw is none or flaw == :no_escape or flaw == :no_escape_from_mark)
+      (flaw is none or flaw is some(:no_escape | :no_escape_from_mark | :no_escape_for_both))
         and start.rights.duty.rule.number == terms.deciding_rule(start.boats, holder)
         and every was: Color {
           start.rights.duty.boat == terms.give_way_boat(start.boats, holder, was)

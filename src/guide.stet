@@ -56,7 +56,7 @@ fn show(_: Anyone) -> Guide {
       "An ordinary race starts with a port and starboard crossing. To start somewhere else, send POST /races at most one of setup, drill and again, beside boat. Every race shows its line_y, and its start, which is the scene that it began with, or null for an ordinary race.",
       "A setup has red, blue and line_y. Each boat has x ({-max_x} to {max_x}), y (0 to {max_y}) and a heading other than n, nne or nnw. Her speed is from 0 to that heading's top speed, which is the default. Her tack is needed for heading s, and otherwise has to match the heading if it's given. has_rounded is false by default, and true counts as one rounding.",
       "line_y (0 to {max_line_y}, and 0 by default) moves the finishing line, for every rule that speaks of the race ending. The clock starts at 0, and nobody owes a penalty or has time to respond. Either boat, or both, may start in the zone. Rule {Rule.mark_room.number} then gives mark-room at second 0, as if they had just sailed into an empty zone: a boat that's alone in it is first, and if both are in it they arrived together. That mark-room counts in deciding who keeps clear, and is kept and lost as in any race. has_rounded is as given, wherever the boat is.",
-      "A setup is refused for the first of these that applies: too_close, if the boats are under {foul_distance} apart; on_mark, if either boat's middle is under {mark_clearance} from the mark; already_finished, if either has finished; no_right_of_way, if none of rules {Rule.tacking.number} to {Rule.clear_astern.number} decides who keeps clear; and no_escape, if every move of the boat keeping clear earns her a penalty in round 1 when the other sails straight. In the zone the boat with right of way can be trapped by the mark in the same way, and that is no_escape too.",
+      "A setup is refused for the first of these that applies: too_close, if the boats are under {foul_distance} apart; on_mark, if either boat's middle is under {mark_clearance} from the mark; already_finished, if either has finished; no_right_of_way, if none of rules {Rule.tacking.number} to {Rule.clear_astern.number} decides who keeps clear; and no_escape, if every move of the boat keeping clear earns her a penalty in round 1 when the other sails straight. In the zone the boat with right of way can be trapped by the mark in the same way, and that is no_escape too. Last, so is a setup in which no pair of moves gets both boats through round 1 without a penalty.",
       "A drill is the name of one of the ready-made setups in drills.",
       "again has a race's id as race, and a round whose report you can read, whether or not that race is over. The new race takes up where that round began, with you in either boat. The clock, the line, roundings, penalties owed, mark-room and times to respond all carry over, and none of a setup's refusals applies. Its first round has that round's number, it has no earlier reports, and it is still drawn after round {max_rounds}.",
       "Anyone may be the guest in that new race. They see the position, but not the first race's id, players or moves. Neither race affects the other, even when it is deleted.",

@@ -79,6 +79,7 @@ test "the served rulebook gives the figures that the umpire is proved to apply" 
       ("starting.2", "may start in the zone. Rule 3 then gives mark-room at second 0"),
       ("starting.3", "under 400 apart"),
       ("starting.3", "on_mark, if either boat's middle is under 150 from the mark"),
+      ("starting.3", "no pair of moves gets both boats through round 1"),
     ] {
       expect guide.text_at(path).contains(words)
     }

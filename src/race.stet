@@ -109,6 +109,20 @@ fn Replay.is_clear(self) -> Bool {
   not @has_foul and (@seconds_since_end > 0 or not are_too_close(@boats.red, @boats.blue))
 }
 
+// Whether some helms get both boats through this many seconds, or to the finish, with no penalty.
+fn Replay.has_way_through(self, seconds: Int) -> Bool {
+  claim terminates
+
+  if seconds <= 0 or @has_ended { return true }
+
+  // allow(deep-input): it's only given a round's seconds
+  Helm.all.any(red => Helm.all.any(blue => {
+    next = @next(Pair { red, blue })
+    hit_mark = mark_hits(@boats, next.boats)
+    not (next.has_foul or hit_mark.red or hit_mark.blue) and next.has_way_through(seconds - 1)
+  }))
+}
+
 // The race at the end of one second, with what the umpire called in that second.
 pub data Scene {
   second: Int,
@@ -158,6 +172,9 @@ fn Scene.as_replay(self) -> Replay {
     has_foul: false,
   }
 }
+
+// Whether some pair of moves gets both boats through the next round without a penalty.
+pub fn Scene.has_way_through(self) -> Bool { @as_replay().has_way_through(round_seconds) }
 
 // Returns `boat`'s replay a second later. It parts from the race at her first turn of the round.
 fn Scene.next_unturned(self, boat: Color, helms: Pair<Helm>) -> Replay? {

@@ -55,6 +55,7 @@ pub fn Setup.scene(self) -> Scene {
 }
 
 // `no_escape` traps the boat keeping clear, and `no_escape_from_mark` the one with right of way.
+// With `no_escape_for_both`, either can escape, but only at the other's cost.
 pub type Flaw =
   | too_close
   | on_mark
@@ -62,6 +63,7 @@ pub type Flaw =
   | no_right_of_way
   | no_escape
   | no_escape_from_mark
+  | no_escape_for_both
 
 // Returns the first reason why a race can't begin with this scene at second 0.
 pub fn flaw_in(start: Scene) -> Flaw? {
@@ -74,7 +76,8 @@ pub fn flaw_in(start: Scene) -> Flaw? {
   // The boat with right of way can escape by easing, unless she might drift onto the mark.
   stand_on = start.rights.duty.boat.other()
   is_trapped = is_in_zone(start.boats.of(stand_on)) and escape(start, stand_on) is none
-  if is_trapped { :no_escape_from_mark } else { none }
+  if is_trapped { return :no_escape_from_mark }
+  if start.has_way_through() { none } else { :no_escape_for_both }
 }
 
 // Whether nothing has happened yet in this scene, and it has no flaw.

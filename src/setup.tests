@@ -194,7 +194,9 @@ fn modeled_flaw(red: Placing, blue: Placing, line_y: LineY) -> Flaw? {
   expect flaw(blue, red, line_y) == found
   if found is some(:too_close | :on_mark | :already_finished | :no_right_of_way) { return found }
 
-  expect (found is none) == Color.all.all(boat => can_avoid_a_penalty(start, boat))
+  can_each_escape = Color.all.all(boat => can_avoid_a_penalty(start, boat))
+  expect (found is none) == (can_each_escape and can_both_get_through(start))
+  expect (found == :no_escape_for_both) == (can_each_escape and found is not none)
   found
 }
 
@@ -229,14 +231,15 @@ test "a set-up at the mark is refused just if a boat can't avoid a penalty" {
 }
 
 test "both boats can get through round 1 of any set-up that's accepted at the mark" {
-  var rng = random.new(9), accepted = 0
+  var rng = random.new(9), accepted = 0, refused = 0
   for _ in 0..5_000 {
     start = Setup { red: nearing_the_mark(edit rng), blue: placed_near(edit rng, 0, 5_000) }.scene()
-    if flaw_in(start) is not none { continue }
+    found = flaw_in(start)
+    if found is not none and found != :no_escape_for_both { continue }
 
-    expect can_both_get_through(start)
-    accepted += 1
+    expect can_both_get_through(start) == (found is none)
+    if found is none { accepted += 1 } else { refused += 1 }
   }
 
-  expect accepted > 1_000
+  expect accepted > 1_000 and refused > 0
 }
