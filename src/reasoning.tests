@@ -1,3 +1,4 @@
+import ./drills { Drill }
 import ./fixtures {
   boat_at, close_quarters, opening, random_encounters, random_rounds, sailed, under_way,
 }
@@ -202,6 +203,20 @@ test "why a boat has mark-room" {
   )
   expect for_duty(under_way(outside, boat_at(-800, mark.y - 1_500, :ne)))
     .ends_with("rule 3: Red has mark-room, since she reached the zone first.")
+}
+
+test "a boat that was first, and inside too, has mark-room for her overlap" {
+  because = "Blue has mark-room, since she had an inside overlap when she reached the zone."
+  drill = Drill.inside_overlap.setup().scene()
+  words = reason(drill, ".... ..l.", ".... ....")
+  expect words.starts_with("At second 8") and words.ends_with("Red broke rule 3.")
+  expect words.contains(because)
+
+  start = opening(boat_at(1_000, 4_700, :nw), boat_at(600, 4_400, :nw))
+  expect for_duty(start).ends_with(because) and start.rights.zone?.first == :blue
+
+  expect for_duty(opening(boat_at(0, 4_101, :ne), boat_at(0, 3_400, :ne)))
+    .ends_with("Red has mark-room, since she reached the zone first.")
 }
 
 test "each kind of penalty is explained with its rule and the offender's position" {
