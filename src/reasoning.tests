@@ -3,6 +3,7 @@ import ./fixtures {
   boat_at, close_quarters, opening, random_encounters, random_rounds, sailed, under_way,
 }
 import ./race { sail_round }
+import ./right_of_way { are_overlapped }
 
 // The reasoning for the only penalty that these scripts lead to.
 fn reason(start: Scene, red: Str, blue: Str) -> Text {
@@ -217,6 +218,29 @@ test "a boat that was first, and inside too, has mark-room for her overlap" {
 
   expect for_duty(opening(boat_at(0, 4_101, :ne), boat_at(0, 3_400, :ne)))
     .ends_with("Red has mark-room, since she reached the zone first.")
+}
+
+test "mark-room is credited to being first only if there was no inside overlap" {
+  var said = Map<(Bool, Bool), Int>()
+  for (start, moves) in random_rounds() {
+    if start.rights.zone is not none { continue }
+
+    seconds = sail_round(start, moves)
+    entry = seconds.first_where(scene => scene.rights.zone is not none) else continue
+    for scene in seconds[entry.second - start.second - 1..] {
+      zone = scene.rights.zone else break
+      if scene.rights.duty.rule is not :mark_room or zone.first is none { continue }
+
+      holder = scene.rights.duty.boat.other()
+      (her, other) = (entry.boats.of(holder), entry.boats.of(holder.other()))
+      was_inside = her.tack == other.tack and are_overlapped(entry.boats) and her.is_left_of(other)
+      expect for_duty(scene).contains("inside overlap") == was_inside
+      expect for_duty(scene).contains("zone first") == not was_inside
+      said.increment((zone.first == holder, was_inside))
+    }
+  }
+
+  expect said.size == 3 and said.all((_, count) => count > 50)
 }
 
 test "each kind of penalty is explained with its rule and the offender's position" {
