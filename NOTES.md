@@ -77,6 +77,8 @@ The sailing rules are in src/rulebook.stet, which `GET /rulebook` serves.
   clear.
 - A race whose set-up would be refused today goes on, and its round 1 can be sailed `again`.
 - The reasoning speaks of a boat that starts in the zone as having "reached" it.
+- Mark-room is credited to an inside overlap wherever there was one, even if that boat was `first` too.
+  Where she reached the zone before the umpire noted that, it's still credited to being first.
 - Boats don't bump. After a foul they sail on through each other, and there's no new foul until
   they've been 4 m apart.
 - The mark is judged once a second, so a fast boat can pass 0.9 m from it unpenalized.

@@ -32,6 +32,10 @@ pub fn for_duty(scene: Scene) -> Text {
 }
 
 fn why_mark_room(scene: Scene, holder: Color) -> Text {
+  if scene.rights.zone?.was_first_inside == true {
+    return "she had an inside overlap when she reached the zone"
+  }
+
   match scene.rights.zone?.first {
     none => "she was inside or ahead when they reached the zone together"
     some(first) if first == holder => "she reached the zone first"

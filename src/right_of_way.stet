@@ -9,8 +9,9 @@ import ./terms
 pub data Duty { boat: Color, rule: Rule }
 
 // What was settled when the mark's zone stopped being empty. `first` is none if the boats reached
-// it in the same second.
-pub data Zone { first: Color?, mark_room: Color? }
+// it in the same second. `was_first_inside` says that she was overlapped inside on the same tack
+// too.
+pub data Zone { first: Color?, mark_room: Color?, was_first_inside: Bool = false }
 
 pub fn are_overlapped(boats: Pair<Boat>) -> Bool {
   claim result == terms.overlap(boats.red, boats.blue)
@@ -31,7 +32,8 @@ fn zone_on_entry(boats: Pair<Boat>) -> Zone {
 
   // The mark is left to port, so the inside boat is the one on the left.
   if are_overlapped(boats) {
-    return Zone { first, mark_room: which_boat(boats, Boat.is_left_of) else first }
+    inside = which_boat(boats, Boat.is_left_of) else return Zone { first, mark_room: first }
+    return Zone { first, mark_room: inside, was_first_inside: first == inside }
   }
 
   Zone { first, mark_room: first else which_boat(boats, Boat.is_clear_astern_of)?.other() }

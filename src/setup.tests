@@ -68,18 +68,18 @@ test "a boat with right of way isn't left to choose between the mark and a foul"
 
 test "a start in the zone has the mark-room of sailing in, whichever color each boat is" {
   (one, other) = each((Color.red, Color.blue), (Color.blue, Color.red))
-  rows: List<(Placing, Placing, Color?, Color?, Color, Int)> = [
-    (placed(0, 4_101, :ne), placed(600, 3_600, :ne), one, one, other, 3),
-    (placed(700, 4_600, :nw), placed(500, 4_100, :nw), one, other, one, 3),
-    (placed(800, 4_750, :nw), placed(450, 4_400, :nw), none, other, one, 3),
-    (placed(800, 5_000, :w), placed(200, 5_300, :w), none, other, one, 3),
-    (placed(-500, 4_500, :ne), placed(700, 4_600, :nw), none, none, one, 2),
-    (placed(0, 4_101, :ne), placed(2_000, 1_000, :nw), one, one, one, 2),
+  rows: List<(Placing, Placing, Color?, Color?, Bool, Color, Int)> = [
+    (placed(0, 4_101, :ne), placed(600, 3_600, :ne), one, one, true, other, 3),
+    (placed(700, 4_600, :nw), placed(500, 4_100, :nw), one, other, false, one, 3),
+    (placed(800, 4_750, :nw), placed(450, 4_400, :nw), none, other, false, one, 3),
+    (placed(800, 5_000, :w), placed(200, 5_300, :w), none, other, false, one, 3),
+    (placed(-500, 4_500, :ne), placed(700, 4_600, :nw), none, none, false, one, 2),
+    (placed(0, 4_101, :ne), placed(2_000, 1_000, :nw), one, one, false, one, 2),
   ]
-  for (hers, others, first, mark_room, keeps_clear, rule) in rows {
+  for (hers, others, first, mark_room, was_first_inside, keeps_clear, rule) in rows {
     placings = Pair.by(color => if color == one { hers } else { others })
     start = Setup { red: placings.red, blue: placings.blue }.scene()
-    expect start.rights.zone == Zone { first, mark_room }
+    expect start.rights.zone == Zone { first, mark_room, was_first_inside }
     expect start.rights.duty.boat == keeps_clear and start.rights.duty.rule.number == rule
     expect start.second == 0 and start.time_to_respond_until() is none and flaw_in(start) is none
   }

@@ -6,8 +6,8 @@ part of race
 fn swapped<T: Copy>(pair: Pair<T>) -> Pair<T> { Pair { red: pair.blue, blue: pair.red } }
 
 fn swapped_zone(zone: Zone?) -> Zone? {
-  Zone { first, mark_room } = try zone
-  Zone { first: first?.other(), mark_room: mark_room?.other() }
+  was = try zone
+  Zone { ..was, first: was.first?.other(), mark_room: was.mark_room?.other() }
 }
 
 fn swapped_duty(duty: Duty) -> Duty { Duty { ..duty, boat: duty.boat.other() } }
