@@ -90,6 +90,21 @@ pub proof fn no_escape_is_overlooked(start: Scene, move: Move) {
   prove 0 <= number < move_count and numbered_move(number) == move
 }
 
+// A set-up is refused for trapping one boat or the other only if every pair of moves earns a
+// penalty, and is accepted only if the search finds a way, which `sails_the_way_that_is_found`
+// holds to the game.
+pub proof fn someone_must_be_penalized_just_if_it_is_refused(setup: Setup, moves: Pair<Move>) {
+  claim if flaw_in(setup.scene()) == :no_escape_for_both {
+    sail_round(setup.scene(), moves).any(scene => not scene.penalties().is_empty())
+  }
+
+  claim if flaw_in(setup.scene()) is none { setup.scene().has_way_through() }
+
+  if flaw_in(setup.scene()) == :no_escape_for_both and sail_round(setup.scene(), moves) returns _ {
+    no_way_through_is_overlooked(setup.scene(), moves)
+  }
+}
+
 // In a set-up that's accepted, each boat has a move that earns her no penalty in round 1 if the
 // other sails straight. For a boat with right of way outside the zone, that's to ease.
 pub fn traps_neither_boat(setup: Setup, boat: Color) -> Bool {

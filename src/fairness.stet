@@ -23,7 +23,7 @@ spec fn Scene.bears_out(self, penalty: Penalty) -> Bool {
       and (her.is_tacking or her.tack == other.tack)
     :time_to_respond => (had_right_of_way and @is_in_her_time())
       or (@is_protected(penalty.boat.other())
-        and every since in @protection.lost_at.of(penalty.boat.other()) {
+        and every since in @running_times(penalty.boat.other()) {
           @second <= terms.time_end(since)
         })
     :changing_course =>
@@ -38,13 +38,14 @@ pub proof fn every_penalty_cites_a_rule_and_positions(
   later: [Pair<Helm>],
 ) {
   claim every penalty in before.next(helms, later).penalties() {
-    scene = before.next(helms, later)
+    scene = before.next(helms, later).as_judged(before)
     penalty.second == scene.second and penalty.boats == scene.boats and scene.bears_out(penalty)
   }
 
   // The scene bears out the duty to keep clear, and so the foul that follows from it.
-  next = before.next(helms, later)
+  next = before.next(helms, later).as_judged(before)
   foul = next.foul else return
+  each_foul_is_ruled_on(before, helms, later)
   prove next.bears_out(next.penalty(next.rights.duty.boat, next.rights.duty.rule))
   prove next.bears_out(next.penalty(foul.boat, foul.rule))
 }
@@ -92,7 +93,7 @@ fn Scene.blames_without_cause(self, boat: Color, later: [Pair<Helm>]) -> Bool {
 // Suppose that `boat` loses right of way in the first of these seconds, in which she doesn't turn.
 // No foul is hers in the rest of that round, whatever she does, or in the first two seconds of the
 // next, if she holds her heading in them. That's unless the other boat is protected, or her own
-// turns alone cause the foul.
+// turns alone cause the foul or are found to be a late turn.
 pub fn leaves_time_to_respond(
   start: Scene,
   boat: Color,
@@ -103,8 +104,12 @@ pub fn leaves_time_to_respond(
 
   var scene = start.next(first, later)
   has_lost = start.rights.duty.boat != boat and scene.rights.duty.boat == boat
-  if not has_lost or first.of(boat).points != 0 { return true }
-  if scene.blames_without_cause(boat, later) and not scene.protection.covers(boat.other()) {
+  if not start.has_sound_dates() or not has_lost or first.of(boat).points != 0 { return true }
+
+  proof each_second_follows(start, first, later)
+  proof only_a_culprit_goes_unexcused(start, first, later, boat)
+  if scene.blames_without_cause(boat, later)
+      and not scene.as_judged(start).times().covers(boat.other()) {
     return false
   }
 
@@ -113,16 +118,20 @@ pub fn leaves_time_to_respond(
     invariant scene.rights.duty.boat == boat
       and scene.rights.was_gained
       and scene.rights.since == lost_at
+    invariant scene.has_late_turn_by(boat) or scene.has_time_until(round_ends + 2)
     invariant lost_at <= scene.second <= round_ends + 2
     invariant scene.second <= round_ends or scene.unturned.of(boat) is none
 
-    if scene.second == round_ends + 2 { break }
+    if scene.second == round_ends + 2 or scene.has_late_turn_by(boat) { break }
     if scene.second >= round_ends and helms.of(boat).points != 0 { break }
 
-    scene = scene.next(helms, later[at + 1..])
+    before = scene
+    scene = before.next(helms, later[at + 1..])
+    proof each_second_follows(before, helms, later[at + 1..])
+    proof only_a_culprit_goes_unexcused(before, helms, later[at + 1..], boat)
     if scene.rights.duty.boat != boat { break }  // She has right of way again.
     if scene.blames_without_cause(boat, later[at + 1..])
-        and not scene.protection.covers(boat.other()) {
+        and not scene.as_judged(before).times().covers(boat.other()) {
       return false
     }
   }
@@ -133,8 +142,8 @@ pub fn leaves_time_to_respond(
 // Whether a round begins after this second, with `boat` having right of way and owing no time.
 fn Scene.begins_round_in_the_clear(self, boat: Color) -> Bool {
   owes_time =
-    @rights.is_time_to_respond(@second + 1) or not @protection.lost_at.of(boat.other()).is_empty()
-  @second % 4 == 0 and @rights.duty.boat != boat and not owes_time
+    @rights.is_time_to_respond(@second + 1) or not @times().lost_at.of(boat.other()).is_empty()
+  @has_sound_dates() and @second % 4 == 0 and @rights.duty.boat != boat and not owes_time
 }
 
 // Suppose that `boat` begins a round with right of way, and owes no time to respond. No foul is
@@ -146,14 +155,15 @@ pub fn spares_a_steady_boat(start: Scene, boat: Color, later: [Pair<Helm>]) -> B
 
   var scene = start
   for at, helms in later {
-    invariant scene.rights.duty.boat != boat
-      and not (scene.rights.response_ends() is some(last) and scene.second < last)
-    invariant scene.protection.lost_at.of(boat.other()).is_empty()
-    invariant scene.second % 4 == 0 or scene.unturned.of(boat) is none
+    invariant scene.has_sound_dates()
+      and scene.is_in_the_clear(boat)
+      and scene.has_yet_to_turn(boat)
 
     if helms.of(boat).points != 0 { break }
 
+    spec before = scene
     scene = scene.next(helms, later[at + 1..])
+    proof a_steady_boat_stays_spared(before, helms, later[at + 1..], boat, scene.second)
     if scene.rights.duty.boat == boat { break }
     if scene.foul?.boat == boat { return false }
   }
@@ -169,31 +179,15 @@ pub fn spares_a_steady_boat_all_round(start: Scene, boat: Color, later: [Pair<He
   if not start.begins_round_in_the_clear(boat) { return true }
 
   var scene = start
-  spec var lost_at: Int? = none
   for at, helms in later {
     invariant start.second <= scene.second <= start.second + 4
-    invariant scene.second == start.second or scene.unturned.of(boat) is none
-
-    // Either she has had right of way all along, or she lost it before the other could.
-    invariant if lost_at is some(first) {
-      start.second < first <= scene.second
-        and scene.protection.lost_at.of(boat).has(first)
-        and every since in scene.protection.lost_at.of(boat.other()) { since > first }
-    } else {
-      scene.rights.duty.boat != boat
-        and not (scene.rights.response_ends() is some(last) and scene.second < last)
-        and scene.protection.lost_at.of(boat.other()).is_empty()
-    }
+    invariant scene.spares_until(boat, start.second + 4)
 
     if scene.second == start.second + 4 or helms.of(boat).points != 0 { break }
 
+    spec before = scene
     scene = scene.next(helms, later[at + 1..])
-    spec lost_at = if lost_at is none and scene.rights.duty.boat == boat {
-      some(scene.second)
-    } else {
-      lost_at
-    }
-
+    proof a_steady_boat_stays_spared(before, helms, later[at + 1..], boat, start.second + 4)
     if scene.foul?.boat == boat { return false }
   }
 
@@ -206,20 +200,58 @@ pub fn spares_a_steady_boat_all_round(start: Scene, boat: Color, later: [Pair<He
 pub fn spares_a_boat_that_is_turned_into(start: Scene, boat: Color, moves: Pair<Move>) -> Bool {
   claim result
 
-  if not start.begins_round() or start.rights.since > start.second { return true }
+  if not start.begins_round() { return true }
   if moves.of(boat).any(helm => helm is not :straight | :ease) { return true }
 
   steady = sail_round(start, steadied(moves, boat.other()))
   if steady.any(scene => scene.boats.red.at.is_within(400, scene.boats.blue.at)) { return true }
 
-  sail_round(start, moves)
-    .all(scene => scene.foul?.boat != boat or scene.rights.zone?.mark_room == boat.other())
+  for at, scene in sail_round(start, moves) {
+    proof a_turn_into_a_steady_boat_is_blamed(start, boat, moves, at)
+    if scene.foul?.boat == boat and scene.rights.zone?.mark_room != boat.other() { return false }
+  }
+
+  true
+}
+
+// Sail any race from its opening, and suppose that the umpire finds a late turn by the other boat,
+// who has no mark-room. If `boat` holds her heading, no foul in the next two seconds is hers,
+// whatever the other does.
+pub fn spares_a_boat_after_a_late_turn(start: Scene, race: [Pair<Helm>], boat: Color) -> Bool {
+  claim result
+
+  if not start.is_opening() { return true }
+
+  var scene = start, spared_until = 0
+  for at, helms in race {
+    invariant scene.has_orderly_times()
+    invariant spared_until <= scene.second
+      or (spared_until % 4 == 2
+        and spared_until <= scene.second + 2
+        and scene.spares_until(boat, spared_until))
+
+    if helms.of(boat) is not :straight | :ease { spared_until = 0 }
+    spec before = scene
+    scene = scene.next(helms, race[at + 1..])
+    proof times_stay_orderly(before, helms, race[at + 1..])
+    if scene.second <= spared_until {
+      proof a_steady_boat_stays_spared(before, helms, race[at + 1..], boat, spared_until)
+      if scene.foul?.boat == boat { return false }
+    }
+
+    if scene.late_culprit() == boat.other() and scene.rights.zone?.mark_room != boat.other() {
+      proof a_late_turn_goes_by_the_book(before, helms, race[at + 1..])
+      spared_until = scene.second + 2
+    }
+  }
+
+  true
 }
 
 // Sail any race from its opening, and suppose that `boat` loses right of way at second `lost_at`.
-// Until her time ends or she turns, no foul is hers, however often right of way changes hands. The
-// exceptions are a foul that her own earlier turns alone cause, and while the other boat, who
-// hasn't turned either, has an earlier time running.
+// Until her time ends, or she turns or is found to have made a late turn, no foul is hers, however
+// often right of way changes hands. The exceptions are a foul that her own earlier turns alone
+// cause, and while the other boat, who hasn't turned either, has an earlier time running.
 pub fn spares_a_protected_boat(
   start: Scene,
   race: [Pair<Helm>],
@@ -232,40 +264,53 @@ pub fn spares_a_protected_boat(
 
   var scene = start, earlier_time_ends = 0
   for at, helms in race {
-    invariant scene.rights.since <= scene.second
-    invariant scene.second < lost_at or scene.protection.lost_at.of(boat).has(lost_at)
-    invariant every since in scene.protection.lost_at.of(boat.other()) {
+    invariant scene.has_orderly_times()
+    invariant scene.second < lost_at or scene.running_times(boat).has(lost_at)
+    invariant every since in scene.running_times(boat.other()) {
       since > lost_at or since.ceil_div(4) * 4 + 2 <= earlier_time_ends
     }
 
-    invariant earlier_time_ends <= scene.second.ceil_div(4) * 4 + 2 and scene.second >= 0
+    invariant earlier_time_ends <= scene.second.ceil_div(4) * 4 + 2
 
-    was_keeping_clear = scene.rights.duty.boat
-    scene = scene.next(helms, race[at + 1..])
-    has_lost = Pair.by(color => scene.rights.duty.boat == color and was_keeping_clear != color)
+    before = scene
+    scene = before.next(helms, race[at + 1..])
+    proof times_stay_orderly(before, helms, race[at + 1..])
+    proof each_second_follows(before, helms, race[at + 1..])
+    proof times_run_by_the_book(before, scene, helms, boat)
+    proof times_run_by_the_book(before, scene, helms, boat.other())
+    has_lost =
+      Pair.by(color => scene.rights.duty.boat == color and before.rights.duty.boat != color)
 
     if scene.second < lost_at and has_lost.of(boat.other()) {
       earlier_time_ends = scene.second.ceil_div(4) * 4 + 2
     }
 
     if helms.of(boat.other()).points != 0 { earlier_time_ends = 0 }
-    if scene.second < lost_at { continue }
+    if scene.second < lost_at {
+      if scene.gives_time_to(boat.other()) { earlier_time_ends = scene.second + 2 }
+      continue
+    }
 
     if scene.second == lost_at and not has_lost.of(boat) { break }
     if scene.second > lost_at.ceil_div(4) * 4 + 2 or helms.of(boat).points != 0 { break }
-    if scene.second <= earlier_time_ends { continue }
 
-    // Her time is running, and any that the other boat has began later, so she's protected.
-    prove scene.protection.lost_at.of(boat).has(lost_at)
-    prove every since in scene.protection.lost_at.of(boat.other()) { since > lost_at }
-    if scene.blames_without_cause(boat, race[at + 1..]) { return false }
+    if scene.second > earlier_time_ends {
+      // Her time is running, and any that the other boat has began later, so she's protected.
+      prove scene.as_judged(before).running_times(boat).has(lost_at)
+      prove every since in scene.as_judged(before).running_times(boat.other()) { since > lost_at }
+      proof only_a_culprit_goes_unexcused(before, helms, race[at + 1..], boat)
+      if scene.blames_without_cause(boat, race[at + 1..]) { return false }
+    }
+
+    if scene.has_late_turn_by(boat) { break }
   }
 
   true
 }
 
 // Sail any race from its opening. `boat` has a running time, and so can be protected, only if she
-// has lost right of way recently enough, and hasn't turned in that second or since.
+// has lost right of way recently enough, and hasn't turned in that second or since, or has been
+// given time by a late turn in the last two seconds, and hasn't turned since.
 pub fn protects_only_a_steady_boat(start: Scene, race: [Pair<Helm>], boat: Color) -> Bool {
   claim result
 
@@ -273,20 +318,23 @@ pub fn protects_only_a_steady_boat(start: Scene, race: [Pair<Helm>], boat: Color
 
   var scene = start, time_ends = 0
   for at, helms in race {
-    invariant 0 <= scene.rights.since <= scene.second
-    invariant every since in scene.protection.lost_at.of(boat) {
-      since <= scene.second and since.ceil_div(4) * 4 + 2 <= time_ends
-    }
+    invariant scene.has_orderly_times()
+    invariant every since in scene.running_times(boat) { since.ceil_div(4) * 4 + 2 <= time_ends }
 
     was_keeping_clear = scene.rights.duty.boat
+    spec before = scene
     scene = scene.next(helms, race[at + 1..])
+    proof times_stay_orderly(before, helms, race[at + 1..])
+    proof each_second_follows(before, helms, race[at + 1..])
+    proof times_run_by_the_book(before, scene, helms, boat)
     if scene.rights.duty.boat == boat and was_keeping_clear != boat {
       time_ends = scene.second.ceil_div(4) * 4 + 2
     }
 
     if helms.of(boat).points != 0 { time_ends = 0 }
+    if scene.gives_time_to(boat) { time_ends = scene.second + 2 }
 
-    has_time = scene.protection.covers(boat) or not scene.protection.lost_at.of(boat).is_empty()
+    has_time = scene.times().covers(boat) or not scene.times().lost_at.of(boat).is_empty()
     if has_time and scene.second > time_ends { return false }
   }
 
@@ -303,37 +351,28 @@ pub fn honors_the_time_shown(start: Scene, race: [Pair<Helm>], later: [Pair<Helm
 
   var scene = start
   for at, helms in race {
-    invariant 0 <= scene.rights.since <= scene.second
-    invariant every color: Color {
-      every since in scene.protection.lost_at.of(color) {
-        since <= scene.second <= terms.time_end(since)
-      }
-    }
+    invariant scene.has_orderly_times()
 
+    proof times_stay_orderly(scene, helms, race[at + 1..])
     scene = scene.next(helms, race[at + 1..])
   }
 
   if scene.second % 4 != 0 { return true }
   shown = scene.time_to_respond_until() else return true
-  (boat, round_ends) = (scene.rights.duty.boat, scene.second)
-  spec earliest = scene.protection.since(boat)
+  boat = scene.rights.duty.boat
+  proof the_time_shown_is_backed(scene, boat, shown)
   for at, helms in later {
-    invariant round_ends <= scene.second <= shown and shown == round_ends + 2
-    invariant scene.rights.duty.boat == boat and scene.rights.was_gained
-    invariant round_ends - 4 < scene.rights.since <= round_ends
-    invariant scene.second == round_ends or scene.unturned.of(boat) is none
-    invariant every color: Color {
-      every since in scene.protection.lost_at.of(color) { round_ends - 4 < since <= round_ends }
-    }
-
-    // Any time that the other boat has began no earlier than one of hers, and they end together.
-    invariant every since in scene.protection.lost_at.of(boat.other()) {
-      earliest is some(hers) and hers <= since and scene.protection.lost_at.of(boat).has(hers)
-    }
+    invariant scene.has_orderly_times()
+      and scene.second <= shown
+      and scene.backs_time_until(boat, shown)
+    invariant scene.second % 4 == 0 or scene.unturned.of(boat) is none
 
     if scene.second == shown or helms.of(boat) is not :straight | :ease { break }
 
+    spec before = scene
     scene = scene.next(helms, later[at + 1..])
+    proof times_stay_orderly(before, helms, later[at + 1..])
+    proof a_time_stays_backed(before, helms, later[at + 1..], boat, shown)
     if scene.rights.duty.boat != boat { break }
     if scene.foul?.boat == boat { return false }
   }
@@ -341,76 +380,10 @@ pub fn honors_the_time_shown(start: Scene, race: [Pair<Helm>], later: [Pair<Helm
   true
 }
 
-// Whether `boat` is owed time through second `last`, and the other won't be protected before then.
-spec fn Scene.backs_time_until(self, boat: Color, last: Int) -> Bool {
-  @rights.duty.boat == boat
-    and @rights.was_gained
-    and last <= terms.time_end(@rights.since)
-    and every other in @protection.lost_at.of(boat.other()) {
-      any hers in @protection.lost_at.of(boat) {
-        hers < other and terms.time_end(hers) >= min(terms.time_end(other), last)
-      }
-    }
-}
-
-// Each running time began by the last change of right of way, and no two began together.
-spec fn Scene.has_orderly_times(self) -> Bool {
-  0 <= @rights.since <= @second and every color: Color {
-    every since in @protection.lost_at.of(color) {
-      since <= @rights.since
-        and @second <= terms.time_end(since)
-        and not @protection.lost_at.of(color.other()).has(since)
-    }
-  }
-}
-
-proof fn times_stay_orderly(scene: Scene, helms: Pair<Helm>, later: [Pair<Helm>]) {
-  require scene.has_orderly_times()
-  claim scene.next(helms, later).has_orderly_times()
-}
-
-proof fn the_time_shown_is_backed(scene: Scene, boat: Color, shown: Int) {
-  require scene.has_orderly_times(), scene.rights.duty.boat == boat
-  require scene.time_to_respond_until() returns _, scene.time_to_respond_until() == shown
-  claim scene.backs_time_until(boat, shown) and shown >= scene.second
-
-  (hers, others) = (scene.protection.lost_at.of(boat), scene.protection.lost_at.of(boat.other()))
-  if others.is_empty() { return }
-
-  // The other has a time and isn't protected, so she is, and is shown the end of that.
-  prove terms.is_protected_at(shown, hers, others)
-}
-
-proof fn a_time_stays_backed(
-  scene: Scene,
-  helms: Pair<Helm>,
-  later: [Pair<Helm>],
-  boat: Color,
-  last: Int,
-) {
-  require scene.backs_time_until(boat, last), 0 <= scene.second < last
-  require scene.rights.since <= scene.second, not terms.is_turn(helms.of(boat))
-  claim {
-    next = scene.next(helms, later)
-    next.rights.duty.boat != boat or next.backs_time_until(boat, last)
-  }
-
-  next = scene.next(helms, later)
-  if next.rights.duty.boat != boat { return }
-  prove next.second == scene.second + 1
-  prove next.rights.since == scene.rights.since and next.rights.was_gained
-  prove every since in next.protection.lost_at.of(boat.other()) {
-    scene.protection.lost_at.of(boat.other()).has(since) and next.second <= terms.time_end(since)
-  }
-
-  prove every since in scene.protection.lost_at.of(boat) {
-    next.protection.lost_at.of(boat).has(since) or next.second > terms.time_end(since)
-  }
-}
-
 // Sail any race from its opening, and suppose that any second shows `boat` a
 // `time_to_respond_until`. If she doesn't turn from the start of that round, no foul is hers from
-// that second through the one shown, for as long as she has to keep clear.
+// that second through the one shown, for as long as she has to keep clear. A time that a late turn
+// gives her comes after that second's ruling.
 pub fn honors_the_time_in_any_report(start: Scene, race: [Pair<Helm>], boat: Color) -> Bool {
   claim result
 
@@ -426,24 +399,32 @@ pub fn honors_the_time_in_any_report(start: Scene, race: [Pair<Helm>], boat: Col
 
     if scene.second % 4 == 0 { has_turned = false }
     has_turned = has_turned or helms.of(boat) is not :straight | :ease
-    spec before = scene
-    scene = scene.next(helms, race[at + 1..])
+    before = scene
+    scene = before.next(helms, race[at + 1..])
     proof times_stay_orderly(before, helms, race[at + 1..])
+    proof each_second_follows(before, helms, race[at + 1..])
     if has_turned or scene.rights.duty.boat != boat {
       promised = 0
       continue
     }
 
-    prove if promised >= scene.second { scene.backs_time_until(boat, promised) } by {
-      a_time_stays_backed(before, helms, race[at + 1..], boat, promised)
+    if scene.second <= promised {
+      proof a_time_stays_backed(before, helms, race[at + 1..], boat, promised)
+      if scene.foul?.boat == boat { return false }
+    }
+
+    judged = scene.as_judged(before)
+    if judged.time_to_respond_until() is some(shown) {
+      proof the_time_shown_is_backed(judged, boat, shown)
+      proof only_a_culprit_goes_unexcused(before, helms, race[at + 1..], boat)
+      prove judged.excuses(boat)
+      if scene.foul?.boat == boat { return false }
     }
 
     if scene.time_to_respond_until() is some(shown) {
       proof the_time_shown_is_backed(scene, boat, shown)
       promised = max(promised, shown)
     }
-
-    if scene.second <= promised and scene.foul?.boat == boat { return false }
   }
 
   true
@@ -494,22 +475,27 @@ pub fn blames_a_turn_only_for_a_foul_that_it_caused(
 ) -> Bool {
   claim result
 
-  if start.second % 4 != 0 or start.second < 0 { return true }
+  if start.second % 4 != 0 or start.second < 0 or not start.has_sound_dates() { return true }
 
   var scene = start, steady = start, has_turned = false, would_have_fouled = false
   for at, helms in round {
     invariant start.second <= scene.second <= start.second + 4
     invariant scene.second > start.second or not has_turned
+    invariant scene.second == start.second + 4 or scene.rights.late_turn == start.rights.late_turn
     invariant if has_turned {
       scene.unturned.of(boat) is some(replay)
         and replay.has_foul == would_have_fouled
-        and (would_have_fouled or (replay.shows(steady) and replay.seconds_since_end >= 0))
+        and (would_have_fouled
+          or (replay.shows(steady)
+            and replay.seconds_since_end >= 0
+            and (replay.has_ended or replay.seconds_since_end == 0)))
     } else {
       scene == steady
         and not would_have_fouled
         and (scene.second == start.second or scene.unturned.of(boat) is none)
     }
 
+    invariant not has_turned or would_have_fouled or steady.foul is none
     invariant not has_turned
       or scene.rights.since > start.second
       or scene.protection.lost_at.of(boat).is_empty()
@@ -517,7 +503,10 @@ pub fn blames_a_turn_only_for_a_foul_that_it_caused(
     if scene.second == start.second + 4 { break }
 
     is_turn = helms.of(boat) is not :straight | :ease
-    scene = scene.next(helms, round[at + 1..])
+    before = scene
+    scene = before.next(helms, round[at + 1..])
+    proof each_second_follows(before, helms, round[at + 1..])
+    proof each_foul_is_ruled_on(before, helms, round[at + 1..])
     held = Pair.by(it => if it == boat and is_turn { :straight } else { helms.of(it) })
     was_over = has_turned and steady.finish() is some(:won(_) | :dead_heat)
     if not was_over { steady = steady.next(held, round[at + 1..]) }
@@ -526,17 +515,23 @@ pub fn blames_a_turn_only_for_a_foul_that_it_caused(
 
     are_apart = not steady.boats.red.at.is_within(400, steady.boats.blue.at)
     would_be_clear = not would_have_fouled and (was_over or are_apart)
+    prove scene.would_be_clear(boat) == (has_turned and would_be_clear)
     if clear_without_turn(scene.unturned).of(boat) != (has_turned and would_be_clear) {
       return false
     }
 
+    prove not scene.as_judged(before).blames_turn_by(boat) or scene.would_be_clear(boat)
     is_shown_truly = scene.unturned.of(boat)?.boats == steady.boats
-    if scene.blames_turn_by(boat) and not (would_be_clear and is_shown_truly) { return false }
+    if scene.as_judged(before).blames_turn_by(boat) and not (would_be_clear and is_shown_truly) {
+      return false
+    }
 
     had_to_hold_course = scene.rights.duty.boat != boat
       and 0 <= scene.rights.since <= start.second
       and scene.rights.zone?.mark_room != boat
     is_let_off = scene.foul?.boat == boat.other() and scene.foul?.anyway_at is none
+    prove not (had_to_hold_course and has_turned and scene.as_judged(before).is_protected(boat))
+    prove not (had_to_hold_course and has_turned and would_be_clear and is_let_off)
     if had_to_hold_course and would_be_clear and is_let_off { return false }
   }
 

@@ -20,7 +20,9 @@ fn steadied(moves: Pair<Move>, boat: Color) -> Pair<Move> {
   if boat is :red { Pair { ..moves, red: move } } else { Pair { ..moves, blue: move } }
 }
 
-fn Scene.begins_round(self) -> Bool { @second % 4 == 0 and 0 <= @second < 160 }
+fn Scene.begins_round(self) -> Bool {
+  @second % 4 == 0 and 0 <= @second < 160 and @has_sound_dates()
+}
 
 // The index of this move's first turn, or 4 if it has none.
 spec fn first_turn(move: Move) -> Int { move.find_where(helm => terms.is_turn(helm)) else 4 }
@@ -73,7 +75,8 @@ proof fn a_replay_keeps_pace(replay: Replay, scene: Scene, moves: Pair<Move>, at
   }
 }
 
-// Later helms don't matter while the right-of-way boat hasn't turned.
+// Later helms don't matter without a foul, or while the boat that has had right of way all round
+// hasn't turned, since the other has no time that her own turn could cost her.
 proof fn a_steady_second_ignores_later_helms(
   scene: Scene,
   boat: Color,
@@ -81,21 +84,54 @@ proof fn a_steady_second_ignores_later_helms(
   one: [Pair<Helm>],
   other: [Pair<Helm>],
 ) {
+  require scene.has_sound_dates()
   claim {
     next = scene.next(helms, one)
-    next.rights.duty.boat == boat
-      or next.unturned.of(boat) is not none
-      or next == scene.next(helms, other)
+    is_steady = next.rights.duty.boat != boat
+      and terms.round_end(next.rights.since) < next.second
+      and next.unturned.of(boat) is none
+      and (next.unturned.of(boat.other()) is none
+        or next.protection.lost_at.of(boat.other()).is_empty())
+    if is_steady or scene.next(helms, other).foul is none { next == scene.next(helms, other) }
   }
 }
 
-// While a boat keeps right of way, the two rounds are alike until she turns. Her replay then
-// follows the steady one.
+// What a round's seconds owe to whether `boat` has turned in it.
+proof fn a_round_tracks_her_turns(start: Scene, boat: Color, moves: Pair<Move>, at: Int) {
+  require start.begins_round()
+  require sail_round(start, moves) returns _, 0 <= at < sail_round(start, moves).size
+  claim {
+    scene = sail_round(start, moves)[at]
+    has_changed_hands = scene.rights.since > start.second
+    scene.has_sound_dates()
+      and (at == 3 or scene.rights.late_turn == start.rights.late_turn)
+      and if at < first_turn(moves.of(boat)) {
+        scene.unturned.of(boat) is none
+          and (scene.rights.duty.boat != boat or not has_changed_hands or scene.rights.was_gained)
+      } else {
+        has_changed_hands or scene.protection.lost_at.of(boat).is_empty()
+      }
+  }
+
+  seconds = sail_round(start, moves)
+  before = if at == 0 { start } else { seconds[at - 1] }
+  if at > 0 { a_round_tracks_her_turns(start, boat, moves, at - 1) }
+  a_round_counts_seconds(start, moves, at)
+  prove seconds[at] == before.next_in(moves, at)
+}
+
+spec fn is_clean(seconds: [Scene]) -> Bool {
+  every scene in seconds { scene.foul is none }
+}
+
+// While a boat keeps right of way, or if the steady round has no foul, the two rounds are alike
+// until she turns. Her replay then follows the steady one.
 proof fn a_replay_follows_the_steady_round(start: Scene, boat: Color, moves: Pair<Move>, at: Int) {
   require start.begins_round()
   require sail_round(start, moves) returns _, sail_round(start, steadied(moves, boat)) returns _
   require 0 <= at < sail_round(start, moves).size
   require sail_round(start, moves)[at].has_kept_right_of_way(boat, start)
+    or is_clean(sail_round(start, steadied(moves, boat)))
   claim {
     (scene, steady) = (sail_round(start, moves)[at], sail_round(start, steadied(moves, boat)))
     turn = first_turn(moves.of(boat))
@@ -103,9 +139,13 @@ proof fn a_replay_follows_the_steady_round(start: Scene, boat: Color, moves: Pai
       scene.unturned.of(boat) is none and at < steady.size and scene == steady[at]
     } else {
       scene.unturned.of(boat) is some(replay)
-        and (replay.has_foul
-          or (first_foul(steady, turn) == first_foul(steady, at + 1)
-            and if at < steady.size { replay.shows(steady[at]) } else { replay.has_ended }))
+        and if replay.has_foul {
+          not is_clean(steady)
+        } else {
+          first_foul(steady, turn) == first_foul(steady, at + 1)
+            and replay.seconds_since_end == max(at + 1 - steady.size, 0)
+            and if at < steady.size { replay.shows(steady[at]) } else { replay.has_ended }
+        }
     }
   }
 
@@ -117,8 +157,9 @@ proof fn a_replay_follows_the_steady_round(start: Scene, boat: Color, moves: Pai
   a_round_counts_seconds(start, moves, at)
   prove steered[at] == before.next_in(moves, at)
   prove before.second == start.second + at
-  prove before.has_kept_right_of_way(boat, start)
+  prove is_clean(steady) or before.has_kept_right_of_way(boat, start)
   if at > 0 {
+    a_round_tracks_her_turns(start, boat, moves, at - 1)
     a_replay_follows_the_steady_round(start, boat, moves, at - 1)
   }
 
@@ -127,6 +168,8 @@ proof fn a_replay_follows_the_steady_round(start: Scene, boat: Color, moves: Pai
     prove helms_at(held, at) == helms_at(moves, at)
     prove steered[at].unturned.of(boat) is none
     prove at < steady.size
+    a_round_tracks_her_turns(start, boat.other(), moves, at)
+    prove steady[at] == before.next_in(held, at)
     a_steady_second_ignores_later_helms(
       before,
       boat,
@@ -138,14 +181,7 @@ proof fn a_replay_follows_the_steady_round(start: Scene, boat: Color, moves: Pai
     return
   }
 
-  fresh = Replay {
-    boats: before.boats,
-    penalty_seconds: before.penalty_seconds,
-    roundings: before.roundings,
-    line_y: before.line_y,
-    has_foul: false,
-  }
-
+  fresh = before.as_replay()
   replay = if at == turn { fresh } else { before.unturned.of(boat) else fresh }
   prove steered[at].unturned.of(boat) == replay.next(helms_at(held, at))
   if replay.has_foul { return }
@@ -182,9 +218,9 @@ proof fn a_replay_sails_on(start: Scene, boat: Color, moves: Pair<Move>, replay:
   if not next.has_foul { a_replay_sails_on(start, boat, moves, next, at + 1) }
 }
 
-// Suppose that `boat` has had right of way all round and has turned, and that her replay has had no
-// foul yet. The later one that the umpire finds is the first that the steady round has from her
-// first turn on, and is none just if that has none.
+// Suppose that `boat` has turned, and has had right of way all round or would have had no foul, and
+// that her replay has had none yet. The later one that the umpire finds is the first that the
+// steady round has from her first turn on, and is none just if that has none.
 pub proof fn a_replay_foresees_the_first_foul(
   start: Scene,
   boat: Color,
@@ -195,6 +231,7 @@ pub proof fn a_replay_foresees_the_first_foul(
   require sail_round(start, moves) returns _, sail_round(start, steadied(moves, boat)) returns _
   require 0 <= at < sail_round(start, moves).size
   require sail_round(start, moves)[at].has_kept_right_of_way(boat, start)
+    or is_clean(sail_round(start, steadied(moves, boat)))
   claim {
     scene = sail_round(start, moves)[at]
     if scene.unturned.of(boat) is some(replay) and not replay.has_foul {
@@ -225,4 +262,40 @@ proof fn rule_8_needs_a_clear_round(start: Scene, boat: Color, moves: Pair<Move>
   prove steered[at] == before.next_in(moves, at)
   prove steered[at].has_kept_right_of_way(boat, start)
   a_replay_foresees_the_first_foul(start, boat, moves, at)
+}
+
+proof fn a_turn_into_a_steady_boat_is_blamed(
+  start: Scene,
+  boat: Color,
+  moves: Pair<Move>,
+  at: Int,
+) {
+  require start.begins_round(), first_turn(moves.of(boat)) == 4
+  require sail_round(start, moves) returns _,
+    sail_round(start, steadied(moves, boat.other())) returns _
+  require every scene in sail_round(start, steadied(moves, boat.other())) { not scene.is_close() }
+  require 0 <= at < sail_round(start, moves).size
+  claim {
+    scene = sail_round(start, moves)[at]
+    scene.foul?.boat != boat or scene.rights.zone?.mark_room == boat.other()
+  }
+
+  (other, steered) = (boat.other(), sail_round(start, moves))
+  (held, scene) = (steadied(moves, other), steered[at])
+  steady = sail_round(start, held)
+  prove every index in 0..steady.size { steady[index].foul is none } by {
+    prove steady[index] == (if index == 0 { start } else { steady[index - 1] }).next_in(held, index)
+  }
+
+  // The other boat alone causes any foul.
+  a_replay_follows_the_steady_round(start, other, moves, at)
+  a_replay_foresees_the_first_foul(start, other, moves, at)
+  if scene.foul is none { return }
+  a_round_tracks_her_turns(start, boat, moves, at)
+  prove scene.is_caused_only_by(other, steering(moves)[at + 1..])
+
+  before = if at == 0 { start } else { steered[at - 1] }
+  if at > 0 { a_round_tracks_her_turns(start, boat, moves, at - 1) }
+  a_round_counts_seconds(start, moves, at)
+  prove scene == before.next_in(moves, at)
 }

@@ -9,6 +9,7 @@ spec fn Scene.shields(self, boat: Color) -> Bool {
   (hers, others) = (@protection.lost_at.of(boat), @protection.lost_at.of(boat.other()))
   has_kept_it = @rights.duty.boat != boat and not @rights.was_gained and others.is_empty()
   @unturned.of(boat) is none
+    and (@second == 4 or @rights.late_turn is none)
     and (has_kept_it or any first in hers {
       0 < first <= @second and every since in others { since > first }
     })
@@ -70,4 +71,74 @@ pub proof fn an_easing_boat_is_spared(start: Scene, boat: Color, moves: Pair<Mov
     power(before.boats, before.penalty_seconds, boat),
   )
   the_mark_is_too_far_to_drift_to(start.boats.of(boat), seconds[at].boats.of(boat))
+}
+
+spec fn Scene.has_no_penalty(self) -> Bool {
+  @foul is none and not @hit_mark.red and not @hit_mark.blue
+}
+
+// If these moves earn no penalty, the search finds a way on from each of their seconds.
+proof fn a_way_is_found_from(start: Scene, moves: Pair<Move>, replay: Replay, at: Int) {
+  require start.second == 0,
+    sail_round(start, moves) returns _,
+    0 <= at <= sail_round(start, moves).size
+  require every scene in sail_round(start, moves) { scene.has_no_penalty() }
+  require not replay.has_foul, replay.has_way_through(4 - at) returns _
+  require if at == 0 {
+    replay == start.as_replay()
+  } else {
+    replay.shows(sail_round(start, moves)[at - 1])
+  }
+
+  claim replay.has_way_through(4 - at)
+  decreases 4 - at
+
+  seconds = sail_round(start, moves)
+  if at > 0 { a_round_counts_seconds(start, moves, at - 1) }
+  if at == seconds.size or replay.has_way_through(4 - at) { return }
+
+  before = if at == 0 { start } else { seconds[at - 1] }
+  prove seconds[at] == before.next_in(moves, at) and seconds[at].has_no_penalty()
+  prove not replay.has_ended
+  helms = helms_at(moves, at)
+  prove all_helms.has(helms)
+  prove replay.leads_through(helms, 4 - at) returns _
+  prove not replay.leads_through(helms, 4 - at)
+  prove replay.next(helms) returns _
+  a_replay_keeps_pace(replay, before, moves, at)
+  a_way_is_found_from(start, moves, replay.next(helms_at(moves, at)), at + 1)
+}
+
+// The search for a way through overlooks no pair of moves.
+pub proof fn no_way_through_is_overlooked(start: Scene, moves: Pair<Move>) {
+  require start.second == 0, start.has_way_through() returns _, sail_round(start, moves) returns _
+  claim start.has_way_through()
+    or sail_round(start, moves).any(scene => not scene.penalties().is_empty())
+
+  if every scene in sail_round(start, moves) { scene.has_no_penalty() } {
+    a_way_is_found_from(start, moves, start.as_replay(), 0)
+  }
+}
+
+// Where the search finds a way through, the game itself can be sailed along it with no penalty,
+// until round 1 or the race ends.
+pub fn sails_the_way_that_is_found(start: Scene, later: [Pair<Helm>]) -> Bool {
+  claim result
+
+  if start.second != 0 or not start.has_way_through() { return true }
+
+  var scene = start, replay = start.as_replay()
+  for at in 0..4 {
+    invariant scene.second == at and not replay.has_foul and replay.has_way_through(4 - at)
+    invariant replay == Replay { ..scene.as_replay(), has_ended: replay.has_ended }
+    invariant not replay.has_ended or scene.finish() is not none
+
+    if scene.finish() is not none { break }
+
+    helms = all_helms.first_where(it => replay.leads_through(it, 4 - at)) else return false
+    (scene, replay) = (scene.next(helms, later), replay.next(helms))
+    if not scene.penalties().is_empty() { return false }
+  }
+
+  true
 }

@@ -1,5 +1,5 @@
 // A race on the water. Each second follows from the one before and the two boats' moves alone.
-part fairness, foresight, old_scenes, openings, restarts, rulings, symmetry
+part fairness, foresight, old_scenes, openings, restarts, rulings, symmetry, timekeeping
 
 import server/store
 import ./boat { Boat, Helm }
@@ -109,18 +109,25 @@ fn Replay.is_clear(self) -> Bool {
   not @has_foul and (@seconds_since_end > 0 or not are_too_close(@boats.red, @boats.blue))
 }
 
+const all_helms: List<Pair<Helm>> =
+  Helm.all.flat_map(red => Helm.all.map(blue => Pair { red, blue }))
+
 // Whether some helms get both boats through this many seconds, or to the finish, with no penalty.
 fn Replay.has_way_through(self, seconds: Int) -> Bool {
   claim terminates
-
-  if seconds <= 0 or @has_ended { return true }
+  claim result or every helms in all_helms {
+    @leads_through(helms, seconds) returns _ and not @leads_through(helms, seconds)
+  }
 
   // allow(deep-input): it's only given a round's seconds
-  Helm.all.any(red => Helm.all.any(blue => {
-    next = @next(Pair { red, blue })
-    hit_mark = mark_hits(@boats, next.boats)
-    not (next.has_foul or hit_mark.red or hit_mark.blue) and next.has_way_through(seconds - 1)
-  }))
+  seconds <= 0 or @has_ended or all_helms.any(helms => @leads_through(helms, seconds))
+}
+
+// Whether there's such a way that begins with these helms.
+fn Replay.leads_through(self, helms: Pair<Helm>, seconds: Int) -> Bool {
+  next = @next(helms)
+  hit_mark = mark_hits(@boats, next.boats)
+  not (next.has_foul or hit_mark.red or hit_mark.blue) and next.has_way_through(seconds - 1)
 }
 
 // The race at the end of one second, with what the umpire called in that second.
@@ -200,6 +207,10 @@ fn culprit(unturned: Pair<Replay?>, second: Int, later: [Pair<Helm>]) -> Color? 
     .only(causes => causes)
 }
 
+fn next_replays(unturned: Pair<Replay?>, helms: Pair<Helm>) -> Pair<Replay?> {
+  Pair.by(boat => unturned.of(boat)?.next(helms))
+}
+
 // Sails these helms on from `second`, and each boat's replay with them. Returns the boat that alone
 // causes the first foul, if there's one before the race would have ended.
 fn Replay.coming_culprit(
@@ -210,11 +221,14 @@ fn Replay.coming_culprit(
 ) -> Color? {
   claim terminates
   claim if result is some(boat) { unturned.of(boat) is not none }
+  claim @has_ended
+    or later.is_empty()
+    or (@next(later[0]) returns _ and next_replays(unturned, later[0]) returns _)
 
   if @has_ended { return none }
 
   helms = try later.first()
-  (next, replays) = (@next(helms), Pair.by(boat => unturned.of(boat)?.next(helms)))
+  (next, replays) = (@next(helms), next_replays(unturned, helms))
   if next.has_foul { return culprit(replays, second + 1, later[1..]) }
 
   // allow(deep-input): it's only given two seconds
@@ -246,6 +260,8 @@ pub fn Scene.without_late_turn(self) -> Scene {
 
 // The running times that count, which are those in `protection` as any late turn leaves them.
 pub fn Scene.times(self) -> Protection {
+  claim result.lost_at.red == @running_times(:red) and result.lost_at.blue == @running_times(:blue)
+
   late = @rights.late_turn else return @protection
   has_turned = @second > late.second and @unturned.of(late.boat.other()) is not none
   @protection.amended(late, @second, has_turned)
@@ -253,6 +269,8 @@ pub fn Scene.times(self) -> Protection {
 
 // Says whose fault it is that the boats have met in this second.
 fn Scene.ruling(self, later: [Pair<Helm>]) -> Foul {
+  claim @is_rightly_ruled(result, later)
+
   (give_way, stand_on) = (@rights.duty.boat, @rights.duty.boat.other())
   anyway_at = @unturned.of(stand_on)?.later_foul(stand_on, @second, later)
   usual = @rights.blame(@second, clear_without_turn(@unturned), anyway_at)

@@ -104,9 +104,36 @@ pub proof fn a_time_begins_when_right_of_way_is_gained(
   }
 }
 
-// Whether the boat that's keeping clear lost right of way recently enough to be owed time.
-spec fn Scene.is_in_her_time(self) -> Bool {
-  @rights.was_gained and @second <= terms.time_end(@rights.since)
+// This scene as it was when the umpire ruled on it, which is before any look past the round's end.
+fn Scene.as_judged(self, before: Scene) -> Scene {
+  Scene { ..self, rights: Rights { ..@rights, late_turn: before.rights.late_turn } }
+}
+
+// When the time to respond of the boat keeping clear began. A late turn of her own leaves her none.
+spec fn Scene.her_time_began(self) -> Int? {
+  if @rights.late_turn is some(late) and late.second >= @rights.since {
+    if late.boat == @rights.duty.boat { return none }
+    if late.owes_time { return late.second }
+  }
+
+  if @rights.was_gained { @rights.since } else { none }
+}
+
+spec fn Scene.has_time_until(self, last: Int) -> Bool {
+  @her_time_began() is some(since) and last <= terms.time_end(since)
+}
+
+spec fn Scene.is_in_her_time(self) -> Bool { @has_time_until(@second) }
+
+// When each of `boat`'s running times began. `runs_each_time_to_its_end` says what that comes to.
+spec fn Scene.running_times(self, boat: Color) -> [Int] {
+  lost_at = @protection.lost_at.of(boat)
+  late = @rights.late_turn else return lost_at
+  if late.boat == boat { return lost_at.filter(since => since > late.second) }
+
+  is_steady = @second <= late.second or @unturned.of(boat) is none
+  is_given = late.owes_time and @second <= terms.time_end(late.second) and is_steady
+  if is_given { lost_at + [late.second] } else { lost_at }
 }
 
 // `boat` has turned in this round, and would be clear if she hadn't.
@@ -139,7 +166,7 @@ spec fn Scene.usual_fault(self, coming: Int?) -> (Color, Int, Int?) {
 }
 
 spec fn Scene.is_protected(self, boat: Color) -> Bool {
-  terms.is_protected(@protection.lost_at.of(boat), @protection.lost_at.of(boat.other()))
+  terms.is_protected(@running_times(boat), @running_times(boat.other()))
 }
 
 // Whether `boat` has turned in this round, and they'd have been clear without that, by rule 8's
@@ -155,28 +182,41 @@ spec fn Scene.is_caused_only_by(self, boat: Color, later: [Pair<Helm>]) -> Bool 
 // Protection moves a protected boat's foul to the other, under rule 7. Neither that nor time to
 // respond excuses a boat that alone causes the foul. No other ruling changes.
 // `a_replay_foresees_the_first_foul` holds `later_foul` to the round that would have been sailed.
-pub proof fn a_foul_goes_by_the_book(before: Scene, helms: Pair<Helm>, later: [Pair<Helm>]) {
-  claim every penalty in before.next(helms, later).penalties() {
-    scene = before.next(helms, later)
-    stand_on = scene.rights.duty.boat.other()
-    coming = scene.unturned.of(stand_on)?.later_foul(stand_on, scene.second, later)
-    (boat, rule, cited) = scene.usual_fault(coming)
-    penalty.rule.number == 9
-      or if scene.is_protected(boat) and not scene.is_caused_only_by(boat, later) {
-        penalty.boat == boat.other() and penalty.rule.number == 7 and scene.foul?.anyway_at is none
-      } else if rule == 7 and scene.is_caused_only_by(boat.other(), later) {
-        penalty.boat == boat.other()
-          and penalty.rule == scene.rights.duty.rule
-          and scene.foul?.anyway_at is none
-      } else {
-        penalty.boat == boat and penalty.rule.number == rule and scene.foul?.anyway_at == cited
-      }
+spec fn Scene.is_rightly_ruled(self, foul: Foul, later: [Pair<Helm>]) -> Bool {
+  stand_on = @rights.duty.boat.other()
+  coming = @unturned.of(stand_on)?.later_foul(stand_on, @second, later)
+  (boat, rule, cited) = @usual_fault(coming)
+  if @is_protected(boat) and not @is_caused_only_by(boat, later) {
+    foul.boat == boat.other() and foul.rule.number == 7 and foul.anyway_at is none
+  } else if boat == stand_on and @is_caused_only_by(boat.other(), later) {
+    foul.boat == boat.other() and foul.rule == @rights.duty.rule and foul.anyway_at is none
+  } else {
+    foul.boat == boat and foul.rule.number == rule and foul.anyway_at == cited
   }
 }
 
+proof fn each_foul_is_ruled_on(before: Scene, helms: Pair<Helm>, later: [Pair<Helm>]) {
+  claim {
+    scene = before.next(helms, later).as_judged(before)
+    if scene.foul is some(foul) { scene.is_rightly_ruled(foul, later) }
+  }
+}
+
+pub proof fn a_foul_goes_by_the_book(before: Scene, helms: Pair<Helm>, later: [Pair<Helm>]) {
+  claim every penalty in before.next(helms, later).penalties() {
+    scene = before.next(helms, later).as_judged(before)
+    penalty.rule.number == 9
+      or (scene.foul is some(foul)
+        and (penalty.boat, penalty.rule) == (foul.boat, foul.rule)
+        and scene.is_rightly_ruled(foul, later))
+  }
+
+  each_foul_is_ruled_on(before, helms, later)
+}
+
 // Sail any race from its opening. `boat` has a time running from second `since` exactly when she
-// lost right of way in that second, that time hasn't ended, and she hasn't turned in that second or
-// later.
+// lost right of way in that second without turning, or the other's late turn gave her one then, and
+// that time hasn't ended, and she hasn't turned since or made a late turn herself.
 pub fn runs_each_time_to_its_end(
   start: Scene,
   race: [Pair<Helm>],
@@ -189,23 +229,62 @@ pub fn runs_each_time_to_its_end(
 
   var scene = start, is_running = false
   for at, helms in race {
-    invariant scene.rights.since <= scene.second
-    invariant scene.protection.lost_at.of(boat).has(since) == is_running
+    invariant scene.has_orderly_times()
+    invariant scene.running_times(boat).has(since) == is_running
 
     had_right_of_way = scene.rights.duty.boat != boat
+    spec before = scene
     scene = scene.next(helms, race[at + 1..])
-    if scene.second == since and had_right_of_way and scene.rights.duty.boat == boat {
-      is_running = true
-    }
-
+    proof times_stay_orderly(before, helms, race[at + 1..])
+    proof each_second_follows(before, helms, race[at + 1..])
+    proof times_run_by_the_book(before, scene, helms, boat)
+    proof a_late_turn_goes_by_the_book(before, helms, race[at + 1..])
+    keeps_clear = scene.rights.duty.boat == boat
+    if scene.second == since and had_right_of_way and keeps_clear { is_running = true }
     if scene.second > since.ceil_div(4) * 4 + 2 or helms.of(boat) is not :straight | :ease {
       is_running = false
     }
 
-    if scene.protection.lost_at.of(boat).has(since) != is_running { return false }
+    late = scene.late_culprit()
+    is_given = late == boat.other() and keeps_clear and scene.rights.zone?.mark_room != late
+    if scene.second == since and is_given { is_running = true }
+    if late == boat { is_running = false }
+
+    if scene.times().lost_at.of(boat).has(since) != is_running { return false }
   }
 
   true
+}
+
+// A late turn is found only as a round ends, in a race that goes on, and only in a boat that turned
+// in that round. She's left with no time to respond and no protection. The other is given time just
+// if the first has right of way and no mark-room. Without a late turn, no time changes.
+pub proof fn a_late_turn_goes_by_the_book(before: Scene, helms: Pair<Helm>, later: [Pair<Helm>]) {
+  require before.has_orderly_times()
+  claim {
+    scene = before.next(helms, later)
+    if scene.late_culprit() is some(boat) {
+      keeps_clear = scene.rights.duty.boat == boat
+      owes_time = not keeps_clear and scene.rights.zone?.mark_room != boat
+      scene.second % 4 == 0
+        and scene.finish() is none
+        and scene.unturned.of(boat) is not none
+        and scene.running_times(boat).is_empty()
+        and not (keeps_clear and scene.is_in_her_time())
+        and not scene.has_late_turn_by(boat.other())
+        and scene.gives_time_to(boat.other()) == owes_time
+    } else {
+      scene.rights.late_turn == before.rights.late_turn
+    }
+  }
+
+  scene = before.next(helms, later)
+  boat = scene.late_culprit() else return
+  times_stay_orderly(before, helms, later)
+  each_second_follows(before, helms, later)
+  prove scene.has_late_turn_by(boat) or scene.protection.lost_at.of(boat).is_empty()
+  prove every since in scene.protection.lost_at.of(boat) { since <= scene.second }
+  filter_none(scene.protection.lost_at.of(boat), since => since > scene.second)
 }
 
 // The boat that's keeping clear is shown the end of her time while it runs, unless the other is
@@ -214,7 +293,7 @@ pub fn runs_each_time_to_its_end(
 pub proof fn the_time_shown_is_the_time_owed(scene: Scene) {
   claim {
     (boat, shown) = (scene.rights.duty.boat, scene.time_to_respond_until())
-    (hers, others) = (scene.protection.lost_at.of(boat), scene.protection.lost_at.of(boat.other()))
+    (hers, others) = (scene.running_times(boat), scene.running_times(boat.other()))
     if not scene.is_in_her_time() or scene.is_protected(boat.other()) {
       shown is none
     } else if scene.is_protected(boat) and not others.is_empty() {
@@ -223,7 +302,9 @@ pub proof fn the_time_shown_is_the_time_owed(scene: Scene) {
         and not terms.is_protected_at(last + 1, hers, others)
         and every second in scene.second + 1..=last { terms.is_protected_at(second, hers, others) }
     } else {
-      shown is some(last) and last == terms.time_end(scene.rights.since)
+      shown is some(last)
+        and scene.her_time_began() is some(since)
+        and last == terms.time_end(since)
     }
   }
 }

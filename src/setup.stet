@@ -6,7 +6,7 @@ import ./boat { Boat, Helm, Tack, tack_on }
 import ./course { is_in_zone, is_touching_mark }
 import ./geometry { Heading, Point }
 import ./pair { Color, Pair }
-import ./race { Move, Scene, an_easing_boat_is_spared, sail_round }
+import ./race { Move, Scene, an_easing_boat_is_spared, no_way_through_is_overlooked, sail_round }
 import ./terms
 import ./umpire { are_too_close, round_seconds }
 

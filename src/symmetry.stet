@@ -14,8 +14,18 @@ fn swapped_duty(duty: Duty) -> Duty { Duty { ..duty, boat: duty.boat.other() } }
 
 fn swapped_foul(foul: Foul) -> Foul { Foul { ..foul, boat: foul.boat.other() } }
 
+fn swapped_late_turn(late: LateTurn?) -> LateTurn? {
+  was = try late
+  LateTurn { ..was, boat: was.boat.other() }
+}
+
 fn swapped_rights(rights: Rights) -> Rights {
-  Rights { ..rights, duty: swapped_duty(rights.duty), zone: swapped_zone(rights.zone) }
+  Rights {
+    ..rights,
+    duty: swapped_duty(rights.duty),
+    zone: swapped_zone(rights.zone),
+    late_turn: swapped_late_turn(rights.late_turn),
+  }
 }
 
 fn swapped_finish(finish: Finish?) -> Finish? {
@@ -32,11 +42,15 @@ fn swapped_replay(replay: Replay?) -> Replay? {
   }
 }
 
+fn swapped_replays(replays: Pair<Replay?>) -> Pair<Replay?> {
+  Pair { red: swapped_replay(replays.blue), blue: swapped_replay(replays.red) }
+}
+
 fn Scene.swapped(self) -> Scene {
   Scene {
     second: @second,
     boats: swapped(@boats),
-    unturned: Pair { red: swapped_replay(@unturned.blue), blue: swapped_replay(@unturned.red) },
+    unturned: swapped_replays(@unturned),
     roundings: swapped(@roundings),
     penalty_seconds: swapped(@penalty_seconds),
     rights: swapped_rights(@rights),
@@ -133,6 +147,152 @@ proof fn a_later_foul_ignores_color(
   a_later_foul_ignores_color(next, boat, second + 1, later[1..], mirrored[1..])
 }
 
+proof fn the_culprit_ignores_color(
+  unturned: Pair<Replay?>,
+  second: Int,
+  later: [Pair<Helm>],
+  mirrored: [Pair<Helm>],
+) {
+  require are_mirrored(later, mirrored), culprit(unturned, second, later) returns _
+  claim culprit(swapped_replays(unturned), second, mirrored)
+    == culprit(unturned, second, later)?.other()
+
+  if unturned.red is some(replay) {
+    closeness_ignores_color(replay.boats)
+    if replay.is_clear() {
+      a_later_foul_ignores_color(replay, :red, second, later, mirrored)
+    }
+  }
+
+  if unturned.blue is some(replay) {
+    closeness_ignores_color(replay.boats)
+    if replay.is_clear() {
+      a_later_foul_ignores_color(replay, :blue, second, later, mirrored)
+    }
+  }
+}
+
+proof fn a_ruling_ignores_color(scene: Scene, later: [Pair<Helm>], mirrored: [Pair<Helm>]) {
+  require are_mirrored(later, mirrored), scene.ruling(later) returns _
+  claim scene.swapped().ruling(mirrored) == swapped_foul(scene.ruling(later))
+
+  // The right-of-way boat's replay has its next foul in the same second.
+  stand_on = scene.rights.duty.boat.other()
+  if scene.unturned.of(stand_on) is some(replay) {
+    a_later_foul_ignores_color(replay, stand_on, scene.second, later, mirrored)
+  }
+
+  prove clear_without_turn(scene.swapped().unturned) == swapped(clear_without_turn(scene.unturned))
+  anyway_at = scene.unturned.of(stand_on)?.later_foul(stand_on, scene.second, later)
+  blame_ignores_color(scene.rights, scene.second, clear_without_turn(scene.unturned), anyway_at)
+  the_culprit_ignores_color(scene.unturned, scene.second, later, mirrored)
+  prove scene.swapped().times().lost_at == swapped(scene.times().lost_at)
+}
+
+proof fn a_replay_sails_alike(replay: Replay, mirror: Replay, helms: Pair<Helm>) {
+  require swapped_replay(replay) == mirror
+  claim swapped_replay(replay.next(helms)) == mirror.next(swapped(helms))
+}
+
+proof fn a_coming_culprit_ignores_color(
+  replay: Replay,
+  mirror: Replay,
+  unturned: Pair<Replay?>,
+  second: Int,
+  later: [Pair<Helm>],
+) {
+  require swapped_replay(replay) == mirror, are_mirrored(later, later)
+  require replay.coming_culprit(unturned, second, later) returns _
+  require mirror.coming_culprit(swapped_replays(unturned), second, later) returns _
+  claim mirror.coming_culprit(swapped_replays(unturned), second, later)
+    == replay.coming_culprit(unturned, second, later)?.other()
+
+  if replay.has_ended or later.is_empty() or second == Int.max_value() { return }
+  (helms, mirrors) = (later[0], swapped_replays(unturned))
+  prove swapped(helms) == helms and later.first() == helms
+  a_replay_sails_alike(replay, mirror, helms)
+  if unturned.red is some(reds) and mirrors.blue is some(blues) {
+    a_replay_sails_alike(reds, blues, helms)
+  }
+
+  if unturned.blue is some(blues) and mirrors.red is some(reds) {
+    a_replay_sails_alike(blues, reds, helms)
+  }
+
+  (next, replays) = (replay.next(helms), next_replays(unturned, helms))
+  prove swapped_replay(next) == mirror.next(helms)
+  prove next_replays(mirrors, helms) == swapped_replays(replays)
+  if next.has_foul {
+    if culprit(replays, second + 1, later[1..]) returns _ {
+      the_culprit_ignores_color(replays, second + 1, later[1..], later[1..])
+    }
+  } else if next.coming_culprit(replays, second + 1, later[1..]) returns _
+      and mirror.next(helms)
+        .coming_culprit(swapped_replays(replays), second + 1, later[1..]) returns _ {
+    a_coming_culprit_ignores_color(next, mirror.next(helms), replays, second + 1, later[1..])
+  }
+}
+
+proof fn a_late_turn_ignores_color(scene: Scene) {
+  require scene.find_late_turn() returns _, scene.swapped().find_late_turn() returns _
+  claim scene.swapped().find_late_turn() == swapped_late_turn(scene.find_late_turn())
+
+  the_finish_ignores_color(scene)
+  if scene.second % 4 != 0 or scene.finish() is not none { return }
+  a_coming_culprit_ignores_color(
+    scene.as_replay(),
+    scene.swapped().as_replay(),
+    scene.unturned,
+    scene.second,
+    straight_on,
+  )
+}
+
+// The second after this one, before the umpire rules on it.
+fn Scene.unruled_next(self, helms: Pair<Helm>, later: [Pair<Helm>]) -> Scene {
+  Scene { ..@next(helms, later).as_judged(self), foul: none, penalty_seconds: @penalty_seconds }
+}
+
+proof fn rights_follow_the_boats(before: Scene, helms: Pair<Helm>, later: [Pair<Helm>]) {
+  claim {
+    boats = sail(before.boats, before.penalty_seconds, helms)
+    straight = Pair.by(color => helms.of(color).without_turn())
+    if_straight = sail(before.boats, before.penalty_seconds, straight)
+    scene = before.unruled_next(helms, later)
+    scene.boats == boats
+      and scene.rights == before.rights.after(before.second + 1, before.boats, boats, if_straight)
+  }
+}
+
+// The boats move alike, so the rights follow alike.
+proof fn the_water_ignores_color(
+  scene: Scene,
+  helms: Pair<Helm>,
+  later: [Pair<Helm>],
+  mirrored: [Pair<Helm>],
+) {
+  claim scene.swapped().unruled_next(swapped(helms), mirrored)
+    == scene.unruled_next(helms, later).swapped()
+
+  (next, mirror) =
+    (scene.unruled_next(helms, later), scene.swapped().unruled_next(swapped(helms), mirrored))
+  straight = Pair.by(color => helms.of(color).without_turn())
+  rights_follow_the_boats(scene, helms, later)
+  rights_follow_the_boats(scene.swapped(), swapped(helms), mirrored)
+  sailing_ignores_color(scene.boats, scene.penalty_seconds, helms)
+  sailing_ignores_color(scene.boats, scene.penalty_seconds, straight)
+  prove Pair.by(color => swapped(helms).of(color).without_turn()) == swapped(straight)
+  prove mirror.boats == swapped(next.boats)
+  a_replay_ignores_color(scene, :red, helms)
+  a_replay_ignores_color(scene, :blue, helms)
+  prove mirror.unturned == next.swapped().unturned
+  if_straight = sail(scene.boats, scene.penalty_seconds, straight)
+  rights_ignore_color(scene.rights, next.second, scene.boats, next.boats, if_straight)
+  prove mirror.rights == swapped_rights(scene.rights)
+    .after(next.second, swapped(scene.boats), swapped(next.boats), swapped(if_straight))
+  prove mirror.rights == swapped_rights(next.rights)
+}
+
 pub proof fn a_second_ignores_color(
   scene: Scene,
   helms: Pair<Helm>,
@@ -143,41 +303,20 @@ pub proof fn a_second_ignores_color(
   claim scene.swapped().next(swapped(helms), mirrored) == scene.next(helms, later).swapped()
 
   (next, mirror) = (scene.next(helms, later), scene.swapped().next(swapped(helms), mirrored))
-  straight = Pair.by(color => helms.of(color).without_turn())
+  unruled = scene.unruled_next(helms, later)
+  the_water_ignores_color(scene, helms, later, mirrored)
 
-  // The boats move alike, so the rights follow alike, and then so does the blame.
-  sailing_ignores_color(scene.boats, scene.penalty_seconds, helms)
-  sailing_ignores_color(scene.boats, scene.penalty_seconds, straight)
-  prove mirror.boats == swapped(next.boats)
-  a_replay_ignores_color(scene, :red, helms)
-  a_replay_ignores_color(scene, :blue, helms)
-  prove mirror.unturned == next.swapped().unturned
-  prove clear_without_turn(mirror.unturned) == swapped(clear_without_turn(next.unturned))
-  rights_ignore_color(
-    scene.rights,
-    next.second,
-    scene.boats,
-    next.boats,
-    sail(scene.boats, scene.penalty_seconds, straight),
-  )
-  prove mirror.rights == swapped_rights(scene.rights).after(
-    next.second,
-    swapped(scene.boats),
-    swapped(next.boats),
-    swapped(sail(scene.boats, scene.penalty_seconds, straight)),
-  )
-  prove mirror.rights == swapped_rights(next.rights)
+  // With the water alike, so is the ruling, and then any late turn.
   closeness_ignores_color(scene.boats)
-  if not have_met(scene.boats, next.boats) { return }
-
-  // The right-of-way boat's replay has its next foul in the same second.
-  stand_on = next.rights.duty.boat.other()
-  if next.unturned.of(stand_on) is some(replay) {
-    a_later_foul_ignores_color(replay, stand_on, next.second, later, mirrored)
+  closeness_ignores_color(next.boats)
+  if have_met(scene.boats, next.boats) {
+    a_ruling_ignores_color(unruled, later, mirrored)
+    a_ruling_ignores_color(unruled.without_late_turn(), later, mirrored)
   }
 
-  anyway_at = next.unturned.of(stand_on)?.later_foul(stand_on, next.second, later)
-  blame_ignores_color(next.rights, next.second, clear_without_turn(next.unturned), anyway_at)
+  prove mirror.foul == next.swapped().foul
+  prove mirror.as_judged(scene.swapped()) == next.as_judged(scene).swapped()
+  a_late_turn_ignores_color(next.as_judged(scene))
 }
 
 pub proof fn the_finish_ignores_color(scene: Scene) {
