@@ -22,7 +22,7 @@ if neither turned.
 
 A right-of-way boat that turns into the other breaks rule 8 only if holding her heading would have
 kept them clear for the rest of the round. The umpire sails it again without her turns, to its end or
-to the second in which the race would then have ended, and never into the next round. If a later
+to the second in which the race would then have ended. Rule 8 never looks into the next round. If a later
 second has a foul, whoever's it is, the real foul falls on the boat that had to keep clear, and the
 reasoning says when they'd have fouled anyway. Rule 7's "turns into her" stops at the second of the
 foul, so that a boat can't steer a coming foul into her own time to respond.
@@ -154,12 +154,17 @@ what the rulebook's words say is for a reader to judge.
   the rule that's cited. If both are tacking, it's rule 6.
 - Each time that the boats come within 4 m, as seen once a second, there's exactly one foul. It goes to
   the boat and the rule that rules 1 to 8 give, with the exact end of a time to respond and the
-  exception for mark-room. Protection moves a protected boat's foul, and changes no other ruling.
+  exception for mark-room. Protection moves a protected boat's foul. Neither that nor time to respond
+  excuses a boat that alone causes the foul, and no other ruling changes.
 - A turn that would break rule 8 is excused just when the round, sailed again without that boat's
   turns, has a later foul. The umpire records the second of the first one, and does so for no other
   ruling.
-- A boat has a running time, which is what can protect her, exactly when she has lost right of way,
-  that time hasn't ended, and she hasn't turned.
+- A boat has a running time, which is what can protect her, exactly when she has lost right of way or
+  been given time by a late turn, that time hasn't ended, and she hasn't turned since or made a late turn.
+- A late turn is found only as a round ends, in a race that goes on, and in a boat that turned in that
+  round. It leaves her no time and no protection, and gives the other time just if she has right of way
+  and no mark-room. That the umpire finds just the late turns described above, and stops looking at a
+  finish, is only tested, against a slow model.
 - `time_to_respond_until` is the last second of the time that's owed to the boat keeping clear. It's
   null if she's owed none, or the other is protected. It's still shown after she turns, though a foul
   that her turn causes can then be hers. If she's protected and the other has a running time too, it's
@@ -176,13 +181,20 @@ what the rulebook's words say is for a reader to judge.
 
 **What can't happen to a sailor:**
 
+- If a boat holds her heading, and they'd have stayed 4 m apart all round, or until the finish, had the
+  other held hers, no foul in that round is hers, unless the other has mark-room.
+- Once the umpire finds a late turn by a boat with no mark-room, no foul in the next two seconds is the
+  other's while she holds her heading.
 - A boat that loses right of way in a second when she isn't turning commits no foul for the rest of
   that round, or in the first two seconds of the next if she holds her heading. That holds while she
-  has to keep clear, unless the other boat is protected.
+  has to keep clear, unless the other boat is protected, or her own turns alone cause the foul or are a
+  late turn.
 - A player who is shown `time_to_respond_until` before moving, and holds her heading, commits no foul
   through that second while she has to keep clear. That goes for the figure in any second of a report
-  too, from that second on, if she hasn't turned since its round began.
-- A protected boat commits no foul, however often right of way changes hands.
+  too, from that second on, if she hasn't turned since its round began. What a late turn gives her begins
+  after that second's ruling.
+- A protected boat commits no foul, however often right of way changes hands, unless her own turns in
+  that round alone cause it.
 - A boat that begins a round with right of way, owes no time and doesn't turn commits no foul in that
   round, whatever the other does. Nor does she later, while she keeps right of way and her heading.
 - A boat that hasn't turned in a round isn't penalized for changing course.
@@ -198,9 +210,9 @@ what the rulebook's words say is for a reader to judge.
   penalty, including any that she began with. Unless she began with a rounding, she has been north of
   the mark.
 
-The proofs of running times and of the time that's honored follow a race from the ordinary start or any
-set-up. They reach a copy because it goes on as its first race would, as below. They leave out races
-that were saved before protection, and copies of those.
+The proofs of running times, of late turns and of the time that's honored follow a race from the ordinary
+start or any set-up. They reach a copy because it goes on as its first race would, as below. They leave
+out races that have a round which was sailed under earlier rules, and copies of those.
 
 **Starting from a set situation:**
 
@@ -211,11 +223,12 @@ that were saved before protection, and copies of those.
   from outside the zone, and that mark-room counts in who keeps clear. Swapping the boats swaps all
   three, in any set-up that's accepted. That a swap never changes a refusal is only tested.
 - A set-up with both boats outside the zone starts with no `first` and no mark-room. It never gets
-  `on_mark`, and gets `no_escape` only for the boat keeping clear.
+  `on_mark`, or `no_escape` for the boat with right of way alone.
 - In a set-up that's accepted, each boat has a move that earns her no penalty in round 1 if the other
   sails straight. For the boat keeping clear, and for one that starts in the zone, that's checked on
-  every call, by trying her moves. A boat with right of way outside the zone can always ease. Near the
-  mark, there may still be no pair of moves that spares both boats.
+  every call, by trying her moves. A boat with right of way outside the zone can always ease. There's
+  also a pair of moves that spares both boats, which is checked on every call by a search that's proved
+  to overlook none.
 - `again` works just when the host is in that race and it has that round's report. The new race has
   the position at the end of the round before, or else the first race's own start, and nothing else of
   it. Creating a race changes no other race or round, and a refusal changes nothing.
@@ -271,7 +284,7 @@ REVIEWS.md has two cases.
 
 In src/, geometry, boat and course are the water. right_of_way, umpire and protection apply the
 rulebook, race runs the seconds, and reasoning puts rulings into words. terms, rulings, fairness,
-foresight and symmetry have the proofs about them, and old_scenes reads what earlier versions saved.
+foresight, timekeeping and symmetry have the proofs about them, and old_scenes reads what earlier versions saved.
 setup and drills place the boats for other starts. fair_starts and openings have the proofs about
 those, and restarts the one about sailing a round again.
 duel adds players and sealed moves, and state stores them under the rules there and in changes. races,

@@ -1,5 +1,8 @@
 # Reviews
 
+Bugs 1 and 2 below have been fixed, and questions 2 to 5 were settled by changing the rules. The owner
+settled question 1 as built. README.md has today's rules.
+
 ## 2027-01-09, after set-ups were allowed in the zone
 
 One bug, and three things for the owner to decide. A group of four is one round's helm: `.` straight,

@@ -297,6 +297,13 @@ pub fn spares_a_protected_boat(
     if scene.second > earlier_time_ends {
       // Her time is running, and any that the other boat has began later, so she's protected.
       prove scene.as_judged(before).running_times(boat).has(lost_at)
+      prove every since in scene.as_judged(before).running_times(boat.other()) {
+        (since == scene.second and has_lost.of(boat.other()))
+          or (before.running_times(boat.other()).has(since)
+            and scene.second <= terms.time_end(since)
+            and helms.of(boat.other()).points == 0)
+      }
+
       prove every since in scene.as_judged(before).running_times(boat.other()) { since > lost_at }
       proof only_a_culprit_goes_unexcused(before, helms, race[at + 1..], boat)
       if scene.blames_without_cause(boat, race[at + 1..]) { return false }

@@ -260,7 +260,12 @@ proof fn rule_8_needs_a_clear_round(start: Scene, boat: Color, moves: Pair<Move>
   a_round_counts_seconds(start, moves, at)
   before = if at == 0 { start } else { steered[at - 1] }
   prove steered[at] == before.next_in(moves, at)
+  later = steering(moves)[at + 1..]
+  each_foul_is_ruled_on(before, helms_at(moves, at), later)
   prove steered[at].has_kept_right_of_way(boat, start)
+
+  // Rule 8 is only given where her replay has no foul, now or later.
+  prove steered[at].is_caused_by(boat, later)
   a_replay_foresees_the_first_foul(start, boat, moves, at)
 }
 
