@@ -48,6 +48,9 @@ Every sailing that the umpire imagines stops when the race would have ended. If 
 of the foul, the boats count as clear unless they'd have fouled from her first turn through that finish,
 and the reasoning says when the race would have ended.
 
+Mark-room goes to the boat that reaches the zone first, unless they're overlapped on the same tack then,
+when it goes to the inside one. The reasoning credits that overlap even if she was `first` too.
+
 The umpire looks once a second, at the mark as well as at the boats, so a boat's track between two
 looks doesn't count. While both boats are tacking, rule 6 decides.
 

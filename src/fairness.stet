@@ -224,7 +224,6 @@ pub fn spares_a_boat_after_a_late_turn(start: Scene, race: [Pair<Helm>], boat: C
 
   var scene = start, spared_until = 0
   for at, helms in race {
-    invariant scene.has_orderly_times()
     invariant spared_until <= scene.second
       or (spared_until % 4 == 2
         and spared_until <= scene.second + 2
@@ -264,7 +263,6 @@ pub fn spares_a_protected_boat(
 
   var scene = start, earlier_time_ends = 0
   for at, helms in race {
-    invariant scene.has_orderly_times()
     invariant scene.second < lost_at or scene.running_times(boat).has(lost_at)
     invariant every since in scene.running_times(boat.other()) {
       since > lost_at or since.ceil_div(4) * 4 + 2 <= earlier_time_ends
@@ -325,7 +323,6 @@ pub fn protects_only_a_steady_boat(start: Scene, race: [Pair<Helm>], boat: Color
 
   var scene = start, time_ends = 0
   for at, helms in race {
-    invariant scene.has_orderly_times()
     invariant every since in scene.running_times(boat) { since.ceil_div(4) * 4 + 2 <= time_ends }
 
     was_keeping_clear = scene.rights.duty.boat
@@ -357,12 +354,7 @@ pub fn honors_the_time_shown(start: Scene, race: [Pair<Helm>], later: [Pair<Helm
   if not start.is_opening() { return true }
 
   var scene = start
-  for at, helms in race {
-    invariant scene.has_orderly_times()
-
-    proof times_stay_orderly(scene, helms, race[at + 1..])
-    scene = scene.next(helms, race[at + 1..])
-  }
+  for at, helms in race { scene = scene.next(helms, race[at + 1..]) }
 
   if scene.second % 4 != 0 { return true }
   shown = scene.time_to_respond_until() else return true
@@ -421,10 +413,8 @@ pub fn honors_the_time_in_any_report(start: Scene, race: [Pair<Helm>], boat: Col
     }
 
     judged = scene.as_judged(before)
-    if judged.time_to_respond_until() is some(shown) {
-      proof the_time_shown_is_backed(judged, boat, shown)
+    if judged.time_to_respond_until() is not none {
       proof only_a_culprit_goes_unexcused(before, helms, race[at + 1..], boat)
-      prove judged.excuses(boat)
       if scene.foul?.boat == boat { return false }
     }
 

@@ -79,5 +79,5 @@ pub fn Protection.covers_until(self, boat: Color, second: Int) -> Int {
 // A foul that would be a protected boat's is the other's.
 pub fn Protection.overrule(self, foul: Foul) -> Foul {
   if not @covers(foul.boat) { return foul }
-  Foul { ..foul, boat: foul.boat.other(), rule: :time_to_respond, anyway_at: none }
+  Foul { boat: foul.boat.other(), rule: :time_to_respond, anyway_at: none }
 }

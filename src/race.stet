@@ -199,12 +199,12 @@ fn clear_without_turn(unturned: Pair<Replay?>) -> Pair<Bool> {
 // A boat causes a foul if she has turned in this round, and without her turns they'd have been
 // clear at `second` and had no later foul. Returns none if both cause it, or neither does.
 fn culprit(unturned: Pair<Replay?>, second: Int, later: [Pair<Helm>]) -> Color? {
-  Pair
-    .by(boat => {
-      replay = unturned.of(boat) else return false
-      replay.is_clear() and replay.later_foul(boat, second, later) is none
-    })
-    .only(causes => causes)
+  causes = Pair.by(boat => {
+    replay = unturned.of(boat) else return false
+    replay.is_clear() and replay.later_foul(boat, second, later) is none
+  })
+
+  causes.only(does => does)
 }
 
 fn next_replays(unturned: Pair<Replay?>, helms: Pair<Helm>) -> Pair<Replay?> {

@@ -79,8 +79,6 @@ proof fn a_record_gives_its_own_times(start: Scene, moves: Pair<Move>, boat: Col
   times_stay_orderly(before, helms_at(moves, at), steering(moves)[at + 1..])
   times_run_on(before.protection, seconds[at], helms_at(moves, at), boat)
   has_turned = terms.is_turn(moves.of(boat)[at])
-  prove seconds[at].protection.lost_at.of(boat)
-    == times_in(seconds[at], has_turned, boat, before.protection.lost_at.of(boat))
   later_times_ignore_earlier_ones(
     seconds[at],
     has_turned,

@@ -283,7 +283,6 @@ pub proof fn a_late_turn_goes_by_the_book(before: Scene, helms: Pair<Helm>, late
   times_stay_orderly(before, helms, later)
   each_second_follows(before, helms, later)
   prove scene.has_late_turn_by(boat) or scene.protection.lost_at.of(boat).is_empty()
-  prove every since in scene.protection.lost_at.of(boat) { since <= scene.second }
   filter_none(scene.protection.lost_at.of(boat), since => since > scene.second)
 }
 

@@ -157,18 +157,14 @@ proof fn the_culprit_ignores_color(
   claim culprit(swapped_replays(unturned), second, mirrored)
     == culprit(unturned, second, later)?.other()
 
-  if unturned.red is some(replay) {
-    closeness_ignores_color(replay.boats)
-    if replay.is_clear() {
-      a_later_foul_ignores_color(replay, :red, second, later, mirrored)
-    }
+  // Each boat's replay has its later foul in the same second as its mirror.
+  if unturned.red is some(reds) and reds.is_clear() {
+    a_later_foul_ignores_color(reds, :red, second, later, mirrored)
   }
 
-  if unturned.blue is some(replay) {
-    closeness_ignores_color(replay.boats)
-    if replay.is_clear() {
-      a_later_foul_ignores_color(replay, :blue, second, later, mirrored)
-    }
+  // Blue's does too.
+  if unturned.blue is some(blues) and blues.is_clear() {
+    a_later_foul_ignores_color(blues, :blue, second, later, mirrored)
   }
 }
 
@@ -210,6 +206,8 @@ proof fn a_coming_culprit_ignores_color(
   if replay.has_ended or later.is_empty() or second == Int.max_value() { return }
   (helms, mirrors) = (later[0], swapped_replays(unturned))
   prove swapped(helms) == helms and later.first() == helms
+
+  // The round and each boat's replay sail on as their mirrors do.
   a_replay_sails_alike(replay, mirror, helms)
   if unturned.red is some(reds) and mirrors.blue is some(blues) {
     a_replay_sails_alike(reds, blues, helms)
@@ -237,7 +235,6 @@ proof fn a_late_turn_ignores_color(scene: Scene) {
   require scene.find_late_turn() returns _, scene.swapped().find_late_turn() returns _
   claim scene.swapped().find_late_turn() == swapped_late_turn(scene.find_late_turn())
 
-  the_finish_ignores_color(scene)
   if scene.second % 4 != 0 or scene.finish() is not none { return }
   a_coming_culprit_ignores_color(
     scene.as_replay(),

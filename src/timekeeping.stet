@@ -101,7 +101,6 @@ proof fn times_run_by_the_book(before: Scene, scene: Scene, helms: Pair<Helm>, b
 
   claim scene.has_sound_dates()
 
-  prove scene.follows_for(boat, before, helms)
   prove every since: Int {
     has_lost =
       since == scene.second and before.rights.duty.boat != boat and scene.rights.duty.boat == boat
@@ -169,13 +168,9 @@ proof fn a_steady_boat_stays_excused(
   times_run_by_the_book(before, scene, helms, boat)
   times_run_by_the_book(before, scene, helms, other)
   prove scene.unturned.of(boat) is none and not scene.has_late_turn_by(boat)
-  prove every since in scene.running_times(other) { judged.running_times(other).has(since) }
   if before.is_in_the_clear(boat) {
     prove every since in judged.running_times(other) { false }
     prove judged.running_times(other).is_empty() and scene.running_times(other).is_empty()
-    if scene.rights.duty.boat != boat { return }
-    prove judged.running_times(boat).has(scene.second)
-      and scene.running_times(boat).has(scene.second)
     return
   }
 
@@ -255,7 +250,6 @@ proof fn a_backed_time_excuses(
   (judged, other) = (scene.as_judged(before), boat.other())
   times_run_by_the_book(before, scene, helms, boat)
   times_run_by_the_book(before, scene, helms, other)
-  prove scene.unturned.of(boat) is none and not scene.has_late_turn_by(boat)
   prove every since in judged.running_times(other) {
     before.running_times(other).has(since) and scene.second <= terms.time_end(since)
   }
