@@ -379,6 +379,39 @@ test "reports from before late turns counted keep their rulings, words and times
   })
 }
 
+// What the server saved while its reasoning could misstate a time to respond, and the report that
+// it gave of each race's last round. Ann is Red and Bo is Blue, and newest first, their races are:
+// - (300, 4700) se and (950, 5300) ese, with `L... ....` against `..e. le..`
+// - (0, 2000) sw and (-700, 2000) sw, with `...r ....` against `..l. .r..`
+// - (0, 900) ssw and (550, 1050) ssw, with `...l ....` against `.... ....`
+// - (0, 2000) nw and (960, 2810) wnw, with `LerR LR.r rLer l.LL` against `...e lLLR r.eR leee`
+// - (0, 2000) ne and (-1130, 2810) ene, with `elRl eLRe leer Rree` against `.e.. eR.l LrRe ..LR`
+const before_true_times = embed "golden/before_true_times/"
+const reports_before_true_times: Str = embed "golden/before_true_times.jsonl"
+
+// Reads the last round of one of those races, and expects the report that was given then, with the
+// words that are `right` in place of those that were `wrong`. Sailing it again gives the same.
+fn expect_saved_report(at: Int, last: (Str, Str), wrong: Str = "", right: Str = "") {
+  (ann, bo) = (log_in("ann"), log_in("bo"))
+  path = listed_race(ann, at)
+  round = ann.get(path).int_at("rounds_sailed")
+  given = reports_before_true_times.lines()[at]
+  report = ann.get("{path}/rounds/{round}")
+  expect given.contains(wrong)
+  expect report.body.utf8()
+    == if wrong.is_empty() { copy given } else { given.replace(wrong, right) }
+
+  kill()
+  start([])
+  copied = joined(ask_for(ann, again(path, round)), bo)
+  sail(ann, bo, copied, [last], first: round)
+  expect ann.get("{copied}/rounds/{round}").body == report.body
+}
+
+test "a saved report that rightly says that no time was owed keeps its words" with scenarios {
+  with_saved_data(before_true_times, () => expect_saved_report(2, ("....", "....")))
+}
+
 test "a move is refused unless it's whole, first, and for the round being played" with scenarios {
   with_server(() => {
     (ann, bo) = (sign_up("ann"), sign_up("bo"))

@@ -1,0 +1,2 @@
+
+803867857 46859 45 2 5619
