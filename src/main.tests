@@ -412,6 +412,18 @@ test "a saved report that rightly says that no time was owed keeps its words" wi
   with_saved_data(before_true_times, () => expect_saved_report(2, ("....", "....")))
 }
 
+test "a saved report no longer gives a time that a late turn had ended" with scenarios {
+  with_saved_data(
+    before_true_times,
+    () => expect_saved_report(
+      0,
+      ("....", "le.."),
+      wrong: "at second 3, and had to leave Red until second 6",
+      right: "at second 5, and had to leave Red until second 10",
+    ),
+  )
+}
+
 test "a move is refused unless it's whole, first, and for the round being played" with scenarios {
   with_server(() => {
     (ann, bo) = (sign_up("ann"), sign_up("bo"))

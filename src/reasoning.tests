@@ -131,6 +131,21 @@ test "a late turn that ended her own time" {
     )
 }
 
+test "a foul that protection moves isn't explained by a time that a late turn had ended" {
+  for (start, red, blue) in [
+    (opening(boat_at(300, 4_700, :se), boat_at(950, 5_300, :ese)), "L... ....", "..e. le.."),
+    (opening(boat_at(300, 4_700, :e), boat_at(-200, 4_050, :e)), "R... ....", ".e.. RL.."),
+    (opening(boat_at(0, 900, :sw), boat_at(-500, 1_500, :wsw), 1), "R... ....", "...e Re.."),
+  ] {
+    words = reason(start, red, blue)
+    expect words.starts_with("At second 6 ")
+    expect words.ends_with(
+      "Blue gained right of way at second 5, and had to leave Red until second 10 to respond, "
+        + "even though Red has it back. Blue broke rule 7."
+    )
+  }
+}
+
 test "a foul in a round's last second is explained without a late turn that's found after it" {
   start = opening(boat_at(0, 2_000, :wsw), boat_at(350, 1_700, :wsw))
   expect sailed(start, "reee", ".r..")[3].rights.late_turn?.second == 4
