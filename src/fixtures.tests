@@ -169,33 +169,77 @@ pub data Judged { scene: Scene, ruled: Times, shown: Times, culprit: Color? }
 pub fn close_quarters() -> List<Judged> {
   var rng = random.new(2), judged = List<Judged>()
   while judged.size < 6_000 * 16 {
-    red = random_boat(edit rng)
-    (east, north) = (rng.below(1_400) - 700, rng.below(1_400) - 700)
-    blue = boat_at(red.at.x + east, red.at.y + north, red.heading.turned(rng.below(5) - 2))
+    start = side_by_side(edit rng)
     steering = List.filled_by(16, _ => Pair.by(_ => mostly_steady(edit rng)))
-    var seconds: List<Scene> = [under_way(red, blue)]
-    for at, helms in steering { seconds.push(seconds[at].next(helms, steering[at + 1..])) }
-
+    seconds = sailed_from(start, steering)
     if seconds[1..].count(scene => scene.rights.since == scene.second) < 2 { continue }
-    var late_turns = List<LateTurn>()
-    for now in 1..=16 {
-      began = (now - 1) / 4 * 4
-      culprit = if seconds[now].foul is none {
-        none
-      } else {
-        only_cause(seconds[began], steering[began..began + 4], now - 1 - began)
-      }
+    judged.append(judge(seconds, steering))
+  }
 
-      ruled = times_by(seconds, steering[..now], late_turns)
-      if now % 4 == 0 and late_cause(seconds[began], steering[began..now]) is some(boat) {
-        rights = seconds[now].rights
-        owes_time = rights.duty.boat != boat and rights.zone?.mark_room != boat
-        late_turns.push(LateTurn { boat, second: now, owes_time })
-      }
+  judged
+}
 
-      shown = times_by(seconds, steering[..now], late_turns)
-      judged.push(Judged { scene: seconds[now], ruled, shown, culprit })
+// Every second of encounters in which round 1 ends with a late turn, and there's a foul in the next
+// two. It's rare for a boat to make one after losing right of way and getting it back, so those are
+// sailed on in many more ways.
+pub fn after_late_turns() -> List<Judged> {
+  var rng = random.new(10), judged = List<Judged>()
+  for _ in 0..300_000 {
+    start = side_by_side(edit rng)
+    first =
+      random_steering(edit rng, 1) + List.filled_by(3, _ => Pair.by(_ => mostly_steady(edit rng)))
+    end = sailed_from(start, first)[4]
+    late = end.rights.late_turn else continue
+    has_it_back = end.rights.duty.boat != late.boat and end.protection.since(late.boat) is not none
+    for _ in 0..if has_it_back { 1_000 } else { 2 } {
+      steering = first + random_steering(edit rng, 8)
+      seconds = sailed_from(start, steering)
+      if seconds[5..].any(scene => scene.foul is not none) {
+        judged.append(judge(seconds, steering))
+      }
     }
+  }
+
+  judged
+}
+
+fn side_by_side(edit rng: random.Rng) -> Scene {
+  red = random_boat(edit rng)
+  (east, north) = (rng.below(1_400) - 700, rng.below(1_400) - 700)
+  under_way(red, boat_at(red.at.x + east, red.at.y + north, red.heading.turned(rng.below(5) - 2)))
+}
+
+fn random_steering(edit rng: random.Rng, seconds: Size) -> List<Pair<Helm>> {
+  List.filled_by(seconds, _ => Pair.by(_ => random_move(edit rng)[0]))
+}
+
+// Returns `start`, and then each second that these helms lead to.
+fn sailed_from(start: Scene, steering: [Pair<Helm>]) -> List<Scene> {
+  var seconds: List<Scene> = [start]
+  for at, helms in steering { seconds.push(seconds[at].next(helms, steering[at + 1..])) }
+  seconds
+}
+
+// Applies the slow models to each of an encounter's `seconds` after the start.
+fn judge(seconds: [Scene], steering: [Pair<Helm>]) -> List<Judged> {
+  var judged = List<Judged>(), late_turns = List<LateTurn>()
+  for now in 1..=steering.size {
+    began = (now - 1) / 4 * 4
+    culprit = if seconds[now].foul is none {
+      none
+    } else {
+      only_cause(seconds[began], steering[began..began + 4], now - 1 - began)
+    }
+
+    ruled = times_by(seconds, steering[..now], late_turns)
+    if now % 4 == 0 and late_cause(seconds[began], steering[began..now]) is some(boat) {
+      rights = seconds[now].rights
+      owes_time = rights.duty.boat != boat and rights.zone?.mark_room != boat
+      late_turns.push(LateTurn { boat, second: now, owes_time })
+    }
+
+    shown = times_by(seconds, steering[..now], late_turns)
+    judged.push(Judged { scene: seconds[now], ruled, shown, culprit })
   }
 
   judged

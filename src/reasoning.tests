@@ -1,6 +1,7 @@
 import ./drills { Drill }
 import ./fixtures {
-  boat_at, close_quarters, opening, random_encounters, random_rounds, sailed, under_way,
+  after_late_turns, boat_at, close_quarters, opening, random_encounters, random_rounds, sailed,
+  under_way,
 }
 import ./race { sail_round }
 import ./right_of_way { are_overlapped }
@@ -179,8 +180,10 @@ test "a late turn is named wherever it changes a ruling, and adds nothing to a r
   expect changed > 500 and unchanged > 100
 }
 
-test "a foul that protection moves is explained by the time that began first" {
-  for judged in close_quarters() {
+test "a foul that protection moves is explained by the earliest time that's still running" {
+  set_time_limit(120s)
+  var afresh = 0
+  for judged in close_quarters() + after_late_turns() {
     scene = judged.scene
     for penalty in scene.penalties() {
       if penalty.rule is not :time_to_respond or penalty.boat != scene.rights.duty.boat { continue }
@@ -192,12 +195,15 @@ test "a foul that protection moves is explained by the time that began first" {
         "{name(penalty.boat)} gained right of way at second {since}, and"
       }
 
+      if scene.protection.since(other) is some(first) and first < since { afresh += 1 }
       expect for_penalty(scene, penalty).contains(
         "{cause} had to leave {name(other)} "
           + "until second {since.ceil_div(4) * 4 + 2} to respond"
       )
     }
   }
+
+  expect afresh > 10
 }
 
 test "right of way that was given away" {
