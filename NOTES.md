@@ -60,7 +60,8 @@ The sailing rules are in src/rulebook.stet, which `GET /rulebook` serves.
   though its `time_to_respond_until` is worked out as it is today. A race that's under way goes on
   under today's rules.
 - A foul that was the other boat's anyway keeps its rule and its reasoning when her opponent is
-  protected. One that protection moves is explained by the earliest time that's still running.
+  protected. One that protection moves is explained by the earliest time that's still running. A time
+  that a late turn has ended isn't running.
 - A race that was under way before the umpire tracked protection has it from its next round on, for
   times that began in its last round too. Its `now` shows that, and its old reports don't.
 - A round is sailed `again` under today's rules. So a copy of a round from before protection begins

@@ -97,7 +97,7 @@ fn usual_reason(scene: Scene, penalty: Penalty) -> Text {
   }
 
   if penalty.rule is :time_to_respond and penalty.boat == scene.rights.duty.boat {
-    gained = scene.protection.since(penalty.boat.other()) else panic("the other boat is protected")
+    gained = scene.times().since(penalty.boat.other()) else panic("the other boat is protected")
     return "{offender} gained right of way at second {gained}, and had to leave {other} until second {response_end(gained)} to respond, even though {other} has it back."
   }
 
