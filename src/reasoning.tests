@@ -3,6 +3,7 @@ import ./fixtures {
   after_late_turns, boat_at, close_quarters, opening, random_encounters, random_rounds, sailed,
   under_way,
 }
+import ./geometry { Heading }
 import ./race { sail_round }
 import ./right_of_way { are_overlapped }
 
@@ -147,6 +148,45 @@ test "a foul that protection moves isn't explained by a time that a late turn ha
   }
 }
 
+test "a boat is told when the time that a late turn had given her ran out" {
+  for (other, heading, red, blue, second, since, ended, verdict) in [
+    (boat_at(-700, 2_000, :sw), Heading.sw, "...r ....", "..l. .r..", 7, 4, 6, "Red broke rule 5."),
+    (
+      boat_at(-700, 1_700, :sse),
+      Heading.ssw,
+      "L... ....",
+      ".l.. e...",
+      7,
+      1,
+      6,
+      "Red broke rule 4.",
+    ),
+    (
+      boat_at(150, 2_750, :sw),
+      Heading.se,
+      ".elr .L.e ee..",
+      "lLL. .eee .e..",
+      11,
+      2,
+      10,
+      "Blue broke rule 4.",
+    ),
+  ] {
+    words = reason(opening(boat_at(0, 2_000, heading), other), red, blue)
+    expect words.starts_with("At second {second} ")
+    expect words.ends_with(
+      "She has had to since second {since}, and her time to respond ended at second {ended}. {verdict}"
+    )
+  }
+}
+
+test "a boat that has kept clear since the start is told so, though a late turn had given her time" {
+  start = opening(boat_at(0, 2_000, :wsw), boat_at(100, 2_900, :wsw))
+  expect sailed(start, "..R.", "....")[3].time_to_respond_until() == 6
+  expect reason(start, "..R. e...", ".... e...")
+    .ends_with("She has had to since the start. Blue broke rule 4.")
+}
+
 test "a foul in a round's last second is explained without a late turn that's found after it" {
   start = opening(boat_at(0, 2_000, :wsw), boat_at(350, 1_700, :wsw))
   expect sailed(start, "reee", ".r..")[3].rights.late_turn?.second == 4
@@ -210,6 +250,11 @@ test "right of way that was given away" {
   expect reason(under_way(boat_at(-700, 0, :nw), boat_at(0, 0, :nw)), ".RR.", "....").ends_with(
     "She gave right of way away by her own turn at second 2, so she was owed no time. Red broke rule 2."
   )
+
+  words =
+    reason(opening(boat_at(0, 900, :ssw), boat_at(550, 1_050, :ssw)), "...l ....", ".... ....")
+  expect words.starts_with("At second 6 ")
+  expect words.ends_with("by her own turn at second 4, so she was owed no time. Red broke rule 4.")
 }
 
 test "touching the mark" {
