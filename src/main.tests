@@ -425,12 +425,15 @@ test "a saved report no longer gives a time that a late turn had ended" with sce
 }
 
 test "a saved report no longer denies a time that a late turn had given" with scenarios {
-  with_saved_data(before_true_times, () => expect_saved_report(
-    1,
-    ("....", ".r.."),
-    wrong: "She gave right of way away by her own turn at second 4, so she was owed no time.",
-    right: "She has had to since second 4, and her time to respond ended at second 6.",
-  ))
+  with_saved_data(
+    before_true_times,
+    () => expect_saved_report(
+      1,
+      ("....", ".r.."),
+      wrong: "She gave right of way away by her own turn at second 4, so she was owed no time.",
+      right: "She has had to since second 4, and her time to respond ended at second 6.",
+    ),
+  )
 }
 
 test "a move is refused unless it's whole, first, and for the round being played" with scenarios {

@@ -1,7 +1,7 @@
 import ./drills { Drill }
 import ./fixtures {
-  after_late_turns, boat_at, close_quarters, opening, random_encounters, random_rounds, sailed,
-  under_way,
+  Judged, after_late_turns, boat_at, close_quarters, opening, random_encounters, random_rounds,
+  sailed, under_way,
 }
 import ./geometry { Heading }
 import ./race { sail_round }
@@ -244,6 +244,61 @@ test "a foul that protection moves is explained by the earliest time that's stil
   }
 
   expect afresh > 10
+}
+
+// What's true of the times that the boat keeping clear has had, going by the slow model. `spell`
+// has each second since she began to keep clear, up to her foul. Returns its kind, and its words.
+fn truth_about(spell: [Judged]) -> (Str, Text) {
+  now = spell[spell.size - 1]
+  (since, earlier) = (now.scene.rights.since, spell[..spell.size - 1])
+  if now.ruled.ends is some(ends) and now.scene.second <= ends {
+    return ("running", "She had until second {ends} to respond")
+  }
+
+  if since == 0 { return ("start", "She has had to since the start.") }
+
+  // This is the last second in which she had time.
+  last = earlier.last_where(
+    it => it.scene.second <= max(it.ruled.ends else 0, it.shown.ends else 0)
+  ) else return ("none", "by her own turn at second {since}, so she was owed no time.")
+  ends = last.shown.ends
+    else return (
+      "cut short",
+      "round {last.scene.second / 4}, and that alone left them within 2 seconds of a foul as it ended. So her time to respond ended with that round",
+    )
+  kind = if ends == since.ceil_div(4) * 4 + 2 and now.scene.rights.was_gained {
+    "ran out"
+  } else {
+    "given"
+  }
+
+  (kind, "She has had to since second {since}, and her time to respond ended at second {ends}.")
+}
+
+test "whatever the reasoning says of the time that a boat keeping clear has had is true" {
+  set_time_limit(120s)
+  drawn = close_quarters() + after_late_turns()
+  var said = Map<Text, Int>()
+  for at, judged in drawn {
+    scene = judged.scene
+    foul = scene.foul else continue
+    (since, words) = (scene.rights.since, for_penalty(scene, scene.penalties()[0]))
+    if foul.rule.number <= 6 {
+      (kind, truth) = truth_about(drawn[at - (scene.second - max(since, 1))..at + 1])
+      expect words.contains(truth)
+      said.increment(kind)
+    } else if foul.rule is :time_to_respond and foul.boat != scene.rights.duty.boat {
+      ends = judged.ruled.ends else panic("rule 7 needs a time to respond")
+      expect words.contains("until second {ends} to respond.")
+      if words.contains("gained right of way") {
+        expect words.contains("at second {since}, and") and ends == since.ceil_div(4) * 4 + 2
+      }
+
+      said.increment("not left")
+    }
+  }
+
+  expect said.size == 7 and said.all((_, count) => count > 100)
 }
 
 test "right of way that was given away" {
