@@ -62,6 +62,9 @@ The sailing rules are in src/rulebook.stet, which `GET /rulebook` serves.
 - A foul that was the other boat's anyway keeps its rule and its reasoning when her opponent is
   protected. One that protection moves is explained by the earliest time that's still running. A time
   that a late turn has ended isn't running.
+- A boat whose time has run out is told when she began to keep clear, and when the latest time that
+  she was given ended, even if a late turn gave it. One that has kept clear since the start is told
+  only that.
 - A race that was under way before the umpire tracked protection has it from its next round on, for
   times that began in its last round too. Its `now` shows that, and its old reports don't.
 - A round is sailed `again` under today's rules. So a copy of a round from before protection begins

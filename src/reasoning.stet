@@ -103,7 +103,11 @@ fn usual_reason(scene: Scene, penalty: Penalty) -> Text {
 
   if not scene.rights.was_gained and not scene.rights.is_time_to_respond(penalty.second) {
     if since == 0 { return "She has had to since the start." }
-    return "She gave right of way away by her own turn at second {since}, so she was owed no time."
+
+    // The other boat's late turn may have given her time since.
+    if scene.rights.response_ends() is none {
+      return "She gave right of way away by her own turn at second {since}, so she was owed no time."
+    }
   }
 
   ends = scene.rights.response_ends() else panic("no late turn has ended her time")
