@@ -200,6 +200,34 @@ test "a foul in a round's last second is explained without a late turn that's fo
   expect for_penalty(scene, scene.penalties()[0]) == words
 }
 
+// Drawn races almost never have a late turn just after a foul, so this puts one in.
+test "no late turn that's found after a foul changes its reasoning" {
+  set_time_limit(120s)
+  var hidden = 0
+  for judged in after_late_turns() {
+    scene = judged.scene
+    if scene.foul is none or scene.second % 4 != 0 { continue }
+
+    penalty = scene.penalties()[0]
+    for boat in Color.all {
+      var altered = copy scene
+      altered.rights.late_turn = LateTurn {
+        boat,
+        second: scene.second,
+        owes_time: boat != scene.rights.duty.boat,
+      }
+
+      expect for_penalty(altered, penalty) == for_penalty(scene, penalty)
+    }
+
+    if scene.rights.late_turn is some(late) and scene.rights.since <= late.second < scene.second {
+      hidden += 1
+    }
+  }
+
+  expect hidden > 100
+}
+
 test "a late turn is named wherever it changes a ruling, and adds nothing to a rule 7 that it doesn't" {
   var changed = 0, unchanged = 0
   for (start, moves) in random_rounds() {
