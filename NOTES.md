@@ -71,6 +71,8 @@ The sailing rules are in src/rulebook.stet, which `GET /rulebook` serves.
   with the protection that the round before it would give today.
 - A round that was sailed before the umpire looked two seconds past its end isn't looked at again. So
   a late turn in it gives and ends no time, in that race or in a copy of its next round.
+- A foul is explained as things stood when it was ruled on. A late turn that's found after it, in the
+  same second, isn't named and hides no earlier one.
 - A late turn is named by its round, and only where it changes a ruling or has ended the offender's time.
 - A copy's reasoning is the first race's, so it can say when and how right of way last changed hands
   before the copy began, and name a late turn. Its "since the start" means the first race's start.

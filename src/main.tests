@@ -436,23 +436,31 @@ test "a saved report no longer denies a time that a late turn had given" with sc
   )
 }
 
-test "a saved report goes by the late turn before its foul, though another was found after it"
+test "a saved report gives the time from a late turn, though another was found after its foul"
     with scenarios {
-  with_saved_data(before_true_times, () => {
-    expect_saved_report(
+  with_saved_data(
+    before_true_times,
+    () => expect_saved_report(
       3,
       ("l.LL", "leee"),
       wrong: "She gave right of way away by her own turn at second 8, so she was owed no time.",
       right: "She has had to since second 8, and her time to respond ended at second 10.",
-    )
-    expect_saved_report(
+    ),
+  )
+}
+
+test "a saved report names the late turn that ended a time, though another was found after its foul"
+    with scenarios {
+  with_saved_data(
+    before_true_times,
+    () => expect_saved_report(
       4,
       ("Rree", "..LR"),
       wrong: "She has had to since second 7, and her time to respond ended at second 10.",
       right: "Blue turned in round 2, and that alone left them within 2 seconds of a foul as it ended. "
         + "So her time to respond ended with that round, and so did any protection.",
-    )
-  })
+    ),
+  )
 }
 
 test "a move is refused unless it's whole, first, and for the round being played" with scenarios {

@@ -258,6 +258,11 @@ pub fn Scene.without_late_turn(self) -> Scene {
   Scene { ..self, rights: Rights { ..@rights, late_turn: none } }
 }
 
+// This scene as it was when the umpire ruled on it, which is before any look past the round's end.
+pub fn Scene.as_judged(self, before: Scene) -> Scene {
+  Scene { ..self, rights: Rights { ..@rights, late_turn: before.rights.late_turn } }
+}
+
 // The running times that count, which are those in `protection` as any late turn leaves them.
 pub fn Scene.times(self) -> Protection {
   claim result.lost_at.red == @running_times(:red) and result.lost_at.blue == @running_times(:blue)

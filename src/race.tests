@@ -468,9 +468,10 @@ fn looks_like_rule_8(scene: Scene, start: Scene) -> Bool {
 test "a later foul in the round sailed again lifts rule 8, is cited, and changes no other ruling" {
   var lifted = 0, upheld = 0, at_the_finish = 0
   for (start, moves) in random_rounds() {
-    for scene in sail_round(start, moves) {
+    round = sail_round(start, moves)
+    for scene in round {
       foul = scene.foul else continue
-      words = reasoning.for_penalty(scene, scene.penalties()[0])
+      words = reasoning.for_penalty(round, scene.penalties()[0])
       if not looks_like_rule_8(scene, start) {
         expect foul.rule != :changing_course and not words.contains("anyway")
         continue

@@ -43,8 +43,16 @@ fn why_mark_room(scene: Scene, holder: Color) -> Text {
   }
 }
 
-// Says what happened, whose fault it was, and why. `scene` is the second in which it happened.
-pub fn for_penalty(scene: Scene, penalty: Penalty) -> Text {
+// A late turn that's found after a round's last ruling takes the place of any earlier one, which
+// the second before still has.
+fn scene_ruled_on(round: [Scene], second: Int) -> Scene {
+  at = second - round[0].second
+  if at == 0 { round[0] } else { round[at].as_judged(round[at - 1]) }
+}
+
+// Says what happened, whose fault it was, and why. `round` has the seconds of the penalty's round.
+pub fn for_penalty(round: [Scene], penalty: Penalty) -> Text {
+  scene = scene_ruled_on(round, penalty.second)
   (offender, boats) = (name(penalty.boat), penalty.boats)
   verdict = "{offender} broke rule {penalty.rule.number}."
   if penalty.rule is :touching_mark {
@@ -66,10 +74,6 @@ pub fn for_penalty(scene: Scene, penalty: Penalty) -> Text {
 fn why_at_fault(scene: Scene, penalty: Penalty) -> Text {
   rights = scene.rights
   late = rights.late_turn else return usual_reason(scene, penalty)
-
-  // The umpire finds one after the round's rulings.
-  if late.second == scene.second { return usual_reason(scene.without_late_turn(), penalty) }
-
   is_hers = late.boat == penalty.boat
   if is_hers and late.boat == rights.duty.boat and late.second >= rights.since {
     return for_late_turn(late)

@@ -9,10 +9,18 @@ import ./right_of_way { are_overlapped }
 
 // The reasoning for the only penalty that these scripts lead to.
 fn reason(start: Scene, red: Str, blue: Str) -> Text {
-  reasons = sailed(start, red, blue)
-    .flat_map(scene => scene.penalties().map(penalty => for_penalty(scene, penalty)))
+  var reasons = List<Text>()
+  for round in sailed(start, red, blue).chunks(4) {
+    for penalty in round.flat_map(Scene.penalties) { reasons.push(for_penalty(round, penalty)) }
+  }
+
   expect reasons.size == 1
   reasons[0]
+}
+
+// The seconds of the round that a drawn second is in.
+fn round_at(drawn: [Judged], at: Int) -> List<Scene> {
+  drawn[at - at % 4..][..4].map(judged => judged.scene)
 }
 
 expect place(Point { x: -5, y: 1_230 }) == "(-0.05, 12.30)"
@@ -193,31 +201,31 @@ test "a foul in a round's last second is explained without a late turn that's fo
   expect not reason(start, "reee", ".r..").contains("turned in round")
 
   // It's rarer still for that turn to end the offender's own time.
-  var scene =
-    copy sailed(opening(boat_at(0, 1_200, :ese), boat_at(-500, 1_350, :se)), ".R..", "....")[3]
-  words = for_penalty(scene, scene.penalties()[0])
-  scene.rights.late_turn = LateTurn { boat: :red, second: 4, owes_time: false }
-  expect for_penalty(scene, scene.penalties()[0]) == words
+  var round = sailed(opening(boat_at(0, 1_200, :ese), boat_at(-500, 1_350, :se)), ".R..", "....")
+  words = for_penalty(round, round[3].penalties()[0])
+  round[3].rights.late_turn = LateTurn { boat: :red, second: 4, owes_time: false }
+  expect for_penalty(round, round[3].penalties()[0]) == words
 }
 
 // Drawn races almost never have a late turn just after a foul, so this puts one in.
 test "no late turn that's found after a foul changes its reasoning" {
   set_time_limit(120s)
   var hidden = 0
-  for judged in after_late_turns() {
+  drawn = after_late_turns()
+  for at, judged in drawn {
     scene = judged.scene
     if scene.foul is none or scene.second % 4 != 0 { continue }
 
-    penalty = scene.penalties()[0]
+    (round, penalty) = (round_at(drawn, at), scene.penalties()[0])
     for boat in Color.all {
-      var altered = copy scene
-      altered.rights.late_turn = LateTurn {
+      var altered = copy round
+      altered[3].rights.late_turn = LateTurn {
         boat,
         second: scene.second,
         owes_time: boat != scene.rights.duty.boat,
       }
 
-      expect for_penalty(altered, penalty) == for_penalty(scene, penalty)
+      expect for_penalty(altered, penalty) == for_penalty(round, penalty)
     }
 
     if scene.rights.late_turn is some(late) and scene.rights.since <= late.second < scene.second {
@@ -232,10 +240,11 @@ test "a late turn is named wherever it changes a ruling, and adds nothing to a r
   var changed = 0, unchanged = 0
   for (start, moves) in random_rounds() {
     late = start.rights.late_turn else continue
-    scene = sail_round(start, moves).first_where(it => it.foul is not none) else continue
+    round = sail_round(start, moves)
+    scene = round.first_where(it => it.foul is not none) else continue
     usual = sail_round(start.without_late_turn(), moves)[scene.second - start.second - 1]
     (penalty, otherwise) = (scene.penalties()[0], usual.penalties()[0])
-    words = for_penalty(scene, penalty)
+    words = for_penalty(round, penalty)
     if penalty != otherwise {
       expect words.contains("{name(late.boat)} turned in round {late.second / 4},")
       changed += 1
@@ -251,7 +260,8 @@ test "a late turn is named wherever it changes a ruling, and adds nothing to a r
 test "a foul that protection moves is explained by the earliest time that's still running" {
   set_time_limit(120s)
   var afresh = 0
-  for judged in close_quarters() + after_late_turns() {
+  drawn = close_quarters() + after_late_turns()
+  for at, judged in drawn {
     scene = judged.scene
     for penalty in scene.penalties() {
       if penalty.rule is not :time_to_respond or penalty.boat != scene.rights.duty.boat { continue }
@@ -264,7 +274,7 @@ test "a foul that protection moves is explained by the earliest time that's stil
       }
 
       if scene.protection.since(other) is some(first) and first < since { afresh += 1 }
-      expect for_penalty(scene, penalty).contains(
+      expect for_penalty(round_at(drawn, at), penalty).contains(
         "{cause} had to leave {name(other)} "
           + "until second {since.ceil_div(4) * 4 + 2} to respond"
       )
@@ -310,7 +320,7 @@ test "whatever the reasoning says of the time that a boat keeping clear has had 
   for at, judged in drawn {
     scene = judged.scene
     foul = scene.foul else continue
-    (since, words) = (scene.rights.since, for_penalty(scene, scene.penalties()[0]))
+    (since, words) = (scene.rights.since, for_penalty(round_at(drawn, at), scene.penalties()[0]))
     if foul.rule.number <= 6 {
       (kind, truth) = truth_about(drawn[at - (scene.second - max(since, 1))..at + 1])
       expect words.contains(truth)
@@ -394,10 +404,11 @@ test "mark-room is credited to being first only if there was no inside overlap" 
 
 test "each kind of penalty is explained with its rule and the offender's position" {
   var cited = Set<Int>()
-  for scene in random_encounters() {
+  seconds = random_encounters()
+  for at, scene in seconds {
     expect for_duty(scene).contains("rule {scene.rights.duty.rule.number}:")
     for penalty in scene.penalties() {
-      text = for_penalty(scene, penalty)
+      text = for_penalty(seconds[at - at % 4..][..4], penalty)
       expect text.ends_with("{name(penalty.boat)} broke rule {penalty.rule.number}.")
       expect text.contains(place(scene.boats.of(penalty.boat).at))
       cited.add(penalty.rule.number)

@@ -104,11 +104,6 @@ pub proof fn a_time_begins_when_right_of_way_is_gained(
   }
 }
 
-// This scene as it was when the umpire ruled on it, which is before any look past the round's end.
-fn Scene.as_judged(self, before: Scene) -> Scene {
-  Scene { ..self, rights: Rights { ..@rights, late_turn: before.rights.late_turn } }
-}
-
 // When the time to respond of the boat keeping clear began. A late turn of her own leaves her none.
 spec fn Scene.her_time_began(self) -> Int? {
   if @rights.late_turn is some(late) and late.second >= @rights.since {

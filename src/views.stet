@@ -102,14 +102,14 @@ data PenaltyView is Json {
   reasoning: Text,
 }
 
-fn penalty_view(scene: Scene, penalty: Penalty) -> PenaltyView {
+fn penalty_view(round: Round, penalty: Penalty) -> PenaltyView {
   PenaltyView {
     boat: penalty.boat,
     rule: penalty.rule.number,
     rule_title: penalty.rule.title,
     second: penalty.second,
     positions: Pair.by(color => penalty.boats.of(color).at),
-    reasoning: reasoning.for_penalty(scene, penalty),
+    reasoning: reasoning.for_penalty(round.seconds, penalty),
   }
 }
 
@@ -142,7 +142,7 @@ pub fn round_view(number: Int, round: Round) -> RoundView {
     round: number,
     moves: round.moves,
     penalties: round.seconds.flat_map(
-      scene => scene.penalties().map(penalty => penalty_view(scene, penalty))
+      scene => scene.penalties().map(penalty => penalty_view(round, penalty))
     ),
     seconds: round.seconds.map(scene_view),
   }
