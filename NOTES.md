@@ -1,10 +1,14 @@
 # Notes
 
 ## Open questions
-- Which rule is cited when the boat keeping clear alone causes a foul in her time to respond, and her
-  opponent is protected? The foul is hers either way. It's cited as rule 7, as the ticket that brought in
-  protection asked for Red's `.... LLle` against Blue's `L.r. ....`. It could be read as the rule under
-  which she had to keep clear.
+- Should a saved report keep a false end to a time to respond? Very rarely, a foul in a round's last
+  second was told that "her time to respond ended at" a second that an earlier late turn had changed. The
+  owner asked both that the reasoning be true, and that only two sentences of saved reports change. This
+  one is corrected too, as it is in a new race.
+- The owner settled as built that rule 7 is cited when the boat keeping clear alone causes a foul in her
+  time to respond, against a protected boat. As built, that's so only in the round in which she lost
+  right of way. Should it be in the next too? From (0, 2000) wsw and (-500, 2200) sw, Red's `le.. ....`
+  against Blue's `..e. .L..` gives Blue rule 4 at second 6. It's kept, since no ruling was to change.
 
 ## What must always hold
 These hold in every race, however it was started.
@@ -48,6 +52,8 @@ These hold in every race, however it was started.
 20. If her turns alone leave us within two seconds of a foul as a round ends, and she has no mark-room,
     no foul in those seconds is mine while I hold my heading.
 21. In a set-up that's accepted, some pair of moves gets both of us through round 1 without a penalty.
+22. Whatever the reasoning says of a time to respond is true of that race: when it began, when it ended,
+    or that there was none.
 
 ## Other rules that a player would notice
 The sailing rules are in src/rulebook.stet, which `GET /rulebook` serves.
@@ -57,8 +63,8 @@ The sailing rules are in src/rulebook.stet, which `GET /rulebook` serves.
   of the foul. Rule 8 also looks at any later seconds, until the round or the race would have ended.
 - A later foul is cited only where it's all that lifted rule 8. Other rulings don't mention one.
 - A round that was sailed under an earlier reading of a rule keeps its penalties and its reasoning,
-  though its `time_to_respond_until` is worked out as it is today. A race that's under way goes on
-  under today's rules.
+  though its `time_to_respond_until` is worked out as it is today, and a time that it misstated after a
+  late turn is put right. A race that's under way goes on under today's rules.
 - A foul that was the other boat's anyway keeps its rule and its reasoning when her opponent is
   protected. One that protection moves is explained by the earliest time that's still running. A time
   that a late turn has ended isn't running.

@@ -32,6 +32,11 @@ without her turns, by rule 8's test. If just one boat causes it, neither time to
 excuses her, even if she'd have lost right of way anyway, and the reasoning names her turn. If both cause
 it, or neither does, that changes nothing.
 
+When the boat keeping clear alone causes a foul in her time to respond, and her opponent is protected,
+it's cited as rule 7, and the reasoning gives her opponent's time. That's in the round in which she lost
+right of way. In the next, she has "turned into her" and the foul was hers anyway, so it keeps the rule
+under which she had to keep clear.
+
 After a round's rulings, the umpire imagines that round two seconds longer, with both boats sailing
 straight. If those seconds would have a foul that just one boat causes, she has made a *late turn*:
 
@@ -277,7 +282,8 @@ for idempotency keys.
 the rest of each reply and its JSON, the list's order and pages, that races saved by earlier versions
 keep their reports and go on, and that moves survive crashes, retries and arriving together. The served
 rulebook takes its figures from the constants that the umpire uses, and a test holds them to the ones
-in the proofs.
+in the proofs. What the reasoning says of a time to respond is tested against a slow model, in drawn
+races.
 
 The time to respond is long enough to get clear in, in every encounter that the tests try, but not
 always. Rarely, a boat that's nearly stopped or serving a penalty has no move that avoids a foul.

@@ -181,6 +181,14 @@ test "protection doesn't excuse a boat that alone caused the foul" {
     == [(4, :red, :time_to_respond)]
 }
 
+test "a boat that turns into a protected one, the round after losing right of way, keeps her own rule" {
+  start = opening(boat_at(0, 2_000, :wsw), boat_at(-500, 2_200, :sw))
+  (red, blue) = ("le.. ....", "..e. .L..")
+  scene = sailed(start, red, blue)[5]
+  expect scene.rights.is_time_to_respond(6) and scene.times().covers(:red)
+  expect fouls(start, red, blue) == [(6, :blue, :overlapped)]
+}
+
 test "time to respond still excuses a boat if both caused the foul, or neither did" {
   expect fouls(opening(boat_at(0, 2_000, :ssw), boat_at(700, 1_700, :sse)), "L...", "R...")
     == [(3, :blue, :time_to_respond)]
