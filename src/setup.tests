@@ -231,6 +231,7 @@ test "a set-up at the mark is refused just if a boat can't avoid a penalty" {
 }
 
 test "both boats can get through round 1 of any set-up that's accepted at the mark" {
+  set_time_limit(120s)
   var rng = random.new(9), accepted = 0, refused = 0
   for _ in 0..5_000 {
     start = Setup { red: nearing_the_mark(edit rng), blue: placed_near(edit rng, 0, 5_000) }.scene()
