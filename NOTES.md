@@ -1,66 +1,49 @@
 # Notes
 
-## Open questions
-- Should a saved report keep a false end to a time to respond? Very rarely, a foul in a round's last
-  second was told that "her time to respond ended at" a second that an earlier late turn had changed. The
-  owner asked both that the reasoning be true, and that only two sentences of saved reports change. This
-  one is corrected too, as it is in a new race.
-- The owner settled as built that rule 7 is cited when the boat keeping clear alone causes a foul in her
-  time to respond, against a protected boat. As built, that's so only in the round in which she lost
-  right of way. Should it be in the next too? From (0, 2000) wsw and (-500, 2200) sw, Red's `le.. ....`
-  against Blue's `..e. .L..` gives Blue rule 4 at second 6. It's kept, since no ruling was to change.
-
 ## What must always hold
 These hold in every race, however it was started.
 
 1. Every penalty cites a rule of the rulebook, and the positions that triggered it.
-2. When I lose right of way through no turn of my own, I'm not penalized for failing to keep clear
-   before I've had time to respond, unless my opponent is protected, my own turns alone cause the foul,
-   or they alone left us within two seconds of one as that round ended.
+2. When I lose right of way through no turn of my own, I get my time to respond before I'm penalized for
+   failing to keep clear. That's unless my opponent is protected, my own turns alone cause the foul, or
+   they alone left us within two seconds of one as that round ended.
+   - While I'm protected, it holds however often right of way changes hands, and only a foul that my own
+     turns in that round alone cause is mine.
+   - A `time_to_respond_until` in any second of a report is honored to its end, if I don't turn from the
+     start of that round and right of way stays with my opponent. Reports from before the umpire tracked
+     protection keep their figures.
 3. Swapping our names, or which of us sends a move first, never changes a ruling.
 4. My opponent can't see my move until the round has been sailed, and nobody can change it.
-5. Whenever our boats come too close, exactly one of us is penalized. It's never the boat that had
-   right of way all along and held her course.
+5. Whenever our boats come too close, exactly one of us is penalized. If I hold my heading, it isn't me
+   when any of these is so:
+   - I've had right of way all along.
+   - I began that round with right of way and owed no time, whatever my opponent does.
+   - We'd have stayed 4 m apart all round had she held her heading too, and she has no mark-room.
 6. Only the two of us can see or steer our race, and a round or a result is never rewritten. All that
    ever leaves it is the position that one of us shares through `again`.
 7. Nobody wins on the water without rounding the mark and serving every penalty. A rounding that the
    race starts with counts.
-8. If I begin a round with right of way, owe no time, and don't turn, no foul in that round is mine,
-   whatever my opponent does.
-9. While I'm protected, no foul is mine, however often right of way changes hands, unless my own turns
-   in that round alone cause it.
-10. I lose a race off the water only if I retire, leave, or let a move go unanswered for a week. Nobody
-    else can take my boat, or delete my race.
-11. I'm held to have turned into my opponent only if, without my turn, we'd have stayed clear from
-    then until the foul, or until the race would have ended.
-12. I never break rule 8 in a round that would have had a foul, from my first turn on, had I held my
-    heading.
-13. If any second of a report shows me a `time_to_respond_until`, and I don't turn from the start of
-    that round until then, no foul is mine before it runs out, so long as right of way stays with my
-    opponent. Reports from before the umpire tracked protection keep their figures.
-14. If we sail a round again with the same moves, its report and any result are the same, unless the
+8. I lose a race off the water only if I retire, leave, or let a move go unanswered for a week. Nobody
+   else can take my boat, or delete my race.
+9. I'm held to have turned into my opponent only if, without my turns, we'd have stayed clear from the
+   first of them until the foul. For rule 8, we'd have had no foul in the rest of that round either.
+   Both stop where the race would have ended.
+10. If we sail a round again with the same moves, its report and any result are the same, unless the
     rules have changed since.
-15. No set-up gives me a penalty in round 1 that I couldn't have avoided, against a boat that sails
-    straight.
-16. Mark-room at the start goes to the boat that would have got it by sailing in, whichever color she
+11. No set-up that's accepted forces a penalty in round 1. Each of us can avoid one against a boat that
+    sails straight, and some pair of moves gets both of us through without any.
+12. Mark-room at the start goes to the boat that would have got it by sailing in, whichever color she
     is.
-17. Whether a set-up with both boats outside the zone is accepted, and how it's sailed, owes nothing to
-    the rules for starting inside it.
-18. Nothing that would have happened after the finish affects a ruling.
-19. If I hold my heading, and we'd have stayed 4 m apart all round had my opponent held hers, no foul in
-    that round is mine, unless she has mark-room.
-20. If her turns alone leave us within two seconds of a foul as a round ends, and she has no mark-room,
-    no foul in those seconds is mine while I hold my heading.
-21. In a set-up that's accepted, some pair of moves gets both of us through round 1 without a penalty.
-22. Whatever the reasoning says of a time to respond is true of that race: when it began, when it ended,
+13. Nothing that would have happened after the finish affects a ruling.
+14. If my opponent's turns alone leave us within two seconds of a foul as a round ends, and she has no
+    mark-room, no foul in those seconds is mine while I hold my heading.
+15. Whatever the reasoning says of a time to respond is true of that race: when it began, when it ended,
     or that there was none.
 
 ## Other rules that a player would notice
 The sailing rules are in src/rulebook.stet, which `GET /rulebook` serves.
-- While both boats are tacking, rule 6 decides, even if they're on opposite tacks.
-- To judge a turn, the umpire sails the round again without that boat's turns, with the wind shadows
-  and mark penalties that would have followed. Rule 7 looks at that from her first turn to the second
-  of the foul. Rule 8 also looks at any later seconds, until the round or the race would have ended.
+- When the umpire sails a round again without a boat's turns, it has the wind shadows and mark penalties
+  that would have followed.
 - A later foul is cited only where it's all that lifted rule 8. Other rulings don't mention one.
 - A round that was sailed under an earlier reading of a rule keeps its penalties and its reasoning,
   though its `time_to_respond_until` is worked out as it is today, and a time that it misstated after a
@@ -89,12 +72,12 @@ The sailing rules are in src/rulebook.stet, which `GET /rulebook` serves.
   clear.
 - A race whose set-up would be refused today goes on, and its round 1 can be sailed `again`.
 - The reasoning speaks of a boat that starts in the zone as having "reached" it.
-- Mark-room is credited to an inside overlap wherever there was one, even if that boat was `first` too.
-  Where she reached the zone before the umpire noted that, it's still credited to being first.
+- In a race that reached the zone before the umpire noted inside overlaps, the mark-room of a boat that
+  was both `first` and inside is still credited to being first.
 - Boats don't bump. After a foul they sail on through each other, and there's no new foul until
   they've been 4 m apart.
-- The mark is judged once a second, so a fast boat can pass 0.9 m from it unpenalized.
-- A boat that's forced onto the mark is still penalized for touching it.
+- A boat that's forced onto the mark is still penalized for touching it. A fast one can pass 0.9 m from
+  it unpenalized.
 - The finishing line has no ends, and the wind never shifts.
 - A boat that's serving a penalty isn't slowed further by a wind shadow. Penalties add up.
 - A player can see that their opponent has moved, and when, but not how.
