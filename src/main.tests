@@ -5,7 +5,9 @@ import server/access_test { Customer }
 import server/request_search
 import server/scenarios { anonymous, day, move_clock, wait }
 import server/two_worlds
-import ./scenarios/client { again, ask_for, log_in, placed, set_up, sign_up, start_race, steer }
+import ./scenarios/client {
+  again, ask_for, log_in, placed, sail, set_up, sign_up, start_race, steer,
+}
 
 pub fn with_server(scenario: fn()) { scenarios.run(main, scenario) }
 
@@ -27,9 +29,7 @@ fn set_up_customer(name: Str) -> Customer {
 
   (owner, spare) = (log_in(name), log_in(name))
   path = start_race(owner, rival)
-  for at, script in ["....", "llll", "rrrr", "LLLL", "RRRR", "eeee"] {
-    _ = steer(if at % 2 == 0 { owner } else { rival }, path, at / 2 + 1, script)
-  }
+  sail(owner, rival, path, [("....", "llll"), ("rrrr", "LLLL"), ("RRRR", "eeee")])
 
   more = `,"speed":90,"tack":"port","has_rounded":true`
   _ = ask_for(
@@ -72,7 +72,7 @@ test "Cy can't tell that Ann and Bo are racing" with scenarios {
     move_clock(day * 7)
     _ = worlds.secretly(owner: ann, outsiders: [cy, anonymous()], () => {
       path = start_race(ann, bo)
-      for player in [ann, bo] { _ = steer(player, path, 1, "LL..") }
+      sail(ann, bo, path, [("LL..", "LL..")])
       steer(ann, path, 2, "..R.")
     })
 

@@ -26,6 +26,7 @@ pub fn placed(x: Int, y: Int, heading: Str, more: Str = "") -> Text {
   "\{\"x\":{x},\"y\":{y},\"heading\":\"{heading}\"{more}}"
 }
 
+// This and `again` make a `start` for `ask_for`.
 pub fn set_up(red: Str, blue: Str, more: Str = "") -> Text {
   "\"setup\":\{\"red\":{red},\"blue\":{blue}{more}}"
 }
@@ -34,21 +35,25 @@ pub fn again(path: Str, round: Int) -> Text {
   `"again":` + json.object().put("race", path.trim_prefix("/races/")).put("round", round).finish()
 }
 
+// The path of a race that has just been created.
+pub fn path_of(created: Reply) -> Text {
+  expect created.status() == 201
+  "/races/{created.text_at("id")}"
+}
+
 // Has `guest` join a race that has just been created, and returns its path.
 pub fn joined(created: Reply, guest: TestClient) -> Text {
-  expect created.status() == 201
-  path = "/races/{created.text_at("id")}"
+  path = path_of(created)
   expect guest.post("{path}/join", "").status() == 200
   path
 }
 
 // Starts a race between these two, and returns its path.
 pub fn start_race(red: TestClient, blue: TestClient) -> Text {
-  path = "/races/{red.post("/races", `{"boat":"red"}`).text_at("id")}"
-  expect blue.post("{path}/join", "").status() == 200
-  path
+  joined(red.post("/races", `{"boat":"red"}`), blue)
 }
 
+// The path of the race at this index in the player's list, which is newest first.
 pub fn listed_race(player: TestClient, at: Int) -> Text {
   "/races/{player.get("/races").text_at("races.{at}.id")}"
 }

@@ -11,9 +11,8 @@ const before_protection = embed "../golden/before_protection/"
 test "races from before protection keep their reports, and go on with it" with scenarios {
   with_saved_data(before_protection, () => {
     (ann, bo) = (log_in("ann"), log_in("bo"))
-    listed = ann.get("/races")
-    [has_it_back, keeps_clear, fouled] =
-      [0, 1, 2].map(at => "/races/{listed.text_at("races.{at}.id")}") else panic("there are three")
+    (has_it_back, keeps_clear, fouled) =
+      (listed_race(ann, 0), listed_race(ann, 1), listed_race(ann, 2))
 
     report = ann.get("{fouled}/rounds/2")
     expect report.text_at("penalties.0.reasoning").ends_with(
@@ -24,7 +23,7 @@ test "races from before protection keep their reports, and go on with it" with s
     until = "now.keep_clear.time_to_respond_until"
     expect ann.get(keeps_clear).int_at(until) == 10
     expect ann.get(has_it_back).json_at(until) == "null"
-    expect listed.json_at("races.0.{until}") == "null"
+    expect ann.get("/races").json_at("races.0.{until}") == "null"
 
     for (path, red) in [(keeps_clear, "e..."), (has_it_back, "....")] {
       earlier = ann.get("{path}/rounds/2").body
@@ -46,7 +45,7 @@ test "a round from before protection is sailed again with it, and its report sta
     with scenarios {
   with_saved_data(before_protection, () => {
     (ann, bo) = (log_in("ann"), log_in("bo"))
-    first = "/races/{ann.get("/races").text_at("races.0.id")}"
+    first = listed_race(ann, 0)
     (race, report) = (ann.get(first), ann.get("{first}/rounds/2"))
     expect race.json_at("start") == "null" and race.int_at("line_y") == 0
     sail(ann, bo, first, [("....", "....")], first: 3)
@@ -69,7 +68,7 @@ test "a race from before replays keeps its ruling on a turn, word for word, and 
     with scenarios {
   with_saved_data(before_replays, () => {
     bo = log_in("bo")
-    path = "/races/{bo.get("/races").text_at("races.0.id")}"
+    path = listed_race(bo, 0)
     expect bo.get("{path}/rounds/2")
       .text_at("penalties.0.reasoning")
       .ends_with("she would have been at (-2.45, 4.72), 4.78 m away. Blue broke rule 8.")
@@ -91,7 +90,7 @@ test "a rule 8 penalty from before later fouls counted keeps its words, and is s
     with scenarios {
   with_saved_data(before_later_fouls, () => {
     (ann, bo) = (log_in("ann"), log_in("bo"))
-    path = "/races/{bo.get("/races").text_at("races.2.id")}"
+    path = listed_race(bo, 2)
     report = bo.get("{path}/rounds/2")
     expect report.int_at("penalties.size") == 1
     expect report.text_at("penalties.0.reasoning")
@@ -111,7 +110,7 @@ test "a race under way goes on under the new rule 8, and the ruling outlasts a c
     with scenarios {
   with_saved_data(before_later_fouls, () => {
     ann = log_in("ann")
-    path = "/races/{ann.get("/races").text_at("races.1.id")}"
+    path = listed_race(ann, 1)
     sailed = steer(ann, path, 2, "....")
     expect sailed.int_at("round.penalties.size") == 1
     expect sailed.json_at("round.penalties.0").starts_with(
@@ -130,12 +129,9 @@ test "a race under way goes on under the new rule 8, and the ruling outlasts a c
 test "a report shows no time beyond a boat's protection, whenever it was sailed" with scenarios {
   with_saved_data(before_later_fouls, () => {
     (ann, bo) = (log_in("ann"), log_in("bo"))
-    earlier = "/races/{ann.get("/races").text_at("races.0.id")}"
+    earlier = listed_race(ann, 0)
     path = start_race(ann, bo)
-    for at, (red, blue) in [("....", "L.R."), ("RL..", "R..R"), ("eeee", "..e.")] {
-      _ = steer(ann, path, at + 1, red)
-      _ = steer(bo, path, at + 1, blue)
-    }
+    sail(ann, bo, path, [("....", "L.R."), ("RL..", "R..R"), ("eeee", "..e.")])
 
     until = "keep_clear.time_to_respond_until"
     expect ann.get("{path}/rounds/2").int_at("seconds.3.{until}") == 10

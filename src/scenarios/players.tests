@@ -2,13 +2,13 @@
 import tasks
 import server/scenarios { day, kill, move_clock, start, stored_rows, wait }
 import ../main { with_server }
-import ./client { move_call, sign_up, start_race, steer, with_key }
+import ./client { listed_race, move_call, path_of, sail, sign_up, start_race, steer, with_key }
 
 test "whoever is given a race's id takes the other boat, and then nobody else can" with scenarios {
   with_server(() => {
     (ann, bo, cy) = (sign_up("ann"), sign_up("bo"), sign_up("cy"))
     created = ann.post("/races", `{"boat":"blue"}`)
-    path = "/races/{created.text_at("id")}"
+    path = path_of(created)
     expect created.text_at("status") == "waiting"
     expect bo.get(path).status() == 404
     expect ann.post("{path}/join", "").text_at("error") == "already_in"
@@ -29,11 +29,9 @@ test "whoever is given a race's id takes the other boat, and then nobody else ca
 test "when two people join at once, one gets the boat" with scenarios {
   with_server(() => {
     guests = [sign_up("bo"), sign_up("cy")]
-    id = sign_up("ann").post("/races", `{"boat":"red"}`).text_at("id")
-    statuses = simulate(
-      only: [],
-      () => tasks.map_index(2, i => guests[i].post("/races/{id}/join", "").status()),
-    )
+    path = path_of(sign_up("ann").post("/races", `{"boat":"red"}`))
+    statuses =
+      simulate(only: [], () => tasks.map_index(2, i => guests[i].post("{path}/join", "").status()))
     expect statuses.sorted() == [200, 404]
   })
 }
@@ -56,7 +54,7 @@ test "a race is kept until both players have left it" with scenarios {
   with_server(() => {
     (ann, bo) = (sign_up("ann"), sign_up("bo"))
     path = start_race(ann, bo)
-    for player in [ann, bo] { _ = steer(player, path, 1, "....") }
+    sail(ann, bo, path, [("....", "....")])
     expect ann.delete(each(path, "/me")).status() == 204
     wait(1m)
     expect bo.get(path).json_at("players") == `{"red":null,"blue":"bo"}`
@@ -115,7 +113,7 @@ test "when a late move and a claim arrive together, only one counts" with scenar
 
 test "a race is created once for each idempotency key, even across a crash" with scenarios {
   with_server(() => {
-    ann = sign_up("ann").with_header("idempotency-key", "k")
+    ann = with_key(sign_up("ann"), "k")
     created = ann.post("/races", `{"boat":"blue"}`)
     expect created.status() == 201 and created.text_at("you") == "blue"
 
@@ -129,7 +127,7 @@ test "repeating a move stores nothing, whatever idempotency key it comes with" w
   with_server(() => {
     (ann, bo) = (sign_up("ann"), sign_up("bo"))
     path = start_race(ann, bo)
-    for player in [ann, bo] { _ = steer(player, path, 1, "....") }
+    sail(ann, bo, path, [("....", "....")])
     for key in ["a", "b", "b"] {
       expect steer(with_key(ann, key), path, 1, "....").int_at("round.round") == 1
     }
@@ -155,7 +153,7 @@ test "a member can use keys for all 500 races in a day, but can't make the serve
       List.filled_by(500, n => with_key(ann, "more{n}").post("/races", `{"boat":"red"}`).status())
     expect stored_rows("kit_keys_used").size == 2_000 and statuses.all(status => status == 201)
 
-    path = "/races/{ann.get("/races").text_at("races.0.id")}"
+    path = listed_race(ann, 0)
     expect with_key(ann, "too many").delete(path).status() == 429
 
     // That stops nobody else, and no move.

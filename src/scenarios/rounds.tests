@@ -2,7 +2,9 @@
 import tasks
 import server/scenarios { kill, start }
 import ../main { with_server }
-import ./client { again, ask_for, joined, move_call, sail, sign_up, start_race, steer }
+import ./client {
+  again, ask_for, joined, move_call, path_of, placed, sail, set_up, sign_up, start_race, steer,
+}
 
 test "a round is sailed once both have moved, and a penalty cites its rule and positions"
     with scenarios {
@@ -31,7 +33,7 @@ test "a round is sailed once both have moved, and a penalty cites its rule and p
 test "a move is refused unless it's whole, first, and for the round being played" with scenarios {
   with_server(() => {
     (ann, bo) = (sign_up("ann"), sign_up("bo"))
-    path = "/races/{ann.post("/races", `{"boat":"red"}`).text_at("id")}"
+    path = path_of(ann.post("/races", `{"boat":"red"}`))
     expect steer(ann, path, 1, "....").text_at("error") == "not_started"
     _ = bo.post("{path}/join", "")
 
@@ -124,10 +126,7 @@ test "a protected boat keeps her time to respond, and the other is shown none" w
   with_server(() => {
     (ann, bo) = (sign_up("ann"), sign_up("bo"))
     path = start_race(ann, bo)
-    for at, (red, blue) in [("....", "L.r."), ("LLle", "....")] {
-      _ = steer(ann, path, at + 1, red)
-      _ = steer(bo, path, at + 1, blue)
-    }
+    sail(ann, bo, path, [("....", "L.r."), ("LLle", "....")])
 
     round = bo.get("{path}/rounds/2")
     expect round.int_at("penalties.size") == 1
@@ -149,11 +148,11 @@ test "what a late turn does to the time to respond is shown, and outlasts a rest
     with scenarios {
   with_server(() => {
     (ann, bo) = (sign_up("ann"), sign_up("bo"))
-    rows: List<(Str, List<(Str, Str)>, Str, Str)> = [
+    rows: List<(Text, List<(Str, Str)>, Str, Str)> = [
       (`"drill":"luffing"`, [("l...", "...."), ("..R.", "....")], "10", `{"boat":"red","rule":7,`),
       (`"drill":null`, [("....", "...R"), ("...R", "....")], "10", `{"boat":"red","rule":7,`),
       (
-        `"setup":{"red":{"x":0,"y":2000,"heading":"sse"},"blue":{"x":600,"y":2200,"heading":"se"}}`,
+        set_up(placed(0, 2_000, "sse"), placed(600, 2_200, "se")),
         [("L...", "....")],
         "null",
         `{"boat":"red","rule":5,`,
