@@ -1,6 +1,6 @@
 import random
+import ./drawn_races { random_move }
 import ./drills { Drill }
-import ./fixtures { random_move }
 import ./pair { Pair }
 
 fn player(name: Str) -> Player { Player { id: name, name } }

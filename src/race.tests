@@ -1,13 +1,12 @@
 import random
 import ./boat { hull_length }
+import ./drawn_races { close_quarters, random_encounters, random_move, random_rounds }
 import ./drills { Drill }
-import ./fixtures {
-  boat_at, close_quarters, late_cause, moves, opening, random_encounters, random_move,
-  random_rounds, sailed, under_way,
-}
+import ./fixtures { boat_at, moves, opening, sailed, under_way }
 import ./geometry { Heading }
 import ./reasoning
 import ./rulebook { foul_distance }
+import ./slow_models { can_keep_clear, late_cause }
 
 // Each foul, with its second.
 fn fouls(start: Scene, red: Str, blue: Str) -> List<(Int, Color, Rule)> {
@@ -510,18 +509,6 @@ test "a round's record gives the protection that it ended with" (rounds: List<Pa
     if scene.finish() is not none { break }
     expect protection_after(seconds, moves) == scene.protection
   }
-}
-
-// Whether `boat` has a move that avoids a foul of her own, if the other holds her course.
-fn can_keep_clear(start: Scene, boat: Color) -> Bool {
-  (helms, steady) = (Helm.all, [Helm.straight; 4])
-  for n in 0..helms.size.pow(4) {
-    move = [helms[n % 6], helms[n / 6 % 6], helms[n / 36 % 6], helms[n / 216]]
-    seconds = sail_round(start, Pair.by(color => if color == boat { move } else { steady }))
-    if seconds.all(scene => scene.foul?.boat != boat) { return true }
-  }
-
-  false
 }
 
 test "the time to respond is long enough to get clear in" {

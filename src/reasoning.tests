@@ -1,11 +1,10 @@
+import ./drawn_races { after_late_turns, close_quarters, random_encounters, random_rounds }
 import ./drills { Drill }
-import ./fixtures {
-  Judged, after_late_turns, boat_at, close_quarters, opening, random_encounters, random_rounds,
-  sailed, under_way,
-}
+import ./fixtures { boat_at, opening, sailed, under_way }
 import ./geometry { Heading }
 import ./race { sail_round }
 import ./right_of_way { are_overlapped }
+import ./slow_models { Judged }
 
 // The reasoning for the only penalty that these scripts lead to.
 fn reason(start: Scene, red: Str, blue: Str) -> Text {

@@ -1,6 +1,7 @@
 import random
-import ./fixtures { moves, sailed }
+import ./fixtures { sailed }
 import ./right_of_way { Duty, Zone }
+import ./slow_models { can_avoid_a_penalty, can_both_get_through }
 
 fn placed(x: X, y: Y, heading: Heading) -> Placing { Placing { x, y, heading } }
 
@@ -161,31 +162,6 @@ fn placed_near(edit rng: random.Rng, x: Int, y: Int) -> Placing {
     tack: tack_on(heading, Tack.all[rng.below(2)]),
     has_rounded: rng.below(2) == 0,
   }
-}
-
-// A slow model, which goes by the penalties that a report would cite.
-fn can_avoid_a_penalty(start: Scene, boat: Color) -> Bool {
-  for n in 0..6.pow(4) {
-    script = [n % 6, n / 6 % 6, n / 36 % 6, n / 216].map(at => "e.lLrR"[at..at + 1]).join("")
-    seconds = if boat is :red {
-      sailed(start, script, "....")
-    } else {
-      sailed(start, "....", script)
-    }
-
-    if not seconds.flat_map(scene => scene.penalties()).any(it => it.boat == boat) { return true }
-  }
-
-  false
-}
-
-// Whether some helms get both boats to the end of round 1, or of the race, with no penalty cited.
-fn can_both_get_through(scene: Scene) -> Bool {
-  if not scene.penalties().is_empty() { return false }
-  if scene.second == 4 or scene.finish() is not none { return true }
-  Helm.all.any(
-    red => Helm.all.any(blue => can_both_get_through(scene.next(Pair { red, blue }, [])))
-  )
 }
 
 // Returns a set-up's flaw, having held it to the slow model and tried the colors both ways.
