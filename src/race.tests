@@ -186,6 +186,10 @@ test "a boat that turns into a protected one, the round after losing right of wa
   scene = sailed(start, red, blue)[5]
   expect scene.rights.is_time_to_respond(6) and scene.times().covers(:red)
   expect fouls(start, red, blue) == [(6, :blue, :overlapped)]
+  for second in 3..=6 {
+    (boat, _, until) = shown_at(second, start, red, blue)
+    expect boat == :blue and until is none
+  }
 }
 
 test "time to respond still excuses a boat if both caused the foul, or neither did" {
@@ -234,6 +238,19 @@ test "a turn gives no time if the foul is three seconds off, or she has mark-roo
   rounding = opening(boat_at(700, 4_500, :sw), boat_at(700, 5_000, :wsw))
   expect shown_at(4, rounding, "..R.", "....") == (:blue, 3, none)
   expect fouls(rounding, "..R. ....", ".... ....") == [(6, :blue, :mark_room)]
+}
+
+test "the look past a round's end stops at a finish" {
+  (red, blue) = (boat_at(0, 800, :sw), boat_at(600, 900, :sw))
+  (reds, blues) = ("..l. ....", ".... ....")
+  expect shown_at(4, opening(red, blue), reds, blues) == (:blue, 5, 6)
+  expect fouls(opening(red, blue), reds, blues) == [(6, :red, :time_to_respond)]
+
+  rounded = opening(red, blue, 1)
+  expect shown_at(4, rounded, reds, blues) == (:blue, 5, none)
+  seconds = sailed(rounded, reds, blues)
+  expect seconds.size == 5 and seconds[4].finish() == :won(:red)
+  expect seconds.all(scene => scene.penalties().is_empty())
 }
 
 test "a boat that runs into one that has slowed ahead of her" {
@@ -511,11 +528,19 @@ test "a round's record gives the protection that it ended with" (rounds: List<Pa
   }
 }
 
-test "the time to respond is long enough to get clear in" {
+test "a boat can get clear in her time to respond, in each of 3,000 drawn encounters" {
   owed = random_encounters()
     .filter(scene => scene.second % 4 == 0 and scene.rights.is_time_to_respond(scene.second + 1))
   expect owed.size > 1_000
   for scene in owed { expect can_keep_clear(scene, scene.rights.duty.boat) }
+}
+
+test "a boat that's too slow to use her time to respond keeps the foul" {
+  red = "eeee LeL. .R.e rl.. LelR Lr.R eeee ...."
+  blue = ".... eRL. .... .... reeR el.. LLLe ...."
+  expect shown_at(28, Scene.starting(), red, blue) == (:red, 1, 30)
+  expect fouls(Scene.starting(), red, blue) == [(31, :red, :tacking)]
+  expect not can_keep_clear(sailed(Scene.starting(), red, blue)[27], :red)
 }
 
 test "hulls can't touch and part again between two of the umpire's looks" {

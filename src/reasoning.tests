@@ -93,6 +93,16 @@ test "time to respond that wasn't left, that ran out, and that was used to ram" 
     .contains("She had until second 6 to respond, but turned into Blue.")
 }
 
+test "time to respond that a boat was too slow to use" {
+  red = "eeee LeL. .R.e rl.. LelR Lr.R eeee ...."
+  blue = ".... eRL. .... .... reeR el.. LLLe ...."
+  words = reason(Scene.starting(), red, blue)
+  expect words.starts_with("At second 31 ")
+  expect words.ends_with(
+    "She has had to since second 25, and her time to respond ended at second 30. Red broke rule 1."
+  )
+}
+
 test "time to respond that ran on after right of way came back" {
   expect reason(Scene.starting(), ".... LLle", "L.r. ....")
     == "At second 8 Red was at (-7.24, 7.90) and Blue at (-6.02, 4.41), 3.69 m apart. "
@@ -118,6 +128,16 @@ test "a turn that protection doesn't excuse" {
     )
 }
 
+test "a turn into a protected boat, the round after losing right of way" {
+  start = opening(boat_at(0, 2_000, :wsw), boat_at(-500, 2_200, :sw))
+  words = reason(start, "le.. ....", "..e. .L..")
+  expect words.starts_with("At second 6 ")
+  expect words.ends_with(
+    "She had until second 6 to respond, but turned into Red. Had Blue held her heading this round, "
+      + "she would have been at (-13.20, 13.80), 5.38 m away. Blue broke rule 4."
+  )
+}
+
 test "a late turn that gave the other boat time, which she mustn't use to ram" {
   start = opening(boat_at(0, 2_000, :wsw), boat_at(100, 2_900, :wsw))
   expect reason(start, "..R. ....", ".... ....").ends_with(
@@ -138,6 +158,17 @@ test "a late turn that ended her own time" {
       "Red turned in round 1, and that alone left them within 2 seconds of a foul as it ended. So her "
         + "time to respond ended with that round, and so did any protection. Red broke rule 5."
     )
+}
+
+test "a late turn that ended her protection is named, and then the usual reason is given" {
+  start = opening(boat_at(0, 2_000, :ese), boat_at(300, 2_700, :ese))
+  words = reason(start, ".L.. ....", ".... e..L")
+  expect words.starts_with("At second 5 ")
+  expect words.ends_with(
+    "Red turned in round 1, and that alone left them within 2 seconds of a foul as it ended. So her "
+      + "time to respond ended with that round, and so did any protection. But Red only gained right "
+      + "of way at second 5, and had to leave Blue until second 10 to respond. Red broke rule 7."
+  )
 }
 
 test "a foul that protection moves isn't explained by a time that a late turn had ended" {
@@ -355,6 +386,11 @@ test "touching the mark" {
     == "At second 1 Blue was at (0.60, 50.80), 1.00 m from the mark. Blue broke rule 9."
 }
 
+test "why a boat keeps clear when nothing separates them" {
+  expect for_duty(sailed(Scene.starting(), "L...", "R...")[0])
+    == "Red has to keep clear under rule 6: nothing separates the boats and she was already keeping clear."
+}
+
 test "why a boat has mark-room" {
   outside = boat_at(0, mark.y - 850, :ne)
   expect for_duty(under_way(outside, boat_at(-800, mark.y - 450, :ne))).ends_with(
@@ -362,6 +398,12 @@ test "why a boat has mark-room" {
   )
   expect for_duty(under_way(outside, boat_at(-800, mark.y - 1_500, :ne)))
     .ends_with("rule 3: Red has mark-room, since she reached the zone first.")
+}
+
+test "why a boat has mark-room when both reached the zone together" {
+  expect for_duty(opening(boat_at(800, 4_750, :nw), boat_at(450, 4_400, :nw)))
+    == "Red has to keep clear under rule 3: Blue has mark-room, since she was inside or ahead when "
+      + "they reached the zone together."
 }
 
 test "a boat that was first, and inside too, has mark-room for her overlap" {

@@ -2,7 +2,10 @@
 import tasks
 import server/scenarios { day, kill, move_clock, start, stored_rows, wait }
 import ../main { with_server }
-import ./client { listed_race, move_call, path_of, sail, sign_up, start_race, steer, with_key }
+import ./client {
+  ask_for, listed_race, move_call, path_of, placed, sail, set_up, sign_up, start_race, steer,
+  with_key,
+}
 
 test "whoever is given a race's id takes the other boat, and then nobody else can" with scenarios {
   with_server(() => {
@@ -50,6 +53,14 @@ test "a player's races are listed newest first, in pages" with scenarios {
   })
 }
 
+test "a page of the list has from 1 to 200 races" with scenarios {
+  with_server(() => {
+    ann = sign_up("ann")
+    expect [0, 1, 200, 201].map(limit => ann.get("/races?limit={limit}").status())
+      == [400, 200, 200, 400]
+  })
+}
+
 test "a race is kept until both players have left it" with scenarios {
   with_server(() => {
     (ann, bo) = (sign_up("ann"), sign_up("bo"))
@@ -78,6 +89,15 @@ test "retiring gives the race to the other boat, for good" with scenarios {
 
     expect ann.delete(path).status() == 204
     expect bo.get(path).json_at("result") == `{"winner":"red","by":"retirement"}`
+  })
+}
+
+test "a player can't retire before anyone has joined" with scenarios {
+  with_server(() => {
+    ann = sign_up("ann")
+    path = path_of(ask_for(ann, set_up(placed(0, 1_000, "ne"), placed(2_000, 1_000, "w"))))
+    refused = ann.post("{path}/retire", "")
+    expect refused.status() == 409 and refused.text_at("error") == "not_started"
   })
 }
 

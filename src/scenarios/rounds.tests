@@ -205,3 +205,16 @@ test "a whole race, in which Red ducks, rounds first and wins" with scenarios {
     expect steer(bo, path, red.size + 1, "....").text_at("error") == "race_over"
   })
 }
+
+test "a dead heat has no winner" with scenarios {
+  with_server(() => {
+    (ann, bo, rounded) = (sign_up("ann"), sign_up("bo"), `,"has_rounded":true`)
+    abreast = set_up(placed(0, 100, "se", rounded), placed(900, 100, "se", rounded))
+    path = joined(ask_for(ann, abreast), bo)
+    sail(ann, bo, path, [("....", "....")])
+    for player in [ann, bo] {
+      expect player.get("{path}/rounds/1").int_at("seconds.size") == 1
+      expect player.get(path).json_at("result") == `{"winner":null,"by":"dead_heat"}`
+    }
+  })
+}

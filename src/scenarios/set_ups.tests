@@ -157,6 +157,19 @@ test "a set-up that's malformed or out of range gets 400, and one at the limits 
   })
 }
 
+test "a null counts as left out" with scenarios {
+  with_server(() => {
+    nulls = `,"speed":null,"tack":null`
+    setup = set_up(placed(0, 1_000, "ne", nulls), placed(2_000, 1_000, "w", nulls))
+    created = ask_for(sign_up("ann"), `"drill":null,"again":null,` + setup)
+    expect created.status() == 201
+    for (boat, speed, tack) in [("red", 180, "port"), ("blue", 240, "starboard")] {
+      expect created.int_at("now.boats.{boat}.speed") == speed
+      expect created.text_at("now.boats.{boat}.tack") == tack
+    }
+  })
+}
+
 test "a drill starts where the rulebook says, and keeps its start as it's sailed" with scenarios {
   with_server(() => {
     (ann, bo) = (sign_up("ann"), sign_up("bo"))
