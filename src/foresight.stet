@@ -41,12 +41,12 @@ spec fn Scene.has_kept_right_of_way(self, boat: Color, start: Scene) -> Bool {
   @rights.duty.boat != boat and @rights.since <= start.second
 }
 
-spec fn Replay.shows(self, scene: Scene) -> Bool {
-  @boats == scene.boats
-    and @penalty_seconds == scene.penalty_seconds
-    and @roundings == scene.roundings
-    and @line_y == scene.line_y
-    and @has_ended == (scene.is_home(:red) or scene.is_home(:blue))
+spec fn shows(replay: Replay, scene: Scene) -> Bool {
+  replay.boats == scene.boats
+    and replay.penalty_seconds == scene.penalty_seconds
+    and replay.roundings == scene.roundings
+    and replay.line_y == scene.line_y
+    and replay.has_ended == (scene.is_home(:red) or scene.is_home(:blue))
 }
 
 proof fn steadied_helms(moves: Pair<Move>, boat: Color, at: Int) {
@@ -71,7 +71,7 @@ proof fn a_replay_keeps_pace(replay: Replay, scene: Scene, moves: Pair<Move>, at
     and replay.line_y == scene.line_y
   claim {
     (next, real) = (replay.next(helms_at(moves, at)), scene.next_in(moves, at))
-    next.has_foul == (real.foul is not none) and (next.has_foul or next.shows(real))
+    next.has_foul == (real.foul is not none) and (next.has_foul or shows(next, real))
   }
 }
 
@@ -144,7 +144,7 @@ proof fn a_replay_follows_the_steady_round(start: Scene, boat: Color, moves: Pai
         } else {
           first_foul(steady, turn) == first_foul(steady, at + 1)
             and replay.seconds_since_end == max(at + 1 - steady.size, 0)
-            and if at < steady.size { replay.shows(steady[at]) } else { replay.has_ended }
+            and if at < steady.size { shows(replay, steady[at]) } else { replay.has_ended }
         }
     }
   }
@@ -200,7 +200,7 @@ proof fn a_replay_follows_the_steady_round(start: Scene, boat: Color, moves: Pai
 proof fn a_replay_sails_on(start: Scene, boat: Color, moves: Pair<Move>, replay: Replay, at: Int) {
   require start.begins_round(), sail_round(start, steadied(moves, boat)) returns _
   require 0 <= at < sail_round(start, steadied(moves, boat)).size
-  require not replay.has_foul and replay.shows(sail_round(start, steadied(moves, boat))[at])
+  require not replay.has_foul and shows(replay, sail_round(start, steadied(moves, boat))[at])
   claim replay.later_foul(boat, start.second + at + 1, steering(moves)[at + 1..])
     == first_foul(sail_round(start, steadied(moves, boat)), at + 1)
   decreases 4 - at

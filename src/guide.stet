@@ -7,7 +7,7 @@ import ./boat { Helm, hull_length, shadow_half_width, shadow_length }
 import ./course
 import ./drills { Drill }
 import ./geometry { Heading, Point }
-import ./race { shadow_power }
+import ./movement { shadow_power }
 import ./rulebook { Rule, foul_distance, mark_clearance, max_rounds, wording }
 import ./setup { Setup, max_line_y, max_x, max_y }
 import ./umpire { round_seconds }

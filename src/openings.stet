@@ -83,27 +83,27 @@ proof fn a_way_is_found_from(start: Scene, moves: Pair<Move>, replay: Replay, at
     sail_round(start, moves) returns _,
     0 <= at <= sail_round(start, moves).size
   require every scene in sail_round(start, moves) { scene.has_no_penalty() }
-  require not replay.has_foul, replay.has_way_through(4 - at) returns _
+  require not replay.has_foul, has_way_through(replay, 4 - at) returns _
   require if at == 0 {
     replay == start.as_replay()
   } else {
-    replay.shows(sail_round(start, moves)[at - 1])
+    shows(replay, sail_round(start, moves)[at - 1])
   }
 
-  claim replay.has_way_through(4 - at)
+  claim has_way_through(replay, 4 - at)
   decreases 4 - at
 
   seconds = sail_round(start, moves)
   if at > 0 { a_round_counts_seconds(start, moves, at - 1) }
-  if at == seconds.size or replay.has_way_through(4 - at) { return }
+  if at == seconds.size or has_way_through(replay, 4 - at) { return }
 
   before = if at == 0 { start } else { seconds[at - 1] }
   prove seconds[at] == before.next_in(moves, at) and seconds[at].has_no_penalty()
   prove not replay.has_ended
   helms = helms_at(moves, at)
   prove all_helms.has(helms)
-  prove replay.leads_through(helms, 4 - at) returns _
-  prove not replay.leads_through(helms, 4 - at)
+  prove leads_through(replay, helms, 4 - at) returns _
+  prove not leads_through(replay, helms, 4 - at)
   prove replay.next(helms) returns _
   a_replay_keeps_pace(replay, before, moves, at)
   a_way_is_found_from(start, moves, replay.next(helms_at(moves, at)), at + 1)
@@ -129,13 +129,13 @@ pub fn sails_the_way_that_is_found(start: Scene, later: [Pair<Helm>]) -> Bool {
 
   var scene = start, replay = start.as_replay()
   for at in 0..4 {
-    invariant scene.second == at and not replay.has_foul and replay.has_way_through(4 - at)
+    invariant scene.second == at and not replay.has_foul and has_way_through(replay, 4 - at)
     invariant replay == Replay { ..scene.as_replay(), has_ended: replay.has_ended }
     invariant not replay.has_ended or scene.finish() is not none
 
     if scene.finish() is not none { break }
 
-    helms = all_helms.first_where(it => replay.leads_through(it, 4 - at)) else return false
+    helms = all_helms.first_where(it => leads_through(replay, it, 4 - at)) else return false
     (scene, replay) = (scene.next(helms, later), replay.next(helms))
     if not scene.penalties().is_empty() { return false }
   }

@@ -198,10 +198,10 @@ proof fn a_coming_culprit_ignores_color(
   later: [Pair<Helm>],
 ) {
   require swapped_replay(replay) == mirror, are_mirrored(later, later)
-  require replay.coming_culprit(unturned, second, later) returns _
-  require mirror.coming_culprit(swapped_replays(unturned), second, later) returns _
-  claim mirror.coming_culprit(swapped_replays(unturned), second, later)
-    == replay.coming_culprit(unturned, second, later)?.other()
+  require coming_culprit(replay, unturned, second, later) returns _
+  require coming_culprit(mirror, swapped_replays(unturned), second, later) returns _
+  claim coming_culprit(mirror, swapped_replays(unturned), second, later)
+    == coming_culprit(replay, unturned, second, later)?.other()
 
   if replay.has_ended or later.is_empty() or second == Int.max_value() { return }
   (helms, mirrors) = (later[0], swapped_replays(unturned))
@@ -224,9 +224,13 @@ proof fn a_coming_culprit_ignores_color(
     if culprit(replays, second + 1, later[1..]) returns _ {
       the_culprit_ignores_color(replays, second + 1, later[1..], later[1..])
     }
-  } else if next.coming_culprit(replays, second + 1, later[1..]) returns _
-      and mirror.next(helms)
-        .coming_culprit(swapped_replays(replays), second + 1, later[1..]) returns _ {
+  } else if coming_culprit(next, replays, second + 1, later[1..]) returns _
+      and coming_culprit(
+        mirror.next(helms),
+        swapped_replays(replays),
+        second + 1,
+        later[1..],
+      ) returns _ {
     a_coming_culprit_ignores_color(next, mirror.next(helms), replays, second + 1, later[1..])
   }
 }
