@@ -46,7 +46,7 @@ spec fn shows(replay: Replay, scene: Scene) -> Bool {
     and replay.penalty_seconds == scene.penalty_seconds
     and replay.roundings == scene.roundings
     and replay.line_y == scene.line_y
-    and replay.has_ended == (scene.is_home(:red) or scene.is_home(:blue))
+    and replay.has_ended() == (scene.is_home(:red) or scene.is_home(:blue))
 }
 
 proof fn steadied_helms(moves: Pair<Move>, boat: Color, at: Int) {
@@ -64,7 +64,7 @@ proof fn a_round_counts_seconds(start: Scene, moves: Pair<Move>, at: Int) {
 // Until it has a foul, a replay goes as the game does.
 proof fn a_replay_keeps_pace(replay: Replay, scene: Scene, moves: Pair<Move>, at: Int) {
   require 0 <= at < 4, scene.next_in(moves, at) returns _
-  require not replay.has_foul, not replay.has_ended
+  require not replay.has_foul, not replay.has_ended()
   require replay.boats == scene.boats
     and replay.penalty_seconds == scene.penalty_seconds
     and replay.roundings == scene.roundings
@@ -143,8 +143,8 @@ proof fn a_replay_follows_the_steady_round(start: Scene, boat: Color, moves: Pai
           not is_clean(steady)
         } else {
           first_foul(steady, turn) == first_foul(steady, at + 1)
-            and replay.seconds_since_end == max(at + 1 - steady.size, 0)
-            and if at < steady.size { shows(replay, steady[at]) } else { replay.has_ended }
+            and (replay.seconds_since_end else 0) == max(at + 1 - steady.size, 0)
+            and if at < steady.size { shows(replay, steady[at]) } else { replay.has_ended() }
         }
     }
   }
@@ -189,7 +189,7 @@ proof fn a_replay_follows_the_steady_round(start: Scene, boat: Color, moves: Pai
   // The steady round was cut short, so a boat has finished in it.
   if at >= steady.size {
     a_round_counts_seconds(start, held, steady.size - 1)
-    prove replay.has_ended
+    prove replay.has_ended()
     return
   }
 

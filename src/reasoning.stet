@@ -131,8 +131,8 @@ fn usual_reason(scene: Scene, penalty: Penalty) -> Text {
 fn if_unturned(scene: Scene, boat: Color) -> Text {
   replay = scene.unturned.of(boat) else panic("she has turned in this round")
   had_she_held = "Had {name(boat)} held her heading this round"
-  if replay.seconds_since_end > 0 {
-    return "{had_she_held}, the race would have ended at second {scene.second - replay.seconds_since_end}, with no foul."
+  if replay.seconds_since_end is some(seconds) and seconds > 0 {
+    return "{had_she_held}, the race would have ended at second {scene.second - seconds}, with no foul."
   }
 
   at = replay.boats.of(boat).at

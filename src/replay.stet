@@ -1,4 +1,7 @@
 // The sailing that the umpire only imagines, and what it shows about who caused a foul.
+part old_replays
+
+import server/store
 import ./boat { Boat, Helm }
 import ./movement { finishers, have_met, mark_hits, owed_after, roundings_after, sail }
 import ./pair { Color, Pair }
@@ -16,13 +19,16 @@ pub data Replay {
   roundings: Pair<Int> = Pair { red: 0, blue: 0 },
   line_y: Int = 0,
   has_foul: Bool,
-  has_ended: Bool = false,     // a boat would have finished by now
-  seconds_since_end: Int = 0,  // Nothing is sailed in these.
+
+  // This is none until a boat finishes, and 0 in that second. Nothing is sailed after it.
+  seconds_since_end: Int? = none,
 }
 
+pub fn Replay.has_ended(self) -> Bool { @seconds_since_end is not none }
+
 pub fn Replay.next(self, helms: Pair<Helm>) -> Replay {
-  if @has_ended {
-    return Replay { ..self, seconds_since_end: @seconds_since_end + 1 }
+  if @seconds_since_end is some(seconds) {
+    return Replay { ..self, seconds_since_end: seconds + 1 }
   }
 
   boats = sail(@boats, @penalty_seconds, helms)
@@ -35,13 +41,13 @@ pub fn Replay.next(self, helms: Pair<Helm>) -> Replay {
     penalty_seconds,
     roundings,
     has_foul: @has_foul or have_met(@boats, boats),
-    has_ended: finished.red or finished.blue,
+    seconds_since_end: if finished.red or finished.blue { 0 } else { none },
   }
 }
 
 // Once the race would have been over, it no longer matters where the boats were.
 pub fn Replay.is_clear(self) -> Bool {
-  not @has_foul and (@seconds_since_end > 0 or not are_too_close(@boats.red, @boats.blue))
+  not @has_foul and ((@seconds_since_end else 0) > 0 or not are_too_close(@boats.red, @boats.blue))
 }
 
 pub fn without_turn_by(boat: Color, helms: Pair<Helm>) -> Pair<Helm> {
@@ -53,7 +59,7 @@ pub fn without_turn_by(boat: Color, helms: Pair<Helm>) -> Pair<Helm> {
 pub fn Replay.later_foul(self, boat: Color, second: Int, later: [Pair<Helm>]) -> Int? {
   claim terminates
 
-  if @has_ended or second % round_seconds == 0 { return none }
+  if @has_ended() or second % round_seconds == 0 { return none }
 
   next = @next(without_turn_by(boat, try later.first()))
 

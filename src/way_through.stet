@@ -16,7 +16,9 @@ fn has_way_through(replay: Replay, seconds: Int) -> Bool {
   }
 
   // allow(deep-input): it's only given a round's seconds
-  seconds <= 0 or replay.has_ended or all_helms.any(helms => leads_through(replay, helms, seconds))
+  seconds <= 0
+    or replay.has_ended()
+    or all_helms.any(helms => leads_through(replay, helms, seconds))
 }
 
 // Whether there's such a way that begins with these helms.
