@@ -4,7 +4,7 @@
 import ./boat { Helm }
 import ./pair { Color, Pair }
 import ./terms
-import ./umpire { Foul, LateTurn, Rights, response_end }
+import ./umpire { LateTurn, Rights, response_end }
 
 // For each boat, the second at which each of her running times began. She can have several, since
 // right of way may change hands again, and a later time may outlast an earlier one. A scene keeps
@@ -74,10 +74,4 @@ pub fn Protection.covers_until(self, boat: Color, second: Int) -> Int {
   }
 
   last
-}
-
-// A foul that would be a protected boat's is the other's.
-pub fn Protection.overrule(self, foul: Foul) -> Foul {
-  if not @covers(foul.boat) { return foul }
-  Foul { boat: foul.boat.other(), rule: :time_to_respond, anyway_at: none }
 }

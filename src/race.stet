@@ -1,5 +1,5 @@
 // A race on the water. Each second follows from the one before and the two boats' moves alone.
-part finish, late_turns, old_scenes, way_through
+part fault, finish, late_turns, old_scenes, way_through
 
 // These have the proofs.
 part fairness, foresight, openings, restarts, rulings, symmetry, timekeeping
@@ -15,7 +15,7 @@ import ./replay { Replay, clear_without_turn, culprit, without_turn_by }
 import ./right_of_way { Duty, Zone, are_overlapped, duty_for, zone_after }
 import ./rulebook { Rule, max_rounds, response_seconds }
 import ./terms { is_nearer_than }
-import ./umpire { Foul, LateTurn, Rights, are_too_close, round_of, round_seconds }
+import ./umpire { LateTurn, Rights, are_too_close, round_of, round_seconds }
 
 // A helm for each second of a round.
 pub type Move = [Helm; round_seconds]
@@ -96,21 +96,6 @@ pub fn Scene.times(self) -> Protection {
   @protection.amended(late, @second, has_turned)
 }
 
-// Says whose fault it is that the boats have met in this second.
-fn Scene.ruling(self, later: [Pair<Helm>]) -> Foul {
-  claim @is_rightly_ruled(result, later)
-
-  (give_way, stand_on) = (@rights.duty.boat, @rights.duty.boat.other())
-  anyway_at = @unturned.of(stand_on)?.later_foul(stand_on, @second, later)
-  usual = @rights.blame(@second, clear_without_turn(@unturned), anyway_at)
-  foul = @times().overrule(usual)
-
-  // Neither protection nor time to respond excuses the culprit.
-  boat = culprit(@unturned, @second, later) else return foul
-  if usual.boat == boat { return usual }
-  if foul.boat != boat and boat == give_way { Foul { boat, rule: @rights.duty.rule } } else { foul }
-}
-
 // `later` has the helms for the seconds after this one. They move no boat yet, but those that are
 // in this round count in judging a turn.
 pub fn Scene.next(self, helms: Pair<Helm>, later: [Pair<Helm>]) -> Scene {
@@ -131,11 +116,7 @@ pub fn Scene.next(self, helms: Pair<Helm>, later: [Pair<Helm>]) -> Scene {
     hit_mark: mark_hits(@boats, boats),
   }
 
-  if have_met(@boats, boats) {
-    foul = scene.ruling(later)
-    scene.foul = Foul { ..foul, follows_late_turn: foul != scene.without_late_turn().ruling(later) }
-  }
-
+  if have_met(@boats, boats) { scene.foul = scene.ruling(later) }
   scene.penalty_seconds = owed_after(@penalty_seconds, scene.foul?.boat, scene.hit_mark)
   if scene.find_late_turn() is some(late) { scene.rights.late_turn = late }
   scene

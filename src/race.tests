@@ -326,31 +326,6 @@ test "a race that nobody finishes is drawn after 40 rounds" {
   expect seconds[158].finish() is none and seconds[159].finish() == :out_of_time
 }
 
-test "protection moves a foul, neither it nor time excuses the culprit, and no other ruling changes" {
-  var moved = 0, unprotected = 0, untimed = 0
-  for judged in close_quarters() {
-    scene = judged.scene
-    foul = Foul { ..(scene.foul else continue), follows_late_turn: false }
-    rights = if scene.second % 4 == 0 { scene.without_late_turn().rights } else { scene.rights }
-    usual = rights.blame(scene.second, clear_without_turn(scene.unturned), foul.anyway_at)
-    (duty, is_protected) = (rights.duty, judged.ruled.protected?.0 == usual.boat)
-    if is_protected and judged.culprit == usual.boat {
-      expect foul == usual
-      unprotected += 1
-    } else if is_protected {
-      expect foul == Foul { boat: usual.boat.other(), rule: :time_to_respond }
-      moved += 1
-    } else if usual.rule is :time_to_respond and judged.culprit == duty.boat {
-      expect foul == Foul { boat: duty.boat, rule: duty.rule }
-      untimed += 1
-    } else {
-      expect foul == usual
-    }
-  }
-
-  expect moved > 50 and unprotected > 0 and untimed > 20
-}
-
 test "a boat is shown no time against a protected boat, and none beyond her own protection" {
   var cut_short = 0
   for judged in close_quarters() {

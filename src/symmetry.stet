@@ -14,6 +14,10 @@ fn swapped_duty(duty: Duty) -> Duty { Duty { ..duty, boat: duty.boat.other() } }
 
 fn swapped_foul(foul: Foul) -> Foul { Foul { ..foul, boat: foul.boat.other() } }
 
+fn swapped_turns(turns: Turns) -> Turns {
+  Turns { ..turns, clear_without: swapped(turns.clear_without), culprit: turns.culprit?.other() }
+}
+
 fn swapped_late_turn(late: LateTurn?) -> LateTurn? {
   was = try late
   LateTurn { ..was, boat: was.boat.other() }
@@ -106,9 +110,11 @@ proof fn rights_ignore_color(
   duty_ignores_color(otherwise, zone_after(rights.zone, before, otherwise), rights.duty.boat)
 }
 
-proof fn blame_ignores_color(rights: Rights, second: Int, are_clear: Pair<Bool>, anyway_at: Int?) {
-  claim swapped_rights(rights).blame(second, swapped(are_clear), anyway_at)
-    == swapped_foul(rights.blame(second, are_clear, anyway_at))
+proof fn fault_ignores_color(scene: Scene, turns: Turns) {
+  claim scene.swapped().fault(scene.swapped().times(), swapped_turns(turns))
+    == swapped_foul(scene.fault(scene.times(), turns))
+
+  prove scene.swapped().times().lost_at == swapped(scene.times().lost_at)
 }
 
 proof fn closeness_ignores_color(boats: Pair<Boat>) {
@@ -168,9 +174,9 @@ proof fn the_culprit_ignores_color(
   }
 }
 
-proof fn a_ruling_ignores_color(scene: Scene, later: [Pair<Helm>], mirrored: [Pair<Helm>]) {
-  require are_mirrored(later, mirrored), scene.ruling(later) returns _
-  claim scene.swapped().ruling(mirrored) == swapped_foul(scene.ruling(later))
+proof fn turns_ignore_color(scene: Scene, later: [Pair<Helm>], mirrored: [Pair<Helm>]) {
+  require are_mirrored(later, mirrored), scene.turns(later) returns _
+  claim scene.swapped().turns(mirrored) == swapped_turns(scene.turns(later))
 
   // The right-of-way boat's replay has its next foul in the same second.
   stand_on = scene.rights.duty.boat.other()
@@ -178,11 +184,16 @@ proof fn a_ruling_ignores_color(scene: Scene, later: [Pair<Helm>], mirrored: [Pa
     a_later_foul_ignores_color(replay, stand_on, scene.second, later, mirrored)
   }
 
-  prove clear_without_turn(scene.swapped().unturned) == swapped(clear_without_turn(scene.unturned))
-  anyway_at = scene.unturned.of(stand_on)?.later_foul(stand_on, scene.second, later)
-  blame_ignores_color(scene.rights, scene.second, clear_without_turn(scene.unturned), anyway_at)
   the_culprit_ignores_color(scene.unturned, scene.second, later, mirrored)
-  prove scene.swapped().times().lost_at == swapped(scene.times().lost_at)
+}
+
+proof fn a_ruling_ignores_color(scene: Scene, later: [Pair<Helm>], mirrored: [Pair<Helm>]) {
+  require are_mirrored(later, mirrored), scene.ruling(later) returns _
+  claim scene.swapped().ruling(mirrored) == swapped_foul(scene.ruling(later))
+
+  turns_ignore_color(scene, later, mirrored)
+  fault_ignores_color(scene, scene.turns(later))
+  fault_ignores_color(scene.without_late_turn(), scene.turns(later))
 }
 
 proof fn a_replay_sails_alike(replay: Replay, mirror: Replay, helms: Pair<Helm>) {
@@ -310,10 +321,7 @@ pub proof fn a_second_ignores_color(
   // With the water alike, so is the ruling, and then any late turn.
   closeness_ignores_color(scene.boats)
   closeness_ignores_color(next.boats)
-  if have_met(scene.boats, next.boats) {
-    a_ruling_ignores_color(unruled, later, mirrored)
-    a_ruling_ignores_color(unruled.without_late_turn(), later, mirrored)
-  }
+  if have_met(scene.boats, next.boats) { a_ruling_ignores_color(unruled, later, mirrored) }
 
   prove mirror.foul == next.swapped().foul
   prove mirror.as_judged(scene.swapped()) == next.as_judged(scene).swapped()

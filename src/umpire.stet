@@ -1,9 +1,8 @@
-// The umpire follows right of way from second to second, and says whose fault a foul is. It's told
-// nothing about the players, or about when they sent their moves.
+// The umpire follows right of way from second to second. fault.stet says whose fault a foul is.
 import ./boat { Boat }
 import ./pair { Color, Pair }
 import ./right_of_way { Duty, Zone, duty_for, zone_after }
-import ./rulebook { Rule, foul_distance, response_seconds }
+import ./rulebook { foul_distance, response_seconds }
 
 pub const round_seconds = 4
 
@@ -72,32 +71,4 @@ pub fn Rights.response_ends(self) -> Int? {
 
 pub fn Rights.is_time_to_respond(self, second: Int) -> Bool {
   @response_ends() is some(last) and second <= last
-}
-
-// `boat` broke `rule`. If the other boat turned into her, and escaped rule 8 only because they'd
-// have fouled later in the round anyway, `anyway_at` is that second. `follows_late_turn` says that
-// the ruling would have been another but for one.
-pub data Foul { boat: Color, rule: Rule, anyway_at: Int? = none, follows_late_turn: Bool = false }
-
-// Says whose fault it is that the boats are too close, leaving aside protection and the culprit.
-// `clear_without_turn` says, for each, whether they'd have been clear had she not turned in this
-// round. That's up to this second. `anyway_at` is when they'd have fouled later in the round, had
-// the right-of-way boat not turned.
-pub fn Rights.blame(self, second: Int, clear_without_turn: Pair<Bool>, anyway_at: Int?) -> Foul {
-  (give_way, stand_on) = (@duty.boat, @duty.boat.other())
-
-  // A turn only counts against a player who knew who had right of way when they chose it.
-  were_known = round_of(@since) < round_of(second)
-  turned_in = Pair.by(color => were_known and clear_without_turn.of(color))
-
-  if @is_time_to_respond(second) and not turned_in.of(give_way) {
-    return Foul { boat: stand_on, rule: :time_to_respond }
-  }
-
-  if turned_in.of(stand_on) and @zone?.mark_room != stand_on {
-    if anyway_at is none { return Foul { boat: stand_on, rule: :changing_course } }
-    return Foul { boat: give_way, rule: @duty.rule, anyway_at }
-  }
-
-  Foul { boat: give_way, rule: @duty.rule }
 }
