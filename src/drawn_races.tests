@@ -65,7 +65,8 @@ pub fn after_late_turns() -> List<Judged> {
       random_steering(edit rng, 1) + List.filled_by(3, _ => Pair.by(_ => mostly_steady(edit rng)))
     end = steered(start, first)[3]
     late = end.rights.late_turn else continue
-    has_it_back = end.rights.duty.boat != late.boat and end.protection.since(late.boat) is not none
+    has_it_back =
+      end.rights.duty.boat != late.boat and not end.losses.lost_at.of(late.boat).is_empty()
     for _ in 0..if has_it_back { 1_000 } else { 2 } {
       steering = first + random_steering(edit rng, 8)
       if steered(start, steering)[4..].any(scene => scene.foul is not none) {

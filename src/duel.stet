@@ -4,7 +4,7 @@ part changes
 import json { Json }
 import server/store
 import ./pair { Color, Pair }
-import ./race { Finish, Move, Scene, protection_after, sail_round }
+import ./race { Finish, Move, Scene, losses_after, sail_round }
 import ./umpire { round_of }
 
 pub data Player { id: Text, name: Text }
@@ -105,7 +105,7 @@ pub data Round { moves: Pair<Move>, seconds: List<Scene> }
 
 // `last` is the latest round of this race.
 pub fn Duel.recall_protection(edit self, last: Round) {
-  @scene.protection = protection_after(last.seconds, last.moves)
+  @scene.losses = losses_after(last.seconds, last.moves)
   @tracks_protection = true
 }
 

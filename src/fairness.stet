@@ -109,7 +109,7 @@ pub fn leaves_time_to_respond(
   proof each_second_follows(start, first, later)
   proof only_a_culprit_goes_unexcused(start, first, later, boat)
   if scene.blames_without_cause(boat, later)
-      and not scene.as_judged(start).times().covers(boat.other()) {
+      and not scene.as_judged(start).times().protects(boat.other()) {
     return false
   }
 
@@ -131,7 +131,7 @@ pub fn leaves_time_to_respond(
     proof only_a_culprit_goes_unexcused(before, helms, later[at + 1..], boat)
     if scene.rights.duty.boat != boat { break }  // She has right of way again.
     if scene.blames_without_cause(boat, later[at + 1..])
-        and not scene.as_judged(before).times().covers(boat.other()) {
+        and not scene.as_judged(before).times().protects(boat.other()) {
       return false
     }
   }
@@ -141,8 +141,7 @@ pub fn leaves_time_to_respond(
 
 // Whether a round begins after this second, with `boat` having right of way and owing no time.
 fn Scene.begins_round_in_the_clear(self, boat: Color) -> Bool {
-  owes_time =
-    @rights.is_time_to_respond(@second + 1) or not @times().lost_at.of(boat.other()).is_empty()
+  owes_time = @times().is_owed_at(@second + 1) or not @times().running.of(boat.other()).is_empty()
   @has_sound_dates() and @second % 4 == 0 and @rights.duty.boat != boat and not owes_time
 }
 
@@ -338,7 +337,7 @@ pub fn protects_only_a_steady_boat(start: Scene, race: [Pair<Helm>], boat: Color
     if helms.of(boat).points != 0 { time_ends = 0 }
     if scene.gives_time_to(boat) { time_ends = scene.second + 2 }
 
-    has_time = scene.times().covers(boat) or not scene.times().lost_at.of(boat).is_empty()
+    has_time = scene.times().protects(boat) or not scene.times().running.of(boat).is_empty()
     if has_time and scene.second > time_ends { return false }
   }
 
@@ -454,7 +453,7 @@ pub fn blames_no_turn_that_was_not_made(start: Scene, boat: Color, later: [Pair<
 // Whether `boat` is penalized for a turn: under rule 8, or by losing the time that she was owed.
 fn Scene.blames_turn_by(self, boat: Color) -> Bool {
   foul = @foul else return false
-  was_owed_time = @rights.duty.boat == boat and @rights.is_time_to_respond(@second)
+  was_owed_time = @rights.duty.boat == boat and @times().is_owed_at(@second)
   foul.boat == boat
     and (foul.rule is :changing_course or (was_owed_time and foul.rule is not :time_to_respond))
 }
@@ -493,7 +492,7 @@ pub fn blames_a_turn_only_for_a_foul_that_it_caused(
     invariant not has_turned or would_have_fouled or steady.foul is none
     invariant not has_turned
       or scene.rights.since > start.second
-      or scene.protection.lost_at.of(boat).is_empty()
+      or scene.losses.lost_at.of(boat).is_empty()
 
     if scene.second == start.second + 4 { break }
 

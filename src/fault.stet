@@ -26,7 +26,7 @@ fn Scene.turns(self, later: [Pair<Helm>]) -> Turns {
 
 // The first of these that applies decides. As rule 10 says, a foul is the fault of the boat that
 // had to keep clear, unless rule 7 or 8 says otherwise.
-fn Scene.fault(self, times: Protection, turns: Turns) -> Foul {
+fn Scene.fault(self, times: Times, turns: Turns) -> Foul {
   duty = @rights.duty
   (give_way, stand_on) = (duty.boat, duty.boat.other())
 
@@ -36,10 +36,10 @@ fn Scene.fault(self, times: Protection, turns: Turns) -> Foul {
 
   // Wherever a foul would be a protected boat's, it's the other's under rule 7. But neither that
   // nor time to respond excuses the culprit.
-  is_spared = Pair.by(boat => times.covers(boat) and turns.culprit != boat)
+  is_spared = Pair.by(boat => times.protects(boat) and turns.culprit != boat)
 
   // Rule 7: the boat that gained right of way has to leave the other time to respond.
-  if @rights.is_time_to_respond(@second) and not turned_in.of(give_way) {
+  if times.is_owed_at(@second) and not turned_in.of(give_way) {
     if is_spared.of(stand_on) { return Foul { boat: give_way, rule: :time_to_respond } }
     if turns.culprit == give_way { return Foul { boat: give_way, rule: duty.rule } }
     return Foul { boat: stand_on, rule: :time_to_respond }
@@ -62,8 +62,9 @@ fn Scene.fault(self, times: Protection, turns: Turns) -> Foul {
 // ruling, so this also asks what the ruling would have been without one.
 fn Scene.ruling(self, later: [Pair<Helm>]) -> Foul {
   claim @is_rightly_ruled(result, later)
+  claim @turns(later) returns _
 
-  (turns, otherwise) = (@turns(later), @without_late_turn())
+  turns = @turns(later)
   foul = @fault(@times(), turns)
-  Foul { ..foul, follows_late_turn: foul != otherwise.fault(otherwise.times(), turns) }
+  Foul { ..foul, follows_late_turn: foul != @fault(@without_late_turn().times(), turns) }
 }

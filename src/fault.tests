@@ -3,10 +3,9 @@ import ./umpire { red_keeps_clear }
 
 // The ruling on a foul that has no culprit, when neither boat is protected.
 fn blame(rights: Rights, second: Int, clear_without: Pair<Bool>, anyway_at: Int?) -> Foul {
-  Scene { ..Scene.starting(), second, rights }.fault(
-    Protection {},
-    Turns { clear_without, anyway_at },
-  )
+  scene = Scene { ..Scene.starting(), second, rights }
+  unprotected = Times { ..scene.times(), running: Pair { red: [], blue: [] } }
+  scene.fault(unprotected, Turns { clear_without, anyway_at })
 }
 
 // Whose turn it was that brought the boats together.
@@ -64,7 +63,7 @@ test "protection moves a foul, neither it nor time excuses the culprit, and no o
   for judged in close_quarters() {
     scene = judged.scene
     foul = Foul { ..(scene.foul else continue), follows_late_turn: false }
-    rights = if scene.second % 4 == 0 { scene.without_late_turn().rights } else { scene.rights }
+    rights = scene.as_judged(judged.before).rights
     usual = blame(rights, scene.second, clear_without_turn(scene.unturned), foul.anyway_at)
     (duty, is_protected) = (rights.duty, judged.ruled.protected?.0 == usual.boat)
     if is_protected and judged.culprit == usual.boat {

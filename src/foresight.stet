@@ -91,7 +91,7 @@ proof fn a_steady_second_ignores_later_helms(
       and terms.round_end(next.rights.since) < next.second
       and next.unturned.of(boat) is none
       and (next.unturned.of(boat.other()) is none
-        or next.protection.lost_at.of(boat.other()).is_empty())
+        or next.losses.lost_at.of(boat.other()).is_empty())
     if is_steady or scene.next(helms, other).foul is none { next == scene.next(helms, other) }
   }
 }
@@ -109,7 +109,7 @@ proof fn a_round_tracks_her_turns(start: Scene, boat: Color, moves: Pair<Move>, 
         scene.unturned.of(boat) is none
           and (scene.rights.duty.boat != boat or not has_changed_hands or scene.rights.was_gained)
       } else {
-        has_changed_hands or scene.protection.lost_at.of(boat).is_empty()
+        has_changed_hands or scene.losses.lost_at.of(boat).is_empty()
       }
   }
 

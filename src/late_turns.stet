@@ -8,8 +8,8 @@ fn Scene.find_late_turn(self) -> LateTurn? {
   boat = try @late_culprit()
   keeps_clear = @rights.duty.boat == boat
   owes_time = not keeps_clear and @rights.zone?.mark_room != boat
-  has_time =
-    @protection.since(boat) is not none or (keeps_clear and @rights.is_time_to_respond(@second))
+  times = @times()
+  has_time = times.earliest(boat) is not none or (keeps_clear and times.is_owed_at(@second))
   if owes_time or has_time { LateTurn { boat, second: @second, owes_time } } else { none }
 }
 

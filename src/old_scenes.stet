@@ -8,7 +8,7 @@ data SceneV1 {
   roundings: Pair<Int>,
   penalty_seconds: Pair<Int>,
   rights: Rights,
-  protection: Protection = Protection {},
+  protection: Losses = Losses {},
   foul: Foul?,
   hit_mark: Pair<Bool>,
 }
@@ -17,6 +17,7 @@ pub SceneV1 is store.Row
 
 pub Scene is store.Row {
   version = 2
+  losses as "protection"
 
   // These replays have the places that the umpire went by, so an old report reads as it did. No
   // new ruling depends on them, since each round starts its own.
@@ -32,7 +33,7 @@ pub Scene is store.Row {
       roundings: old.roundings,
       penalty_seconds: old.penalty_seconds,
       rights: old.rights,
-      protection: old.protection,
+      losses: old.protection,
       foul: old.foul,
       hit_mark: old.hit_mark,
     }

@@ -6,7 +6,7 @@ part of race
 
 // She hasn't turned, and has had right of way all along or lost it before the other could.
 spec fn Scene.shields(self, boat: Color) -> Bool {
-  (hers, others) = (@protection.lost_at.of(boat), @protection.lost_at.of(boat.other()))
+  (hers, others) = (@losses.lost_at.of(boat), @losses.lost_at.of(boat.other()))
   has_kept_it = @rights.duty.boat != boat and not @rights.was_gained and others.is_empty()
   @unturned.of(boat) is none
     and (@second == 4 or @rights.late_turn is none)

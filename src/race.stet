@@ -1,5 +1,5 @@
 // A race on the water. Each second follows from the one before and the two boats' moves alone.
-part fault, finish, late_turns, old_scenes, way_through
+part fault, finish, late_turns, old_scenes, times, way_through
 
 // These have the proofs.
 part fairness, foresight, openings, restarts, rulings, symmetry, timekeeping
@@ -10,7 +10,6 @@ import ./course { mark, starting_boats }
 import ./geometry { Point }
 import ./movement { finishers, have_met, mark_hits, owed_after, power, roundings_after, sail }
 import ./pair { Color, Pair }
-import ./protection { Protection }
 import ./replay { Replay, clear_without_turn, culprit, without_turn_by }
 import ./right_of_way { Duty, Zone, are_overlapped, duty_for, zone_after }
 import ./rulebook { Rule, max_rounds, response_seconds }
@@ -28,7 +27,7 @@ pub data Scene {
   roundings: Pair<Int>,
   penalty_seconds: Pair<Int>,  // still to be served
   rights: Rights,
-  protection: Protection = Protection {},  // Rulings go by `times()`.
+  losses: Losses = Losses {},  // one of the records that `times()` reads
   foul: Foul?,
   hit_mark: Pair<Bool>,
   line_y: Int = 0,  // where this race finishes
@@ -78,24 +77,6 @@ fn Scene.next_unturned(self, boat: Color, helms: Pair<Helm>) -> Replay? {
   if helms.of(boat).points == 0 { none } else { @as_replay().next(held) }
 }
 
-pub fn Scene.without_late_turn(self) -> Scene {
-  Scene { ..self, rights: Rights { ..@rights, late_turn: none } }
-}
-
-// This scene as it was when the umpire ruled on it, which is before any look past the round's end.
-pub fn Scene.as_judged(self, before: Scene) -> Scene {
-  Scene { ..self, rights: Rights { ..@rights, late_turn: before.rights.late_turn } }
-}
-
-// The running times that count, which are those in `protection` as any late turn leaves them.
-pub fn Scene.times(self) -> Protection {
-  claim result.lost_at.red == @running_times(:red) and result.lost_at.blue == @running_times(:blue)
-
-  late = @rights.late_turn else return @protection
-  has_turned = @second > late.second and @unturned.of(late.boat.other()) is not none
-  @protection.amended(late, @second, has_turned)
-}
-
 // `later` has the helms for the seconds after this one. They move no boat yet, but those that are
 // in this round count in judging a turn.
 pub fn Scene.next(self, helms: Pair<Helm>, later: [Pair<Helm>]) -> Scene {
@@ -111,7 +92,7 @@ pub fn Scene.next(self, helms: Pair<Helm>, later: [Pair<Helm>]) -> Scene {
     unturned: Pair.by(color => @next_unturned(color, helms)),
     roundings: roundings_after(@roundings, @boats, boats),
     rights,
-    protection: @protection.after(second, rights, helms),
+    losses: @losses.after(second, rights, helms),
     foul: none,
     hit_mark: mark_hits(@boats, boats),
   }
@@ -138,15 +119,6 @@ fn Scene.penalty(self, boat: Color, rule: Rule) -> Penalty {
   Penalty { boat, rule, second: @second, boats: @boats }
 }
 
-// The last second of the time to respond that the boat keeping clear can claim, if she has any.
-pub fn Scene.time_to_respond_until(self) -> Int? {
-  (boat, times) = (@rights.duty.boat, @times())
-  if not @rights.is_time_to_respond(@second) or times.covers(boat.other()) { return none }
-
-  is_contested = times.covers(boat) and times.since(boat.other()) is not none
-  if is_contested { times.covers_until(boat, @second) } else { @rights.response_ends() }
-}
-
 fn helms_at(moves: Pair<Move>, at: Int) -> Pair<Helm> { Pair.by(color => moves.of(color)[at]) }
 
 // Both boats' helms, for each second of a round.
@@ -159,26 +131,8 @@ fn Scene.next_in(self, moves: Pair<Move>, at: Int) -> Scene {
   @next(helms_at(moves, at), steering(moves)[at + 1..])
 }
 
-// Works out the protection at the end of a round from its record. Nothing before the round matters,
-// since any time that began earlier has ended by then.
-pub fn protection_after(seconds: [Scene], moves: Pair<Move>) -> Protection {
-  claim result.lost_at.red == recalled(seconds, moves, :red, seconds.size)
-  claim result.lost_at.blue == recalled(seconds, moves, :blue, seconds.size)
-
-  var protection = Protection {}
-  for at, scene in seconds {
-    spec before = protection
-    protection = protection.after(scene.second, scene.rights, helms_at(moves, at))
-    proof times_run_on(before, scene, helms_at(moves, at), :red)
-    proof times_run_on(before, scene, helms_at(moves, at), :blue)
-  }
-
-  protection
-}
-
 // The position at the end of a round, for another race to take up. It leaves out the last second's
-// calls, and the replays, which tell of the moves. The protection is worked out afresh, since a
-// round from before the umpire tracked it has none.
+// calls, and the replays, which tell of the moves.
 pub fn position_after(seconds: [Scene], moves: Pair<Move>) -> Scene {
   claim result.unturned.red is none
     and result.unturned.blue is none
@@ -187,7 +141,7 @@ pub fn position_after(seconds: [Scene], moves: Pair<Move>) -> Scene {
   Scene {
     ..seconds[seconds.size - 1],
     unturned: Pair { red: none, blue: none },
-    protection: protection_after(seconds, moves),
+    losses: losses_after(seconds, moves),
     foul: none,
     hit_mark: Pair { red: false, blue: false },
   }

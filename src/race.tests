@@ -184,7 +184,7 @@ test "a boat that turns into a protected one, the round after losing right of wa
   start = opening(boat_at(0, 2_000, :wsw), boat_at(-500, 2_200, :sw))
   (red, blue) = ("le.. ....", "..e. .L..")
   scene = sailed(start, red, blue)[5]
-  expect scene.rights.is_time_to_respond(6) and scene.times().covers(:red)
+  expect scene.times().is_owed_at(6) and scene.times().protects(:red)
   expect fouls(start, red, blue) == [(6, :blue, :overlapped)]
   for second in 3..=6 {
     (boat, _, until) = shown_at(second, start, red, blue)
@@ -371,10 +371,13 @@ test "a boat's second time isn't shown, if the other's earlier one will come fir
     }
 
     rights = Rights { duty: Duty { boat, rule: :overlapped }, zone: none, since, was_gained: true }
-    protection = scene.protection.after(second, rights, Pair.by(_ => Helm.straight))
-    scene = Scene { ..scene, second, rights, protection }
+    losses = scene.losses.after(second, rights, Pair.by(_ => Helm.straight))
+    scene = Scene { ..scene, second, rights, losses }
     seen.push(
-      (Pair.by(color => protection.covers(color)).only(it => it), scene.time_to_respond_until())
+      (
+        Pair.by(color => scene.times().protects(color)).only(it => it),
+        scene.time_to_respond_until(),
+      )
     )
   }
 
@@ -461,7 +464,7 @@ fn looks_like_rule_8(scene: Scene, start: Scene) -> Bool {
   rights.since <= start.second
     and turned_in.of(stand_on)
     and rights.zone?.mark_room != stand_on
-    and (turned_in.of(rights.duty.boat) or not rights.is_time_to_respond(scene.second))
+    and (turned_in.of(rights.duty.boat) or not scene.times().is_owed_at(scene.second))
 }
 
 test "a later foul in the round sailed again lifts rule 8, is cited, and changes no other ruling" {
@@ -499,13 +502,13 @@ test "a round's record gives the protection that it ended with" (rounds: List<Pa
     seconds = sail_round(scene, moves)
     scene = last_of(seconds)
     if scene.finish() is not none { break }
-    expect protection_after(seconds, moves) == scene.protection
+    expect losses_after(seconds, moves) == scene.losses
   }
 }
 
 test "a boat can get clear in her time to respond, in each of 3,000 drawn encounters" {
   owed = random_encounters()
-    .filter(scene => scene.second % 4 == 0 and scene.rights.is_time_to_respond(scene.second + 1))
+    .filter(scene => scene.second % 4 == 0 and scene.times().is_owed_at(scene.second + 1))
   expect owed.size > 1_000
   for scene in owed { expect can_keep_clear(scene, scene.rights.duty.boat) }
 }

@@ -2,9 +2,9 @@
 import ./course { mark }
 import ./geometry { Point, meters }
 import ./pair { Color }
-import ./race { Penalty, Scene }
+import ./race { Penalty, Scene, response_end }
 import ./rulebook { response_seconds }
-import ./umpire { LateTurn, response_end, round_of }
+import ./umpire { LateTurn, round_of }
 
 fn place(point: Point) -> Text { "({meters(point.x)}, {meters(point.y)})" }
 
@@ -43,16 +43,11 @@ fn why_mark_room(scene: Scene, holder: Color) -> Text {
   }
 }
 
-// A late turn that's found after a round's last ruling takes the place of any earlier one, which
-// the second before still has.
-fn scene_ruled_on(round: [Scene], second: Int) -> Scene {
-  at = second - round[0].second
-  if at == 0 { round[0] } else { round[at].as_judged(round[at - 1]) }
-}
-
 // Says what happened, whose fault it was, and why. `round` has the seconds of the penalty's round.
 pub fn for_penalty(round: [Scene], penalty: Penalty) -> Text {
-  scene = scene_ruled_on(round, penalty.second)
+  // No late turn is found in a round's first second, so that one needs no second before it.
+  index = penalty.second - round[0].second
+  scene = round[index].as_judged(round[max(index - 1, 0)])
   (offender, boats) = (name(penalty.boat), penalty.boats)
   verdict = "{offender} broke rule {penalty.rule.number}."
   if penalty.rule is :touching_mark {
@@ -101,23 +96,23 @@ fn usual_reason(scene: Scene, penalty: Penalty) -> Text {
   }
 
   if penalty.rule is :time_to_respond and penalty.boat == scene.rights.duty.boat {
-    gained = scene.times().since(penalty.boat.other()) else panic("the other boat is protected")
+    gained = scene.times().earliest(penalty.boat.other()) else panic("the other boat is protected")
     return "{offender} gained right of way at second {gained}, and had to leave {other} until second {response_end(gained)} to respond, even though {other} has it back."
   }
 
-  if not scene.rights.was_gained and not scene.rights.is_time_to_respond(penalty.second) {
+  if not scene.rights.was_gained and not scene.times().is_owed_at(penalty.second) {
     if since == 0 { return "She has had to since the start." }
 
     // The other boat's late turn may have given her time since.
-    if scene.rights.response_ends() is none {
+    if scene.times().latest is not :until(_) {
       return "She gave right of way away by her own turn at second {since}, so she was owed no time."
     }
   }
 
-  ends = scene.rights.response_ends() else panic("no late turn has ended her time")
+  :until(ends) = scene.times().latest else panic("no late turn has ended her time")
   if penalty.rule is :time_to_respond {
     owed = "But {offender} only gained right of way at second {since}, and had to leave {other} until second {ends} to respond."
-    if not scene.times().covers(penalty.boat) { return owed }
+    if not scene.times().protects(penalty.boat) { return owed }
     return "{owed} Her own time doesn't protect her, since she turned into {other}. {if_unturned(scene, penalty.boat)}"
   }
 

@@ -303,7 +303,7 @@ test "a foul that protection moves is explained by the earliest time that's stil
         "{name(penalty.boat)} gained right of way at second {since}, and"
       }
 
-      if scene.protection.since(other) is some(first) and first < since { afresh += 1 }
+      if scene.losses.lost_at.of(other).min() is some(first) and first < since { afresh += 1 }
       expect for_penalty(round_at(drawn, at), penalty).contains(
         "{cause} had to leave {name(other)} "
           + "until second {since.ceil_div(4) * 4 + 2} to respond"

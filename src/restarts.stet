@@ -25,7 +25,7 @@ spec fn times_in(scene: Scene, has_turned: Bool, boat: Color, lost_at: [Int]) ->
   if has_lost { running + [scene.second] } else { running }
 }
 
-proof fn times_run_on(was: Protection, scene: Scene, helms: Pair<Helm>, boat: Color) {
+proof fn times_run_on(was: Losses, scene: Scene, helms: Pair<Helm>, boat: Color) {
   claim was.after(scene.second, scene.rights, helms).lost_at.of(boat)
     == times_in(scene, terms.is_turn(helms.of(boat)), boat, was.lost_at.of(boat))
 }
@@ -61,7 +61,7 @@ proof fn a_record_gives_its_own_times(start: Scene, moves: Pair<Move>, boat: Col
     seconds = sail_round(start, moves)
     seconds[at].has_orderly_times()
       and recalled(seconds, moves, boat, at + 1)
-        == times_after(start.second, seconds[at].protection.lost_at.of(boat))
+        == times_after(start.second, seconds[at].losses.lost_at.of(boat))
   }
 
   seconds = sail_round(start, moves)
@@ -69,21 +69,21 @@ proof fn a_record_gives_its_own_times(start: Scene, moves: Pair<Move>, boat: Col
   if at > 0 {
     a_record_gives_its_own_times(start, moves, boat, at - 1)
   } else {
-    filter_none(start.protection.lost_at.of(boat), since => since > start.second)
+    filter_none(start.losses.lost_at.of(boat), since => since > start.second)
   }
 
   prove recalled(seconds, moves, boat, at)
-    == times_after(start.second, before.protection.lost_at.of(boat))
+    == times_after(start.second, before.losses.lost_at.of(boat))
   a_round_counts_seconds(start, moves, at)
   prove seconds[at] == before.next_in(moves, at)
   times_stay_orderly(before, helms_at(moves, at), steering(moves)[at + 1..])
-  times_run_on(before.protection, seconds[at], helms_at(moves, at), boat)
+  times_run_on(before.losses, seconds[at], helms_at(moves, at), boat)
   has_turned = terms.is_turn(moves.of(boat)[at])
   later_times_ignore_earlier_ones(
     seconds[at],
     has_turned,
     boat,
-    before.protection.lost_at.of(boat),
+    before.losses.lost_at.of(boat),
     start.second,
   )
 }
@@ -133,9 +133,9 @@ pub proof fn a_round_is_sailed_again_alike(start: Scene, earlier: Pair<Move>, mo
   a_record_gives_its_own_times(start, earlier, :blue, 3)
 
   // Any time from before that round has ended.
-  filter_all(real.protection.lost_at.red, since => since > start.second)
-  filter_all(real.protection.lost_at.blue, since => since > start.second)
-  prove shared.protection == real.protection
+  filter_all(real.losses.lost_at.red, since => since > start.second)
+  filter_all(real.losses.lost_at.blue, since => since > start.second)
+  prove shared.losses == real.losses
   a_round_needs_only_the_position(real, shared, moves)
 }
 

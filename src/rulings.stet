@@ -122,7 +122,7 @@ spec fn Scene.is_in_her_time(self) -> Bool { @has_time_until(@second) }
 
 // When each of `boat`'s running times began. `runs_each_time_to_its_end` says what that comes to.
 spec fn Scene.running_times(self, boat: Color) -> [Int] {
-  lost_at = @protection.lost_at.of(boat)
+  lost_at = @losses.lost_at.of(boat)
   late = @rights.late_turn else return lost_at
   if late.boat == boat { return lost_at.filter(since => since > late.second) }
 
@@ -245,7 +245,7 @@ pub fn runs_each_time_to_its_end(
     if scene.second == since and is_given { is_running = true }
     if late == boat { is_running = false }
 
-    if scene.times().lost_at.of(boat).has(since) != is_running { return false }
+    if scene.times().running.of(boat).has(since) != is_running { return false }
   }
 
   true
@@ -277,8 +277,8 @@ pub proof fn a_late_turn_goes_by_the_book(before: Scene, helms: Pair<Helm>, late
   boat = scene.late_culprit() else return
   times_stay_orderly(before, helms, later)
   each_second_follows(before, helms, later)
-  prove scene.has_late_turn_by(boat) or scene.protection.lost_at.of(boat).is_empty()
-  filter_none(scene.protection.lost_at.of(boat), since => since > scene.second)
+  prove scene.has_late_turn_by(boat) or scene.as_judged(before).running_times(boat).is_empty()
+  filter_none(scene.losses.lost_at.of(boat), since => since > scene.second)
 }
 
 // The boat that's keeping clear is shown the end of her time while it runs, unless the other is

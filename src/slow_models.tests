@@ -40,8 +40,14 @@ pub fn late_cause(start: Scene, round: [Pair<Helm>]) -> Color? {
 pub data ModeledTimes { ends: Int?, protected: (Color, Int)?, protected_until: Int? }
 
 // One second of an encounter, with the times that it's `ruled` by, and those that it's `shown` with
-// after any late turn. `culprit` alone caused its foul.
-pub data Judged { scene: Scene, ruled: ModeledTimes, shown: ModeledTimes, culprit: Color? }
+// after any late turn. `before` is the second before, and `culprit` alone caused its foul.
+pub data Judged {
+  scene: Scene,
+  before: Scene,
+  ruled: ModeledTimes,
+  shown: ModeledTimes,
+  culprit: Color?,
+}
 
 // Sails an encounter, and applies the models to each of its seconds.
 pub fn judge(start: Scene, steering: [Pair<Helm>]) -> List<Judged> {
@@ -65,7 +71,7 @@ pub fn judge(start: Scene, steering: [Pair<Helm>]) -> List<Judged> {
     }
 
     shown = times_by(seconds, steering[..now], late_turns)
-    judged.push(Judged { scene: seconds[now], ruled, shown, culprit })
+    judged.push(Judged { scene: seconds[now], before: seconds[now - 1], ruled, shown, culprit })
   }
 
   judged

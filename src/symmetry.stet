@@ -58,7 +58,7 @@ fn Scene.swapped(self) -> Scene {
     roundings: swapped(@roundings),
     penalty_seconds: swapped(@penalty_seconds),
     rights: swapped_rights(@rights),
-    protection: Protection { lost_at: swapped(@protection.lost_at) },
+    losses: Losses { lost_at: swapped(@losses.lost_at) },
     foul: if @foul is some(foul) { swapped_foul(foul) } else { none },
     hit_mark: swapped(@hit_mark),
     line_y: @line_y,
@@ -114,7 +114,7 @@ proof fn fault_ignores_color(scene: Scene, turns: Turns) {
   claim scene.swapped().fault(scene.swapped().times(), swapped_turns(turns))
     == swapped_foul(scene.fault(scene.times(), turns))
 
-  prove scene.swapped().times().lost_at == swapped(scene.times().lost_at)
+  prove scene.swapped().times().running == swapped(scene.times().running)
 }
 
 proof fn closeness_ignores_color(boats: Pair<Boat>) {
@@ -184,7 +184,9 @@ proof fn turns_ignore_color(scene: Scene, later: [Pair<Helm>], mirrored: [Pair<H
     a_later_foul_ignores_color(replay, stand_on, scene.second, later, mirrored)
   }
 
-  the_culprit_ignores_color(scene.unturned, scene.second, later, mirrored)
+  if culprit(scene.unturned, scene.second, later) returns _ {
+    the_culprit_ignores_color(scene.unturned, scene.second, later, mirrored)
+  }
 }
 
 proof fn a_ruling_ignores_color(scene: Scene, later: [Pair<Helm>], mirrored: [Pair<Helm>]) {

@@ -13,10 +13,10 @@ fn Scene.has_sound_dates(self) -> Bool {
 // together.
 spec fn Scene.has_orderly_times(self) -> Bool {
   0 <= @rights.since and @has_sound_dates() and every color: Color {
-    every since in @protection.lost_at.of(color) {
+    every since in @losses.lost_at.of(color) {
       since <= @rights.since
         and @second <= terms.time_end(since)
-        and not @protection.lost_at.of(color.other()).has(since)
+        and not @losses.lost_at.of(color.other()).has(since)
     }
   }
 }
@@ -62,8 +62,7 @@ spec fn Scene.follows(self, before: Scene, helms: Pair<Helm>) -> Bool {
 spec fn Scene.follows_for(self, boat: Color, before: Scene, helms: Pair<Helm>) -> Bool {
   is_turn = terms.is_turn(helms.of(boat))
   (@unturned.of(boat) is none) == (not is_turn and before.has_yet_to_turn(boat))
-    and @protection.lost_at.of(boat)
-      == times_in(self, is_turn, boat, before.protection.lost_at.of(boat))
+    and @losses.lost_at.of(boat) == times_in(self, is_turn, boat, before.losses.lost_at.of(boat))
 }
 
 // Whether `boat` hasn't turned in the round that the next second is in.
@@ -75,8 +74,8 @@ proof fn each_second_follows(before: Scene, helms: Pair<Helm>, later: [Pair<Helm
   claim before.next(helms, later).follows(before, helms)
 
   scene = before.next(helms, later)
-  times_run_on(before.protection, scene.as_judged(before), helms, :red)
-  times_run_on(before.protection, scene.as_judged(before), helms, :blue)
+  times_run_on(before.losses, scene.as_judged(before), helms, :red)
+  times_run_on(before.losses, scene.as_judged(before), helms, :blue)
   prove scene.follows_for(:red, before, helms)
   prove scene.follows_for(:blue, before, helms)
 }
@@ -104,9 +103,8 @@ proof fn times_run_by_the_book(before: Scene, scene: Scene, helms: Pair<Helm>, b
   prove every since: Int {
     has_lost =
       since == scene.second and before.rights.duty.boat != boat and scene.rights.duty.boat == boat
-    runs_on =
-      before.protection.lost_at.of(boat).has(since) and scene.second <= terms.time_end(since)
-    scene.protection.lost_at.of(boat).has(since)
+    runs_on = before.losses.lost_at.of(boat).has(since) and scene.second <= terms.time_end(since)
+    scene.losses.lost_at.of(boat).has(since)
       == ((runs_on or has_lost) and not terms.is_turn(helms.of(boat)))
   }
 }

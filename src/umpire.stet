@@ -2,7 +2,7 @@
 import ./boat { Boat }
 import ./pair { Color, Pair }
 import ./right_of_way { Duty, Zone, duty_for, zone_after }
-import ./rulebook { foul_distance, response_seconds }
+import ./rulebook { foul_distance }
 
 pub const round_seconds = 4
 
@@ -17,7 +17,8 @@ pub data LateTurn { boat: Color, second: Int, owes_time: Bool }
 
 // `since` is the second at which this boat began to have to keep clear. `was_gained` says that the
 // other boat gained right of way then, and wasn't given it by this one's turn or by the start.
-// `late_turn` is the latest one that ended a time or gave one.
+// `late_turn` is the latest one that ended a time or gave one. For the times to respond that follow
+// from these, see times.stet.
 pub data Rights {
   duty: Duty,
   zone: Zone?,
@@ -52,23 +53,4 @@ pub fn Rights.after(
     Pair.by(color => if color == duty.boat { if_straight.of(color) } else { boats.of(color) })
   would_keep_clear = duty_for(otherwise, zone_after(@zone, before, otherwise), @duty.boat).boat
   Rights { ..self, duty, zone, since: second, was_gained: would_keep_clear == duty.boat }
-}
-
-// The last second of a time to respond that began at `since`. A move is sealed for a whole round,
-// so the first chance to respond is in the next one.
-pub fn response_end(since: Int) -> Int { round_of(since) * round_seconds + response_seconds }
-
-// The end of the time to respond of the boat keeping clear, if she has had one. It began with the
-// latest change of right of way, unless there has been a late turn since.
-pub fn Rights.response_ends(self) -> Int? {
-  if @late_turn is some(late) and late.second >= @since {
-    if late.boat == @duty.boat { return none }
-    if late.owes_time { return response_end(late.second) }
-  }
-
-  if @was_gained { response_end(@since) } else { none }
-}
-
-pub fn Rights.is_time_to_respond(self, second: Int) -> Bool {
-  @response_ends() is some(last) and second <= last
 }

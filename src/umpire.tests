@@ -1,5 +1,6 @@
 import ./boat { Helm }
 import ./fixtures { boat_at }
+import ./race { LatestTime, Scene }
 
 pub fn red_keeps_clear(since: Int, was_gained: Bool) -> Rights {
   Rights { duty: Duty { boat: :red, rule: :overlapped }, zone: none, since, was_gained }
@@ -9,6 +10,8 @@ fn after_one_second(rights: Rights, before: Pair<Boat>, helms: Pair<Helm>) -> Ri
   boats = Pair.by(color => before.of(color).sailed(helms.of(color), 100))
   rights.after(7, before, boats, Pair.by(color => before.of(color).sailed(:straight, 100)))
 }
+
+fn latest_time(rights: Rights) -> LatestTime { Scene { ..Scene.starting(), rights }.times().latest }
 
 expect [0, 1, 4, 5].map(round_of) == [0, 1, 1, 2]
 
@@ -21,7 +24,7 @@ test "a boat that completes a tack onto starboard gains right of way" {
   })
 
   expect rights.duty == Duty { boat: :red, rule: :opposite_tacks }
-  expect rights.since == 7 and rights.response_ends() == 10
+  expect rights.since == 7 and latest_time(rights) == :until(10)
 }
 
 test "a boat that starts a tack gives right of way away, and is owed no time" {
@@ -29,7 +32,7 @@ test "a boat that starts a tack gives right of way away, and is owed no time" {
   rights =
     after_one_second(Rights.at_start(before), before, Pair { red: :straight, blue: :hard_right })
   expect rights.duty == Duty { boat: :blue, rule: :tacking }
-  expect rights.since == 7 and rights.response_ends() is none
+  expect rights.since == 7 and latest_time(rights) is :never_given
 }
 
 test "a change of rule that leaves the same boat keeping clear starts no new time" {
