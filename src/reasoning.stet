@@ -2,7 +2,7 @@
 import ./course { mark }
 import ./geometry { Point, meters }
 import ./pair { Color }
-import ./race { Penalty, Scene, response_end }
+import ./race { Foul, Penalty, Scene, response_end }
 import ./rulebook { response_seconds }
 import ./umpire { LateTurn, round_of }
 
@@ -57,26 +57,95 @@ pub fn for_penalty(round: [Scene], penalty: Penalty) -> Text {
 
   gap = meters(boats.red.at.distance_to(boats.blue.at))
   facts = "At second {penalty.second} Red was at {place(boats.red.at)} and Blue at {place(boats.blue.at)}, {gap} m apart."
-  var why = why_at_fault(scene, penalty)
-  if scene.foul?.anyway_at is some(second) {
-    why += " {name(penalty.boat.other())} turned, but had she held her heading this round, they would have fouled anyway at second {second}."
-  }
-
-  "{facts} {for_duty(scene)} {why} {verdict}"
+  foul = scene.foul else panic("any other penalty is for that second's foul")
+  "{facts} {for_duty(scene)} {why_at_fault(scene, foul)} {verdict}"
 }
 
-// A late turn is named if it changed the ruling, or is why the offender had no time to respond.
-fn why_at_fault(scene: Scene, penalty: Penalty) -> Text {
-  rights = scene.rights
-  late = rights.late_turn else return usual_reason(scene, penalty)
-  is_hers = late.boat == penalty.boat
-  if is_hers and late.boat == rights.duty.boat and late.second >= rights.since {
-    return for_late_turn(late)
+// Each kind of explanation for a foul. `reason_for` says when it's given.
+type Reason =
+  | late_turn(LateTurn)
+  | changed_course
+  | other_is_protected(gained: Int)
+  | left_no_time(gained: Int, ends: Int)
+  | left_no_time_and_turned_in(gained: Int, ends: Int)
+  | turned_in_during_her_time(ends: Int)
+  | kept_clear_from_the_start
+  | time_ran_out(since: Int, ended: Int)
+  | gave_right_of_way_away(at: Int)
+
+// The first arm that fits gives the reason. A report is worded whenever it's read, and its foul may
+// have been ruled on under earlier rules, so this goes by the saved ruling and never rules again.
+fn reason_for(scene: Scene, foul: Foul) -> Reason {
+  (times, since) = (scene.times(), scene.rights.since)
+  keeps_clear = foul.boat == scene.rights.duty.boat
+  match (foul.rule, times.latest) {
+    // The foul is hers because of the time that her late turn gave the other boat.
+    _ if deciding_turn(scene, foul) is some(late) and late.boat == foul.boat and late.owes_time =>
+      :late_turn(late)
+
+    // Rule 8.
+    (:changing_course, _) => :changed_course
+
+    // She has to keep clear, and her own late turn left her no time.
+    (_, :cut_short(late)) => :late_turn(late)
+
+    // Rule 7 falls on the boat keeping clear only if the other is protected. Otherwise it falls on
+    // the one with right of way, and if she's protected, that's because she is the culprit.
+    (:time_to_respond, _) if keeps_clear =>
+      :other_is_protected(times.earliest(foul.boat.other()) else panic("the other is protected"))
+    (:time_to_respond, :until(ends)) if times.protects(foul.boat) =>
+      :left_no_time_and_turned_in(since, ends)
+    (:time_to_respond, :until(ends)) => :left_no_time(since, ends)
+
+    // Rules 1 to 6. She has to keep clear, so what's left to say is why she had no time to respond.
+    (_, :until(ends)) if scene.second <= ends => :turned_in_during_her_time(ends)
+    _ if since == 0 => :kept_clear_from_the_start
+    (_, :until(ended)) => :time_ran_out(since, ended)
+    (_, :never_given) => :gave_right_of_way_away(since)
+  }
+}
+
+// The late turn without which the ruling would have been another.
+fn deciding_turn(scene: Scene, foul: Foul) -> LateTurn? {
+  if foul.follows_late_turn { scene.rights.late_turn } else { none }
+}
+
+// Gives the reason, after any late turn that changed the ruling, and before any later foul that
+// lifted rule 8.
+fn why_at_fault(scene: Scene, foul: Foul) -> Text {
+  reason = reason_for(scene, foul)
+  var why = for_reason(reason, scene, foul.boat)
+  if deciding_turn(scene, foul) is some(late) and reason is not :late_turn(_) {
+    why = "{for_late_turn(late)} {why}"
   }
 
-  if scene.foul?.follows_late_turn != true { return usual_reason(scene, penalty) }
-  if is_hers and late.owes_time { return for_late_turn(late) }
-  "{for_late_turn(late)} {usual_reason(scene, penalty)}"
+  if foul.anyway_at is some(second) {
+    why += " {name(foul.boat.other())} turned, but had she held her heading this round, they would have fouled anyway at second {second}."
+  }
+
+  why
+}
+
+fn for_reason(reason: Reason, scene: Scene, boat: Color) -> Text {
+  (offender, other) = (name(boat), name(boat.other()))
+  match reason {
+    :late_turn(late) => for_late_turn(late)
+    :changed_course => "But {offender} turned into her. {if_unturned(scene, boat)}"
+    :other_is_protected(gained) => "{offender} gained right of way at second {gained}, and had to leave {other} until second {response_end(gained)} to respond, even though {other} has it back."
+    :left_no_time(gained, ends) => for_time_owed(boat, gained, ends)
+    :left_no_time_and_turned_in(gained, ends) => "{for_time_owed(boat, gained, ends)} Her own time doesn't protect her, since she turned into {other}. {if_unturned(scene, boat)}"
+    :turned_in_during_her_time(ends) =>
+      "She had until second {ends} to respond, but turned into {other}. {if_unturned(scene, boat)}"
+    :kept_clear_from_the_start => "She has had to since the start."
+    :time_ran_out(since, ended) =>
+      "She has had to since second {since}, and her time to respond ended at second {ended}."
+    :gave_right_of_way_away(at) =>
+      "She gave right of way away by her own turn at second {at}, so she was owed no time."
+  }
+}
+
+fn for_time_owed(boat: Color, gained: Int, ends: Int) -> Text {
+  "But {name(boat)} only gained right of way at second {gained}, and had to leave {name(boat.other())} until second {ends} to respond."
 }
 
 fn for_late_turn(late: LateTurn) -> Text {
@@ -86,41 +155,6 @@ fn for_late_turn(late: LateTurn) -> Text {
   }
 
   "{turn} So she had to leave {name(late.boat.other())} until second {response_end(late.second)} to respond."
-}
-
-fn usual_reason(scene: Scene, penalty: Penalty) -> Text {
-  (offender, other) = (name(penalty.boat), name(penalty.boat.other()))
-  since = scene.rights.since
-  if penalty.rule is :changing_course {
-    return "But {offender} turned into her. {if_unturned(scene, penalty.boat)}"
-  }
-
-  if penalty.rule is :time_to_respond and penalty.boat == scene.rights.duty.boat {
-    gained = scene.times().earliest(penalty.boat.other()) else panic("the other boat is protected")
-    return "{offender} gained right of way at second {gained}, and had to leave {other} until second {response_end(gained)} to respond, even though {other} has it back."
-  }
-
-  if not scene.rights.was_gained and not scene.times().is_owed_at(penalty.second) {
-    if since == 0 { return "She has had to since the start." }
-
-    // The other boat's late turn may have given her time since.
-    if scene.times().latest is not :until(_) {
-      return "She gave right of way away by her own turn at second {since}, so she was owed no time."
-    }
-  }
-
-  :until(ends) = scene.times().latest else panic("no late turn has ended her time")
-  if penalty.rule is :time_to_respond {
-    owed = "But {offender} only gained right of way at second {since}, and had to leave {other} until second {ends} to respond."
-    if not scene.times().protects(penalty.boat) { return owed }
-    return "{owed} Her own time doesn't protect her, since she turned into {other}. {if_unturned(scene, penalty.boat)}"
-  }
-
-  if penalty.second > ends {
-    return "She has had to since second {since}, and her time to respond ended at second {ends}."
-  }
-
-  "She had until second {ends} to respond, but turned into {other}. {if_unturned(scene, penalty.boat)}"
 }
 
 fn if_unturned(scene: Scene, boat: Color) -> Text {
