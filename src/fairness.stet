@@ -3,8 +3,6 @@ part of race
 // What a sailor can rely on from the umpire. The figures here are the rulebook's, and are written
 // out so that a slip in one of the code's constants breaks a proof.
 
-spec fn Scene.is_close(self) -> Bool { is_nearer_than(400, @boats.red.at, @boats.blue.at) }
-
 // Whether the scene shows what the cited rule is about.
 spec fn Scene.bears_out(self, penalty: Penalty) -> Bool {
   (her, other) = (penalty.boats.of(penalty.boat), penalty.boats.of(penalty.boat.other()))
@@ -426,10 +424,6 @@ pub fn honors_the_time_in_any_report(start: Scene, race: [Pair<Helm>], boat: Col
   true
 }
 
-fn Scene.breaks_rule_8(self, boat: Color) -> Bool {
-  @foul is some(foul) and foul.boat == boat and foul.rule is :changing_course
-}
-
 // Whoever has right of way, a boat that hasn't turned in a round isn't penalized for changing
 // course.
 pub fn blames_no_turn_that_was_not_made(start: Scene, boat: Color, later: [Pair<Helm>]) -> Bool {
@@ -501,7 +495,7 @@ pub fn blames_a_turn_only_for_a_foul_that_it_caused(
     scene = before.next(helms, round[at + 1..])
     proof each_second_follows(before, helms, round[at + 1..])
     proof each_foul_is_ruled_on(before, helms, round[at + 1..])
-    held = Pair.by(it => if it == boat and is_turn { :straight } else { helms.of(it) })
+    held = Pair.by(it => if it == boat { steadied_helm(helms.of(it)) } else { helms.of(it) })
     was_over = has_turned and steady.finish() is some(:won(_) | :dead_heat)
     if not was_over { steady = steady.next(held, round[at + 1..]) }
     has_turned = has_turned or is_turn

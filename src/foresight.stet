@@ -4,26 +4,6 @@ part of race
 // itself would have had. `steered` is a round as it was sailed, and `steady` is that round with the
 // boat's turns left out.
 
-fn steadied_helm(helm: Helm) -> Helm {
-  if helm is :ease { helm } else { :straight }
-}
-
-// `moves`, with `boat`'s turns left out.
-fn steadied(moves: Pair<Move>, boat: Color) -> Pair<Move> {
-  hers = moves.of(boat)
-  move = [
-    steadied_helm(hers[0]),
-    steadied_helm(hers[1]),
-    steadied_helm(hers[2]),
-    steadied_helm(hers[3]),
-  ]
-  if boat is :red { Pair { ..moves, red: move } } else { Pair { ..moves, blue: move } }
-}
-
-fn Scene.begins_round(self) -> Bool {
-  @second % 4 == 0 and 0 <= @second < 160 and @has_sound_dates()
-}
-
 // The index of this move's first turn, or 4 if it has none.
 spec fn first_turn(move: Move) -> Int { move.find_where(helm => terms.is_turn(helm)) else 4 }
 
@@ -41,38 +21,9 @@ spec fn Scene.has_kept_right_of_way(self, boat: Color, start: Scene) -> Bool {
   @rights.duty.boat != boat and @rights.since <= start.second
 }
 
-spec fn shows(replay: Replay, scene: Scene) -> Bool {
-  replay.boats == scene.boats
-    and replay.penalty_seconds == scene.penalty_seconds
-    and replay.roundings == scene.roundings
-    and replay.line_y == scene.line_y
-    and replay.has_ended() == (scene.is_home(:red) or scene.is_home(:blue))
-}
-
 proof fn steadied_helms(moves: Pair<Move>, boat: Color, at: Int) {
   require 0 <= at < 4
   claim helms_at(steadied(moves, boat), at) == without_turn_by(boat, helms_at(moves, at))
-}
-
-proof fn a_round_counts_seconds(start: Scene, moves: Pair<Move>, at: Int) {
-  require sail_round(start, moves) returns _, 0 <= at < sail_round(start, moves).size
-  claim sail_round(start, moves)[at].second == start.second + at + 1
-
-  if at > 0 { a_round_counts_seconds(start, moves, at - 1) }
-}
-
-// Until it has a foul, a replay goes as the game does.
-proof fn a_replay_keeps_pace(replay: Replay, scene: Scene, moves: Pair<Move>, at: Int) {
-  require 0 <= at < 4, scene.next_in(moves, at) returns _
-  require not replay.has_foul, not replay.has_ended()
-  require replay.boats == scene.boats
-    and replay.penalty_seconds == scene.penalty_seconds
-    and replay.roundings == scene.roundings
-    and replay.line_y == scene.line_y
-  claim {
-    (next, real) = (replay.next(helms_at(moves, at)), scene.next_in(moves, at))
-    next.has_foul == (real.foul is not none) and (next.has_foul or shows(next, real))
-  }
 }
 
 // Later helms don't matter without a foul, or while the boat that has had right of way all round

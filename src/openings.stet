@@ -1,29 +1,10 @@
 part of race
 
-// The proof that a boat with right of way at an opening can always avoid a penalty in round 1 by
-// easing, if she's outside the zone. So a set-up only has to be searched for her escape if she's in
-// it.
-
-// She hasn't turned, and has had right of way all along or lost it before the other could.
-spec fn Scene.shields(self, boat: Color) -> Bool {
-  (hers, others) = (@losses.lost_at.of(boat), @losses.lost_at.of(boat.other()))
-  has_kept_it = @rights.duty.boat != boat and not @rights.was_gained and others.is_empty()
-  @unturned.of(boat) is none
-    and (@second == 4 or @rights.late_turn is none)
-    and (has_kept_it or any first in hers {
-      0 < first <= @second and every since in others { since > first }
-    })
-}
-
-proof fn easing_keeps_the_shield(
-  scene: Scene,
-  boat: Color,
-  helms: Pair<Helm>,
-  later: [Pair<Helm>],
-) {
-  require scene.shields(boat), 0 <= scene.second < 4, helms.of(boat) is :ease
-  claim scene.next(helms, later).shields(boat) and scene.next(helms, later).foul?.boat != boat
-}
+// The proofs that fair_starts.stet needs about round 1 of a set-up:
+// - A boat with right of way can always avoid a penalty by easing, if she's outside the zone. So a
+//   set-up only has to be searched for her escape if she's in it.
+// - The search in way_through.stet overlooks no pair of moves, and a way that it finds can be
+//   sailed.
 
 // An easing boat's speed halves each second, so she never drifts as far as her first speed.
 spec fn has_drifted_from(start: Boat, her: Boat) -> Bool {
@@ -55,7 +36,7 @@ pub proof fn an_easing_boat_is_spared(start: Scene, boat: Color, moves: Pair<Mov
     scene = sail_round(start, moves)[at]
     scene.foul?.boat != boat
       and not scene.hit_mark.of(boat)
-      and scene.shields(boat)
+      and scene.spares_until(boat, 4)
       and has_drifted_from(start.boats.of(boat), scene.boats.of(boat))
   }
 
@@ -64,7 +45,7 @@ pub proof fn an_easing_boat_is_spared(start: Scene, boat: Color, moves: Pair<Mov
   if at > 0 { an_easing_boat_is_spared(start, boat, moves, at - 1) }
   a_round_counts_seconds(start, moves, at)
   prove seconds[at] == before.next_in(moves, at)
-  easing_keeps_the_shield(before, boat, helms_at(moves, at), steering(moves)[at + 1..])
+  a_steady_boat_stays_spared(before, helms_at(moves, at), steering(moves)[at + 1..], boat, 4)
   easing_only_drifts(
     start.boats.of(boat),
     before.boats.of(boat),

@@ -2,7 +2,7 @@
 part fault, finish, late_turns, old_scenes, times, way_through
 
 // These have the proofs.
-part fairness, foresight, openings, restarts, rulings, symmetry, timekeeping
+part fairness, foresight, openings, restarts, round_lemmas, rulings, symmetry, timekeeping
 
 import server/store
 import ./boat { Boat, Helm }

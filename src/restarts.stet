@@ -5,10 +5,6 @@ part of race
 // The times in `lost_at` that began after second `from`.
 spec fn times_after(from: Int, lost_at: [Int]) -> [Int] { lost_at.filter(since => since > from) }
 
-spec fn still_running(second: Int, lost_at: [Int]) -> [Int] {
-  lost_at.filter(since => second <= terms.time_end(since))
-}
-
 proof fn filters_commute(from: Int, second: Int, lost_at: [Int]) {
   claim still_running(second, times_after(from, lost_at))
     == times_after(from, still_running(second, lost_at))
@@ -16,21 +12,7 @@ proof fn filters_commute(from: Int, second: Int, lost_at: [Int]) {
   if lost_at.size > 0 { filters_commute(from, second, lost_at[..lost_at.size - 1]) }
 }
 
-// `boat`'s running times in `scene`, given those of the second before.
-spec fn times_in(scene: Scene, has_turned: Bool, boat: Color, lost_at: [Int]) -> [Int] {
-  if has_turned { return [] }
-
-  (rights, running) = (scene.rights, still_running(scene.second, lost_at))
-  has_lost = rights.duty.boat == boat and rights.was_gained and rights.since == scene.second
-  if has_lost { running + [scene.second] } else { running }
-}
-
-proof fn times_run_on(was: Losses, scene: Scene, helms: Pair<Helm>, boat: Color) {
-  claim was.after(scene.second, scene.rights, helms).lost_at.of(boat)
-    == times_in(scene, terms.is_turn(helms.of(boat)), boat, was.lost_at.of(boat))
-}
-
-// The running times that the first `count` seconds of a round's record give `boat`.
+// The losses that the first `count` seconds of a round's record give `boat`.
 spec fn recalled(seconds: [Scene], moves: Pair<Move>, boat: Color, count: Int) -> [Int] {
   decreases max(count, 0)
 
@@ -137,8 +119,4 @@ pub proof fn a_round_is_sailed_again_alike(start: Scene, earlier: Pair<Move>, mo
   filter_all(real.losses.lost_at.blue, since => since > start.second)
   prove shared.losses == real.losses
   a_round_needs_only_the_position(real, shared, moves)
-}
-
-pub proof fn an_opening_is_orderly(start: Scene) {
-  claim if start.is_opening() { start.second == 0 and start.has_orderly_times() }
 }

@@ -56,10 +56,6 @@ spec fn Scene.power_by_the_book(self, boat: Color) -> Int {
   if @penalty_seconds.of(boat) > 0 { 50 } else if is_shadowed { 75 } else { 100 }
 }
 
-spec fn held(helm: Helm) -> Helm {
-  if terms.is_turn(helm) { :straight } else { helm }
-}
-
 // A boat sails her own helm.
 pub proof fn each_boat_sails_her_helm(
   before: Scene,
@@ -86,7 +82,8 @@ pub proof fn a_time_begins_when_right_of_way_is_gained(
   claim {
     (scene, was) = (before.next(helms, later), before.rights)
     boat = scene.rights.duty.boat
-    steady = before.boats.of(boat).sailed(held(helms.of(boat)), before.power_by_the_book(boat))
+    steady =
+      before.boats.of(boat).sailed(steadied_helm(helms.of(boat)), before.power_by_the_book(boat))
     otherwise = if boat is :red {
       Pair { ..scene.boats, red: steady }
     } else {

@@ -307,6 +307,17 @@ proof fn the_water_ignores_color(
   prove mirror.rights == swapped_rights(next.rights)
 }
 
+proof fn a_foul_is_the_ruling(before: Scene, helms: Pair<Helm>, later: [Pair<Helm>]) {
+  claim {
+    (scene, unruled) = (before.next(helms, later), before.unruled_next(helms, later))
+    if have_met(before.boats, scene.boats) {
+      scene.foul == unruled.ruling(later)
+    } else {
+      scene.foul is none
+    }
+  }
+}
+
 pub proof fn a_second_ignores_color(
   scene: Scene,
   helms: Pair<Helm>,
@@ -325,6 +336,8 @@ pub proof fn a_second_ignores_color(
   closeness_ignores_color(next.boats)
   if have_met(scene.boats, next.boats) { a_ruling_ignores_color(unruled, later, mirrored) }
 
+  a_foul_is_the_ruling(scene, helms, later)
+  a_foul_is_the_ruling(scene.swapped(), swapped(helms), mirrored)
   prove mirror.foul == next.swapped().foul
   prove mirror.as_judged(scene.swapped()) == next.as_judged(scene).swapped()
   a_late_turn_ignores_color(next.as_judged(scene))

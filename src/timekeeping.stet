@@ -1,7 +1,7 @@
 part of race
 
 // How times to respond run from one second to the next, and whom they spare. The claims about whole
-// races in fairness.stet and rulings.stet are built from these steps.
+// races and rounds are built from these steps.
 
 // Nothing in the scene is dated later than it, and a late turn is dated at a round's end.
 fn Scene.has_sound_dates(self) -> Bool {
@@ -21,6 +21,10 @@ spec fn Scene.has_orderly_times(self) -> Bool {
   }
 }
 
+pub proof fn an_opening_is_orderly(start: Scene) {
+  claim if start.is_opening() { start.second == 0 and start.has_orderly_times() }
+}
+
 proof fn times_stay_orderly(scene: Scene, helms: Pair<Helm>, later: [Pair<Helm>]) {
   require scene.has_orderly_times()
   claim scene.next(helms, later).has_orderly_times()
@@ -36,6 +40,24 @@ fn Scene.has_late_turn_by(self, boat: Color) -> Bool {
 // Whether the other boat's late turn has just given `boat` time to respond.
 fn Scene.gives_time_to(self, boat: Color) -> Bool {
   @has_late_turn_by(boat.other()) and @rights.late_turn?.owes_time == true
+}
+
+spec fn still_running(second: Int, lost_at: [Int]) -> [Int] {
+  lost_at.filter(since => second <= terms.time_end(since))
+}
+
+// `boat`'s losses in `scene`, given those of the second before.
+spec fn times_in(scene: Scene, has_turned: Bool, boat: Color, lost_at: [Int]) -> [Int] {
+  if has_turned { return [] }
+
+  (rights, running) = (scene.rights, still_running(scene.second, lost_at))
+  has_lost = rights.duty.boat == boat and rights.was_gained and rights.since == scene.second
+  if has_lost { running + [scene.second] } else { running }
+}
+
+proof fn times_run_on(was: Losses, scene: Scene, helms: Pair<Helm>, boat: Color) {
+  claim was.after(scene.second, scene.rights, helms).lost_at.of(boat)
+    == times_in(scene, terms.is_turn(helms.of(boat)), boat, was.lost_at.of(boat))
 }
 
 // All that the times depend on in the step from `before` to this scene. It leaves out the water.
