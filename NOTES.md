@@ -7,11 +7,11 @@ These hold in every race, however it was started.
 2. When I lose right of way through no turn of my own, I get my time to respond before I'm penalized for
    failing to keep clear. That's unless my opponent is protected, my own turns alone cause the foul, or
    they alone left us within two seconds of one as that round ended.
-   - While I'm protected, it holds however often right of way changes hands, and only a foul that my own
-     turns in that round alone cause is mine.
-   - A `time_to_respond_until` in any second of a report is honored to its end, if I don't turn from the
-     start of that round and right of way stays with my opponent. Reports from before the umpire tracked
-     protection keep their figures.
+   - While I'm protected, no foul is mine, however often right of way changes hands, unless my own turns
+     in that round alone cause it.
+   - If any second of a report shows me a `time_to_respond_until`, no foul is mine before it runs out,
+     so long as I don't turn from the start of that round and right of way stays with my opponent.
+     Reports from before the umpire tracked protection keep their figures.
 3. Swapping our names, or which of us sends a move first, never changes a ruling.
 4. My opponent can't see my move until the round has been sailed, and nobody can change it.
 5. Whenever our boats come too close, exactly one of us is penalized. If I hold my heading, it isn't me

@@ -1,84 +1,42 @@
 # Right of Way Regatta
 
-A correspondence dinghy duel, as an HTTP service. Two players secretly choose their next four seconds
-of steering, up to a mark and back, which takes about 20 rounds. The service moves both boats, and an
-umpire says who had to keep clear. Each penalty comes with its reasoning:
+This is an HTTP service on which junior sailors practice tactics away from the water. Two players race
+dinghies up to a mark and back, by correspondence. In each round they secretly choose their next four
+seconds of steering, and a race takes about 20 rounds. The service moves both boats, and an automatic
+umpire says who had to keep clear. Each penalty cites a rule of the game's rulebook, with the boats'
+positions and the umpire's reasoning.
+
+## Run it
+
+Build the server and start it:
+
+    stet build
+    tmp/main
+
+It listens on `HOST` (127.0.0.1) and `PORT` (8080), and keeps its data in `DATA` (data/). Then run this
+in another terminal, with curl and Python installed. It signs up two players, and has both sail straight
+for two rounds:
+
+    api=http://127.0.0.1:8080
+    field() { python3 -c "import json, sys; print(json.load(sys.stdin)$1)"; }
+    ann=$(curl -s $api/join --json '{"name":"ann","password":"a long password"}' | field "['token']")
+    bo=$(curl -s $api/join --json '{"name":"bo","password":"a long password"}' | field "['token']")
+
+    race=$(curl -s $api/races --oauth2-bearer $ann --json '{"boat":"red"}' | field "['id']")
+    curl -s -o /dev/null -X POST $api/races/$race/join --oauth2-bearer $bo
+    for round in 1 2; do for player in $ann $bo; do
+      curl -s -o /dev/null -X PUT $api/races/$race/rounds/$round/move --oauth2-bearer $player \
+        --json '{"helm":["straight","straight","straight","straight"]}'
+    done; done
+    curl -s $api/races/$race/rounds/2 --oauth2-bearer $ann | field "['penalties'][0]['reasoning']"
+
+The boats start on a collision course, so it prints the umpire's reasoning for a foul:
 
 > At second 6 Red was at (-1.38, 7.62) and Blue at (1.38, 7.62), 2.76 m apart. Red has to keep clear
 > under rule 2: she is on port tack and Blue is on starboard. She has had to since the start. Red
 > broke rule 2.
 
-A boat that loses right of way has time to respond: the rest of that round, and two seconds of the
-next. That time runs to its end even if right of way comes back to her, and while it runs she's
-*protected*, so a foul that would be hers is the other's, under rule 7. A boat that turns loses this
-protection, whether in the second in which she lost right of way or later. Easing isn't turning. If
-both boats qualify, only the one whose running time began first is protected. While the right-of-way
-boat is protected, the other's `time_to_respond_until` is null.
-
-A boat that loses right of way twice has two times, each with its own start and end, and one of the
-other boat's may come between them. So while the boat keeping clear is protected and the other also
-has a running time, her `time_to_respond_until` is the last second through which she'd stay protected
-if neither turned.
-
-A right-of-way boat that turns into the other breaks rule 8 only if holding her heading would have
-kept them clear for the rest of the round. The umpire sails it again without her turns, to its end or
-to the second in which the race would then have ended. Rule 8 never looks into the next round. If a later
-second has a foul, whoever's it is, the real foul falls on the boat that had to keep clear, and the
-reasoning says when they'd have fouled anyway. Rule 7's "turns into her" stops at the second of the
-foul, so that a boat can't steer a coming foul into her own time to respond.
-
-A boat *causes* a foul if she has turned in that round, by that second, and they'd have been clear
-without her turns, by rule 8's test. If just one boat causes it, neither time to respond nor protection
-excuses her, even if she'd have lost right of way anyway, and the reasoning names her turn. If both cause
-it, or neither does, that changes nothing.
-
-When the boat keeping clear alone causes a foul in her time to respond, and her opponent is protected,
-it's cited as rule 7, and the reasoning gives her opponent's time. That's in the round in which she lost
-right of way. In the next, she has "turned into her" and the foul was hers anyway, so it keeps the rule
-under which she had to keep clear.
-
-After a round's rulings, the umpire imagines that round two seconds longer, with both boats sailing
-straight. If those seconds would have a foul that just one boat causes, she has made a *late turn*:
-
-- Her own times to respond end, and so does her protection.
-- If she has right of way and no mark-room, the other boat gets time to respond through those two
-  seconds, and is protected in them until she next turns. Rule 7 then applies as usual.
-- The round's last second and `now` show the resulting `time_to_respond_until`, and `again` carries it
-  over. Where it changes a ruling, the reasoning names the turn.
-
-The umpire looks no further than those two seconds. A turn that leads to a foul three seconds into the
-next round gives the other boat no time, and a foul that would have come then anyway doesn't excuse one.
-
-Every sailing that the umpire imagines stops when the race would have ended. If that's before the second
-of the foul, the boats count as clear unless they'd have fouled from her first turn through that finish,
-and the reasoning says when the race would have ended.
-
-Mark-room goes to the boat that reaches the zone first, unless they're overlapped on the same tack then,
-when it goes to the inside one. The reasoning credits that overlap even if she was `first` too.
-
-The umpire looks once a second, at the mark as well as at the boats, so a boat's track between two
-looks doesn't count. While both boats are tacking, rule 6 decides.
-
-## Run it
-
-    stet build
-    tmp/main
-
-It listens on `HOST` (127.0.0.1) and `PORT` (8080), and keeps its data in `DATA` (data/). This plays
-the two rounds that lead to the ruling above:
-
-    api=http://127.0.0.1:8080
-    field() { python3 -c "import json, sys; print(json.load(sys.stdin)['$1'])"; }
-    ann=$(curl -s $api/join --json '{"name":"ann","password":"a long password"}' | field token)
-    bo=$(curl -s $api/join --json '{"name":"bo","password":"a long password"}' | field token)
-
-    race=$(curl -s $api/races --oauth2-bearer $ann --json '{"boat":"red"}' | field id)
-    curl -s -X POST $api/races/$race/join --oauth2-bearer $bo
-    for round in 1 2; do for player in $ann $bo; do
-      curl -s -X PUT $api/races/$race/rounds/$round/move --oauth2-bearer $player \
-        --json '{"helm":["straight","straight","straight","straight"]}'
-    done; done
-    curl -s $api/races/$race/rounds/2 --oauth2-bearer $ann | field penalties
+To run the example again, change the two names, since they're now taken.
 
 ## Routes
 
@@ -99,6 +57,76 @@ the two rounds that lead to the ruling above:
 A `helm` is four of `hard_left`, `left`, `straight`, `right`, `hard_right` and `ease`, one for each
 second. Lengths are in centimeters, except in the umpire's sentences. The wind is from the north,
 which is +y. A refusal is `{"error": code, "message": …}`.
+
+## How the umpire rules
+
+`GET /rulebook` has the rules in full. Rules 1 to 6 say which boat has to keep clear, and a *foul* is the
+boats coming within 4 m. It's the fault of the boat keeping clear, unless rule 7 or rule 8 says otherwise.
+The umpire looks once a second, at the mark as well as at the boats, so a boat's track between two looks
+doesn't count.
+
+**Keeping clear (rules 1 to 6).** While both boats are tacking, rule 6 decides, even on opposite tacks.
+Mark-room goes to the boat that reaches the zone first, unless they're overlapped on the same tack then,
+when it goes to the inside one. The reasoning credits that overlap even if she was `first` too.
+
+**Time to respond (rule 7).** A boat that loses right of way, other than by her own turn, has time to
+respond: the rest of that round, and two seconds of the next. That time runs to its end even if right of
+way comes back to her, and while it runs she's *protected*, so a foul that would be hers is the other's,
+under rule 7. A boat that turns loses this protection, whether in the second in which she lost right of
+way or later. Easing isn't turning. If both boats qualify, only the one whose running time began first is
+protected.
+
+Each second of a report shows `time_to_respond_until`, the last second of the time that's owed to the boat
+keeping clear. It's null if she's owed none, or the other boat is protected. It's still shown after she
+turns, though a foul that her turn causes can then be hers. A boat that loses right of way twice has two
+times, each with its own start and end, and one of the other boat's may come between them. So while the
+boat keeping clear is protected and the other also has a running time, it's the last second through which
+she'd stay protected if neither turned.
+
+**The time isn't always long enough.** Rarely, a boat that's nearly stopped or serving a penalty has no
+move that gets her clear, and the foul is still hers. Here is an ordinary race in which that happens. Each
+group of four is one round's helm: `.` is straight, `l` left, `L` hard_left, `r` right, `R` hard_right and
+`e` ease.
+
+    Red   eeee LeL. .R.e rl.. LelR Lr.R eeee ....
+    Blue  .... eRL. .... .... reeR el.. LLLe ....
+
+Red, nearly stopped head to wind, loses right of way at second 25, and has until second 30 to respond.
+She breaks rule 1 at second 31, and each of her other moves in round 8 gives her a foul too.
+
+**Changing course (rule 8).** A right-of-way boat that turns into the other breaks rule 8 only if
+holding her heading would have kept them clear for the rest of the round. The umpire sails the round again
+without her turns, and never looks into the next for this rule. If a later second has a foul, whoever's it
+is, the real foul falls on the boat that had to keep clear, and the reasoning says when they'd have fouled
+anyway. Rule 7's "turns into her" stops at the second of the foul, so that a boat can't steer a coming
+foul into her own time to respond.
+
+**Causing a foul.** A boat *causes* a foul if she has turned in that round, by that second, and they'd
+have been clear without her turns, by rule 8's test. If just one boat causes it, neither time to respond
+nor protection excuses her, even if she'd have lost right of way anyway, and the reasoning names her turn.
+If both cause it, or neither does, that changes nothing.
+
+When the boat keeping clear alone causes a foul in her time to respond, and her opponent is protected,
+it's cited as rule 7, and the reasoning gives her opponent's time. That's in the round in which she lost
+right of way. In the next, she has "turned into her" and the foul was hers anyway, so it keeps the rule
+under which she had to keep clear.
+
+**Late turns.** After a round's rulings, the umpire imagines that round two seconds longer, with both
+boats sailing straight. If those seconds would have a foul that just one boat causes, she has made a *late
+turn*:
+
+- Her own times to respond end, and so does her protection.
+- If she has right of way and no mark-room, the other boat gets time to respond through those two
+  seconds, and is protected in them until she next turns. Rule 7 then applies as usual.
+- The round's last second and `now` show the resulting `time_to_respond_until`, and `again` carries it
+  over. Where it changes a ruling, the reasoning names the turn.
+
+The umpire looks no further than those two seconds. A turn that leads to a foul three seconds into the
+next round gives the other boat no time, and a foul that would have come then anyway doesn't excuse one.
+
+**The finish.** Every sailing that the umpire imagines stops when the race would have ended. If that's
+before the second of the foul, the boats count as clear unless they'd have fouled from her first turn
+through that finish, and the reasoning says when the race would have ended.
 
 ## Starting from a set situation
 
@@ -150,151 +178,154 @@ either boat.
 
 ## What's proved
 
-The proofs cover the calls that return. They say nothing of a number that overflows, which would take
-a boat thousands of kilometers from the course. They take the store's tables on trust.
+A proof covers every case, where a test tries some. `stet prove` checks the proofs, and `stet test
+--scripts` runs the tests.
 
-**Each ruling is the rulebook's.** src/terms.stet and src/rulings.stet state the rules a second time,
-with their own geometry and figures, and the umpire is proved to agree with them. Whether they say
-what the rulebook's words say is for a reader to judge.
+**The umpire applies the rulebook.** The rules are written out a second time, apart from the umpire's
+code, and the two are proved to agree on what follows. Whether that second writing says what the
+rulebook's words say is for a reader to judge.
 
-- Tack, tacking, clear astern, overlap, windward, inside, the zone and mark-room are as defined there.
-- In every second, the first of rules 1 to 6 that separates the boats says who keeps clear, and is
-  the rule that's cited. If both are tacking, it's rule 6.
-- Each time that the boats come within 4 m, as seen once a second, there's exactly one foul. It goes to
-  the boat and the rule that rules 1 to 8 give, with the exact end of a time to respond and the
-  exception for mark-room. Protection moves a protected boat's foul. Neither that nor time to respond
-  excuses a boat that alone causes the foul, and no other ruling changes.
-- A turn that would break rule 8 is excused just when the round, sailed again without that boat's
-  turns, has a later foul. The umpire records the second of the first one, and does so for no other
-  ruling.
-- A boat has a running time, which is what can protect her, exactly when she has lost right of way or
-  been given time by a late turn, that time hasn't ended, and she hasn't turned since or made a late turn.
-- A late turn is found only as a round ends, in a race that goes on, and in a boat that turned in that
-  round. It leaves her no time and no protection, and gives the other time just if she has right of way
-  and no mark-room. That the umpire finds just the late turns described above, and stops looking at a
-  finish, is only tested, against a slow model.
-- `time_to_respond_until` is the last second of the time that's owed to the boat keeping clear. It's
-  null if she's owed none, or the other is protected. It's still shown after she turns, though a foul
-  that her turn causes can then be hers. If she's protected and the other has a running time too, it's
-  the last second through which she'd stay protected.
-- Each time that a boat comes within 1.5 m of the mark, as seen once a second, she gets one penalty
-  under rule 9.
-- Every penalty has a rule and that second's positions, and they show what the rule is about. The
-  round's report cites each one, and no other. A boat serves 12 seconds at half power for each, and no
-  other time.
-- A second is shown with the umpire's own positions, tacks, overlap, zone and duty to keep clear. That a
-  reply has the right seconds in it is only tested.
-- A rounding is a pass north of the mark going west, and going back undoes it. The race ends when rule
-  11 says, at its own line, with the result that it says.
+- The umpire gets each boat's tack right, and whether she's tacking, overlapped, clear astern, to
+  windward, inside, in the zone or entitled to mark-room.
+- In every second, the first of rules 1 to 6 that separates the boats says who keeps clear, and is the
+  rule that's cited.
+- Each time that the boats are seen to come within 4 m, there's exactly one foul. It goes to the boat and
+  the rule that rules 1 to 8 give, with protection and the boat that caused it taken into account.
+- Times to respond begin and end as described above, and the end that a player is shown is the right one.
+- A late turn is found only as a round ends, in a boat that turned in that round, and it ends and gives
+  times as described above. Finding just the right late turns is only tested.
+- Each time that a boat is seen to come within 1.5 m of the mark, she gets one penalty.
+- Every penalty has a rule, and positions that bear it out. The round's report cites each one, and no
+  other. A boat serves 12 seconds at half power for each, and no other time.
+- A second is shown with the positions, tacks, overlap, zone and duty to keep clear that the umpire used.
+- A rounding is a pass north of the mark going west, and going back undoes it. The race ends when rule 11
+  says, with the result that it says.
 
-**What can't happen to a sailor:**
+**A sailor is treated fairly.**
 
-- If a boat holds her heading, and they'd have stayed 4 m apart all round, or until the finish, had the
-  other held hers, no foul in that round is hers, unless the other has mark-room.
-- Once the umpire finds a late turn by a boat with no mark-room, no foul in the next two seconds is the
-  other's while she holds her heading.
-- A boat that loses right of way in a second when she isn't turning commits no foul for the rest of
-  that round, or in the first two seconds of the next if she holds her heading. That holds while she
-  has to keep clear, unless the other boat is protected, or her own turns alone cause the foul or are a
-  late turn.
-- A player who is shown `time_to_respond_until` before moving, and holds her heading, commits no foul
-  through that second while she has to keep clear. That goes for the figure in any second of a report
-  too, from that second on, if she hasn't turned since its round began. What a late turn gives her begins
-  after that second's ruling.
-- A protected boat commits no foul, however often right of way changes hands, unless her own turns in
-  that round alone cause it.
 - A boat that begins a round with right of way, owes no time and doesn't turn commits no foul in that
   round, whatever the other does. Nor does she later, while she keeps right of way and her heading.
-- A boat that hasn't turned in a round isn't penalized for changing course.
-- A boat is held to have turned into the other, under rule 7 or 8, only if her turn caused the foul.
-  Sail the round again without her turns, stopping at any finish: the boats haven't fouled since she
-  first turned, and are 4 m apart in that second unless the race was already over. Nothing after that
-  finish counts for her or against her.
-- A boat never breaks rule 8 in a round that would have had a foul, from her first turn on, had she
-  held her heading.
+- A boat that holds her heading commits no foul in a round in which they'd have stayed 4 m apart had the
+  other held hers, unless the other has mark-room.
+- A boat that loses right of way while she isn't turning commits no foul for the rest of that round, or
+  in the first two seconds of the next if she holds her heading in them. That holds while she has to keep
+  clear, unless the other boat is protected, or her own turns alone cause the foul or are a late turn.
+- A protected boat commits no foul, however often right of way changes hands, unless her own turns in
+  that round alone cause it.
+- Once a boat is shown a `time_to_respond_until`, she commits no foul through that second while she has to
+  keep clear, if she has held her heading since that round began. If she's shown it before she moves,
+  it's enough to hold her heading from then on. A time that a late turn gives her begins after that
+  second's ruling.
+- Once the umpire finds a late turn by a boat with no mark-room, the other commits no foul in the next two
+  seconds while she holds her heading.
+- A boat is held to have turned into the other only if she turned in that round, and without her turns
+  they'd have been clear up to the foul, or up to an earlier finish. She never breaks rule 8 in a round
+  that would have had a foul anyway, from her first turn on.
 - The players' names, and the order and times of their moves, don't change a round or its result.
   Swapping the two boats and their moves swaps every ruling.
-- A boat that wins on the water has a rounding to her name, is back at the line, and has served every
-  penalty, including any that she began with. Unless she began with a rounding, she has been north of
-  the mark.
+- A boat that wins on the water has rounded the mark or began with a rounding, is back at the line, and
+  has served every penalty.
 
-The proofs of running times, of late turns and of the time that's honored follow a race from the ordinary
-start or any set-up. They reach a copy because it goes on as its first race would, as below. They leave
-out races that have a round which was sailed under earlier rules, and copies of those.
+**A set situation is a fair one.**
 
-**Starting from a set situation:**
-
-- A set-up puts the boats and the line where it says, with its roundings and nothing owed. It's refused
-  just when one of the refusals above applies, and the first is the one that's found. Each one's status,
-  code and message, the 400s, and the drills' figures are only tested.
-- A set-up has the `first` and the mark-room that the boats would have got by sailing to those places
-  from outside the zone, and that mark-room counts in who keeps clear. Swapping the boats swaps all
-  three, in any set-up that's accepted. That a swap never changes a refusal is only tested.
-- A set-up with both boats outside the zone starts with no `first` and no mark-room. It never gets
-  `on_mark`, or `no_escape` for the boat with right of way alone.
+- A set-up puts the boats and the line where it says, with nothing owed. It's refused just when one of
+  the refusals above applies, and for the first of them.
+- Mark-room at the start goes to the boat that would have got it by sailing in, whichever color she is.
+  With both boats outside the zone, nobody has it, and the set-up never gets `on_mark`.
 - In a set-up that's accepted, each boat has a move that earns her no penalty in round 1 if the other
-  sails straight. For the boat keeping clear, and for one that starts in the zone, that's checked on
-  every call, by trying her moves. A boat with right of way outside the zone can always ease. There's
-  also a pair of moves that spares both boats, which is checked on every call by a search that's proved
-  to overlook none.
-- `again` works just when the host is in that race and it has that round's report. The new race has
-  the position at the end of the round before, or else the first race's own start, and nothing else of
-  it. Creating a race changes no other race or round, and a refusal changes nothing.
+  sails straight, and some pair of moves spares both. That's checked on every call, by searches that are
+  proved to overlook no move. A boat with right of way outside the zone needs no search, since she can
+  always ease.
+- `again` works just when the host is in that race and it has that round's report. The new race has the
+  position in which that round began and nothing else of the first, and creating it changes no other race.
 - From the position at the end of a round, any moves give the same seconds in a copy as in the race
-  itself, and a report and a result on the water are made from those. That leaves out races that were
-  saved before protection. That the stored rounds join up, so that a copy's whole reply is the same,
-  is only tested.
+  itself.
 
-**Players and their races:**
+**A race belongs to its two players.**
 
-- A move for the round being played is accepted unless the player has sealed another. A player can
-  retire just while the race is under way, and can claim it just when their move has waited a week.
-  Repeating the move doesn't restart the week.
-- An outsider who names a race gets the refusal that they'd get if it didn't exist, and changes
-  nothing, unless they're joining it while a boat is open. That goes for `again` too. No answer about
-  one race depends on another race, and a member's list has only their own.
-- The race that the opponent is shown is the same whichever move was sealed. So is their answer from
-  every route that names the race, refusals included, except to the move that sails the round.
+- A move for the round being played is accepted unless the player has sealed another. A player can retire
+  just while the race is under way, and can claim it just when their move has waited a week. Repeating
+  the move doesn't restart the week.
+- An outsider who names a race is refused as if it didn't exist, and changes nothing, unless they're
+  joining it while a boat is open. No answer about one race depends on another, and a member's list has
+  only their own.
+- Until the opponent sends the move that sails the round, their answers about the race are the same
+  whichever move was sealed. This and the last point cover the routes that src/privacy.stet lists, and say
+  nothing of how long an answer takes.
 
-Those three are about src/duel.stet and src/actions.stet. The last two cover the routes that
-src/privacy.stet lists, and say nothing of timing. It's only tested that sign-in finds the right
-member, that each route passes on that member and what they sent, and that an accepted move is saved.
-The limit of 500 races is apart from all these proofs, and can refuse any new race or any join.
+**No route can tamper with a race.** These are also checked on every change to the data.
 
-**Proved for every route,** and also checked on every change to the data:
+- A new race has only its host, no move and no result. It begins at the ordinary start, at a set-up that
+  passes the refusals, or where a round of one of the host's own races began.
+- Only a race's players change it, and a guest takes only the open boat. Nobody loses their boat or their
+  race except by leaving it.
+- A move is sealed by its own player, and stays as it is until it's sailed or the race ends. The boats
+  move only by sailing the moves in a round's report.
+- A race ends only on the water, by the loser's own retiring or leaving, or by a claim that's due.
+- A race's start, a round and a result are never rewritten.
 
-- A new race has only its host, no move and no result. Its boats are at the ordinary start, at a set-up
-  that has none of those flaws, or where a round of one of the host's own races began. Its `start`
-  is never rewritten.
-- The boats move only by sailing the moves in a round's stored report, from where they were. That
-  leaves out races that were saved before protection.
-- Only a race's players change it or add a round, and a guest takes only the open boat. Nobody loses
-  their boat or their race except by leaving it.
-- A move is sealed by its own player, and stays as it is until it's sailed or the race ends.
-- A race ends only as the scene on the water shows, by the loser's own retiring or leaving, or by a
-  claim that's due.
-- A round or a result is never rewritten.
+**Where the proofs stop.**
 
-**Only checked on every change:** a member is in at most 500 races, and has at most 2,000 replies kept
-for idempotency keys.
+- Those about times to respond, protection and late turns leave out a race that has a round which was
+  sailed under earlier rules, and copies of it. Those about how a copy goes on and how the boats move leave
+  out races that were saved before the umpire tracked protection.
+- They cover only the calls that return. So they say nothing of a number that overflows, which would take
+  a boat thousands of kilometers from the course.
+- They take the store's tables on trust, and leave out the limit of 500 races, which can refuse any new
+  race or any join.
 
-**Only tested:** how a helm turns and moves a boat, the compass's directions, the umpire's sentences,
-the rest of each reply and its JSON, the list's order and pages, that races saved by earlier versions
-keep their reports and go on, and that moves survive crashes, retries and arriving together. The served
-rulebook takes its figures from the constants that the umpire uses, and a test holds them to the ones
-in the proofs. What the reasoning says of a time to respond is tested against a slow model, in drawn
-races.
+## What's only tested
 
-The time to respond is long enough to get clear in, in every encounter that the tests try, but not
-always. Rarely, a boat that's nearly stopped or serving a penalty has no move that avoids a foul.
-REVIEWS.md has two cases.
+- How a helm turns and moves a boat is only tested, and so are the compass's directions.
+- So are the umpire's sentences. What they say of a time to respond is compared with a slow model in drawn
+  races, as are the late turns that the umpire finds. A test also shows that the look past a round's end
+  stops at a finish.
+- A boat can get clear in her time to respond in each of 3,000 drawn encounters, though not always, as
+  the race above shows.
+- The served rulebook takes its figures from the constants that the umpire uses, and a test holds them to
+  the ones in the proofs.
+- Tests cover each refusal's status, code and message, the drills' figures, and that swapping the boats
+  never changes a set-up's refusal.
+- They cover that sign-in finds the right member, that each route passes on that member and what they sent,
+  and that an accepted move is saved, even through crashes, retries and requests that arrive together.
+- They cover the rest of each reply: its JSON, that it has the right seconds in it, the list's order and
+  pages, and that a copy's whole reply is the same as the first race's.
+- They cover that races which earlier versions saved keep their reports and go on.
+
+Two limits aren't proved, but are checked on every change to the data. A member is in at most 500 races,
+and has at most 2,000 replies kept for idempotency keys.
 
 ## The code
 
-In src/, geometry, boat and course are the water. right_of_way, umpire and protection apply the
-rulebook, race runs the seconds, and reasoning puts rulings into words. terms, rulings, fairness,
-foresight, timekeeping and symmetry have the proofs about them, and old_scenes reads what earlier versions saved.
-setup and drills place the boats for other starts. fair_starts and openings have the proofs about
-those, and restarts the one about sailing a round again.
-duel adds players and sealed moves, and state stores them under the rules there and in changes. races,
-actions, views and access are the API, and privacy proves what it hides.
+Everything is in src/, apart from test/run.stet, which tries the built server.
+
+| Files | What they hold |
+|-|-|
+| geometry, pair, boat, course, movement | The water, and how the boats move on it |
+| rulebook | The rules' wording and figures |
+| right_of_way, umpire | Who keeps clear under rules 1 to 6, and since when |
+| replay | The sailing that the umpire imagines, and who caused a foul |
+| race | A scene, and how one second and one round follow from it |
+| times, fault, late_turns, finish | The parts of race that give the times to respond, a foul's ruling, the look past a round's end, and the result |
+| reasoning | The rulings in words |
+| setup, drills, way_through | Other starts, and the searches that refuse an unfair one |
+| duel, changes, state | Players and sealed moves, and the rules that stored data follows |
+| main, accounts, guide, races, actions, access, views | The API |
+| old_scenes, old_replays | How to read what earlier versions saved |
+
+The proofs are claims on those functions, and these files:
+
+| Files | What they prove |
+|-|-|
+| terms, rulings | Each ruling is the rulebook's. They state the rules a second time, with their own geometry and figures |
+| fairness | What can't happen to a sailor |
+| foresight | A replay goes as the round would have |
+| timekeeping, round_lemmas | The steps about times and about rounds that the others share |
+| symmetry | No rule favors a color |
+| fair_starts, openings | Set-ups are fair, and the searches overlook nothing |
+| restarts | A round is sailed again alike |
+| privacy | What the API hides |
+
+A file's tests are beside it, in a .tests file. They share the builders in fixtures.tests, the random races
+in drawn_races.tests, and slow_models.tests. main.tests and scenarios/ run the whole server, and
+scenarios/old_stores.tests runs it on the stores in golden/, which earlier versions wrote.
