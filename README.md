@@ -311,7 +311,7 @@ Everything is in src/, apart from test/run.stet, which tries the built server.
 | setup, drills, way_through | Other starts, and the searches that refuse an unfair one |
 | duel, changes, state | Players and sealed moves, and the rules that stored data follows |
 | main, accounts, guide, races, actions, access, views | The API |
-| old_scenes, old_replays | How to read what earlier versions saved |
+| old_scenes | How to read what earlier versions saved |
 
 The proofs are claims on those functions, and these files:
 

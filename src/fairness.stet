@@ -476,7 +476,9 @@ pub fn blames_a_turn_only_for_a_foul_that_it_caused(
       scene.unturned.of(boat) is some(replay)
         and replay.has_foul == would_have_fouled
         and (would_have_fouled
-          or (shows(replay, steady) and (replay.seconds_since_end else 0) >= 0))
+          or (shows(replay, steady)
+            and replay.seconds_since_end >= 0
+            and (replay.has_ended or replay.seconds_since_end == 0)))
     } else {
       scene == steady
         and not would_have_fouled

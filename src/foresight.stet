@@ -94,8 +94,8 @@ proof fn a_replay_follows_the_steady_round(start: Scene, boat: Color, moves: Pai
           not is_clean(steady)
         } else {
           first_foul(steady, turn) == first_foul(steady, at + 1)
-            and (replay.seconds_since_end else 0) == max(at + 1 - steady.size, 0)
-            and if at < steady.size { shows(replay, steady[at]) } else { replay.has_ended() }
+            and replay.seconds_since_end == max(at + 1 - steady.size, 0)
+            and if at < steady.size { shows(replay, steady[at]) } else { replay.has_ended }
         }
     }
   }
@@ -140,7 +140,7 @@ proof fn a_replay_follows_the_steady_round(start: Scene, boat: Color, moves: Pai
   // The steady round was cut short, so a boat has finished in it.
   if at >= steady.size {
     a_round_counts_seconds(start, held, steady.size - 1)
-    prove replay.has_ended()
+    prove replay.has_ended
     return
   }
 

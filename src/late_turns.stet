@@ -32,11 +32,11 @@ fn coming_culprit(
 ) -> Color? {
   claim terminates
   claim if result is some(boat) { unturned.of(boat) is not none }
-  claim replay.has_ended()
+  claim replay.ended_ago() is not none
     or later.is_empty()
     or (replay.next(later[0]) returns _ and next_replays(unturned, later[0]) returns _)
 
-  if replay.has_ended() { return none }
+  if replay.ended_ago() is not none { return none }
 
   helms = try later.first()
   (next, replays) = (replay.next(helms), next_replays(unturned, helms))

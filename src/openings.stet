@@ -80,7 +80,7 @@ proof fn a_way_is_found_from(start: Scene, moves: Pair<Move>, replay: Replay, at
 
   before = if at == 0 { start } else { seconds[at - 1] }
   prove seconds[at] == before.next_in(moves, at) and seconds[at].has_no_penalty()
-  prove not replay.has_ended()
+  prove not replay.has_ended
   helms = helms_at(moves, at)
   prove all_helms.has(helms)
   prove leads_through(replay, helms, 4 - at) returns _
@@ -111,8 +111,8 @@ pub fn sails_the_way_that_is_found(start: Scene, later: [Pair<Helm>]) -> Bool {
   var scene = start, replay = start.as_replay()
   for at in 0..4 {
     invariant scene.second == at and not replay.has_foul and has_way_through(replay, 4 - at)
-    invariant replay == Replay { ..scene.as_replay(), seconds_since_end: replay.seconds_since_end }
-    invariant not replay.has_ended() or scene.finish() is not none
+    invariant replay == Replay { ..scene.as_replay(), has_ended: replay.has_ended }
+    invariant not replay.has_ended or scene.finish() is not none
 
     if scene.finish() is not none { break }
 

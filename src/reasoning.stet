@@ -160,7 +160,7 @@ fn for_late_turn(late: LateTurn) -> Text {
 fn if_unturned(scene: Scene, boat: Color) -> Text {
   replay = scene.unturned.of(boat) else panic("she has turned in this round")
   had_she_held = "Had {name(boat)} held her heading this round"
-  if replay.seconds_since_end is some(seconds) and seconds > 0 {
+  if replay.ended_ago() is some(seconds) and seconds > 0 {
     return "{had_she_held}, the race would have ended at second {scene.second - seconds}, with no foul."
   }
 

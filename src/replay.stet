@@ -1,7 +1,4 @@
 // The sailing that the umpire only imagines, and what it shows about who caused a foul.
-part old_replays
-
-import server/store
 import ./boat { Boat, Helm }
 import ./movement { finishers, have_met, mark_hits, owed_after, roundings_after, sail }
 import ./pair { Color, Pair }
@@ -20,16 +17,21 @@ pub data Replay {
   line_y: Int = 0,
   has_foul: Bool,
 
-  // This is none until a boat finishes, and 0 in that second. Nothing is sailed after it.
-  seconds_since_end: Int? = none,
+  // These two hold one fact, so the code reads it from `ended_ago`. Saved replays need both: with
+  // one field in their place, a store of old rounds takes twice as long to open, each time that
+  // it's opened.
+  has_ended: Bool = false,
+  seconds_since_end: Int = 0,
 }
 
-pub fn Replay.has_ended(self) -> Bool { @seconds_since_end is not none }
+// How many seconds ago the race would have ended. It's none until a boat finishes, and 0 in that
+// second. Nothing is sailed after it.
+pub fn Replay.ended_ago(self) -> Int? {
+  if @has_ended { @seconds_since_end } else { none }
+}
 
 pub fn Replay.next(self, helms: Pair<Helm>) -> Replay {
-  if @seconds_since_end is some(seconds) {
-    return Replay { ..self, seconds_since_end: seconds + 1 }
-  }
+  if @ended_ago() is some(seconds) { return Replay { ..self, seconds_since_end: seconds + 1 } }
 
   boats = sail(@boats, @penalty_seconds, helms)
   penalty_seconds = owed_after(@penalty_seconds, none, mark_hits(@boats, boats))
@@ -41,13 +43,13 @@ pub fn Replay.next(self, helms: Pair<Helm>) -> Replay {
     penalty_seconds,
     roundings,
     has_foul: @has_foul or have_met(@boats, boats),
-    seconds_since_end: if finished.red or finished.blue { 0 } else { none },
+    has_ended: finished.red or finished.blue,
   }
 }
 
 // Once the race would have been over, it no longer matters where the boats were.
 pub fn Replay.is_clear(self) -> Bool {
-  not @has_foul and ((@seconds_since_end else 0) > 0 or not are_too_close(@boats.red, @boats.blue))
+  not @has_foul and ((@ended_ago() else 0) > 0 or not are_too_close(@boats.red, @boats.blue))
 }
 
 pub fn without_turn_by(boat: Color, helms: Pair<Helm>) -> Pair<Helm> {
@@ -59,7 +61,7 @@ pub fn without_turn_by(boat: Color, helms: Pair<Helm>) -> Pair<Helm> {
 pub fn Replay.later_foul(self, boat: Color, second: Int, later: [Pair<Helm>]) -> Int? {
   claim terminates
 
-  if @has_ended() or second % round_seconds == 0 { return none }
+  if @ended_ago() is not none or second % round_seconds == 0 { return none }
 
   next = @next(without_turn_by(boat, try later.first()))
 

@@ -36,7 +36,7 @@ spec fn shows(replay: Replay, scene: Scene) -> Bool {
     and replay.penalty_seconds == scene.penalty_seconds
     and replay.roundings == scene.roundings
     and replay.line_y == scene.line_y
-    and replay.has_ended() == (scene.is_home(:red) or scene.is_home(:blue))
+    and replay.has_ended == (scene.is_home(:red) or scene.is_home(:blue))
 }
 
 proof fn a_round_counts_seconds(start: Scene, moves: Pair<Move>, at: Int) {
@@ -49,7 +49,7 @@ proof fn a_round_counts_seconds(start: Scene, moves: Pair<Move>, at: Int) {
 // Until it has a foul, a replay goes as the game does.
 proof fn a_replay_keeps_pace(replay: Replay, scene: Scene, moves: Pair<Move>, at: Int) {
   require 0 <= at < 4, scene.next_in(moves, at) returns _
-  require not replay.has_foul, not replay.has_ended()
+  require not replay.has_foul, not replay.has_ended
   require replay.boats == scene.boats
     and replay.penalty_seconds == scene.penalty_seconds
     and replay.roundings == scene.roundings

@@ -134,7 +134,7 @@ spec fn Scene.running_times(self, boat: Color) -> [Int] {
 spec fn Scene.would_be_clear(self, boat: Color) -> Bool {
   @unturned.of(boat) is some(replay)
     and not replay.has_foul
-    and ((replay.seconds_since_end else 0) > 0
+    and ((replay.has_ended and replay.seconds_since_end > 0)
       or not is_nearer_than(400, replay.boats.red.at, replay.boats.blue.at))
 }
 

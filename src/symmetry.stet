@@ -145,7 +145,7 @@ proof fn a_later_foul_ignores_color(
   claim swapped_replay(replay)?.later_foul(boat.other(), second, mirrored)
     == replay.later_foul(boat, second, later)
 
-  if replay.has_ended() or second % 4 == 0 or later.is_empty() { return }
+  if replay.has_ended or second % 4 == 0 or later.is_empty() { return }
   next = replay.next(without_turn_by(boat, later[0]))
   prove swapped_replay(replay)?.next(without_turn_by(boat.other(), mirrored[0]))
     == swapped_replay(next)
@@ -216,7 +216,7 @@ proof fn a_coming_culprit_ignores_color(
   claim coming_culprit(mirror, swapped_replays(unturned), second, later)
     == coming_culprit(replay, unturned, second, later)?.other()
 
-  if replay.has_ended() or later.is_empty() or second == Int.max_value() { return }
+  if replay.has_ended or later.is_empty() or second == Int.max_value() { return }
   (helms, mirrors) = (later[0], swapped_replays(unturned))
   prove swapped(helms) == helms and later.first() == helms
 

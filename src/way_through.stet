@@ -17,7 +17,7 @@ fn has_way_through(replay: Replay, seconds: Int) -> Bool {
 
   // allow(deep-input): it's only given a round's seconds
   seconds <= 0
-    or replay.has_ended()
+    or replay.ended_ago() is not none
     or all_helms.any(helms => leads_through(replay, helms, seconds))
 }
 

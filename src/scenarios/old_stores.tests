@@ -278,12 +278,12 @@ test "a saved report names the late turn that ended a time, though another was f
   )
 }
 
-// What the server saved when a replay had both `has_ended` and `seconds_since_end`. Ann is Red at
+// What the server saved before the umpire's code was split up. Ann is Red at
 // (0, 240) ese and Bo is Blue at (420, 130) se, both rounded, with `....` against `llRL`.
-const before_one_ending = embed "../golden/before_one_ending/"
+const before_tidying = embed "../golden/before_tidying/"
 
 test "a saved report still says when the race would have ended without a turn" with scenarios {
-  with_saved_data(before_one_ending, () => {
+  with_saved_data(before_tidying, () => {
     ann = log_in("ann")
     expect ann.get("{listed_race(ann, 0)}/rounds/1")
       .text_at("penalties.0.reasoning")
