@@ -62,7 +62,6 @@ fn Scene.fault(self, times: Times, turns: Turns) -> Foul {
 // ruling, so this also asks what the ruling would have been without one.
 fn Scene.ruling(self, later: [Pair<Helm>]) -> Foul {
   claim @is_rightly_ruled(result, later)
-  claim @turns(later) returns _
 
   turns = @turns(later)
   foul = @fault(@times(), turns)

@@ -213,6 +213,9 @@ proof fn rule_8_needs_a_clear_round(start: Scene, boat: Color, moves: Pair<Move>
   prove steered[at] == before.next_in(moves, at)
   later = steering(moves)[at + 1..]
   each_foul_is_ruled_on(before, helms_at(moves, at), later)
+
+  // No duty to keep clear is under rule 8, so she broke it with right of way.
+  prove steered[at].rights.duty.rule is not :changing_course
   prove steered[at].has_kept_right_of_way(boat, start)
 
   // Rule 8 is only given where her replay has no foul, now or later.

@@ -193,7 +193,7 @@ proof fn a_ruling_ignores_color(scene: Scene, later: [Pair<Helm>], mirrored: [Pa
   require are_mirrored(later, mirrored), scene.ruling(later) returns _
   claim scene.swapped().ruling(mirrored) == swapped_foul(scene.ruling(later))
 
-  turns_ignore_color(scene, later, mirrored)
+  if scene.turns(later) returns _ { turns_ignore_color(scene, later, mirrored) }
   fault_ignores_color(scene, scene.turns(later))
   fault_ignores_color(scene.without_late_turn(), scene.turns(later))
 }
