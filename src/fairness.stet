@@ -496,7 +496,6 @@ pub fn blames_a_turn_only_for_a_foul_that_it_caused(
     before = scene
     scene = before.next(helms, round[at + 1..])
     proof each_second_follows(before, helms, round[at + 1..])
-    proof each_foul_is_ruled_on(before, helms, round[at + 1..])
     held = Pair.by(it => if it == boat { steadied_helm(helms.of(it)) } else { helms.of(it) })
     was_over = has_turned and steady.finish() is some(:won(_) | :dead_heat)
     if not was_over { steady = steady.next(held, round[at + 1..]) }

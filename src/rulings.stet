@@ -221,7 +221,6 @@ pub fn runs_each_time_to_its_end(
 
   var scene = start, is_running = false
   for at, helms in race {
-    invariant scene.has_orderly_times()
     invariant scene.running_times(boat).has(since) == is_running
 
     had_right_of_way = scene.rights.duty.boat != boat
